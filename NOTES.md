@@ -1,0 +1,42 @@
+# Notes
+
+## Open questions
+1. **Is it all right that a recount is a hint?** Being asked to recount tells the cashier that her count is off, and which denominations are asked for says something about how far. The brief wants both a blind count and those questions. So there's only one recount, and she's told neither the direction nor the reason.
+2. **May a supervisor count a drawer?** We say no: supervisors see every total, so their count couldn't be blind. A store whose supervisors also work a till would need that changed.
+3. **May a roll of coins be broken open to make exact change?** We say no: a roll is one piece. A cashier who opens one counts its coins as loose.
+4. **Which currency?** US dollars, in one store.
+
+## Rules that always hold
+### Who may see and do what
+- **A visitor** sees only the sign-in form. Nobody joins without an invitation.
+- **A cashier** sees only her own closings. She counts, recounts, gets her lists, and may leave a note for the supervisor.
+- **A supervisor** starts a closing, corrects its amounts, cancels it or signs it off. Supervisors see every closing, and may invite and disable cashiers.
+- **A manager** may do what a supervisor does, and gives out roles.
+
+### The count
+- The cashier isn't shown the expected total or the difference until her count is final. That holds even if she's promoted meanwhile, or the closing is canceled.
+- Only a drawer's cashier can enter its count.
+- A count that matches is final at once. One that's off is recounted once, and is then final whatever it comes to.
+- She's asked to recount the denominations where a miscount or swapped digits could explain the difference.
+- Nobody can change a count once it's been sent. A recount is kept beside the first count, and not in its place.
+- A drawer has only one count under way at a time.
+
+### The change and the deposit
+- For every denomination, the deposit and the change add up to the count.
+- The change is exact whenever the pieces allow. If they don't, it's as close as they can come without going over.
+
+### The review
+- Only a supervisor enters or corrects an expected total, and never for a drawer that they count themselves. Every earlier figure stays on record.
+- Only a final count is signed off, and never by the person who counted it.
+- A difference isn't signed off without a note.
+- A final count can't be canceled.
+- A closing is never deleted, and never changes once it's signed off or canceled.
+
+## Other rules that a user would notice
+- A miscount is up to 3 pieces, or up to one piece in ten of a larger pile. Swapped digits are two neighbors, as in 45 for 54, or 3 for 30. A usual denomination that was entered as 0 may have been skipped, which counts as a miscount of any size.
+- If no single slip explains the difference, she recounts the denominations where two slips together would. If those don't either, she recounts the whole drawer.
+- A recount covers just the denominations that were asked for, and its fields start empty. A field that's left empty means none.
+- Among the ways to make the change, the app prefers about a fifth in tens, a quarter in fives, a quarter in ones and the rest in coins. Larger bills and odd pieces, such as $2 bills, go to the deposit when they can.
+- The change to leave can be corrected until the count is final, and the expected total until it's signed off. A correction doesn't start or undo a recount.
+- To give a drawer to another cashier, cancel its closing and start a new one. The reason for canceling is for supervisors only, since it might mention the total.
+- The limits are 9,999 pieces of a denomination, $1,000,000 expected and $2,000 of change.
