@@ -1,0 +1,57 @@
+// The supervisors' board, where a closing is started and followed.
+import calls
+import unicode
+import server/backend { Staff, Tx }
+import ../share/money { ChangeAmount }
+import ./access
+import ./account
+import ./closing { Closing, DrawerName, Stamp }
+import ./state { database, State }
+
+pub data Summary { key id: Text, drawer: Text, cashier: Text, started_at: Moment }
+
+pub data Cashier { key id: Text, name: Text }
+
+export query open_closings(_: Staff, db: State) -> List<Summary> {
+  db.closings.all().map(row => summary(db, row.key(), row.value()))
+}
+
+fn summary(db: State, id: Str, closing: Closing) -> Summary {
+  Summary {
+    id,
+    drawer: closing.drawer,
+    cashier: account.name_of(db, closing.cashier_id),
+    started_at: closing.started.at,
+  }
+}
+
+// The people who can be given a drawer.
+export query cashiers(_: Staff) -> List<Cashier> {
+  database.members()
+    .list().items
+    .filter(access.may_be_given_a_drawer)
+    .map(member => Cashier { id: member.id, name: account.name_of(database.state(), member.id) })
+    .sorted_by(cashier => unicode.name_key(cashier.name))
+}
+
+export mutation start(
+  _: Staff,
+  edit db: State,
+  edit tx: Tx,
+  drawer: DrawerName,
+  cashier_id: Text,
+  change_wanted: ChangeAmount,
+) -> Text {
+  if not (tx.members.get(cashier_id) is some(member) and access.may_be_given_a_drawer(member)) {
+    fail calls.invalid("Choose one of the cashiers who work here now.", field: "cashier_id")
+  }
+
+  if db.closings.find(it => it.under_way, unicode.name_key(drawer)) is not none {
+    fail calls.invalid("That drawer is already being counted.", field: "drawer")
+  }
+
+  id = tx.new_id()
+  started = Stamp { person_id: tx.user_id, at: tx.now }
+  db.closings.insert(id, Closing { drawer, cashier_id, started, change_wanted })
+  id
+}
