@@ -1,0 +1,39 @@
+import ../share/cash { tally }
+
+// A lane at the end of an ordinary day, which comes to $1,146.92.
+pub fn busy_drawer() -> Tally {
+  tally([
+    (:hundred, 2), (:fifty, 1), (:twenty, 31), (:ten, 12), (:five, 17), (:one, 45),
+    (:quarter_roll, 1), (:dime_roll, 1), (:quarter, 30), (:dime, 29), (:nickel, 22), (:penny, 42),
+  ])
+}
+
+test "the coins and small bills stay, and the rest is deposited" {
+  Split { change, deposit } = split(busy_drawer(), 150)
+  expect change == tally([
+    (:ten, 2), (:five, 12), (:one, 44), (:quarter_roll, 1), (:dime_roll, 1),
+    (:quarter, 28), (:dime, 25), (:nickel, 22), (:penny, 40),
+  ])
+  expect change.total() == 150 and deposit.total() == 996.92
+}
+
+test "a large bill is left only if the change can't be exact without it" {
+  expect split(tally([(:fifty, 1), (:twenty, 5)]), 100).change == tally([(:twenty, 5)])
+  expect split(tally([(:fifty, 1), (:twenty, 5)]), 90).change == tally([(:fifty, 1), (:twenty, 2)])
+}
+
+test "a drawer that has too little is left whole" {
+  counted = tally([(:five, 3), (:dime, 2)])
+  expect split(counted, 150) == Split { change: counted, deposit: Tally {} }
+  expect split(Tally {}, 150) == Split { change: Tally {}, deposit: Tally {} }
+}
+
+test "with no change wanted, everything is deposited" {
+  expect split(busy_drawer(), 0) == Split { change: Tally {}, deposit: busy_drawer() }
+}
+
+test "the fullest drawer makes the most change" {
+  counted = Tally { pieces: [max_pieces; 17] }
+  divided = split(counted, 2_000)
+  expect divided.change.total() == 2_000 and divided.adds_up_to(counted)
+}
