@@ -8,6 +8,7 @@
 /* The frame, and signing in */
 .account { display: flex; align-items: center; gap: 0.5rem; color: inherit; text-decoration: none }
 .slim { max-width: 28rem }
+.hint { margin-top: -0.5rem; color: var(--muted-foreground); font-size: 0.875em }
 .welcome { display: grid; place-items: center; min-height: 100dvh; padding: 1rem; background: color-mix(in oklab, var(--primary) 8%, var(--background)) }
 .emblem { display: grid; place-items: center; width: 3rem; height: 3rem; margin-bottom: 0.75rem; border-radius: 50%; background: var(--primary); color: var(--primary-foreground); font-size: 1.4rem }
 .sign-in { width: 100%; max-width: 24rem; margin-inline: auto }

@@ -2,10 +2,11 @@
 import calls
 import unicode
 import server/backend { Staff, Tx }
-import ../share/money { ChangeAmount }
+import server/private_rows { Private }
+import ../share/money { ChangeAmount, DrawerTotal }
 import ./access
 import ./account
-import ./closing { Closing, DrawerName, Stamp }
+import ./closing { Closing, DrawerName, Expected, Figure, Stamp }
 import ./state { database, State }
 
 pub data Summary { key id: Text, drawer: Text, cashier: Text, started_at: Moment }
@@ -13,7 +14,7 @@ pub data Summary { key id: Text, drawer: Text, cashier: Text, started_at: Moment
 pub data Cashier { key id: Text, name: Text }
 
 export query open_closings(_: Staff, db: State) -> List<Summary> {
-  db.closings.all().map(row => summary(db, row.key(), row.value()))
+  db.closings.all_by(it => it.unfinished).map(row => summary(db, row.key(), row.value()))
 }
 
 fn summary(db: State, id: Str, closing: Closing) -> Summary {
@@ -40,9 +41,11 @@ export mutation start(
   edit tx: Tx,
   drawer: DrawerName,
   cashier_id: Text,
+  expected: DrawerTotal,
   change_wanted: ChangeAmount,
 ) -> Text {
-  if not (tx.members.get(cashier_id) is some(member) and access.may_be_given_a_drawer(member)) {
+  is_cashier = tx.members.get(cashier_id) is some(member) and access.may_be_given_a_drawer(member)
+  if not is_cashier or cashier_id == tx.user_id {
     fail calls.invalid("Choose one of the cashiers who work here now.", field: "cashier_id")
   }
 
@@ -53,5 +56,9 @@ export mutation start(
   id = tx.new_id()
   started = Stamp { person_id: tx.user_id, at: tx.now }
   db.closings.insert(id, Closing { drawer, cashier_id, started, change_wanted })
+  db.expected.insert(id, Private(id, Expected {
+    latest: Figure { amount: expected, entered: started },
+  }))
+
   id
 }

@@ -2,9 +2,11 @@
 // synced to a log on disk before the reply is sent.
 import unicode
 import server/members
+import server/private_rows { Private }
 import server/saved_state
 import server/store
-import ./closing { Closing }
+import ./closing { Closing, Expected }
+import ./closing_rules { Author }
 import ./roles { Role }
 
 // A form shows the message that follows each `where`.
@@ -12,12 +14,16 @@ pub type UserName = Text
   where not it.is_blank() and it.char_count() <= 100, "Enter a name of up to 100 characters."
 
 pub data ClosingIndexes {
-  under_way: store.Index<Text>,  // by the drawer's name, while it's being counted
+  cashier: store.Index<Text>,
+  unfinished: store.Index<Moment>,  // by when it was started, until it's signed off or canceled
+  under_way: store.Index<Text>,     // by the drawer's name, while it's being counted
 }
 
 pub ClosingIndexes is store.Indexes<Text, Closing> {
   fn add_keys(edit self, _id: Text, closing: Closing) {
-    @under_way.add_unique(unicode.name_key(closing.drawer))
+    @cashier.add(closing.cashier_id)
+    if closing.ending is none { @unfinished.add(closing.started.at) }
+    if closing.stage().is_under_way() { @under_way.add_unique(unicode.name_key(closing.drawer)) }
   }
 }
 
@@ -27,6 +33,9 @@ pub type State {
 
   // By an id that sorts in the order that they were started.
   pub closings: store.Table<Text, Closing, store.InMemory, ClosingIndexes> = store.Table(),
+
+  // By the closing's id, which is also the row's owner. Only access.stet can look inside one.
+  pub expected: store.Table<Text, Private<Expected>> = store.Table(),
 }
 
 pub State is store.Tables
@@ -50,27 +59,73 @@ pub State is saved_state.Stored {
 
   // This runs after every change. If a rule is broken, nothing is saved.
   fn rules(before: State, after: State, edit tx: saved_state.Tx) {
-    State { names, closings } = after
-    is_supervisor = tx.role >= Role.supervisor.rank()
+    State { names, closings, expected } = after
+    author = Author { id: tx.user_id, is_supervisor: tx.role >= Role.supervisor.rank() }
 
-    only_own_name = names.all_changes(before.names, (member_id, _, _) => member_id == tx.user_id)
-    tx.guard_rule("only a supervisor can set someone else's name", only_own_name or is_supervisor)
-
-    properly_started = closings.all_changes(before.closings, (_, was, now) => {
-      closing = now else return false
-      if was is some(earlier) {
-        (closing.drawer, closing.cashier_id, closing.started)
-          == (earlier.drawer, earlier.cashier_id, earlier.started)
-      } else {
-        is_supervisor
-          and closing.started.person_id == tx.user_id
-          and closing.cashier_id != tx.user_id
-      }
-    })
-
+    only_own_name = names.all_changes(before.names, (member_id, _, _) => member_id == author.id)
     tx.guard_rule(
-      "a supervisor starts a closing for someone else, and it's never reassigned or deleted",
-      properly_started,
+      "only a supervisor can set someone else's name",
+      only_own_name or author.is_supervisor,
     )
+
+    properly_started = tx.keeps_rule(
+      "a supervisor starts a closing for someone else, and it's never reassigned or deleted",
+      closings.all_changes(before.closings, (_, was, now) => {
+        closing_rules.is_properly_started(was, now, author)
+      }),
+    )
+    proved require properly_started
+
+    only_cashier_counts = tx.keeps_rule(
+      "only a drawer's cashier enters its counts and her note",
+      closings.all_changes(before.closings, (_, was, now) => {
+        closing_rules.only_cashier_counts(was, now, author)
+      }),
+    )
+    proved require only_cashier_counts
+
+    keeps_counts = tx.keeps_rule(
+      "a count never changes once it's sent",
+      closings.all_changes(before.closings, (_, was, now) => closing_rules.keeps_counts(was, now)),
+    )
+    proved require keeps_counts
+
+    recounted_if_off = tx.keeps_rule(
+      "a first count is final if it matches, and recounted if it doesn't",
+      closings.all_changes(before.closings, (id, was, now) => {
+        amount = expected.get(id)?.read(private_rows.read_as(id))?.latest.amount
+        closing_rules.is_recounted_if_off(was, now, amount)
+      }),
+    )
+    proved require recounted_if_off
+
+    recounts_as_asked = tx.keeps_rule(
+      "a recount changes only the denominations that were asked for",
+      closings.all_changes(before.closings, (_, was, now) => {
+        closing_rules.recounts_only_what_was_asked(was, now)
+      }),
+    )
+    proved require recounts_as_asked
+
+    split_right = tx.keeps_rule(
+      "the deposit and the change add up to the count, and the change is the closest there is",
+      closings.all_changes(
+        before.closings,
+        (_, was, now) => closing_rules.is_split_right(was, now),
+      ),
+    )
+    proved require split_right
+
+    keeps_figures = tx.keeps_rule(
+      "only a supervisor enters the total of an unfinished closing, and earlier figures are kept",
+      expected.all_changes(before.expected, (id, was, now) => {
+        reader = private_rows.read_as(id)
+        closings.get(id) is some(closing)
+          and closing.ending is none
+          and author.may_supervise(closing)
+          and closing_rules.keeps_figures(was?.read(reader), now?.read(reader), author)
+      }),
+    )
+    proved require keeps_figures
   }
 }

@@ -1,6 +1,9 @@
 // These tests break each rule in `State.rules` on purpose. The mutations never do, so nothing else
 // would notice if a rule were weakened or removed.
-import ./closing { Stamp }
+import ../share/cash { Tally, tally }
+import ../share/money { DrawerTotal }
+import ./change { Split }
+import ./closing { Figure, FinalCount, FirstCount, Stamp }
 
 // Ann and Bo are cashiers. Anyone else is a supervisor.
 fn is_allowed(user_id: Str, before: State, make_edit: fn(edit State)) -> Bool {
@@ -11,9 +14,10 @@ fn is_allowed(user_id: Str, before: State, make_edit: fn(edit State)) -> Bool {
   tx.broken_rule is none
 }
 
-// Returns whether the rules let this user turn one closing into another.
+// Returns whether the rules let this user turn one closing into another. It should hold $30.
 fn may_save(user_id: Str, was: Closing?, now: Closing?) -> Bool {
   var before = State {}
+  before.expected.put("1", Private("1", Expected { latest: figure(30, "sue") }))
   if was is some(closing) { before.closings.put("1", closing) }
   is_allowed(user_id, before, db => {
     if now is some(closing) { db.closings.put("1", closing) } else { db.closings.remove("1") }
@@ -24,6 +28,24 @@ fn stamp(person_id: Str) -> Stamp { Stamp { person_id, at: Moment.epoch() } }
 
 fn started() -> Closing {
   Closing { drawer: "Lane 1", cashier_id: "ann", started: stamp("sue"), change_wanted: 20 }
+}
+
+fn figure(amount: DrawerTotal, person_id: Str) -> Figure {
+  Figure { amount, entered: stamp(person_id) }
+}
+
+// Ann first counted two tens, and was asked to count them again.
+fn recounting() -> Closing {
+  first = FirstCount { tally: tally([(:ten, 2)]), at: Moment.epoch(), asked: [:ten] }
+  Closing { ..started(), first_count: first }
+}
+
+fn final_count(counted: Tally) -> FinalCount {
+  FinalCount { tally: counted, at: Moment.epoch(), split: change.split(counted, 20) }
+}
+
+fn recounted(counted: Tally) -> Closing {
+  Closing { ..recounting(), final_count: final_count(counted) }
 }
 
 test "only a supervisor can set someone else's name" {
@@ -42,4 +64,76 @@ test "a closing is never reassigned or deleted" {
   expect not may_save("sue", started(), Closing { ..started(), cashier_id: "bo" })
   expect not may_save("sue", started(), Closing { ..started(), drawer: "Lane 2" })
   expect not may_save("sue", started(), none)
+}
+
+test "only a drawer's cashier enters its counts and her note" {
+  done = recounted(tally([(:ten, 3)]))
+  for (was, now) in [
+    (started(), recounting()),
+    (recounting(), copy done),
+    (copy done, Closing { ..done, cashier_note: "Hi" }),
+  ] {
+    expect may_save("ann", was, now) and not may_save(each("bo", "sue"), was, now)
+  }
+}
+
+test "a count never changes once it's sent" {
+  done = recounted(tally([(:ten, 3)]))
+  expect not may_save("ann", recounting(), started())
+  expect not may_save("ann", done, recounting())
+  expect not may_save("ann", done, recounted(tally([(:ten, 4)])))
+  expect not may_save("sue", done, Closing { ..done, change_wanted: 10 })
+}
+
+test "a first count is final if it matches, and recounted if it doesn't" {
+  tens: cash.Pieces = each(2, 3)
+  (is_asked, is_final, counted) = (each(true, false), each(true, false), tally([(:ten, tens)]))
+  var now = started()
+  now.first_count = FirstCount {
+    tally: counted,
+    at: Moment.epoch(),
+    asked: if is_asked { [:ten] } else { [] },
+  }
+
+  if is_final { now.final_count = final_count(counted) }
+  expect may_save("ann", started(), now)
+    == ((tens, is_asked, is_final) is (2, true, false) | (3, false, true))
+}
+
+test "a recount changes only the denominations that were asked for" {
+  expect not may_save("ann", recounting(), recounted(tally([(:ten, 2), (:five, 2)])))
+  expect not may_save("ann", started(), Closing { ..started(), final_count: final_count(Tally {}) })
+}
+
+test "a split that loses a bill, or isn't exact, isn't saved" {
+  counted = tally([(:ten, 3)])
+  split = each(
+    Split { change: tally([(:ten, 2)]), deposit: Tally {} },
+    Split { change: tally([(:ten, 1)]), deposit: tally([(:ten, 2)]) },
+  )
+  wrong = FinalCount { ..final_count(counted), split }
+  expect not may_save("ann", recounting(), Closing { ..recounting(), final_count: wrong })
+}
+
+// Returns whether the rules let this user put `now` in place of Sue's figure of $30.
+fn may_enter(user_id: Str, closing: Closing, now: Expected?) -> Bool {
+  var before = State {}
+  before.closings.put("1", closing)
+  before.expected.put("1", Private("1", Expected { latest: figure(30, "sue") }))
+  is_allowed(user_id, before, db => {
+    if now is some(row) { db.expected.put("1", Private("1", row)) } else { db.expected.remove("1") }
+  })
+}
+
+fn corrected_by(person_id: Str) -> Expected {
+  Expected { latest: figure(40, person_id), earlier: [figure(30, "sue")] }
+}
+
+test "only a supervisor who isn't its cashier enters a total, and earlier figures are kept" {
+  expect may_enter("sam", started(), corrected_by("sam"))
+  expect not may_enter("bo", started(), corrected_by("bo"))
+  expect not may_enter("sam", Closing { ..started(), cashier_id: "sam" }, corrected_by("sam"))
+  expect not may_enter("sam", started(), corrected_by("sue"))
+  expect not may_enter("sam", started(), Expected { latest: figure(40, "sam") })
+  expect not may_enter("sam", started(), none)
 }

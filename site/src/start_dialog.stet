@@ -29,6 +29,10 @@ pub view StartDialog(on.close) {
       if @cashiers?.size == 0 {
         <p class="alert">"There are no cashiers yet. " <a href="/people">"Invite one"</a></p>
       }
+      <MoneyField label="Expected total" name="expected" data-never-store=""/>
+      <p class="hint">
+        "All the cash that the drawer should hold, including this morning's change. The cashier won't see it until the count is final."
+      </p>
       <MoneyField label="Change to leave" name="change_wanted"/>
       <footer>
         <button type="button" on.click={on.close()}>"Cancel"</button>

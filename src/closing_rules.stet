@@ -1,0 +1,71 @@
+// How a saved closing may change. `State.rules` holds every change to these. Each takes the row as
+// it was and as it's about to be saved.
+import ../share/cash { Denomination }
+import ../share/money { Usd }
+import ./change
+import ./closing { Closing, Expected }
+
+// Who is making the change.
+pub data Author { id: Text, is_supervisor: Bool }
+
+pub fn Author.may_supervise(self, closing: Closing) -> Bool {
+  @is_supervisor and @id != closing.cashier_id
+}
+
+pub fn is_properly_started(was: Closing?, now: Closing?, author: Author) -> Bool {
+  closing = now else return false
+  if was is some(earlier) {
+    closing.drawer == earlier.drawer
+      and closing.cashier_id == earlier.cashier_id
+      and closing.started == earlier.started
+  } else {
+    author.may_supervise(closing) and closing.started.person_id == author.id
+  }
+}
+
+pub fn only_cashier_counts(was: Closing?, now: Closing?, author: Author) -> Bool {
+  now?.cashier_id == author.id
+    or (now?.first_count == was?.first_count
+      and now?.final_count == was?.final_count
+      and (now?.cashier_note else "") == (was?.cashier_note else ""))
+}
+
+pub fn keeps_counts(was: Closing?, now: Closing?) -> Bool {
+  (was?.first_count is none or now?.first_count == was?.first_count)
+    and (was?.final_count is none
+      or (now?.final_count == was?.final_count and now?.change_wanted == was?.change_wanted))
+}
+
+// A first count is final at once if it matches, and otherwise leads to a recount.
+pub fn is_recounted_if_off(was: Closing?, now: Closing?, expected: Usd?) -> Bool {
+  first = now?.first_count else return true
+  if was?.first_count is not none { return true }
+  is_match = first.tally.total() == expected
+  first.asked.is_empty() == is_match and (now?.final_count is not none) == is_match
+}
+
+pub fn recounts_only_what_was_asked(was: Closing?, now: Closing?) -> Bool {
+  final_count = now?.final_count else return true
+  if was?.final_count is not none { return true }
+  first = now?.first_count else return false
+  Denomination.all.all(it => first.asked.has(it) or final_count.tally.of(it) == first.tally.of(it))
+}
+
+pub fn is_split_right(was: Closing?, now: Closing?) -> Bool {
+  closing = now else return true
+  final_count = closing.final_count else return true
+  if was?.final_count is not none { return true }
+  final_count.split.adds_up_to(final_count.tally)
+    and final_count.split == change.split(final_count.tally, closing.change_wanted)
+}
+
+// Each new figure is in its author's name, and the ones before it stay on record.
+pub fn keeps_figures(was: Expected?, now: Expected?, author: Author) -> Bool {
+  expected = now else return false
+  expected.latest.entered.person_id == author.id
+    and if was is some(before) {
+      expected.earlier == before.earlier + [before.latest]
+    } else {
+      expected.earlier.is_empty()
+    }
+}
