@@ -1,10 +1,75 @@
 // Who may see and do what. Queries and mutations get their rows from these functions, and don't
 // test the user themselves.
 import calls
+import server/backend { User }
 import server/members { Member }
+import server/private_rows
+import ../share/cash { Denomination, Tally }
+import ./closing { Closing, Expected }
+import ./recount
 import ./roles
+import ./roles { Role }
+import ./state { State }
 
 // Supervisors see every total, so a drawer is only ever given to a cashier.
 pub fn may_be_given_a_drawer(member: Member) -> Bool {
   roles.with_rank(member.role) is :cashier and not member.disabled
+}
+
+// ## A cashier's own closings
+
+// Someone else's closing gets the same answer as one that doesn't exist.
+pub fn own_closing(db: State, user: User, id: Str) -> Closing {
+  claim if succeeds { result.cashier_id == user.id }
+
+  if db.closings.get(id) is some(closing) and closing.cashier_id == user.id { return closing }
+  fail calls.not_found("That isn't one of your drawers.")
+}
+
+// The ids of the user's latest closings, newest first.
+pub fn own_closing_ids(db: State, user: User, limit: Size) -> List<Text> {
+  db.closings.all_with_key(it => it.cashier, user.id).reversed().limit(limit).keys()
+}
+
+// ## Expected totals
+
+// Returns none if the user may not see this closing's total, or not yet.
+pub fn expected(db: State, user: User, id: Str) -> Expected? {
+  claim if result is not none {
+    db.closings.row(id) is some(row)
+      and if row.cashier_id == user.id {
+        row.final_count is not none
+      } else {
+        user.role >= Role.supervisor.rank()
+      }
+  }
+
+  closing = try db.closings.get(id)
+  if not may_see_total(user, closing) { return none }
+  try db.expected.get(id)?.read(private_rows.read_as(id))
+}
+
+// Her own count stays blind even if she's been promoted since she was given the drawer.
+fn may_see_total(user: User, closing: Closing) -> Bool {
+  if closing.cashier_id == user.id {
+    closing.final_count is not none
+  } else {
+    user.role >= Role.supervisor.rank()
+  }
+}
+
+// This is all that a cashier learns from the total before her count is final. It's refused once she
+// has sent a first count, so she can't close in on the total by guessing.
+pub fn to_recount(db: State, user: User, id: Str, counted: Tally) -> List<Denomination> {
+  claim if succeeds {
+    db.closings.row(id) is some(row) and row.cashier_id == user.id and row.first_count is none
+  }
+
+  if own_closing(db, user, id).first_count is not none {
+    fail calls.invalid("You've already sent this count, and it can't be changed.")
+  }
+
+  stored = db.expected.get(id) else panic("a closing is saved with its total")
+  amount = stored.read(private_rows.read_as(id))?.latest.amount else panic("its owner is its id")
+  recount.to_recount(counted, amount)
 }

@@ -1,7 +1,11 @@
 import server/access_test { Customer }
-import server/scenarios { anonymous }
+import server/scenarios { TestClient, anonymous }
 import server/two_worlds
 import ./account { joined, signed_in }
+import ./board { new_shift }
+import ./change { busy_drawer }
+import ./closing
+import ./counting { miscounted }
 import ./main { play }
 import ./people { invited }
 
@@ -39,10 +43,11 @@ const only_for_admins = """
 // This is called for each of two users, on one server. If the test can't make an export work, it
 // prints a line to add here, and a release waits for that.
 fn set_up_users(name: Str) -> Customer {
-  (user, signed_out, admin) = (joined(name), joined("old-{name}"), signed_in("admin"))
+  ((user, user_id), signed_out, admin) = (invited(name), joined("old-{name}"), signed_in("admin"))
   expect signed_out.post("/_calls/sign_out", "").status() == 204
   ((clerk, _), (leaver, leaver_id)) =
     (invited("clerk-{name}", :supervisor), invited("left-{name}", :supervisor))
+  give_drawers(leaver, user, user_id, name)
   Customer {
     people: [user],
     staff: [copy admin, copy clerk],  // They may see every user's data.
@@ -50,4 +55,15 @@ fn set_up_users(name: Str) -> Customer {
     refused: [(signed_out, "/_calls/account/me"), (clerk, only_for_admins)],
     leavers: [(leaver, admin.new_call(Server.people.set_disabled(leaver_id, true)))],
   }
+}
+
+// Leaves the cashier with a drawer at each stage.
+fn give_drawers(supervisor: TestClient, cashier: TestClient, cashier_id: Str, name: Str) {
+  ids = [1, 2, 3].map(lane => {
+    drawer = closing.DrawerName.of("{name} {lane}") else panic("that's short enough")
+    supervisor.send(Server.board.start(drawer, cashier_id, 1_146.92, 150))
+  })
+
+  cashier.send(Server.counting.count(ids[1], miscounted(:one, 54)))
+  cashier.send(Server.counting.count(ids[2], busy_drawer()))
 }

@@ -1,0 +1,87 @@
+// A cashier's side of a closing: she counts, perhaps recounts, and then gets her lists.
+import calls
+import server/backend { Tx, User }
+import ../share/cash { Denomination, Tally }
+import ../share/money { Usd }
+import ../share/stages { Stage }
+import ./access
+import ./change
+import ./change { Split }
+import ./closing { Closing, FinalCount, FirstCount }
+import ./state { State }
+
+pub data MyDrawer { key id: Text, drawer: Text, started_at: Moment, stage: Stage }
+
+// What she's shown once her count is final.
+pub data Outcome { counted: Tally, expected: Usd, change_wanted: Usd, split: Split }
+
+pub type Step = count | recount(asked: List<Denomination>) | set_aside(Outcome) | canceled
+
+pub data Sheet { drawer: Text, started_at: Moment, step: Step }
+
+const listed_closings = 30
+
+export query mine(user: User, db: State) -> List<MyDrawer> {
+  access.own_closing_ids(db, user, listed_closings).map(id => {
+    closing = access.own_closing(db, user, id)
+    MyDrawer { id, drawer: closing.drawer, started_at: closing.started.at, stage: closing.stage() }
+  })
+}
+
+export query sheet(user: User, db: State, id: Text) -> Sheet {
+  closing = access.own_closing(db, user, id)
+  step: Step = if closing.final_count is some(final_count) {
+    :set_aside(Outcome {
+      counted: final_count.tally,
+      expected: access.expected(db, user, id)?.latest.amount else panic("her count is final"),
+      change_wanted: closing.change_wanted,
+      split: final_count.split,
+    })
+  } else if closing.ending is not none {
+    :canceled
+  } else if closing.first_count is some(first) {
+    :recount(first.asked)
+  } else {
+    :count
+  }
+
+  Sheet { drawer: closing.drawer, started_at: closing.started.at, step }
+}
+
+export mutation count(user: User, edit db: State, edit tx: Tx, id: Text, counted: Tally) {
+  var closing = countable(db, user, id)
+  asked = access.to_recount(db, user, id, counted)
+  if asked.is_empty() { make_final(edit closing, counted, tx.now) }
+  closing.first_count = FirstCount { tally: counted, at: tx.now, asked }
+  db.closings.put(id, closing)
+}
+
+// Only the denominations that she was asked for are read from `again`.
+export mutation recount(user: User, edit db: State, edit tx: Tx, id: Text, again: Tally) {
+  var closing = countable(db, user, id)
+  first = closing.first_count else fail calls.invalid("Count the whole drawer first.")
+  counted = Tally.from(it => if first.asked.has(it) { again.of(it) } else { first.tally.of(it) })
+  make_final(edit closing, counted, tx.now)
+  db.closings.put(id, closing)
+}
+
+fn countable(db: State, user: User, id: Str) -> Closing {
+  closing = access.own_closing(db, user, id)
+  if closing.final_count is not none {
+    fail calls.invalid("Your count is already final, and it can't be changed.")
+  }
+
+  if closing.ending is not none {
+    fail calls.invalid("A supervisor has canceled this closing.")
+  }
+
+  closing
+}
+
+fn make_final(edit closing: Closing, counted: Tally, at: Moment) {
+  closing.final_count = FinalCount {
+    tally: counted,
+    at,
+    split: change.split(counted, closing.change_wanted),
+  }
+}
