@@ -22,3 +22,45 @@ fieldset[name=code] { display: contents }
 /* A closing on the board */
 .tiles { display: grid; grid-template-columns: repeat(auto-fill, minmax(min(17rem, 100%), 1fr)); gap: 1rem; padding: 0; list-style: none }
 .tile { position: relative; display: grid; gap: 0.5rem; align-content: start }
+
+/* A little picture of a bill, a roll or a coin */
+.piece { display: inline-flex; align-items: center; gap: 0.75rem; white-space: nowrap }
+.face { display: grid; place-items: center; flex: none; width: 3rem; height: 1.75rem; border: 1px solid #0003; color: #23261f; font-size: 0.75rem; font-weight: 700; print-color-adjust: exact }
+.face::before { content: attr(data-face) }
+.face-bill { border-radius: 3px; background: #cfe3c8; box-shadow: inset 0 0 0 2px #fff9 }
+.face-roll { height: 1.35rem; margin-block: 0.2rem; border-radius: 0.4rem; background: linear-gradient(90deg, var(--band) 16%, #efe3c8 16% 84%, var(--band) 84%) }
+.face-coin { width: 2rem; height: 2rem; margin: -0.125rem 0.5rem; border-radius: 50%; background: #dcdee1; box-shadow: inset 0 0 0 2px #fff8; font-size: 0.6875rem }
+.face-of-quarter_roll { --band: #e08a2e }
+.face-of-dime_roll { --band: #4b9a5c }
+.face-of-nickel_roll { --band: #4a7dc0 }
+.face-of-penny_roll { --band: #cc4d45 }
+.face-of-dollar_coin { background: #e9cf7a }
+.face-of-penny { background: #e3ab85 }
+
+/* The cashier's steps */
+.lead { color: var(--muted-foreground) }
+.progress { display: flex; gap: 1.25rem; margin: 0; padding: 0; list-style: none; counter-reset: step; color: var(--muted-foreground) }
+.progress li { display: flex; align-items: center; gap: 0.5rem; margin: 0; white-space: nowrap; counter-increment: step }
+.progress li::before { content: counter(step); display: grid; place-items: center; width: 1.6rem; height: 1.6rem; border: 1px solid var(--border); border-radius: 50%; font-size: 0.8rem }
+.progress [aria-current] { color: var(--foreground); font-weight: 600 }
+.progress [aria-current]::before { border-color: transparent; background: var(--primary); color: var(--primary-foreground) }
+.progress .done::before { content: "✓"; border-color: currentColor; color: var(--primary-text) }
+
+/* Piles of cash, to count or to set aside */
+.trays { display: grid; grid-template-columns: repeat(auto-fit, minmax(min(21rem, 100%), 1fr)); gap: 1rem; align-items: start }
+.tray { display: grid; gap: 0.5rem }
+.tray h2 { display: flex; justify-content: space-between; gap: 1rem; margin-bottom: 0.25rem }
+.pile { display: grid; grid-template-columns: 1fr 4.25rem 4.75rem; align-items: center; gap: 0.25rem 0.5rem }
+.pile > input:not([type=checkbox]) { width: 100%; min-height: 2.75rem; font-size: 1.125rem; font-weight: 600; text-align: end; scroll-margin-bottom: 7rem }
+.pile > input::placeholder { font-weight: 400; opacity: 0.55 }
+.subtotal { text-align: end; font-variant-numeric: tabular-nums }
+.pick { grid-template-columns: auto 1fr auto 5rem; min-height: 2.25rem; font-weight: 400; cursor: pointer }
+.pick:has(:checked) > :not(input) { opacity: 0.4 }
+.count { max-width: none }
+.count:not(:has(.tray + .tray)) { max-width: 32rem }
+.count-bar { position: sticky; bottom: 0.75rem; display: flex; align-items: center; justify-content: space-between; gap: 1rem; padding-block: 0.75rem; box-shadow: 0 4px 20px #0002 }
+.count-bar p { display: grid; color: var(--muted-foreground) }
+.count-bar output { color: var(--foreground); font-size: 1.5rem; font-weight: 700; font-variant-numeric: tabular-nums; line-height: 1.2 }
+.count-bar button { min-height: 3rem; padding-inline: 1.5rem }
+
+@media print { .screen-only, .progress { display: none } }

@@ -4,9 +4,10 @@ import calls { CallError }
 import site
 import ./layout { Layout }
 import ./account_screen
-import ./board_screen
+import ./home_screen
 import ./people_screen
 import ./reset_screens
+import ./sheet_screen
 import ./sign_in { SignInForm }
 
 // The page's settings, which an ordinary app leaves as they are.

@@ -2,11 +2,10 @@
 import icons { Icon }
 import widgets/relative_time { RelativeTime }
 import ../../src/board { Summary }
-import ./layout { Shell }
 import ./start_dialog { StartDialog }
 
-view BoardScreen() at "/" in Shell {
-  live closings = await Server.board.open_closings()
+pub view Board() {
+  live closings = Server.board.open_closings()
   var is_starting = false
 
   <header>
@@ -16,9 +15,9 @@ view BoardScreen() at "/" in Shell {
       "Start a closing"
     </button>
   </header>
-  if @closings.is_empty() { <p class="empty">"No drawer is being counted."</p> }
+  if @closings?.size == 0 { <p class="empty">"No drawer is being counted."</p> }
   <ul class="tiles">
-    for closing in @closings { <ClosingTile closing={closing}/> }
+    for closing in @closings else [] { <ClosingTile closing={closing}/> }
   </ul>
   if @is_starting { <StartDialog on.close={@is_starting = false}/> }
 }

@@ -1,0 +1,95 @@
+// The form for a count or a recount, with a field for each denomination.
+import drafts
+import editing { Draft }
+import locale
+import widgets/dialog
+import ../../share/cash { Denomination, Kind, Pieces, Tally }
+import ./cash_views { Piece, dollars }
+
+// A field that's left empty means none.
+data Entry { key denomination: Denomination, pieces: Pieces? = none }
+
+const no_entries: List<Entry> = Denomination.all.map(denomination => Entry { denomination })
+
+table heading(kind: Kind) -> Str {
+  :bill => "Bills"
+  :roll => "Rolled coins"
+  :coin => "Loose coins"
+}
+
+// `name` tells this form's draft from the other's, so that a reload brings back the right one.
+pub view CountForm(name: Str, denominations: List<Denomination>, on.send: Tally) {
+  var draft = Draft.of(no_entries)
+  live so_far = Tally.from(it => entered(@draft[Int(it)].pieces))
+
+  fn send(entries: List<Entry>) -> Bool {
+    counted = Tally.from(it => entries[Int(it)].pieces else 0)
+    is_sure = await dialog.confirm(
+      "Send your {name} of {dollars(counted.total())}?",
+      detail: "{skipped_warning(denominations, counted)}You can't change it afterward.",
+      accept: "Send it",
+      decline: "Keep counting",
+    )
+
+    if is_sure { await on.send(counted) }
+    is_sure
+  }
+
+  <form
+    class="count"
+    edits={edit @draft}
+    key={name}
+    on.submit={if await send(form) { form.reset() }}
+  >
+    <div class="trays">
+      for kind in Kind.all if denominations.any(it => it.kind == kind) {
+        <section class="card tray">
+          <h2>{heading(kind)}</h2>
+          for i, denomination in denominations if denomination.kind == kind key denomination {
+            <PileField
+              denomination={denomination}
+              place={i}
+              pieces={edit @draft[Int(denomination)].pieces}
+              on.next={Window.focus(
+                if i + 1 < denominations.size { "pile-{i + 1}" } else { "send" }
+              )}
+            />
+          }
+        </section>
+      }
+    </div>
+    <drafts.Autosave name={name}/>
+    <div class="card count-bar">
+      <p>"Your {name} so far " <output>{dollars(@so_far.total())}</output></p>
+      <button id="send" class="primary">"Finish {name}"</button>
+    </div>
+  </form>
+}
+
+// Enter goes on to the next pile, so that she can keep one hand on the number pad.
+view PileField(denomination: Denomination, place: Int, edit pieces: Draft<Pieces?>, on.next) {
+  live number = entered(@pieces)
+
+  <div class="pile">
+    <label for="pile-{place}"><Piece denomination={denomination}/></label>
+    <input
+      id="pile-{place}"
+      inputmode="numeric"
+      enterkeyhint="next"
+      autocomplete="off"
+      placeholder="0"
+      autofocus={place == 0}
+      value={edit @pieces}
+      on.keydown.enter.prevent={on.next()}
+    />
+    <span class="subtotal" class.muted={@number == 0}>{dollars(denomination.times(@number))}</span>
+  </div>
+}
+
+fn entered(pieces: Draft<Pieces?>) -> Pieces { pieces.value() else 0 }
+
+fn skipped_warning(denominations: [Denomination], counted: Tally) -> Text {
+  skipped = denominations.filter(it => it.is_usual and counted.of(it) == 0)
+  if skipped.is_empty() { return "" }
+  "You've entered no {locale.list(skipped.map(it => it.label.lower_ascii()), :disjunction)}. "
+}

@@ -1,0 +1,51 @@
+// What a cashier gets once her count is final: how it came out, and what to leave and deposit.
+import icons { Icon }
+import ../../share/cash { Denomination, Tally }
+import ../../share/money { Usd }
+import ../../src/counting { Outcome }
+import ./cash_views { Piece, Stat, dollars, over_or_short, tone }
+
+pub view SetAside(outcome: Outcome) {
+  live difference = outcome.counted.total() - outcome.expected
+
+  <dl class="stats">
+    <Stat label="You counted" figure={dollars(outcome.counted.total())}/>
+    <Stat label="Expected" figure={dollars(outcome.expected)}/>
+    <Stat label="Result" figure={over_or_short(@difference)} class={tone(@difference)}/>
+  </dl>
+  <ShortChange wanted={outcome.change_wanted} change={outcome.split.change}/>
+  <div class="trays">
+    <PickList title="Leave in the drawer" id="change" tally={outcome.split.change}/>
+    <PickList title="Deposit" id="deposit" tally={outcome.split.deposit}/>
+  </div>
+  <div class="row screen-only">
+    <button on.click={Window.print()}><Icon name={icons.printer}/>"Print these lists"</button>
+    <a class="button ghost" href="/">"Back to your drawers"</a>
+  </div>
+}
+
+pub view ShortChange(wanted: Usd, change: Tally) {
+  if change.total() != wanted {
+    <p class="alert warning">
+      "These pieces can't make exactly {dollars(wanted)}, so tomorrow's change is {dollars(wanted - change.total())} less than that."
+    </p>
+  }
+}
+
+// She can tick off each pile as she moves it. The ticks only keep her place, and aren't saved.
+view PickList(title: Str, tally: Tally, ...section) {
+  live piles = Denomination.all.filter(it => tally.of(it) > 0)
+
+  <section class="card tray" ...>
+    <h2><span>{title}</span> " " <span class="number">{dollars(tally.total())}</span></h2>
+    if @piles.is_empty() { <p class="empty">"Nothing."</p> }
+    for denomination in @piles {
+      <label class="pile pick">
+        <input type="checkbox" data-never-store=""/>
+        <Piece denomination={denomination}/>
+        <strong>" × {tally.of(denomination)} "</strong>
+        <span class="subtotal">{dollars(denomination.times(tally.of(denomination)))}</span>
+      </label>
+    }
+  </section>
+}

@@ -1,0 +1,152 @@
+// A cashier's screens, read back figure by figure.
+import test_tabs { BrowserTab, css }
+import server/scenarios { becomes_true, wait }
+import ../share/cash { Denomination, Tally, tally }
+import ./board { new_shift }
+import ./change { busy_drawer }
+import ./counting { give_ann, miscounted, outcome }
+import ./main { play }
+
+with scenarios, test_tabs
+
+pub fn enter(tab: BrowserTab, counted: Tally) {
+  for it in Denomination.all {
+    if counted.of(it) > 0 { tab.type(it.label, "{counted.of(it)}") }
+  }
+}
+
+fn send(tab: BrowserTab, name: Str) {
+  tab.click("Finish {name}")
+  tab.click("Send it")
+}
+
+test "her drawer appears, and she counts it and gets her lists" {
+  play(() => {
+    shift = new_shift()
+    tab = shift.ann.open_tab("/")
+    expect tab.has_text(css("main"), "You have nothing to count.")
+    _ = give_ann(shift)
+    expect becomes_true(5s, () => tab.is_visible("Count Lane 1"))
+    wait(1s)
+    tab.click("Count Lane 1")
+    enter(tab, busy_drawer())
+    expect tab.texts(css(".subtotal")) == [
+      "$200.00", "$50.00", "$620.00", "$120.00", "$85.00", "$0.00", "$45.00", "$10.00", "$5.00",
+      "$0.00", "$0.00", "$0.00", "$0.00", "$7.50", "$2.90", "$1.10", "$0.42",
+    ]
+    expect tab.texts(css("output")) == ["$1,146.92"]
+
+    send(tab, "count")
+    expect tab.texts(css(".stats dd")) == ["$1,146.92", "$1,146.92", "Balanced"]
+    expect tab.texts(css(".tray h2")) == ["Leave in the drawer $150.00", "Deposit $996.92"]
+    expect tab.texts(css("#change .pile")) == [
+      "$10 bills × 2 $20.00", "$5 bills × 12 $60.00", "$1 bills × 44 $44.00",
+      "Quarter rolls × 1 $10.00", "Dime rolls × 1 $5.00", "Quarters × 28 $7.00", "Dimes × 25 $2.50",
+      "Nickels × 22 $1.10", "Pennies × 40 $0.40",
+    ]
+    expect tab.texts(css("#deposit .pile")) == [
+      "$100 bills × 2 $200.00", "$50 bills × 1 $50.00", "$20 bills × 31 $620.00",
+      "$10 bills × 10 $100.00", "$5 bills × 5 $25.00", "$1 bills × 1 $1.00", "Quarters × 2 $0.50",
+      "Dimes × 4 $0.40", "Pennies × 2 $0.02",
+    ]
+    expect tab.count(css(".alert")) == 0
+  })
+}
+
+test "she recounts the piles that could explain a difference, and sees it only afterward" {
+  play(() => {
+    shift = new_shift()
+    tab = shift.ann.open_tab("/count/{give_ann(shift)}")
+    enter(tab, miscounted(:twenty, 30))
+    send(tab, "count")
+    expect tab.texts(css(".pile label")) == ["$20 bills", "$10 bills", "Quarter rolls"]
+    expect tab.value("$20 bills") == "" and tab.texts(css("[aria-current=step]")) == ["Check"]
+    expect not ["1146.92", "1,146.92", "114692"].any(it => tab.received_text().contains(it))
+
+    enter(tab, tally([(:twenty, 30), (:ten, 13), (:quarter_roll, 1)]))
+    send(tab, "recount")
+    expect tab.texts(css(".stats dd")) == ["$1,136.92", "$1,146.92", "$10.00 short"]
+  })
+}
+
+test "she's told when the change can't be exact" {
+  play(() => {
+    shift = new_shift()
+    id = shift.sue.send(Server.board.start("Lane 1", shift.ann_id, 160, 150))
+    shift.ann.send(Server.counting.count(id, tally([(:twenty, 8)])))
+    tab = shift.ann.open_tab("/count/{id}")
+    expect tab.texts(css(".alert"))
+      == ["These pieces can't make exactly $150.00, so tomorrow's change is $10.00 less than that."]
+    expect tab.texts(css(".pile")) == ["$20 bills × 7 $140.00", "$20 bills × 1 $20.00"]
+  })
+}
+
+test "Enter goes to the next pile, and she's warned of piles that she skipped" {
+  play(() => {
+    shift = new_shift()
+    tab = shift.ann.open_tab("/count/{give_ann(shift)}")
+    enter(tab, tally([(:twenty, 1), (:ten, 1), (:one, 1), (:quarter, 1), (:dime, 1), (:penny, 1)]))
+    tab.press_in("$20 bills", "enter")
+    expect tab.is_focused("$10 bills")
+    tab.press_in("Pennies", "enter")
+    expect tab.is_focused("Finish count")
+    tab.click("Finish count")
+    expect tab.has_text(css("dialog"), "Send your count of $31.36?")
+    expect tab.has_text(css("dialog"), "You've entered no $5 bills or nickels.")
+    tab.click("Keep counting")
+    expect tab.value("$20 bills") == "1"
+    expect shift.ann.send(Server.counting.mine())[0].stage is :counting
+  })
+}
+
+test "something that isn't a number of pieces stops the count" {
+  play(() => {
+    shift = new_shift()
+    tab = shift.ann.open_tab("/count/{give_ann(shift)}")
+    tab.type("Quarters", each("-1", "7.50", "10000", "x"))
+    tab.click("Finish count")
+    expect not tab.is_visible("Send it") and tab.attribute("Quarters", "aria-invalid") == "true"
+  })
+}
+
+test "a half-finished count survives a reload" {
+  play(() => {
+    shift = new_shift()
+    tab = shift.ann.open_tab("/count/{give_ann(shift)}")
+    enter(tab, tally([(:twenty, 31), (:dime, 29)]))
+    wait(2s)
+    tab.reload()
+    expect tab.value("$20 bills") == "31" and tab.texts(css("output")) == ["$622.90"]
+  })
+}
+
+test "a count is taken once, whatever the network does" {
+  play(() => {
+    shift = new_shift()
+    id = give_ann(shift)
+    tab = shift.ann.open_tab("/count/{id}")
+    enter(tab, miscounted(:one, 54))
+    tab.click("Finish count")
+    tab.set_network(each(:lost_request(1), :lost_reply(1), :repeat(5s)))
+    tab.click("Send it")
+    wait(45s)
+    expect tab.texts(css(".pile label")) == ["$1 bills"] and tab.value("$1 bills") == ""
+    expect not tab.screen().contains("already")
+  })
+}
+
+test "a screen that's out of date can't replace her final count" {
+  play(() => {
+    shift = new_shift()
+    id = give_ann(shift)
+    tab = shift.ann.open_tab("/count/{id}")
+    enter(tab, miscounted(:one, 54))
+    tab.click("Finish count")
+    tab.set_network(:late_request(2s))
+    tab.click("Send it")
+    shift.ann.send(Server.counting.count(id, busy_drawer()))
+    wait(10s)
+    expect tab.screen().contains("Your count is already final, and it can't be changed.")
+    expect outcome(shift.ann, id).counted == busy_drawer()
+  })
+}
