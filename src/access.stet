@@ -1,7 +1,7 @@
 // Who may see and do what. Queries and mutations get their rows from these functions, and don't
 // test the user themselves.
 import calls
-import server/backend { User }
+import server/backend { Staff, Tx, User }
 import server/members { Member }
 import server/private_rows
 import ../share/cash { Denomination, Tally }
@@ -72,4 +72,29 @@ pub fn to_recount(db: State, user: User, id: Str, counted: Tally) -> List<Denomi
   stored = db.expected.get(id) else panic("a closing is saved with its total")
   amount = stored.read(private_rows.read_as(id))?.latest.amount else panic("its owner is its id")
   recount.to_recount(counted, amount)
+}
+
+// ## Supervising
+
+// Returns a closing and its totals, to review or to change.
+pub fn supervised(db: State, staff: Staff, id: Str) -> (Closing, Expected) {
+  claim if succeeds { result.0.cashier_id != staff.id }
+
+  closing = db.closings.get(id) else fail calls.not_found("There's no such closing.")
+  check_not_own(closing, staff.id)
+  totals = expected(db, User.of_staff(staff), id) else panic("a closing is saved with its total")
+  (closing, totals)
+}
+
+// The same, for a change. The rules go by `tx.user_id`, which a proof can't tell is `staff.id`.
+pub fn supervised_in(db: State, staff: Staff, tx: Tx, id: Str) -> (Closing, Expected) {
+  (closing, totals) = supervised(db, staff, id)
+  check_not_own(closing, tx.user_id)
+  (closing, totals)
+}
+
+fn check_not_own(closing: Closing, person_id: Str) {
+  if closing.cashier_id == person_id {
+    fail calls.forbidden("This is your own drawer, so another supervisor has to review it.")
+  }
 }

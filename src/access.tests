@@ -1,13 +1,16 @@
+import calls { Seen }
 import server/access_test { Customer }
 import server/scenarios { TestClient, anonymous }
 import server/two_worlds
 import ./account { joined, signed_in }
+import ./board { new_shift }
 import ./board { new_shift }
 import ./change { busy_drawer }
 import ./closing
 import ./counting { miscounted }
 import ./main { play }
 import ./people { invited }
+import ./review { Standing }
 
 // This fails if a user can see or change what's another's, or use what's only for staff. It finds
 // each export by itself. What's meant to be shared is listed here.
@@ -34,6 +37,36 @@ test "only staff can tell what a member's email address is" with scenarios {
   })
 }
 
+// Either total has her recount the same piles, though she's short of one and over the other.
+test "a cashier can't tell what her total is, before her count or during the recount"
+    with scenarios {
+  set_time_limit(5m)
+  has_counted = each(false, true)
+  two_worlds.run(
+    play,
+    worlds => {
+      shift = new_shift()
+      _ = worlds.secretly_either(
+        owner: shift.sue,
+        outsiders: [shift.ann, shift.bo, anonymous()],
+        () => shift.sue.post_call(Server.board.start("Lane 1", shift.ann_id, 1_146.93, 150)),
+        () => shift.sue.post_call(Server.board.start("Lane 1", shift.ann_id, 1_146.90, 150)),
+      )
+
+      id = copy shift.ann.send(Server.counting.mine())[0].id
+      if has_counted { shift.ann.send(Server.counting.count(id, busy_drawer())) }
+
+      // Only one of the worlds has the total that's guessed here.
+      guess = Seen.of(Standing { id, stage: :counting, expected: 1_146.93, cashier_note: "" })
+      for outsider in [shift.ann, shift.bo, anonymous()] {
+        _ = outsider.post_call(Server.review.sign_off(guess, "Fine"))
+      }
+    },
+    // A recount makes the count final, and she's then meant to see the total.
+    except: ["POST /_calls/counting/recount"],
+  )
+}
+
 // List what a lower role may use after `except`, so that a route that's added later is refused too.
 const only_for_admins = """
   /_calls/people/* except /_calls/people/list /_calls/people/invite /_calls/people/withdraw
@@ -51,7 +84,7 @@ fn set_up_users(name: Str) -> Customer {
   Customer {
     people: [user],
     staff: [copy admin, copy clerk],  // They may see every user's data.
-    staff_only: ["/_calls/people/*", "/_calls/board/*"],
+    staff_only: ["/_calls/people/*", "/_calls/board/*", "/_calls/review/*"],
     refused: [(signed_out, "/_calls/account/me"), (clerk, only_for_admins)],
     leavers: [(leaver, admin.new_call(Server.people.set_disabled(leaver_id, true)))],
   }

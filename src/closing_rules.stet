@@ -59,6 +59,18 @@ pub fn is_split_right(was: Closing?, now: Closing?) -> Bool {
     and final_count.split == change.split(final_count.tally, closing.change_wanted)
 }
 
+// Only a final count is signed off, and only an unfinished one is canceled. Nothing changes after.
+pub fn is_properly_ended(was: Closing?, now: Closing?, author: Author, expected: Usd?) -> Bool {
+  if was?.ending is not none { return false }
+  closing = now else return true
+  ending = closing.ending else return true
+  author.may_supervise(closing) and ending.by.person_id == author.id and match ending.verdict {
+    :canceled => closing.final_count is none
+    :signed_off => closing.final_count is some(final_count)
+      and (final_count.tally.total() == expected or not ending.note.is_blank())
+  }
+}
+
 // Each new figure is in its author's name, and the ones before it stay on record.
 pub fn keeps_figures(was: Expected?, now: Expected?, author: Author) -> Bool {
   expected = now else return false

@@ -116,6 +116,15 @@ pub State is saved_state.Stored {
     )
     proved require split_right
 
+    properly_ended = tx.keeps_rule(
+      "a supervisor ends a closing for good, and explains any difference",
+      closings.all_changes(before.closings, (id, was, now) => {
+        amount = expected.get(id)?.read(private_rows.read_as(id))?.latest.amount
+        closing_rules.is_properly_ended(was, now, author, amount)
+      }),
+    )
+    proved require properly_ended
+
     keeps_figures = tx.keeps_rule(
       "only a supervisor enters the total of an unfinished closing, and earlier figures are kept",
       expected.all_changes(before.expected, (id, was, now) => {

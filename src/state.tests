@@ -3,7 +3,7 @@
 import ../share/cash { Tally, tally }
 import ../share/money { DrawerTotal }
 import ./change { Split }
-import ./closing { Figure, FinalCount, FirstCount, Stamp }
+import ./closing { Ending, Figure, FinalCount, FirstCount, Note, Stamp, Verdict }
 
 // Ann and Bo are cashiers. Anyone else is a supervisor.
 fn is_allowed(user_id: Str, before: State, make_edit: fn(edit State)) -> Bool {
@@ -136,4 +136,33 @@ test "only a supervisor who isn't its cashier enters a total, and earlier figure
   expect not may_enter("sam", started(), corrected_by("sue"))
   expect not may_enter("sam", started(), Expected { latest: figure(40, "sam") })
   expect not may_enter("sam", started(), none)
+}
+
+fn ended(closing: Closing, verdict: Verdict, person_id: Str, note: Note = "") -> Closing {
+  Closing { ..closing, ending: Ending { verdict, by: stamp(person_id), note } }
+}
+
+test "only a supervisor who didn't count it ends a closing, in their own name" {
+  done = recounted(tally([(:ten, 3)]))
+  expect may_save("sam", done, ended(done, :signed_off, "sam"))
+  expect not may_save("bo", done, ended(done, :signed_off, "bo"))
+  expect not may_save("sam", done, ended(done, :signed_off, "sue"))
+  own = Closing { ..done, cashier_id: "sam" }
+  expect not may_save("sam", own, ended(own, :signed_off, "sam"))
+}
+
+test "only a final count is signed off, with a note if it's off, and it can't be canceled" {
+  short = recounted(tally([(:ten, 2)]))
+  expect may_save("sue", short, ended(short, :signed_off, "sue", note: "Looked into it."))
+  expect not may_save("sue", short, ended(short, :signed_off, "sue"))
+  expect not may_save("sue", short, ended(short, :canceled, "sue", note: "Oops"))
+  expect not may_save("sue", recounting(), ended(recounting(), :signed_off, "sue", note: "Fine"))
+  expect may_save("sue", recounting(), ended(recounting(), :canceled, "sue", note: "Oops"))
+}
+
+test "a closing that has ended never changes, and nor does its total" {
+  canceled = ended(started(), :canceled, "sue", note: "Oops")
+  expect not may_save("sue", canceled, started())
+  expect not may_save("sue", canceled, Closing { ..canceled, change_wanted: 10 })
+  expect not may_enter("sam", canceled, corrected_by("sam"))
 }

@@ -1,0 +1,123 @@
+// A supervisor's side of one closing: its whole record, and signing it off or canceling it.
+import calls { Seen }
+import server/backend { Staff, Tx }
+import ../share/money { Usd }
+import ../share/stages { Stage }
+import ./access
+import ./account
+import ./closing { Closing, Ending, Expected, FinalCount, FirstCount, Note, Stamp, Verdict }
+import ./recount
+import ./recount { Explanation }
+import ./state { State }
+
+// What a supervisor's decision rests on. It's refused if any of this has changed since they saw it.
+pub data Standing { key id: Text, stage: Stage, expected: Usd, cashier_note: Text }
+
+pub data EnteredTotal { amount: Usd, by: Text, at: Moment }
+
+pub data Decision { verdict: Verdict, by: Text, at: Moment, note: Text }
+
+pub data Record {
+  standing: Standing,
+  drawer: Text,
+  cashier: Text,
+  change_wanted: Usd,
+  totals: List<EnteredTotal>,  // oldest first
+  first_count: FirstCount?,
+  final_count: FinalCount?,
+  explanations: List<Explanation>,  // of the difference that's left in the final count
+  decision: Decision?,
+}
+
+export query record(staff: Staff, db: State, id: Text) -> Record {
+  (closing, expected) = access.supervised(db, staff, id)
+  Record {
+    standing: standing(id, closing, expected),
+    drawer: closing.drawer,
+    cashier: account.name_of(db, closing.cashier_id),
+    change_wanted: closing.change_wanted,
+    totals: (expected.earlier + [expected.latest]).map(figure => EnteredTotal {
+      amount: figure.amount,
+      by: account.name_of(db, figure.entered.person_id),
+      at: figure.entered.at,
+    }),
+    first_count: closing.first_count,
+    final_count: closing.final_count,
+    explanations: closing.final_count.map(
+      it => recount.explanations(it.tally, expected.latest.amount)
+    ) else [],
+    decision: closing.ending.map(ending => Decision {
+      verdict: ending.verdict,
+      by: account.name_of(db, ending.by.person_id),
+      at: ending.by.at,
+      note: ending.note,
+    }),
+  }
+}
+
+fn standing(id: Str, closing: Closing, expected: Expected) -> Standing {
+  Standing {
+    id,
+    stage: closing.stage(),
+    expected: expected.latest.amount,
+    cashier_note: closing.cashier_note,
+  }
+}
+
+export mutation sign_off(
+  staff: Staff,
+  edit db: State,
+  edit tx: Tx,
+  seen: Seen<Standing>,
+  note: Note,
+) {
+  id = seen.value.id
+  (closing, expected) = unfinished(db, staff, tx, id)
+  final_count = closing.final_count else fail calls.invalid("The count isn't final yet.")
+  seen.check_unchanged(standing(id, closing, expected))
+  if final_count.tally.total() != expected.latest.amount and note.is_blank() {
+    fail calls.invalid("Say what you found out about the difference.", field: "note")
+  }
+
+  db.closings.put(id, ended(closing, :signed_off, tx, note))
+}
+
+export mutation cancel(
+  staff: Staff,
+  edit db: State,
+  edit tx: Tx,
+  seen: Seen<Standing>,
+  note: Note,
+) {
+  id = seen.value.id
+  (closing, expected) = unfinished(db, staff, tx, id)
+  if closing.final_count is not none {
+    fail calls.invalid("The count is final now, so it has to be reviewed and can't be canceled.")
+  }
+
+  seen.check_unchanged(standing(id, closing, expected))
+  if note.is_blank() {
+    fail calls.invalid("Say why it's being canceled.", field: "note")
+  }
+
+  db.closings.put(id, ended(closing, :canceled, tx, note))
+}
+
+fn unfinished(db: State, staff: Staff, tx: Tx, id: Str) -> (Closing, Expected) {
+  (closing, expected) = access.supervised_in(db, staff, tx, id)
+  if closing.ending is some(ending) {
+    done = if ending.verdict is :signed_off { "signed off" } else { "canceled" }
+    fail calls.invalid(
+      "{account.name_of(db, ending.by.person_id)} has already {done} this closing."
+    )
+  }
+
+  (closing, expected)
+}
+
+fn ended(closing: Closing, verdict: Verdict, tx: Tx, note: Note) -> Closing {
+  Closing {
+    ..closing,
+    ending: Ending { verdict, by: Stamp { person_id: tx.user_id, at: tx.now }, note },
+  }
+}

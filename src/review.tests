@@ -1,0 +1,104 @@
+import tasks
+import server/scenarios { TestClient }
+import ../share/cash { Pieces, tally }
+import ./account { signed_in }
+import ./board { Shift, new_shift }
+import ./change { busy_drawer }
+import ./counting { give_ann, miscounted }
+import ./main { play }
+import ./people
+
+with scenarios
+
+// Ann enters 54 ones where there should be 45, and then recounts them as `ones`.
+pub fn recounted_as(shift: Shift, ones: Pieces, drawer: closing.DrawerName = "Lane 1") -> Text {
+  id = give_ann(shift, drawer: drawer)
+  shift.ann.send(Server.counting.count(id, miscounted(:one, 54)))
+  shift.ann.send(Server.counting.recount(id, tally([(:one, ones)])))
+  id
+}
+
+pub fn seen_by(supervisor: TestClient, id: Str) -> Seen<Standing> {
+  Seen.of(supervisor.send(Server.review.record(id)).standing)
+}
+
+test "the record has both counts, and what could explain the difference that's left" {
+  play(() => {
+    shift = new_shift()
+    found = shift.sue.send(Server.review.record(recounted_as(shift, 44)))
+    expect found.first_count?.tally == miscounted(:one, 54)
+    expect found.final_count?.tally == miscounted(:one, 44)
+    expect found.explanations.map(it => (it.denomination, it.actual))
+      == [(:one, 45), (:penny_roll, 2), (:dollar_coin, 1), (:half_dollar, 2)]
+  })
+}
+
+test "a difference isn't signed off without a note, though a balanced count is" {
+  play(() => {
+    shift = new_shift()
+    (sue, short, balanced) = (copy shift.sue, recounted_as(shift, 44), recounted_as(shift, 45))
+    sue.send(Server.review.sign_off(seen_by(sue, balanced), ""))
+    expect sue.send(Server.review.sign_off(seen_by(sue, short), " ")) fails e and e.field == "note"
+    sue.send(Server.review.sign_off(seen_by(sue, short), "Gave a dollar too much."))
+    expect sue.send(Server.review.record(short)).decision?.note == "Gave a dollar too much."
+    expect sue.send(Server.board.open_closings()).is_empty()
+  })
+}
+
+test "a count is signed off only when it's final, and canceled only until then" {
+  play(() => {
+    shift = new_shift()
+    id = give_ann(shift)
+    before = seen_by(shift.sue, id)
+    expect shift.sue.send(Server.review.sign_off(before, "Fine")) fails e
+      and e.message == "The count isn't final yet."
+    shift.ann.send(Server.counting.count(id, busy_drawer()))
+    expect shift.sue.send(Server.review.cancel(before, "Wrong lane")) fails e
+      and e.message.contains("can't be canceled")
+  })
+}
+
+test "a canceled closing keeps its count, takes no more, and frees its drawer" {
+  play(() => {
+    shift = new_shift()
+    (sue, id) = (copy shift.sue, give_ann(shift))
+    shift.ann.send(Server.counting.count(id, miscounted(:one, 54)))
+    expect sue.send(Server.review.cancel(seen_by(sue, id), "")) fails e and e.field == "note"
+    sue.send(Server.review.cancel(seen_by(sue, id), "Ann went home."))
+    expect shift.ann.send(Server.counting.sheet(id)).step is :canceled
+    expect shift.ann.send(Server.counting.recount(id, busy_drawer())) fails e
+      and e.message == "A supervisor has canceled this closing."
+    expect sue.send(Server.review.record(id)).first_count?.tally == miscounted(:one, 54)
+    _ = give_ann(shift)
+  })
+}
+
+test "of two supervisors who sign off at once, the second is told who did" {
+  play(() => {
+    simulate(only: [], () => {
+      shift = new_shift()
+      signing = Server.review.sign_off(seen_by(shift.sue, recounted_as(shift, 45)), "")
+      both = [copy shift.sue, signed_in("admin")]
+      replies = tasks.map_index(2, i => both[i].post_call(signing))
+      expect replies.count(reply => reply.status() == 200) == 1
+      expect replies.count(reply => reply.contains("has already signed off this closing")) == 1
+    })
+  })
+}
+
+test "a cashier can't review her own drawer, even once she's been promoted" {
+  play(() => {
+    shift = new_shift()
+    (done, open) = (recounted_as(shift, 45), give_ann(shift))
+    if each(false, true) {
+      signed_in("admin").send(Server.people.set_role(shift.ann_id, :supervisor))
+    }
+
+    expect shift.ann.send(Server.review.record(open)) fails e and e.kind is :forbidden
+    expect shift.ann.send(Server.review.cancel(seen_by(shift.sue, open), "No")) fails e
+      and e.kind is :forbidden
+    expect shift.ann.send(Server.review.sign_off(seen_by(shift.sue, done), "")) fails e
+      and e.kind is :forbidden
+    shift.ann.send(Server.counting.count(open, busy_drawer()))
+  })
+}
