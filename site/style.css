@@ -21,7 +21,11 @@ fieldset[name=code] { display: contents }
 
 /* A closing on the board */
 .tiles { display: grid; grid-template-columns: repeat(auto-fill, minmax(min(17rem, 100%), 1fr)); gap: 1rem; padding: 0; list-style: none }
-.tile { position: relative; display: grid; gap: 0.5rem; align-content: start }
+.tile { position: relative; display: grid; gap: 0.5rem; align-content: start; margin: 0 }
+.tile:has(.covers):hover { border-color: var(--primary) }
+.covers { color: inherit; text-decoration: none }
+.covers::after { content: ""; position: absolute; inset: 0 }
+.result { font-size: 1.5rem; font-weight: 700; line-height: 1.2 }
 
 /* A little picture of a bill, a roll or a coin */
 .piece { display: inline-flex; align-items: center; gap: 0.75rem; white-space: nowrap }
@@ -62,5 +66,18 @@ fieldset[name=code] { display: contents }
 .count-bar p { display: grid; color: var(--muted-foreground) }
 .count-bar output { color: var(--foreground); font-size: 1.5rem; font-weight: 700; font-variant-numeric: tabular-nums; line-height: 1.2 }
 .count-bar button { min-height: 3rem; padding-inline: 1.5rem }
+
+/* A supervisor's review */
+h1 .badge { vertical-align: middle }
+.review { display: grid; grid-template-columns: minmax(0, 1fr); gap: 2rem; align-items: start }
+@media (min-width: 56rem) { .review { grid-template-columns: minmax(0, 3fr) minmax(0, 2fr) } }
+.review mark { padding: 0.1em 0.4em; margin-inline-end: -0.4em; border-radius: 0.3em; font-weight: 700 }
+.explanations ul { margin: 0.5rem 0 0; padding-inline-start: 1.25rem; list-style: disc }
+.note { margin: 0; padding: 0.5rem 1rem; border-inline-start: 3px solid var(--primary); color: inherit; white-space: pre-wrap; overflow-wrap: anywhere }
+.note small { color: var(--muted-foreground) }
+.timeline { margin: 0.5rem 0 0; padding: 0; list-style: none }
+.timeline li { position: relative; margin: 0 0 0 0.3rem; padding: 0 0 1rem 1.25rem; border-inline-start: 2px solid var(--border) }
+.timeline li:last-child { border-color: transparent }
+.timeline li::before { content: ""; position: absolute; inset: 0.35rem auto auto -0.375rem; width: 0.625rem; height: 0.625rem; border-radius: 50%; background: var(--primary) }
 
 @media print { .screen-only, .progress { display: none } }

@@ -8,22 +8,16 @@ import ./access
 import ./account
 import ./closing { Closing, DrawerName, Expected, Figure, Stamp }
 import ./state { database, State }
-
-pub data Summary { key id: Text, drawer: Text, cashier: Text, started_at: Moment }
+import ./summaries
+import ./summaries { Summary }
 
 pub data Cashier { key id: Text, name: Text }
 
-export query open_closings(_: Staff, db: State) -> List<Summary> {
-  db.closings.all_by(it => it.unfinished).map(row => summary(db, row.key(), row.value()))
-}
-
-fn summary(db: State, id: Str, closing: Closing) -> Summary {
-  Summary {
-    id,
-    drawer: closing.drawer,
-    cashier: account.name_of(db, closing.cashier_id),
-    started_at: closing.started.at,
-  }
+// The closings that haven't been signed off or canceled, oldest first.
+export query open_closings(staff: Staff, db: State) -> List<Summary> {
+  db.closings
+    .all_by(it => it.unfinished)
+    .map(row => summaries.of(db, staff, row.key(), row.value()))
 }
 
 // The people who can be given a drawer.

@@ -1,0 +1,108 @@
+// One closing's whole record, where a supervisor reviews it.
+import locale
+import ../../src/closing { FinalCount }
+import ../../src/recount { Slip }
+import ../../src/review { Decision, Record }
+import ./cash_views { StageBadge, Stat, dollars, over_or_short, tone }
+import ./counts_table { CountsTable }
+import ./decision_forms { CancelForm, SignOffForm }
+import ./layout { Shell }
+import ./set_aside { ShortChange }
+import ./timeline { Timeline }
+
+view ReviewScreen(id: Text) at "/closings/{id}" in Shell {
+  live record = await Server.review.record(id)
+
+  <title>"Review {@record.drawer}"</title>
+  <header>
+    <hgroup>
+      <h1>{@record.drawer} " " <StageBadge stage={@record.standing.stage}/></h1>
+      <p>
+        {@record.cashier}
+        if @record.totals.first() is some(total) { " · {locale.moment_date(total.at, :full)}" }
+      </p>
+    </hgroup>
+  </header>
+  <Figures record={@record}/>
+  <div class="review">
+    <div class="stack">
+      <h2>"Counts"</h2>
+      if @record.first_count is some(first) {
+        <CountsTable first={first} final_count={@record.final_count}/>
+      } else {
+        <p class="empty">"{@record.cashier} hasn't sent a count."</p>
+      }
+    </div>
+    <div class="stack">
+      <h2>"Review"</h2>
+      <NextStep record={@record}/>
+      <Timeline record={@record}/>
+    </div>
+  </div>
+}
+
+view Figures(record: Record) {
+  <dl class="stats">
+    <Stat label="Expected" figure={dollars(record.standing.expected)}/>
+    if record.final_count is some(final_count) {
+      difference = final_count.tally.total() - record.standing.expected
+      <Stat label="Counted" figure={dollars(final_count.tally.total())}/>
+      <Stat label="Result" figure={over_or_short(difference)} class={tone(difference)}/>
+      <Stat label="Change left" figure={dollars(final_count.split.change.total())}/>
+      <Stat label="Deposit" figure={dollars(final_count.split.deposit.total())}/>
+    } else {
+      <Stat label="Change to leave" figure={dollars(record.change_wanted)}/>
+    }
+  </dl>
+  if record.final_count is some(final_count) {
+    <ShortChange wanted={record.change_wanted} change={final_count.split.change}/>
+  }
+}
+
+view NextStep(record: Record) {
+  if record.decision is some(decision) {
+    <DecisionNote decision={decision}/>
+  } else if record.final_count is some(final_count) {
+    if not record.explanations.is_empty() {
+      <Explanations record={record} final_count={final_count}/>
+    }
+    <SignOffForm
+      standing={record.standing}
+      drawer={record.drawer}
+      is_balanced={final_count.tally.total() == record.standing.expected}
+    />
+  } else {
+    <p class="alert">
+      "Keep this screen out of {record.cashier}'s sight until the count is final."
+    </p>
+    <CancelForm standing={record.standing}/>
+  }
+}
+
+view DecisionNote(decision: Decision) {
+  if not decision.note.is_blank() {
+    <blockquote class="note">
+      <small>"{decision.by}'s note"</small><p>{decision.note}</p>
+    </blockquote>
+  }
+}
+
+table slip_label(slip: Slip) -> Str {
+  :swapped_digits => "swapped digits"
+  :miscount       => "a miscount"
+  :skipped        => "a skipped pile"
+}
+
+view Explanations(record: Record, final_count: FinalCount) {
+  <div class="card explanations">
+    <p>"If it's still a slip in counting, any one of these would explain it:"</p>
+    <ul>
+      for it in record.explanations {
+        <li>
+          "{it.denomination.label}: {it.actual} and not {final_count.tally.of(it.denomination)} "
+          <span class="muted">"({slip_label(it.slip)})"</span>
+        </li>
+      }
+    </ul>
+  </div>
+}

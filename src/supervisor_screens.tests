@@ -1,0 +1,108 @@
+// A supervisor's screens, read back figure by figure.
+import test_tabs { BrowserTab, css }
+import server/scenarios { becomes_true, wait }
+import ../share/cash { tally }
+import ./board { new_shift }
+import ./change { busy_drawer }
+import ./counting { give_ann, miscounted }
+import ./main { play }
+import ./review { recounted_as }
+
+with scenarios, test_tabs
+
+fn column(tab: BrowserTab, place: Int) -> Text {
+  tab.texts(css("tbody tr > :nth-child({place})")).join(",")
+}
+
+test "the board follows each drawer, and shows figures only for a final count" {
+  play(() => {
+    shift = new_shift()
+    _ = (recounted_as(shift, 47), recounted_as(shift, 45, drawer: "Lane 2"))
+    (tab, id) = (shift.sue.open_tab("/"), give_ann(shift, drawer: "Lane 3"))
+    expect tab.texts(css("#to-review h3")) == ["Lane 1", "Lane 2"]
+    expect tab.texts(css(".result")) == ["$2.00 over", "Balanced"]
+    expect tab.texts(css(".deposit")) == ["$998.92 to deposit", "$996.92 to deposit"]
+    expect becomes_true(5s, () => tab.texts(css("#under-way .badge")) == ["Counting"])
+    shift.ann.send(Server.counting.count(id, miscounted(:one, 54)))
+    expect becomes_true(5s, () => tab.texts(css("#under-way .badge")) == ["Recounting"])
+    expect not tab.has_text(css("#under-way"), "$")
+  })
+}
+
+test "a supervisor sees every count and the difference, explains it, and signs off" {
+  play(() => {
+    shift = new_shift()
+    id = give_ann(shift)
+    shift.ann.send(Server.counting.count(id, miscounted(:twenty, 30)))
+    shift.ann.send(Server.counting.recount(id, tally([
+      (:twenty, 30), (:ten, 13), (:quarter_roll, 1),
+    ])))
+    tab = shift.sue.open_tab("/")
+    tab.click("Lane 1")
+    expect tab.texts(css(".stats dd"))
+      == ["$1,146.92", "$1,136.92", "$10.00 short", "$150.00", "$986.92"]
+    expect column(tab, 2) == "2,1,30,12,17,45,1,1,30,29,22,42"
+    expect column(tab, 3) == ",,30,13,,,1,,,,," and tab.texts(css("mark")) == ["13"]
+    expect column(tab, 4).starts_with("$200.00,$50.00,$600.00,$130.00,$85.00,")
+    expect column(tab, 5) == "0,0,0,2,12,44,1,1,28,25,22,40"
+    expect column(tab, 6) == "2,1,30,11,5,1,0,0,2,4,0,2"
+    expect tab.texts(css(".explanations li")) == [
+      "$10 bills: 14 and not 13 (a miscount)",
+      "$5 bills: 19 and not 17 (a miscount)",
+      "Quarter rolls: 2 and not 1 (a miscount)",
+      "Dime rolls: 3 and not 1 (a miscount)",
+    ]
+
+    tab.click("Sign off")
+    expect tab.is_visible("Say what you found out about the difference.")
+    tab.type("What explains the difference?", "A ten was given as a one.")
+    tab.click("Sign off")
+    expect tab.is_visible("No count is waiting for you.")
+
+    tab.visit("/closings/{id}")
+    expect tab.texts(css(".note p")) == ["A ten was given as a one."]
+      and not tab.is_visible("Sign off")
+    expect tab.texts(css(".timeline p")) == [
+      "sue entered an expected total of $1,146.92.",
+      "ann counted $1,126.92 ($20.00 short), and was asked to recount $20 bills, $10 bills, and quarter rolls.",
+      "ann's recount came to $1,136.92.",
+      "sue signed it off.",
+    ]
+  })
+}
+
+test "the review follows a count that comes in, even days late" {
+  play(() => {
+    shift = new_shift()
+    id = give_ann(shift)
+    wait(72h)
+    tab = shift.sue.open_tab("/closings/{id}")
+    expect tab.texts(css(".stats dd")) == ["$1,146.92", "$150.00"]
+    shift.ann.send(Server.counting.count(id, busy_drawer()))
+    expect becomes_true(5s, () => tab.is_visible("ann counted $1,146.92, which matched."))
+    expect tab.texts(css("thead th")) == ["Pile", "Count", "Value", "Leave", "Deposit"]
+    expect tab.is_visible("Sign off") and not tab.is_visible("Cancel this closing")
+  })
+}
+
+test "a supervisor cancels a closing, and its cashier is told, though not why" {
+  play(() => {
+    shift = new_shift()
+    id = give_ann(shift)
+    (office, till) = (shift.sue.open_tab("/closings/{id}"), shift.ann.open_tab("/count/{id}"))
+    office.click("Cancel this closing")
+    office.type("Reason", "That total is Lane 2's.")
+    office.click("Cancel it")
+    expect office.is_visible("sue canceled it.")
+    expect becomes_true(5s, () => till.screen().contains("A supervisor has canceled this closing"))
+    expect not till.received_text().contains("Lane 2")
+  })
+}
+
+test "a cashier who opens the supervisor's address is refused" {
+  play(() => {
+    shift = new_shift()
+    tab = shift.ann.open_tab("/closings/{give_ann(shift)}")
+    expect tab.is_visible("Go to the closings") and not tab.received_text().contains("146.92")
+  })
+}
