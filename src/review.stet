@@ -1,17 +1,21 @@
 // A supervisor's side of one closing: its whole record, and signing it off or canceling it.
-import calls { Seen }
+import calls { Edit, Seen }
 import server/backend { Staff, Tx }
-import ../share/money { Usd }
+import server/private_rows { Private }
+import ../share/money { ChangeAmount, DrawerTotal, Usd }
 import ../share/stages { Stage }
 import ./access
 import ./account
-import ./closing { Closing, Ending, Expected, FinalCount, FirstCount, Note, Stamp, Verdict }
+import ./closing { Closing, Ending, Expected, Figure, FinalCount, FirstCount, Note, Stamp, Verdict }
 import ./recount
 import ./recount { Explanation }
 import ./state { State }
 
 // What a supervisor's decision rests on. It's refused if any of this has changed since they saw it.
 pub data Standing { key id: Text, stage: Stage, expected: Usd, cashier_note: Text }
+
+// What a supervisor entered, and may correct.
+pub data Amounts { expected: DrawerTotal, change_wanted: ChangeAmount }
 
 pub data EnteredTotal { amount: Usd, by: Text, at: Moment }
 
@@ -21,7 +25,7 @@ pub data Record {
   standing: Standing,
   drawer: Text,
   cashier: Text,
-  change_wanted: Usd,
+  amounts: Amounts,
   totals: List<EnteredTotal>,  // oldest first
   first_count: FirstCount?,
   final_count: FinalCount?,
@@ -35,7 +39,7 @@ export query record(staff: Staff, db: State, id: Text) -> Record {
     standing: standing(id, closing, expected),
     drawer: closing.drawer,
     cashier: account.name_of(db, closing.cashier_id),
-    change_wanted: closing.change_wanted,
+    amounts: amounts(closing, expected),
     totals: (expected.earlier + [expected.latest]).map(figure => EnteredTotal {
       amount: figure.amount,
       by: account.name_of(db, figure.entered.person_id),
@@ -62,6 +66,38 @@ fn standing(id: Str, closing: Closing, expected: Expected) -> Standing {
     expected: expected.latest.amount,
     cashier_note: closing.cashier_note,
   }
+}
+
+fn amounts(closing: Closing, expected: Expected) -> Amounts {
+  Amounts { expected: expected.latest.amount, change_wanted: closing.change_wanted }
+}
+
+export mutation correct(
+  staff: Staff,
+  edit db: State,
+  edit tx: Tx,
+  id: Text,
+  typed: Edit<Amounts>,
+) -> Amounts {
+  (closing, expected) = unfinished(db, staff, tx, id)
+  corrected = typed.over(amounts(closing, expected))
+  if corrected.change_wanted != closing.change_wanted {
+    if closing.final_count is not none {
+      fail calls.invalid("The cashier already has the lists, so the change has to stay as it is.")
+    }
+
+    db.closings.put(id, Closing { ..closing, change_wanted: corrected.change_wanted })
+  }
+
+  if corrected.expected != expected.latest.amount {
+    latest = Figure { amount: corrected.expected, entered: stamp(tx) }
+    db.expected.put(id, Private(id, Expected {
+      latest,
+      earlier: expected.earlier + [expected.latest],
+    }))
+  }
+
+  corrected
 }
 
 export mutation sign_off(
@@ -116,8 +152,7 @@ fn unfinished(db: State, staff: Staff, tx: Tx, id: Str) -> (Closing, Expected) {
 }
 
 fn ended(closing: Closing, verdict: Verdict, tx: Tx, note: Note) -> Closing {
-  Closing {
-    ..closing,
-    ending: Ending { verdict, by: Stamp { person_id: tx.user_id, at: tx.now }, note },
-  }
+  Closing { ..closing, ending: Ending { verdict, by: stamp(tx), note } }
 }
+
+fn stamp(tx: Tx) -> Stamp { Stamp { person_id: tx.user_id, at: tx.now } }

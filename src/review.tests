@@ -4,7 +4,7 @@ import ../share/cash { Pieces, tally }
 import ./account { signed_in }
 import ./board { Shift, new_shift }
 import ./change { busy_drawer }
-import ./counting { give_ann, miscounted }
+import ./counting { give_ann, miscounted, outcome }
 import ./main { play }
 import ./people
 
@@ -20,6 +20,16 @@ pub fn recounted_as(shift: Shift, ones: Pieces, drawer: closing.DrawerName = "La
 
 pub fn seen_by(supervisor: TestClient, id: Str) -> Seen<Standing> {
   Seen.of(supervisor.send(Server.review.record(id)).standing)
+}
+
+// A correction by someone who is looking at the amounts that `give_ann` entered.
+pub fn correcting(
+  id: Str,
+  expected: DrawerTotal,
+  change_wanted: ChangeAmount,
+) -> calls.ExportCall<Amounts> {
+  was = Amounts { expected: 1_146.92, change_wanted: 150 }
+  Server.review.correct(id, Edit.of(was, Amounts { expected, change_wanted }))
 }
 
 test "the record has both counts, and what could explain the difference that's left" {
@@ -99,6 +109,43 @@ test "a cashier can't review her own drawer, even once she's been promoted" {
       and e.kind is :forbidden
     expect shift.ann.send(Server.review.sign_off(seen_by(shift.sue, done), "")) fails e
       and e.kind is :forbidden
+    expect shift.ann.send(correcting(open, 1, 150)) fails e and e.kind is :forbidden
     shift.ann.send(Server.counting.count(open, busy_drawer()))
+  })
+}
+
+test "a count is checked against the corrected amounts" {
+  play(() => {
+    shift = new_shift()
+    id = give_ann(shift)
+    _ = shift.sue.send(correcting(id, 1_145.92, 200))
+    shift.ann.send(Server.counting.count(id, miscounted(:one, 44)))
+    expect outcome(shift.ann, id).split.change.total() == 200
+    expect shift.sue.send(Server.review.record(id)).totals.map(it => it.amount)
+      == [1_146.92, 1_145.92]
+  })
+}
+
+test "the change can't be corrected once the count is final, nor the total once it's signed off" {
+  play(() => {
+    shift = new_shift()
+    id = recounted_as(shift, 45)
+    expect shift.sue.send(correcting(id, 1_146.92, 200)) fails e
+      and e.message.contains("already has the lists")
+    shift.sue.send(Server.review.sign_off(seen_by(shift.sue, id), ""))
+    expect shift.sue.send(correcting(id, 1_000, 150)) fails e
+      and e.message == "sue has already signed off this closing."
+  })
+}
+
+test "a total that someone else has corrected isn't signed off or overwritten unseen" {
+  play(() => {
+    shift = new_shift()
+    id = recounted_as(shift, 45)
+    balanced = seen_by(shift.sue, id)
+    _ = signed_in("admin").send(correcting(id, 1_246.92, 150))
+    expect shift.sue.send(Server.review.sign_off(balanced, "All there.")) fails e
+      and e.code == "changed_elsewhere"
+    expect shift.sue.send(correcting(id, 1_000, 150)) fails e and e.code == "changed_elsewhere"
   })
 }

@@ -106,3 +106,21 @@ test "a cashier who opens the supervisor's address is refused" {
     expect tab.is_visible("Go to the closings") and not tab.received_text().contains("146.92")
   })
 }
+
+test "a supervisor corrects a mistyped total, and both figures stay on record" {
+  play(() => {
+    shift = new_shift()
+    tab = shift.sue.open_tab("/closings/{recounted_as(shift, 54)}")
+    tab.click("Correct amounts")
+    expect tab.count(css("dialog input")) == 1
+    tab.type("Expected total", "1,155.92")
+    tab.click("Save")
+    expect tab.texts(css(".stats dd"))[..3] == ["$1,155.92", "$1,155.92", "Balanced"]
+    expect tab.texts(css(".timeline p")) == [
+      "sue entered an expected total of $1,146.92.",
+      "ann counted $1,155.92 ($9.00 over), and was asked to recount $1 bills.",
+      "ann's recount came to $1,155.92.",
+      "sue corrected the expected total to $1,155.92.",
+    ]
+  })
+}

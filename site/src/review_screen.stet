@@ -1,9 +1,11 @@
 // One closing's whole record, where a supervisor reviews it.
+import icons { Icon }
 import locale
 import ../../src/closing { FinalCount }
 import ../../src/recount { Slip }
 import ../../src/review { Decision, Record }
 import ./cash_views { StageBadge, Stat, dollars, over_or_short, tone }
+import ./correction_dialog { CorrectionDialog }
 import ./counts_table { CountsTable }
 import ./decision_forms { CancelForm, SignOffForm }
 import ./layout { Shell }
@@ -12,6 +14,7 @@ import ./timeline { Timeline }
 
 view ReviewScreen(id: Text) at "/closings/{id}" in Shell {
   live record = await Server.review.record(id)
+  var is_correcting = false
 
   <title>"Review {@record.drawer}"</title>
   <header>
@@ -22,7 +25,13 @@ view ReviewScreen(id: Text) at "/closings/{id}" in Shell {
         if @record.totals.first() is some(total) { " · {locale.moment_date(total.at, :full)}" }
       </p>
     </hgroup>
+    if @record.decision is none {
+      <button on.click={@is_correcting = true}><Icon name={icons.pencil}/>"Correct amounts"</button>
+    }
   </header>
+  if @is_correcting {
+    <CorrectionDialog record={@record} on.close={@is_correcting = false}/>
+  }
   <Figures record={@record}/>
   <div class="review">
     <div class="stack">
@@ -51,11 +60,11 @@ view Figures(record: Record) {
       <Stat label="Change left" figure={dollars(final_count.split.change.total())}/>
       <Stat label="Deposit" figure={dollars(final_count.split.deposit.total())}/>
     } else {
-      <Stat label="Change to leave" figure={dollars(record.change_wanted)}/>
+      <Stat label="Change to leave" figure={dollars(record.amounts.change_wanted)}/>
     }
   </dl>
   if record.final_count is some(final_count) {
-    <ShortChange wanted={record.change_wanted} change={final_count.split.change}/>
+    <ShortChange wanted={record.amounts.change_wanted} change={final_count.split.change}/>
   }
 }
 

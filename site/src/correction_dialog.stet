@@ -1,0 +1,32 @@
+// The form with which a supervisor corrects what was entered for a closing.
+import editing { Draft }
+import widgets/dialog
+import ../../src/review { Record }
+import ./layout { MoneyField }
+
+pub view CorrectionDialog(record: Record, on.close) {
+  var draft = Draft.of(record.amounts)
+
+  <dialog.Dialog aria-label="Correct the amounts" on.close={on.close()}>
+    <h2>"Correct the amounts"</h2>
+    <form
+      edits={edit @draft}
+      key={record.standing.id}
+      data-never-store=""
+      on.submit={
+        await Server.review.correct(record.standing.id, form)
+        on.close()
+      }
+    >
+      <MoneyField label="Expected total" value={edit @draft.expected}/>
+      <p class="hint">"The earlier figure stays on record."</p>
+      if record.final_count is none {
+        <MoneyField label="Change to leave" value={edit @draft.change_wanted}/>
+      }
+      <footer>
+        <button type="button" on.click={on.close()}>"Cancel"</button>
+        <button class="primary">"Save"</button>
+      </footer>
+    </form>
+  </dialog.Dialog>
+}
