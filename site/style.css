@@ -60,6 +60,7 @@ fieldset[name=code] { display: contents }
 .subtotal { text-align: end; font-variant-numeric: tabular-nums }
 .pick { grid-template-columns: auto 1fr auto 5rem; min-height: 2.25rem; font-weight: 400; cursor: pointer }
 .pick:has(:checked) > :not(input) { opacity: 0.4 }
+.note-form { display: grid; grid-template-columns: 1fr auto; align-items: end; max-width: none }
 .count { max-width: none }
 .count:not(:has(.tray + .tray)) { max-width: 32rem }
 .count-bar { position: sticky; bottom: 0.75rem; display: flex; align-items: center; justify-content: space-between; gap: 1rem; padding-block: 0.75rem; box-shadow: 0 4px 20px #0002 }

@@ -1,5 +1,5 @@
 // A cashier's side of a closing: she counts, perhaps recounts, and then gets her lists.
-import calls
+import calls { Edit }
 import server/backend { Tx, User }
 import ../share/cash { Denomination, Tally }
 import ../share/money { Usd }
@@ -7,13 +7,20 @@ import ../share/stages { Stage }
 import ./access
 import ./change
 import ./change { Split }
-import ./closing { Closing, FinalCount, FirstCount }
+import ./closing { Closing, FinalCount, FirstCount, Note }
 import ./state { State }
 
 pub data MyDrawer { key id: Text, drawer: Text, started_at: Moment, stage: Stage }
 
 // What she's shown once her count is final.
-pub data Outcome { counted: Tally, expected: Usd, change_wanted: Usd, split: Split }
+pub data Outcome {
+  counted: Tally,
+  expected: Usd,
+  change_wanted: Usd,
+  split: Split,
+  note: Note,
+  is_signed_off: Bool,
+}
 
 pub type Step = count | recount(asked: List<Denomination>) | set_aside(Outcome) | canceled
 
@@ -36,6 +43,8 @@ export query sheet(user: User, db: State, id: Text) -> Sheet {
       expected: access.expected(db, user, id)?.latest.amount else panic("her count is final"),
       change_wanted: closing.change_wanted,
       split: final_count.split,
+      note: closing.cashier_note,
+      is_signed_off: closing.stage() is :signed_off,
     })
   } else if closing.ending is not none {
     :canceled
@@ -63,6 +72,18 @@ export mutation recount(user: User, edit db: State, edit tx: Tx, id: Text, again
   counted = Tally.from(it => if first.asked.has(it) { again.of(it) } else { first.tally.of(it) })
   make_final(edit closing, counted, tx.now)
   db.closings.put(id, closing)
+}
+
+// She can't change her count, but she can say what she knows about it.
+export mutation leave_note(user: User, edit db: State, id: Text, note: Edit<Note>) -> Note {
+  var closing = access.own_closing(db, user, id)
+  if closing.stage() is not :to_review {
+    fail calls.invalid("You can only leave a note while your count is waiting for review.")
+  }
+
+  closing.cashier_note = note.over(closing.cashier_note)
+  db.closings.put(id, closing)
+  closing.cashier_note
 }
 
 fn countable(db: State, user: User, id: Str) -> Closing {

@@ -149,3 +149,23 @@ test "a total that someone else has corrected isn't signed off or overwritten un
     expect shift.sue.send(correcting(id, 1_000, 150)) fails e and e.code == "changed_elsewhere"
   })
 }
+
+test "only the cashier leaves a note, and a supervisor can't sign off without seeing it" {
+  play(() => {
+    shift = new_shift()
+    id = recounted_as(shift, 44)
+    without_note = seen_by(shift.sue, id)
+    noting = Server.counting.leave_note(id, Edit.of("", "One was torn."))
+    expect shift.sue.send(noting) fails e and e.kind is :not_found
+    _ = shift.ann.send(noting)
+    expect shift.sue.send(Server.review.sign_off(without_note, "Unknown")) fails e
+      and e.code == "changed_elsewhere"
+
+    shift.sue.send(Server.review.sign_off(seen_by(shift.sue, id), "Found the torn one."))
+    for too_late_or_early in [id, give_ann(shift)] {
+      expect shift.ann.send(
+        Server.counting.leave_note(too_late_or_early, Edit.of("", "Hi"))
+      ) fails e and e.message.contains("waiting for review")
+    }
+  })
+}

@@ -124,3 +124,18 @@ test "a supervisor corrects a mistyped total, and both figures stay on record" {
     ]
   })
 }
+
+test "the supervisor reads the cashier's note, and she sees that it's been signed off" {
+  play(() => {
+    shift = new_shift()
+    id = recounted_as(shift, 45)
+    till = shift.ann.open_tab("/count/{id}")
+    till.type("Anything that the supervisor should know?", "We're low on fives.")
+    till.click("Save note")
+    office = shift.sue.open_tab("/closings/{id}")
+    expect office.texts(css(".note p")) == ["We're low on fives."]
+    office.click("Sign off")
+    expect becomes_true(5s, () => till.is_visible("A supervisor has signed off this count."))
+    expect not till.is_visible("Save note")
+  })
+}

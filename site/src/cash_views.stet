@@ -1,4 +1,4 @@
-// The small pieces that show money, on both the cashier's screens and the supervisor's.
+// The small pieces that are on both the cashier's screens and the supervisor's.
 import locale
 import ../../share/cash { Denomination }
 import ../../share/money { Usd }
@@ -36,3 +36,9 @@ pub view StageBadge(stage: Stage) {
 
 // One figure in a `<dl class="stats">`.
 pub view Stat(label: Str, figure: Str, ...dd) {<div><dt>{label}</dt><dd ...>{figure}</dd></div>}
+
+pub view WrittenNote(author: Str, text: Str) {
+  if not text.is_blank() {
+    <blockquote class="note"><small>"{author} wrote"</small><p>{text}</p></blockquote>
+  }
+}

@@ -3,8 +3,8 @@ import icons { Icon }
 import locale
 import ../../src/closing { FinalCount }
 import ../../src/recount { Slip }
-import ../../src/review { Decision, Record }
-import ./cash_views { StageBadge, Stat, dollars, over_or_short, tone }
+import ../../src/review { Record }
+import ./cash_views { StageBadge, Stat, WrittenNote, dollars, over_or_short, tone }
 import ./correction_dialog { CorrectionDialog }
 import ./counts_table { CountsTable }
 import ./decision_forms { CancelForm, SignOffForm }
@@ -44,6 +44,7 @@ view ReviewScreen(id: Text) at "/closings/{id}" in Shell {
     </div>
     <div class="stack">
       <h2>"Review"</h2>
+      <WrittenNote author={@record.cashier} text={@record.standing.cashier_note}/>
       <NextStep record={@record}/>
       <Timeline record={@record}/>
     </div>
@@ -70,7 +71,7 @@ view Figures(record: Record) {
 
 view NextStep(record: Record) {
   if record.decision is some(decision) {
-    <DecisionNote decision={decision}/>
+    <WrittenNote author={decision.by} text={decision.note}/>
   } else if record.final_count is some(final_count) {
     if not record.explanations.is_empty() {
       <Explanations record={record} final_count={final_count}/>
@@ -85,14 +86,6 @@ view NextStep(record: Record) {
       "Keep this screen out of {record.cashier}'s sight until the count is final."
     </p>
     <CancelForm standing={record.standing}/>
-  }
-}
-
-view DecisionNote(decision: Decision) {
-  if not decision.note.is_blank() {
-    <blockquote class="note">
-      <small>"{decision.by}'s note"</small><p>{decision.note}</p>
-    </blockquote>
   }
 }
 

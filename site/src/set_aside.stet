@@ -1,11 +1,14 @@
 // What a cashier gets once her count is final: how it came out, and what to leave and deposit.
+import editing { Draft }
 import icons { Icon }
+import widgets/toasts
 import ../../share/cash { Denomination, Tally }
 import ../../share/money { Usd }
+import ../../src/closing { Note }
 import ../../src/counting { Outcome }
-import ./cash_views { Piece, Stat, dollars, over_or_short, tone }
+import ./cash_views { Piece, Stat, WrittenNote, dollars, over_or_short, tone }
 
-pub view SetAside(outcome: Outcome) {
+pub view SetAside(id: Text, outcome: Outcome) {
   live difference = outcome.counted.total() - outcome.expected
 
   <dl class="stats">
@@ -18,10 +21,38 @@ pub view SetAside(outcome: Outcome) {
     <PickList title="Leave in the drawer" id="change" tally={outcome.split.change}/>
     <PickList title="Deposit" id="deposit" tally={outcome.split.deposit}/>
   </div>
+  if outcome.is_signed_off {
+    <p class="alert success">"A supervisor has signed off this count."</p>
+    <WrittenNote author="You" text={outcome.note}/>
+  } else {
+    <NoteForm id={id} note={outcome.note}/>
+  }
   <div class="row screen-only">
     <button on.click={Window.print()}><Icon name={icons.printer}/>"Print these lists"</button>
     <a class="button ghost" href="/">"Back to your drawers"</a>
   </div>
+}
+
+view NoteForm(id: Text, note: Note) {
+  var draft = Draft.of(note)
+
+  <form
+    class="card screen-only note-form"
+    edits={edit @draft}
+    key={id}
+    on.submit={
+      await Server.counting.leave_note(id, form)
+      toasts.show("The supervisor will see your note.", kind: :success)
+    }
+  >
+    <div>
+      <label>
+        "Anything that the supervisor should know?"
+        <textarea rows="1" value={edit @draft}></textarea>
+      </label>
+    </div>
+    <button>"Save note"</button>
+  </form>
 }
 
 pub view ShortChange(wanted: Usd, change: Tally) {

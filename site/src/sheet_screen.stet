@@ -38,7 +38,7 @@ view SheetScreen(id: Text) at "/count/{id}" in Shell {
         on.send={await Server.counting.recount(id, value)}
       />
     }
-    :set_aside(outcome) => <SetAside outcome={outcome}/>
+    :set_aside(outcome) => <SetAside id={id} outcome={outcome}/>
     :canceled => {
       <p class="empty">"A supervisor has canceled this closing, so there's nothing to count."</p>
       <a href="/">"Back to your drawers"</a>
