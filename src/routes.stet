@@ -5,6 +5,7 @@ import ./account
 import ./account_mail
 import ./board
 import ./counting
+import ./history
 import ./people
 import ./reset
 import ./review
@@ -22,6 +23,7 @@ pub fn add(edit router: backend.Router) {
   account.add_routes(edit router)
   board.add_routes(edit router)
   counting.add_routes(edit router)
+  history.add_routes(edit router)
   people.add_routes(edit router)
   reset.add_routes(edit router)
   review.add_routes(edit router)

@@ -15,6 +15,7 @@ pub type UserName = Text
 
 pub data ClosingIndexes {
   cashier: store.Index<Text>,
+  started: store.Index<Moment>,
   unfinished: store.Index<Moment>,  // by when it was started, until it's signed off or canceled
   under_way: store.Index<Text>,     // by the drawer's name, while it's being counted
 }
@@ -22,6 +23,7 @@ pub data ClosingIndexes {
 pub ClosingIndexes is store.Indexes<Text, Closing> {
   fn add_keys(edit self, _id: Text, closing: Closing) {
     @cashier.add(closing.cashier_id)
+    @started.add(closing.started.at)
     if closing.ending is none { @unfinished.add(closing.started.at) }
     if closing.stage().is_under_way() { @under_way.add_unique(unicode.name_key(closing.drawer)) }
   }

@@ -55,6 +55,10 @@ view SupervisorLinks() {
       <Icon name={icons.layout_grid}/>
       "Closings"
     </a>
+    <a href="/history" aria-current={if @section == "history" { "page" }}>
+      <Icon name={icons.calendar_days}/>
+      "History"
+    </a>
     <a href="/people" aria-current={if @section == "people" { "page" }}>
       <Icon name={icons.users}/>
       "People"

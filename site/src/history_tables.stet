@@ -1,0 +1,95 @@
+// The tables of a month's closings.
+import fields
+import locale
+import extra/data_table
+import extra/data_table { DataTable }
+import ../../share/money { Usd }
+import ../../share/stages { Stage }
+import ../../src/summaries { Summary }
+import ./cash_views { StageBadge, dollars, over_or_short, tone }
+import ./totals
+
+data ClosingRow {
+  id: Text,
+  started_at: Moment,
+  drawer: Text,
+  cashier: Text,
+  stage: Stage,
+  difference: Usd?,
+  deposit: Usd?,
+}
+
+ClosingRow is fields.Fields
+
+pub view ClosingsTable(closings: List<Summary>) {
+  live rows = closings.map(it => ClosingRow {
+    id: it.id,
+    started_at: it.started_at,
+    drawer: it.drawer,
+    cashier: it.cashier,
+    stage: it.stage,
+    difference: it.figures?.difference,
+    deposit: it.figures?.deposit,
+  })
+
+  live columns = [
+    data_table.column("drawer", "Drawer", filter: true),
+    data_table.column("started_at", "Started", searchable: false),
+    data_table.column("cashier", "Cashier", filter: true),
+    data_table.column("stage", "Status", searchable: false),
+    data_table.column("difference", "Result"),
+    data_table.column("deposit", "Deposit"),
+  ]
+  live table = data_table.table(@rows, row => row.id, @columns)
+
+  <DataTable table={@table} label="Closings" id="closings">
+    view cell(row, field) {
+      match field {
+        "drawer" => <a class="row-link" href="/closings/{row.id}">{row.drawer}</a>
+        "started_at" => "{locale.date_time(row.started_at)}"
+        "stage" => <StageBadge stage={row.stage}/>
+        "difference" => if row.difference is some(amount) {
+          <span class={tone(amount)}>{over_or_short(amount)}</span>
+        }
+        "deposit" => "{row.deposit.map(dollars) else ""}"
+        else => "{@table.cell_text(row, field)}"
+      }
+    }
+  </DataTable>
+}
+
+data CashierRow { id: Text, name: Text, counts: Int, balanced: Int, short: Usd, over: Usd }
+
+CashierRow is fields.Fields
+
+pub view CashiersTable(closings: List<Summary>) {
+  live columns = [
+    data_table.column("name", "Cashier"),
+    data_table.column("counts", "Final counts"),
+    data_table.column("balanced", "Balanced"),
+    data_table.column("short", "Short"),
+    data_table.column("over", "Over"),
+  ]
+  live rows = by_cashier(closings)
+  live table =
+    data_table.table(@rows, row => row.id, @columns, default_sort: "name", is_paged: false)
+
+  <data_table.Table table={@table} label="Cashiers" id="cashiers">
+    view cell(row, field) {
+      match field {
+        "short" => "{dollars(row.short)}"
+        "over" => "{dollars(row.over)}"
+        else => "{@table.cell_text(row, field)}"
+      }
+    }
+  </data_table.Table>
+}
+
+fn by_cashier(closings: [Summary]) -> List<CashierRow> {
+  names = Map.of(closings, it => (it.cashier_id, it.cashier))
+  names.map((id, name) => {
+    totals.Totals { counts, balanced, short, over, .. } =
+      totals.add_up(closings.filter(it => it.cashier_id == id))
+    CashierRow { id, name, counts, balanced, short, over }
+  })
+}

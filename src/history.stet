@@ -1,0 +1,12 @@
+// Past closings, for supervisors.
+import server/backend { Staff }
+import ./state { State }
+import ./summaries
+import ./summaries { Summary }
+
+// The closings that were started in this time, newest first. The page works out the two moments,
+// since it knows the store's time zone.
+export query between(staff: Staff, db: State, from: Moment, before: Moment) -> List<Summary> {
+  newest_first = db.closings.all_by(it => it.started).from(from).before(before).reversed()
+  newest_first.map(row => summaries.of(db, staff, row.key(), row.value()))
+}

@@ -1,0 +1,76 @@
+import test_tabs { css, open_blank_tab }
+import server/scenarios { wait }
+import ../share/cash { tally }
+import ./account { sign_in_by_form }
+import ./board { Shift, new_shift }
+import ./counting { give_ann }
+import ./main { play }
+import ./review { recounted_as, seen_by }
+
+with scenarios, test_tabs
+
+// Ann is $1 short, $2 over and then balanced, and has one closing canceled. Bo is $20 short.
+fn close_five_drawers(shift: Shift) {
+  _ = (recounted_as(shift, 44), recounted_as(shift, 47), recounted_as(shift, 45))
+  shift.sue.send(Server.review.cancel(seen_by(shift.sue, give_ann(shift)), "Wrong lane"))
+  id = shift.sue.send(Server.board.start("=Deli", shift.bo_id, 220, 100))
+  shift.bo.send(Server.counting.count(id, tally([(:twenty, 10)])))
+  shift.bo.send(Server.counting.recount(id, tally([(:twenty, 10)])))
+}
+
+test "a month's closings are listed and added up, for the store and for each cashier" {
+  play(() => {
+    shift = new_shift()
+    close_five_drawers(shift)
+    tab = shift.sue.open_tab("/")
+    tab.click("History")
+    expect tab.texts(css("h1")) == ["March 2027"]
+    expect tab.texts(css(".stats dd")) == ["$3,091.76", "1 of 4", "$21.00", "$2.00"]
+    expect tab.texts(css("#cashiers tbody td, #cashiers tbody th"))
+      == ["ann", "3", "1", "$1.00", "$2.00", "bo", "1", "0", "$20.00", "$0.00"]
+    expect tab.texts(css("#closings tbody tr > :nth-child(5)"))
+      == ["$20.00 short", "", "Balanced", "$2.00 over", "$1.00 short"]
+    expect tab.texts(css("#closings tbody tr > :nth-child(6)"))
+      == ["$100.00", "", "$996.92", "$998.92", "$995.92"]
+
+    tab.click("Earlier month")
+    expect tab.is_visible("No closing was started in this month.") and tab.is_disabled("Download")
+  })
+}
+
+test "the spreadsheet has each closing's figures, and no formula" {
+  play(() => {
+    shift = new_shift()
+    close_five_drawers(shift)
+    tab = shift.sue.open_tab("/history")
+    tab.click("Download")
+    lines = tab.downloads()[0].text().replace("\"", "").lines().map(line => Text(line))
+    expect tab.downloads()[0].name == "closings-2027-03.csv" and lines.size == 6
+    expect lines[1] == "2027-03-01,'=Deli,bo,To review,220.00,200.00,-20.00,100.00"
+    expect lines[2] == "2027-03-01,Lane 1,ann,Canceled,,,,"
+  })
+}
+
+test "a closing late on a month's last night belongs to that month, by the store's clock" {
+  play(() => {
+    wait(30 * 24h + 19h)  // It's then 9 in the evening of March 31 in Los Angeles.
+    shift = new_shift()
+    _ = recounted_as(shift, 45)
+    tab = open_blank_tab()
+    tab.set_time_zone("America/Los_Angeles")
+    tab.visit("/history?month=2027-03")
+    sign_in_by_form(tab, "sue", "a-password")
+    expect tab.is_visible("1 of 1")
+    tab.click("Later month")
+    expect tab.is_visible("No closing was started in this month.")
+  })
+}
+
+test "a cashier can't read the history" {
+  play(() => {
+    shift = new_shift()
+    expect shift.ann.open_tab("/history").is_visible("Only supervisors can see the history.")
+    expect shift.ann.send(Server.history.between(Moment.epoch(), Clock.now())) fails e
+      and e.kind is :forbidden
+  })
+}
