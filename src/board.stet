@@ -13,6 +13,13 @@ import ./summaries { Summary }
 
 pub data Cashier { key id: Text, name: Text }
 
+// A drawer that has been closed before, and the change that it was last given.
+pub data KnownDrawer { name: Text, change_wanted: ChangeAmount }
+
+// Drawers are suggested from this many of the latest closings, so a retired one drops out by
+// itself.
+const remembered_closings = 200
+
 // The closings that haven't been signed off or canceled, oldest first.
 export query open_closings(staff: Staff, db: State) -> List<Summary> {
   db.closings
@@ -29,6 +36,23 @@ export query cashiers(_: Staff) -> List<Cashier> {
     .sorted_by(cashier => unicode.name_key(cashier.name))
 }
 
+// The drawers that have been closed lately, apart from those that are being counted now.
+export query free_drawers(_: Staff, db: State) -> List<KnownDrawer> {
+  var latest = Map<Text, KnownDrawer>()
+  for closing in db.closings.all().reversed().limit(remembered_closings).values() {
+    known = KnownDrawer { name: closing.drawer, change_wanted: closing.change_wanted }
+    _ = latest.get_or_insert(unicode.name_key(closing.drawer), known)
+  }
+
+  latest.values()
+    .filter(it => not is_under_way(db, it.name))
+    .sorted_by(it => unicode.name_key(it.name))
+}
+
+fn is_under_way(db: State, drawer: Str) -> Bool {
+  db.closings.find(it => it.under_way, unicode.name_key(drawer)) is not none
+}
+
 export mutation start(
   _: Staff,
   edit db: State,
@@ -43,7 +67,7 @@ export mutation start(
     fail calls.invalid("Choose one of the cashiers who work here now.", field: "cashier_id")
   }
 
-  if db.closings.find(it => it.under_way, unicode.name_key(drawer)) is not none {
+  if is_under_way(db, drawer) {
     fail calls.invalid("That drawer is already being counted.", field: "drawer")
   }
 

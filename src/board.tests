@@ -1,7 +1,10 @@
 import test_tabs { css }
 import server/scenarios { TestClient, anonymous }
+import ../share/cash { tally }
 import ./main { play }
 import ./people { invited }
+import ./counting
+import ./review
 
 with scenarios
 
@@ -26,6 +29,30 @@ test "a supervisor starts a closing, and sees it on the board" with test_tabs {
     tab.type("Change to leave", "150")
     tab.click("Start")
     expect tab.texts(css(".tile h3")) == ["Lane 1"] and tab.has_text(css(".tile"), "bo")
+  })
+}
+
+test "a drawer that's free is suggested, with the change that it last had" with test_tabs {
+  play(() => {
+    Shift { sue, ann, ann_id, .. } = new_shift()
+    for change in [ChangeAmount.of(100), ChangeAmount.of(120)] {
+      id = sue.send(Server.board.start("Deli", ann_id, 20, change else never))
+      ann.send(Server.counting.count(id, tally([(:twenty, 1)])))
+    }
+
+    _ = sue.send(Server.board.start("Deck", ann_id, 900, 150))
+    tab = sue.open_tab("/")
+    tab.click("Start a closing")
+    tab.type("Drawer", "de")
+    expect tab.texts(css("[role=option]")) == ["Deli"]
+    tab.click(css("[role=option]"))
+    tab.type("Cashier", "bo")
+    tab.type("Expected total", "1,146.92")
+    tab.click("Start")
+    started = sue.send(Server.board.open_closings()).last() else never
+    amounts = sue.send(Server.review.record(started.id)).amounts
+    expect (started.drawer, started.cashier) == ("Deli", "bo")
+    expect amounts.expected == 1_146.92 and amounts.change_wanted == 120
   })
 }
 

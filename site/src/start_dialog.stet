@@ -1,10 +1,15 @@
 // The form with which a supervisor starts a closing.
+import text_search
+import widgets/combobox
 import widgets/dialog
 import ../../src/board
-import ./layout { Field, MoneyField }
+import ./layout { MoneyField }
 
 pub view StartDialog(on.close) {
   live cashiers = Server.board.cashiers()
+  live drawers = Server.board.free_drawers()
+  var drawer = ""
+  live usual_change = @drawers?.first_where(it => it.name == @drawer)?.change_wanted
 
   <dialog.Dialog aria-label="New closing" on.close={on.close()}>
     <h2>"New closing"</h2>
@@ -14,7 +19,24 @@ pub view StartDialog(on.close) {
         on.close()
       }
     >
-      <Field label="Drawer" name="drawer" placeholder="Lane 1" autocomplete="off" required/>
+      <div>
+        <label>
+          "Drawer"
+          <combobox.Combobox
+            name="drawer"
+            placeholder="Such as Lane 1"
+            required
+            text={@drawer}
+            options={(@drawers else [])
+              .map(it => it.name)
+              .filter(it => text_search.contains(it, @drawer))}
+            on.input={@drawer = value}
+            on.pick={@drawer = value}
+          >
+            view row(name) { {name} }
+          </combobox.Combobox>
+        </label>
+      </div>
       <div>
         <label>
           "Cashier"
@@ -33,7 +55,7 @@ pub view StartDialog(on.close) {
       <p class="hint">
         "All the cash that the drawer should hold, including this morning's change. The cashier won't see it until the count is final."
       </p>
-      <MoneyField label="Change to leave" name="change_wanted"/>
+      <MoneyField label="Change to leave" name="change_wanted" value={@usual_change}/>
       <footer>
         <button type="button" on.click={on.close()}>"Cancel"</button>
         <button class="primary">"Start"</button>
