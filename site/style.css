@@ -3,7 +3,8 @@
 /* The green of a banknote, on warm paper. */
 @palette { color: #1f6b45; gray: warm }
 
-:root { --radius: 0.75rem }
+/* A little larger than usual, since it's read standing up, at a till. */
+:root { --radius: 0.625rem; --font-size: 0.9375rem }
 
 /* The frame, and signing in */
 .account { display: flex; align-items: center; gap: 0.5rem; color: inherit; text-decoration: none }
@@ -22,6 +23,10 @@ fieldset[name=code] { display: contents }
 /* A closing on the board */
 .tiles { display: grid; grid-template-columns: repeat(auto-fill, minmax(min(17rem, 100%), 1fr)); gap: 1rem; padding: 0; list-style: none }
 .tile { position: relative; display: grid; gap: 0.5rem; align-content: start; margin: 0 }
+.tile > *, .timeline p, .note p { margin-block: 0 }
+.tile h3 { font-size: 1.125rem }
+.tile small { display: block }
+main.flow > section:not(.card) { padding-top: 0; border-top: 0 }
 .tile:has(.covers):hover { border-color: var(--primary) }
 .covers { color: inherit; text-decoration: none }
 .covers::after { content: ""; position: absolute; inset: 0 }
@@ -42,7 +47,9 @@ fieldset[name=code] { display: contents }
 .face-of-penny { background: #e3ab85 }
 
 /* The cashier's steps */
-.lead { color: var(--muted-foreground) }
+.stats { margin-bottom: 1.5rem }
+.lead { max-width: none; color: var(--muted-foreground) }
+#top { scroll-margin-top: 6rem }
 .progress { display: flex; gap: 1.25rem; margin: 0; padding: 0; list-style: none; counter-reset: step; color: var(--muted-foreground) }
 .progress li { display: flex; align-items: center; gap: 0.5rem; margin: 0; white-space: nowrap; counter-increment: step }
 .progress li::before { content: counter(step); display: grid; place-items: center; width: 1.6rem; height: 1.6rem; border: 1px solid var(--border); border-radius: 50%; font-size: 0.8rem }
@@ -53,14 +60,17 @@ fieldset[name=code] { display: contents }
 /* Piles of cash, to count or to set aside */
 .trays { display: grid; grid-template-columns: repeat(auto-fit, minmax(min(21rem, 100%), 1fr)); gap: 1rem; align-items: start }
 .tray { display: grid; gap: 0.5rem }
+.tray > *, .count-bar > * { margin-block: 0 }
 .tray h2 { display: flex; justify-content: space-between; gap: 1rem; margin-bottom: 0.25rem }
 .pile { display: grid; grid-template-columns: 1fr 4.25rem 4.75rem; align-items: center; gap: 0.25rem 0.5rem }
 .pile > input:not([type=checkbox]) { width: 100%; min-height: 2.75rem; font-size: 1.125rem; font-weight: 600; text-align: end; scroll-margin-bottom: 7rem }
 .pile > input::placeholder { font-weight: 400; opacity: 0.55 }
+.pile > :not(label, input, strong, .piece, .subtotal) { grid-area: 2 / 1 / 3 / -1; margin: 0; text-align: end }
 .subtotal { text-align: end; font-variant-numeric: tabular-nums }
-.pick { grid-template-columns: auto 1fr auto 5rem; min-height: 2.25rem; font-weight: 400; cursor: pointer }
+.pick { grid-template-columns: auto 1fr auto 5rem; column-gap: 0.75rem; min-height: 2.25rem; font-weight: 400; cursor: pointer }
+.pick > * { grid-column: auto; grid-row: 1; margin: 0 }
+.pick strong { font-size: 1.125rem; font-variant-numeric: tabular-nums }
 .pick:has(:checked) > :not(input) { opacity: 0.4 }
-.note-form { display: grid; grid-template-columns: 1fr auto; align-items: end; max-width: none }
 .count { max-width: none }
 .count:not(:has(.tray + .tray)) { max-width: 32rem }
 .count-bar { position: sticky; bottom: 0.75rem; display: flex; align-items: center; justify-content: space-between; gap: 1rem; padding-block: 0.75rem; box-shadow: 0 4px 20px #0002 }
@@ -69,10 +79,15 @@ fieldset[name=code] { display: contents }
 .count-bar button { min-height: 3rem; padding-inline: 1.5rem }
 
 /* A supervisor's review */
-h1 .badge { vertical-align: middle }
-.review { display: grid; grid-template-columns: minmax(0, 1fr); gap: 2rem; align-items: start }
+h1 .badge { vertical-align: middle; letter-spacing: normal }
+.review { display: grid; grid-template-columns: minmax(0, 1fr); gap: 2rem 3rem; align-items: start }
 @media (min-width: 56rem) { .review { grid-template-columns: minmax(0, 3fr) minmax(0, 2fr) } }
 .review mark { padding: 0.1em 0.4em; margin-inline-end: -0.4em; border-radius: 0.3em; font-weight: 700 }
+@media (max-width: 36rem) {
+  .stats dd { font-size: 1.375rem }
+  .review .face { display: none }
+  .review :is(th, td) { padding-inline: 0.25rem; font-size: 0.8125rem }
+}
 .explanations ul { margin: 0.5rem 0 0; padding-inline-start: 1.25rem; list-style: disc }
 .note { margin: 0; padding: 0.5rem 1rem; border-inline-start: 3px solid var(--primary); color: inherit; white-space: pre-wrap; overflow-wrap: anywhere }
 .note small { color: var(--muted-foreground) }

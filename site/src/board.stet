@@ -62,9 +62,9 @@ view ClosingTile(closing: Summary) {
       <p class="result {tone(figures.difference)}">{over_or_short(figures.difference)}</p>
       <p class="deposit">"{dollars(figures.deposit)} to deposit"</p>
     }
-    <p class="muted">
-      "{closing.cashier} · started "
-      <RelativeTime at={closing.started_at} is_past={true}/>
+    <p>
+      {closing.cashier}
+      <small class="muted">"Started " <RelativeTime at={closing.started_at} is_past={true}/></small>
     </p>
   </li>
 }

@@ -27,15 +27,9 @@ pub view CountsTable(first: FirstCount, final_count: FinalCount?) {
     data_table.column("leave", "Leave", sortable: false, hidden: final_count is none),
     data_table.column("deposit", "Deposit", sortable: false, hidden: final_count is none),
   ]
-  live table = data_table.table(@rows, row => row.denomination.name, @columns, is_paged: false)
+  live table = data_table.table(@rows, row => row.denomination.name, @columns)
 
-  <data_table.Table
-    table={@table}
-    label="Counts"
-    empty="The drawer was empty."
-    cards={false}
-    class="pin-first"
-  >
+  <data_table.Table table={@table} label="Counts" empty="The drawer was empty." cards={false}>
     view cell(row, field) {
       match field {
         "denomination" => <Piece denomination={row.denomination}/>

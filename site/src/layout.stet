@@ -51,7 +51,7 @@ view SupervisorLinks() {
   live section = router.segments().first() else ""
 
   <nav>
-    <a href="/" aria-current={if @section == "" { "page" }}>
+    <a href="/" aria-current={if @section is "" | "closings" { "page" }}>
       <Icon name={icons.layout_grid}/>
       "Closings"
     </a>

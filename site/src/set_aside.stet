@@ -37,7 +37,7 @@ view NoteForm(id: Text, note: Note) {
   var draft = Draft.of(note)
 
   <form
-    class="card screen-only note-form"
+    class="card screen-only"
     edits={edit @draft}
     key={id}
     on.submit={

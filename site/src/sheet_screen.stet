@@ -10,7 +10,7 @@ view SheetScreen(id: Text) at "/count/{id}" in Shell {
   live sheet = await Server.counting.sheet(id)
 
   <title>"Closing {@sheet.drawer}"</title>
-  <header>
+  <header id="top">
     <hgroup>
       <h1>{@sheet.drawer}</h1>
       <p>{locale.moment_date(@sheet.started_at, :full)}</p>
@@ -25,7 +25,10 @@ view SheetScreen(id: Text) at "/count/{id}" in Shell {
       <CountForm
         name="count"
         denominations={Denomination.all}
-        on.send={await Server.counting.count(id, value)}
+        on.send={
+          await Server.counting.count(id, value)
+          Window.scroll_into_view("top")
+        }
       />
     }
     :recount(asked) => {
@@ -35,7 +38,10 @@ view SheetScreen(id: Text) at "/count/{id}" in Shell {
       <CountForm
         name="recount"
         denominations={asked}
-        on.send={await Server.counting.recount(id, value)}
+        on.send={
+          await Server.counting.recount(id, value)
+          Window.scroll_into_view("top")
+        }
       />
     }
     :set_aside(outcome) => <SetAside id={id} outcome={outcome}/>

@@ -13,6 +13,7 @@ pub view StartDialog(on.close) {
 
   <dialog.Dialog aria-label="New closing" on.close={on.close()}>
     <h2>"New closing"</h2>
+    // allow(unchecked-edit): this only adds a closing, and the usual change is just a suggestion.
     <form
       on.submit={
         _ = await Server.board.start(form)
