@@ -35,7 +35,7 @@
 ## Other rules that a user would notice
 - A miscount is up to 3 pieces, or up to one piece in ten of a larger pile. Swapped digits are two neighbors, as in 45 for 54, or 3 for 30. A usual denomination that was entered as 0 may have been skipped, which counts as a miscount of any size.
 - If no single slip explains the difference, she recounts the denominations where two slips together would. If those don't either, she recounts the whole drawer.
-- A recount covers just the denominations that were asked for, and its fields start empty. A field that's left empty means none.
+- In a first count, an empty field means none. A recount covers just the denominations that were asked for. Its fields start empty, and each has to be filled in.
 - Among the ways to make the change, the app prefers about a fifth in tens, a quarter in fives, a quarter in ones and the rest in coins. Larger bills and odd pieces, such as $2 bills, go to the deposit when they can.
 - The change to leave can be corrected until the count is final, and the expected total until it's signed off. A correction doesn't start or undo a recount.
 - To give a drawer to another cashier, cancel its closing and start a new one. The reason for canceling is for supervisors only, since it might mention the total.

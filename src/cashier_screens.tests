@@ -69,6 +69,22 @@ test "she recounts the piles that could explain a difference, and sees it only a
   })
 }
 
+test "a recount isn't sent while one of its piles is left empty" {
+  play(() => {
+    shift = new_shift()
+    id = give_ann(shift)
+    shift.ann.send(Server.counting.count(id, miscounted(:twenty, 30)))
+    tab = shift.ann.open_tab("/")
+    tab.click("Recount Lane 1")
+    enter(tab, tally([(:twenty, 31), (:ten, 12)]))
+    tab.click("Finish recount")
+    expect not tab.is_visible("Send it") and tab.is_focused("Quarter rolls")
+    tab.type("Quarter rolls", "0")
+    send(tab, "recount")
+    expect outcome(shift.ann, id).counted == miscounted(:quarter_roll, 0)
+  })
+}
+
 test "she's told when the change can't be exact" {
   play(() => {
     shift = new_shift()

@@ -6,7 +6,8 @@ import widgets/dialog
 import ../../share/cash { Denomination, Kind, Pieces, Tally }
 import ./cash_views { Piece, dollars }
 
-// A field that's left empty means none.
+// In a first count, an empty field means none. A recount is final, so there she has to fill in each
+// one, and can't lose a pile by overlooking it.
 data Entry { key denomination: Denomination, pieces: Pieces? = none }
 
 const no_entries: List<Entry> = Denomination.all.map(denomination => Entry { denomination })
@@ -17,15 +18,16 @@ table heading(kind: Kind) -> Str {
   :coin => "Loose coins"
 }
 
-// `name` tells this form's draft from the other's, so that a reload brings back the right one.
-pub view CountForm(name: Str, denominations: List<Denomination>, on.send: Tally) {
+pub type Round = count | recount
+
+pub view CountForm(round: Round, denominations: List<Denomination>, on.send: Tally) {
   var draft = Draft.of(no_entries)
   live so_far = Tally.from(it => entered(@draft[Int(it)].pieces))
 
   fn send(entries: List<Entry>) -> Bool {
     counted = Tally.from(it => entries[Int(it)].pieces else 0)
     is_sure = await dialog.confirm(
-      "Send your {name} of {dollars(counted.total())}?",
+      "Send your {round.name} of {dollars(counted.total())}?",
       detail: "{skipped_warning(denominations, counted)}You can't change it afterward.",
       accept: "Send it",
       decline: "Keep counting",
@@ -38,7 +40,7 @@ pub view CountForm(name: Str, denominations: List<Denomination>, on.send: Tally)
   <form
     class="count"
     edits={edit @draft}
-    key={name}
+    key={round.name}
     on.submit={if await send(form) { form.reset() }}
   >
     <div class="trays">
@@ -49,6 +51,7 @@ pub view CountForm(name: Str, denominations: List<Denomination>, on.send: Tally)
             <PileField
               denomination={denomination}
               place={i}
+              is_required={round is :recount}
               pieces={edit @draft[Int(denomination)].pieces}
               on.next={Window.focus(
                 if i + 1 < denominations.size { "pile-{i + 1}" } else { "send" }
@@ -58,16 +61,22 @@ pub view CountForm(name: Str, denominations: List<Denomination>, on.send: Tally)
         </section>
       }
     </div>
-    <drafts.Autosave name={name}/>
+    <drafts.Autosave name={round.name}/>
     <div class="card count-bar">
-      <p>"Your {name} so far " <output>{dollars(@so_far.total())}</output></p>
-      <button id="send" class="primary">"Finish {name}"</button>
+      <p>"Your {round.name} so far " <output>{dollars(@so_far.total())}</output></p>
+      <button id="send" class="primary">"Finish {round.name}"</button>
     </div>
   </form>
 }
 
 // Enter goes on to the next pile, so that she can keep one hand on the number pad.
-view PileField(denomination: Denomination, place: Int, edit pieces: Draft<Pieces?>, on.next) {
+view PileField(
+  denomination: Denomination,
+  place: Int,
+  is_required: Bool,
+  edit pieces: Draft<Pieces?>,
+  on.next,
+) {
   live number = entered(@pieces)
 
   <div class="pile">
@@ -77,7 +86,8 @@ view PileField(denomination: Denomination, place: Int, edit pieces: Draft<Pieces
       inputmode="numeric"
       enterkeyhint="next"
       autocomplete="off"
-      placeholder="0"
+      placeholder={if not is_required { "0" }}
+      required={is_required}
       autofocus={place == 0}
       value={edit @pieces}
       on.keydown.enter.prevent={on.next()}

@@ -23,7 +23,7 @@ view SheetScreen(id: Text) at "/count/{id}" in Shell {
         "Count every pile, and enter how many pieces it has. You'll see the expected total once your count is final."
       </p>
       <CountForm
-        name="count"
+        round={:count}
         denominations={Denomination.all}
         on.send={
           await Server.counting.count(id, value)
@@ -36,7 +36,7 @@ view SheetScreen(id: Text) at "/count/{id}" in Shell {
         "That doesn't match yet, which is often just a slip. Please count {recount_subject(asked)} again from the start. Your count is then final."
       </p>
       <CountForm
-        name="recount"
+        round={:recount}
         denominations={asked}
         on.send={
           await Server.counting.recount(id, value)
