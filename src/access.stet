@@ -26,9 +26,15 @@ pub fn own_closing(db: State, user: User, id: Str) -> Closing {
   fail calls.not_found("That isn't one of your drawers.")
 }
 
-// The ids of the user's latest closings, newest first.
+// The ids of the user's latest closings, newest first, and of any older one that she has yet to
+// count.
 pub fn own_closing_ids(db: State, user: User, limit: Size) -> List<Text> {
-  db.closings.all_with_key(it => it.cashier, user.id).reversed().limit(limit).keys()
+  var ids = db.closings.all_with_key(it => it.cashier, user.id).reversed().limit(limit).keys()
+  for row in db.closings.all_by(it => it.under_way) {
+    if row.value().cashier_id == user.id and not ids.has(row.key()) { ids.push(row.key()) }
+  }
+
+  ids
 }
 
 // ## Expected totals

@@ -120,3 +120,18 @@ test "a drawer can be closed again once its count is final" {
       == [(second, :counting), (first, :to_review)]
   })
 }
+
+test "a drawer that she has yet to count stays on her list, however many came after it" {
+  play(() => {
+    shift = new_shift()
+    forgotten = give_ann(shift, drawer: "Deli")
+    for _ in 0..=listed_closings {
+      id = shift.sue.send(Server.board.start("Lane 1", shift.ann_id, 0, 0))
+      shift.ann.send(Server.counting.count(id, Tally {}))
+    }
+
+    listed = shift.ann.send(Server.counting.mine())
+    expect listed.size == listed_closings + 1 and listed.last()?.id == forgotten
+    expect shift.bo.send(Server.counting.mine()).is_empty()
+  })
+}
