@@ -10,7 +10,7 @@
 ### Who may see and do what
 - **A visitor** sees only the sign-in form. Nobody joins without an invitation.
 - **A cashier** sees only her own closings. She counts, recounts, gets her lists, and may leave a note for the supervisor.
-- **A supervisor** starts a closing, corrects its amounts, cancels it or signs it off. Supervisors see every closing, and may invite and disable cashiers.
+- **A supervisor** starts a closing, corrects its amounts, and cancels it or signs it off. Supervisors see every closing, and may invite and disable cashiers.
 - **A manager** may do what a supervisor does, and gives out roles.
 
 ### The count
@@ -33,10 +33,13 @@
 - A closing is never deleted, and never changes once it's signed off or canceled.
 
 ## Other rules that a user would notice
-- A miscount is up to 3 pieces, or up to one piece in ten of a larger pile. Swapped digits are two neighbors, as in 45 for 54, or 3 for 30. A usual denomination that was entered as 0 may have been skipped, which counts as a miscount of any size.
+- A miscount is up to 3 pieces, or up to one piece in ten of a larger pile. Swapped digits are two neighbors, as in 45 for 54, or 3 for 30. A usual denomination that was entered as 0 may have been skipped, which can explain up to 100 pieces. The usual ones are $1, $5, $10 and $20 bills, and loose coins up to a quarter.
 - If no single slip explains the difference, she recounts the denominations where two slips together would. If those don't either, she recounts the whole drawer.
 - In a first count, an empty field means none. A recount covers just the denominations that were asked for. Its fields start empty, and each has to be filled in.
-- Among the ways to make the change, the app prefers about a fifth in tens, a quarter in fives, a quarter in ones and the rest in coins. Larger bills and odd pieces, such as $2 bills, go to the deposit when they can.
+- Among the ways to make the change, the app banks bills of $20 and up, $2 bills, dollar coins and half dollars when it can. It keeps coins, up to about half of the change, aims for 15% in tens and 25% in fives, and makes up the rest in ones.
 - The change to leave can be corrected until the count is final, and the expected total until it's signed off. A correction doesn't start or undo a recount.
-- To give a drawer to another cashier, cancel its closing and start a new one. The reason for canceling is for supervisors only, since it might mention the total.
+- To give a drawer to another cashier, cancel its closing and start a new one. Canceling needs a reason. That and the sign-off note are for supervisors only.
+- A cashier can write or change her note from when her count is final until it's signed off. A supervisor who hasn't seen the latest note or total is stopped once, and shown it.
+- Drawers' names are compared without regard to case or to spaces at their ends.
+- The board and the history show no amounts for a drawer until its count is final. The history files a closing under the day that it was started, in the device's time zone, and adds up final counts whether or not they're signed off.
 - The limits are 9,999 pieces of a denomination, $1,000,000 expected and $2,000 of change.
