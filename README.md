@@ -25,7 +25,7 @@ The rules about saved data are proved for every mutation, and also checked on ea
 ## What's only tested
 - Everything on the page, including the history's totals and the spreadsheet.
 - That no other reply gives a total away. A test plays a closing with two different totals, and compares what a cashier is sent by every route but the recount, which makes her count final.
-- That the numbers which are saved are the ones that were entered, and what each denomination is worth.
+- That a valid count is accepted, that the numbers which are saved are the ones that were entered, and what each denomination is worth.
 - Which pieces are preferred as change, that a drawer has one count under way, and that only cashiers are given drawers.
 - Accounts and roles, and what happens with stale screens, races, lost replies and restarts.
 

@@ -1,5 +1,4 @@
 // The bills and coins that a drawer can hold, and counts of them.
-import arrays
 import ./money { Usd }
 
 pub type Kind = bill | roll | coin
@@ -36,7 +35,8 @@ pub type Pieces = Int where 0 <= it <= max_pieces, "Enter a whole number from 0 
 pub fn Denomination.times(self, pieces: Pieces) -> Usd { Usd.units(@cents * pieces) }
 
 // How many pieces there are of each denomination.
-pub data Tally { pieces: [Pieces; 17] = [0; 17] }
+pub data Tally { pieces: List<Pieces> = Denomination.all.map(_ => 0) }
+  where pieces.size == Denomination.all.size
 
 pub fn Tally.of(self, denomination: Denomination) -> Pieces { @pieces[Int(denomination)] }
 
@@ -45,7 +45,7 @@ pub fn Tally.set(edit self, denomination: Denomination, pieces: Pieces) {
 }
 
 pub inline fn Tally.from(pieces_of: fn(Denomination) -> Pieces) -> Tally {
-  Tally { pieces: arrays.map(Denomination.all, pieces_of) }
+  Tally { pieces: Denomination.all.map(pieces_of) }
 }
 
 pub fn Tally.total(self) -> Usd {

@@ -4,8 +4,6 @@ pub fn tally(piles: [(Denomination, Pieces)]) -> Tally {
   made
 }
 
-expect Tally {}.pieces.size == Denomination.all.size
-
 test "each denomination is worth what the Mint says" {
   worths = Denomination.all.map(denomination => "{denomination.label} {denomination.times(1)}")
   expect worths == [
@@ -19,5 +17,5 @@ test "each denomination is worth what the Mint says" {
 test "a tally's total adds up its piles" {
   expect Tally {}.total() == 0
   expect tally([(:twenty, 3), (:dime_roll, 1), (:quarter, 7), (:penny, 4)]).total() == 66.79
-  expect Tally { pieces: [max_pieces; 17] }.total() == 2_073_892.59
+  expect Tally.from(_ => max_pieces).total() == 2_073_892.59
 }

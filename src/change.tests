@@ -33,7 +33,7 @@ test "with no change wanted, everything is deposited" {
 }
 
 test "the fullest drawer makes the most change" {
-  counted = Tally { pieces: [max_pieces; 17] }
+  counted = Tally.from(_ => max_pieces)
   divided = split(counted, 2_000)
   expect divided.change.total() == 2_000 and divided.adds_up_to(counted)
 }

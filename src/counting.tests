@@ -135,3 +135,19 @@ test "a drawer that she has yet to count stays on her list, however many came af
     expect shift.bo.send(Server.counting.mine()).is_empty()
   })
 }
+
+test "a count that no drawer could hold is refused, and doesn't use up her first count" {
+  play(() => {
+    shift = new_shift()
+    id = give_ann(shift)
+    first_pile = each("1,", "-1,", "10000,", "1.5,", "", "1,1,")
+    pieces: Text = "[{first_pile}{"0,".repeat(15)}0]"
+    reply = shift.ann.post(
+      "/_calls/counting/count",
+      `{"id":"` + id + `","counted":{"pieces":` + pieces + "}}",
+    )
+    is_possible = first_pile == "1,"
+    expect (reply.status() == 200) == is_possible
+    expect (step(shift.ann, id) is :count) != is_possible
+  })
+}

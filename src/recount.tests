@@ -49,7 +49,7 @@ test "when nothing explains it, the whole drawer is recounted" {
 }
 
 test "the fullest drawer can be off too" {
-  expect to_recount(Tally { pieces: [max_pieces; 17] }, 0) == Denomination.all
+  expect to_recount(Tally.from(_ => max_pieces), 0) == Denomination.all
 }
 
 test "an explanation says what the pile would have to hold" {
