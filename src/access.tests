@@ -34,6 +34,12 @@ test "only staff can tell what a member's email address is" with scenarios {
       () => admin.post_call(Server.people.invite("Ann", "ann@example.com", :cashier)),
       () => admin.post_call(Server.people.invite("Ann", "amy@example.com", :cashier)),
     )
+
+    // The test can't make up a whole tally by itself.
+    for outsider in [bo, anonymous()] {
+      _ = outsider.post_call(Server.counting.count("none", busy_drawer()))
+      _ = outsider.post_call(Server.counting.recount("none", busy_drawer()))
+    }
   })
 }
 
@@ -92,11 +98,13 @@ fn set_up_users(name: Str) -> Customer {
 
 // Leaves the cashier with a drawer at each stage.
 fn give_drawers(supervisor: TestClient, cashier: TestClient, cashier_id: Str, name: Str) {
-  ids = [1, 2, 3].map(lane => {
+  ids = [1, 2, 3, 4].map(lane => {
     drawer = closing.DrawerName.of("{name} {lane}") else panic("that's short enough")
     supervisor.send(Server.board.start(drawer, cashier_id, 1_146.92, 150))
   })
 
   cashier.send(Server.counting.count(ids[1], miscounted(:one, 54)))
   cashier.send(Server.counting.count(ids[2], busy_drawer()))
+  cashier.send(Server.counting.count(ids[3], miscounted(:one, 54)))
+  cashier.send(Server.counting.recount(ids[3], busy_drawer()))
 }

@@ -166,3 +166,14 @@ test "a screen that's out of date can't replace her final count" {
     expect outcome(shift.ann, id).counted == busy_drawer()
   })
 }
+
+test "her first screen keeps what she has to count apart from what she has counted" {
+  play(() => {
+    shift = new_shift()
+    shift.ann.send(Server.counting.count(give_ann(shift), busy_drawer()))
+    _ = give_ann(shift, drawer: "Deli")
+    tab = shift.ann.open_tab("/")
+    expect tab.texts(css(".tile a")) == ["Count Deli"]
+    expect tab.texts(css(".list a, .list .badge")) == ["Lane 1", "To review"]
+  })
+}

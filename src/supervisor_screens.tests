@@ -139,3 +139,14 @@ test "the supervisor reads the cashier's note, and she sees that it's been signe
     expect not till.is_visible("Save note")
   })
 }
+
+test "the review shows the change that was really left, when it couldn't be exact" {
+  play(() => {
+    shift = new_shift()
+    id = shift.sue.send(Server.board.start("Lane 1", shift.ann_id, 160, 150))
+    shift.ann.send(Server.counting.count(id, tally([(:twenty, 8)])))
+    tab = shift.sue.open_tab("/closings/{id}")
+    expect tab.texts(css(".stats dd")) == ["$160.00", "$160.00", "Balanced", "$140.00", "$20.00"]
+    expect tab.has_text(css(".alert"), "$10.00 less")
+  })
+}
