@@ -5,6 +5,7 @@ import server/backend { Staff, Tx, User }
 import server/members { Member }
 import server/private_rows
 import ../share/cash { Denomination, Tally }
+import ../share/money { Usd }
 import ./closing { Closing, Expected }
 import ./recount
 import ./roles
@@ -38,6 +39,11 @@ pub fn own_closing_ids(db: State, user: User, limit: Size) -> List<Text> {
 }
 
 // ## Expected totals
+
+// What the drawer should hold, for claims to speak of. Running code can't call this.
+pub spec fn latest_total(db: State, id: Text) -> Usd? {
+  db.expected.row(id)?.read(private_rows.read_as(id))?.latest.amount
+}
 
 // Returns none if the user may not see this closing's total, or not yet.
 pub fn expected(db: State, user: User, id: Str) -> Expected? {

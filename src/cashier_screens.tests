@@ -6,6 +6,7 @@ import ./board { new_shift }
 import ./change { busy_drawer }
 import ./counting { give_ann, miscounted, outcome }
 import ./main { play }
+import ./review
 
 with scenarios, test_tabs
 
@@ -50,6 +51,23 @@ test "her drawer appears, and she counts it and gets her lists" {
       "Dimes × 4 $0.40", "Pennies × 2 $0.02",
     ]
     expect tab.count(css(".alert")) == 0
+  })
+}
+
+// The busy drawer has none of five denominations, so it wouldn't show a mix-up among those.
+test "each field is saved under its own denomination, in a count and in a recount" {
+  play(() => {
+    shift = new_shift()
+    id = shift.sue.send(Server.board.start("Lane 1", shift.ann_id, 90_000, 0))
+    (first, again) = (Tally.from(it => Int(it) + 1), Tally.from(it => Int(it) + 21))
+    tab = shift.ann.open_tab("/count/{id}")
+    enter(tab, first)
+    send(tab, "count")
+    enter(tab, again)
+    send(tab, "recount")
+    saved = shift.sue.send(Server.review.record(id))
+    expect saved.first_count?.tally == first and saved.final_count?.tally == again
+    expect tab.texts(css("#deposit .pile strong")) == List.filled_by(17, i => "× {i + 21}")
   })
 }
 

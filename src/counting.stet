@@ -29,6 +29,15 @@ pub data Sheet { drawer: Text, started_at: Moment, step: Step }
 const listed_closings = 30
 
 export query mine(user: User, db: State) -> List<MyDrawer> {
+  claim if succeeds {
+    every listed in result {
+      db.closings.row(listed.id) is some(saved)
+        and saved.cashier_id == user.id
+        and listed.drawer == saved.drawer
+        and listed.stage == saved.stage()
+    }
+  }
+
   access.own_closing_ids(db, user, listed_closings).map(id => {
     closing = access.own_closing(db, user, id)
     MyDrawer { id, drawer: closing.drawer, started_at: closing.started.at, stage: closing.stage() }
@@ -36,6 +45,17 @@ export query mine(user: User, db: State) -> List<MyDrawer> {
 }
 
 export query sheet(user: User, db: State, id: Text) -> Sheet {
+  claim succeeds == (db.closings.row(id)?.cashier_id == user.id)
+  claim if succeeds {
+    db.closings.row(id) is some(saved)
+      and result.drawer == saved.drawer
+      and is_step_of(result.step, saved)
+  }
+
+  claim if succeeds and result.step is :set_aside(outcome) {
+    outcome.expected == access.latest_total(db, id)
+  }
+
   closing = access.own_closing(db, user, id)
   step: Step = if closing.final_count is some(final_count) {
     :set_aside(Outcome {
@@ -57,7 +77,34 @@ export query sheet(user: User, db: State, id: Text) -> Sheet {
   Sheet { drawer: closing.drawer, started_at: closing.started.at, step }
 }
 
+// Whether this is the step that she's at, with the lists that were saved with her count.
+spec fn is_step_of(step: Step, saved: Closing) -> Bool {
+  match step {
+    :count => saved.stage() is :counting
+    :recount(asked) => saved.stage() is :recounting and saved.first_count?.asked == asked
+    :canceled => saved.ending is not none and saved.final_count is none
+    :set_aside(outcome) => saved.final_count is some(final_count)
+      and outcome.counted == final_count.tally
+      and outcome.split == final_count.split
+      and outcome.change_wanted == saved.change_wanted
+  }
+}
+
+// Whether the closing is this user's own, and has come just this far.
+spec fn is_hers_at(db: State, user: User, id: Text, stage: Stage) -> Bool {
+  db.closings.row(id) is some(saved) and saved.cashier_id == user.id and saved.stage() == stage
+}
+
 export mutation count(user: User, edit db: State, edit tx: Tx, id: Text, counted: Tally) {
+  claim succeeds == is_hers_at(old db, user, id, :counting)
+  claim if succeeds {
+    db.closings.row(id) is some(saved)
+      and saved.first_count?.tally == counted
+      and (saved.final_count is none or saved.final_count?.tally == counted)
+      and saved.change_wanted == (old db).closings.row(id)?.change_wanted
+      and db.closings.differs_only_at(old db.closings, id)
+  }
+
   var closing = countable(db, user, id)
   asked = access.to_recount(db, user, id, counted)
   if asked.is_empty() { make_final(edit closing, counted, tx.now) }
@@ -67,6 +114,20 @@ export mutation count(user: User, edit db: State, edit tx: Tx, id: Text, counted
 
 // Only the denominations that she was asked for are read from `again`.
 export mutation recount(user: User, edit db: State, edit tx: Tx, id: Text, again: Tally) {
+  claim succeeds == is_hers_at(old db, user, id, :recounting)
+  claim if succeeds {
+    (old db).closings.row(id) is some(was)
+      and was.first_count is some(first)
+      and db.closings.row(id) is some(saved)
+      and saved.final_count is some(final_count)
+      and saved.change_wanted == was.change_wanted
+      and db.closings.differs_only_at(old db.closings, id)
+      and every it: Denomination {
+        final_count.tally.of(it)
+          == if first.asked.has(it) { again.of(it) } else { first.tally.of(it) }
+      }
+  }
+
   var closing = countable(db, user, id)
   first = closing.first_count else fail calls.invalid("Count the whole drawer first.")
   counted = Tally.from(it => if first.asked.has(it) { again.of(it) } else { first.tally.of(it) })

@@ -14,6 +14,7 @@ import server/private_rows
 import server/saved_state
 import ./access
 import ./blindness
+import ./from_count_to_lists
 import ./people
 import ./routes
 import ./state { database }
