@@ -71,7 +71,8 @@ fn may_see_total(user: User, closing: Closing) -> Bool {
 }
 
 // This is all that a cashier learns from the total before her count is final. It's refused once she
-// has sent a first count, so she can't close in on the total by guessing.
+// has sent a first count, so she can't close in on the total by guessing. main.stet makes sure that
+// whoever asks goes on to save that count.
 pub fn to_recount(db: State, user: User, id: Str, counted: Tally) -> List<Denomination> {
   claim if succeeds {
     db.closings.row(id) is some(row) and row.cashier_id == user.id and row.first_count is none
@@ -81,10 +82,11 @@ pub fn to_recount(db: State, user: User, id: Str, counted: Tally) -> List<Denomi
     fail calls.invalid("You've already sent this count, and it can't be changed.")
   }
 
-  stored = db.expected.get(id) else panic("a closing is saved with its total")
-  amount = stored.read(private_rows.read_as(id))?.latest.amount else panic("its owner is its id")
-  recount.to_recount(counted, amount)
+  totals = db.expected.get(id)?.read(private_rows.read_as(id)) else total_is_missing()
+  recount.to_recount(counted, totals.latest.amount)
 }
+
+fn total_is_missing() -> never { panic("a closing is saved with its total") }
 
 // ## Supervising
 
@@ -94,7 +96,7 @@ pub fn supervised(db: State, staff: Staff, id: Str) -> (Closing, Expected) {
 
   closing = db.closings.get(id) else fail calls.not_found("There's no such closing.")
   check_not_own(closing, staff.id)
-  totals = expected(db, User.of_staff(staff), id) else panic("a closing is saved with its total")
+  totals = expected(db, User.of_staff(staff), id) else total_is_missing()
   (closing, totals)
 }
 

@@ -1,6 +1,8 @@
 // A cashier's side of a closing: she counts, perhaps recounts, and then gets her lists.
 import calls { Edit }
 import server/backend { Tx, User }
+import server/saved_state
+import server/store
 import ../share/cash { Denomination, Tally }
 import ../share/money { Usd }
 import ../share/stages { Stage }
@@ -104,6 +106,20 @@ export mutation count(user: User, edit db: State, edit tx: Tx, id: Text, counted
       and saved.change_wanted == (old db).closings.row(id)?.change_wanted
       and db.closings.differs_only_at(old db.closings, id)
   }
+
+  // An answer that wasn't saved would be a free guess at the total. So this asks once, about the
+  // count that she sent, and nothing afterward refuses the call, panics or undoes it.
+  claim access.to_recount.calls.size <= 1
+  claim every access.to_recount(_, _, asked_id, guess) returned answer {
+    succeeds
+      and (asked_id, guess) == (id, counted)
+      and db.closings.row(id)?.first_count?.asked == answer
+  }
+
+  // The first panic comes before there's an answer. The second is the store's own test of a key.
+  claim never panics except [access.total_is_missing, store.panic_key_has_wrong_type]
+  claim never uses saved_state.Tx.rollback
+  claim never uses saved_state.Tx.dry_run
 
   var closing = countable(db, user, id)
   asked = access.to_recount(db, user, id, counted)

@@ -14,6 +14,7 @@ import server/private_rows
 import server/saved_state
 import ./access
 import ./blindness
+import ./counting
 import ./from_count_to_lists
 import ./people
 import ./routes
@@ -21,6 +22,12 @@ import ./state { database }
 
 // Only these can look at an expected total.
 claim never uses private_rows.read_as except [access.expected, access.to_recount, state.State.rules]
+
+// Asking what to recount is a guess at the total. Only `count` asks, and it's proved to save what
+// it asked about. No other file may call `count` in turn, since it could then throw that change
+// away.
+claim never uses access.to_recount except [counting.count]
+claim never uses counting.count except [counting.add_routes]
 
 fn main() {
   system.private_file_modes()  // so that this machine's other users can't read what it saves

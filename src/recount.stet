@@ -1,6 +1,6 @@
 // Works out which slips could explain a difference, and so what to count again.
 import ../share/cash { Denomination, Pieces, Tally, max_pieces }
-import ../share/money { Usd }
+import ../share/money { DrawerTotal, Usd }
 
 pub type Slip = swapped_digits | miscount | skipped
 
@@ -11,7 +11,8 @@ const small_miscount = 3
 const largest_skipped_pile = 100
 
 // Returns the denominations to count again, which is none at all only if the count matches.
-pub fn to_recount(counted: Tally, expected: Usd) -> List<Denomination> {
+pub fn to_recount(counted: Tally, expected: DrawerTotal) -> List<Denomination> {
+  claim never panics
   claim result.is_empty() == (counted.total() == expected)
   claim every it: Denomination {
     if explain(it, counted.of(it), expected - counted.total()) is not none { result.has(it) }
@@ -23,7 +24,7 @@ pub fn to_recount(counted: Tally, expected: Usd) -> List<Denomination> {
   alone = Denomination.all.filter(it => explain(it, counted.of(it), missing) is not none)
   if not alone.is_empty() { return alone }
 
-  in_pairs = Denomination.all.filter(it => explains_with_another(it, counted, missing))
+  in_pairs = Denomination.all.filter(it => explains_with_another(it, counted, expected))
   if in_pairs.is_empty() { Denomination.all } else { in_pairs }
 }
 
@@ -34,13 +35,19 @@ pub fn explanations(counted: Tally, expected: Usd) -> List<Explanation> {
 
 fn explain(denomination: Denomination, entered: Pieces, missing: Usd) -> Explanation? {
   if missing.units % denomination.cents != 0 { return none }
-  actual = try Pieces.of(entered + missing.units / denomination.cents)
+  actual = try Pieces.of(try (missing.units / denomination.cents).checked_add(entered))
   Explanation { denomination, actual, slip: try slip_between(denomination, entered, actual) }
 }
 
 // Whether a slip in this denomination could leave a difference that a slip in another explains.
-fn explains_with_another(denomination: Denomination, counted: Tally, missing: Usd) -> Bool {
-  entered = counted.of(denomination)
+fn explains_with_another(
+  denomination: Denomination,
+  counted: Tally,
+  expected: DrawerTotal,
+) -> Bool {
+  claim never panics
+
+  (entered, missing) = (counted.of(denomination), expected - counted.total())
   for actual in 0..=max_pieces {
     if slip_between(denomination, entered, actual) is none { continue }
     rest = missing - denomination.times(actual) + denomination.times(entered)
@@ -77,10 +84,16 @@ fn swap_digits(number: Pieces, place: Place) -> Int {
 }
 
 // If the drawer holds what it should and she made one slip, that pile is always recounted.
-pub proof fn one_slip_is_always_recounted(real: Tally, counted: Tally, wrong: Denomination) {
+pub proof fn one_slip_is_always_recounted(
+  real: Tally,
+  expected: DrawerTotal,
+  counted: Tally,
+  wrong: Denomination,
+) {
+  require real.total() == expected
   require slip_between(wrong, counted.of(wrong), real.of(wrong)) is not none
   require every it: Denomination { it == wrong or counted.of(it) == real.of(it) }
-  claim to_recount(counted, real.total()).has(wrong)
+  claim to_recount(counted, expected).has(wrong)
 
   sum_differs_at(
     Denomination.all,
