@@ -1,31 +1,164 @@
-// Proves that a cashier's screens say nothing about a total until her count is final. Nothing calls
-// this code.
-import server/backend { User }
+// Proves that nothing a cashier calls says anything about a total until her count is final, apart
+// from the piles that she's asked to recount. Each call is made twice, with any other total saved
+// the second time. The closing may be at any stage, or canceled. Nothing calls this code.
+import calls { Edit, Seen }
+import server/backend { Staff, Tx, User }
 import server/private_rows { Private }
-import ./closing { Expected }
+import ../share/cash { Tally }
+import ./board
+import ./closing { Expected, Note }
 import ./counting
+import ./history
+import ./review
+import ./review { Amounts, Standing }
 import ./state { State }
 
-type Reply<T, E> = answered(T) | refused(E)
+// Every export of counting.stet but the first count, which has its own proof. Add a case for each
+// new one.
+pub type CashierCall =
+  | mine
+  | sheet(id: Text)
+  | recount(id: Text, again: Tally)
+  | leave_note(id: Text, note: Edit<Note>)
 
-// A refusal could give a secret away too, so that's compared as well.
-fn reply<T, E>(ask: fn() -> T fails E) -> Reply<T, E> {
-  :answered(ask() catch refusal { return :refused(refusal) })
-}
+// Every other export that main.stet lets reach a total. She can call these once she's promoted.
+pub type StaffCall =
+  | open_closings
+  | between(from: Moment, before: Moment)
+  | record(id: Text)
+  | correct(id: Text, typed: Edit<Amounts>)
+  | sign_off(seen: Seen<Standing>, note: Note)
+  | cancel(seen: Seen<Standing>, note: Note)
 
-// Until a count is final, putting any other total in its place changes no sheet that anyone opens.
-pub fn sheet_ignores_hidden_total(
-  edit db: State,
+pub fn cashier_calls_ignore_hidden_total(
+  db: State,
+  edit tx: Tx,
   user: User,
-  asked_id: Text,
-  id: Text,
+  call: CashierCall,
+  hidden_id: Text,
   other: Private<Expected>,
 ) -> ProofOnly<Bool> fails nothing {
   claim result
 
-  if db.closings.get(id)?.final_count is not none { return proof_only(true) }
-  before = reply(() => counting.sheet(user, db, asked_id))
-  db.expected.put(id, other)
-  after = reply(() => counting.sheet(user, db, asked_id))
-  proof_only(identical(before, after))
+  if db.closings.get(hidden_id)?.final_count is not none { return proof_only(true) }
+  match call {
+    :mine => is_alike(db, hidden_id, other, (edit it) => counting.mine(user, it))
+    :sheet(id) => is_alike(db, hidden_id, other, (edit it) => counting.sheet(user, it, id))
+    :recount(id, again) => is_alike(
+      db,
+      hidden_id,
+      other,
+      (edit it) => counting.recount(user, edit it, edit tx, id, again),
+    )
+    :leave_note(id, note) =>
+      is_alike(db, hidden_id, other, (edit it) => counting.leave_note(user, edit it, id, note))
+  }
+}
+
+pub fn promotion_reveals_no_hidden_total(
+  db: State,
+  edit tx: Tx,
+  staff: Staff,
+  call: StaffCall,
+  hidden_id: Text,
+  other: Private<Expected>,
+) -> ProofOnly<Bool> fails nothing {
+  claim result
+
+  hidden = db.closings.get(hidden_id) else return proof_only(true)
+  if hidden.cashier_id != staff.id or hidden.final_count is not none { return proof_only(true) }
+  match call {
+    :open_closings => is_alike(db, hidden_id, other, (edit it) => board.open_closings(staff, it))
+    :between(from, before) =>
+      is_alike(db, hidden_id, other, (edit it) => history.between(staff, it, from, before))
+    :record(id) => is_alike(db, hidden_id, other, (edit it) => review.record(staff, it, id))
+    :correct(id, typed) => is_alike(
+      db,
+      hidden_id,
+      other,
+      (edit it) => review.correct(staff, edit it, edit tx, id, typed),
+    )
+    :sign_off(seen, note) => is_alike(
+      db,
+      hidden_id,
+      other,
+      (edit it) => review.sign_off(staff, edit it, edit tx, seen, note),
+    )
+    :cancel(seen, note) => is_alike(
+      db,
+      hidden_id,
+      other,
+      (edit it) => review.cancel(staff, edit it, edit tx, seen, note),
+    )
+  }
+}
+
+// A first count gets the same reply whatever the total is. What it saves is the same too, unless
+// the two totals have her recount different piles.
+pub fn first_count_reveals_only_what_to_recount(
+  db: State,
+  edit tx: Tx,
+  user: User,
+  id: Text,
+  counted: Tally,
+  hidden_id: Text,
+  other: Private<Expected>,
+) -> ProofOnly<Bool> fails nothing {
+  claim result
+
+  (one, two) = in_both_worlds(
+    db,
+    hidden_id,
+    other,
+    (edit it) => counting.count(user, edit it, edit tx, id, counted),
+  )
+  (asked, other_asked) = (
+    one.db.closings.get(hidden_id)?.first_count?.asked,
+    two.db.closings.get(hidden_id)?.first_count?.asked,
+  )
+  proof_only(
+    identical(one.reply, two.reply)
+      and (asked != other_asked or agree_but_for_total(one.db, two.db, hidden_id))
+  )
+}
+
+// A refusal could give a secret away too, so that's compared as well.
+type Reply<T, E> = answered(T) | refused(E)
+
+// A call's reply, and the data that it leaves.
+data World<T, E> { reply: Reply<T, E>, db: State }
+
+// Whether the call gets the same reply, and copies nothing about the total into another row.
+fn is_alike<T, E>(
+  db: State,
+  hidden_id: Text,
+  other: Private<Expected>,
+  call: fn(edit State) -> T fails E,
+) -> ProofOnly<Bool> {
+  (one, two) = in_both_worlds(db, hidden_id, other, call)
+  proof_only(identical(one.reply, two.reply) and agree_but_for_total(one.db, two.db, hidden_id))
+}
+
+spec fn agree_but_for_total(one: State, two: State, hidden_id: Text) -> Bool {
+  every id: Text {
+    identical(one.names.row(id), two.names.row(id))
+      and identical(one.closings.row(id), two.closings.row(id))
+      and (id == hidden_id or identical(one.expected.row(id), two.expected.row(id)))
+  }
+}
+
+fn in_both_worlds<T, E>(
+  db: State,
+  hidden_id: Text,
+  other: Private<Expected>,
+  call: fn(edit State) -> T fails E,
+) -> (World<T, E>, World<T, E>) {
+  var changed = copy db
+  changed.expected.put(hidden_id, other)
+  (after_call(copy db, call), after_call(changed, call))
+}
+
+fn after_call<T, E>(take db: State, call: fn(edit State) -> T fails E) -> World<T, E> {
+  answer = call(edit db) catch refusal { return World { reply: :refused(refusal), db } }
+  World { reply: :answered(answer), db }
 }

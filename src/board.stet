@@ -22,9 +22,7 @@ const remembered_closings = 200
 
 // The closings that haven't been signed off or canceled, oldest first.
 export query open_closings(staff: Staff, db: State) -> List<Summary> {
-  db.closings
-    .all_by(it => it.unfinished)
-    .map(row => summaries.of(db, staff, row.key(), row.value()))
+  summaries.of_each(db, staff, db.closings.all_by(it => it.unfinished).to_list())
 }
 
 // The people who can be given a drawer.

@@ -8,5 +8,5 @@ import ./summaries { Summary }
 // since it knows the store's time zone.
 export query between(staff: Staff, db: State, from: Moment, before: Moment) -> List<Summary> {
   newest_first = db.closings.all_by(it => it.started).from(from).before(before).reversed()
-  newest_first.map(row => summaries.of(db, staff, row.key(), row.value()))
+  summaries.of_each(db, staff, newest_first.to_list())
 }

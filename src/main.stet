@@ -14,14 +14,28 @@ import server/private_rows
 import server/saved_state
 import ./access
 import ./blindness
+import ./board
 import ./counting
 import ./from_count_to_lists
+import ./history
 import ./people
+import ./review
 import ./routes
 import ./state { database }
 
 // Only these can look at an expected total.
 claim never uses private_rows.read_as except [access.expected, access.to_recount, state.State.rules]
+
+// Only these exports can reach one, and blindness.stet has a proof for each. Add to both together.
+claim never uses access.expected except [
+  board.open_closings,
+  counting.sheet,
+  history.between,
+  review.cancel,
+  review.correct,
+  review.record,
+  review.sign_off,
+]
 
 // Asking what to recount is a guess at the total. Only `count` asks, and it's proved to save what
 // it asked about. No other file may call `count` in turn, since it could then throw that change

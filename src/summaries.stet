@@ -21,7 +21,12 @@ pub data Summary {
   figures: Figures?,
 }
 
-pub fn of(db: State, staff: Staff, id: Str, closing: Closing) -> Summary {
+// This takes a list, since blindness.stet's proof can't follow a total that's read during a walk.
+pub fn of_each(db: State, staff: Staff, closings: [(Text, Closing)]) -> List<Summary> {
+  closings.map(((id, closing)) => of(db, staff, id, closing))
+}
+
+fn of(db: State, staff: Staff, id: Str, closing: Closing) -> Summary {
   claim if closing.final_count is none { result.figures is none }
 
   Summary {
