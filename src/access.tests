@@ -1,16 +1,15 @@
-import calls { Seen }
+import calls { Edit, Seen }
 import server/access_test { Customer }
 import server/scenarios { TestClient, anonymous }
 import server/two_worlds
 import ./account { joined, signed_in }
-import ./board { new_shift }
 import ./board { new_shift }
 import ./change { busy_drawer }
 import ./closing
 import ./counting { miscounted }
 import ./main { play }
 import ./people { invited }
-import ./review { Standing }
+import ./review { Amounts, Standing, seen_by }
 
 // This fails if a user can see or change what's another's, or use what's only for staff. It finds
 // each export by itself. What's meant to be shared is listed here.
@@ -43,11 +42,10 @@ test "only staff can tell what a member's email address is" with scenarios {
   })
 }
 
+// Plays a closing up to some point with each of two totals, and compares all that she's then sent.
 // Either total has her recount the same piles, though she's short of one and over the other.
-test "a cashier can't tell what her total is, before her count or during the recount"
-    with scenarios {
-  set_time_limit(5m)
-  has_counted = each(false, true)
+fn expect_blind(has_counted: Bool, is_canceled: Bool, is_promoted: Bool) {
+  is_recount_due = has_counted and not is_canceled
   two_worlds.run(
     play,
     worlds => {
@@ -61,16 +59,68 @@ test "a cashier can't tell what her total is, before her count or during the rec
 
       id = copy shift.ann.send(Server.counting.mine())[0].id
       if has_counted { shift.ann.send(Server.counting.count(id, busy_drawer())) }
+      if is_canceled { cancel_naming_the_total(shift.sue, id) }
+      if is_promoted {
+        signed_in("admin").send(Server.people.set_role(shift.ann_id, :supervisor))
+      }
 
-      // Only one of the worlds has the total that's guessed here.
-      guess = Seen.of(Standing { id, stage: :counting, expected: 1_146.93, cashier_note: "" })
+      // Only one of the worlds has the total that's guessed here, and every guess is refused.
+      stage = shift.ann.send(Server.counting.mine())[0].stage
+      guess = Seen.of(Standing { id, stage, expected: 1_146.93, cashier_note: "" })
+      amounts = Amounts { expected: 1_146.93, change_wanted: 150 }
+      balanced = miscounted(:penny, 43)
       for outsider in [shift.ann, shift.bo, anonymous()] {
-        _ = outsider.post_call(Server.review.sign_off(guess, "Fine"))
+        expect outsider.send(Server.review.sign_off(guess, "Fine")) fails
+        expect outsider.send(Server.review.cancel(guess, "Oops")) fails
+        expect outsider.send(Server.review.correct(id, Edit.of(amounts, amounts))) fails
+        expect outsider.send(Server.people.withdraw(id)) fails
+        expect outsider.send(Server.counting.count("none", balanced)) fails
+        expect outsider.send(Server.counting.recount("none", balanced)) fails
+        if stage is not :counting {
+          expect outsider.send(Server.counting.count(id, balanced)) fails
+        }
+      }
+
+      for outsider in [shift.bo, anonymous()] {
+        expect outsider.send(Server.counting.recount(id, balanced)) fails
+      }
+
+      if not is_recount_due {
+        expect shift.ann.send(Server.counting.recount(id, balanced)) fails
       }
     },
-    // A recount makes the count final, and she's then meant to see the total.
-    except: ["POST /_calls/counting/recount"],
+    // Unless it's canceled, two_worlds can count and recount, and she's then meant to see the
+    // total.
+    except: if is_canceled { [] } else { ["POST /_calls/counting/recount"] },
   )
+}
+
+// The reason is for supervisors only, so it may well give the total.
+fn cancel_naming_the_total(supervisor: TestClient, id: Str) {
+  seen = seen_by(supervisor, id)
+  reason = closing.Note.of("It wasn't {seen.value.expected}.") else panic("that's short enough")
+  supervisor.send(Server.review.cancel(seen, reason))
+}
+
+test "a cashier can't tell what her total is, before her count or during the recount"
+    with scenarios {
+  set_time_limit(5m)
+  expect_blind(has_counted: each(false, true), is_canceled: false, is_promoted: false)
+}
+
+test "a cashier can't tell what her total is once she's been promoted" with scenarios {
+  set_time_limit(5m)
+  expect_blind(has_counted: each(false, true), is_canceled: false, is_promoted: true)
+}
+
+test "a cashier can't tell what her total was once the closing is canceled" with scenarios {
+  set_time_limit(5m)
+  expect_blind(has_counted: each(false, true), is_canceled: true, is_promoted: false)
+}
+
+test "nor can she if it's canceled and she's promoted too" with scenarios {
+  set_time_limit(5m)
+  expect_blind(has_counted: each(false, true), is_canceled: true, is_promoted: true)
 }
 
 // List what a lower role may use after `except`, so that a route that's added later is refused too.
