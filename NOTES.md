@@ -2,9 +2,10 @@
 
 ## Open questions
 1. **Is it all right that a recount is a hint?** Being asked to recount tells the cashier that her count is off, and which denominations are asked for says something about how far. The brief wants both a blind count and those questions. So there's only one recount, and she's told neither the direction nor the reason.
-2. **May a supervisor count a drawer?** We say no: supervisors see every total, so their count couldn't be blind. A store whose supervisors also work a till would need that changed.
-3. **May a roll of coins be broken open to make exact change?** We say no: a roll is one piece. A cashier who opens one counts its coins as loose.
-4. **Which currency?** US dollars, in one store.
+2. **Should she be able to correct a pile that she wasn't asked for?** Two slips can look like one. With a twenty too many and a ten too few she's $10 over, and is asked for the tens but not the twenties. A careful recount then leaves her $20 over, and final. We kept that, since the brief asks for just the piles that could explain it. She can say so in her note.
+3. **May a supervisor count a drawer?** We say no: supervisors see every total, so their count couldn't be blind. A store whose supervisors also work a till would need that changed.
+4. **May a roll of coins be broken open to make exact change?** We say no: a roll is one piece. A cashier who opens one counts its coins as loose.
+5. **Which currency?** US dollars, in one store.
 
 ## Rules that always hold
 ### Who may see and do what
@@ -33,7 +34,7 @@
 - A closing is never deleted, and never changes once it's signed off or canceled.
 
 ## Other rules that a user would notice
-- A miscount is up to 3 pieces, or up to one piece in ten of a larger pile. Swapped digits are two neighbors, as in 45 for 54, or 3 for 30. A usual denomination that was entered as 0 may have been skipped, which can explain up to 100 pieces. The usual ones are $1, $5, $10 and $20 bills, and loose coins up to a quarter.
+- A miscount is up to 3 pieces, or up to one piece in ten of a larger pile. Swapped digits are two neighbors, as in 45 for 54, or 3 for 30, but not 15 for 105. A usual denomination that was entered as 0 may have been skipped, which can explain up to 100 pieces. The usual ones are $1, $5, $10 and $20 bills, and loose coins up to a quarter.
 - If no single slip explains the difference, she recounts the denominations where two slips together would. If those don't either, she recounts the whole drawer.
 - In a first count, an empty field means none. A recount covers just the denominations that were asked for. Its fields start empty, and each has to be filled in.
 - Among the ways to make the change, the app banks bills of $20 and up, $2 bills, dollar coins and half dollars when it can. It keeps coins, up to about half of the change, aims for 15% in tens and 25% in fives, and makes up the rest in ones.

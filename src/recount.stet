@@ -1,6 +1,7 @@
 // Works out which slips could explain a difference, and so what to count again.
 import ../share/cash { Denomination, Pieces, Tally, max_pieces }
 import ../share/money { DrawerTotal, Usd }
+import ./slips
 
 pub type Slip = swapped_digits | miscount | skipped
 
@@ -16,6 +17,12 @@ pub fn to_recount(counted: Tally, expected: DrawerTotal) -> List<Denomination> {
   claim result.is_empty() == (counted.total() == expected)
   claim every it: Denomination {
     if explain(it, counted.of(it), expected - counted.total()) is not none { result.has(it) }
+  }
+
+  // She's asked for the piles that could explain the difference and no others, each once, in the
+  // drawer's own order. So the list says nothing more about the total than which piles those are.
+  claim if counted.total() != expected {
+    result == Denomination.all.filter(it => slips.is_to_recount(it, counted, expected))
   }
 
   missing = expected - counted.total()
@@ -34,6 +41,8 @@ pub fn explanations(counted: Tally, expected: Usd) -> List<Explanation> {
 }
 
 fn explain(denomination: Denomination, entered: Pieces, missing: Usd) -> Explanation? {
+  claim (result is not none) == slips.slip_makes_up(denomination, entered, missing.units)
+
   if missing.units % denomination.cents != 0 { return none }
   actual = try Pieces.of(try (missing.units / denomination.cents).checked_add(entered))
   Explanation { denomination, actual, slip: try slip_between(denomination, entered, actual) }
@@ -46,9 +55,14 @@ fn explains_with_another(
   expected: DrawerTotal,
 ) -> Bool {
   claim never panics
+  claim result == slips.explains_in_a_pair(denomination, counted, expected)
 
   (entered, missing) = (counted.of(denomination), expected - counted.total())
   for actual in 0..=max_pieces {
+    invariant every fewer in 0..actual {
+      not slips.is_one_of_two_slips(denomination, fewer, counted, expected)
+    }
+
     if slip_between(denomination, entered, actual) is none { continue }
     rest = missing - denomination.times(actual) + denomination.times(entered)
     others = Denomination.all.filter(it => it != denomination)
@@ -60,6 +74,8 @@ fn explains_with_another(
 
 // How someone might come to enter one number for a pile that really has the other.
 fn slip_between(denomination: Denomination, entered: Pieces, actual: Pieces) -> Slip? {
+  claim (result is not none) == slips.is_slip(denomination, entered, actual)
+
   if entered == actual { return none }
   if has_swapped_digits(entered, actual) { return :swapped_digits }
   if (entered - actual).abs() <= max(small_miscount, actual / 10) { return :miscount }
@@ -69,6 +85,8 @@ fn slip_between(denomination: Denomination, entered: Pieces, actual: Pieces) -> 
 
 // A number under 10 is read with a zero before it, so that 3 may have been 30.
 fn has_swapped_digits(entered: Pieces, actual: Pieces) -> Bool {
+  claim result == slips.are_neighbors_swapped(entered, actual)
+
   shorter = min(entered, actual)
   actual == swap_digits(entered, 1)
     or (shorter >= 100 and actual == swap_digits(entered, 10))
@@ -106,4 +124,34 @@ pub proof fn one_slip_is_always_recounted(
   prove explain(wrong, counted.of(wrong), real.total() - counted.total()) is not none by {
     cases wrong
   }
+}
+
+// If she made two, both piles are, unless they cancel out or one slip could explain it all.
+pub proof fn two_slips_are_both_recounted(
+  real: Tally,
+  expected: DrawerTotal,
+  counted: Tally,
+  one: Denomination,
+  two: Denomination,
+) {
+  require real.total() == expected and counted.total() != expected and one != two
+  require slips.is_slip(one, counted.of(one), real.of(one))
+  require slips.is_slip(two, counted.of(two), real.of(two))
+  require every it: Denomination { it == one or it == two or counted.of(it) == real.of(it) }
+  require every it: Denomination { not slips.explains_alone(it, counted, expected) }
+  claim to_recount(counted, expected).has(one)  // and so `two`, with the names swapped
+
+  sum_differs_at(
+    Denomination.all,
+    Int(one),
+    it => it.cents * if it == one { real.of(it) } else { counted.of(it) },
+    it => it.cents * counted.of(it),
+  )
+  sum_differs_at(
+    Denomination.all,
+    Int(two),
+    it => it.cents * real.of(it),
+    it => it.cents * if it == one { real.of(it) } else { counted.of(it) },
+  )
+  prove slips.is_one_of_two_slips(one, real.of(one), counted, expected)
 }

@@ -44,6 +44,17 @@ test "two slips are looked for when one won't do" {
   expect asked_after([(:hundred, 1), (:penny, 41)]) == [:hundred, :fifty, :penny]
 }
 
+test "two slips are found in a small drawer too, and may be of different kinds" {
+  // She entered 54 twenties for 45, and skipped 7 pennies.
+  expect to_recount(tally([(:twenty, 54)]), 900.07) == [:twenty, :penny]
+}
+
+// This is an open question in NOTES.md.
+test "two slips that look like one, or like none, aren't both recounted" {
+  expect asked_after([(:twenty, 32), (:ten, 11)]) == [:ten, :five, :quarter_roll]
+  expect asked_after([(:twenty, 32), (:ten, 10)]) == []
+}
+
 test "when nothing explains it, the whole drawer is recounted" {
   expect to_recount(busy_drawer(), each(2_000.01, 0, 1_000_000)) == Denomination.all
 }
