@@ -1,9 +1,10 @@
 // How a saved closing may change. `State.rules` holds every change to these. Each takes the row as
 // it was and as it's about to be saved.
 import ../share/cash { Denomination }
-import ../share/money { Usd }
+import ../share/money { DrawerTotal, Usd }
 import ./change
 import ./closing { Closing, Expected }
+import ./recount
 
 // Who is making the change.
 pub data Author { id: Text, is_supervisor: Bool }
@@ -30,18 +31,31 @@ pub fn only_cashier_counts(was: Closing?, now: Closing?, author: Author) -> Bool
       and (now?.cashier_note else "") == (was?.cashier_note else ""))
 }
 
+pub fn is_note_in_time(was: Closing?, now: Closing?) -> Bool {
+  was?.stage() == :to_review or (now?.cashier_note else "") == (was?.cashier_note else "")
+}
+
+pub fn only_supervisor_sets_change(was: Closing?, now: Closing?, author: Author) -> Bool {
+  closing = now else return true
+  was?.change_wanted == closing.change_wanted or author.may_supervise(closing)
+}
+
 pub fn keeps_counts(was: Closing?, now: Closing?) -> Bool {
   (was?.first_count is none or now?.first_count == was?.first_count)
     and (was?.final_count is none
       or (now?.final_count == was?.final_count and now?.change_wanted == was?.change_wanted))
 }
 
-// A first count is final at once if it matches, and otherwise leads to a recount.
-pub fn is_recounted_if_off(was: Closing?, now: Closing?, expected: Usd?) -> Bool {
+// A first count is final at once if it matches, and otherwise leads to a recount of the piles
+// that could explain the difference.
+pub fn is_recounted_if_off(was: Closing?, now: Closing?, expected: DrawerTotal?) -> Bool {
   first = now?.first_count else return true
   if was?.first_count is not none { return true }
-  is_match = first.tally.total() == expected
-  first.asked.is_empty() == is_match and (now?.final_count is not none) == is_match
+  amount = expected else return false
+  is_match = first.tally.total() == amount
+  first.asked.is_empty() == is_match
+    and (now?.final_count is not none) == is_match
+    and first.asked == recount.to_recount(first.tally, amount)
 }
 
 pub fn recounts_only_what_was_asked(was: Closing?, now: Closing?) -> Bool {
@@ -59,13 +73,14 @@ pub fn is_split_right(was: Closing?, now: Closing?) -> Bool {
     and final_count.split == change.split(final_count.tally, closing.change_wanted)
 }
 
-// Only a final count is signed off, and only an unfinished one is canceled. Nothing changes after.
+// Only a final count is signed off, and only an unfinished one is canceled, with a reason. Nothing
+// changes after.
 pub fn is_properly_ended(was: Closing?, now: Closing?, author: Author, expected: Usd?) -> Bool {
   if was?.ending is not none { return false }
   closing = now else return true
   ending = closing.ending else return true
   author.may_supervise(closing) and ending.by.person_id == author.id and match ending.verdict {
-    :canceled => closing.final_count is none
+    :canceled => closing.final_count is none and not ending.note.is_blank()
     :signed_off => closing.final_count is some(final_count)
       and (final_count.tally.total() == expected or not ending.note.is_blank())
   }

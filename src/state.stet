@@ -86,6 +86,29 @@ pub State is saved_state.Stored {
     )
     proved require only_cashier_counts
 
+    note_in_time = tx.keeps_rule(
+      "her note is only written while her count is waiting for review",
+      closings.all_changes(
+        before.closings,
+        (_, was, now) => closing_rules.is_note_in_time(was, now),
+      ),
+    )
+    proved require note_in_time
+
+    supervisor_sets_change = tx.keeps_rule(
+      "only a supervisor who isn't its cashier says how much change to leave",
+      closings.all_changes(before.closings, (_, was, now) => {
+        closing_rules.only_supervisor_sets_change(was, now, author)
+      }),
+    )
+    proved require supervisor_sets_change
+
+    has_total = tx.keeps_rule(
+      "a closing is started with its total",
+      closings.all_changes(before.closings, (id, was, _) => was is not none or expected.has(id)),
+    )
+    proved require has_total
+
     keeps_counts = tx.keeps_rule(
       "a count never changes once it's sent",
       closings.all_changes(before.closings, (_, was, now) => closing_rules.keeps_counts(was, now)),
@@ -93,7 +116,7 @@ pub State is saved_state.Stored {
     proved require keeps_counts
 
     recounted_if_off = tx.keeps_rule(
-      "a first count is final if it matches, and recounted if it doesn't",
+      "a first count is final if it matches, and otherwise the piles that could explain it are recounted",
       closings.all_changes(before.closings, (id, was, now) => {
         amount = expected.get(id)?.read(private_rows.read_as(id))?.latest.amount
         closing_rules.is_recounted_if_off(was, now, amount)

@@ -34,9 +34,14 @@ fn figure(amount: DrawerTotal, person_id: Str) -> Figure {
   Figure { amount, entered: stamp(person_id) }
 }
 
-// Ann first counted two tens, and was asked to count them again.
+// The piles that could hold the missing $10, if she counts two tens and nothing else.
+const suspects: List<cash.Denomination> = [
+  :ten, :five, :one, :quarter_roll, :dime_roll, :quarter, :dime,
+]
+
+// Ann first counted two tens, and was asked to count those piles again.
 fn recounting() -> Closing {
-  first = FirstCount { tally: tally([(:ten, 2)]), at: Moment.epoch(), asked: [:ten] }
+  first = FirstCount { tally: tally([(:ten, 2)]), at: Moment.epoch(), asked: suspects }
   Closing { ..started(), first_count: first }
 }
 
@@ -77,6 +82,30 @@ test "only a drawer's cashier enters its counts and her note" {
   }
 }
 
+test "her note waits until her count is final" {
+  closing = each(started(), recounting())
+  expect not may_save("ann", closing, Closing { ..closing, cashier_note: "Hi" })
+}
+
+test "only a supervisor who isn't its cashier corrects the change" {
+  (was, own) = (started(), Closing { ..started(), cashier_id: "sam" })
+  expect may_save("sam", was, Closing { ..was, change_wanted: 10 })
+  expect not may_save(each("ann", "bo"), was, Closing { ..was, change_wanted: 10 })
+  expect not may_save("sam", own, Closing { ..own, change_wanted: 10 })
+}
+
+test "a closing isn't started without its total" {
+  has_total = each(true, false)
+  is_saved = is_allowed("sue", State {}, db => {
+    db.closings.put("1", started())
+    if has_total {
+      db.expected.put("1", Private("1", Expected { latest: figure(30, "sue") }))
+    }
+  })
+
+  expect is_saved == has_total
+}
+
 test "a count never changes once it's sent" {
   done = recounted(tally([(:ten, 3)]))
   expect not may_save("ann", recounting(), started())
@@ -92,7 +121,7 @@ test "a first count is final if it matches, and recounted if it doesn't" {
   now.first_count = FirstCount {
     tally: counted,
     at: Moment.epoch(),
-    asked: if is_asked { [:ten] } else { [] },
+    asked: if is_asked { suspects } else { [] },
   }
 
   if is_final { now.final_count = final_count(counted) }
@@ -100,8 +129,15 @@ test "a first count is final if it matches, and recounted if it doesn't" {
     == ((tens, is_asked, is_final) is (2, true, false) | (3, false, true))
 }
 
+test "a recount that asks for other piles than could explain the difference isn't saved" {
+  asked: List<cash.Denomination> =
+    each([:ten], suspects + [:penny], suspects.reversed(), cash.Denomination.all)
+  first = FirstCount { tally: tally([(:ten, 2)]), at: Moment.epoch(), asked }
+  expect not may_save("ann", started(), Closing { ..started(), first_count: first })
+}
+
 test "a recount changes only the denominations that were asked for" {
-  expect not may_save("ann", recounting(), recounted(tally([(:ten, 2), (:five, 2)])))
+  expect not may_save("ann", recounting(), recounted(tally([(:ten, 2), (:two, 5)])))
   expect not may_save("ann", started(), Closing { ..started(), final_count: final_count(Tally {}) })
 }
 
@@ -158,6 +194,10 @@ test "only a final count is signed off, with a note if it's off, and it can't be
   expect not may_save("sue", short, ended(short, :canceled, "sue", note: "Oops"))
   expect not may_save("sue", recounting(), ended(recounting(), :signed_off, "sue", note: "Fine"))
   expect may_save("sue", recounting(), ended(recounting(), :canceled, "sue", note: "Oops"))
+}
+
+test "a closing isn't canceled without a reason" {
+  expect not may_save("sue", started(), ended(started(), :canceled, "sue", note: each("", " ")))
 }
 
 test "a closing that has ended never changes, and nor does its total" {
