@@ -60,6 +60,15 @@ export mutation start(
   expected: DrawerTotal,
   change_wanted: ChangeAmount,
 ) -> Text {
+  claim if succeeds {
+    db.closings.row(result) is some(saved)
+      and saved.drawer == drawer
+      and saved.cashier_id == cashier_id
+      and saved.change_wanted == change_wanted
+      and saved.stage() is :counting
+      and access.latest_total(db, result) == expected
+  }
+
   is_cashier = tx.members.get(cashier_id) is some(member) and access.may_be_given_a_drawer(member)
   if not is_cashier or cashier_id == tx.user_id {
     fail calls.invalid("Choose one of the cashiers who work here now.", field: "cashier_id")

@@ -34,6 +34,17 @@ pub data Record {
 }
 
 export query record(staff: Staff, db: State, id: Text) -> Record {
+  claim succeeds == (db.closings.row(id) is some(saved) and saved.cashier_id != staff.id)
+  claim if succeeds {
+    db.closings.row(id) is some(saved)
+      and result.first_count == saved.first_count
+      and result.final_count == saved.final_count
+      and result.standing.cashier_note == saved.cashier_note
+      and result.standing.expected == access.latest_total(db, id)
+      and result.amounts.expected == access.latest_total(db, id)
+      and result.amounts.change_wanted == saved.change_wanted
+  }
+
   (closing, expected) = access.supervised(db, staff, id)
   Record {
     standing: standing(id, closing, expected),
@@ -79,6 +90,11 @@ export mutation correct(
   id: Text,
   typed: Edit<Amounts>,
 ) -> Amounts {
+  claim if succeeds {
+    db.closings.row(id)?.change_wanted == result.change_wanted
+      and access.latest_total(db, id) == result.expected
+  }
+
   (closing, expected) = unfinished(db, staff, tx, id)
   corrected = typed.over(amounts(closing, expected))
   if corrected.change_wanted != closing.change_wanted {
@@ -107,6 +123,15 @@ export mutation sign_off(
   seen: Seen<Standing>,
   note: Note,
 ) {
+  // What's signed off is the total and the cashier's note that the supervisor was looking at.
+  claim if succeeds {
+    db.closings.row(seen.value.id) is some(saved)
+      and saved.stage() is :signed_off
+      and saved.ending?.note == note
+      and saved.cashier_note == seen.value.cashier_note
+      and access.latest_total(db, seen.value.id) == seen.value.expected
+  }
+
   id = seen.value.id
   (closing, expected) = unfinished(db, staff, tx, id)
   final_count = closing.final_count else fail calls.invalid("The count isn't final yet.")

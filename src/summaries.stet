@@ -28,6 +28,13 @@ pub fn of_each(db: State, staff: Staff, closings: [(Text, Closing)]) -> List<Sum
 
 fn of(db: State, staff: Staff, id: Str, closing: Closing) -> Summary {
   claim if closing.final_count is none { result.figures is none }
+  claim if result.figures is some(shown) {
+    closing.final_count is some(final_count)
+      and shown.expected == access.latest_total(db, id)
+      and shown.counted == final_count.tally.total()
+      and shown.difference.units == shown.counted.units - shown.expected.units
+      and shown.deposit == final_count.split.deposit.total()
+  }
 
   Summary {
     id,
