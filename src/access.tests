@@ -1,5 +1,6 @@
 import calls { Edit, Seen }
 import server/access_test { Customer }
+import server/request_search
 import server/scenarios { TestClient, anonymous }
 import server/two_worlds
 import ./account { joined, signed_in }
@@ -21,7 +22,13 @@ test "each route keeps users apart" with scenarios {
   ])
 }
 
-// The test above lets a `:shared` route send anything. This one plays a scene twice, changing only
+// The proofs are about calls that return, so this looks for one that panics.
+test "no request gets a 500" (seed: request_search.Seed) with scenarios {
+  set_time_limit(5m)
+  request_search.run(play, seed, set_up_users, requests: 200)
+}
+
+// The first test lets a `:shared` route send anything. This one plays a scene twice, changing only
 // a secret, and fails if any route then sends an outsider something different.
 test "only staff can tell what a member's email address is" with scenarios {
   set_time_limit(5m)
@@ -148,7 +155,7 @@ fn set_up_users(name: Str) -> Customer {
 
 // Leaves the cashier with a drawer at each stage.
 fn give_drawers(supervisor: TestClient, cashier: TestClient, cashier_id: Str, name: Str) {
-  ids = [1, 2, 3, 4].map(lane => {
+  ids = [1, 2, 3, 4, 5, 6].map(lane => {
     drawer = closing.DrawerName.of("{name} {lane}") else panic("that's short enough")
     supervisor.send(Server.board.start(drawer, cashier_id, 1_146.92, 150))
   })
@@ -157,4 +164,8 @@ fn give_drawers(supervisor: TestClient, cashier: TestClient, cashier_id: Str, na
   cashier.send(Server.counting.count(ids[2], busy_drawer()))
   cashier.send(Server.counting.count(ids[3], miscounted(:one, 54)))
   cashier.send(Server.counting.recount(ids[3], busy_drawer()))
+  _ = cashier.send(Server.counting.leave_note(ids[3], Edit.of("", "One was torn.")))
+  cashier.send(Server.counting.count(ids[4], busy_drawer()))
+  supervisor.send(Server.review.sign_off(seen_by(supervisor, ids[4]), ""))
+  supervisor.send(Server.review.cancel(seen_by(supervisor, ids[5]), "Wrong lane"))
 }

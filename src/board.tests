@@ -1,3 +1,4 @@
+import tasks
 import test_tabs { css }
 import server/scenarios { TestClient, anonymous }
 import ../share/cash { tally }
@@ -61,6 +62,32 @@ test "a drawer has one count under way, however its name is typed" {
     Shift { sue, ann_id, bo_id, .. } = new_shift()
     _ = sue.send(Server.board.start("Lane 1", ann_id, 900, 150))
     expect sue.send(Server.board.start(" lane 1", bo_id, 900, 150)) fails e
+      and e.message == "That drawer is already being counted."
+  })
+}
+
+test "of two closings that are started at once for one drawer, just one is taken" {
+  play(() => {
+    simulate(only: [], () => {
+      Shift { sue, ann_id, bo_id, .. } = new_shift()
+      starts = [
+        Server.board.start("Lane 1", ann_id, 900, 150),
+        Server.board.start("LANE 1", bo_id, 900, 150),
+      ]
+      replies = tasks.map_index(2, i => sue.post_call(starts[i]))
+      expect replies.count(reply => reply.status() == 200) == 1
+      expect replies.count(reply => reply.contains("already being counted")) == 1
+      expect sue.send(Server.board.open_closings()).size == 1
+    })
+  })
+}
+
+test "a drawer that's being recounted can't be started again" {
+  play(() => {
+    Shift { sue, ann, ann_id, bo_id, .. } = new_shift()
+    id = sue.send(Server.board.start("Lane 1", ann_id, 900, 150))
+    ann.send(Server.counting.count(id, tally([(:twenty, 44)])))
+    expect sue.send(Server.board.start("Lane 1", bo_id, 900, 150)) fails e
       and e.message == "That drawer is already being counted."
   })
 }

@@ -96,6 +96,54 @@ test "of two supervisors who sign off at once, the second is told who did" {
   })
 }
 
+test "if a count races a cancellation, just one is taken, and a canceled total stays hidden" {
+  play(() => {
+    simulate(only: [], () => {
+      shift = new_shift()
+      id = give_ann(shift)
+      canceling = Server.review.cancel(seen_by(shift.sue, id), "Wrong lane")
+      replies = tasks.map_index(2, i => {
+        if i == 0 {
+          shift.ann.post_call(Server.counting.count(id, busy_drawer()))
+        } else {
+          shift.sue.post_call(canceling)
+        }
+      })
+
+      step = shift.ann.send(Server.counting.sheet(id)).step
+      if replies[0].status() == 200 {
+        expect replies[1].contains("can't be canceled") and step is :set_aside(_)
+      } else {
+        expect replies[0].contains("has canceled this closing")
+        expect replies[1].status() == 200 and step is :canceled
+      }
+    })
+  })
+}
+
+test "if a count races a correction of the change, her lists are for the amount on record" {
+  play(() => {
+    simulate(only: [], () => {
+      shift = new_shift()
+      id = give_ann(shift)
+      replies = tasks.map_index(2, i => {
+        if i == 0 {
+          shift.ann.post_call(Server.counting.count(id, busy_drawer()))
+        } else {
+          shift.sue.post_call(correcting(id, 1_146.92, 200))
+        }
+      })
+
+      is_corrected = replies[1].status() == 200
+      expect replies[0].status() == 200
+      expect is_corrected or replies[1].contains("already has the lists")
+      wanted: Usd = if is_corrected { 200 } else { 150 }
+      expect shift.sue.send(Server.review.record(id)).amounts.change_wanted == wanted
+      expect outcome(shift.ann, id).split.change.total() == wanted
+    })
+  })
+}
+
 test "a cashier can't review her own drawer, even once she's been promoted" {
   play(() => {
     shift = new_shift()
