@@ -16,9 +16,11 @@
 
 ### The count
 - The cashier isn't shown the expected total or the difference until her count is final. That holds even if she's promoted meanwhile, or the closing is canceled.
+- She gets one guess at the total: she never learns what she'd have to recount unless that count is saved.
 - Only a drawer's cashier can enter its count.
 - A count that matches is final at once. One that's off is recounted once, and is then final whatever it comes to.
 - She's asked to recount the denominations where a miscount or swapped digits could explain the difference.
+- The numbers that are saved are the ones she sent, and her lists are the ones saved with them.
 - Nobody can change a count once it's been sent. A recount is kept beside the first count, and not in its place.
 - A drawer has only one count under way at a time.
 
@@ -27,7 +29,7 @@
 - The change is exact whenever the pieces allow. If they don't, it's as close as they can come without going over.
 
 ### The review
-- Only a supervisor enters or corrects an expected total, and never for a drawer that they count themselves. Every earlier figure stays on record.
+- Only a supervisor enters or corrects an expected total or the change to leave, and never for a drawer that they count themselves. Every earlier figure stays on record.
 - Only a final count is signed off, and never by the person who counted it.
 - A difference isn't signed off without a note.
 - A final count can't be canceled.

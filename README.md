@@ -12,22 +12,33 @@ Open http://127.0.0.1:8081, sign in as that manager, and invite cashiers and sup
     stet accept                                                # after a saved type changes
 
 ## What's proved
-These hold for every input. The proofs take Stet's store and sign-in on trust.
+These hold for every input. They're about the server, and take Stet's store and sign-in on trust. They say nothing of a call that panics, unless that's mentioned.
 
-- **The change and the deposit add up to the count,** for every denomination. The change is never more than was asked for, and no other choice of the counted pieces comes closer, so it's exact whenever they allow. Every final count is saved with that split (src/change.stet, src/piles.stet).
-- **A count that has been sent never changes,** and only the drawer's cashier can send one. A first count is final at once just when it matches, and a recount changes only the piles that were asked for.
-- **Until a count is final, the cashier's screen for that drawer gets the same answer whatever total is saved** (src/blindness.stet). Besides the rules, only two functions can read a total. One gives it to the drawer's cashier only once her count is final, and otherwise only to supervisors. The other picks her recount, and answers only her, and only while she has no first count saved. Which piles it picks does depend on the total, as NOTES.md explains.
-- **If the drawer holds what it should and she made one slip, that pile is among those picked.** What counts as a slip, which other piles are picked, and that she's then shown that list, are only tested.
-- **Only a supervisor who isn't its cashier starts, signs off or cancels a closing, or enters its total.** Earlier totals are kept. Only a final count is signed off, with a note if it's off, and it can't be canceled. A closing is never deleted, and never changes once it has ended.
+- **The numbers that are saved are the ones she sent.** A count or a recount is accepted just when it's her drawer and that step is due. A recount replaces the piles that were asked for, and no others. Her list has only her own drawers, and her sheet gives the lists that were saved with her count (src/counting.stet).
+- **Her change and deposit add up to what she sent,** for every denomination. The change is never more than was asked for, and no other choice of the counted pieces comes closer, so it's exact whenever they allow. That's proved from her count through to her sheet (src/from_count_to_lists.stet, src/change.stet).
+- **A count that has been sent never changes,** and only the drawer's cashier can send one. A first count is final at once just when it matches.
+- **She's asked to recount just the piles that could explain the difference:** those where one slip would, or else two, or else the whole drawer. src/slips.stet says what a slip is, apart from the code that searches, and no other list can be saved. If the drawer holds what it should and she made one slip, that pile is asked for. If she made two, both are, unless they look like one slip or none (src/recount.stet).
+- **She gets one guess at the total.** Only the first count can ask what to recount. It asks once, about the numbers that she sent, and then always saves them: it can't refuse, panic or roll back afterward (src/main.stet, src/counting.stet). No other file may call `count`, but the claims wouldn't stop a new export in counting.stet from calling it and throwing the change away.
+- **Until her count is final, the piles to recount are all that she learns of the total.** With any other total saved, her list, her sheet, her count, her recount and her note get the same reply or refusal, and save the same things. So do the board, the history and the review's four calls, once she's been promoted. That holds for a canceled closing too (src/blindness.stet). The compiler checks that no other export can open a total, though one could still test a sealed total for equality. The proof doesn't cover how long a reply takes, or what a supervisor tells her.
+- **Only a supervisor who isn't its cashier starts, signs off or cancels a closing, or enters its total or its change.** A closing starts with the amounts that were entered, and earlier totals are kept. Only a final count is signed off, with a note if it's off, and only against the total and the cashier's note that the supervisor saw. It can't be canceled, and canceling any other needs a reason. A closing is never deleted, and never changes once it has ended.
+- **A supervisor reviews what was saved.** The record has both counts and the latest total, and each figure on the board and in the history comes from its closing (src/review.stet, src/summaries.stet).
 
-The rules about saved data are proved for every mutation, and also checked on each write (src/state.stet, src/closing_rules.stet).
+The rules about saved data are proved for every mutation, and also checked on each write (src/state.stet, src/closing_rules.stet). They're about changes, so they don't look back at rows that an earlier release saved.
+
+## What's checked at run time
+These are checked on each write and tested, but aren't proved.
+- A drawer has one count under way, by a unique index.
+- Only a supervisor can set someone else's name.
 
 ## What's only tested
-- Everything on the page, including the history's totals and the spreadsheet.
-- That no other reply gives a total away. A test plays a closing with two different totals, and compares what a cashier is sent by every route but the recount, which makes her count final.
-- That a valid count is accepted, that the numbers which are saved are the ones that were entered, and what each denomination is worth.
-- Which pieces are preferred as change, that a drawer has one count under way, and that only cashiers are given drawers.
-- Accounts and roles, and what happens with stale screens, races, lost replies and restarts.
+- Everything on the page: that each field is sent under its own denomination, that the lists are drawn as they came, the history's totals and the spreadsheet.
+- What each denomination is worth, and adding up a count. The proofs use the same code for those.
+- That no route gives a total away, including any that's added later. A test plays a closing with two different totals, and compares all that a cashier is sent. It does so before her count and during her recount, with and without a promotion, and with and without a cancellation whose reason names the total. It leaves out a recount that's accepted, which makes her count final.
+- That a supervisor's valid changes are accepted, that a correction saves what was typed, and that only cashiers are given drawers.
+- That no closing is missing from her list, the board or the history, and the explanations that a supervisor is shown.
+- Which pieces are preferred as change.
+- That no request gets a 500, by a search with generated requests.
+- Accounts and roles, and what happens with stale screens, races, lost replies and restarts. Each race is tried in about ten orders.
 
 ## Finding your way
 src/ is the server, site/ is the page, and share/ has the money types that both use. Start at src/closing.stet, then read src/access.stet for who may see what, src/counting.stet for the cashier's side and src/review.stet for the supervisor's.
