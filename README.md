@@ -21,7 +21,7 @@ These hold for every input. They're about the server, and take Stet's store and 
 - **She gets one guess at the total.** Only the first count can ask what to recount. It asks once, about the numbers that she sent, and then always saves them: it can't refuse, panic or roll back afterward (src/main.stet, src/counting.stet). No other file may call `count`, but the claims wouldn't stop a new export in counting.stet from calling it and throwing the change away.
 - **Until her count is final, the piles to recount are all that she learns of the total.** With any other total saved, her list, her sheet, her count, her recount and her note get the same reply or refusal, and save the same things. So do the board, the history and the review's four calls, once she's been promoted. That holds for a canceled closing too (src/blindness.stet). The compiler checks that no other export can open a total, though one could still test a sealed total for equality. The proof doesn't cover how long a reply takes, or what a supervisor tells her.
 - **Only a supervisor who isn't its cashier starts, signs off or cancels a closing, or enters its total or its change.** A closing starts with the amounts that were entered, and earlier totals are kept. Only a final count is signed off, with a note if it's off, and only against the total and the cashier's note that the supervisor saw. It can't be canceled, and canceling any other needs a reason. A closing is never deleted, and never changes once it has ended.
-- **A supervisor reviews what was saved.** The record has both counts and the latest total, and each figure on the board and in the history comes from its closing (src/review.stet, src/summaries.stet).
+- **A supervisor reviews what was saved.** The record has both counts and the latest total, and any figures that are listed for a closing are worked out from its final count and its total (src/review.stet, src/summaries.stet).
 
 The rules about saved data are proved for every mutation, and also checked on each write (src/state.stet, src/closing_rules.stet). They're about changes, so they don't look back at rows that an earlier release saved.
 
@@ -37,7 +37,7 @@ These are checked on each write and tested, but aren't proved.
 - That a supervisor's valid changes are accepted, that a correction saves what was typed, and that only cashiers are given drawers.
 - That no closing is missing from her list, the board or the history, and the explanations that a supervisor is shown.
 - Which pieces are preferred as change.
-- That no request gets a 500, by a search with generated requests.
+- That no request gets a 500, by a search with generated requests. It doesn't manage to sign off, cancel, withdraw an invitation or set a password.
 - Accounts and roles, and what happens with stale screens, races, lost replies and restarts. Each race is tried in about ten orders.
 
 ## Finding your way

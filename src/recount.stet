@@ -29,9 +29,14 @@ pub fn to_recount(counted: Tally, expected: DrawerTotal) -> List<Denomination> {
   if missing == 0 { return [] }
 
   alone = Denomination.all.filter(it => explain(it, counted.of(it), missing) is not none)
+  prove every it: Denomination { alone.has(it) == slips.explains_alone(it, counted, expected) }
   if not alone.is_empty() { return alone }
 
   in_pairs = Denomination.all.filter(it => explains_with_another(it, counted, expected))
+  prove every it: Denomination {
+    in_pairs.has(it) == slips.explains_in_a_pair(it, counted, expected)
+  }
+
   if in_pairs.is_empty() { Denomination.all } else { in_pairs }
 }
 

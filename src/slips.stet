@@ -19,6 +19,8 @@ pub spec fn explains_alone(pile: Denomination, counted: Tally, expected: Usd) ->
 }
 
 pub spec fn explains_in_a_pair(pile: Denomination, counted: Tally, expected: Usd) -> Bool {
+  opaque
+
   any actual: Pieces { is_one_of_two_slips(pile, actual, counted, expected) }
 }
 
@@ -37,6 +39,8 @@ pub spec fn is_one_of_two_slips(
 
 // Whether putting a slip right in this pile could add just this many cents to the count.
 pub spec fn slip_makes_up(pile: Denomination, entered: Pieces, cents: Int) -> Bool {
+  opaque
+
   any actual: Pieces {
     is_slip(pile, entered, actual) and pile.cents * (actual - entered) == cents
   }
