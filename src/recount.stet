@@ -30,11 +30,17 @@ pub fn to_recount(counted: Tally, expected: DrawerTotal) -> List<Denomination> {
 
   alone = Denomination.all.filter(it => explain(it, counted.of(it), missing) is not none)
   prove every it: Denomination { alone.has(it) == slips.explains_alone(it, counted, expected) }
+  prove if not alone.is_empty() { slips.explains_alone(alone[0], counted, expected) }
   if not alone.is_empty() { return alone }
 
   in_pairs = Denomination.all.filter(it => explains_with_another(it, counted, expected))
   prove every it: Denomination {
     in_pairs.has(it) == slips.explains_in_a_pair(it, counted, expected)
+  }
+
+  prove if not in_pairs.is_empty() { slips.explains_in_a_pair(in_pairs[0], counted, expected) }
+  prove every it: Denomination {
+    slips.is_to_recount(it, counted, expected) == (in_pairs.is_empty() or in_pairs.has(it))
   }
 
   if in_pairs.is_empty() { Denomination.all } else { in_pairs }
@@ -70,11 +76,19 @@ fn explains_with_another(
 
     if slip_between(denomination, entered, actual) is none { continue }
     rest = missing - denomination.times(actual) + denomination.times(entered)
-    others = Denomination.all.filter(it => it != denomination)
-    if others.any(it => explain(it, counted.of(it), rest) is not none) { return true }
+    prove rest.units == missing.units - denomination.cents * (actual - entered)
+    if another_explains(denomination, counted, rest) { return true }
   }
 
   false
+}
+
+fn another_explains(denomination: Denomination, counted: Tally, missing: Usd) -> Bool {
+  claim result == slips.another_slip_makes_up(denomination, counted, missing.units)
+
+  Denomination.all.any(
+    it => it != denomination and explain(it, counted.of(it), missing) is not none
+  )
 }
 
 // How someone might come to enter one number for a pile that really has the other.
@@ -158,5 +172,6 @@ pub proof fn two_slips_are_both_recounted(
     it => it.cents * real.of(it),
     it => it.cents * if it == one { real.of(it) } else { counted.of(it) },
   )
+  prove slips.slip_makes_up(two, counted.of(two), two.cents * (real.of(two) - counted.of(two)))
   prove slips.is_one_of_two_slips(one, real.of(one), counted, expected)
 }

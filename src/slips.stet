@@ -32,8 +32,14 @@ pub spec fn is_one_of_two_slips(
   expected: Usd,
 ) -> Bool {
   rest = expected.units - counted.total().units - pile.cents * (actual - counted.of(pile))
-  is_slip(pile, counted.of(pile), actual) and any other: Denomination {
-    other != pile and slip_makes_up(other, counted.of(other), rest)
+  is_slip(pile, counted.of(pile), actual) and another_slip_makes_up(pile, counted, rest)
+}
+
+pub spec fn another_slip_makes_up(pile: Denomination, counted: Tally, cents: Int) -> Bool {
+  opaque
+
+  any other: Denomination {
+    other != pile and slip_makes_up(other, counted.of(other), cents)
   }
 }
 
