@@ -162,6 +162,20 @@ test "a cashier can't review her own drawer, even once she's been promoted" {
   })
 }
 
+test "a promoted cashier can't read her total in the closing that hers replaced" {
+  play(() => {
+    shift = new_shift()
+    replaced = shift.sue.send(Server.board.start("Lane 1", shift.bo_id, 1_146.92, 150))
+    shift.sue.send(Server.review.cancel(seen_by(shift.sue, replaced), "Bo went home."))
+    id = give_ann(shift)
+    signed_in("admin").send(Server.people.set_role(shift.ann_id, :supervisor))
+    expect shift.ann.send(Server.review.record(replaced)) fails e and e.kind is :forbidden
+
+    shift.ann.send(Server.counting.count(id, busy_drawer()))
+    expect shift.ann.send(Server.review.record(replaced)).standing.expected == 1_146.92
+  })
+}
+
 test "a count is checked against the corrected amounts" {
   play(() => {
     shift = new_shift()
