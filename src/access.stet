@@ -45,6 +45,11 @@ pub spec fn latest_total(db: State, id: Text) -> Usd? {
   db.expected.row(id)?.read(private_rows.read_as(id))?.latest.amount
 }
 
+// Whether this person has yet to finish counting this closing's drawer.
+pub spec fn is_to_count(db: State, id: Text, person_id: Text) -> Bool {
+  db.closings.row(id) is some(row) and row.cashier_id == person_id and row.stage().is_under_way()
+}
+
 // Returns none if the user may not see this closing's total, or not yet.
 pub fn expected(db: State, user: User, id: Str) -> Expected? {
   claim if result is not none {
@@ -54,6 +59,11 @@ pub fn expected(db: State, user: User, id: Str) -> Expected? {
       } else {
         user.role >= Role.supervisor.rank()
       }
+  }
+
+  // Any other closing may have her total too, as when a drawer was handed over to her.
+  claim if result is not none and db.closings.row(id)?.cashier_id != user.id {
+    every other: Text { not is_to_count(db, other, user.id) }
   }
 
   closing = try db.closings.get(id)
