@@ -16,6 +16,7 @@
 
 ### The count
 - The cashier isn't shown the expected total or the difference until her count is final. That holds even if she's promoted meanwhile, or the closing is canceled.
+- Someone who has a drawer to count is shown nobody else's total, since another closing may have the same one. So a promoted cashier finishes her drawer before she reviews a closing or opens the history.
 - She gets one guess at the total: she never learns what she'd have to recount unless that count is saved.
 - Only a drawer's cashier can enter its count.
 - A count that matches is final at once. One that's off is recounted once, and is then final whatever it comes to.

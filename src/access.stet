@@ -31,11 +31,22 @@ pub fn own_closing(db: State, user: User, id: Str) -> Closing {
 // count.
 pub fn own_closing_ids(db: State, user: User, limit: Size) -> List<Text> {
   var ids = db.closings.all_with_key(it => it.cashier, user.id).reversed().limit(limit).keys()
-  for row in db.closings.all_by(it => it.under_way) {
-    if row.value().cashier_id == user.id and not ids.has(row.key()) { ids.push(row.key()) }
+  for id in db.closings.all_with_key(it => it.to_count, user.id).keys() {
+    if not ids.has(id) { ids.push(id) }
   }
 
   ids
+}
+
+pub fn has_drawer_to_count(db: State, person_id: Text) -> Bool {
+  claim result == any id: Text { is_to_count(db, id, person_id) }
+
+  db.closings.count_by(it => it.to_count, person_id) > 0
+}
+
+// Whether this person has yet to finish counting this closing's drawer.
+spec fn is_to_count(db: State, id: Text, person_id: Text) -> Bool {
+  db.closings.row(id) is some(row) and row.cashier_id == person_id and row.stage().is_under_way()
 }
 
 // ## Expected totals
@@ -43,11 +54,6 @@ pub fn own_closing_ids(db: State, user: User, limit: Size) -> List<Text> {
 // What the drawer should hold, for claims to speak of. Running code can't call this.
 pub spec fn latest_total(db: State, id: Text) -> Usd? {
   db.expected.row(id)?.read(private_rows.read_as(id))?.latest.amount
-}
-
-// Whether this person has yet to finish counting this closing's drawer.
-pub spec fn is_to_count(db: State, id: Text, person_id: Text) -> Bool {
-  db.closings.row(id) is some(row) and row.cashier_id == person_id and row.stage().is_under_way()
 }
 
 // Returns none if the user may not see this closing's total, or not yet.
@@ -67,16 +73,16 @@ pub fn expected(db: State, user: User, id: Str) -> Expected? {
   }
 
   closing = try db.closings.get(id)
-  if not may_see_total(user, closing) { return none }
+  if not may_see_total(db, user, closing) { return none }
   try db.expected.get(id)?.read(private_rows.read_as(id))
 }
 
 // Her own count stays blind even if she's been promoted since she was given the drawer.
-fn may_see_total(user: User, closing: Closing) -> Bool {
+fn may_see_total(db: State, user: User, closing: Closing) -> Bool {
   if closing.cashier_id == user.id {
     closing.final_count is not none
   } else {
-    user.role >= Role.supervisor.rank()
+    user.role >= Role.supervisor.rank() and not has_drawer_to_count(db, user.id)
   }
 }
 
@@ -106,6 +112,7 @@ pub fn supervised(db: State, staff: Staff, id: Str) -> (Closing, Expected) {
 
   closing = db.closings.get(id) else fail calls.not_found("There's no such closing.")
   check_not_own(closing, staff.id)
+  check_done_counting(db, staff)
   totals = expected(db, User.of_staff(staff), id) else total_is_missing()
   (closing, totals)
 }
@@ -115,6 +122,13 @@ pub fn supervised_in(db: State, staff: Staff, tx: Tx, id: Str) -> (Closing, Expe
   (closing, totals) = supervised(db, staff, id)
   check_not_own(closing, tx.user_id)
   (closing, totals)
+}
+
+// A cashier who has been promoted gets no totals to review until she has counted her own drawers.
+pub fn check_done_counting(db: State, staff: Staff) {
+  if has_drawer_to_count(db, staff.id) {
+    fail calls.forbidden("Finish counting your own drawer first.")
+  }
 }
 
 fn check_not_own(closing: Closing, person_id: Str) {

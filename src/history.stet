@@ -1,5 +1,6 @@
 // Past closings, for supervisors.
 import server/backend { Staff }
+import ./access
 import ./state { State }
 import ./summaries
 import ./summaries { Summary }
@@ -7,6 +8,7 @@ import ./summaries { Summary }
 // The closings that were started in this time, newest first. The page works out the two moments,
 // since it knows the store's time zone.
 export query between(staff: Staff, db: State, from: Moment, before: Moment) -> List<Summary> {
+  access.check_done_counting(db, staff)  // or the month would be added up without its figures
   newest_first = db.closings.all_by(it => it.started).from(from).before(before).reversed()
   summaries.of_each(db, staff, newest_first.to_list())
 }

@@ -34,7 +34,10 @@ pub data Record {
 }
 
 export query record(staff: Staff, db: State, id: Text) -> Record {
-  claim succeeds == (db.closings.row(id) is some(saved) and saved.cashier_id != staff.id)
+  claim succeeds
+    == (db.closings.row(id) is some(saved)
+      and saved.cashier_id != staff.id
+      and not access.has_drawer_to_count(db, staff.id))
   claim if succeeds {
     db.closings.row(id) is some(saved)
       and result.first_count == saved.first_count

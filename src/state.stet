@@ -18,6 +18,7 @@ pub data ClosingIndexes {
   started: store.Index<Moment>,
   unfinished: store.Index<Moment>,  // by when it was started, until it's signed off or canceled
   under_way: store.Index<Text>,     // by the drawer's name, while it's being counted
+  to_count: store.Index<Text>,      // by its cashier, for as long
 }
 
 pub ClosingIndexes is store.Indexes<Text, Closing> {
@@ -25,7 +26,10 @@ pub ClosingIndexes is store.Indexes<Text, Closing> {
     @cashier.add(closing.cashier_id)
     @started.add(closing.started.at)
     if closing.ending is none { @unfinished.add(closing.started.at) }
-    if closing.stage().is_under_way() { @under_way.add_unique(unicode.name_key(closing.drawer)) }
+    if closing.stage().is_under_way() {
+      @under_way.add_unique(unicode.name_key(closing.drawer))
+      @to_count.add(closing.cashier_id)
+    }
   }
 }
 

@@ -2,11 +2,14 @@
 import test_tabs { BrowserTab, css }
 import server/scenarios { becomes_true, wait }
 import ../share/cash { tally }
+import ./account { signed_in }
 import ./board { new_shift }
 import ./change { busy_drawer }
 import ./counting { give_ann, miscounted }
 import ./main { play }
+import ./people
 import ./review { recounted_as }
+import ./history
 
 with scenarios, test_tabs
 
@@ -104,6 +107,30 @@ test "a cashier who opens the supervisor's address is refused" {
     shift = new_shift()
     tab = shift.ann.open_tab("/closings/{give_ann(shift)}")
     expect tab.is_visible("Go to the closings") and not tab.received_text().contains("146.92")
+  })
+}
+
+test "a promoted cashier sees nobody else's figures until her own count is final" {
+  play(() => {
+    shift = new_shift()
+    earlier = shift.sue.send(Server.board.start("Lane 1", shift.bo_id, 1_146.92, 150))
+    shift.bo.send(Server.counting.count(earlier, busy_drawer()))
+    id = give_ann(shift)
+    shift.ann.send(Server.counting.count(id, miscounted(:one, 54)))
+    signed_in("admin").send(Server.people.set_role(shift.ann_id, :supervisor))
+    tab = shift.ann.open_tab("/")
+    expect tab.count(css(".tile")) == 2 and not tab.has_text(css("main"), "$")
+    for address in ["/closings/{earlier}", "/history"] {
+      tab.visit(address)
+      expect tab.is_visible("Finish counting your own drawer first.")
+    }
+
+    expect not tab.received_text().contains("146.92")
+    expect shift.ann.send(Server.history.between(Moment.epoch(), Clock.now())) fails e
+      and e.kind is :forbidden
+
+    shift.ann.send(Server.counting.recount(id, busy_drawer()))
+    expect becomes_true(5s, () => tab.is_visible("2 of 2"))
   })
 }
 

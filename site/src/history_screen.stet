@@ -19,6 +19,8 @@ view HistoryScreen(month: YearMonth? = none) at "/history" in Shell {
   <title>"History"</title>
   if @me.role is :cashier {
     <h1>"Only supervisors can see the history."</h1>
+  } else if @me.has_drawer_to_count {
+    <h1>"Finish counting your own drawer first."</h1>
   } else {
     <Month month={month else @today.year_month()}/>
   }
