@@ -103,6 +103,22 @@ test "a recount isn't sent while one of its piles is left empty" {
   })
 }
 
+test "a space isn't sent as a recount of none" {
+  play(() => {
+    shift = new_shift()
+    id = give_ann(shift)
+    shift.ann.send(Server.counting.count(id, miscounted(:twenty, 30)))
+    tab = shift.ann.open_tab("/count/{id}")
+    enter(tab, tally([(:twenty, 31), (:ten, 12)]))
+    tab.type("Quarter rolls", " ")
+    tab.click("Finish recount")
+    expect not tab.is_visible("Send it") and tab.is_focused("Quarter rolls")
+    tab.type("Quarter rolls", "1")
+    send(tab, "recount")
+    expect outcome(shift.ann, id).counted == busy_drawer()
+  })
+}
+
 test "she's told when the change can't be exact" {
   play(() => {
     shift = new_shift()
