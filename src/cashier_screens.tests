@@ -1,7 +1,7 @@
 // A cashier's screens, read back figure by figure.
 import test_tabs { BrowserTab, css }
 import server/scenarios { becomes_true, wait }
-import ../share/cash { Denomination, Tally, tally }
+import ../share/cash { Denomination, Pieces, Tally, tally }
 import ./board { new_shift }
 import ./change { busy_drawer }
 import ./counting { give_ann, miscounted, outcome }
@@ -116,6 +116,31 @@ test "a space isn't sent as a recount of none" {
     tab.type("Quarter rolls", "1")
     send(tab, "recount")
     expect outcome(shift.ann, id).counted == busy_drawer()
+  })
+}
+
+test "a pile is recounted just when a number is typed for it, whatever is around that" {
+  play(() => {
+    shift = new_shift()
+    id = give_ann(shift)
+    shift.ann.send(Server.counting.count(id, miscounted(:twenty, 30)))
+    tab = shift.ann.open_tab("/count/{id}")
+    pile = each(Denomination.twenty, :ten, :quarter_roll)
+    for other in [Denomination.twenty, :ten, :quarter_roll] { tab.type(other.label, "0") }
+    for filler in ["", " ", "  ", "\t", "\u{a0}", "\u{3000}", "\u{200b}", "\u{feff}", "-", ","] {
+      for pieces in [none, Pieces.of(0), Pieces.of(7)] {
+        tab.type(pile.label, "{filler}{pieces.map(it => "{it}") else ""}")
+        tab.click("Finish recount")
+        if tab.is_visible("Send it") {
+          expect pieces is some(typed)
+            and tab.is_visible("Send your recount of ${pile.times(typed)}?")
+          tab.click("Keep counting")
+        } else {
+          expect pieces is none or not filler.is_empty()
+          expect tab.attribute(pile.label, "aria-invalid") == "true"
+        }
+      }
+    }
   })
 }
 
