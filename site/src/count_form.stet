@@ -78,6 +78,7 @@ view PileField(
   on.next,
 ) {
   live number = entered(@pieces)
+  live is_missing = is_required and @pieces.value() is none
 
   <div class="pile">
     <label for="pile-{place}"><Piece denomination={denomination}/></label>
@@ -88,6 +89,8 @@ view PileField(
       autocomplete="off"
       placeholder={if not is_required { "0" }}
       required={is_required}
+      // `required` is satisfied by a space, which would be read as none.
+      form-problem={if @is_missing { "Enter a whole number from 0 to 9,999." }}
       autofocus={place == 0}
       value={edit @pieces}
       on.keydown.enter.prevent={on.next()}
