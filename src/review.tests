@@ -176,6 +176,19 @@ test "a promoted cashier can't read her total in the closing that hers replaced"
   })
 }
 
+test "a closing still names its cashier once her invitation has been deleted" {
+  play(() => {
+    sue = copy new_shift().sue
+    sue.send(Server.people.invite("Cy", "cy@example.com", :cashier))
+    cy = sue.send(Server.board.cashiers()).first_where(it => it.name == "Cy") else never
+    id = sue.send(Server.board.start("Deli", cy.id, 900, 150))
+    sue.send(Server.review.cancel(seen_by(sue, id), "She never turned up."))
+    sue.send(Server.people.withdraw(cy.id))
+    expect sue.send(Server.review.record(id)).cashier == "Cy"
+    expect not sue.send(Server.board.cashiers()).any(it => it.name == "Cy")
+  })
+}
+
 test "a count is checked against the corrected amounts" {
   play(() => {
     shift = new_shift()
