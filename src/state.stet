@@ -74,6 +74,12 @@ pub State is saved_state.Stored {
       only_own_name or author.is_supervisor,
     )
 
+    keeps_names = tx.keeps_rule(
+      "a name is never removed, since a closing has only the ids of its people",
+      names.all_changes(before.names, (_, _, now) => now is not none),
+    )
+    proved require keeps_names
+
     properly_started = tx.keeps_rule(
       "a supervisor starts a closing for someone else, and it's never reassigned or deleted",
       closings.all_changes(before.closings, (_, was, now) => {

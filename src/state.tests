@@ -58,6 +58,13 @@ test "only a supervisor can set someone else's name" {
   expect not is_allowed("bo", State {}, db => db.names.put("ann", "Ann"))
 }
 
+test "a name is never removed" {
+  var before = State {}
+  before.names.put("ann", "Ann")
+  expect is_allowed("sue", before, db => db.names.put("ann", "Annie"))
+  expect not is_allowed(each("ann", "sue"), before, db => db.names.remove("ann"))
+}
+
 test "a supervisor starts a closing in their own name, for someone else" {
   expect may_save("sue", none, started())
   expect not may_save("sam", none, started())
