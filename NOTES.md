@@ -34,7 +34,7 @@
 - Only a final count is signed off, and never by the person who counted it.
 - A difference isn't signed off without a note.
 - A final count can't be canceled.
-- A closing is never deleted, and never changes once it's signed off or canceled.
+- A closing is never deleted, and never changes once it's signed off or canceled. Its people's names stay on it, even if an invitation is deleted.
 
 ## Other rules that a user would notice
 - A miscount is up to 3 pieces, or up to one piece in ten of a larger pile. Swapped digits are two neighbors, as in 45 for 54, or 3 for 30, but not 15 for 105. A usual denomination that was entered as 0 may have been skipped, which can explain up to 100 pieces. The usual ones are $1, $5, $10 and $20 bills, and loose coins up to a quarter.
