@@ -57,6 +57,22 @@ test "a drawer that's free is suggested, with the change that it last had" with 
   })
 }
 
+test "a drawer's usual change is suggested however its name is typed" with test_tabs {
+  play(() => {
+    Shift { sue, ann, ann_id, .. } = new_shift()
+    id = sue.send(Server.board.start("Café ", ann_id, 20, 120))
+    ann.send(Server.counting.count(id, tally([(:twenty, 1)])))
+    tab = sue.open_tab("/")
+    tab.click("Start a closing")
+    for typed in ["Café", " CAFÉ", "cafe\u{301}\u{a0}"] {
+      tab.type("Drawer", "Café 2")
+      expect tab.value("Change to leave") == ""
+      tab.type("Drawer", typed)
+      expect tab.value("Change to leave") == "120.00"
+    }
+  })
+}
+
 test "a drawer has one count under way, however its name is typed" {
   play(() => {
     Shift { sue, ann_id, bo_id, .. } = new_shift()

@@ -1,4 +1,4 @@
-import test_tabs { css, open_blank_tab }
+import test_tabs { css, open_blank_tab, role }
 import server/scenarios { wait }
 import ../share/cash { tally }
 import ./account { sign_in_by_form }
@@ -48,6 +48,24 @@ test "the spreadsheet has each closing's figures, and no formula" {
     expect tab.downloads()[0].name == "closings-2027-03.csv" and lines.size == 6
     expect lines[1] == "2027-03-01,'=Deli,bo,To review,220.00,200.00,-20.00,100.00"
     expect lines[2] == "2027-03-01,Lane 1,ann,Canceled,,,,"
+  })
+}
+
+test "a drawer's closings are found together, however its name was typed" {
+  play(() => {
+    shift = new_shift()
+    _ = recounted_as(shift, 44, drawer: "lane 1")
+    _ = recounted_as(shift, 44, drawer: "Lane 1 ")
+    _ = recounted_as(shift, 45, drawer: "Lane 10")
+    _ = recounted_as(shift, 44, drawer: "Lane 1")
+    tab = shift.sue.open_tab("/history")
+    tab.click("Download")
+    spreadsheet = tab.downloads()[0].text().replace("\"", "")
+    expect spreadsheet.lines().count(line => line.contains(",Lane 1,")) == 3
+
+    tab.click("Filter by Drawer")
+    tab.click(role(:checkbox, "Lane 1"))
+    expect tab.texts(css("#closings tbody tr > :nth-child(1)")) == ["Lane 1", "Lane 1", "Lane 1"]
   })
 }
 
