@@ -44,6 +44,6 @@
 - The change to leave can be corrected until the count is final, and the expected total until it's signed off. A correction doesn't start or undo a recount.
 - To give a drawer to another cashier, cancel its closing and start a new one. Canceling needs a reason. That and the sign-off note are for supervisors only.
 - A cashier can write or change her note from when her count is final until it's signed off. A supervisor who hasn't seen the latest note or total is stopped once, and shown it.
-- Drawers' names are compared without regard to case or to spaces at their ends.
+- Drawers' names are compared without regard to case or to spaces at their ends. A month's history spells each drawer as its latest closing does.
 - The board and the history show no amounts for a drawer until its count is final. The history files a closing under the day that it was started, in the device's time zone, and adds up final counts whether or not they're signed off.
 - The limits are 9,999 pieces of a denomination, $1,000,000 expected and $2,000 of change.

@@ -4,6 +4,7 @@ import csv
 import icons { Icon }
 import locale
 import time { YearMonth }
+import unicode
 import ../../src/account
 import ../../src/history
 import ../../src/summaries { Summary }
@@ -28,7 +29,8 @@ view HistoryScreen(month: YearMonth? = none) at "/history" in Shell {
 
 view Month(month: YearMonth) {
   live next = month.plus_months(1) else month
-  live found = Server.history.between(start_of(month), start_of(@next))
+  live listed = Server.history.between(start_of(month), start_of(@next))
+  live found = @listed.map(it => with_one_spelling(it))
 
   <header>
     <h1>"{locale.month_name(month.month)} {month.year}"</h1>
@@ -70,6 +72,16 @@ view Report(closings: List<Summary>) {
   </dl>
   <section><h2>"By cashier"</h2><CashiersTable closings={closings}/></section>
   <section><h2>"Every closing"</h2><ClosingsTable closings={closings}/></section>
+}
+
+// Spells each drawer as its latest closing does, which is listed first, so that a filter finds all
+// of its closings.
+fn with_one_spelling(closings: [Summary]) -> List<Summary> {
+  var spellings = Map<Text, Text>()
+  closings.map(it => Summary {
+    ..it,
+    drawer: spellings.get_or_insert(unicode.name_key(it.drawer), it.drawer),
+  })
 }
 
 // Midnight on the month's first day, where this device is, or in UTC if it doesn't know.

@@ -1,5 +1,6 @@
 // The form with which a supervisor starts a closing.
 import text_search
+import unicode
 import widgets/combobox
 import widgets/dialog
 import ../../src/board
@@ -9,7 +10,8 @@ pub view StartDialog(on.close) {
   live cashiers = Server.board.cashiers()
   live drawers = Server.board.free_drawers()
   var drawer = ""
-  live usual_change = @drawers?.first_where(it => it.name == @drawer)?.change_wanted
+  live typed = unicode.name_key(@drawer)
+  live usual_change = @drawers?.first_where(it => unicode.name_key(it.name) == @typed)?.change_wanted
 
   <dialog.Dialog aria-label="New closing" on.close={on.close()}>
     <h2>"New closing"</h2>
