@@ -1,10 +1,11 @@
 import test_tabs { css, open_blank_tab, role }
 import server/scenarios { wait }
 import ../share/cash { tally }
-import ./account { sign_in_by_form }
+import ./account { sign_in_by_form, signed_in }
 import ./board { Shift, new_shift }
 import ./counting { give_ann }
 import ./main { play }
+import ./people
 import ./review { recounted_as, seen_by }
 
 with scenarios, test_tabs
@@ -81,6 +82,17 @@ test "a closing late on a month's last night belongs to that month, by the store
     expect tab.is_visible("1 of 1")
     tab.click("Later month")
     expect tab.is_visible("No closing was started in this month.")
+  })
+}
+
+test "a promoted cashier can open her own closing from the history" {
+  play(() => {
+    shift = new_shift()
+    _ = recounted_as(shift, 44)
+    signed_in("admin").send(Server.people.set_role(shift.ann_id, :supervisor))
+    tab = shift.ann.open_tab("/history")
+    tab.click(css(".row-link"))
+    expect tab.texts(css(".stats dd")) == ["$1,145.92", "$1,146.92", "$1.00 short"]
   })
 }
 
