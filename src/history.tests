@@ -96,6 +96,25 @@ test "a promoted cashier can open her own closing from the history" {
   })
 }
 
+test "each link to a closing opens it, whoever counted it and however it ended" {
+  play(() => {
+    shift = new_shift()
+    close_five_drawers(shift)
+    shift.sue.send(Server.review.sign_off(seen_by(shift.sue, recounted_as(shift, 45)), ""))
+    signed_in("admin").send(Server.people.set_role(shift.ann_id, :supervisor))
+    tab = each(shift.sue, shift.ann).open_tab("/")
+    (screen, rows, count) = each(("/", ".tile", 4), ("/history", "#closings tbody tr", 6))
+    for place in 1..=count {
+      tab.visit(screen)
+      expect tab.count(css(rows)) == count
+      link = css("{rows}:nth-child({place}) a")
+      drawer = copy tab.texts(link)[0]
+      tab.click(link)
+      expect tab.address() != screen and tab.has_text(css("h1"), drawer)
+    }
+  })
+}
+
 test "a cashier can't read the history" {
   play(() => {
     shift = new_shift()
