@@ -3,7 +3,7 @@ import icons { Icon }
 import widgets/relative_time { RelativeTime }
 import ../../src/board
 import ../../src/summaries { Summary }
-import ./cash_views { StageBadge, dollars, over_or_short, tone }
+import ./cash_views { StageBadge, closing_address, dollars, over_or_short, tone }
 import ./start_dialog { StartDialog }
 
 pub view Board() {
@@ -50,11 +50,8 @@ view Tiles(title: Str, empty: Str, closings: List<Summary>, ...section) {
 view ClosingTile(closing: Summary) {
   <li class="card tile">
     <div class="row">
-      // A cashier who has been promoted still finishes her own drawer as a cashier.
       <h3>
-        <a class="covers" href="/{if closing.is_mine { "count" } else { "closings" }}/{closing.id}">
-          {closing.drawer}
-        </a>
+        <a class="covers" href={closing_address(closing.id, closing.is_mine)}>{closing.drawer}</a>
       </h3>
       <span class="end"><StageBadge stage={closing.stage}/></span>
     </div>

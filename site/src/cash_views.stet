@@ -34,6 +34,11 @@ pub view StageBadge(stage: Stage) {
   </span>
 }
 
+// Someone who has been promoted still sees her own drawers as their cashier.
+pub fn closing_address(id: Str, is_mine: Bool) -> Href {
+  if is_mine { "/count/{id}" } else { "/closings/{id}" }
+}
+
 // One figure in a `<dl class="stats">`.
 pub view Stat(label: Str, figure: Str, ...dd) {<div><dt>{label}</dt><dd ...>{figure}</dd></div>}
 

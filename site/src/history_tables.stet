@@ -6,7 +6,7 @@ import extra/data_table { DataTable }
 import ../../share/money { Usd }
 import ../../share/stages { Stage }
 import ../../src/summaries { Summary }
-import ./cash_views { StageBadge, dollars, over_or_short, tone }
+import ./cash_views { StageBadge, closing_address, dollars, over_or_short, tone }
 import ./totals
 
 data ClosingRow {
@@ -14,6 +14,7 @@ data ClosingRow {
   started_at: Moment,
   drawer: Text,
   cashier: Text,
+  is_mine: Bool,
   stage: Stage,
   difference: Usd?,
   deposit: Usd?,
@@ -27,6 +28,7 @@ pub view ClosingsTable(closings: List<Summary>) {
     started_at: it.started_at,
     drawer: it.drawer,
     cashier: it.cashier,
+    is_mine: it.is_mine,
     stage: it.stage,
     difference: it.figures?.difference,
     deposit: it.figures?.deposit,
@@ -45,7 +47,9 @@ pub view ClosingsTable(closings: List<Summary>) {
   <DataTable table={@table} label="Closings" id="closings">
     view cell(row, field) {
       match field {
-        "drawer" => <a class="row-link" href="/closings/{row.id}">{row.drawer}</a>
+        "drawer" => {
+          <a class="row-link" href={closing_address(row.id, row.is_mine)}>{row.drawer}</a>
+        }
         "started_at" => "{locale.date_time(row.started_at)}"
         "stage" => <StageBadge stage={row.stage}/>
         "difference" => if row.difference is some(amount) {
