@@ -152,6 +152,22 @@ test "a supervisor corrects a mistyped total, and both figures stay on record" {
   })
 }
 
+test "the total can still be corrected if the count comes in while the change is being retyped" {
+  play(() => {
+    shift = new_shift()
+    id = give_ann(shift)
+    tab = shift.sue.open_tab("/closings/{id}")
+    tab.click("Correct amounts")
+    tab.type("Expected total", "1,156.92")
+    tab.type("Change to leave", "200")
+    shift.ann.send(Server.counting.count(id, busy_drawer()))
+    wait(5s)
+    tab.click("Save")
+    expect tab.count(css("dialog")) == 0
+    expect tab.texts(css(".stats dd"))[..4] == ["$1,156.92", "$1,146.92", "$10.00 short", "$150.00"]
+  })
+}
+
 test "the supervisor reads the cashier's note, and she sees that it's been signed off" {
   play(() => {
     shift = new_shift()
