@@ -168,6 +168,35 @@ test "the total can still be corrected if the count comes in while the change is
   })
 }
 
+test "a correction saves just what its dialog shows, whatever happens while it's open" {
+  play(() => {
+    shift = new_shift()
+    id = give_ann(shift)
+    tab = shift.sue.open_tab("/closings/{id}")
+    tab.click("Correct amounts")
+    tab.type("Expected total", "1,156.92")
+    typed = each("150", "200", "", "2,001")
+    tab.type("Change to leave", typed)
+    counts_sent = each(0, 1, 2)
+    if counts_sent >= 1 {
+      shift.ann.send(Server.counting.count(id, miscounted(:one, 54)))
+    }
+
+    if counts_sent == 2 { shift.ann.send(Server.counting.recount(id, busy_drawer())) }
+    wait(5s)
+    is_final = counts_sent == 2
+    expect tab.count(css("dialog input")) == if is_final { 1 } else { 2 }
+    tab.click("Save")
+
+    saved = shift.sue.send(Server.review.record(id)).amounts
+    expect "{saved.expected} {saved.change_wanted}" == match (is_final, typed) {
+      (true, _) | (_, "150") => "1156.92 150.00"
+      (_, "200") => "1156.92 200.00"
+      else => "1146.92 150.00"
+    }
+  })
+}
+
 test "the supervisor reads the cashier's note, and she sees that it's been signed off" {
   play(() => {
     shift = new_shift()
