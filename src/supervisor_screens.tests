@@ -162,6 +162,7 @@ test "the total can still be corrected if the count comes in while the change is
     tab.type("Change to leave", "200")
     shift.ann.send(Server.counting.count(id, busy_drawer()))
     wait(5s)
+    expect tab.is_visible("The count is final, so the change stays at $150.00.")
     tab.click("Save")
     expect tab.count(css("dialog")) == 0
     expect tab.texts(css(".stats dd"))[..4] == ["$1,156.92", "$1,146.92", "$10.00 short", "$150.00"]

@@ -2,10 +2,18 @@
 import editing { Draft }
 import widgets/dialog
 import ../../src/review { Record }
+import ./cash_views { dollars }
 import ./layout { MoneyField }
 
 pub view CorrectionDialog(record: Record, on.close) {
   var draft = Draft.of(record.amounts)
+
+  // The count may come in while this is open, and a field that's gone would still be sent.
+  task take_back_change {
+    run while record.final_count is not none
+
+    @draft.change_wanted.set(record.amounts.change_wanted)
+  }
 
   <dialog.Dialog aria-label="Correct the amounts" on.close={on.close()}>
     <h2>"Correct the amounts"</h2>
@@ -22,6 +30,10 @@ pub view CorrectionDialog(record: Record, on.close) {
       <p class="hint">"The earlier figure stays on record."</p>
       if record.final_count is none {
         <MoneyField label="Change to leave" value={edit @draft.change_wanted}/>
+      } else {
+        <p role="status">
+          "The count is final, so the change stays at {dollars(record.amounts.change_wanted)}."
+        </p>
       }
       <footer>
         <button type="button" on.click={on.close()}>"Cancel"</button>
