@@ -18,9 +18,10 @@ These hold for every input. They're about the server, and take Stet's store and 
 - **Her change and deposit add up to what she sent,** for every denomination. The change is never more than was asked for, and no other choice of the counted pieces comes closer, so it's exact whenever they allow. That's proved from her count through to her sheet (src/from_count_to_lists.stet, src/change.stet).
 - **A count that has been sent never changes,** and only the drawer's cashier can send one. A first count is final at once just when it matches.
 - **She's asked to recount just the piles that could explain the difference:** those where one slip would, or else two, or else the whole drawer. src/slips.stet says what a slip is, apart from the code that searches, and no other list can be saved. If the drawer holds what it should and she made one slip, that pile is asked for. If she made two, both are, unless they look like one slip or none (src/recount.stet).
-- **She gets one guess at the total.** Only the first count can ask what to recount. It asks once, about the numbers that she sent, and then always saves them: it can't refuse, panic or roll back afterward (src/main.stet, src/counting.stet). No other file may call `count`, but the claims wouldn't stop a new export in counting.stet from calling it and throwing the change away.
-- **Until her count is final, the piles to recount are all that she learns of the total.** With any other total saved, her list, her sheet, her count, her recount and her note get the same reply or refusal, and save the same things. So do the board, the history and the review's four calls, once she's been promoted. That holds for a canceled closing too (src/blindness.stet). The compiler checks that no other export can open a total, though one could still test a sealed total for equality. The proof doesn't cover how long a reply takes, or what a supervisor tells her.
-- **Only a supervisor who isn't its cashier starts, signs off or cancels a closing, or enters its total or its change.** A closing starts with the amounts that were entered, and earlier totals are kept. Only a final count is signed off, with a note if it's off, and only against the total and the cashier's note that the supervisor saw. It can't be canceled, and canceling any other needs a reason. A closing is never deleted, and never changes once it has ended.
+- **She gets one guess at the total.** Only the first count can ask what to recount. It asks once, about the numbers that she sent, and then always saves them: it can't refuse, panic or roll back afterward (src/main.stet, src/counting.stet). No other file may call `count`, but neither the claims nor the tests would stop a new export in counting.stet from calling it and throwing the change away.
+- **Until her count is final, the piles to recount are all that she learns of the total.** With any other total saved, her list, her sheet, her count, her recount and her note get the same reply or refusal, and save the same things. So do the board, the history and the review's four calls, once she's been promoted. That holds for a canceled closing too (src/blindness.stet). The compiler checks that no other export can open a total, though one could still test a sealed total for equality. The proof doesn't cover how long a reply takes, or what a supervisor tells her. Nor does it limit what she can work out from the piles, which may be the exact difference (NOTES.md, question 1).
+- **Someone who has a drawer to count is shown nobody else's total,** even once she's promoted. So she can't read hers in a closing that it replaced (src/access.stet).
+- **Only a supervisor who isn't its cashier starts, signs off or cancels a closing, or enters its total or its change.** A closing starts with the amounts that were entered, and earlier totals are kept. Only a final count is signed off, with a note if it's off, and only against the total and the cashier's note that the supervisor saw. It can't be canceled, and canceling any other needs a reason. A closing is never deleted, and never changes once it has ended. Nobody's name is ever removed.
 - **A supervisor reviews what was saved.** The record has both counts and the latest total, and any figures that are listed for a closing are worked out from its final count and its total (src/review.stet, src/summaries.stet).
 
 The rules about saved data are proved for every mutation, and also checked on each write (src/state.stet, src/closing_rules.stet). They're about changes, so they don't look back at rows that an earlier release saved.
@@ -33,7 +34,7 @@ These are checked on each write and tested, but aren't proved.
 ## What's only tested
 - Everything on the page: that each field is sent under its own denomination, that the lists are drawn as they came, the history's totals and the spreadsheet.
 - What each denomination is worth, and adding up a count. The proofs use the same code for those.
-- That no route gives a total away, including any that's added later. A test plays a closing with two different totals, and compares all that a cashier is sent. It does so before her count and during her recount, with and without a promotion, and with and without a cancellation whose reason names the total. It leaves out a recount that's accepted, which makes her count final.
+- That no route gives a total away. A test plays a closing with two different totals, and compares all that a cashier is sent. It does so before her count and during her recount, with and without a promotion, and with and without a cancellation whose reason names the total. It leaves out a recount that's accepted, which makes her count final. It finds a new route by itself, but skips one that takes a count, with only a note, until a call is added to it.
 - That a supervisor's valid changes are accepted, that a correction saves what was typed, and that only cashiers are given drawers.
 - That no closing is missing from her list, the board or the history, and the explanations that a supervisor is shown.
 - Which pieces are preferred as change.
