@@ -11,7 +11,8 @@ pub view StartDialog(on.close) {
   live drawers = Server.board.free_drawers()
   var drawer = ""
   live typed = unicode.name_key(@drawer)
-  live usual_change = @drawers?.first_where(it => unicode.name_key(it.name) == @typed)?.change_wanted
+  live usual_change =
+    @drawers?.first_where(it => unicode.name_key(it.name) == @typed)?.change_wanted
 
   <dialog.Dialog aria-label="New closing" on.close={on.close()}>
     <h2>"New closing"</h2>
