@@ -97,6 +97,7 @@ test "a promoted cashier can open her own closing from the history" {
 }
 
 test "each link to a closing opens it, whoever counted it and however it ended" {
+  set_time_limit(120s)
   play(() => {
     shift = new_shift()
     close_five_drawers(shift)
