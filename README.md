@@ -1,6 +1,6 @@
 # Cash Drawer Closing Guide
 
-A closing-time app for a grocery. A supervisor enters what each drawer should hold and how much change to leave. The cashier counts it blind, recounts the piles that could explain a difference, and gets lists of what to leave and what to deposit. The supervisor reviews every count and signs it off, and each month's closings can be downloaded as a spreadsheet. NOTES.md has the rules and the open questions.
+A closing-time app for a grocery. A supervisor enters what each drawer should hold and how much change to leave. The cashier counts it blind, recounts the piles that could explain a difference, and gets lists of what to leave and what to deposit. The supervisor reviews every count and signs it off, and each month's closings can be downloaded as a spreadsheet. NOTES.md has the rules.
 
 ## Starting it
 
@@ -19,7 +19,7 @@ These hold for every input. They're about the server, and take Stet's store and 
 - **A count that has been sent never changes,** and only the drawer's cashier can send one. A first count is final at once just when it matches.
 - **She's asked to recount just the piles that could explain the difference:** those where one slip would, or else two, or else the whole drawer. src/slips.stet says what a slip is, apart from the code that searches, and no other list can be saved. If the drawer holds what it should and she made one slip, that pile is asked for. If she made two, both are, unless they look like one slip or none (src/recount.stet).
 - **She gets one guess at the total.** Only the first count can ask what to recount. It asks once, about the numbers that she sent, and then always saves them: it can't refuse, panic or roll back afterward (src/main.stet, src/counting.stet). No other file may call `count`, but neither the claims nor the tests would stop a new export in counting.stet from calling it and throwing the change away.
-- **Until her count is final, the piles to recount are all that she learns of the total.** With any other total saved, her list, her sheet, her count, her recount and her note get the same reply or refusal, and save the same things. So do the board, the history and the review's four calls, once she's been promoted. That holds for a canceled closing too (src/blindness.stet). The compiler checks that no other export can open a total, though one could still test a sealed total for equality. The proof doesn't cover how long a reply takes, or what a supervisor tells her. Nor does it limit what she can work out from the piles, which may be the exact difference (NOTES.md, question 1).
+- **Until her count is final, the piles to recount are all that she learns of the total.** With any other total saved, her list, her sheet, her count, her recount and her note get the same reply or refusal, and save the same things. So do the board, the history and the review's four calls, once she's been promoted. That holds for a canceled closing too (src/blindness.stet). The compiler checks that no other export can open a total, though one could still test a sealed total for equality. The proof doesn't cover how long a reply takes, or what a supervisor tells her. Nor does it limit what she can work out from the piles, and **the recount is a hint:** it tells her that she's off, and often by exactly how much. For one ordinary drawer, 15 of the 27 lists that a single slip can bring fit just one such difference.
 - **Someone who has a drawer to count is shown nobody else's total,** even once she's promoted. So she can't read hers in a closing that it replaced (src/access.stet).
 - **Only a supervisor who isn't its cashier starts, signs off or cancels a closing, or enters its total or its change.** A closing starts with the amounts that were entered, and earlier totals are kept. Only a final count is signed off, with a note if it's off, and only against the total and the cashier's note that the supervisor saw. It can't be canceled, and canceling any other needs a reason. A closing is never deleted, and never changes once it has ended. Nobody's name is ever removed.
 - **A supervisor reviews what was saved.** The record has both counts and the latest total, and any figures that are listed for a closing are worked out from its final count and its total (src/review.stet, src/summaries.stet).
