@@ -93,6 +93,7 @@ h1 .badge { vertical-align: middle; letter-spacing: normal }
 .note small { color: var(--muted-foreground) }
 .timeline { margin: 0.5rem 0 0; padding: 0; list-style: none }
 .timeline li { position: relative; margin: 0 0 0 0.3rem; padding: 0 0 1rem 1.25rem; border-inline-start: 2px solid var(--border) }
+.timeline .note { margin-block: 0.375rem; padding-block: 0.125rem }
 .timeline li:last-child { border-color: transparent }
 .timeline li::before { content: ""; position: absolute; inset: 0.35rem auto auto -0.375rem; width: 0.625rem; height: 0.625rem; border-radius: 50%; background: var(--primary) }
 

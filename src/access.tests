@@ -7,10 +7,10 @@ import ./account { joined, signed_in }
 import ./board { new_shift }
 import ./change { busy_drawer }
 import ./closing
-import ./counting { miscounted }
+import ./counting { give_ann, miscounted }
 import ./main { play }
 import ./people { invited }
-import ./review { Amounts, Standing, seen_by }
+import ./review { Amounts, Standing, correcting, seen_by }
 
 // This fails if a user can see or change what's another's, or use what's only for staff. It finds
 // each export by itself. What's meant to be shared is listed here.
@@ -107,6 +107,33 @@ fn cancel_naming_the_total(supervisor: TestClient, id: Str) {
   seen = seen_by(supervisor, id)
   reason = closing.Note.of("It wasn't {seen.value.expected}.") else panic("that's short enough")
   supervisor.send(Server.review.cancel(seen, reason))
+}
+
+test "a cashier can't tell why her total was corrected, even once her count is final"
+    with scenarios {
+  set_time_limit(5m)
+  (is_final, is_promoted) = each((false, false), (true, false), (true, true))
+  two_worlds.run(play, worlds => {
+    shift = new_shift()
+    id = give_ann(shift)
+    shift.ann.send(Server.counting.count(id, miscounted(:one, 54)))
+    _ = worlds.secretly_either(
+      owner: shift.sue,
+      outsiders: [shift.ann, shift.bo, anonymous()],
+      () => shift.sue.post_call(correcting(id, 1_155.92, 150, reason: "Missed a sale.")),
+      () => shift.sue.post_call(correcting(id, 1_155.92, 150, reason: "Ann is careless.")),
+    )
+
+    if is_final { shift.ann.send(Server.counting.recount(id, busy_drawer())) }
+    if is_promoted {
+      signed_in("admin").send(Server.people.set_role(shift.ann_id, :supervisor))
+    }
+
+    for outsider in [shift.ann, shift.bo, anonymous()] {
+      expect outsider.send(Server.counting.count("none", busy_drawer())) fails
+      expect outsider.send(Server.counting.recount("none", busy_drawer())) fails
+    }
+  })
 }
 
 test "a cashier can't tell what her total is, before her count or during the recount"

@@ -26,7 +26,7 @@ pub type StaffCall =
   | open_closings
   | between(from: Moment, before: Moment)
   | record(id: Text)
-  | correct(id: Text, typed: Edit<Amounts>)
+  | correct(id: Text, typed: Edit<Amounts>, reason: Note)
   | sign_off(seen: Seen<Standing>, note: Note)
   | cancel(seen: Seen<Standing>, note: Note)
 
@@ -72,11 +72,11 @@ pub fn promotion_reveals_no_hidden_total(
     :between(from, before) =>
       is_alike(db, hidden_id, other, (edit it) => history.between(staff, it, from, before))
     :record(id) => is_alike(db, hidden_id, other, (edit it) => review.record(staff, it, id))
-    :correct(id, typed) => is_alike(
+    :correct(id, typed, reason) => is_alike(
       db,
       hidden_id,
       other,
-      (edit it) => review.correct(staff, edit it, edit tx, id, typed),
+      (edit it) => review.correct(staff, edit it, edit tx, id, typed, reason),
     )
     :sign_off(seen, note) => is_alike(
       db,

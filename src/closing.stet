@@ -43,7 +43,8 @@ pub fn Closing.stage(self) -> Stage {
   }
 }
 
-pub data Figure { amount: DrawerTotal, entered: Stamp }
+// `reason` says why the total was corrected to this, and is for supervisors only.
+pub data Figure { amount: DrawerTotal, entered: Stamp, reason: Note = "" }
 
 // What the drawer should hold. `earlier` has the figures that were corrected, oldest first.
 pub data Expected { latest: Figure, earlier: List<Figure> = [] }

@@ -96,3 +96,9 @@ pub fn keeps_figures(was: Expected?, now: Expected?, author: Author) -> Bool {
       expected.earlier.is_empty()
     }
 }
+
+// A total that's entered once the first count is in comes with a reason.
+pub fn explains_late_figure(now: Expected?, closing: Closing?) -> Bool {
+  expected = now else return true
+  closing?.first_count is none or not expected.latest.reason.is_blank()
+}

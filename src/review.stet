@@ -17,7 +17,7 @@ pub data Standing { key id: Text, stage: Stage, expected: Usd, cashier_note: Tex
 // What a supervisor entered, and may correct.
 pub data Amounts { expected: DrawerTotal, change_wanted: ChangeAmount }
 
-pub data EnteredTotal { amount: Usd, by: Text, at: Moment }
+pub data EnteredTotal { amount: Usd, by: Text, at: Moment, reason: Text }
 
 pub data Decision { verdict: Verdict, by: Text, at: Moment, note: Text }
 
@@ -58,6 +58,7 @@ export query record(staff: Staff, db: State, id: Text) -> Record {
       amount: figure.amount,
       by: account.name_of(db, figure.entered.person_id),
       at: figure.entered.at,
+      reason: figure.reason,
     }),
     first_count: closing.first_count,
     final_count: closing.final_count,
@@ -86,12 +87,14 @@ fn amounts(closing: Closing, expected: Expected) -> Amounts {
   Amounts { expected: expected.latest.amount, change_wanted: closing.change_wanted }
 }
 
+// The reason goes with the total, so it isn't kept if only the change is corrected.
 export mutation correct(
   staff: Staff,
   edit db: State,
   edit tx: Tx,
   id: Text,
   typed: Edit<Amounts>,
+  reason: Note = "",
 ) -> Amounts {
   claim if succeeds {
     db.closings.row(id)?.change_wanted == result.change_wanted
@@ -109,7 +112,14 @@ export mutation correct(
   }
 
   if corrected.expected != expected.latest.amount {
-    latest = Figure { amount: corrected.expected, entered: stamp(tx) }
+    if closing.first_count is not none and reason.is_blank() {
+      fail calls.invalid(
+        "A count has been sent, so say why the total is changing.",
+        field: "reason",
+      )
+    }
+
+    latest = Figure { amount: corrected.expected, entered: stamp(tx), reason }
     db.expected.put(id, Private(id, Expected {
       latest,
       earlier: expected.earlier + [expected.latest],

@@ -27,9 +27,10 @@ pub fn correcting(
   id: Str,
   expected: DrawerTotal,
   change_wanted: ChangeAmount,
+  reason: Note = "",
 ) -> calls.ExportCall<Amounts> {
   was = Amounts { expected: 1_146.92, change_wanted: 150 }
-  Server.review.correct(id, Edit.of(was, Amounts { expected, change_wanted }))
+  Server.review.correct(id, Edit.of(was, Amounts { expected, change_wanted }), reason)
 }
 
 test "the record has both counts, and what could explain the difference that's left" {
@@ -218,7 +219,7 @@ test "a total that someone else has corrected isn't signed off or overwritten un
     shift = new_shift()
     id = recounted_as(shift, 45)
     balanced = seen_by(shift.sue, id)
-    _ = signed_in("admin").send(correcting(id, 1_246.92, 150))
+    _ = signed_in("admin").send(correcting(id, 1_246.92, 150, reason: "Missed a pickup."))
     expect shift.sue.send(Server.review.sign_off(balanced, "All there.")) fails e
       and e.code == "changed_elsewhere"
     expect shift.sue.send(correcting(id, 1_000, 150)) fails e and e.code == "changed_elsewhere"

@@ -171,5 +171,13 @@ pub State is saved_state.Stored {
       }),
     )
     proved require keeps_figures
+
+    explains_late_figures = tx.keeps_rule(
+      "once a count has been sent, its total is only corrected with a reason",
+      expected.all_changes(before.expected, (id, _, now) => {
+        closing_rules.explains_late_figure(now?.read(private_rows.read_as(id)), closings.get(id))
+      }),
+    )
+    proved require explains_late_figures
   }
 }

@@ -181,6 +181,14 @@ test "only a supervisor who isn't its cashier enters a total, and earlier figure
   expect not may_enter("sam", started(), none)
 }
 
+test "once a count has been sent, its total is only corrected with a reason" {
+  closing = each(recounting(), recounted(tally([(:ten, 3)])))
+  reason: Note = each("Missed a refund.", "", " \n")
+  var corrected = corrected_by("sam")
+  corrected.latest.reason = reason
+  expect may_enter("sam", closing, corrected) == (reason == "Missed a refund.")
+}
+
 fn ended(closing: Closing, verdict: Verdict, person_id: Str, note: Note = "") -> Closing {
   Closing { ..closing, ending: Ending { verdict, by: stamp(person_id), note } }
 }

@@ -141,6 +141,7 @@ test "a supervisor corrects a mistyped total, and both figures stay on record" {
     tab.click("Correct amounts")
     expect tab.count(css("dialog input")) == 1
     tab.type("Expected total", "1,155.92")
+    tab.type("Reason for correcting the total", "Mistyped.")
     tab.click("Save")
     expect tab.texts(css(".stats dd"))[..3] == ["$1,155.92", "$1,155.92", "Balanced"]
     expect tab.texts(css(".timeline p")) == [
@@ -163,6 +164,7 @@ test "the total can still be corrected if the count comes in while the change is
     shift.ann.send(Server.counting.count(id, busy_drawer()))
     wait(5s)
     expect tab.is_visible("The count is final, so the change stays at $150.00.")
+    tab.type("Reason for correcting the total", "Mistyped.")
     tab.click("Save")
     expect tab.count(css("dialog")) == 0
     expect tab.texts(css(".stats dd"))[..4] == ["$1,156.92", "$1,146.92", "$10.00 short", "$150.00"]
@@ -187,6 +189,7 @@ test "a correction saves just what its dialog shows, whatever happens while it's
     wait(5s)
     is_final = counts_sent == 2
     expect tab.count(css("dialog input")) == if is_final { 1 } else { 2 }
+    if counts_sent >= 1 { tab.type("Reason for correcting the total", "Mistyped.") }
     tab.click("Save")
 
     saved = shift.sue.send(Server.review.record(id)).amounts

@@ -35,6 +35,13 @@ pub view CorrectionDialog(record: Record, on.close) {
           "The count is final, so the change stays at {dollars(record.amounts.change_wanted)}."
         </p>
       }
+      if record.first_count is not none {
+        <div>
+          <label>
+            "Reason for correcting the total" <textarea name="reason" rows="2"></textarea>
+          </label>
+        </div>
+      }
       <footer>
         <button type="button" on.click={on.close()}>"Cancel"</button>
         <button class="primary">"Save"</button>

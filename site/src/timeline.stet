@@ -5,12 +5,18 @@ import ../../src/closing { FirstCount }
 import ../../src/review { Record }
 import ./cash_views { dollars, over_or_short }
 
-data Happening { at: Moment, text: Text }
+data Happening { at: Moment, text: Text, reason: Text = "" }
 
 pub view Timeline(record: Record) {
   <ol class="timeline">
     for i, happening in happenings(record) key i {
-      <li><p>{happening.text}</p><small class="muted">{locale.date_time(happening.at)}</small></li>
+      <li>
+        <p>{happening.text}</p>
+        if not happening.reason.is_blank() {
+          <blockquote class="note">{happening.reason}</blockquote>
+        }
+        <small class="muted">{locale.date_time(happening.at)}</small>
+      </li>
     }
   </ol>
 }
@@ -19,7 +25,8 @@ fn happenings(record: Record) -> List<Happening> {
   var all = List<Happening>()
   for i, total in record.totals {
     verb = if i == 0 { "entered an expected total of" } else { "corrected the expected total to" }
-    all.push(Happening { at: total.at, text: "{total.by} {verb} {dollars(total.amount)}." })
+    text: Text = "{total.by} {verb} {dollars(total.amount)}."
+    all.push(Happening { at: total.at, text, reason: total.reason })
   }
 
   if record.first_count is some(first) {

@@ -1,0 +1,181 @@
+// Correcting a total, or canceling a closing, once its count is in.
+import calls { Edit }
+import tasks
+import test_tabs { BrowserTab, css }
+import server/scenarios { wait }
+import ../share/cash { Tally, tally }
+import ../share/money { DrawerTotal }
+import ./board { Shift, new_shift }
+import ./closing { DrawerName, Note }
+import ./counting
+import ./main { play }
+import ./review { Amounts }
+
+with scenarios, test_tabs
+
+const reason_field = "Reason for correcting the total"
+const asks_why = "A count has been sent, so say why the total is changing."
+
+fn start(shift: Shift, drawer: DrawerName = "Lane 1", expected: DrawerTotal = 1_040) -> Text {
+  shift.sue.send(Server.board.start(drawer, shift.ann_id, expected, 150))
+}
+
+fn thousand_dollars() -> Tally {
+  tally([(:twenty, 40), (:ten, 10), (:five, 12), (:one, 35), (:quarter, 20)])
+}
+
+fn count(shift: Shift, id: Str) {
+  shift.ann.send(Server.counting.count(id, thousand_dollars()))
+}
+
+fn recount(shift: Shift, id: Str) {
+  expect shift.ann.send(Server.counting.sheet(id)).step == :recount([:twenty])
+  shift.ann.send(Server.counting.recount(id, tally([(:twenty, 40)])))
+}
+
+// Returns a closing whose final count is $40 short.
+fn forty_short(shift: Shift, drawer: DrawerName = "Lane 1") -> Text {
+  id = start(shift, drawer: drawer)
+  count(shift, id)
+  recount(shift, id)
+  id
+}
+
+// A correction of the total alone, by someone who is looking at the saved amounts.
+fn correcting(shift: Shift, id: Str, to: DrawerTotal, reason: Note) -> calls.ExportCall<Amounts> {
+  was = copy shift.sue.send(Server.review.record(id)).amounts
+  Server.review.correct(id, Edit.of(was, Amounts { ..was, expected: to }), reason)
+}
+
+fn saved_amounts(shift: Shift, id: Str) -> Text {
+  saved = shift.sue.send(Server.review.record(id)).amounts
+  "{saved.expected} {saved.change_wanted}"
+}
+
+fn correct_by_form(tab: BrowserTab, field: Str, amount: Str, reason: Str? = none) {
+  tab.click("Correct amounts")
+  tab.type(field, amount)
+  if reason is some(text) { tab.type(reason_field, text) }
+  tab.click("Save")
+}
+
+test "a total that's corrected to match a short count needs a reason, which stays on record" {
+  play(() => {
+    shift = new_shift()
+    id = forty_short(shift)
+    wait(90m)
+    tab = shift.sue.open_tab("/closings/{id}")
+    correct_by_form(tab, "Expected total", "1,000.00", reason: each("", "   "))
+    expect tab.is_visible(asks_why) and saved_amounts(shift, id) == "1040.00 150.00"
+    tab.type(reason_field, "Missed a $40 refund.")
+    tab.click("Save")
+    tab.click("Sign off")
+
+    tab.visit("/closings/{id}")
+    expect tab.texts(css(".timeline li:nth-child(4) > *")).map(it => it.replace("\u{202f}", " "))
+      == [
+        "sue corrected the expected total to $1,000.00.",
+        "Missed a $40 refund.",
+        "Mar 1, 2027, 10:30 AM",
+      ]
+    expect tab.count(css(".timeline .note")) == 1 and tab.is_visible("sue signed it off.")
+  })
+}
+
+test "a correction before the count, or of the change alone, needs no reason" {
+  play(() => {
+    shift = new_shift()
+    id = start(shift, expected: 1_400)
+    tab = shift.sue.open_tab("/closings/{id}")
+    correct_by_form(tab, "Expected total", "1,040.00")
+    count(shift, id)
+    tab.reload()
+    correct_by_form(tab, "Change to leave", "200.00")
+    recount(shift, id)
+    expect saved_amounts(shift, id) == "1040.00 200.00"
+  })
+}
+
+test "a count that comes in during a correction makes it need a reason, and keeps the typing" {
+  play(() => {
+    shift = new_shift()
+    id = start(shift)
+    (office, till) = (shift.sue.open_tab("/closings/{id}"), shift.ann.open_tab("/count/{id}"))
+    office.click("Correct amounts")
+    office.type("Expected total", "1,020.00")
+    office.type("Change to leave", "200.00")
+
+    // Her page may not have heard of the count by the time that she saves.
+    has_heard = each(true, false)
+    if not has_heard { office.set_network(:offline) }
+    count(shift, id)
+    wait(5s)
+    expect office.count(css("dialog textarea")) == if has_heard { 1 } else { 0 }
+    office.set_network(:ok)
+    office.click("Save")
+    expect office.has_text(css("dialog"), asks_why) and saved_amounts(shift, id) == "1040.00 150.00"
+    expect office.value("Expected total") == "1,020.00"
+    expect office.value("Change to leave") == "200.00"
+
+    office.type(reason_field, "It's really $1,020.")
+    office.click("Save")
+    expect saved_amounts(shift, id) == "1020.00 200.00"
+    wait(5s)
+    recount(shift, id)
+    wait(5s)
+    expect till.is_visible("$20.00 short") and not till.received_text().contains("really")
+  })
+}
+
+test "a total that's put back keeps both reasons, and its difference still needs a note" {
+  play(() => {
+    shift = new_shift()
+    id = forty_short(shift)
+    tab = shift.sue.open_tab("/closings/{id}")
+    correct_by_form(tab, "Expected total", "1,000.00", reason: "Missed a refund.")
+    correct_by_form(tab, "Expected total", "1,040.00", reason: "That was Lane 2's.")
+    expect tab.texts(css(".timeline .note")) == ["Missed a refund.", "That was Lane 2's."]
+    tab.click("Sign off")
+    expect tab.is_visible("Say what you found out about the difference.")
+  })
+}
+
+test "a reason has up to 1,000 characters" {
+  play(() => {
+    shift = new_shift()
+    id = forty_short(shift)
+    tab = shift.sue.open_tab("/closings/{id}")
+    correct_by_form(tab, "Expected total", "1,000.00", reason: "é".repeat(1_001))
+    expect tab.is_visible("Keep the note to 1,000 characters.")
+    expect saved_amounts(shift, id) == "1040.00 150.00"
+    tab.type(reason_field, "é".repeat(1_000))
+    tab.click("Save")
+    expect tab.texts(css(".timeline .note")) == ["é".repeat(1_000)]
+  })
+}
+
+test "if a count races a correction that has no reason, the total only changes ahead of the count" {
+  play(() => {
+    simulate(only: [], () => {
+      shift = new_shift()
+      id = start(shift)
+      correction = correcting(shift, id, 1_000, "")
+      replies = tasks.map_index(2, i => {
+        if i == 0 {
+          shift.ann.post_call(Server.counting.count(id, thousand_dollars()))
+        } else {
+          shift.sue.post_call(correction)
+        }
+      })
+
+      standing = shift.sue.send(Server.review.record(id)).standing
+      expect replies[0].status() == 200
+      if replies[1].status() == 200 {
+        expect standing.stage is :to_review and standing.expected == 1_000
+      } else {
+        expect replies[1].contains(asks_why)
+        expect standing.stage is :recounting and standing.expected == 1_040
+      }
+    })
+  })
+}
