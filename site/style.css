@@ -97,4 +97,7 @@ h1 .badge { vertical-align: middle; letter-spacing: normal }
 .timeline li:last-child { border-color: transparent }
 .timeline li::before { content: ""; position: absolute; inset: 0.35rem auto auto -0.375rem; width: 0.625rem; height: 0.625rem; border-radius: 50%; background: var(--primary) }
 
+/* The history */
+.marking { display: inline-grid; gap: 0.125rem; justify-items: start }
+
 @media print { .screen-only, .progress { display: none } }

@@ -82,7 +82,7 @@ export mutation start(
   started = Stamp { person_id: tx.user_id, at: tx.now }
   db.closings.insert(id, Closing { drawer, cashier_id, started, change_wanted })
   db.expected.insert(id, Private(id, Expected {
-    latest: Figure { amount: expected, entered: started },
+    latest: Figure { amount: expected, entered: started, is_after_count: false },
   }))
 
   id

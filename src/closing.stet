@@ -43,8 +43,33 @@ pub fn Closing.stage(self) -> Stage {
   }
 }
 
-// `reason` says why the total was corrected to this, and is for supervisors only.
-pub data Figure { amount: DrawerTotal, entered: Stamp, reason: Note = "" }
+pub data Figure {
+  amount: DrawerTotal,
+  entered: Stamp,
+  reason: Note = "",  // why the total was corrected to this, for supervisors only
+
+  // Whether the first count was in. Times can't settle that, since they may tie or be set back.
+  // It's none in a figure that was saved before this was recorded.
+  is_after_count: Bool? = none,
+}
+
+pub fn Figure.came_after(self, first: FirstCount) -> Bool {
+  @is_after_count else (@entered.at > first.at)
+}
 
 // What the drawer should hold. `earlier` has the figures that were corrected, oldest first.
 pub data Expected { latest: Figure, earlier: List<Figure> = [] }
+
+// Oldest first. Each but the first is a correction.
+pub fn Expected.figures(self) -> List<Figure> { @earlier + [@latest] }
+
+// The total that stood at the first count, or none if there's been no correction since that count.
+pub fn Expected.replaced_since(self, first_count: FirstCount?) -> DrawerTotal? {
+  first = try first_count
+  figures = @figures()
+  for i in 1..figures.size {
+    if figures[i].came_after(first) { return figures[i - 1].amount }
+  }
+
+  none
+}

@@ -97,8 +97,9 @@ pub fn keeps_figures(was: Expected?, now: Expected?, author: Author) -> Bool {
     }
 }
 
-// A total that's entered once the first count is in comes with a reason.
+// A new figure says whether the first count was in, and if it was, comes with a reason.
 pub fn explains_late_figure(now: Expected?, closing: Closing?) -> Bool {
   expected = now else return true
-  closing?.first_count is none or not expected.latest.reason.is_blank()
+  is_late = closing?.first_count is not none
+  expected.latest.is_after_count == is_late and not (is_late and expected.latest.reason.is_blank())
 }

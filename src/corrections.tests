@@ -1,15 +1,15 @@
 // Correcting a total, or canceling a closing, once its count is in.
 import calls { Edit }
 import tasks
-import test_tabs { BrowserTab, css }
-import server/scenarios { wait }
+import test_tabs { BrowserTab, css, role }
+import server/scenarios { move_clock, wait }
 import ../share/cash { Tally, tally }
 import ../share/money { DrawerTotal }
 import ./board { Shift, new_shift }
 import ./closing { DrawerName, Note }
 import ./counting
 import ./main { play }
-import ./review { Amounts }
+import ./review { Amounts, seen_by }
 
 with scenarios, test_tabs
 
@@ -59,7 +59,22 @@ fn correct_by_form(tab: BrowserTab, field: Str, amount: Str, reason: Str? = none
   tab.click("Save")
 }
 
-test "a total that's corrected to match a short count needs a reason, which stays on record" {
+// Each closing's result, deposit and mark as the history shows them, newest first.
+fn history_rows(tab: BrowserTab) -> List<Text> {
+  tab.visit("/history")
+  cells = tab.texts(css("#closings tbody tr > :nth-child(n + 5)"))
+  cells.chunks(3).map(row => row.join("|").replace("\n", " "))
+}
+
+// A row that has a minus sign comes in quotes, which a spreadsheet ignores.
+fn spreadsheet_rows(tab: BrowserTab) -> List<Text> {
+  tab.click("Download")
+  (tab.downloads().last() else never).text().replace("\"", "").lines().map(line => Text(line))
+}
+
+const corrected_from_1040 = "Corrected after count $1,040.00 expected at first count"
+
+test "a total that's corrected to match a short count needs a reason, and is marked in the history" {
   play(() => {
     shift = new_shift()
     id = forty_short(shift)
@@ -79,10 +94,17 @@ test "a total that's corrected to match a short count needs a reason, which stay
         "Mar 1, 2027, 10:30 AM",
       ]
     expect tab.count(css(".timeline .note")) == 1 and tab.is_visible("sue signed it off.")
+
+    expect history_rows(tab) == ["Balanced|$850.00|{corrected_from_1040}"]
+    expect tab.texts(css(".stats dd")) == ["$850.00", "1 of 1", "$0.00", "$0.00"]
+    expect spreadsheet_rows(tab) == [
+      "Date,Drawer,Cashier,Status,Expected,Counted,Difference,Deposit,Mark,Expected at first count",
+      "2027-03-01,Lane 1,ann,Signed off,1000.00,1000.00,0.00,850.00,Corrected after count,1040.00",
+    ]
   })
 }
 
-test "a correction before the count, or of the change alone, needs no reason" {
+test "a correction before the count, or of the change alone, needs no reason and leaves no mark" {
   play(() => {
     shift = new_shift()
     id = start(shift, expected: 1_400)
@@ -93,6 +115,9 @@ test "a correction before the count, or of the change alone, needs no reason" {
     correct_by_form(tab, "Change to leave", "200.00")
     recount(shift, id)
     expect saved_amounts(shift, id) == "1040.00 200.00"
+    expect history_rows(tab) == ["$40.00 short|$800.00|"]
+    expect spreadsheet_rows(tab)[1]
+      == "2027-03-01,Lane 1,ann,To review,1040.00,1000.00,-40.00,800.00,,"
   })
 }
 
@@ -120,14 +145,16 @@ test "a count that comes in during a correction makes it need a reason, and keep
     office.type(reason_field, "It's really $1,020.")
     office.click("Save")
     expect saved_amounts(shift, id) == "1020.00 200.00"
-    wait(5s)
+    expect history_rows(office) == ["||"]
+    expect spreadsheet_rows(office)[1] == "2027-03-01,Lane 1,ann,Recounting,,,,,,"
     recount(shift, id)
     wait(5s)
+    expect history_rows(office) == ["$20.00 short|$800.00|{corrected_from_1040}"]
     expect till.is_visible("$20.00 short") and not till.received_text().contains("really")
   })
 }
 
-test "a total that's put back keeps both reasons, and its difference still needs a note" {
+test "a total that's put back keeps both reasons and its mark, and its difference still needs a note" {
   play(() => {
     shift = new_shift()
     id = forty_short(shift)
@@ -137,6 +164,64 @@ test "a total that's put back keeps both reasons, and its difference still needs
     expect tab.texts(css(".timeline .note")) == ["Missed a refund.", "That was Lane 2's."]
     tab.click("Sign off")
     expect tab.is_visible("Say what you found out about the difference.")
+    expect history_rows(tab) == ["$40.00 short|$850.00|{corrected_from_1040}"]
+  })
+}
+
+test "a closing that's canceled after its count is marked, and either mark narrows the history" {
+  play(() => {
+    shift = new_shift()
+    _ = forty_short(shift, drawer: "Lane 4")
+    _ = shift.sue.send(correcting(shift, forty_short(shift, drawer: "Lane 3"), 1_010, "A refund."))
+    (uncounted, counted) = (start(shift, drawer: "Lane 2"), start(shift, drawer: "Lane 1"))
+    count(shift, counted)
+    if each(false, true) {
+      _ = shift.sue.send(correcting(shift, counted, 1_000, "A refund."))
+    }
+
+    for id in [counted, uncounted] {
+      shift.sue.send(Server.review.cancel(seen_by(shift.sue, id), "Wrong lane"))
+    }
+
+    tab = shift.sue.open_tab("/")
+    expect history_rows(tab) == [
+      "||Canceled after count",
+      "||",
+      "$10.00 short|$850.00|{corrected_from_1040}",
+      "$40.00 short|$850.00|",
+    ]
+    expect tab.texts(css(".stats dd")) == ["$1,700.00", "0 of 2", "$50.00", "$0.00"]
+    expect spreadsheet_rows(tab)[1..3] == [
+      "2027-03-01,Lane 1,ann,Canceled,,,,,Canceled after count,",
+      "2027-03-01,Lane 2,ann,Canceled,,,,,,",
+    ]
+
+    (mark, drawer) = each(("Canceled after count", "Lane 1"), ("Corrected after count", "Lane 3"))
+    tab.click("Filter by Mark")
+    tab.click(role(:checkbox, mark))
+    expect tab.texts(css("#closings tbody tr > :nth-child(1)")) == [drawer]
+  })
+}
+
+test "a mark goes by what came first, even if the clock stands still or is set back" {
+  play(() => {
+    shift = new_shift()
+    step = each(-30s, -2h)
+    id = start(shift, expected: 1_400)
+    _ = shift.sue.send(correcting(shift, id, 1_040, "Mistyped."))
+    move_clock(step)
+    count(shift, id)
+    recount(shift, id)
+    tab = shift.sue.open_tab("/")
+    expect history_rows(tab) == ["$40.00 short|$850.00|"]
+
+    move_clock(step)
+    _ = shift.sue.send(correcting(shift, id, 1_000, "Missed a refund."))
+    expect history_rows(tab) == ["Balanced|$850.00|{corrected_from_1040}"]
+    tab.click("Lane 1")
+    expect tab.is_visible(
+      "ann counted $1,000.00 ($40.00 short), and was asked to recount $20 bills."
+    )
   })
 }
 

@@ -26,7 +26,8 @@ pub data Record {
   drawer: Text,
   cashier: Text,
   amounts: Amounts,
-  totals: List<EnteredTotal>,  // oldest first
+  totals: List<EnteredTotal>,     // oldest first
+  expected_at_first_count: Usd?,  // if the total has been corrected since
   first_count: FirstCount?,
   final_count: FinalCount?,
   explanations: List<Explanation>,  // of the difference that's left in the final count
@@ -54,12 +55,13 @@ export query record(staff: Staff, db: State, id: Text) -> Record {
     drawer: closing.drawer,
     cashier: account.name_of(db, closing.cashier_id),
     amounts: amounts(closing, expected),
-    totals: (expected.earlier + [expected.latest]).map(figure => EnteredTotal {
+    totals: expected.figures().map(figure => EnteredTotal {
       amount: figure.amount,
       by: account.name_of(db, figure.entered.person_id),
       at: figure.entered.at,
       reason: figure.reason,
     }),
+    expected_at_first_count: expected.replaced_since(closing.first_count),
     first_count: closing.first_count,
     final_count: closing.final_count,
     explanations: closing.final_count.map(
@@ -112,18 +114,16 @@ export mutation correct(
   }
 
   if corrected.expected != expected.latest.amount {
-    if closing.first_count is not none and reason.is_blank() {
+    is_after_count = closing.first_count is not none
+    if is_after_count and reason.is_blank() {
       fail calls.invalid(
         "A count has been sent, so say why the total is changing.",
         field: "reason",
       )
     }
 
-    latest = Figure { amount: corrected.expected, entered: stamp(tx), reason }
-    db.expected.put(id, Private(id, Expected {
-      latest,
-      earlier: expected.earlier + [expected.latest],
-    }))
+    latest = Figure { amount: corrected.expected, entered: stamp(tx), reason, is_after_count }
+    db.expected.put(id, Private(id, Expected { latest, earlier: expected.figures() }))
   }
 
   corrected

@@ -173,7 +173,7 @@ pub State is saved_state.Stored {
     proved require keeps_figures
 
     explains_late_figures = tx.keeps_rule(
-      "once a count has been sent, its total is only corrected with a reason",
+      "once a count has been sent, a correction of its total says so, and has a reason",
       expected.all_changes(before.expected, (id, _, now) => {
         closing_rules.explains_late_figure(now?.read(private_rows.read_as(id)), closings.get(id))
       }),

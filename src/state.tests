@@ -31,7 +31,7 @@ fn started() -> Closing {
 }
 
 fn figure(amount: DrawerTotal, person_id: Str) -> Figure {
-  Figure { amount, entered: stamp(person_id) }
+  Figure { amount, entered: stamp(person_id), is_after_count: false }
 }
 
 // The piles that could hold the missing $10, if she counts two tens and nothing else.
@@ -185,8 +185,16 @@ test "once a count has been sent, its total is only corrected with a reason" {
   closing = each(recounting(), recounted(tally([(:ten, 3)])))
   reason: Note = each("Missed a refund.", "", " \n")
   var corrected = corrected_by("sam")
-  corrected.latest.reason = reason
+  corrected.latest = Figure { ..corrected.latest, reason, is_after_count: true }
   expect may_enter("sam", closing, corrected) == (reason == "Missed a refund.")
+}
+
+test "a correction says truly whether the count was in" {
+  (closing, is_counted) = each((started(), false), (recounting(), true))
+  is_after_count: Bool? = each(none, some(false), some(true))
+  var corrected = corrected_by("sam")
+  corrected.latest = Figure { ..corrected.latest, reason: "Mistyped.", is_after_count }
+  expect may_enter("sam", closing, corrected) == (is_after_count == is_counted)
 }
 
 fn ended(closing: Closing, verdict: Verdict, person_id: Str, note: Note = "") -> Closing {

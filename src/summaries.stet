@@ -1,5 +1,6 @@
 // A closing as it's listed for supervisors.
 import server/backend { Staff, User }
+import ../share/marks { Mark }
 import ../share/money { Usd }
 import ../share/stages { Stage }
 import ./access
@@ -7,7 +8,13 @@ import ./account
 import ./closing { Closing }
 import ./state { State }
 
-pub data Figures { expected: Usd, counted: Usd, difference: Usd, deposit: Usd }
+pub data Figures {
+  expected: Usd,
+  counted: Usd,
+  difference: Usd,
+  deposit: Usd,
+  expected_at_first_count: Usd?,  // if the total has been corrected since
+}
 
 // A list may be on a screen that cashiers walk past, so it has no figures until a count is final.
 pub data Summary {
@@ -19,6 +26,7 @@ pub data Summary {
   started_at: Moment,
   stage: Stage,
   figures: Figures?,
+  mark: Mark?,
 }
 
 // This takes a list, since blindness.stet's proof can't follow a total that's read during a walk.
@@ -36,6 +44,7 @@ fn of(db: State, staff: Staff, id: Str, closing: Closing) -> Summary {
       and shown.deposit == final_count.split.deposit.total()
   }
 
+  listed = figures(db, User.of_staff(staff), id, closing)
   Summary {
     id,
     drawer: closing.drawer,
@@ -44,18 +53,27 @@ fn of(db: State, staff: Staff, id: Str, closing: Closing) -> Summary {
     is_mine: closing.cashier_id == staff.id,
     started_at: closing.started.at,
     stage: closing.stage(),
-    figures: figures(db, User.of_staff(staff), id, closing),
+    mark: mark(closing, listed),
+    figures: listed,
   }
 }
 
 fn figures(db: State, user: User, id: Str, closing: Closing) -> Figures? {
   final_count = try closing.final_count
-  expected = try access.expected(db, user, id)?.latest.amount
+  totals = try access.expected(db, user, id)
+  expected = totals.latest.amount
   counted = final_count.tally.total()
   Figures {
     expected,
     counted,
     difference: counted - expected,
     deposit: final_count.split.deposit.total(),
+    expected_at_first_count: totals.replaced_since(closing.first_count),
   }
+}
+
+fn mark(closing: Closing, listed: Figures?) -> Mark? {
+  if listed?.expected_at_first_count is not none { return :corrected }
+  if closing.stage() is :canceled and closing.first_count is not none { return :canceled }
+  none
 }

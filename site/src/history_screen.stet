@@ -94,7 +94,16 @@ fn start_of(month: YearMonth) -> Moment {
 fn spreadsheet(closings: [Summary]) -> Text {
   var sheet = csv.Writer.for_people(',', [:general, :words, :words, :words])
   sheet.write_row([
-    "Date", "Drawer", "Cashier", "Status", "Expected", "Counted", "Difference", "Deposit",
+    "Date",
+    "Drawer",
+    "Cashier",
+    "Status",
+    "Expected",
+    "Counted",
+    "Difference",
+    "Deposit",
+    "Mark",
+    "Expected at first count",
   ])
   for it in closings {
     day = locale.local_date(it.started_at) else time.date(it.started_at)
@@ -106,7 +115,11 @@ fn spreadsheet(closings: [Summary]) -> Text {
     }
 
     labels: List<Text> = ["{day}", it.drawer, it.cashier, it.stage.label]
-    sheet.write_row(labels + amounts)
+    marking: List<Text> = [
+      it.mark?.label else "",
+      it.figures?.expected_at_first_count.map(amount => "{amount}") else "",
+    ]
+    sheet.write_row(labels + amounts + marking)
   }
 
   "\u{feff}{sheet.take_text()}"  // Excel needs this mark to read it as UTF-8.

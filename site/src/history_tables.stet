@@ -2,7 +2,8 @@
 import fields
 import locale
 import extra/data_table
-import extra/data_table { DataTable }
+import extra/data_table { DataTable, FilterOption }
+import ../../share/marks { Mark }
 import ../../share/money { Usd }
 import ../../share/stages { Stage }
 import ../../src/summaries { Summary }
@@ -18,6 +19,8 @@ data ClosingRow {
   stage: Stage,
   difference: Usd?,
   deposit: Usd?,
+  mark: Mark?,
+  expected_at_first_count: Usd?,
 }
 
 ClosingRow is fields.Fields
@@ -32,6 +35,8 @@ pub view ClosingsTable(closings: List<Summary>) {
     stage: it.stage,
     difference: it.figures?.difference,
     deposit: it.figures?.deposit,
+    mark: it.mark,
+    expected_at_first_count: it.figures?.expected_at_first_count,
   })
 
   live columns = [
@@ -41,6 +46,10 @@ pub view ClosingsTable(closings: List<Summary>) {
     data_table.column("stage", "Status", searchable: false),
     data_table.column("difference", "Result"),
     data_table.column("deposit", "Deposit"),
+    data_table.column("mark", "Mark", options: Mark.all.map(it => FilterOption {
+      value: it.name,
+      label: it.label,
+    })),
   ]
   live table = data_table.table(@rows, row => row.id, @columns)
 
@@ -56,6 +65,14 @@ pub view ClosingsTable(closings: List<Summary>) {
           <span class={tone(amount)}>{over_or_short(amount)}</span>
         }
         "deposit" => "{row.deposit.map(dollars) else ""}"
+        "mark" => if row.mark is some(mark) {
+          <div class="marking">
+            <span class="badge warning">{mark.label}</span>
+            if row.expected_at_first_count is some(amount) {
+              <small class="muted">"{dollars(amount)} expected at first count"</small>
+            }
+          </div>
+        }
         else => "{@table.cell_text(row, field)}"
       }
     }

@@ -49,7 +49,7 @@ fn happenings(record: Record) -> List<Happening> {
 fn first_count_text(record: Record, first: FirstCount) -> Text {
   counted: Text = "{record.cashier} counted {dollars(first.tally.total())}"
   if first.asked.is_empty() { return "{counted}, which matched." }
-  expected = record.totals.last_where(it => it.at <= first.at)?.amount else record.standing.expected
+  expected = record.expected_at_first_count else record.standing.expected
   asked: Text = if first.asked.size == Denomination.all.size {
     "the whole drawer"
   } else {
