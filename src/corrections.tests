@@ -5,10 +5,11 @@ import test_tabs { BrowserTab, css, role }
 import server/scenarios { move_clock, wait }
 import ../share/cash { Tally, tally }
 import ../share/money { DrawerTotal }
+import ./account { signed_in }
 import ./board { Shift, new_shift }
 import ./closing { DrawerName, Note }
 import ./counting
-import ./main { play }
+import ./main { play, play_on }
 import ./review { Amounts, seen_by }
 
 with scenarios, test_tabs
@@ -262,5 +263,37 @@ test "if a count races a correction that has no reason, the total only changes a
         expect standing.stage is :recounting and standing.expected == 1_040
       }
     })
+  })
+}
+
+// The last build without reasons wrote these files. Ann counted $1,000 in each of three drawers.
+// Lane 1 went from $1,040 to $1,000 after her recount, and was signed off. Lane 2 went from $1,400
+// to $1,040 before she counted. Lane 3 was canceled after her first count.
+const old_header: [u8] = embed "../test/before_reasons/state.0"
+const old_journal: [u8] = embed "../test/before_reasons/state.1"
+const old_end: [u8] = embed "../test/before_reasons/state.end"
+
+test "closings that were saved before there were reasons still open, and get their marks" {
+  files: [(Str, [u8])] = [
+    ("data/state.0", old_header),
+    ("data/state.1", old_journal),
+    ("data/state.end", old_end),
+  ]
+  play_on(files, () => {
+    wait(1h)
+    tab = signed_in("sue").open_tab("/")
+    expect history_rows(tab) == [
+      "||Canceled after count",
+      "$40.00 short|$850.00|",
+      "Balanced|$850.00|{corrected_from_1040}",
+    ]
+    tab.click("Lane 1")
+    expect tab.is_visible("sue corrected the expected total to $1,000.00.")
+    expect tab.is_visible("sue signed it off.") and tab.count(css(".timeline .note")) == 0
+
+    tab.visit("/")
+    tab.click("Lane 2")
+    correct_by_form(tab, "Expected total", "1,010.00", reason: "Missed a refund.")
+    expect history_rows(tab)[1] == "$10.00 short|$850.00|{corrected_from_1040}"
   })
 }

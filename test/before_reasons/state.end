@@ -1,0 +1,2 @@
+
+756655675 21328 36 2 4881
