@@ -13,45 +13,53 @@ import ./review
 import ./review { Amounts, Standing }
 import ./state { State }
 
-// Every export of counting.stet but the first count, which has its own proof. Add a case for each
-// new one.
-pub type CashierCall =
-  | mine
-  | sheet(id: Text)
-  | recount(id: Text, again: Tally)
-  | leave_note(id: Text, note: Edit<Note>)
+// Every export of counting.stet but the first count, which has its own proof. blindness.tests fails
+// until a new one has a case, by its name.
+pub type CashierCall = mine | sheet | recount | leave_note
 
 // Every other export that main.stet lets reach a total. She can call these once she's promoted.
-pub type StaffCall =
-  | open_closings
-  | between(from: Moment, before: Moment)
-  | record(id: Text)
-  | correct(id: Text, typed: Edit<Amounts>, reason: Note)
-  | sign_off(seen: Seen<Standing>, note: Note)
-  | cancel(seen: Seen<Standing>, note: Note)
+pub type StaffCall = open_closings | between | record | correct | sign_off | cancel
+
+// Whatever she might send. Each call takes the parts that it needs.
+pub data Arguments {
+  id: Text,
+  again: Tally,
+  edited_note: Edit<Note>,
+  from: Moment,
+  before: Moment,
+  typed: Edit<Amounts>,
+  seen: Seen<Standing>,
+  note: Note,
+}
 
 pub fn cashier_calls_ignore_hidden_total(
   db: State,
   edit tx: Tx,
   user: User,
   call: CashierCall,
+  sent: Arguments,
   hidden_id: Text,
   other: Private<Expected>,
 ) -> ProofOnly<Bool> fails nothing {
   claim result
 
   if db.closings.get(hidden_id)?.final_count is not none { return proof_only(true) }
+  Arguments { id, again, edited_note, .. } = sent
   match call {
     :mine => is_alike(db, hidden_id, other, (edit it) => counting.mine(user, it))
-    :sheet(id) => is_alike(db, hidden_id, other, (edit it) => counting.sheet(user, it, id))
-    :recount(id, again) => is_alike(
+    :sheet => is_alike(db, hidden_id, other, (edit it) => counting.sheet(user, it, id))
+    :recount => is_alike(
       db,
       hidden_id,
       other,
       (edit it) => counting.recount(user, edit it, edit tx, id, again),
     )
-    :leave_note(id, note) =>
-      is_alike(db, hidden_id, other, (edit it) => counting.leave_note(user, edit it, id, note))
+    :leave_note => is_alike(
+      db,
+      hidden_id,
+      other,
+      (edit it) => counting.leave_note(user, edit it, id, edited_note),
+    )
   }
 }
 
@@ -60,6 +68,7 @@ pub fn promotion_reveals_no_hidden_total(
   edit tx: Tx,
   staff: Staff,
   call: StaffCall,
+  sent: Arguments,
   hidden_id: Text,
   other: Private<Expected>,
 ) -> ProofOnly<Bool> fails nothing {
@@ -67,24 +76,25 @@ pub fn promotion_reveals_no_hidden_total(
 
   hidden = db.closings.get(hidden_id) else return proof_only(true)
   if hidden.cashier_id != staff.id or hidden.final_count is not none { return proof_only(true) }
+  Arguments { id, from, before, typed, seen, note, .. } = sent
   match call {
     :open_closings => is_alike(db, hidden_id, other, (edit it) => board.open_closings(staff, it))
-    :between(from, before) =>
+    :between =>
       is_alike(db, hidden_id, other, (edit it) => history.between(staff, it, from, before))
-    :record(id) => is_alike(db, hidden_id, other, (edit it) => review.record(staff, it, id))
-    :correct(id, typed, reason) => is_alike(
+    :record => is_alike(db, hidden_id, other, (edit it) => review.record(staff, it, id))
+    :correct => is_alike(
       db,
       hidden_id,
       other,
-      (edit it) => review.correct(staff, edit it, edit tx, id, typed, reason),
+      (edit it) => review.correct(staff, edit it, edit tx, id, typed, note),
     )
-    :sign_off(seen, note) => is_alike(
+    :sign_off => is_alike(
       db,
       hidden_id,
       other,
       (edit it) => review.sign_off(staff, edit it, edit tx, seen, note),
     )
-    :cancel(seen, note) => is_alike(
+    :cancel => is_alike(
       db,
       hidden_id,
       other,

@@ -27,6 +27,8 @@ export query open_closings(staff: Staff, db: State) -> List<Summary> {
 
 // The people who can be given a drawer.
 export query cashiers(_: Staff) -> List<Cashier> {
+  claim never uses access.expected
+
   database.members()
     .list().items
     .filter(access.may_be_given_a_drawer)
@@ -36,6 +38,8 @@ export query cashiers(_: Staff) -> List<Cashier> {
 
 // The drawers that have been closed lately, apart from those that are being counted now.
 export query free_drawers(_: Staff, db: State) -> List<KnownDrawer> {
+  claim never uses access.expected
+
   var latest = Map<Text, KnownDrawer>()
   for closing in db.closings.all().reversed().limit(remembered_closings).values() {
     known = KnownDrawer { name: closing.drawer, change_wanted: closing.change_wanted }
@@ -60,6 +64,7 @@ export mutation start(
   expected: DrawerTotal,
   change_wanted: ChangeAmount,
 ) -> Text {
+  claim never uses access.expected
   claim if succeeds {
     db.closings.row(result) is some(saved)
       and saved.drawer == drawer

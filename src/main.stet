@@ -25,6 +25,11 @@ import ./state { database }
 
 // Only these can look at an expected total.
 claim never uses private_rows.read_as except [access.expected, access.to_recount, state.State.rules]
+claim never uses private_rows.Private.read_for_index
+
+// Any code can compare two sealed totals, so only these can seal one. Nothing else then has a guess
+// to compare.
+claim never uses private_rows.Private.new except [board.start, review.correct]
 
 // Only these exports can reach one, and blindness.stet has a proof for each. Add to both together.
 claim never uses access.expected except [
@@ -37,11 +42,23 @@ claim never uses access.expected except [
   review.sign_off,
 ]
 
+// No other file may call those in turn, since it could show them a copy of the data in which her
+// count is final. blindness.tests makes each new export in these files get a proof.
+claim never uses access.expected except [
+  board.add_routes,
+  counting.add_routes,
+  history.add_routes,
+  review.add_routes,
+]
+
 // Asking what to recount is a guess at the total. Only `count` asks, and it's proved to save what
 // it asked about. No other file may call `count` in turn, since it could then throw that change
 // away.
 claim never uses access.to_recount except [counting.count]
 claim never uses counting.count except [counting.add_routes]
+
+// The rules read the total too. A change that skipped their proof could try a count against them.
+claim never uses saved_state.Tx.skip_proof
 
 fn main() {
   system.private_file_modes()  // so that this machine's other users can't read what it saves
