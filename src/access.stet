@@ -51,9 +51,18 @@ spec fn is_to_count(db: State, id: Text, person_id: Text) -> Bool {
 
 // ## Expected totals
 
+pub spec fn may_see_others_totals(db: State, user: User) -> Bool {
+  user.role >= Role.supervisor.rank() and not has_drawer_to_count(db, user.id)
+}
+
 // What the drawer should hold, for claims to speak of. Running code can't call this.
 pub spec fn latest_total(db: State, id: Text) -> Usd? {
   db.expected.row(id)?.read(private_rows.read_as(id))?.latest.amount
+}
+
+// All that has been entered for the drawer, likewise.
+pub spec fn saved_totals(db: State, id: Text) -> Expected? {
+  db.expected.row(id)?.read(private_rows.read_as(id))
 }
 
 // Returns none if the user may not see this closing's total, or not yet.

@@ -63,8 +63,35 @@ pub data Expected { latest: Figure, earlier: List<Figure> = [] }
 // Oldest first. Each but the first is a correction.
 pub fn Expected.figures(self) -> List<Figure> { @earlier + [@latest] }
 
+// The figure at this place in the order that they were entered.
+spec fn Expected.figure(self, place: Int) -> Figure { @earlier.get(place) else @latest }
+
+// Whether any of the first `count` corrections came after the count.
+spec fn Expected.has_late_among(self, count: Int, first: FirstCount) -> Bool {
+  any place in 1..=count { @figure(place).came_after(first) }
+}
+
+pub spec fn Expected.is_corrected_since(self, first: FirstCount) -> Bool {
+  @has_late_among(@earlier.size, first)
+}
+
 // The total that stood at the first count, or none if there's been no correction since that count.
 pub fn Expected.replaced_since(self, first_count: FirstCount?) -> DrawerTotal? {
+  claim (result is not none) == (first_count is some(first) and @is_corrected_since(first))
+  claim if first_count is some(first) {
+    every place, figure in @earlier {
+      if @figure(place + 1).came_after(first) and not @has_late_among(place, first) {
+        result == figure.amount
+      }
+    }
+  }
+
+  claim if first_count is some(first) and result is not none {
+    any place in 0..@earlier.size {
+      @figure(place + 1).came_after(first) and not @has_late_among(place, first)
+    }
+  }
+
   first = try first_count
   figures = @figures()
   for i in 1..figures.size {
@@ -72,4 +99,15 @@ pub fn Expected.replaced_since(self, first_count: FirstCount?) -> DrawerTotal? {
   }
 
   none
+}
+
+// One more correction after the count leaves the total that stood at that count on show.
+pub proof fn late_correction_keeps_first_total(was: Expected, now: Expected, first: FirstCount) {
+  require now.earlier == was.earlier + [was.latest] and now.latest.came_after(first)
+  claim now.replaced_since(first) == (was.replaced_since(first) else was.latest.amount)
+
+  prove every place in 0..=was.earlier.size { now.figure(place) == was.figure(place) }
+  prove every count in 0..=was.earlier.size {
+    now.has_late_among(count, first) == was.has_late_among(count, first)
+  }
 }

@@ -6,7 +6,10 @@ import ../share/money { ChangeAmount, DrawerTotal, Usd }
 import ../share/stages { Stage }
 import ./access
 import ./account
-import ./closing { Closing, Ending, Expected, Figure, FinalCount, FirstCount, Note, Stamp, Verdict }
+import ./closing {
+  Closing, Ending, Expected, Figure, FinalCount, FirstCount, Note, Stamp, Verdict,
+  late_correction_keeps_first_total,
+}
 import ./recount
 import ./recount { Explanation }
 import ./state { State }
@@ -47,6 +50,14 @@ export query record(staff: Staff, db: State, id: Text) -> Record {
       and result.standing.expected == access.latest_total(db, id)
       and result.amounts.expected == access.latest_total(db, id)
       and result.amounts.change_wanted == saved.change_wanted
+  }
+
+  claim if succeeds {
+    access.saved_totals(db, id) is some(saved)
+      and result.totals.size == saved.figures().size
+      and every i, figure in saved.figures() {
+        result.totals[i].amount == figure.amount and result.totals[i].reason == figure.reason
+      }
   }
 
   (closing, expected) = access.supervised(db, staff, id)
@@ -103,6 +114,20 @@ export mutation correct(
       and access.latest_total(db, id) == result.expected
   }
 
+  // A correction can't hide the total that her first count was held against, even by putting it
+  // back.
+  claim if succeeds
+      and (old db).closings.row(id)?.first_count is some(first)
+      and access.saved_totals(old db, id) is some(was) {
+    access.saved_totals(db, id) is some(now)
+      and if result.expected == was.latest.amount {
+        now == was
+      } else {
+        now.latest.reason == reason
+          and now.replaced_since(first) == (was.replaced_since(first) else was.latest.amount)
+      }
+  }
+
   (closing, expected) = unfinished(db, staff, tx, id)
   corrected = typed.over(amounts(closing, expected))
   if corrected.change_wanted != closing.change_wanted {
@@ -123,7 +148,12 @@ export mutation correct(
     }
 
     latest = Figure { amount: corrected.expected, entered: stamp(tx), reason, is_after_count }
-    db.expected.put(id, Private(id, Expected { latest, earlier: expected.figures() }))
+    totals = Expected { latest, earlier: expected.figures() }
+    if closing.first_count is some(first) {
+      proof late_correction_keeps_first_total(expected, totals, first)
+    }
+
+    db.expected.put(id, Private(id, totals))
   }
 
   corrected

@@ -29,6 +29,26 @@ pub data Summary {
   mark: Mark?,
 }
 
+// Whether the closing has just the mark that's due to it, with the total that goes with that.
+pub spec fn is_marked_right(listed: Summary, db: State, closing: Closing) -> Bool {
+  totals = access.saved_totals(db, listed.id)
+  is_corrected = closing.final_count is not none
+    and closing.first_count is some(first)
+    and totals is some(entered)
+    and entered.is_corrected_since(first)
+  is_canceled = closing.stage() is :canceled and closing.first_count is not none
+  listed.mark
+      == (if is_corrected {
+        some(Mark.corrected)
+      } else if is_canceled {
+        some(Mark.canceled)
+      } else {
+        none
+      })
+    and listed.figures?.expected_at_first_count
+      == if is_corrected { totals?.replaced_since(closing.first_count) } else { none }
+}
+
 // This takes a list, since blindness.stet's proof can't follow a total that's read during a walk.
 pub fn of_each(db: State, staff: Staff, closings: [(Text, Closing)]) -> List<Summary> {
   closings.map(((id, closing)) => of(db, staff, id, closing))
@@ -36,6 +56,12 @@ pub fn of_each(db: State, staff: Staff, closings: [(Text, Closing)]) -> List<Sum
 
 fn of(db: State, staff: Staff, id: Str, closing: Closing) -> Summary {
   claim if closing.final_count is none { result.figures is none }
+  claim result.id == id
+  claim if access.may_see_others_totals(db, User.of_staff(staff))
+      and db.closings.row(id) == closing {
+    is_marked_right(result, db, closing)
+  }
+
   claim if result.figures is some(shown) {
     closing.final_count is some(final_count)
       and shown.expected == access.latest_total(db, id)
