@@ -197,6 +197,12 @@ test "a closing that's canceled after its count is marked, and either mark narro
       "2027-03-01,Lane 2,ann,Canceled,,,,,,",
     ]
 
+    // A search for a cashier named Ted shouldn't find everything that was corrected.
+    tab.type(css("input[type=search]"), "ted")
+    wait(1s)
+    expect tab.count(css("#closings .row-link")) == 0
+    tab.reload()
+
     (mark, drawer) = each(("Canceled after count", "Lane 1"), ("Corrected after count", "Lane 3"))
     tab.click("Filter by Mark")
     tab.click(role(:checkbox, mark))

@@ -39,6 +39,7 @@ pub view ClosingsTable(closings: List<Summary>) {
     expected_at_first_count: it.figures?.expected_at_first_count,
   })
 
+  live marks = Mark.all.map(it => FilterOption { value: it.name, label: it.label })
   live columns = [
     data_table.column("drawer", "Drawer", filter: true),
     data_table.column("started_at", "Started", searchable: false),
@@ -46,10 +47,7 @@ pub view ClosingsTable(closings: List<Summary>) {
     data_table.column("stage", "Status", searchable: false),
     data_table.column("difference", "Result"),
     data_table.column("deposit", "Deposit"),
-    data_table.column("mark", "Mark", options: Mark.all.map(it => FilterOption {
-      value: it.name,
-      label: it.label,
-    })),
+    data_table.column("mark", "Mark", options: @marks, searchable: false),
   ]
   live table = data_table.table(@rows, row => row.id, @columns)
 
