@@ -129,7 +129,11 @@ test "a cashier can't tell why her total was corrected, even once her count is f
       signed_in("admin").send(Server.people.set_role(shift.ann_id, :supervisor))
     }
 
+    seen = seen_by(shift.sue, id)
     for outsider in [shift.ann, shift.bo, anonymous()] {
+      expect outsider.send(Server.review.sign_off(seen, "Fine")) fails
+      expect outsider.send(Server.review.cancel(seen, "Oops")) fails
+      expect outsider.send(Server.people.withdraw(id)) fails
       expect outsider.send(Server.counting.count("none", busy_drawer())) fails
       expect outsider.send(Server.counting.recount("none", busy_drawer())) fails
     }
