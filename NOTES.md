@@ -4,7 +4,7 @@
 ### Who may see and do what
 - **A visitor** sees only the sign-in form. Nobody joins without an invitation.
 - **A cashier** sees only her own closings. She counts, recounts, gets her lists, and may leave a note for the supervisor. She never sees a supervisor's reasons.
-- **A supervisor** starts a closing, corrects its amounts, and cancels it or signs it off. Supervisors see every closing, and may invite, disable and enable cashiers.
+- **A supervisor** starts a closing, corrects its amounts, checks its cash, and cancels it or signs it off. Supervisors see every closing, and may invite, disable and enable cashiers.
 - **A manager** may do what a supervisor does, and gives out roles.
 - Supervisors and managers aren't given drawers. Someone who has just been demoted may be, though they may have seen its total.
 
@@ -21,15 +21,22 @@
 - A drawer has only one count under way at a time.
 
 ### The change and the deposit
-- For every denomination, the deposit and the change add up to the count.
-- The change is exact whenever the pieces allow. If they don't, it's as close as they can come without going over.
+- For every denomination, a cashier's deposit and change add up to her count, and a closing's add up to its checked count.
+- The change is exact whenever those pieces allow. If they don't, it's as close as they can come without going over.
+
+### Checks
+- The **checked count** is the cashier's final count, with each checked pile replaced by its latest check. With no check, it's her final count.
+- Only a supervisor who may review a closing checks it, from when its count is final until it's signed off. Nobody checks their own drawer.
+- A check never changes what the cashier sent or the lists that she was given, and no check is ever changed or removed.
+- No check changes a pile of the checked count without a reason on record. One that lacks a reason saves nothing.
+- A closing is marked "Changed by check" in the history and the spreadsheet just when some check changed a pile, even if the total is the same or the pile was put back.
 
 ### The review
 - Only a supervisor enters or corrects an expected total or the change to leave, and never for a drawer that they count themselves. Every earlier total stays on record.
 - Once a first count has been sent, its total is never corrected without a reason on record. A correction that lacks one saves nothing, not even its change.
-- Every final count whose total was corrected after its first count is marked "Corrected after count" in the history and the spreadsheet, even if the total was put back. Every closing that was canceled after its first count is marked "Canceled after count". No other closing is marked.
+- Every final count whose total was corrected after its first count is marked "Corrected after count" in the history and the spreadsheet, even if the total was put back. Every closing that was canceled after its first count is marked "Canceled after count". No other closing gets either mark.
 - Only a final count is signed off, and never by the person who counted it.
-- A difference isn't signed off without a note.
+- A difference between the checked count and the total isn't signed off without a note.
 - A final count can't be canceled.
 - A closing is never deleted, and never changes once it's signed off or canceled. Its people's names stay on it, even if an invitation is deleted.
 
@@ -42,11 +49,18 @@
 - A correction's reason can't be blank, and has up to 1,000 characters. The closing's record shows it with its correction. A correction before the first count needs none. Nor does one of the change alone, and a reason that's typed with that isn't kept.
 - Earlier amounts of change aren't kept. Her saved lists show what was left.
 - To give a drawer to another cashier, cancel its closing and start a new one. Canceling needs a reason. That and the sign-off note are for supervisors only. A closing that's started again has a first count of its own, even for the same cashier.
-- A cashier can write or change her note from when her count is final until it's signed off. A supervisor who hasn't seen the latest note or total is stopped once, and shown it.
+- A cashier can write or change her note from when her count is final until it's signed off. A supervisor who hasn't seen the latest note, total or check is stopped once before checking or signing off, and shown it. Her typing is kept.
+- A check has at least one pile, each counted as the pieces in the drawer and the deposit together. Its fields start empty. An empty one is unchecked, and 0 means none.
+- A check's reason has a correction's limits. A check that agrees with the checked count needs none, but one that's typed is kept. The record shows every check, with its piles, its reason, who made it and when.
+- The result, the possible slips, the board, the history, its sums and the spreadsheet go by the checked count.
+- After a check, the change list stays as it last stood if the checked count still has those pieces, and no other choice comes closer without going over. Otherwise it's chosen afresh, as for a count. The rest is the deposit.
+- The review of a checked closing shows its lists. It prints as just those, with the drawer, the day that the closing was started, the cashier and whoever made the latest check. No reason is printed, since the paper goes in the bag.
+- The cashier's sheet keeps her own count, result and lists. It adds everyone who checked, each pile that now differs from hers with who last checked it, and the checked total and result. If any pile or list differs, it says that the latest checker's lists replace hers, and drops any warning that her change fell short.
 - Drawers' names are compared without regard to case or to spaces at their ends. A month's history spells each drawer as its latest closing does.
 - The board and the history show no amounts for a drawer until its count is final. The history files a closing under the day that it was started, in the device's time zone, and adds up final counts whether or not they're signed off.
-- With "Corrected after count", the history gives the total that stood at the first count. Results and sums still go by the latest total. A canceled closing has no amounts and only its own mark, even if its total was corrected too.
-- The history's list of closings can be narrowed to either mark. As with its other filters, the sums and the spreadsheet still cover the whole month. The spreadsheet's last two columns are "Mark" and "Expected at first count", each empty where the history shows none.
+- With "Corrected after count", the history gives the total that stood at the first count. Results and sums still go by the latest total. With "Changed by check", it gives the cashier's own final total. A closing can have both. A canceled closing has no amounts and only its own mark, even if its total was corrected too.
+- The history's list of closings can be narrowed to any of the marks, and lists a closing once if it has any that's chosen. As with its other filters, the sums and the spreadsheet still cover the whole month.
+- The spreadsheet's last four columns are "Mark", "Expected at first count", "Checked by" and "Cashier counted". Two marks read "Corrected after count; Changed by check". Each amount is empty without its mark. "Checked by" names whoever made the latest check, even one that agreed.
 - A correction that was saved before reasons were asked for has none. It counts as after the first count if its time is later. Newer ones go by the order in which they were saved, whatever the clock said.
 - Cashiers who share a name are invited with their full names, since nothing else tells them apart.
 - A roll of coins is one piece, and isn't broken open to make change. A cashier who opens one counts its coins as loose.
