@@ -1,6 +1,6 @@
 // Divides a counted drawer into tomorrow's change and the deposit.
 import ../share/cash { Denomination, Pieces, Tally, max_pieces }
-import ../share/money { ChangeAmount }
+import ../share/money { ChangeAmount, Usd }
 import ./piles { Pile }
 
 pub data Split { change: Tally, deposit: Tally }
@@ -53,6 +53,34 @@ pub fn split(counted: Tally, wanted: ChangeAmount) -> Split {
   }
 
   Split { change, deposit: Tally.from(it => counted.of(it) - change.of(it)) }
+}
+
+// Divides a drawer again after a check. The pieces in `left` are already set aside as change, so
+// they stay if they're all still there and nothing comes closer.
+pub fn split_again(counted: Tally, wanted: ChangeAmount, left: Tally) -> Split {
+  claim never panics
+  claim every it: Denomination {
+    result.change.of(it) + result.deposit.of(it) == counted.of(it)
+  }
+
+  claim is_closest(result.change, counted, wanted)
+  claim if is_closest(left, counted, wanted) {
+    result.change == left
+  } else {
+    result == split(counted, wanted)
+  }
+
+  afresh = split(counted, wanted)
+  is_still_there = Denomination.all.all(it => left.of(it) <= counted.of(it))
+  if not is_still_there or left.total() != afresh.change.total() { return afresh }
+  Split { change: left, deposit: Tally.from(it => counted.of(it) - left.of(it)) }
+}
+
+// Whether the drawer has these pieces, and no other choice comes closer without going over.
+pub spec fn is_closest(change: Tally, counted: Tally, wanted: Usd) -> Bool {
+  is_part_of(change, counted) and change.total() <= wanted and every other: Tally {
+    if is_part_of(other, counted) and other.total() <= wanted { other.total() <= change.total() }
+  }
 }
 
 spec fn is_part_of(part: Tally, whole: Tally) -> Bool {

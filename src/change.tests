@@ -37,3 +37,23 @@ test "the fullest drawer makes the most change" {
   divided = split(counted, 2_000)
   expect divided.change.total() == 2_000 and divided.adds_up_to(counted)
 }
+
+test "change that's already set aside stays, though a first count would leave other pieces" {
+  left = tally([(:ten, 5), (:five, 12), (:one, 35), (:quarter, 20)])
+  counted = tally([(:twenty, 40), (:ten, 10), (:five, 12), (:one, 60), (:quarter, 20)])
+  expect split(counted, 150).change == tally([(:ten, 3), (:five, 11), (:one, 60), (:quarter, 20)])
+  expect split_again(counted, 150, left)
+    == Split { change: left, deposit: tally([(:twenty, 40), (:ten, 5), (:one, 25)]) }
+}
+
+test "it's chosen afresh if one of its pieces is missing, or if other pieces come closer" {
+  counted = tally([(:twenty, 4), (:ten, 2)])
+  left = each(tally([(:ten, 3)]), tally([(:twenty, 1)]))
+  expect split_again(counted, 30, left)
+    == Split { change: tally([(:twenty, 1), (:ten, 1)]), deposit: tally([(:twenty, 3), (:ten, 1)]) }
+}
+
+test "change that falls short stays if nothing comes closer without going over" {
+  left = each(tally([(:ten, 2)]), tally([(:twenty, 1)]))
+  expect split_again(tally([(:twenty, 4), (:ten, 2)]), 29, left).change == left
+}
