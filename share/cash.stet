@@ -51,3 +51,24 @@ pub inline fn Tally.from(pieces_of: fn(Denomination) -> Pieces) -> Tally {
 pub fn Tally.total(self) -> Usd {
   Usd.units(Denomination.all.sum(denomination => denomination.cents * @of(denomination)))
 }
+
+// A count of some of the piles. Those that weren't counted are none, which isn't the same as 0.
+pub data PartialTally { pieces: List<Pieces?> } where pieces.size == Denomination.all.size
+
+pub fn PartialTally.of(self, denomination: Denomination) -> Pieces? { @pieces[Int(denomination)] }
+
+pub inline fn PartialTally.from(pieces_of: fn(Denomination) -> Pieces?) -> PartialTally {
+  PartialTally { pieces: Denomination.all.map(pieces_of) }
+}
+
+pub fn PartialTally.is_empty(self) -> Bool { Denomination.all.all(it => @of(it) is none) }
+
+// Whether any pile that was counted has another number in `whole`.
+pub fn PartialTally.differs_from(self, whole: Tally) -> Bool {
+  Denomination.all.any(it => @of(it) is some(pieces) and pieces != whole.of(it))
+}
+
+// `whole`, with these piles in place of its own.
+pub fn PartialTally.over(self, whole: Tally) -> Tally {
+  Tally.from(it => @of(it) else whole.of(it))
+}

@@ -4,6 +4,10 @@ pub fn tally(piles: [(Denomination, Pieces)]) -> Tally {
   made
 }
 
+pub fn only(piles: [(Denomination, Pieces)]) -> PartialTally {
+  PartialTally.from(wanted => piles.first_where(((it, _)) => it == wanted).map(((_, n)) => n))
+}
+
 test "each denomination is worth what the Mint says" {
   worths = Denomination.all.map(denomination => "{denomination.label} {denomination.times(1)}")
   expect worths == [

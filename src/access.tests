@@ -3,6 +3,7 @@ import server/access_test { Customer }
 import server/request_search
 import server/scenarios { TestClient, anonymous }
 import server/two_worlds
+import ../share/cash { only }
 import ./account { joined, signed_in }
 import ./board { new_shift }
 import ./change { busy_drawer }
@@ -42,9 +43,18 @@ test "only staff can tell what a member's email address is" with scenarios {
     )
 
     // The test can't make up a whole tally by itself.
+    seen = Seen.of(Standing {
+      id: "none",
+      stage: :to_review,
+      expected: 0,
+      cashier_note: "",
+      check_count: 0,
+    })
+
     for outsider in [bo, anonymous()] {
       _ = outsider.post_call(Server.counting.count("none", busy_drawer()))
       _ = outsider.post_call(Server.counting.recount("none", busy_drawer()))
+      _ = outsider.post_call(Server.review.check(seen, only([(:one, 44)]), "Torn"))
     }
   })
 }
@@ -73,12 +83,13 @@ fn expect_blind(has_counted: Bool, is_canceled: Bool, is_promoted: Bool) {
 
       // Only one of the worlds has the total that's guessed here, and every guess is refused.
       stage = shift.ann.send(Server.counting.mine())[0].stage
-      guess = Seen.of(Standing { id, stage, expected: 1_146.93, cashier_note: "" })
+      guess = Seen.of(Standing { id, stage, expected: 1_146.93, cashier_note: "", check_count: 0 })
       amounts = Amounts { expected: 1_146.93, change_wanted: 150 }
       balanced = miscounted(:penny, 43)
       for outsider in [shift.ann, shift.bo, anonymous()] {
         expect outsider.send(Server.review.sign_off(guess, "Fine")) fails
         expect outsider.send(Server.review.cancel(guess, "Oops")) fails
+        expect outsider.send(Server.review.check(guess, only([(:penny, 43)]), "Found")) fails
         expect outsider.send(Server.review.correct(id, Edit.of(amounts, amounts))) fails
         expect outsider.send(Server.people.withdraw(id)) fails
         expect outsider.send(Server.counting.count("none", balanced)) fails
@@ -133,6 +144,7 @@ test "a cashier can't tell why her total was corrected, even once her count is f
     for outsider in [shift.ann, shift.bo, anonymous()] {
       expect outsider.send(Server.review.sign_off(seen, "Fine")) fails
       expect outsider.send(Server.review.cancel(seen, "Oops")) fails
+      expect outsider.send(Server.review.check(seen, only([(:one, 44)]), "Torn")) fails
       expect outsider.send(Server.people.withdraw(id)) fails
       expect outsider.send(Server.counting.count("none", busy_drawer())) fails
       expect outsider.send(Server.counting.recount("none", busy_drawer())) fails
@@ -196,6 +208,9 @@ fn give_drawers(supervisor: TestClient, cashier: TestClient, cashier_id: Str, na
   cashier.send(Server.counting.count(ids[3], miscounted(:one, 54)))
   cashier.send(Server.counting.recount(ids[3], busy_drawer()))
   _ = cashier.send(Server.counting.leave_note(ids[3], Edit.of("", "One was torn.")))
+  supervisor.send(
+    Server.review.check(seen_by(supervisor, ids[3]), only([(:one, 44)]), "It's no good.")
+  )
   cashier.send(Server.counting.count(ids[4], busy_drawer()))
   supervisor.send(Server.review.sign_off(seen_by(supervisor, ids[4]), ""))
   supervisor.send(Server.review.cancel(seen_by(supervisor, ids[5]), "Wrong lane"))

@@ -4,7 +4,7 @@
 import calls { Edit, Seen }
 import server/backend { Staff, Tx, User }
 import server/private_rows { Private }
-import ../share/cash { Tally }
+import ../share/cash { PartialTally, Tally }
 import ./board
 import ./closing { Expected, Note }
 import ./counting
@@ -18,7 +18,7 @@ import ./state { State }
 pub type CashierCall = mine | sheet | recount | leave_note
 
 // Every other export that main.stet lets reach a total. She can call these once she's promoted.
-pub type StaffCall = open_closings | between | record | correct | sign_off | cancel
+pub type StaffCall = open_closings | between | record | correct | check | sign_off | cancel
 
 // Whatever she might send. Each call takes the parts that it needs.
 pub data Arguments {
@@ -29,6 +29,7 @@ pub data Arguments {
   before: Moment,
   typed: Edit<Amounts>,
   seen: Seen<Standing>,
+  found: PartialTally,
   note: Note,
 }
 
@@ -76,7 +77,7 @@ pub fn promotion_reveals_no_hidden_total(
 
   hidden = db.closings.get(hidden_id) else return proof_only(true)
   if hidden.cashier_id != staff.id or hidden.final_count is not none { return proof_only(true) }
-  Arguments { id, from, before, typed, seen, note, .. } = sent
+  Arguments { id, from, before, typed, seen, found, note, .. } = sent
   match call {
     :open_closings => is_alike(db, hidden_id, other, (edit it) => board.open_closings(staff, it))
     :between =>
@@ -87,6 +88,12 @@ pub fn promotion_reveals_no_hidden_total(
       hidden_id,
       other,
       (edit it) => review.correct(staff, edit it, edit tx, id, typed, note),
+    )
+    :check => is_alike(
+      db,
+      hidden_id,
+      other,
+      (edit it) => review.check(staff, edit it, edit tx, seen, found, note),
     )
     :sign_off => is_alike(
       db,

@@ -1,5 +1,5 @@
 // One closing of one drawer, as it's saved.
-import ../share/cash { Denomination, Tally }
+import ../share/cash { Denomination, PartialTally, Tally }
 import ../share/money { ChangeAmount, DrawerTotal }
 import ../share/stages { Stage }
 import ./change { Split }
@@ -18,6 +18,14 @@ pub data FirstCount { tally: Tally, at: Moment, asked: List<Denomination> }
 // The split is saved, so that the record stays what she was told to do.
 pub data FinalCount { tally: Tally, at: Moment, split: Split }
 
+// A supervisor's own count of some of the piles. `split` is how the whole drawer was then divided.
+pub data Check {
+  found: PartialTally,
+  reason: Note,  // for supervisors only
+  by: Stamp,
+  split: Split,
+}
+
 pub type Verdict = signed_off | canceled
 pub data Ending { verdict: Verdict, by: Stamp, note: Note }
 
@@ -31,6 +39,7 @@ pub data Closing {
   final_count: FinalCount? = none,
   cashier_note: Note = "",
   ending: Ending? = none,
+  checks: List<Check> = [],  // oldest first
 }
 
 pub fn Closing.stage(self) -> Stage {
@@ -41,6 +50,22 @@ pub fn Closing.stage(self) -> Stage {
     none if @first_count is not none => :recounting
     none => :counting
   }
+}
+
+// What the drawer is taken to hold, and how that's divided.
+pub data CheckedCount { tally: Tally, split: Split }
+
+// Her final count, with each checked pile replaced by its latest check.
+pub fn Closing.checked_count(self) -> CheckedCount? {
+  final_count = try @final_count
+  CheckedCount {
+    tally: Tally.from(it => @latest_check_of(it)?.found.of(it) else final_count.tally.of(it)),
+    split: @checks.last()?.split else final_count.split,
+  }
+}
+
+pub fn Closing.latest_check_of(self, pile: Denomination) -> read Check? {
+  @checks.last_where(check => check.found.of(pile) is not none)
 }
 
 pub data Figure {

@@ -3,7 +3,7 @@
 import ../share/cash { Denomination }
 import ../share/money { DrawerTotal, Usd }
 import ./change
-import ./closing { Closing, Expected }
+import ./closing { Check, Closing, Expected }
 import ./recount
 
 // Who is making the change.
@@ -71,6 +71,38 @@ pub fn is_split_right(was: Closing?, now: Closing?) -> Bool {
   if was?.final_count is not none { return true }
   final_count.split.adds_up_to(final_count.tally)
     and final_count.split == change.split(final_count.tally, closing.change_wanted)
+}
+
+// Checks are only ever added, one at a time.
+pub fn keeps_checks(was: Closing?, now: Closing?) -> Bool {
+  (earlier, checks) = (was?.checks else [], now?.checks else [])
+  checks == earlier or (checks.last() is some(latest) and checks == earlier + [latest])
+}
+
+// A new check is in its author's name, has a pile, and has a reason if it changes one.
+pub fn is_properly_checked(was: Closing?, now: Closing?, author: Author) -> Bool {
+  check = added_check(was, now) else return true
+  closing = was else return false
+  before = closing.checked_count() else return false
+  author.may_supervise(closing)
+    and check.by.person_id == author.id
+    and not check.found.is_empty()
+    and not (check.found.differs_from(before.tally) and check.reason.is_blank())
+}
+
+pub fn is_checked_split_right(was: Closing?, now: Closing?) -> Bool {
+  check = added_check(was, now) else return true
+  closing = was else return false
+  before = closing.checked_count() else return false
+  counted = check.found.over(before.tally)
+  check.split.adds_up_to(counted)
+    and check.split == change.split_again(counted, closing.change_wanted, before.split.change)
+}
+
+fn added_check(was: Closing?, now: Closing?) -> Check? {
+  closing = try now
+  if closing.checks.size == (was?.checks.size else 0) { return none }
+  closing.checks.last()
 }
 
 // Only a final count is signed off, and only an unfinished one is canceled, with a reason. Nothing

@@ -17,15 +17,15 @@ with scenarios, test_tabs
 const reason_field = "Reason for correcting the total"
 const asks_why = "A count has been sent, so say why the total is changing."
 
-fn start(shift: Shift, drawer: DrawerName = "Lane 1", expected: DrawerTotal = 1_040) -> Text {
+pub fn start(shift: Shift, drawer: DrawerName = "Lane 1", expected: DrawerTotal = 1_040) -> Text {
   shift.sue.send(Server.board.start(drawer, shift.ann_id, expected, 150))
 }
 
-fn thousand_dollars() -> Tally {
+pub fn thousand_dollars() -> Tally {
   tally([(:twenty, 40), (:ten, 10), (:five, 12), (:one, 35), (:quarter, 20)])
 }
 
-fn count(shift: Shift, id: Str) {
+pub fn count(shift: Shift, id: Str) {
   shift.ann.send(Server.counting.count(id, thousand_dollars()))
 }
 
@@ -35,7 +35,7 @@ fn recount(shift: Shift, id: Str) {
 }
 
 // Returns a closing whose final count is $40 short.
-fn forty_short(shift: Shift, drawer: DrawerName = "Lane 1") -> Text {
+pub fn forty_short(shift: Shift, drawer: DrawerName = "Lane 1") -> Text {
   id = start(shift, drawer: drawer)
   count(shift, id)
   recount(shift, id)

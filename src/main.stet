@@ -37,6 +37,7 @@ claim never uses access.expected except [
   counting.sheet,
   history.between,
   review.cancel,
+  review.check,
   review.correct,
   review.record,
   review.sign_off,

@@ -1,26 +1,37 @@
-// A supervisor's side of one closing: its whole record, and signing it off or canceling it.
+// A supervisor's side of one closing: its whole record, checking its cash, and signing it off or
+// canceling it.
 import calls { Edit, Seen }
 import server/backend { Staff, Tx }
 import server/private_rows { Private }
+import ../share/cash { PartialTally }
 import ../share/money { ChangeAmount, DrawerTotal, Usd }
 import ../share/stages { Stage }
 import ./access
 import ./account
+import ./change
 import ./closing {
-  Closing, Ending, Expected, Figure, FinalCount, FirstCount, Note, Stamp, Verdict,
-  late_correction_keeps_first_total,
+  Check, CheckedCount, Closing, Ending, Expected, Figure, FinalCount, FirstCount, Note, Stamp,
+  Verdict, late_correction_keeps_first_total,
 }
 import ./recount
 import ./recount { Explanation }
 import ./state { State }
 
 // What a supervisor's decision rests on. It's refused if any of this has changed since they saw it.
-pub data Standing { key id: Text, stage: Stage, expected: Usd, cashier_note: Text }
+pub data Standing {
+  key id: Text,
+  stage: Stage,
+  expected: Usd,
+  cashier_note: Text,
+  check_count: Int,  // Checks are only ever added, so this says which was the latest.
+}
 
 // What a supervisor entered, and may correct.
 pub data Amounts { expected: DrawerTotal, change_wanted: ChangeAmount }
 
 pub data EnteredTotal { amount: Usd, by: Text, at: Moment, reason: Text }
+
+pub data EnteredCheck { found: PartialTally, by: Text, at: Moment, reason: Text }
 
 pub data Decision { verdict: Verdict, by: Text, at: Moment, note: Text }
 
@@ -33,6 +44,8 @@ pub data Record {
   expected_at_first_count: Usd?,  // if the total has been corrected since
   first_count: FirstCount?,
   final_count: FinalCount?,
+  checks: List<EnteredCheck>,       // oldest first
+  checked_count: CheckedCount?,     // from when her count is final, even with no check
   explanations: List<Explanation>,  // of the difference that's left in the final count
   decision: Decision?,
 }
@@ -46,6 +59,8 @@ export query record(staff: Staff, db: State, id: Text) -> Record {
     db.closings.row(id) is some(saved)
       and result.first_count == saved.first_count
       and result.final_count == saved.final_count
+      and result.checked_count == saved.checked_count()
+      and result.standing.check_count == saved.checks.size
       and result.standing.cashier_note == saved.cashier_note
       and result.standing.expected == access.latest_total(db, id)
       and result.amounts.expected == access.latest_total(db, id)
@@ -57,6 +72,16 @@ export query record(staff: Staff, db: State, id: Text) -> Record {
       and result.totals.size == saved.figures().size
       and every i, figure in saved.figures() {
         result.totals[i].amount == figure.amount and result.totals[i].reason == figure.reason
+      }
+  }
+
+  claim if succeeds {
+    db.closings.row(id) is some(saved)
+      and result.checks.size == saved.checks.size
+      and every i, made in saved.checks {
+        result.checks[i].found == made.found
+          and result.checks[i].reason == made.reason
+          and result.checks[i].at == made.by.at
       }
   }
 
@@ -75,6 +100,13 @@ export query record(staff: Staff, db: State, id: Text) -> Record {
     expected_at_first_count: expected.replaced_since(closing.first_count),
     first_count: closing.first_count,
     final_count: closing.final_count,
+    checks: closing.checks.map(made => EnteredCheck {
+      found: made.found,
+      by: account.name_of(db, made.by.person_id),
+      at: made.by.at,
+      reason: made.reason,
+    }),
+    checked_count: closing.checked_count(),
     explanations: closing.final_count.map(
       it => recount.explanations(it.tally, expected.latest.amount)
     ) else [],
@@ -93,6 +125,7 @@ fn standing(id: Str, closing: Closing, expected: Expected) -> Standing {
     stage: closing.stage(),
     expected: expected.latest.amount,
     cashier_note: closing.cashier_note,
+    check_count: closing.checks.size,
   }
 }
 
@@ -159,6 +192,31 @@ export mutation correct(
   corrected
 }
 
+export mutation check(
+  staff: Staff,
+  edit db: State,
+  edit tx: Tx,
+  seen: Seen<Standing>,
+  found: PartialTally,
+  reason: Note,
+) {
+  id = seen.value.id
+  (closing, expected) = unfinished(db, staff, tx, id)
+  before = closing.checked_count() else fail calls.invalid("The count isn't final yet.")
+  seen.check_unchanged(standing(id, closing, expected))
+  if found.is_empty() {
+    fail calls.invalid("Enter at least one pile that you counted.")
+  }
+
+  if found.differs_from(before.tally) and reason.is_blank() {
+    fail calls.invalid("That changes the count, so say why.", field: "reason")
+  }
+
+  split = change.split_again(found.over(before.tally), closing.change_wanted, before.split.change)
+  made = Check { found, reason, by: stamp(tx), split }
+  db.closings.put(id, Closing { ..closing, checks: closing.checks + [made] })
+}
+
 export mutation sign_off(
   staff: Staff,
   edit db: State,
@@ -166,12 +224,14 @@ export mutation sign_off(
   seen: Seen<Standing>,
   note: Note,
 ) {
-  // What's signed off is the total and the cashier's note that the supervisor was looking at.
+  // What's signed off is the total, the checks and the cashier's note that the supervisor was
+  // looking at.
   claim if succeeds {
     db.closings.row(seen.value.id) is some(saved)
       and saved.stage() is :signed_off
       and saved.ending?.note == note
       and saved.cashier_note == seen.value.cashier_note
+      and saved.checks.size == seen.value.check_count
       and access.latest_total(db, seen.value.id) == seen.value.expected
   }
 

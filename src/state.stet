@@ -151,6 +151,28 @@ pub State is saved_state.Stored {
     )
     proved require split_right
 
+    keeps_checks = tx.keeps_rule(
+      "a check is never changed or removed",
+      closings.all_changes(before.closings, (_, was, now) => closing_rules.keeps_checks(was, now)),
+    )
+    proved require keeps_checks
+
+    properly_checked = tx.keeps_rule(
+      "only a supervisor who isn't its cashier checks a final count, with a reason if a pile changes",
+      closings.all_changes(before.closings, (_, was, now) => {
+        closing_rules.is_properly_checked(was, now, author)
+      }),
+    )
+    proved require properly_checked
+
+    checked_split_right = tx.keeps_rule(
+      "a check's lists add up to the checked count, and the change only moves if it has to",
+      closings.all_changes(before.closings, (_, was, now) => {
+        closing_rules.is_checked_split_right(was, now)
+      }),
+    )
+    proved require checked_split_right
+
     properly_ended = tx.keeps_rule(
       "a supervisor ends a closing for good, and explains any difference",
       closings.all_changes(before.closings, (id, was, now) => {

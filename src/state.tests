@@ -1,9 +1,9 @@
 // These tests break each rule in `State.rules` on purpose. The mutations never do, so nothing else
 // would notice if a rule were weakened or removed.
-import ../share/cash { Tally, tally }
+import ../share/cash { PartialTally, Tally, only, tally }
 import ../share/money { DrawerTotal }
 import ./change { Split }
-import ./closing { Ending, Figure, FinalCount, FirstCount, Note, Stamp, Verdict }
+import ./closing { Check, Ending, Figure, FinalCount, FirstCount, Note, Stamp, Verdict }
 
 // Ann and Bo are cashiers. Anyone else is a supervisor.
 fn is_allowed(user_id: Str, before: State, make_edit: fn(edit State)) -> Bool {
@@ -195,6 +195,65 @@ test "a correction says truly whether the count was in" {
   var corrected = corrected_by("sam")
   corrected.latest = Figure { ..corrected.latest, reason: "Mistyped.", is_after_count }
   expect may_enter("sam", closing, corrected) == (is_after_count == is_counted)
+}
+
+// Adds a check with the lists that are due.
+fn checked(closing: Closing, found: PartialTally, person_id: Str, reason: Note = "") -> Closing {
+  before = closing.checked_count()
+  counted = found.over(before?.tally else Tally {})
+  split = change.split_again(counted, 20, before?.split.change else Tally {})
+  Closing {
+    ..closing,
+    checks: closing.checks + [Check { found, reason, by: stamp(person_id), split }],
+  }
+}
+
+test "only a supervisor who didn't count it checks a drawer, in their own name" {
+  (done, found) = (recounted(tally([(:ten, 3)])), only([(:ten, 3)]))
+  expect may_save("sam", done, checked(done, found, "sam"))
+  expect not may_save("bo", done, checked(done, found, "bo"))
+  expect not may_save("sam", done, checked(done, found, "sue"))
+  own = Closing { ..done, cashier_id: "sam" }
+  expect not may_save("sam", own, checked(own, found, "sam"))
+}
+
+test "a drawer is only checked while it waits for review" {
+  closing = each(
+    started(),
+    recounting(),
+    ended(recounting(), :canceled, "sue", note: "Oops"),
+    ended(recounted(tally([(:ten, 3)])), :signed_off, "sue"),
+  )
+  expect not may_save("sue", closing, checked(closing, only([(:ten, 3)]), "sue", reason: "Found."))
+}
+
+test "a check has a pile, and a reason if it changes the checked count" {
+  done = checked(recounted(tally([(:ten, 2)])), only([(:ten, 3)]), "sue", reason: "Stuck.")
+  (tens, reason): (cash.Pieces, Note) = (each(2, 3), each("Not stuck.", "", " \n"))
+  expect may_save("sam", done, checked(done, only([(:ten, tens)]), "sam", reason: reason))
+    == (tens == 3 or reason == "Not stuck.")
+  expect not may_save("sam", done, checked(done, only([]), "sam", reason: reason))
+}
+
+test "a check is never changed or removed, nor slipped in behind another" {
+  (done, found) = (recounted(tally([(:ten, 3)])), only([(:ten, 3)]))
+  once = checked(done, found, "sue", reason: "Looked.")
+  reworded = checked(done, found, "sue", reason: "Didn't look.")
+  expect not may_save(each("ann", "sue"), once, each(copy done, copy reworded))
+  expect not may_save("sue", once, checked(reworded, found, "sue"))
+  expect not may_save("sue", done, checked(checked(done, found, "sam"), found, "sue"))
+}
+
+test "a check's lists aren't saved if they lose a bill, aren't exact, or move the change needlessly" {
+  done = recounted(tally([(:ten, 3)]))
+  var now = checked(done, only([(:five, 4)]), "sue", reason: "Under the tray.")
+  expect may_save("sue", done, now)
+  now.checks[0].split = each(
+    Split { change: tally([(:ten, 2)]), deposit: tally([(:ten, 1)]) },
+    Split { change: tally([(:ten, 1)]), deposit: tally([(:ten, 2), (:five, 4)]) },
+    Split { change: tally([(:ten, 1), (:five, 2)]), deposit: tally([(:ten, 2), (:five, 2)]) },
+  )
+  expect not may_save("sue", done, now)
 }
 
 fn ended(closing: Closing, verdict: Verdict, person_id: Str, note: Note = "") -> Closing {
