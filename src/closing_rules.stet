@@ -113,8 +113,8 @@ pub fn is_properly_ended(was: Closing?, now: Closing?, author: Author, expected:
   ending = closing.ending else return true
   author.may_supervise(closing) and ending.by.person_id == author.id and match ending.verdict {
     :canceled => closing.final_count is none and not ending.note.is_blank()
-    :signed_off => closing.final_count is some(final_count)
-      and (final_count.tally.total() == expected or not ending.note.is_blank())
+    :signed_off => closing.checked_count() is some(checked)
+      and (checked.tally.total() == expected or not ending.note.is_blank())
   }
 }
 

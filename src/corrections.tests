@@ -61,14 +61,14 @@ fn correct_by_form(tab: BrowserTab, field: Str, amount: Str, reason: Str? = none
 }
 
 // Each closing's result, deposit and mark as the history shows them, newest first.
-fn history_rows(tab: BrowserTab) -> List<Text> {
+pub fn history_rows(tab: BrowserTab) -> List<Text> {
   tab.visit("/history")
   cells = tab.texts(css("#closings tbody tr > :nth-child(n + 5)"))
   cells.chunks(3).map(row => row.join("|").replace("\n", " "))
 }
 
 // A row that has a minus sign comes in quotes, which a spreadsheet ignores.
-fn spreadsheet_rows(tab: BrowserTab) -> List<Text> {
+pub fn spreadsheet_rows(tab: BrowserTab) -> List<Text> {
   tab.click("Download")
   (tab.downloads().last() else never).text().replace("\"", "").lines().map(line => Text(line))
 }

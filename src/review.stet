@@ -46,7 +46,7 @@ pub data Record {
   final_count: FinalCount?,
   checks: List<EnteredCheck>,       // oldest first
   checked_count: CheckedCount?,     // from when her count is final, even with no check
-  explanations: List<Explanation>,  // of the difference that's left in the final count
+  explanations: List<Explanation>,  // of the difference that's left in the checked count
   decision: Decision?,
 }
 
@@ -107,9 +107,9 @@ export query record(staff: Staff, db: State, id: Text) -> Record {
       reason: made.reason,
     }),
     checked_count: closing.checked_count(),
-    explanations: closing.final_count.map(
-      it => recount.explanations(it.tally, expected.latest.amount)
-    ) else [],
+    explanations: closing.checked_count()
+        .map(it => recount.explanations(it.tally, expected.latest.amount))
+      else [],
     decision: closing.ending.map(ending => Decision {
       verdict: ending.verdict,
       by: account.name_of(db, ending.by.person_id),
@@ -237,9 +237,9 @@ export mutation sign_off(
 
   id = seen.value.id
   (closing, expected) = unfinished(db, staff, tx, id)
-  final_count = closing.final_count else fail calls.invalid("The count isn't final yet.")
+  checked = closing.checked_count() else fail calls.invalid("The count isn't final yet.")
   seen.check_unchanged(standing(id, closing, expected))
-  if final_count.tally.total() != expected.latest.amount and note.is_blank() {
+  if checked.tally.total() != expected.latest.amount and note.is_blank() {
     fail calls.invalid("Say what you found out about the difference.", field: "note")
   }
 

@@ -278,6 +278,12 @@ test "only a final count is signed off, with a note if it's off, and it can't be
   expect may_save("sue", recounting(), ended(recounting(), :canceled, "sue", note: "Oops"))
 }
 
+test "whether signing off needs a note goes by the checked count" {
+  (hers, found): (cash.Pieces, cash.Pieces) = each((2, 3), (3, 2))
+  done = checked(recounted(tally([(:ten, hers)])), only([(:ten, found)]), "sue", reason: "Stuck.")
+  expect may_save("sue", done, ended(done, :signed_off, "sue")) == (found == 3)
+}
+
 test "a closing isn't canceled without a reason" {
   expect not may_save("sue", started(), ended(started(), :canceled, "sue", note: each("", " ")))
 }

@@ -8,6 +8,7 @@ import ./account
 import ./closing { Closing }
 import ./state { State }
 
+// These go by the checked count.
 pub data Figures {
   expected: Usd,
   counted: Usd,
@@ -63,11 +64,11 @@ fn of(db: State, staff: Staff, id: Str, closing: Closing) -> Summary {
   }
 
   claim if result.figures is some(shown) {
-    closing.final_count is some(final_count)
+    closing.checked_count() is some(checked)
       and shown.expected == access.latest_total(db, id)
-      and shown.counted == final_count.tally.total()
+      and shown.counted == checked.tally.total()
       and shown.difference.units == shown.counted.units - shown.expected.units
-      and shown.deposit == final_count.split.deposit.total()
+      and shown.deposit == checked.split.deposit.total()
   }
 
   listed = figures(db, User.of_staff(staff), id, closing)
@@ -85,15 +86,15 @@ fn of(db: State, staff: Staff, id: Str, closing: Closing) -> Summary {
 }
 
 fn figures(db: State, user: User, id: Str, closing: Closing) -> Figures? {
-  final_count = try closing.final_count
+  checked = try closing.checked_count()
   totals = try access.expected(db, user, id)
   expected = totals.latest.amount
-  counted = final_count.tally.total()
+  counted = checked.tally.total()
   Figures {
     expected,
     counted,
     difference: counted - expected,
-    deposit: final_count.split.deposit.total(),
+    deposit: checked.split.deposit.total(),
     expected_at_first_count: totals.replaced_since(closing.first_count),
   }
 }

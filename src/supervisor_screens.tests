@@ -13,7 +13,7 @@ import ./history
 
 with scenarios, test_tabs
 
-fn column(tab: BrowserTab, place: Int) -> Text {
+pub fn column(tab: BrowserTab, place: Int) -> Text {
   tab.texts(css("tbody tr > :nth-child({place})")).join(",")
 }
 

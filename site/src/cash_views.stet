@@ -1,6 +1,6 @@
 // The small pieces that are on both the cashier's screens and the supervisor's.
 import locale
-import ../../share/cash { Denomination }
+import ../../share/cash { Denomination, PartialTally }
 import ../../share/money { Usd }
 import ../../share/stages { Stage }
 
@@ -14,6 +14,13 @@ pub fn over_or_short(difference: Usd) -> Text {
 
 pub fn tone(difference: Usd) -> Literal {
   if difference == 0 { "success" } else if difference > 0 { "warning" } else { "danger" }
+}
+
+// As in "$20 bills × 42 and quarters × 0".
+pub fn piles_text(found: PartialTally) -> Text {
+  locale.list(Denomination.all.filter_map(
+    it => found.of(it).map(pieces => "{it.label.lower_ascii()} × {pieces}")
+  ))
 }
 
 // A denomination's name, after a little picture of the bill, roll or coin.

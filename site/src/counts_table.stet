@@ -1,31 +1,34 @@
-// Every count of a drawer side by side, and how the final one was divided.
+// Every count of a drawer side by side, and how the checked count is divided.
 import fields
 import extra/data_table
 import ../../share/cash { Denomination, Pieces }
-import ../../src/closing { FinalCount, FirstCount }
+import ../../src/closing { FirstCount }
+import ../../src/review { Record }
 import ./cash_views { Piece, dollars }
 
 data PileRow {
   denomination: Denomination,
   first: Pieces,
   recount: Pieces?,
+  checked: Pieces?,  // if this pile has been checked
   leave: Pieces?,
   deposit: Pieces?,
 }
 
 PileRow is fields.Fields
 
-pub view CountsTable(first: FirstCount, final_count: FinalCount?) {
+pub view CountsTable(first: FirstCount, record: Record) {
   live rows = Denomination.all
-    .filter(it => first.tally.of(it) > 0 or first.asked.has(it))
-    .map(it => row_for(it, first, final_count))
+    .map(it => row_for(it, first, record))
+    .filter(row => row.first > 0 or first.asked.has(row.denomination) or row.checked is not none)
   live columns = [
     data_table.column("denomination", "Pile", sortable: false),
     data_table.column("first", "Count", sortable: false),
     data_table.column("recount", "Recount", sortable: false, hidden: first.asked.is_empty()),
+    data_table.column("checked", "Check", sortable: false, hidden: record.checks.is_empty()),
     data_table.column("value", "Value", numeric: true, has_data: false),
-    data_table.column("leave", "Leave", sortable: false, hidden: final_count is none),
-    data_table.column("deposit", "Deposit", sortable: false, hidden: final_count is none),
+    data_table.column("leave", "Leave", sortable: false, hidden: record.final_count is none),
+    data_table.column("deposit", "Deposit", sortable: false, hidden: record.final_count is none),
   ]
   live table = data_table.table(@rows, row => row.denomination.name, @columns)
 
@@ -34,20 +37,23 @@ pub view CountsTable(first: FirstCount, final_count: FinalCount?) {
       match field {
         "denomination" => <Piece denomination={row.denomination}/>
         "recount" => <RecountCell row={row} is_asked={first.asked.has(row.denomination)}/>
-        "value" => "{dollars(row.denomination.times(row.recount else row.first))}"
+        "checked" => <CheckCell row={row}/>
+        "value" => "{dollars(row.denomination.times(row.checked else row.recount else row.first))}"
         else => "{@table.cell_text(row, field)}"
       }
     }
   </data_table.Table>
 }
 
-fn row_for(denomination: Denomination, first: FirstCount, final_count: FinalCount?) -> PileRow {
+fn row_for(denomination: Denomination, first: FirstCount, record: Record) -> PileRow {
+  is_checked = record.checks.any(check => check.found.of(denomination) is not none)
   PileRow {
     denomination,
     first: first.tally.of(denomination),
-    recount: if first.asked.has(denomination) { final_count?.tally.of(denomination) } else { none },
-    leave: final_count?.split.change.of(denomination),
-    deposit: final_count?.split.deposit.of(denomination),
+    recount: if first.asked.has(denomination) { record.final_count?.tally.of(denomination) } else { none },
+    checked: if is_checked { record.checked_count?.tally.of(denomination) } else { none },
+    leave: record.checked_count?.split.change.of(denomination),
+    deposit: record.checked_count?.split.deposit.of(denomination),
   }
 }
 
@@ -56,5 +62,14 @@ view RecountCell(row: PileRow, is_asked: Bool) {
     some(pieces) if pieces != row.first => <mark title="Changed in the recount">"{pieces}"</mark>
     some(pieces) => "{pieces}"
     none => if is_asked { <span class="muted">"asked"</span> }
+  }
+}
+
+view CheckCell(row: PileRow) {
+  pieces = row.checked else return
+  if pieces == (row.recount else row.first) {
+    "{pieces}"
+  } else {
+    <mark title="Changed by check">"{pieces}"</mark>
   }
 }

@@ -1,7 +1,7 @@
 // One closing's whole record, where a supervisor reviews it.
 import icons { Icon }
 import locale
-import ../../src/closing { FinalCount }
+import ../../src/closing { CheckedCount }
 import ../../src/recount { Slip }
 import ../../src/review { Record }
 import ./cash_views { StageBadge, Stat, WrittenNote, dollars, over_or_short, tone }
@@ -37,7 +37,7 @@ view ReviewScreen(id: Text) at "/closings/{id}" in Shell {
     <div class="stack">
       <h2>"Counts"</h2>
       if @record.first_count is some(first) {
-        <CountsTable first={first} final_count={@record.final_count}/>
+        <CountsTable first={first} record={@record}/>
       } else {
         <p class="empty">"{@record.cashier} hasn't sent a count."</p>
       }
@@ -54,32 +54,32 @@ view ReviewScreen(id: Text) at "/closings/{id}" in Shell {
 view Figures(record: Record) {
   <dl class="stats">
     <Stat label="Expected" figure={dollars(record.standing.expected)}/>
-    if record.final_count is some(final_count) {
-      difference = final_count.tally.total() - record.standing.expected
-      <Stat label="Counted" figure={dollars(final_count.tally.total())}/>
+    if record.checked_count is some(checked) {
+      difference = checked.tally.total() - record.standing.expected
+      <Stat label={if record.checks.is_empty() { "Counted" } else { "Checked count" }} figure={dollars(checked.tally.total())}/>
       <Stat label="Result" figure={over_or_short(difference)} class={tone(difference)}/>
-      <Stat label="Change left" figure={dollars(final_count.split.change.total())}/>
-      <Stat label="Deposit" figure={dollars(final_count.split.deposit.total())}/>
+      <Stat label="Change left" figure={dollars(checked.split.change.total())}/>
+      <Stat label="Deposit" figure={dollars(checked.split.deposit.total())}/>
     } else {
       <Stat label="Change to leave" figure={dollars(record.amounts.change_wanted)}/>
     }
   </dl>
-  if record.final_count is some(final_count) {
-    <ShortChange wanted={record.amounts.change_wanted} change={final_count.split.change}/>
+  if record.checked_count is some(checked) {
+    <ShortChange wanted={record.amounts.change_wanted} change={checked.split.change}/>
   }
 }
 
 view NextStep(record: Record) {
   if record.decision is some(decision) {
     <WrittenNote author={decision.by} text={decision.note}/>
-  } else if record.final_count is some(final_count) {
+  } else if record.checked_count is some(checked) {
     if not record.explanations.is_empty() {
-      <Explanations record={record} final_count={final_count}/>
+      <Explanations record={record} checked={checked}/>
     }
     <SignOffForm
       standing={record.standing}
       drawer={record.drawer}
-      is_balanced={final_count.tally.total() == record.standing.expected}
+      is_balanced={checked.tally.total() == record.standing.expected}
     />
   } else {
     <p class="alert">
@@ -95,13 +95,13 @@ table slip_label(slip: Slip) -> Str {
   :skipped        => "a skipped pile"
 }
 
-view Explanations(record: Record, final_count: FinalCount) {
+view Explanations(record: Record, checked: CheckedCount) {
   <div class="card explanations">
     <p>"If it's still a slip in counting, any one of these would explain it:"</p>
     <ul>
       for it in record.explanations {
         <li>
-          "{it.denomination.label}: {it.actual} and not {final_count.tally.of(it.denomination)} "
+          "{it.denomination.label}: {it.actual} and not {checked.tally.of(it.denomination)} "
           <span class="muted">"({slip_label(it.slip)})"</span>
         </li>
       }

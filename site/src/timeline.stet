@@ -3,7 +3,7 @@ import locale
 import ../../share/cash { Denomination }
 import ../../src/closing { FirstCount }
 import ../../src/review { Record }
-import ./cash_views { dollars, over_or_short }
+import ./cash_views { dollars, over_or_short, piles_text }
 
 data Happening { at: Moment, text: Text, reason: Text = "" }
 
@@ -35,6 +35,11 @@ fn happenings(record: Record) -> List<Happening> {
       text: Text = "{record.cashier}'s recount came to {dollars(final_count.tally.total())}."
       all.push(Happening { at: final_count.at, text })
     }
+  }
+
+  for check in record.checks {
+    text: Text = "{check.by} checked the cash, and found {piles_text(check.found)}."
+    all.push(Happening { at: check.at, text, reason: check.reason })
   }
 
   if record.decision is some(decision) {
