@@ -88,6 +88,8 @@ h1 .badge { vertical-align: middle; letter-spacing: normal }
   .review .face { display: none }
   .review :is(th, td) { padding-inline: 0.25rem; font-size: 0.8125rem }
 }
+.checking { width: 50rem }
+.checking form { max-width: none }
 .explanations ul { margin: 0.5rem 0 0; padding-inline-start: 1.25rem; list-style: disc }
 .note { margin: 0; padding: 0.5rem 1rem; border-inline-start: 3px solid var(--primary); color: inherit; white-space: pre-wrap; overflow-wrap: anywhere }
 .note small { color: var(--muted-foreground) }

@@ -1,11 +1,13 @@
 // Checking the cash, read back from each screen that shows it.
-import test_tabs { css }
+import calls { Edit }
+import test_tabs { BrowserTab, css }
 import server/scenarios { wait }
-import ../share/cash { tally }
+import ../share/cash { Denomination, PartialTally, tally }
 import ./board { Shift, new_shift }
 import ./checks { check }
 import ./corrections { count, forty_short, start }
 import ./counting
+import ./review
 import ./main { play }
 import ./people { invited }
 import ./supervisor_screens { column }
@@ -18,6 +20,24 @@ fn balanced(shift: Shift) -> Text {
   count(shift, id)
   shift.ann.send(Server.counting.recount(id, tally([(:twenty, 42)])))
   id
+}
+
+const reason_field = "Reason, if a pile has changed"
+const asks_why = "That changes the count, so say why."
+
+fn fill_in_check(tab: BrowserTab, piles: [(Str, Str)], reason: Str = "") {
+  tab.click("Check the cash")
+  for (label, pieces) in piles { tab.type(label, pieces) }
+  tab.type(reason_field, reason)
+}
+
+pub fn check_by_form(tab: BrowserTab, piles: [(Str, Str)], reason: Str = "") {
+  fill_in_check(tab, piles, reason: reason)
+  tab.click("Save check")
+}
+
+fn check_count(shift: Shift, id: Str) -> Int {
+  shift.sue.send(Server.review.record(id)).checks.size
 }
 
 test "the review shows every check, and it and the board go by the checked count" {
@@ -67,5 +87,155 @@ test "a check that finds less brings possible slips, and signing off then needs 
     expect tab.is_visible("What explains the difference?")
     tab.click("Sign off")
     expect tab.is_visible("Say what you found out about the difference.")
+  })
+}
+
+test "a check that changes a pile needs a reason, and once it balances, signing off needs no note" {
+  play(() => {
+    shift = new_shift()
+    id = forty_short(shift)
+    tab = shift.sue.open_tab("/closings/{id}")
+    check_by_form(tab, [("$20 bills", "42")], reason: each("", "   "))
+    expect tab.is_visible(asks_why) and tab.value("$20 bills") == "42"
+    expect check_count(shift, id) == 0 and tab.texts(css(".stats dd"))[2] == "$40.00 short"
+
+    tab.type(reason_field, "Two were under the tray.")
+    tab.click("Save check")
+    expect tab.texts(css(".stats dd"))
+      == ["$1,040.00", "$1,040.00", "Balanced", "$150.00", "$890.00"]
+    tab.click("Sign off")
+    expect tab.is_visible("No count is waiting for you.")
+    tab.visit("/closings/{id}")
+    expect tab.is_visible("Two were under the tray.") and not tab.is_visible("Check the cash")
+  })
+}
+
+test "a check needs a pile within the limits, and one that agrees needs no reason" {
+  play(() => {
+    shift = new_shift()
+    id = forty_short(shift)
+    tab = shift.sue.open_tab("/closings/{id}")
+    check_by_form(tab, [("Dimes", " ")])
+    expect tab.has_text(css("dialog"), "Empty means unchecked, and 0 means none.")
+    expect tab.is_visible("Enter at least one pile that you counted.")
+    tab.type("$20 bills", "40")
+    for ones in ["10000", "10,000", "-1", "3.5", "x"] {
+      tab.type("$1 bills", ones)
+      tab.click("Save check")
+      expect tab.attribute("$1 bills", "aria-invalid") == "true" and check_count(shift, id) == 0
+    }
+
+    tab.type("$1 bills", "35")
+    tab.click("Save check")
+    expect tab.is_visible("sue checked the cash, and found $20 bills × 40 and $1 bills × 35.")
+    expect tab.texts(css(".stats dd"))[2..] == ["$40.00 short", "$150.00", "$850.00"]
+    tab.click("Sign off")
+    expect tab.is_visible("Say what you found out about the difference.")
+  })
+}
+
+test "each field of a check is saved under its own denomination, and the next check starts empty" {
+  play(() => {
+    shift = new_shift()
+    id = forty_short(shift)
+    tab = shift.sue.open_tab("/closings/{id}")
+    fill_in_check(tab, [], reason: "Wrong drawer.")
+    for it in Denomination.all { tab.type(it.label, "{Int(it)}") }
+    tab.press_in("Pennies", "enter")
+    expect tab.is_focused(reason_field)
+    tab.click("Save check")
+    expect shift.sue.send(Server.review.record(id)).checks.map(it => it.found)
+      == [PartialTally.from(it => some(Int(it)))]
+
+    tab.click("Check the cash")
+    expect Denomination.all.all(it => tab.value(it.label) == "") and tab.value(reason_field) == ""
+    expect tab.attribute("$20 bills", "placeholder") is none
+      and not tab.has_text(css("dialog .trays"), "$0.00")
+  })
+}
+
+// Sue's check comes in while this page is open, which may not have heard of it by the next click.
+fn check_behind(tab: BrowserTab, shift: Shift, id: Str, has_heard: Bool) {
+  if not has_heard { tab.set_network(:offline) }
+  check(shift.sue, id, [(:twenty, 40)], reason: "There are only 40.")
+  wait(5s)
+  expect tab.is_visible("Latest check, by sue") == has_heard
+  tab.set_network(:ok)
+}
+
+const sues_check: List<Text> = [
+  "Latest check, by sue",
+  "Found $20 bills × 40.",
+  "There are only 40.",
+]
+
+test "a supervisor who hasn't seen the latest check is stopped once before signing off" {
+  play(() => {
+    (shift, (tom, _)) = (new_shift(), invited("tom", :supervisor))
+    id = balanced(shift)
+    tab = tom.open_tab("/closings/{id}")
+    tab.type("Note, if you have one", "Fine.")
+    check_behind(tab, shift, id, has_heard: each(false, true))
+    tab.click("Sign off")
+    expect tom.send(Server.review.record(id)).decision is none
+    expect tab.texts(css(".latest-check > *")) == sues_check
+    expect tab.value("What explains the difference?") == "Fine."
+    expect tab.texts(css(".stats dd"))[2..] == ["$40.00 short", "$150.00", "$850.00"]
+
+    tab.click("Sign off")
+    expect tom.send(Server.review.record(id)).decision?.note == "Fine."
+  })
+}
+
+test "or before checking, and then neither another check nor the sign-off is stopped" {
+  play(() => {
+    (shift, (tom, _)) = (new_shift(), invited("tom", :supervisor))
+    id = balanced(shift)
+    tab = tom.open_tab("/closings/{id}")
+    (has_heard, is_open_first) = each((false, true), (true, true), (true, false))
+    if not is_open_first { check_behind(tab, shift, id, has_heard) }
+    fill_in_check(tab, [("$20 bills", "42")], reason: "All there.")
+    if is_open_first { check_behind(tab, shift, id, has_heard) }
+    tab.click("Save check")
+    expect check_count(shift, id) == 1 and tab.texts(css("dialog .latest-check > *")) == sues_check
+    expect tab.value("$20 bills") == "42" and tab.value(reason_field) == "All there."
+
+    checks_too = each(true, false)
+    tab.click(if checks_too { "Save check" } else { "Cancel" })
+    expect check_count(shift, id) == if checks_too { 2 } else { 1 }
+    tab.type(css("textarea[name=note]"), "Seen.")
+    tab.click("Sign off")
+    expect tab.is_visible("No count is waiting for you.")
+  })
+}
+
+test "a note that the cashier leaves during a check stops it once, and is shown in the form" {
+  play(() => {
+    shift = new_shift()
+    id = balanced(shift)
+    tab = shift.sue.open_tab("/closings/{id}")
+    fill_in_check(tab, [("$20 bills", "42")])
+    _ = shift.ann.send(Server.counting.leave_note(id, Edit.of("", "One was torn.")))
+    tab.click("Save check")
+    expect check_count(shift, id) == 0 and tab.has_text(css("dialog"), "One was torn.")
+    expect tab.is_visible("The expected total is $1,040.00.")
+    tab.click("Save check")
+    expect check_count(shift, id) == 1
+  })
+}
+
+test "a drawer can be checked from the moment that its count comes in, whatever the network does" {
+  play(() => {
+    shift = new_shift()
+    id = start(shift, expected: 1_000)
+    tab = shift.sue.open_tab("/closings/{id}")
+    expect not tab.is_visible("Check the cash")
+    count(shift, id)
+    wait(5s)
+    fill_in_check(tab, [("$20 bills", "42")], reason: "Under the tray.")
+    tab.set_network(each(:ok, :lost_request(1), :lost_reply(1), :repeat(5s)))
+    tab.click("Save check")
+    wait(45s)
+    expect check_count(shift, id) == 1 and tab.count(css("dialog")) == 0
   })
 }

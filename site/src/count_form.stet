@@ -7,10 +7,10 @@ import ../../share/cash { Denomination, Kind, Pieces, Tally }
 import ./cash_views { Piece, dollars }
 
 // In a first count, an empty field means none. A recount is final, so there she has to fill in each
-// one, and can't lose a pile by overlooking it.
-data Entry { key denomination: Denomination, pieces: Pieces? = none }
+// one, and can't lose a pile by overlooking it. In a check, an empty field means unchecked.
+pub data Entry { key denomination: Denomination, pieces: Pieces? = none }
 
-const no_entries: List<Entry> = Denomination.all.map(denomination => Entry { denomination })
+pub const no_entries: List<Entry> = Denomination.all.map(denomination => Entry { denomination })
 
 table heading(kind: Kind) -> Str {
   :bill => "Bills"
@@ -18,7 +18,7 @@ table heading(kind: Kind) -> Str {
   :coin => "Loose coins"
 }
 
-pub type Round = count | recount
+pub type Round = count | recount | check
 
 pub view CountForm(round: Round, denominations: List<Denomination>, on.send: Tally) {
   var draft = Draft.of(no_entries)
@@ -43,24 +43,7 @@ pub view CountForm(round: Round, denominations: List<Denomination>, on.send: Tal
     key={round.name}
     on.submit={if await send(form) { form.reset() }}
   >
-    <div class="trays">
-      for kind in Kind.all if denominations.any(it => it.kind == kind) {
-        <section class="card tray">
-          <h2>{heading(kind)}</h2>
-          for i, denomination in denominations if denomination.kind == kind key denomination {
-            <PileField
-              denomination={denomination}
-              place={i}
-              is_required={round is :recount}
-              pieces={edit @draft[Int(denomination)].pieces}
-              on.next={Window.focus(
-                if i + 1 < denominations.size { "pile-{i + 1}" } else { "send" }
-              )}
-            />
-          }
-        </section>
-      }
-    </div>
+    <PileFields round={round} denominations={denominations} entries={edit @draft} on.done={Window.focus("send")}/>
     <drafts.Autosave name={round.name}/>
     <div class="card count-bar">
       <p>"Your {round.name} so far " <output>{dollars(@so_far.total())}</output></p>
@@ -70,15 +53,35 @@ pub view CountForm(round: Round, denominations: List<Denomination>, on.send: Tal
 }
 
 // Enter goes on to the next pile, so that she can keep one hand on the number pad.
+pub view PileFields(round: Round, denominations: List<Denomination>, edit entries: Draft<List<Entry>>, on.done) {
+  <div class="trays">
+    for kind in Kind.all if denominations.any(it => it.kind == kind) {
+      <section class="card tray">
+        <h2>{heading(kind)}</h2>
+        for i, denomination in denominations if denomination.kind == kind key denomination {
+          <PileField
+            denomination={denomination}
+            place={i}
+            round={round}
+            pieces={edit @entries[Int(denomination)].pieces}
+            on.next={if i + 1 < denominations.size { Window.focus("pile-{i + 1}") } else { on.done() }}
+          />
+        }
+      </section>
+    }
+  </div>
+}
+
 view PileField(
   denomination: Denomination,
   place: Int,
-  is_required: Bool,
+  round: Round,
   edit pieces: Draft<Pieces?>,
   on.next,
 ) {
   live number = entered(@pieces)
-  live is_missing = is_required and @pieces.value() is none
+  live is_missing = round is :recount and @pieces.value() is none
+  live is_unchecked = round is :check and @pieces.value() is none
 
   <div class="pile">
     <label for="pile-{place}"><Piece denomination={denomination}/></label>
@@ -87,15 +90,17 @@ view PileField(
       inputmode="numeric"
       enterkeyhint="next"
       autocomplete="off"
-      placeholder={if not is_required { "0" }}
-      required={is_required}
+      placeholder={if round is :count { "0" }}
+      required={round is :recount}
       // `required` is satisfied by a space, which would be read as none.
       form-problem={if @is_missing { "Enter a whole number from 0 to 9,999." }}
       autofocus={place == 0}
       value={edit @pieces}
       on.keydown.enter.prevent={on.next()}
     />
-    <span class="subtotal" class.muted={@number == 0}>{dollars(denomination.times(@number))}</span>
+    <span class="subtotal" class.muted={@number == 0}>
+      if not @is_unchecked { "{dollars(denomination.times(@number))}" }
+    </span>
   </div>
 }
 

@@ -1,17 +1,15 @@
 // The forms with which a supervisor ends a closing.
-import calls
+import calls { Seen }
 import router
 import widgets/toasts
 import ../../src/review { Standing }
 
-pub view SignOffForm(standing: Standing, drawer: Str, is_balanced: Bool) {
-  live decision = calls.deciding_on(standing)
-
+pub view SignOffForm(seen: Seen<Standing>, drawer: Str, is_balanced: Bool) {
   <form
     class="card"
-    key={standing.id}
+    key={seen.value.id}
     on.submit={
-      await Server.review.sign_off(@decision.seen, form)
+      await Server.review.sign_off(seen, form)
       toasts.show("{drawer} is signed off.", kind: :success)
       router.push("/")
     }

@@ -1,10 +1,12 @@
 // One closing's whole record, where a supervisor reviews it.
+import calls
 import icons { Icon }
 import locale
 import ../../src/closing { CheckedCount }
 import ../../src/recount { Slip }
 import ../../src/review { Record }
 import ./cash_views { StageBadge, Stat, WrittenNote, dollars, over_or_short, tone }
+import ./check_dialog { CheckDialog, LatestCheck }
 import ./correction_dialog { CorrectionDialog }
 import ./counts_table { CountsTable }
 import ./decision_forms { CancelForm, SignOffForm }
@@ -73,20 +75,33 @@ view NextStep(record: Record) {
   if record.decision is some(decision) {
     <WrittenNote author={decision.by} text={decision.note}/>
   } else if record.checked_count is some(checked) {
-    if not record.explanations.is_empty() {
-      <Explanations record={record} checked={checked}/>
-    }
-    <SignOffForm
-      standing={record.standing}
-      drawer={record.drawer}
-      is_balanced={checked.tally.total() == record.standing.expected}
-    />
+    <CheckOrSignOff record={record} checked={checked}/>
   } else {
     <p class="alert">
       "Keep this screen out of {record.cashier}'s sight until the count is final."
     </p>
     <CancelForm standing={record.standing}/>
   }
+}
+
+// The two forms share one decision, so that a change which she may have missed stops her just once.
+view CheckOrSignOff(record: Record, checked: CheckedCount) {
+  live decision = calls.deciding_on(record.standing)
+  var is_checking = false
+
+  if not record.explanations.is_empty() { <Explanations record={record} checked={checked}/> }
+  <div class="row">
+    <button on.click={@is_checking = true}><Icon name={icons.hand_coins}/>"Check the cash"</button>
+  </div>
+  if @is_checking {
+    <CheckDialog record={record} seen={@decision.seen} on.close={@is_checking = false}/>
+  }
+  <LatestCheck latest={record.checks.last()}/>
+  <SignOffForm
+    seen={@decision.seen}
+    drawer={record.drawer}
+    is_balanced={checked.tally.total() == record.standing.expected}
+  />
 }
 
 table slip_label(slip: Slip) -> Str {
