@@ -86,9 +86,11 @@ h1 .badge { vertical-align: middle; letter-spacing: normal }
 @media (max-width: 36rem) {
   .stats dd { font-size: 1.375rem }
   .review .face { display: none }
+  .review .piece { white-space: normal }
   .review :is(th, td) { padding-inline: 0.25rem; font-size: 0.8125rem }
 }
-.checking { width: 50rem }
+.checked-lists { margin-bottom: 2rem }
+.checking { width: 72rem }
 .checking form { max-width: none }
 .explanations ul { margin: 0.5rem 0 0; padding-inline-start: 1.25rem; list-style: disc }
 .note { margin: 0; padding: 0.5rem 1rem; border-inline-start: 3px solid var(--primary); color: inherit; white-space: pre-wrap; overflow-wrap: anywhere }
@@ -102,4 +104,9 @@ h1 .badge { vertical-align: middle; letter-spacing: normal }
 /* The history */
 .marking { display: inline-grid; gap: 0.125rem; justify-items: start }
 
-@media print { .screen-only, .progress { display: none } }
+@media print {
+  .screen-only, .progress { display: none }
+
+  /* This goes in the bag, where a cashier may read it, so it mustn't have a supervisor's reasons. */
+  main:has(> .checked-lists) > :not(.checked-lists) { display: none }
+}

@@ -7,7 +7,7 @@ import ./board { Shift, new_shift }
 import ./checks { check }
 import ./corrections { count, forty_short, start }
 import ./counting
-import ./review
+import ./review { seen_by }
 import ./main { play }
 import ./people { invited }
 import ./supervisor_screens { column }
@@ -24,6 +24,13 @@ fn balanced(shift: Shift) -> Text {
 
 const reason_field = "Reason, if a pile has changed"
 const asks_why = "That changes the count, so say why."
+
+const her_change: List<Text> = [
+  "$10 bills × 5 $50.00",
+  "$5 bills × 12 $60.00",
+  "$1 bills × 35 $35.00",
+  "Quarters × 20 $5.00",
+]
 
 fn fill_in_check(tab: BrowserTab, piles: [(Str, Str)], reason: Str = "") {
   tab.click("Check the cash")
@@ -237,5 +244,31 @@ test "a drawer can be checked from the moment that its count comes in, whatever 
     tab.click("Save check")
     wait(45s)
     expect check_count(shift, id) == 1 and tab.count(css("dialog")) == 0
+  })
+}
+
+test "the checked lists are printed with the drawer, the date and both names, and no reason" {
+  play(() => {
+    (shift, (tom, _)) = (new_shift(), invited("tom", :supervisor))
+    id = forty_short(shift)
+    tab = shift.sue.open_tab("/closings/{id}")
+    expect not tab.is_visible("Print these lists")
+    wait(24h)
+    check(tom, id, [(:one, 35)])
+    check(shift.sue, id, [(:twenty, 42)], reason: "Two were under the tray.")
+    if each(false, true) {
+      tom.send(Server.review.sign_off(seen_by(tom, id), "Careless."))
+    }
+
+    tab.reload()
+    tab.click("Print these lists")
+    tab.set_printing(true)
+    expect tab.texts(css(".checked-lists hgroup > *"))
+      == ["Checked lists for Lane 1", "Monday, March 1, 2027", "Counted by ann, and checked by sue"]
+    expect tab.texts(css(".tray h2")) == ["Leave in the drawer $150.00", "Deposit $890.00"]
+    expect tab.texts(css("#change .pile")) == her_change
+    expect tab.texts(css("#deposit .pile")) == ["$20 bills × 42 $840.00", "$10 bills × 5 $50.00"]
+    expect tab.is_visible("Counted by ann, and checked by sue")
+    expect not ["under the tray", "Careless"].any(it => tab.screen().contains(it))
   })
 }

@@ -7,6 +7,7 @@ import ../../src/recount { Slip }
 import ../../src/review { Record }
 import ./cash_views { StageBadge, Stat, WrittenNote, dollars, over_or_short, tone }
 import ./check_dialog { CheckDialog, LatestCheck }
+import ./checked_lists { CheckedLists }
 import ./correction_dialog { CorrectionDialog }
 import ./counts_table { CountsTable }
 import ./decision_forms { CancelForm, SignOffForm }
@@ -35,6 +36,7 @@ view ReviewScreen(id: Text) at "/closings/{id}" in Shell {
     <CorrectionDialog record={@record} on.close={@is_correcting = false}/>
   }
   <Figures record={@record}/>
+  <CheckedLists record={@record}/>
   <div class="review">
     <div class="stack">
       <h2>"Counts"</h2>

@@ -4,6 +4,7 @@ import icons { Icon }
 import widgets/toasts
 import ../../share/cash { Denomination, Tally }
 import ../../share/money { Usd }
+import ../../src/change { Split }
 import ../../src/closing { Note }
 import ../../src/counting { Outcome }
 import ./cash_views { Piece, Stat, WrittenNote, dollars, over_or_short, tone }
@@ -17,10 +18,7 @@ pub view SetAside(id: Text, outcome: Outcome) {
     <Stat label="Result" figure={over_or_short(@difference)} class={tone(@difference)}/>
   </dl>
   <ShortChange wanted={outcome.change_wanted} change={outcome.split.change}/>
-  <div class="trays">
-    <PickList title="Leave in the drawer" id="change" tally={outcome.split.change}/>
-    <PickList title="Deposit" id="deposit" tally={outcome.split.deposit}/>
-  </div>
+  <Lists split={outcome.split}/>
   if outcome.is_signed_off {
     <p class="alert success">"A supervisor has signed off this count."</p>
     <WrittenNote author="You" text={outcome.note}/>
@@ -61,6 +59,13 @@ pub view ShortChange(wanted: Usd, change: Tally) {
       "These pieces can't make exactly {dollars(wanted)}, so tomorrow's change is {dollars(wanted - change.total())} less than that."
     </p>
   }
+}
+
+pub view Lists(split: Split) {
+  <div class="trays">
+    <PickList title="Leave in the drawer" id="change" tally={split.change}/>
+    <PickList title="Deposit" id="deposit" tally={split.deposit}/>
+  </div>
 }
 
 // She can tick off each pile as she moves it. The ticks only keep her place, and aren't saved.
