@@ -49,6 +49,7 @@ main.flow > section:not(.card) { padding-top: 0; border-top: 0 }
 /* The cashier's steps */
 .stats { margin-bottom: 1.5rem }
 .lead { max-width: none; color: var(--muted-foreground) }
+#checked > * { margin-block: 0 }
 #top { scroll-margin-top: 6rem }
 .progress { display: flex; gap: 1.25rem; margin: 0; padding: 0; list-style: none; counter-reset: step; color: var(--muted-foreground) }
 .progress li { display: flex; align-items: center; gap: 0.5rem; margin: 0; white-space: nowrap; counter-increment: step }

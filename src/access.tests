@@ -5,7 +5,7 @@ import server/scenarios { TestClient, anonymous }
 import server/two_worlds
 import ../share/cash { only }
 import ./account { joined, signed_in }
-import ./board { new_shift }
+import ./board { Shift, new_shift }
 import ./change { busy_drawer }
 import ./closing
 import ./counting { give_ann, miscounted }
@@ -120,6 +120,19 @@ fn cancel_naming_the_total(supervisor: TestClient, id: Str) {
   supervisor.send(Server.review.cancel(seen, reason))
 }
 
+// two_worlds can't make up these calls by itself.
+fn expect_every_decision_refused(shift: Shift, id: Str) {
+  seen = seen_by(shift.sue, id)
+  for outsider in [shift.ann, shift.bo, anonymous()] {
+    expect outsider.send(Server.review.sign_off(seen, "Fine")) fails
+    expect outsider.send(Server.review.cancel(seen, "Oops")) fails
+    expect outsider.send(Server.review.check(seen, only([(:one, 44)]), "Torn")) fails
+    expect outsider.send(Server.people.withdraw(id)) fails
+    expect outsider.send(Server.counting.count("none", busy_drawer())) fails
+    expect outsider.send(Server.counting.recount("none", busy_drawer())) fails
+  }
+}
+
 test "a cashier can't tell why her total was corrected, even once her count is final"
     with scenarios {
   set_time_limit(5m)
@@ -140,15 +153,30 @@ test "a cashier can't tell why her total was corrected, even once her count is f
       signed_in("admin").send(Server.people.set_role(shift.ann_id, :supervisor))
     }
 
-    seen = seen_by(shift.sue, id)
-    for outsider in [shift.ann, shift.bo, anonymous()] {
-      expect outsider.send(Server.review.sign_off(seen, "Fine")) fails
-      expect outsider.send(Server.review.cancel(seen, "Oops")) fails
-      expect outsider.send(Server.review.check(seen, only([(:one, 44)]), "Torn")) fails
-      expect outsider.send(Server.people.withdraw(id)) fails
-      expect outsider.send(Server.counting.count("none", busy_drawer())) fails
-      expect outsider.send(Server.counting.recount("none", busy_drawer())) fails
+    expect_every_decision_refused(shift, id)
+  })
+}
+
+test "nor can she tell the reason for a check" with scenarios {
+  set_time_limit(5m)
+  is_promoted = each(false, true)
+  two_worlds.run(play, worlds => {
+    shift = new_shift()
+    id = give_ann(shift)
+    shift.ann.send(Server.counting.count(id, busy_drawer()))
+    (unchecked, found) = (seen_by(shift.sue, id), only([(:one, 44)]))
+    _ = worlds.secretly_either(
+      owner: shift.sue,
+      outsiders: [shift.ann, shift.bo, anonymous()],
+      () => shift.sue.post_call(Server.review.check(unchecked, found, "One was a coupon.")),
+      () => shift.sue.post_call(Server.review.check(unchecked, found, "Ann is careless.")),
+    )
+
+    if is_promoted {
+      signed_in("admin").send(Server.people.set_role(shift.ann_id, :supervisor))
     }
+
+    expect_every_decision_refused(shift, id)
   })
 }
 

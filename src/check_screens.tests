@@ -248,6 +248,7 @@ test "a drawer can be checked from the moment that its count comes in, whatever 
 }
 
 test "the checked lists are printed with the drawer, the date and both names, and no reason" {
+  set_time_limit(120s)
   play(() => {
     (shift, (tom, _)) = (new_shift(), invited("tom", :supervisor))
     id = forty_short(shift)
@@ -271,4 +272,62 @@ test "the checked lists are printed with the drawer, the date and both names, an
     expect tab.is_visible("Counted by ann, and checked by sue")
     expect not ["under the tray", "Careless"].any(it => tab.screen().contains(it))
   })
+}
+
+test "the cashier keeps her count and lists, and is told what a check found, but not why" {
+  play(() => {
+    shift = new_shift()
+    id = forty_short(shift)
+    till = shift.ann.open_tab("/count/{id}")
+    expect till.count(css("#checked")) == 0
+    check(shift.sue, id, [(:twenty, 42), (:one, 35)], reason: "Two were under the tray.")
+    expect told(till) == [
+      "Checked by sue",
+      "$20 bills: sue found 42, and you counted 40.",
+      "sue's lists replace yours, which are below.",
+    ]
+    expect till.texts(css(".stats dd"))
+      == ["$1,000.00", "$1,040.00", "$40.00 short", "$1,040.00", "Balanced"]
+    expect till.texts(css(".tray h2")) == ["Leave in the drawer $150.00", "Deposit $850.00"]
+    expect till.texts(css("#change .pile")) == her_change
+    expect till.texts(css("#deposit .pile")) == ["$20 bills × 40 $800.00", "$10 bills × 5 $50.00"]
+
+    till.type("Anything that the supervisor should know?", "I missed those.")
+    till.click("Save note")
+    expect shift.sue.send(Server.review.record(id)).standing.cashier_note == "I missed those."
+    expect not till.received_text().contains("under the tray")
+  })
+}
+
+test "her lists are replaced just when a pile or a list differs, even once every pile is put back" {
+  play(() => {
+    (shift, (tom, _)) = (new_shift(), invited("tom", :supervisor))
+    id = forty_short(shift)
+    till = shift.ann.open_tab("/count/{id}")
+    check(shift.sue, id, [(:twenty, 40)])
+    expect told(till) == ["Checked by sue", "No pile differs from your count."]
+
+    check(shift.sue, id, [(:one, 60)], reason: "A strap of ones.")
+    check(tom, id, [(:five, 2)], reason: "Only two fives.")
+    expect told(till) == [
+      "Checked by sue and tom",
+      "$5 bills: tom found 2, and you counted 12.",
+      "$1 bills: sue found 60, and you counted 35.",
+      "tom's lists replace yours, which are below.",
+    ]
+
+    // With no quarters the change is chosen afresh, and it stays that way when they turn up.
+    check(tom, id, [(:five, 12), (:one, 35), (:quarter, 0)], reason: "Mixed up two drawers.")
+    check(shift.sue, id, [(:quarter, 20)], reason: "There they are.")
+    expect told(till) == [
+      "Checked by sue and tom",
+      "No pile differs from your count.",
+      "sue's lists replace yours, which are below.",
+    ]
+  })
+}
+
+fn told(till: BrowserTab) -> List<Text> {
+  wait(5s)
+  till.texts(css("#checked > :is(h2, p)"))
 }

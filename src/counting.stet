@@ -9,6 +9,8 @@ import ../share/stages { Stage }
 import ./access
 import ./change
 import ./change { Split }
+import ./check_report
+import ./check_report { CheckReport }
 import ./closing { Closing, FinalCount, FirstCount, Note }
 import ./state { State }
 
@@ -22,6 +24,7 @@ pub data Outcome {
   split: Split,
   note: Note,
   is_signed_off: Bool,
+  checked: CheckReport?,
 }
 
 pub type Step = count | recount(asked: List<Denomination>) | set_aside(Outcome) | canceled
@@ -67,6 +70,7 @@ export query sheet(user: User, db: State, id: Text) -> Sheet {
       split: final_count.split,
       note: closing.cashier_note,
       is_signed_off: closing.stage() is :signed_off,
+      checked: check_report.of(db, closing),
     })
   } else if closing.ending is not none {
     :canceled

@@ -1,10 +1,12 @@
 // What a cashier gets once her count is final: how it came out, and what to leave and deposit.
 import editing { Draft }
 import icons { Icon }
+import locale
 import widgets/toasts
 import ../../share/cash { Denomination, Tally }
 import ../../share/money { Usd }
 import ../../src/change { Split }
+import ../../src/check_report { CheckReport }
 import ../../src/closing { Note }
 import ../../src/counting { Outcome }
 import ./cash_views { Piece, Stat, WrittenNote, dollars, over_or_short, tone }
@@ -15,9 +17,12 @@ pub view SetAside(id: Text, outcome: Outcome) {
   <dl class="stats">
     <Stat label="You counted" figure={dollars(outcome.counted.total())}/>
     <Stat label="Expected" figure={dollars(outcome.expected)}/>
-    <Stat label="Result" figure={over_or_short(@difference)} class={tone(@difference)}/>
+    <Stat label={if outcome.checked is none { "Result" } else { "Your result" }} figure={over_or_short(@difference)} class={tone(@difference)}/>
   </dl>
-  <ShortChange wanted={outcome.change_wanted} change={outcome.split.change}/>
+  if outcome.checked is some(report) { <Checked report={report} outcome={outcome}/> }
+  if outcome.checked?.replaced_by is none {
+    <ShortChange wanted={outcome.change_wanted} change={outcome.split.change}/>
+  }
   <Lists split={outcome.split}/>
   if outcome.is_signed_off {
     <p class="alert success">"A supervisor has signed off this count."</p>
@@ -29,6 +34,27 @@ pub view SetAside(id: Text, outcome: Outcome) {
     <button on.click={Window.print()}><Icon name={icons.printer}/>"Print these lists"</button>
     <a class="button ghost" href="/">"Back to your drawers"</a>
   </div>
+}
+
+view Checked(report: CheckReport, outcome: Outcome) {
+  live difference = report.total - outcome.expected
+
+  <section id="checked" class="card stack">
+    <h2>"Checked by {locale.list(report.checkers)}"</h2>
+    for it in report.differences {
+      <p>
+        "{it.denomination.label}: {it.by} found {it.found}, and you counted {outcome.counted.of(it.denomination)}."
+      </p>
+    }
+    if report.differences.is_empty() { <p>"No pile differs from your count."</p> }
+    <dl class="stats">
+      <Stat label="Checked count" figure={dollars(report.total)}/>
+      <Stat label="Result" figure={over_or_short(@difference)} class={tone(@difference)}/>
+    </dl>
+    if report.replaced_by is some(name) {
+      <p class="alert warning">"{name}'s lists replace yours, which are below."</p>
+    }
+  </section>
 }
 
 view NoteForm(id: Text, note: Note) {
