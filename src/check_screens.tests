@@ -15,7 +15,7 @@ import ./supervisor_screens { column }
 with scenarios, test_tabs
 
 // Returns a closing that balances, since Ann recounted 42 twenties.
-fn balanced(shift: Shift) -> Text {
+pub fn balanced(shift: Shift) -> Text {
   id = start(shift)
   count(shift, id)
   shift.ann.send(Server.counting.recount(id, tally([(:twenty, 42)])))

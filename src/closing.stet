@@ -68,6 +68,11 @@ pub fn Closing.latest_check_of(self, pile: Denomination) -> read Check? {
   @checks.last_where(check => check.found.of(pile) is not none)
 }
 
+// The first check to change a pile is the first to differ from her count, and it stays on record.
+pub fn Closing.is_changed_by_check(self) -> Bool {
+  @final_count is some(hers) and @checks.any(check => check.found.differs_from(hers.tally))
+}
+
 pub data Figure {
   amount: DrawerTotal,
   entered: Stamp,

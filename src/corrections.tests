@@ -53,7 +53,7 @@ fn saved_amounts(shift: Shift, id: Str) -> Text {
   "{saved.expected} {saved.change_wanted}"
 }
 
-fn correct_by_form(tab: BrowserTab, field: Str, amount: Str, reason: Str? = none) {
+pub fn correct_by_form(tab: BrowserTab, field: Str, amount: Str, reason: Str? = none) {
   tab.click("Correct amounts")
   tab.type(field, amount)
   if reason is some(text) { tab.type(reason_field, text) }
@@ -73,7 +73,7 @@ pub fn spreadsheet_rows(tab: BrowserTab) -> List<Text> {
   (tab.downloads().last() else never).text().replace("\"", "").lines().map(line => Text(line))
 }
 
-const corrected_from_1040 = "Corrected after count $1,040.00 expected at first count"
+pub const corrected_from_1040 = "Corrected after count $1,040.00 expected at first count"
 
 test "a total that's corrected to match a short count needs a reason, and is marked in the history" {
   play(() => {
@@ -99,8 +99,8 @@ test "a total that's corrected to match a short count needs a reason, and is mar
     expect history_rows(tab) == ["Balanced|$850.00|{corrected_from_1040}"]
     expect tab.texts(css(".stats dd")) == ["$850.00", "1 of 1", "$0.00", "$0.00"]
     expect spreadsheet_rows(tab) == [
-      "Date,Drawer,Cashier,Status,Expected,Counted,Difference,Deposit,Mark,Expected at first count",
-      "2027-03-01,Lane 1,ann,Signed off,1000.00,1000.00,0.00,850.00,Corrected after count,1040.00",
+      "Date,Drawer,Cashier,Status,Expected,Counted,Difference,Deposit,Mark,Expected at first count,Checked by,Cashier counted",
+      "2027-03-01,Lane 1,ann,Signed off,1000.00,1000.00,0.00,850.00,Corrected after count,1040.00,,",
     ]
   })
 }
@@ -118,7 +118,7 @@ test "a correction before the count, or of the change alone, needs no reason and
     expect saved_amounts(shift, id) == "1040.00 200.00"
     expect history_rows(tab) == ["$40.00 short|$800.00|"]
     expect spreadsheet_rows(tab)[1]
-      == "2027-03-01,Lane 1,ann,To review,1040.00,1000.00,-40.00,800.00,,"
+      == "2027-03-01,Lane 1,ann,To review,1040.00,1000.00,-40.00,800.00,,,,"
   })
 }
 
@@ -147,7 +147,7 @@ test "a count that comes in during a correction makes it need a reason, and keep
     office.click("Save")
     expect saved_amounts(shift, id) == "1020.00 200.00"
     expect history_rows(office) == ["||"]
-    expect spreadsheet_rows(office)[1] == "2027-03-01,Lane 1,ann,Recounting,,,,,,"
+    expect spreadsheet_rows(office)[1] == "2027-03-01,Lane 1,ann,Recounting,,,,,,,,"
     recount(shift, id)
     wait(5s)
     expect history_rows(office) == ["$20.00 short|$800.00|{corrected_from_1040}"]
@@ -193,8 +193,8 @@ test "a closing that's canceled after its count is marked, and either mark narro
     ]
     expect tab.texts(css(".stats dd")) == ["$1,700.00", "0 of 2", "$50.00", "$0.00"]
     expect spreadsheet_rows(tab)[1..3] == [
-      "2027-03-01,Lane 1,ann,Canceled,,,,,Canceled after count,",
-      "2027-03-01,Lane 2,ann,Canceled,,,,,,",
+      "2027-03-01,Lane 1,ann,Canceled,,,,,Canceled after count,,,",
+      "2027-03-01,Lane 2,ann,Canceled,,,,,,,,",
     ]
 
     // A search for a cashier named Ted shouldn't find everything that was corrected.

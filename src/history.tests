@@ -47,8 +47,8 @@ test "the spreadsheet has each closing's figures, and no formula" {
     tab.click("Download")
     lines = tab.downloads()[0].text().replace("\"", "").lines().map(line => Text(line))
     expect tab.downloads()[0].name == "closings-2027-03.csv" and lines.size == 6
-    expect lines[1] == "2027-03-01,'=Deli,bo,To review,220.00,200.00,-20.00,100.00,,"
-    expect lines[2] == "2027-03-01,Lane 1,ann,Canceled,,,,,,"
+    expect lines[1] == "2027-03-01,'=Deli,bo,To review,220.00,200.00,-20.00,100.00,,,,"
+    expect lines[2] == "2027-03-01,Lane 1,ann,Canceled,,,,,,,,"
   })
 }
 

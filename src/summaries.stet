@@ -15,6 +15,8 @@ pub data Figures {
   difference: Usd,
   deposit: Usd,
   expected_at_first_count: Usd?,  // if the total has been corrected since
+  checked_by: Text?,  // who made the latest check
+  cashier_counted: Usd?,  // if a check has changed a pile
 }
 
 // A list may be on a screen that cashiers walk past, so it has no figures until a count is final.
@@ -27,10 +29,10 @@ pub data Summary {
   started_at: Moment,
   stage: Stage,
   figures: Figures?,
-  mark: Mark?,
+  marks: List<Mark>,
 }
 
-// Whether the closing has just the mark that's due to it, with the total that goes with that.
+// Whether the closing has just the marks that are due to it, with the total that goes with each.
 pub spec fn is_marked_right(listed: Summary, db: State, closing: Closing) -> Bool {
   totals = access.saved_totals(db, listed.id)
   is_corrected = closing.final_count is not none
@@ -38,14 +40,11 @@ pub spec fn is_marked_right(listed: Summary, db: State, closing: Closing) -> Boo
     and totals is some(entered)
     and entered.is_corrected_since(first)
   is_canceled = closing.stage() is :canceled and closing.first_count is not none
-  listed.mark
-      == (if is_corrected {
-        some(Mark.corrected)
-      } else if is_canceled {
-        some(Mark.canceled)
-      } else {
-        none
-      })
+  is_changed = closing.is_changed_by_check()
+  listed.marks.has(:corrected) == is_corrected
+    and listed.marks.has(:canceled) == is_canceled
+    and listed.marks.has(:changed) == is_changed
+    and listed.figures?.cashier_counted == (if is_changed { closing.final_count?.tally.total() } else { none })
     and listed.figures?.expected_at_first_count
       == if is_corrected { totals?.replaced_since(closing.first_count) } else { none }
 }
@@ -80,7 +79,7 @@ fn of(db: State, staff: Staff, id: Str, closing: Closing) -> Summary {
     is_mine: closing.cashier_id == staff.id,
     started_at: closing.started.at,
     stage: closing.stage(),
-    mark: mark(closing, listed),
+    marks: marks(closing, listed),
     figures: listed,
   }
 }
@@ -96,11 +95,15 @@ fn figures(db: State, user: User, id: Str, closing: Closing) -> Figures? {
     difference: counted - expected,
     deposit: checked.split.deposit.total(),
     expected_at_first_count: totals.replaced_since(closing.first_count),
+    checked_by: closing.checks.last().map(check => account.name_of(db, check.by.person_id)),
+    cashier_counted: if closing.is_changed_by_check() { closing.final_count?.tally.total() } else { none },
   }
 }
 
-fn mark(closing: Closing, listed: Figures?) -> Mark? {
-  if listed?.expected_at_first_count is not none { return :corrected }
-  if closing.stage() is :canceled and closing.first_count is not none { return :canceled }
-  none
+fn marks(closing: Closing, listed: Figures?) -> List<Mark> {
+  Mark.all.filter(mark => match mark {
+    :corrected => listed?.expected_at_first_count is not none
+    :canceled => closing.stage() is :canceled and closing.first_count is not none
+    :changed => listed?.cashier_counted is not none
+  })
 }

@@ -92,7 +92,7 @@ fn start_of(month: YearMonth) -> Moment {
 }
 
 fn spreadsheet(closings: [Summary]) -> Text {
-  var sheet = csv.Writer.for_people(',', [:general, :words, :words, :words])
+  var sheet = csv.Writer.for_people(',', [:general, :words, :words, :words, :general, :general, :general, :general, :general, :general, :words])
   sheet.write_row([
     "Date",
     "Drawer",
@@ -104,6 +104,8 @@ fn spreadsheet(closings: [Summary]) -> Text {
     "Deposit",
     "Mark",
     "Expected at first count",
+    "Checked by",
+    "Cashier counted",
   ])
   for it in closings {
     day = locale.local_date(it.started_at) else time.date(it.started_at)
@@ -116,8 +118,10 @@ fn spreadsheet(closings: [Summary]) -> Text {
 
     labels: List<Text> = ["{day}", it.drawer, it.cashier, it.stage.label]
     marking: List<Text> = [
-      it.mark?.label else "",
+      it.marks.map(mark => mark.label).join("; "),
       it.figures?.expected_at_first_count.map(amount => "{amount}") else "",
+      it.figures?.checked_by else "",
+      it.figures?.cashier_counted.map(amount => "{amount}") else "",
     ]
     sheet.write_row(labels + amounts + marking)
   }

@@ -19,8 +19,9 @@ data ClosingRow {
   stage: Stage,
   difference: Usd?,
   deposit: Usd?,
-  mark: Mark?,
+  marks: List<Mark>,
   expected_at_first_count: Usd?,
+  cashier_counted: Usd?,
 }
 
 ClosingRow is fields.Fields
@@ -35,8 +36,9 @@ pub view ClosingsTable(closings: List<Summary>) {
     stage: it.stage,
     difference: it.figures?.difference,
     deposit: it.figures?.deposit,
-    mark: it.mark,
+    marks: it.marks,
     expected_at_first_count: it.figures?.expected_at_first_count,
+    cashier_counted: it.figures?.cashier_counted,
   })
 
   live marks = Mark.all.map(it => FilterOption { value: it.name, label: it.label })
@@ -47,7 +49,7 @@ pub view ClosingsTable(closings: List<Summary>) {
     data_table.column("stage", "Status", searchable: false),
     data_table.column("difference", "Result"),
     data_table.column("deposit", "Deposit"),
-    data_table.column("mark", "Mark", options: @marks, searchable: false),
+    data_table.column("marks", "Mark", options: @marks, searchable: false),
   ]
   live table = data_table.table(@rows, row => row.id, @columns)
 
@@ -63,18 +65,25 @@ pub view ClosingsTable(closings: List<Summary>) {
           <span class={tone(amount)}>{over_or_short(amount)}</span>
         }
         "deposit" => "{row.deposit.map(dollars) else ""}"
-        "mark" => if row.mark is some(mark) {
-          <div class="marking">
-            <span class="badge warning">{mark.label}</span>
-            if row.expected_at_first_count is some(amount) {
-              <small class="muted">"{dollars(amount)} expected at first count"</small>
-            }
-          </div>
-        }
+        "marks" => if not row.marks.is_empty() { <Marks row={row}/> }
         else => "{@table.cell_text(row, field)}"
       }
     }
   </DataTable>
+}
+
+view Marks(row: ClosingRow) {
+  <div class="marking">
+    for mark in row.marks {
+      <span class="badge warning">{mark.label}</span>
+      if mark is :corrected and row.expected_at_first_count is some(amount) {
+        <small class="muted">"{dollars(amount)} expected at first count"</small>
+      }
+      if mark is :changed and row.cashier_counted is some(amount) {
+        <small class="muted">"{dollars(amount)} counted by the cashier"</small>
+      }
+    }
+  </div>
 }
 
 data CashierRow { id: Text, name: Text, counts: Int, balanced: Int, short: Usd, over: Usd }

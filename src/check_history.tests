@@ -1,0 +1,143 @@
+// What the history and its spreadsheet say about checks.
+import test_tabs { css, role }
+import server/scenarios
+import server/scenarios { kill, wait }
+import ../share/cash { tally }
+import ./board { new_shift }
+import ./check_screens { balanced, check_by_form }
+import ./checks { check }
+import ./corrections {
+  correct_by_form, corrected_from_1040, count, forty_short, history_rows, spreadsheet_rows, start,
+}
+import ./counting
+import ./main { play }
+import ./people { invited }
+import ./review { seen_by }
+
+with scenarios, test_tabs
+
+const changed_from_1000 = "Changed by check $1,000.00 counted by the cashier"
+const cashier_cells = "#cashiers tbody :is(td, th)"
+
+test "a shortage that a check clears is marked, with what the cashier counted" {
+  play(() => {
+    shift = new_shift()
+    id = forty_short(shift)
+    check(shift.sue, id, [(:twenty, 42)], reason: "Two were under the tray.")
+    shift.sue.send(Server.review.sign_off(seen_by(shift.sue, id), ""))
+    tab = shift.sue.open_tab("/")
+    expect history_rows(tab) == ["Balanced|$890.00|{changed_from_1000}"]
+    expect tab.texts(css(".stats dd")) == ["$890.00", "1 of 1", "$0.00", "$0.00"]
+    expect tab.texts(css(cashier_cells)) == ["ann", "1", "1", "$0.00", "$0.00"]
+    expect spreadsheet_rows(tab)[1]
+      == "2027-03-01,Lane 1,ann,Signed off,1040.00,1040.00,0.00,890.00,Changed by check,,sue,1000.00"
+  })
+}
+
+test "so is one that a check puts on her" {
+  play(() => {
+    shift = new_shift()
+    check(shift.sue, balanced(shift), [(:twenty, 40)], reason: "There are only 40.")
+    tab = shift.sue.open_tab("/")
+    expect history_rows(tab)
+      == ["$40.00 short|$850.00|Changed by check $1,040.00 counted by the cashier"]
+    expect tab.texts(css(cashier_cells)) == ["ann", "1", "0", "$40.00", "$0.00"]
+  })
+}
+
+test "a check that agrees leaves no mark, and the spreadsheet names whoever checked last" {
+  play(() => {
+    (shift, (tom, _)) = (new_shift(), invited("tom", :supervisor))
+    id = forty_short(shift)
+    check(shift.sue, id, [(:twenty, 40), (:one, 35)])
+    tab = shift.sue.open_tab("/")
+    expect history_rows(tab) == ["$40.00 short|$850.00|"]
+    expect spreadsheet_rows(tab)[1]
+      == "2027-03-01,Lane 1,ann,To review,1040.00,1000.00,-40.00,850.00,,,sue,"
+
+    check(shift.sue, id, [(:one, 60)], reason: "A strap of ones.")
+    check(tom, id, [(:five, 2)], reason: "Only two fives.")
+    expect history_rows(tab) == ["$65.00 short|$825.00|{changed_from_1000}"]
+    expect spreadsheet_rows(tab)[1]
+      == "2027-03-01,Lane 1,ann,To review,1040.00,975.00,-65.00,825.00,Changed by check,,tom,1000.00"
+  })
+}
+
+test "a pile that's changed is marked though the total is the same, and stays so once it's put back" {
+  play(() => {
+    shift = new_shift()
+    id = shift.sue.send(Server.board.start("Lane 1", shift.ann_id, 100, 30))
+    shift.ann.send(Server.counting.count(id, tally([(:twenty, 5)])))
+    (tab, till) = (shift.sue.open_tab("/"), shift.ann.open_tab("/count/{id}"))
+    expect till.texts(css("#change .pile")) == ["$20 bills × 1 $20.00"]
+    for (twenties, tens, change, deposit, is_exact) in [
+      ("4", "2", "$20 bills × 1 $20.00, $10 bills × 1 $10.00", "$70.00", true),
+      ("5", "0", "$20 bills × 1 $20.00", "$80.00", false),
+    ] {
+      tab.visit("/closings/{id}")
+      check_by_form(tab, [("$20 bills", twenties), ("$10 bills", tens)])
+      tab.type("Reason, if a pile has changed", "Counted again.")
+      expect tab.count(css("dialog")) == 1
+      tab.click("Save check")
+      wait(5s)
+      expect tab.texts(css("#change .pile")).join(", ") == change
+      expect [tab, till].all(it => it.screen().contains("can't make exactly") != is_exact)
+      expect history_rows(tab)
+        == ["Balanced|{deposit}|Changed by check $100.00 counted by the cashier"]
+    }
+
+    kill()
+    scenarios.start([])
+    expect history_rows(tab) == ["Balanced|$80.00|Changed by check $100.00 counted by the cashier"]
+    tab.click("Lane 1")
+    expect tab.texts(css(".timeline p"))[2..] == [
+      "sue checked the cash, and found $20 bills × 4 and $10 bills × 2.",
+      "sue checked the cash, and found $20 bills × 5 and $10 bills × 0.",
+    ]
+  })
+}
+
+test "a closing that's corrected and checked has both marks, and either finds it once" {
+  set_time_limit(120s)
+  play(() => {
+    shift = new_shift()
+    _ = forty_short(shift, drawer: "Lane 4")
+    tab = shift.sue.open_tab("/closings/{forty_short(shift, drawer: "Lane 3")}")
+    correct_by_form(tab, "Expected total", "1,010.00", reason: "Missed a refund.")
+    check(shift.sue, forty_short(shift, drawer: "Lane 2"), [(:one, 36)], reason: "Stuck.")
+    tab.visit("/closings/{forty_short(shift)}")
+    correct_by_form(tab, "Expected total", "1,020.00", reason: "Missed a refund.")
+    check_by_form(tab, [("$20 bills", "41")], reason: "One was under the tray.")
+    expect history_rows(tab)[0] == "Balanced|$870.00|{corrected_from_1040} {changed_from_1000}"
+    expect spreadsheet_rows(tab)[1]
+      .ends_with(",870.00,Corrected after count; Changed by check,1040.00,sue,1000.00")
+
+    tab.click("Filter by Mark")
+    for (mark, drawers) in [
+      ("Corrected after count", "Lane 1, Lane 3"),
+      ("Changed by check", "Lane 1, Lane 2, Lane 3"),
+      ("Corrected after count", "Lane 1, Lane 2"),
+    ] {
+      tab.click(role(:checkbox, mark))
+      expect tab.texts(css("#closings .row-link")).join(", ") == drawers
+    }
+  })
+}
+
+test "sorting by mark keeps each mark's closings together" {
+  play(() => {
+    shift = new_shift()
+    for _ in 0..2 {
+      check(shift.sue, forty_short(shift), [(:one, 36)], reason: "Stuck.")
+      _ = forty_short(shift)
+      id = start(shift)
+      count(shift, id)
+      shift.sue.send(Server.review.cancel(seen_by(shift.sue, id), "Wrong lane"))
+    }
+
+    tab = shift.sue.open_tab("/history")
+    tab.click(css("#closings th button", text: "Mark"))
+    expect tab.texts(css("#closings tbody tr > :last-child")).map(it => Text(it.cut(' ').0))
+      == ["Canceled", "Canceled", "Changed", "Changed", "", ""]
+  })
+}
