@@ -3,14 +3,15 @@ import test_tabs { css, role }
 import server/scenarios
 import server/scenarios { kill, wait }
 import ../share/cash { tally }
+import ./account { signed_in }
 import ./board { new_shift }
-import ./check_screens { balanced, check_by_form }
+import ./check_screens { balanced, check_by_form, her_change }
 import ./checks { check }
 import ./corrections {
   correct_by_form, corrected_from_1040, count, forty_short, history_rows, spreadsheet_rows, start,
 }
 import ./counting
-import ./main { play }
+import ./main { play, play_on }
 import ./people { invited }
 import ./review { seen_by }
 
@@ -139,5 +140,46 @@ test "sorting by mark keeps each mark's closings together" {
     tab.click(css("#closings th button", text: "Mark"))
     expect tab.texts(css("#closings tbody tr > :last-child")).map(it => Text(it.cut(' ').0))
       == ["Canceled", "Canceled", "Changed", "Changed", "", ""]
+  })
+}
+
+// The last build without checks wrote these files. Ann was $40 short in two drawers. Lane 1 was
+// signed off, and Lane 2 is waiting for review.
+const old_data: [u8] = embed "../test/before_checks/state.0"
+const old_spare: [u8] = embed "../test/before_checks/state.1"
+const old_end: [u8] = embed "../test/before_checks/state.end"
+
+test "closings that were saved before there were checks still open, and can be checked" {
+  set_time_limit(120s)
+  files: [(Str, [u8])] = [
+    ("data/state.0", old_data),
+    ("data/state.1", old_spare),
+    ("data/state.end", old_end),
+  ]
+  play_on(files, () => {
+    wait(1h)
+    tab = signed_in("sue").open_tab("/")
+    expect history_rows(tab) == ["$40.00 short|$850.00|", "$40.00 short|$850.00|"]
+    tab.click("Lane 1")
+    expect tab.texts(css(".stats dd"))
+      == ["$1,040.00", "$1,000.00", "$40.00 short", "$150.00", "$850.00"]
+    expect tab.is_visible("sue signed it off.") and not tab.screen().contains("Check")
+
+    tab.visit("/")
+    tab.click("Lane 2")
+    check_by_form(tab, [("$20 bills", "42")], reason: "Two were under the tray.")
+    expect tab.texts(css("#change .pile")) == her_change
+    expect tab.texts(css("#deposit .pile")) == ["$20 bills × 42 $840.00", "$10 bills × 5 $50.00"]
+    tab.click("Sign off")
+    expect history_rows(tab) == ["Balanced|$890.00|{changed_from_1000}", "$40.00 short|$850.00|"]
+    expect spreadsheet_rows(tab)[1..] == [
+      "2027-03-01,Lane 2,ann,Signed off,1040.00,1040.00,0.00,890.00,Changed by check,,sue,1000.00",
+      "2027-03-01,Lane 1,ann,Signed off,1040.00,1000.00,-40.00,850.00,,,,",
+    ]
+
+    till = signed_in("ann").open_tab("/")
+    till.click("Lane 2")
+    expect till.texts(css(".tray h2")) == ["Leave in the drawer $150.00", "Deposit $850.00"]
+    expect till.is_visible("$20 bills: sue found 42, and you counted 40.")
   })
 }

@@ -25,7 +25,7 @@ pub fn balanced(shift: Shift) -> Text {
 const reason_field = "Reason, if a pile has changed"
 const asks_why = "That changes the count, so say why."
 
-const her_change: List<Text> = [
+pub const her_change: List<Text> = [
   "$10 bills × 5 $50.00",
   "$5 bills × 12 $60.00",
   "$1 bills × 35 $35.00",
