@@ -18,9 +18,11 @@ pub fn tone(difference: Usd) -> Literal {
 
 // As in "$20 bills × 42 and quarters × 0".
 pub fn piles_text(found: PartialTally) -> Text {
-  locale.list(Denomination.all.filter_map(
-    it => found.of(it).map(pieces => "{it.label.lower_ascii()} × {pieces}")
-  ))
+  locale.list(
+    Denomination.all.filter_map(
+      it => found.of(it).map(pieces => "{it.label.lower_ascii()} × {pieces}")
+    )
+  )
 }
 
 // A denomination's name, after a little picture of the bill, roll or coin.

@@ -30,10 +30,16 @@ pub view CheckDialog(record: Record, seen: Seen<Standing>, on.close) {
         on.close()
       }
     >
-      <PileFields round={:check} denominations={Denomination.all} entries={edit @draft} on.done={Window.focus("check-reason")}/>
+      <PileFields
+        round={:check}
+        denominations={Denomination.all}
+        entries={edit @draft}
+        on.done={Window.focus("check-reason")}
+      />
       <div>
         <label>
-          "Reason, if a pile has changed" <textarea id="check-reason" name="reason" rows="2"></textarea>
+          "Reason, if a pile has changed"
+          <textarea id="check-reason" name="reason" rows="2"></textarea>
         </label>
       </div>
       // The dialog covers the review, so it repeats whatever could stop her.
@@ -48,8 +54,9 @@ pub view CheckDialog(record: Record, seen: Seen<Standing>, on.close) {
   </dialog.AlertDialog>
 }
 
-pub view LatestCheck(latest: EnteredCheck?) {
+pub view LatestCheck(latest: read EnteredCheck?) {
   check = latest else return
+
   <blockquote class="note latest-check">
     <small>"Latest check, by {check.by}"</small>
     <p>"Found {piles_text(check.found)}."</p>

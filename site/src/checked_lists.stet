@@ -7,6 +7,7 @@ import ./set_aside { Lists }
 pub view CheckedLists(record: Record) {
   latest = record.checks.last() else return
   checked = record.checked_count else return
+
   <section class="checked-lists stack">
     <div class="row">
       <hgroup>

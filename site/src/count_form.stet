@@ -43,7 +43,12 @@ pub view CountForm(round: Round, denominations: List<Denomination>, on.send: Tal
     key={round.name}
     on.submit={if await send(form) { form.reset() }}
   >
-    <PileFields round={round} denominations={denominations} entries={edit @draft} on.done={Window.focus("send")}/>
+    <PileFields
+      round={round}
+      denominations={denominations}
+      entries={edit @draft}
+      on.done={Window.focus("send")}
+    />
     <drafts.Autosave name={round.name}/>
     <div class="card count-bar">
       <p>"Your {round.name} so far " <output>{dollars(@so_far.total())}</output></p>
@@ -53,7 +58,12 @@ pub view CountForm(round: Round, denominations: List<Denomination>, on.send: Tal
 }
 
 // Enter goes on to the next pile, so that she can keep one hand on the number pad.
-pub view PileFields(round: Round, denominations: List<Denomination>, edit entries: Draft<List<Entry>>, on.done) {
+pub view PileFields(
+  round: Round,
+  denominations: [Denomination],
+  edit entries: Draft<List<Entry>>,
+  on.done,
+) {
   <div class="trays">
     for kind in Kind.all if denominations.any(it => it.kind == kind) {
       <section class="card tray">
@@ -64,7 +74,9 @@ pub view PileFields(round: Round, denominations: List<Denomination>, edit entrie
             place={i}
             round={round}
             pieces={edit @entries[Int(denomination)].pieces}
-            on.next={if i + 1 < denominations.size { Window.focus("pile-{i + 1}") } else { on.done() }}
+            on.next={
+              if i + 1 < denominations.size { Window.focus("pile-{i + 1}") } else { on.done() }
+            }
           />
         }
       </section>

@@ -50,7 +50,11 @@ fn row_for(denomination: Denomination, first: FirstCount, record: Record) -> Pil
   PileRow {
     denomination,
     first: first.tally.of(denomination),
-    recount: if first.asked.has(denomination) { record.final_count?.tally.of(denomination) } else { none },
+    recount: if first.asked.has(denomination) {
+      record.final_count?.tally.of(denomination)
+    } else {
+      none
+    },
     checked: if is_checked { record.checked_count?.tally.of(denomination) } else { none },
     leave: record.checked_count?.split.change.of(denomination),
     deposit: record.checked_count?.split.deposit.of(denomination),
@@ -67,6 +71,7 @@ view RecountCell(row: PileRow, is_asked: Bool) {
 
 view CheckCell(row: PileRow) {
   pieces = row.checked else return
+
   if pieces == (row.recount else row.first) {
     "{pieces}"
   } else {

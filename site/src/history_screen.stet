@@ -92,7 +92,10 @@ fn start_of(month: YearMonth) -> Moment {
 }
 
 fn spreadsheet(closings: [Summary]) -> Text {
-  var sheet = csv.Writer.for_people(',', [:general, :words, :words, :words, :general, :general, :general, :general, :general, :general, :words])
+  var sheet = csv.Writer.for_people(',', [
+    :general, :words, :words, :words, :general, :general, :general, :general, :general, :general,
+    :words,
+  ])
   sheet.write_row([
     "Date",
     "Drawer",

@@ -60,7 +60,10 @@ view Figures(record: Record) {
     <Stat label="Expected" figure={dollars(record.standing.expected)}/>
     if record.checked_count is some(checked) {
       difference = checked.tally.total() - record.standing.expected
-      <Stat label={if record.checks.is_empty() { "Counted" } else { "Checked count" }} figure={dollars(checked.tally.total())}/>
+      <Stat
+        label={if record.checks.is_empty() { "Counted" } else { "Checked count" }}
+        figure={dollars(checked.tally.total())}
+      />
       <Stat label="Result" figure={over_or_short(difference)} class={tone(difference)}/>
       <Stat label="Change left" figure={dollars(checked.split.change.total())}/>
       <Stat label="Deposit" figure={dollars(checked.split.deposit.total())}/>

@@ -17,7 +17,11 @@ pub view SetAside(id: Text, outcome: Outcome) {
   <dl class="stats">
     <Stat label="You counted" figure={dollars(outcome.counted.total())}/>
     <Stat label="Expected" figure={dollars(outcome.expected)}/>
-    <Stat label={if outcome.checked is none { "Result" } else { "Your result" }} figure={over_or_short(@difference)} class={tone(@difference)}/>
+    <Stat
+      label={if outcome.checked is none { "Result" } else { "Your result" }}
+      figure={over_or_short(@difference)}
+      class={tone(@difference)}
+    />
   </dl>
   if outcome.checked is some(report) { <Checked report={report} outcome={outcome}/> }
   if outcome.checked?.replaced_by is none {
