@@ -17,6 +17,28 @@ pub data CheckReport {
 
 // Returns none if nobody has checked it.
 pub fn of(db: State, closing: Closing) -> CheckReport? {
+  claim (result is none) == (closing.checks.is_empty() or closing.final_count is none)
+  claim if result is some(report) {
+    closing.final_count is some(hers)
+      and closing.checked_count() is some(checked)
+      and report.total == checked.tally.total()
+      and (report.replaced_by is none)
+        == (checked.tally == hers.tally and checked.split == hers.split)
+  }
+
+  claim if result is some(report) {
+    every pile: Denomination {
+      report.differences.any(it => it.denomination == pile)
+        == (closing.checked_count()?.tally.of(pile) != closing.final_count?.tally.of(pile))
+    }
+  }
+
+  claim if result is some(report) {
+    every it in report.differences {
+      it.found == closing.checked_count()?.tally.of(it.denomination)
+    }
+  }
+
   latest = try closing.checks.last()
   hers = try closing.final_count
   checked = try closing.checked_count()

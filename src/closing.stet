@@ -57,6 +57,11 @@ pub data CheckedCount { tally: Tally, split: Split }
 
 // Her final count, with each checked pile replaced by its latest check.
 pub fn Closing.checked_count(self) -> CheckedCount? {
+  claim (result is none) == (@final_count is none)
+  claim if @checks.is_empty() and @final_count is some(hers) {
+    result is some(checked) and checked.tally == hers.tally and checked.split == hers.split
+  }
+
   final_count = try @final_count
   CheckedCount {
     tally: Tally.from(it => @latest_check_of(it)?.found.of(it) else final_count.tally.of(it)),
@@ -70,7 +75,22 @@ pub fn Closing.latest_check_of(self, pile: Denomination) -> read Check? {
 
 // The first check to change a pile is the first to differ from her count, and it stays on record.
 pub fn Closing.is_changed_by_check(self) -> Bool {
+  // So no check can hide a shortage, or put one on her, without this saying so.
+  claim result or @checked_count()?.tally == @final_count?.tally
+
   @final_count is some(hers) and @checks.any(check => check.found.differs_from(hers.tally))
+}
+
+// One more check replaces its own piles and no others, and marks the closing if that changes any.
+pub proof fn check_replaces_its_piles(was: Closing, now: Closing) {
+  require now.final_count == was.final_count
+  require now.checks.last() is some(added) and now.checks == was.checks + [added]
+  claim if was.checked_count() is some(before) and now.checks.last() is some(check) {
+    now.checked_count() is some(after)
+      and after.tally == check.found.over(before.tally)
+      and after.split == check.split
+      and now.is_changed_by_check() == (was.is_changed_by_check() or after.tally != before.tally)
+  }
 }
 
 pub data Figure {

@@ -91,12 +91,12 @@ pub fn is_properly_checked(was: Closing?, now: Closing?, author: Author) -> Bool
 }
 
 pub fn is_checked_split_right(was: Closing?, now: Closing?) -> Bool {
-  check = added_check(was, now) else return true
+  if added_check(was, now) is none { return true }
   closing = was else return false
   before = closing.checked_count() else return false
-  counted = check.found.over(before.tally)
-  check.split.adds_up_to(counted)
-    and check.split == change.split_again(counted, closing.change_wanted, before.split.change)
+  after = now?.checked_count() else return false
+  after.split.adds_up_to(after.tally)
+    and after.split == change.split_again(after.tally, closing.change_wanted, before.split.change)
 }
 
 fn added_check(was: Closing?, now: Closing?) -> Check? {

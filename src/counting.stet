@@ -59,6 +59,8 @@ export query sheet(user: User, db: State, id: Text) -> Sheet {
 
   claim if succeeds and result.step is :set_aside(outcome) {
     outcome.expected == access.latest_total(db, id)
+      and db.closings.row(id) is some(saved)
+      and outcome.checked == check_report.of(db, saved)
   }
 
   closing = access.own_closing(db, user, id)

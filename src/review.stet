@@ -3,7 +3,7 @@
 import calls { Edit, Seen }
 import server/backend { Staff, Tx }
 import server/private_rows { Private }
-import ../share/cash { PartialTally }
+import ../share/cash { Denomination, PartialTally }
 import ../share/money { ChangeAmount, DrawerTotal, Usd }
 import ../share/stages { Stage }
 import ./access
@@ -11,7 +11,7 @@ import ./account
 import ./change
 import ./closing {
   Check, CheckedCount, Closing, Ending, Expected, Figure, FinalCount, FirstCount, Note, Stamp,
-  Verdict, late_correction_keeps_first_total,
+  Verdict, check_replaces_its_piles, late_correction_keeps_first_total,
 }
 import ./recount
 import ./recount { Explanation }
@@ -200,6 +200,25 @@ export mutation check(
   found: PartialTally,
   reason: Note,
 ) {
+  // It adds just what she entered, after the checks that she has seen, and changes nothing else.
+  claim if succeeds {
+    (old db).closings.row(seen.value.id) is some(was)
+      and was.stage() is :to_review
+      and was.checks.size == seen.value.check_count
+      and db.closings.row(seen.value.id) is some(saved)
+      and saved.checks.last() is some(added)
+      and (added.found, added.reason, added.by.person_id) == (found, reason, tx.user_id)
+      and saved == Closing { ..was, checks: saved.checks }
+      and saved.checks == was.checks + [added]
+      and db.closings.differs_only_at(old db.closings, seen.value.id)
+  }
+
+  claim if succeeds {
+    (old db).closings.row(seen.value.id) is some(was)
+      and db.closings.row(seen.value.id) is some(saved)
+      and follows_from_check(was, saved, found, reason)
+  }
+
   id = seen.value.id
   (closing, expected) = unfinished(db, staff, tx, id)
   before = closing.checked_count() else fail calls.invalid("The count isn't final yet.")
@@ -214,7 +233,29 @@ export mutation check(
 
   split = change.split_again(found.over(before.tally), closing.change_wanted, before.split.change)
   made = Check { found, reason, by: stamp(tx), split }
-  db.closings.put(id, Closing { ..closing, checks: closing.checks + [made] })
+  spec was = closing
+  checked = Closing { ..closing, checks: closing.checks + [made] }
+  proof check_replaces_its_piles(was, checked)
+  db.closings.put(id, checked)
+}
+
+// What a check does to the checked count, the lists and the mark.
+spec fn follows_from_check(was: Closing, now: Closing, found: PartialTally, reason: Note) -> Bool {
+  before = was.checked_count() else return false
+  after = now.checked_count() else return false
+  is_change = after.tally != before.tally
+  (every it: Denomination {
+    after.tally.of(it) == (found.of(it) else before.tally.of(it))
+      and after.split.change.of(it) + after.split.deposit.of(it) == after.tally.of(it)
+  })
+    and change.is_closest(after.split.change, after.tally, now.change_wanted)
+    and (if change.is_closest(before.split.change, after.tally, now.change_wanted) {
+      after.split.change == before.split.change
+    } else {
+      after.split == change.split(after.tally, now.change_wanted)
+    })
+    and not (is_change and reason.is_blank())
+    and now.is_changed_by_check() == (was.is_changed_by_check() or is_change)
 }
 
 export mutation sign_off(

@@ -15,8 +15,8 @@ pub data Figures {
   difference: Usd,
   deposit: Usd,
   expected_at_first_count: Usd?,  // if the total has been corrected since
-  checked_by: Text?,  // who made the latest check
-  cashier_counted: Usd?,  // if a check has changed a pile
+  checked_by: Text?,              // who made the latest check
+  cashier_counted: Usd?,          // if a check has changed a pile
 }
 
 // A list may be on a screen that cashiers walk past, so it has no figures until a count is final.
@@ -40,11 +40,12 @@ pub spec fn is_marked_right(listed: Summary, db: State, closing: Closing) -> Boo
     and totals is some(entered)
     and entered.is_corrected_since(first)
   is_canceled = closing.stage() is :canceled and closing.first_count is not none
-  is_changed = closing.is_changed_by_check()
+  is_changed = closing.is_changed_by_check() and totals is not none  // Every closing has a total.
   listed.marks.has(:corrected) == is_corrected
     and listed.marks.has(:canceled) == is_canceled
     and listed.marks.has(:changed) == is_changed
-    and listed.figures?.cashier_counted == (if is_changed { closing.final_count?.tally.total() } else { none })
+    and listed.figures?.cashier_counted
+      == (if is_changed { closing.final_count?.tally.total() } else { none })
     and listed.figures?.expected_at_first_count
       == if is_corrected { totals?.replaced_since(closing.first_count) } else { none }
 }
@@ -96,7 +97,11 @@ fn figures(db: State, user: User, id: Str, closing: Closing) -> Figures? {
     deposit: checked.split.deposit.total(),
     expected_at_first_count: totals.replaced_since(closing.first_count),
     checked_by: closing.checks.last().map(check => account.name_of(db, check.by.person_id)),
-    cashier_counted: if closing.is_changed_by_check() { closing.final_count?.tally.total() } else { none },
+    cashier_counted: if closing.is_changed_by_check() {
+      closing.final_count?.tally.total()
+    } else {
+      none
+    },
   }
 }
 
