@@ -70,7 +70,7 @@ main.flow > section:not(.card) { padding-top: 0; border-top: 0 }
 .subtotal { text-align: end; font-variant-numeric: tabular-nums }
 .pick { grid-template-columns: auto 1fr auto 5rem; column-gap: 0.75rem; min-height: 2.25rem; font-weight: 400; cursor: pointer }
 .pick > * { grid-column: auto; grid-row: 1; margin: 0 }
-.pick strong { font-size: 1.125rem; font-variant-numeric: tabular-nums }
+.pick strong { font-size: 1.125rem; white-space: nowrap; font-variant-numeric: tabular-nums }
 .pick:has(:checked) > :not(input) { opacity: 0.4 }
 .count { max-width: none }
 .count:not(:has(.tray + .tray)) { max-width: 32rem }
@@ -106,7 +106,7 @@ h1 .badge { vertical-align: middle; letter-spacing: normal }
 .marking { display: inline-grid; gap: 0.125rem; justify-items: start }
 
 @media print {
-  .screen-only, .progress { display: none }
+  .screen-only, .progress, .checked-lists .face { display: none }
 
   /* This goes in the bag, where a cashier may read it, so it mustn't have a supervisor's reasons. */
   main:has(> .checked-lists) > :not(.checked-lists) { display: none }

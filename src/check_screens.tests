@@ -284,7 +284,7 @@ test "the cashier keeps her count and lists, and is told what a check found, but
     expect told(till) == [
       "Checked by sue",
       "$20 bills: sue found 42, and you counted 40.",
-      "sue's lists replace yours, which are below.",
+      "sue's lists replace yours. The ones below are your own.",
     ]
     expect till.texts(css(".stats dd"))
       == ["$1,000.00", "$1,040.00", "$40.00 short", "$1,040.00", "Balanced"]
@@ -313,7 +313,7 @@ test "her lists are replaced just when a pile or a list differs, even once every
       "Checked by sue and tom",
       "$5 bills: tom found 2, and you counted 12.",
       "$1 bills: sue found 60, and you counted 35.",
-      "tom's lists replace yours, which are below.",
+      "tom's lists replace yours. The ones below are your own.",
     ]
 
     // With no quarters the change is chosen afresh, and it stays that way when they turn up.
@@ -322,7 +322,7 @@ test "her lists are replaced just when a pile or a list differs, even once every
     expect told(till) == [
       "Checked by sue and tom",
       "No pile differs from your count.",
-      "sue's lists replace yours, which are below.",
+      "sue's lists replace yours. The ones below are your own.",
     ]
   })
 }

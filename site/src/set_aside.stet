@@ -56,7 +56,7 @@ view Checked(report: CheckReport, outcome: Outcome) {
       <Stat label="Result" figure={over_or_short(@difference)} class={tone(@difference)}/>
     </dl>
     if report.replaced_by is some(name) {
-      <p class="alert warning">"{name}'s lists replace yours, which are below."</p>
+      <p class="alert warning">"{name}'s lists replace yours. The ones below are your own."</p>
     }
   </section>
 }
