@@ -61,7 +61,7 @@ These are checked on each write and tested, but aren't proved.
 - That a supervisor's valid changes are accepted, that a correction saves what was typed, and that only cashiers are given drawers.
 - That no closing is missing from her list, the board or the history, and the explanations that a supervisor is shown.
 - Which pieces are preferred as change.
-- That no request gets a 500, by a search with generated requests. It doesn't manage to sign off, cancel, withdraw an invitation or set a password.
+- That no request gets a 500, by a search with generated requests. It doesn't manage to save a check, sign off, cancel, withdraw an invitation or set a password.
 - Accounts and roles, and what happens with stale screens, races, lost replies and restarts. Each race is tried in about ten orders.
 
 ## Finding your way
