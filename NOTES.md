@@ -1,10 +1,14 @@
 # Notes
 
+## Open questions
+- **Should a drawer be handed over during its recount?** The board lists it as being counted, but today that's refused. The new cashier would either finish with piles that someone else sent, or get a second first count, and each breaks a rule under "The count". So it's canceled and started again, which marks it "Canceled after count".
+- **Should a supervisor who has been demoted be handed a drawer whose amounts she entered?** Today she's offered, since she can be given a new drawer, and then refused, since nobody counts a drawer whose amounts they entered. Earlier builds didn't save who corrected the change alone, so one of those corrections doesn't stop it.
+
 ## Rules that always hold
 ### Who may see and do what
 - **A visitor** sees only the sign-in form. Nobody joins without an invitation.
 - **A cashier** sees only her own closings. She counts, recounts, gets her lists, and may leave a note for the supervisor. She never sees a supervisor's reasons.
-- **A supervisor** starts a closing, corrects its amounts, checks its cash, and cancels it or signs it off. Supervisors see every closing, and may invite, disable and enable cashiers.
+- **A supervisor** starts a closing, corrects its amounts, hands it to another cashier, checks its cash, and cancels it or signs it off. Supervisors see every closing, and may invite, disable and enable cashiers.
 - **A manager** may do what a supervisor does, and gives out roles.
 - Supervisors and managers aren't given drawers. Someone who has just been demoted may be, though they may have seen its total.
 
@@ -23,6 +27,11 @@
 ### The change and the deposit
 - For every denomination, a cashier's deposit and change add up to her count, and a closing's add up to its checked count.
 - The change is exact whenever those pieces allow. If they don't, it's as close as they can come without going over.
+
+### Handovers
+- A handover changes a closing's cashier and nothing else. It never changes the drawer's total or its change.
+- Only a supervisor who may review a closing hands it over, and only until a first count is sent or it's canceled.
+- A closing's cashier never changes without a handover on record, which says from whom, to whom, by whom and when. No handover is ever changed or removed.
 
 ### Checks
 - The **checked count** is the cashier's final count, with each checked pile replaced by its latest check. With no check, it's her final count.
@@ -48,7 +57,11 @@
 - The change to leave can be corrected until the count is final, and the expected total until it's signed off. A correction doesn't start or undo a recount.
 - A correction's reason can't be blank, and has up to 1,000 characters. The closing's record shows it with its correction. A correction before the first count needs none. Nor does one of the change alone, and a reason that's typed with that isn't kept.
 - Earlier amounts of change aren't kept. Her saved lists show what was left.
-- To give a drawer to another cashier, cancel its closing and start a new one. Canceling needs a reason. That and the sign-off note are for supervisors only. A closing that's started again has a first count of its own, even for the same cashier.
+- A drawer is handed to anyone who could be given a new one, apart from its present cashier. That needs no reason, and it can be handed on again, or back. The board, the history and the spreadsheet list it once, under whoever has it, with no mark.
+- A drawer that's handed over leaves its old cashier's list, and her page says that it's no longer hers. Whoever gets it starts with empty fields, even if she had typed in them before it was handed away.
+- A supervisor who hasn't seen the latest handover is stopped once before making hers, and shown it. She's stopped once before canceling too. A correction doesn't stop a handover.
+- The cashier's steps are called "Count", "Confirm" and "Set aside". The check form's buttons stay in view while its piles scroll.
+- Canceling needs a reason. That and the sign-off note are for supervisors only. A closing that's started again has a first count of its own, even for the same cashier.
 - A cashier can write or change her note from when her count is final until it's signed off. A supervisor who hasn't seen the latest note, total or check is stopped once before checking or signing off, and shown it. Her typing is kept.
 - A check has at least one pile, each counted as the pieces in the drawer and the deposit together. Its fields start empty. An empty one is unchecked, and 0 means none.
 - A check's reason has a correction's limits. A check that agrees with the checked count needs none, but one that's typed is kept. The record shows every check, with its piles, its reason, who made it and when.
