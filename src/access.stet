@@ -17,6 +17,13 @@ pub fn may_be_given_a_drawer(member: Member) -> Bool {
   roles.with_rank(member.role) is :cashier and not member.disabled
 }
 
+pub fn check_may_be_given_a_drawer(tx: Tx, cashier_id: Str) {
+  is_cashier = tx.members.get(cashier_id) is some(member) and may_be_given_a_drawer(member)
+  if not is_cashier or cashier_id == tx.user_id {
+    fail calls.invalid("Choose one of the cashiers who work here now.", field: "cashier_id")
+  }
+}
+
 // ## A cashier's own closings
 
 // Someone else's closing gets the same answer as one that doesn't exist.
@@ -76,7 +83,7 @@ pub fn expected(db: State, user: User, id: Str) -> Expected? {
       }
   }
 
-  // Any other closing may have her total too, as when a drawer was handed over to her.
+  // Any other closing may have her total too, as when it was canceled and started again for her.
   claim if result is not none and db.closings.row(id)?.cashier_id != user.id {
     every other: Text { not is_to_count(db, other, user.id) }
   }

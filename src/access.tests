@@ -9,9 +9,10 @@ import ./board { Shift, new_shift }
 import ./change { busy_drawer }
 import ./closing
 import ./counting { give_ann, miscounted }
+import ./handovers { hand_over, handing_over }
 import ./main { play }
 import ./people { invited }
-import ./review { Amounts, Standing, correcting, seen_by }
+import ./review { Amounts, Custody, Standing, correcting, seen_by }
 
 // This fails if a user can see or change what's another's, or use what's only for staff. It finds
 // each export by itself. What's meant to be shared is listed here.
@@ -49,6 +50,7 @@ test "only staff can tell what a member's email address is" with scenarios {
       expected: 0,
       cashier_note: "",
       check_count: 0,
+      handover_count: 0,
     })
 
     for outsider in [bo, anonymous()] {
@@ -83,12 +85,22 @@ fn expect_blind(has_counted: Bool, is_canceled: Bool, is_promoted: Bool) {
 
       // Only one of the worlds has the total that's guessed here, and every guess is refused.
       stage = shift.ann.send(Server.counting.mine())[0].stage
-      guess = Seen.of(Standing { id, stage, expected: 1_146.93, cashier_note: "", check_count: 0 })
+      guess = Seen.of(Standing {
+        id,
+        stage,
+        expected: 1_146.93,
+        cashier_note: "",
+        check_count: 0,
+        handover_count: 0,
+      })
+
       amounts = Amounts { expected: 1_146.93, change_wanted: 150 }
       balanced = miscounted(:penny, 43)
+      custody = Seen.of(Custody { id, cashier_id: shift.ann_id, handover_count: 0 })
       for outsider in [shift.ann, shift.bo, anonymous()] {
         expect outsider.send(Server.review.sign_off(guess, "Fine")) fails
         expect outsider.send(Server.review.cancel(guess, "Oops")) fails
+        expect outsider.send(Server.review.hand_over(custody, shift.bo_id)) fails
         expect outsider.send(Server.review.check(guess, only([(:penny, 43)]), "Found")) fails
         expect outsider.send(Server.review.correct(id, Edit.of(amounts, amounts))) fails
         expect outsider.send(Server.people.withdraw(id)) fails
@@ -122,10 +134,11 @@ fn cancel_naming_the_total(supervisor: TestClient, id: Str) {
 
 // two_worlds can't make up these calls by itself.
 fn expect_every_decision_refused(shift: Shift, id: Str) {
-  seen = seen_by(shift.sue, id)
+  (seen, handing) = (seen_by(shift.sue, id), handing_over(shift.sue, id, shift.bo_id))
   for outsider in [shift.ann, shift.bo, anonymous()] {
     expect outsider.send(Server.review.sign_off(seen, "Fine")) fails
     expect outsider.send(Server.review.cancel(seen, "Oops")) fails
+    expect outsider.send(handing) fails
     expect outsider.send(Server.review.check(seen, only([(:one, 44)]), "Torn")) fails
     expect outsider.send(Server.people.withdraw(id)) fails
     expect outsider.send(Server.counting.count("none", busy_drawer())) fails
@@ -231,6 +244,8 @@ fn give_drawers(supervisor: TestClient, cashier: TestClient, cashier_id: Str, na
     supervisor.send(Server.board.start(drawer, cashier_id, 1_146.92, 150))
   })
 
+  hand_over(supervisor, ids[0], invited("relief-{name}").1)
+  hand_over(supervisor, ids[0], cashier_id)
   cashier.send(Server.counting.count(ids[1], miscounted(:one, 54)))
   cashier.send(Server.counting.count(ids[2], busy_drawer()))
   cashier.send(Server.counting.count(ids[3], miscounted(:one, 54)))

@@ -10,7 +10,7 @@ import ./closing { Expected, Note }
 import ./counting
 import ./history
 import ./review
-import ./review { Amounts, Standing }
+import ./review { Amounts, Custody, Standing }
 import ./state { State }
 
 // Every export of counting.stet but the first count, which has its own proof. blindness.tests fails
@@ -18,7 +18,15 @@ import ./state { State }
 pub type CashierCall = mine | sheet | recount | leave_note
 
 // Every other export that main.stet lets reach a total. She can call these once she's promoted.
-pub type StaffCall = open_closings | between | record | correct | check | sign_off | cancel
+pub type StaffCall =
+  | open_closings
+  | between
+  | record
+  | correct
+  | hand_over
+  | check
+  | sign_off
+  | cancel
 
 // Whatever she might send. Each call takes the parts that it needs.
 pub data Arguments {
@@ -29,6 +37,8 @@ pub data Arguments {
   before: Moment,
   typed: Edit<Amounts>,
   seen: Seen<Standing>,
+  custody: Seen<Custody>,
+  cashier_id: Text,
   found: PartialTally,
   note: Note,
 }
@@ -77,7 +87,7 @@ pub fn promotion_reveals_no_hidden_total(
 
   hidden = db.closings.get(hidden_id) else return proof_only(true)
   if hidden.cashier_id != staff.id or hidden.final_count is not none { return proof_only(true) }
-  Arguments { id, from, before, typed, seen, found, note, .. } = sent
+  Arguments { id, from, before, typed, seen, custody, cashier_id, found, note, .. } = sent
   match call {
     :open_closings => is_alike(db, hidden_id, other, (edit it) => board.open_closings(staff, it))
     :between =>
@@ -88,6 +98,12 @@ pub fn promotion_reveals_no_hidden_total(
       hidden_id,
       other,
       (edit it) => review.correct(staff, edit it, edit tx, id, typed, note),
+    )
+    :hand_over => is_alike(
+      db,
+      hidden_id,
+      other,
+      (edit it) => review.hand_over(staff, edit it, edit tx, custody, cashier_id),
     )
     :check => is_alike(
       db,

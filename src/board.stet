@@ -74,11 +74,7 @@ export mutation start(
       and access.latest_total(db, result) == expected
   }
 
-  is_cashier = tx.members.get(cashier_id) is some(member) and access.may_be_given_a_drawer(member)
-  if not is_cashier or cashier_id == tx.user_id {
-    fail calls.invalid("Choose one of the cashiers who work here now.", field: "cashier_id")
-  }
-
+  access.check_may_be_given_a_drawer(tx, cashier_id)
   if is_under_way(db, drawer) {
     fail calls.invalid("That drawer is already being counted.", field: "drawer")
   }

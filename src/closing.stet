@@ -26,13 +26,16 @@ pub data Check {
   split: Split,
 }
 
+// A supervisor gave the drawer to another cashier.
+pub data Handover { from_id: Text, to_id: Text, by: Stamp }
+
 pub type Verdict = signed_off | canceled
 pub data Ending { verdict: Verdict, by: Stamp, note: Note }
 
 // The expected total isn't in here, so that a Closing can't give it away.
 pub data Closing {
   drawer: DrawerName,
-  cashier_id: Text,
+  cashier_id: Text,  // whoever has it now
   started: Stamp,
   change_wanted: ChangeAmount,
   first_count: FirstCount? = none,
@@ -40,6 +43,7 @@ pub data Closing {
   cashier_note: Note = "",
   ending: Ending? = none,
   checks: List<Check> = [],  // oldest first
+  handovers: List<Handover> = [],  // oldest first
 }
 
 pub fn Closing.stage(self) -> Stage {

@@ -16,12 +16,35 @@ pub fn Author.may_supervise(self, closing: Closing) -> Bool {
 pub fn is_properly_started(was: Closing?, now: Closing?, author: Author) -> Bool {
   closing = now else return false
   if was is some(earlier) {
-    closing.drawer == earlier.drawer
-      and closing.cashier_id == earlier.cashier_id
-      and closing.started == earlier.started
+    closing.drawer == earlier.drawer and closing.started == earlier.started
   } else {
-    author.may_supervise(closing) and closing.started.person_id == author.id
+    author.may_supervise(closing)
+      and closing.started.person_id == author.id
+      and closing.handovers.is_empty()
   }
+}
+
+// Whether this changes a closing's cashier, or its record of them.
+pub fn is_handover(was: Closing?, now: Closing?) -> Bool {
+  was is some(earlier)
+    and now is some(closing)
+    and (closing.cashier_id != earlier.cashier_id or closing.handovers != earlier.handovers)
+}
+
+// A handover comes before any count, is added to the record truly, and changes nothing else.
+pub fn is_properly_handed_over(was: Closing?, now: Closing?, author: Author) -> Bool {
+  if not is_handover(was, now) { return true }
+  (some(earlier), some(closing)) = (was, now) else return false
+  added = closing.handovers.last() else return false
+  author.may_supervise(earlier)
+    and author.may_supervise(closing)
+    and earlier.stage() is :counting
+    and closing.cashier_id != earlier.cashier_id
+    and added.from_id == earlier.cashier_id
+    and added.to_id == closing.cashier_id
+    and added.by.person_id == author.id
+    and closing.handovers == earlier.handovers + [added]
+    and closing == Closing { ..earlier, cashier_id: added.to_id, handovers: closing.handovers }
 }
 
 pub fn only_cashier_counts(was: Closing?, now: Closing?, author: Author) -> Bool {

@@ -39,6 +39,7 @@ claim never uses access.expected except [
   review.cancel,
   review.check,
   review.correct,
+  review.hand_over,
   review.record,
   review.sign_off,
 ]

@@ -1,5 +1,5 @@
-// A supervisor's side of one closing: its whole record, checking its cash, and signing it off or
-// canceling it.
+// A supervisor's side of one closing: its whole record, handing it over, checking its cash, and
+// signing it off or canceling it.
 import calls { Edit, Seen }
 import server/backend { Staff, Tx }
 import server/private_rows { Private }
@@ -10,7 +10,7 @@ import ./access
 import ./account
 import ./change
 import ./closing {
-  Check, CheckedCount, Closing, Ending, Expected, Figure, FinalCount, FirstCount, Note, Stamp,
+  Check, CheckedCount, Closing, Ending, Expected, Figure, FinalCount, FirstCount, Handover, Note, Stamp,
   Verdict, check_replaces_its_piles, late_correction_keeps_first_total,
 }
 import ./recount
@@ -24,7 +24,11 @@ pub data Standing {
   expected: Usd,
   cashier_note: Text,
   check_count: Int,  // Checks are only ever added, so this says which was the latest.
+  handover_count: Int,  // likewise
 }
+
+// What a handover rests on. It leaves out the amounts, which go with the drawer whatever they are.
+pub data Custody { key id: Text, cashier_id: Text, handover_count: Int }
 
 // What a supervisor entered, and may correct.
 pub data Amounts { expected: DrawerTotal, change_wanted: ChangeAmount }
@@ -33,15 +37,19 @@ pub data EnteredTotal { amount: Usd, by: Text, at: Moment, reason: Text }
 
 pub data EnteredCheck { found: PartialTally, by: Text, at: Moment, reason: Text }
 
+pub data EnteredHandover { from: Text, to: Text, by: Text, at: Moment }
+
 pub data Decision { verdict: Verdict, by: Text, at: Moment, note: Text }
 
 pub data Record {
   standing: Standing,
+  custody: Custody,
   drawer: Text,
   cashier: Text,
   amounts: Amounts,
   totals: List<EnteredTotal>,     // oldest first
   expected_at_first_count: Usd?,  // if the total has been corrected since
+  handovers: List<EnteredHandover>,  // oldest first
   first_count: FirstCount?,
   final_count: FinalCount?,
   checks: List<EnteredCheck>,       // oldest first
@@ -88,6 +96,7 @@ export query record(staff: Staff, db: State, id: Text) -> Record {
   (closing, expected) = access.supervised(db, staff, id)
   Record {
     standing: standing(id, closing, expected),
+    custody: custody(id, closing),
     drawer: closing.drawer,
     cashier: account.name_of(db, closing.cashier_id),
     amounts: amounts(closing, expected),
@@ -98,6 +107,12 @@ export query record(staff: Staff, db: State, id: Text) -> Record {
       reason: figure.reason,
     }),
     expected_at_first_count: expected.replaced_since(closing.first_count),
+    handovers: closing.handovers.map(made => EnteredHandover {
+      from: account.name_of(db, made.from_id),
+      to: account.name_of(db, made.to_id),
+      by: account.name_of(db, made.by.person_id),
+      at: made.by.at,
+    }),
     first_count: closing.first_count,
     final_count: closing.final_count,
     checks: closing.checks.map(made => EnteredCheck {
@@ -126,7 +141,12 @@ fn standing(id: Str, closing: Closing, expected: Expected) -> Standing {
     expected: expected.latest.amount,
     cashier_note: closing.cashier_note,
     check_count: closing.checks.size,
+    handover_count: closing.handovers.size,
   }
+}
+
+fn custody(id: Str, closing: Closing) -> Custody {
+  Custody { id, cashier_id: closing.cashier_id, handover_count: closing.handovers.size }
 }
 
 fn amounts(closing: Closing, expected: Expected) -> Amounts {
@@ -190,6 +210,29 @@ export mutation correct(
   }
 
   corrected
+}
+
+export mutation hand_over(
+  staff: Staff,
+  edit db: State,
+  edit tx: Tx,
+  seen: Seen<Custody>,
+  cashier_id: Text,
+) {
+  id = seen.value.id
+  (closing, _) = access.supervised_in(db, staff, tx, id)
+  if closing.stage().why_not_handed_over() is some(why) { fail calls.invalid(why) }
+  seen.check_unchanged(custody(id, closing))
+  access.check_may_be_given_a_drawer(tx, cashier_id)
+  if cashier_id == closing.cashier_id {
+    fail calls.invalid(
+      "{account.name_of(db, cashier_id)} already has this drawer.",
+      field: "cashier_id",
+    )
+  }
+
+  made = Handover { from_id: closing.cashier_id, to_id: cashier_id, by: stamp(tx) }
+  db.closings.put(id, Closing { ..closing, cashier_id, handovers: closing.handovers + [made] })
 }
 
 export mutation check(

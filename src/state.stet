@@ -81,12 +81,28 @@ pub State is saved_state.Stored {
     proved require keeps_names
 
     properly_started = tx.keeps_rule(
-      "a supervisor starts a closing for someone else, and it's never reassigned or deleted",
+      "a supervisor starts a closing for someone else, and it's never renamed or deleted",
       closings.all_changes(before.closings, (_, was, now) => {
         closing_rules.is_properly_started(was, now, author)
       }),
     )
     proved require properly_started
+
+    properly_handed_over = tx.keeps_rule(
+      "only a supervisor hands a drawer over, before it's counted, and that stays on record",
+      closings.all_changes(before.closings, (_, was, now) => {
+        closing_rules.is_properly_handed_over(was, now, author)
+      }),
+    )
+    proved require properly_handed_over
+
+    handover_keeps_total = tx.keeps_rule(
+      "a handover never changes a drawer's total",
+      closings.all_changes(before.closings, (id, was, now) => {
+        not closing_rules.is_handover(was, now) or expected.get(id) == before.expected.get(id)
+      }),
+    )
+    proved require handover_keeps_total
 
     only_cashier_counts = tx.keeps_rule(
       "only a drawer's cashier enters its counts and her note",

@@ -3,7 +3,7 @@
 import ../share/cash { PartialTally, Tally, only, tally }
 import ../share/money { DrawerTotal }
 import ./change { Split }
-import ./closing { Check, Ending, Figure, FinalCount, FirstCount, Note, Stamp, Verdict }
+import ./closing { Check, Ending, Figure, FinalCount, FirstCount, Handover, Note, Stamp, Verdict }
 
 // Ann and Bo are cashiers. Anyone else is a supervisor.
 fn is_allowed(user_id: Str, before: State, make_edit: fn(edit State)) -> Bool {
@@ -72,10 +72,58 @@ test "a supervisor starts a closing in their own name, for someone else" {
   expect not may_save("sue", none, Closing { ..started(), cashier_id: "sue" })
 }
 
-test "a closing is never reassigned or deleted" {
+test "a closing is never renamed or deleted, nor reassigned off the record" {
   expect not may_save("sue", started(), Closing { ..started(), cashier_id: "bo" })
   expect not may_save("sue", started(), Closing { ..started(), drawer: "Lane 2" })
   expect not may_save("sue", started(), none)
+}
+
+fn handed(closing: Closing, to_id: Str, person_id: Str) -> Closing {
+  made = Handover { from_id: closing.cashier_id, to_id, by: stamp(person_id) }
+  Closing { ..closing, cashier_id: to_id, handovers: closing.handovers + [made] }
+}
+
+test "only a supervisor hands a drawer over, in their own name, between two other people" {
+  expect may_save("sam", started(), handed(started(), "bo", "sam"))
+  expect not may_save("sam", started(), handed(started(), "bo", "sue"))
+  expect not may_save("sam", started(), handed(started(), each("ann", "sam"), "sam"))
+  expect not may_save("ann", started(), handed(started(), "bo", "ann"))
+  expect not may_save("bo", started(), handed(started(), "cy", "bo"))
+  own = Closing { ..started(), cashier_id: "sam" }
+  expect not may_save("sam", own, handed(own, "bo", "sam"))
+}
+
+test "a drawer isn't handed over once a count is in, or it's canceled" {
+  closing = each(
+    recounting(),
+    recounted(tally([(:ten, 3)])),
+    ended(started(), :canceled, "sue", note: "Oops"),
+  )
+  expect not may_save("sue", closing, handed(closing, "bo", "sue"))
+}
+
+test "a handover is recorded truly, and never changed, removed or slipped in behind another" {
+  once = handed(started(), "bo", "sue")
+  (from_id, to_id): (Text, Text) = each(("cy", "bo"), ("ann", "cy"))
+  untrue = Closing { ..once, handovers: [Handover { from_id, to_id, by: stamp("sue") }] }
+  expect not may_save("sue", started(), untrue) and not may_save("sue", once, untrue)
+  expect not may_save("sue", once, handed(untrue, "ann", "sue"))
+  expect not may_save("sue", once, started())
+  expect not may_save("sue", once, Closing { ..once, handovers: [] })
+  expect not may_save("sue", started(), handed(once, "cy", "sue"))
+  expect not may_save("sue", none, once)
+}
+
+test "a handover changes neither the total nor the change" {
+  once = handed(started(), "bo", "sam")
+  expect not may_save("sam", started(), Closing { ..once, change_wanted: 10 })
+  var before = State {}
+  before.closings.put("1", started())
+  before.expected.put("1", Private("1", Expected { latest: figure(30, "sue") }))
+  expect not is_allowed("sam", before, db => {
+    db.closings.put("1", once)
+    db.expected.put("1", Private("1", corrected_by("sam")))
+  })
 }
 
 test "only a drawer's cashier enters its counts and her note" {
