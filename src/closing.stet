@@ -44,6 +44,7 @@ pub data Closing {
   ending: Ending? = none,
   checks: List<Check> = [],  // oldest first
   handovers: List<Handover> = [],  // oldest first
+  change_corrected_by: List<Text> = [],  // each correction's author, so that they never count it
 }
 
 pub fn Closing.stage(self) -> Stage {
@@ -116,6 +117,12 @@ pub data Expected { latest: Figure, earlier: List<Figure> = [] }
 
 // Oldest first. Each but the first is a correction.
 pub fn Expected.figures(self) -> List<Figure> { @earlier + [@latest] }
+
+// Whether this person entered or corrected the drawer's total or its change.
+pub fn Closing.has_amounts_from(self, expected: Expected, person_id: Text) -> Bool {
+  expected.figures().any(figure => figure.entered.person_id == person_id)
+    or @change_corrected_by.has(person_id)
+}
 
 // The figure at this place in the order that they were entered.
 spec fn Expected.figure(self, place: Int) -> Figure { @earlier.get(place) else @latest }

@@ -47,6 +47,13 @@ pub fn is_properly_handed_over(was: Closing?, now: Closing?, author: Author) -> 
     and closing == Closing { ..earlier, cashier_id: added.to_id, handovers: closing.handovers }
 }
 
+pub fn is_kept_from_its_authors(was: Closing?, now: Closing?, expected: Expected?) -> Bool {
+  not is_handover(was, now)
+    or (now is some(closing)
+      and expected is some(totals)
+      and not closing.has_amounts_from(totals, closing.cashier_id))
+}
+
 pub fn only_cashier_counts(was: Closing?, now: Closing?, author: Author) -> Bool {
   now?.cashier_id == author.id
     or (now?.first_count == was?.first_count
@@ -61,6 +68,15 @@ pub fn is_note_in_time(was: Closing?, now: Closing?) -> Bool {
 pub fn only_supervisor_sets_change(was: Closing?, now: Closing?, author: Author) -> Bool {
   closing = now else return true
   was?.change_wanted == closing.change_wanted or author.may_supervise(closing)
+}
+
+pub fn records_who_corrects_change(was: Closing?, now: Closing?, author: Author) -> Bool {
+  (some(earlier), some(closing)) = (was, now) else return true
+  if closing.change_wanted == earlier.change_wanted {
+    closing.change_corrected_by == earlier.change_corrected_by
+  } else {
+    closing.change_corrected_by == earlier.change_corrected_by + [author.id]
+  }
 }
 
 pub fn keeps_counts(was: Closing?, now: Closing?) -> Bool {

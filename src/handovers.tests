@@ -9,7 +9,7 @@ import ./board { new_shift }
 import ./corrections { count, start, thousand_dollars }
 import ./counting { outcome }
 import ./main { play }
-import ./people { invited }
+import ./people { id_of, invited }
 import ./review { Amounts, seen_by }
 
 with scenarios
@@ -69,6 +69,29 @@ test "a drawer is only handed to another cashier who still works here" {
     }
 
     expect custody_of(shift.sue, id) == "ann"
+  })
+}
+
+test "a demoted supervisor is handed a drawer only if she entered none of its amounts" {
+  play(() => {
+    (shift, admin) = (new_shift(), signed_in("admin"))
+    ((tom, tom_id), id) = (invited("tom", :supervisor), start(shift))
+    was = Amounts { expected: 1_040, change_wanted: 150 }
+    typed =
+      each(copy was, Amounts { ..was, expected: 1_000 }, Amounts { ..was, change_wanted: 100 })
+    _ = tom.send(Server.review.correct(id, Edit.of(was, typed)))
+    _ = admin.send(Server.review.correct(id, Edit.of(typed, was)))
+    sue_id = id_of(admin, "sue")
+    for demoted in [sue_id, tom_id] { admin.send(Server.people.set_role(demoted, :cashier)) }
+    expect hand_over(admin, id, sue_id) fails e
+      and e.message
+        == "sue entered this drawer's total or its change, so someone else has to count it."
+    if typed == was {
+      hand_over(admin, id, tom_id)
+    } else {
+      expect hand_over(admin, id, tom_id) fails e and e.message.starts_with("tom entered")
+      expect custody_of(admin, id) == "ann"
+    }
   })
 }
 

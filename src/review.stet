@@ -10,8 +10,8 @@ import ./access
 import ./account
 import ./change
 import ./closing {
-  Check, CheckedCount, Closing, Ending, Expected, Figure, FinalCount, FirstCount, Handover, Note, Stamp,
-  Verdict, check_replaces_its_piles, late_correction_keeps_first_total,
+  Check, CheckedCount, Closing, Ending, Expected, Figure, FinalCount, FirstCount, Handover, Note,
+  Stamp, Verdict, check_replaces_its_piles, late_correction_keeps_first_total,
 }
 import ./recount
 import ./recount { Explanation }
@@ -23,7 +23,7 @@ pub data Standing {
   stage: Stage,
   expected: Usd,
   cashier_note: Text,
-  check_count: Int,  // Checks are only ever added, so this says which was the latest.
+  check_count: Int,     // Checks are only ever added, so this says which was the latest.
   handover_count: Int,  // likewise
 }
 
@@ -47,8 +47,8 @@ pub data Record {
   drawer: Text,
   cashier: Text,
   amounts: Amounts,
-  totals: List<EnteredTotal>,     // oldest first
-  expected_at_first_count: Usd?,  // if the total has been corrected since
+  totals: List<EnteredTotal>,        // oldest first
+  expected_at_first_count: Usd?,     // if the total has been corrected since
   handovers: List<EnteredHandover>,  // oldest first
   first_count: FirstCount?,
   final_count: FinalCount?,
@@ -188,7 +188,11 @@ export mutation correct(
       fail calls.invalid("The cashier already has the lists, so the change has to stay as it is.")
     }
 
-    db.closings.put(id, Closing { ..closing, change_wanted: corrected.change_wanted })
+    db.closings.put(id, Closing {
+      ..closing,
+      change_wanted: corrected.change_wanted,
+      change_corrected_by: closing.change_corrected_by + [tx.user_id],
+    })
   }
 
   if corrected.expected != expected.latest.amount {
@@ -220,13 +224,19 @@ export mutation hand_over(
   cashier_id: Text,
 ) {
   id = seen.value.id
-  (closing, _) = access.supervised_in(db, staff, tx, id)
+  (closing, expected) = access.supervised_in(db, staff, tx, id)
   if closing.stage().why_not_handed_over() is some(why) { fail calls.invalid(why) }
   seen.check_unchanged(custody(id, closing))
   access.check_may_be_given_a_drawer(tx, cashier_id)
+  name = account.name_of(db, cashier_id)
   if cashier_id == closing.cashier_id {
+    fail calls.invalid("{name} already has this drawer.", field: "cashier_id")
+  }
+
+  // A supervisor may have been demoted since.
+  if closing.has_amounts_from(expected, cashier_id) {
     fail calls.invalid(
-      "{account.name_of(db, cashier_id)} already has this drawer.",
+      "{name} entered this drawer's total or its change, so someone else has to count it.",
       field: "cashier_id",
     )
   }

@@ -104,6 +104,15 @@ pub State is saved_state.Stored {
     )
     proved require handover_keeps_total
 
+    kept_from_authors = tx.keeps_rule(
+      "a drawer is never handed to someone who entered its total or its change",
+      closings.all_changes(before.closings, (id, was, now) => {
+        totals = expected.get(id)?.read(private_rows.read_as(id))
+        closing_rules.is_kept_from_its_authors(was, now, totals)
+      }),
+    )
+    proved require kept_from_authors
+
     only_cashier_counts = tx.keeps_rule(
       "only a drawer's cashier enters its counts and her note",
       closings.all_changes(before.closings, (_, was, now) => {
@@ -128,6 +137,14 @@ pub State is saved_state.Stored {
       }),
     )
     proved require supervisor_sets_change
+
+    records_corrector = tx.keeps_rule(
+      "whoever corrects the change stays on record",
+      closings.all_changes(before.closings, (_, was, now) => {
+        closing_rules.records_who_corrects_change(was, now, author)
+      }),
+    )
+    proved require records_corrector
 
     has_total = tx.keeps_rule(
       "a closing is started with its total",

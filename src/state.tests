@@ -116,7 +116,7 @@ test "a handover is recorded truly, and never changed, removed or slipped in beh
 
 test "a handover changes neither the total nor the change" {
   once = handed(started(), "bo", "sam")
-  expect not may_save("sam", started(), Closing { ..once, change_wanted: 10 })
+  expect not may_save("sam", started(), with_less_change(once, "sam"))
   var before = State {}
   before.closings.put("1", started())
   before.expected.put("1", Private("1", Expected { latest: figure(30, "sue") }))
@@ -142,11 +142,29 @@ test "her note waits until her count is final" {
   expect not may_save("ann", closing, Closing { ..closing, cashier_note: "Hi" })
 }
 
+fn with_less_change(closing: Closing, person_id: Text) -> Closing {
+  Closing { ..closing, change_wanted: 10, change_corrected_by: [person_id] }
+}
+
 test "only a supervisor who isn't its cashier corrects the change" {
   (was, own) = (started(), Closing { ..started(), cashier_id: "sam" })
-  expect may_save("sam", was, Closing { ..was, change_wanted: 10 })
-  expect not may_save(each("ann", "bo"), was, Closing { ..was, change_wanted: 10 })
-  expect not may_save("sam", own, Closing { ..own, change_wanted: 10 })
+  expect may_save("sam", was, with_less_change(was, "sam"))
+  cashier = each("ann", "bo")
+  expect not may_save(cashier, was, with_less_change(was, cashier))
+  expect not may_save("sam", own, with_less_change(own, "sam"))
+}
+
+test "whoever corrects the change stays on record" {
+  corrected = with_less_change(started(), "sam")
+  unsigned = Closing { ..corrected, change_corrected_by: [] }
+  expect not may_save("sam", each(started(), copy corrected), unsigned)
+  expect not may_save("sue", started(), corrected)
+}
+
+test "a drawer isn't handed to someone who entered its total or its change" {
+  was = with_less_change(started(), "sam")
+  to_id = each("sue", "sam", "bo")
+  expect may_save("tom", was, handed(was, to_id, "tom")) == (to_id == "bo")
 }
 
 test "a closing isn't started without its total" {
@@ -166,7 +184,7 @@ test "a count never changes once it's sent" {
   expect not may_save("ann", recounting(), started())
   expect not may_save("ann", done, recounting())
   expect not may_save("ann", done, recounted(tally([(:ten, 4)])))
-  expect not may_save("sue", done, Closing { ..done, change_wanted: 10 })
+  expect not may_save("sue", done, with_less_change(done, "sue"))
 }
 
 test "a first count is final if it matches, and recounted if it doesn't" {
@@ -339,6 +357,6 @@ test "a closing isn't canceled without a reason" {
 test "a closing that has ended never changes, and nor does its total" {
   canceled = ended(started(), :canceled, "sue", note: "Oops")
   expect not may_save("sue", canceled, started())
-  expect not may_save("sue", canceled, Closing { ..canceled, change_wanted: 10 })
+  expect not may_save("sue", canceled, with_less_change(canceled, "sue"))
   expect not may_enter("sam", canceled, corrected_by("sam"))
 }
