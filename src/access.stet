@@ -17,11 +17,9 @@ pub fn may_be_given_a_drawer(member: Member) -> Bool {
   roles.with_rank(member.role) is :cashier and not member.disabled
 }
 
-pub fn check_may_be_given_a_drawer(tx: Tx, cashier_id: Str) {
+pub fn may_give_a_drawer_to(tx: Tx, cashier_id: Str) -> Bool {
   is_cashier = tx.members.get(cashier_id) is some(member) and may_be_given_a_drawer(member)
-  if not is_cashier or cashier_id == tx.user_id {
-    fail calls.invalid("Choose one of the cashiers who work here now.", field: "cashier_id")
-  }
+  is_cashier and cashier_id != tx.user_id
 }
 
 // ## A cashier's own closings

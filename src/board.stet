@@ -74,7 +74,10 @@ export mutation start(
       and access.latest_total(db, result) == expected
   }
 
-  access.check_may_be_given_a_drawer(tx, cashier_id)
+  if not access.may_give_a_drawer_to(tx, cashier_id) {
+    fail calls.invalid("Choose one of the cashiers who work here now.", field: "cashier_id")
+  }
+
   if is_under_way(db, drawer) {
     fail calls.invalid("That drawer is already being counted.", field: "drawer")
   }

@@ -227,7 +227,12 @@ export mutation hand_over(
   (closing, expected) = access.supervised_in(db, staff, tx, id)
   if closing.stage().why_not_handed_over() is some(why) { fail calls.invalid(why) }
   seen.check_unchanged(custody(id, closing))
-  access.check_may_be_given_a_drawer(tx, cashier_id)
+
+  // This names no field, since a field's message is dropped when its choice leaves the list.
+  if not access.may_give_a_drawer_to(tx, cashier_id) {
+    fail calls.invalid("Choose one of the cashiers who work here now.")
+  }
+
   name = account.name_of(db, cashier_id)
   if cashier_id == closing.cashier_id {
     fail calls.invalid("{name} already has this drawer.", field: "cashier_id")

@@ -31,7 +31,7 @@ pub view CancelForm(standing: Standing) {
     <summary>"Cancel this closing"</summary>
     <form key={standing.id} on.submit={await Server.review.cancel(@decision.seen, form)}>
       <p class="muted">
-        "For a wrong drawer or a wrong cashier. Any count so far stays on record."
+        "For a wrong drawer, or a recount that its cashier can't finish. Any count so far stays on record."
       </p>
       <div><label>"Reason" <input name="note" autocomplete="off"/></label></div>
       <button class="danger">"Cancel it"</button>

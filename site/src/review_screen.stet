@@ -11,13 +11,16 @@ import ./checked_lists { CheckedLists }
 import ./correction_dialog { CorrectionDialog }
 import ./counts_table { CountsTable }
 import ./decision_forms { CancelForm, SignOffForm }
+import ./handover_dialog { HandoverDialog }
 import ./layout { Shell }
 import ./set_aside { ShortChange }
 import ./timeline { Timeline }
 
 view ReviewScreen(id: Text) at "/closings/{id}" in Shell {
   live record = await Server.review.record(id)
+  live handing = calls.deciding_on(@record.custody)
   var is_correcting = false
+  var is_handing_over = false
 
   <title>"Review {@record.drawer}"</title>
   <header>
@@ -28,12 +31,21 @@ view ReviewScreen(id: Text) at "/closings/{id}" in Shell {
         if @record.totals.first() is some(total) { " · {locale.moment_date(total.at, :full)}" }
       </p>
     </hgroup>
+    if @record.standing.stage.is_under_way() {
+      <button on.click={@is_handing_over = true}>
+        <Icon name={icons.arrow_right_left}/>
+        "Hand to another cashier"
+      </button>
+    }
     if @record.decision is none {
       <button on.click={@is_correcting = true}><Icon name={icons.pencil}/>"Correct amounts"</button>
     }
   </header>
   if @is_correcting {
     <CorrectionDialog record={@record} on.close={@is_correcting = false}/>
+  }
+  if @is_handing_over {
+    <HandoverDialog record={@record} seen={@handing.seen} on.close={@is_handing_over = false}/>
   }
   <Figures record={@record}/>
   <CheckedLists record={@record}/>

@@ -4,6 +4,7 @@ import ../../share/cash { Denomination }
 import ../../src/closing { FirstCount }
 import ../../src/review { Record }
 import ./cash_views { dollars, over_or_short, piles_text }
+import ./handover_dialog { handover_text }
 
 data Happening { at: Moment, text: Text, reason: Text = "" }
 
@@ -27,6 +28,10 @@ fn happenings(record: Record) -> List<Happening> {
     verb = if i == 0 { "entered an expected total of" } else { "corrected the expected total to" }
     text: Text = "{total.by} {verb} {dollars(total.amount)}."
     all.push(Happening { at: total.at, text, reason: total.reason })
+  }
+
+  for handover in record.handovers {
+    all.push(Happening { at: handover.at, text: handover_text(handover) })
   }
 
   if record.first_count is some(first) {

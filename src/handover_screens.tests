@@ -1,0 +1,150 @@
+// Handing a drawer to another cashier, read back from each screen that shows it.
+import calls { Edit }
+import test_tabs { BrowserTab, css }
+import server/scenarios { wait }
+import ./board { new_shift }
+import ./corrections { correct_by_form, count, start }
+import ./handovers { custody_of, full_drawer, hand_over }
+import ./main { play }
+import ./people { invited }
+import ./review { Amounts, seen_by }
+import ./counting
+
+with scenarios, test_tabs
+
+fn choose(tab: BrowserTab, name: Str) {
+  tab.click("Hand to another cashier")
+  tab.type("New cashier", name)
+}
+
+fn offered(tab: BrowserTab) -> List<Text> { tab.texts(css("dialog option"))[1..] }
+
+// Presses the button either once the page has heard of the change, or just too late to get ahead of
+// it.
+fn press_behind(tab: BrowserTab, button: Str, has_heard: Bool, change: fn()) {
+  if not has_heard {
+    tab.set_network(:late_request(2s))
+    tab.click(button)
+  }
+
+  change()
+  wait(10s)
+  tab.set_network(:ok)
+  if has_heard { tab.click(button) }
+}
+
+test "the record shows each handover, among the totals, with who made it and when" {
+  play(() => {
+    (shift, (tom, _), _) = (new_shift(), invited("tom", :supervisor), invited("cy"))
+    id = start(shift)
+    (sues, toms) = (shift.sue.open_tab("/closings/{id}"), tom.open_tab("/closings/{id}"))
+    wait(10m)
+    correct_by_form(sues, "Expected total", "1,000.00")
+    choose(sues, "bo")
+    sues.click("Hand it over")
+    wait(10m)
+    toms.reload()
+    for name in ["cy", "ann"] {
+      choose(toms, name)
+      toms.click("Hand it over")
+      expect toms.count(css("dialog")) == 0 and toms.texts(css("hgroup p"))[0].starts_with(name)
+    }
+
+    expect toms.texts(css(".timeline li")).map(it => it.replace("\u{202f}", " ")) == [
+      "sue entered an expected total of $1,040.00. Mar 1, 2027, 9:00 AM",
+      "sue corrected the expected total to $1,000.00. Mar 1, 2027, 9:10 AM",
+      "sue handed it from ann to bo. Mar 1, 2027, 9:10 AM",
+      "tom handed it from bo to cy. Mar 1, 2027, 9:20 AM",
+      "tom handed it from cy to ann. Mar 1, 2027, 9:20 AM",
+    ]
+  })
+}
+
+test "she's offered the other cashiers who work here, and one who's disabled meanwhile is refused" {
+  play(() => {
+    (shift, _, (_, cy_id)) = (new_shift(), invited("tom", :supervisor), invited("cy"))
+    id = start(shift)
+    shift.sue.send(Server.people.set_disabled(cy_id, true))
+    tab = shift.sue.open_tab("/closings/{id}")
+    choose(tab, "bo")
+    expect offered(tab) == ["bo"]
+    has_heard = each(false, true)
+    press_behind(tab, "Hand it over", has_heard, () => {
+      shift.sue.send(Server.people.set_disabled(shift.bo_id, true))
+    })
+
+    expect tab.value("New cashier") == ""
+    expect tab.has_text(css("dialog"), if has_heard { "no other cashier" } else { "work here now" })
+    expect custody_of(shift.sue, id) == "ann"
+  })
+}
+
+test "a supervisor who hasn't seen the latest handover is stopped once, and shown it" {
+  play(() => {
+    (shift, (tom, _), (_, cy_id)) = (new_shift(), invited("tom", :supervisor), invited("cy"))
+    id = start(shift)
+    tab = shift.sue.open_tab("/closings/{id}")
+    (has_heard, is_open_first) = each((false, true), (true, true), (true, false))
+    if is_open_first { choose(tab, "bo") }
+    press_behind(tab, "Hand it over", has_heard, () => {
+      hand_over(tom, id, cy_id)
+      wait(1s)
+      if not is_open_first { choose(tab, "bo") }
+    })
+
+    expect custody_of(tom, id) == "cy; ann to cy by tom"
+    expect tab.texts(css("dialog .latest-handover p")) == ["tom handed it from ann to cy."]
+    expect offered(tab) == ["ann", "bo"]
+
+    tab.click("Hand it over")
+    expect custody_of(tom, id) == "bo; ann to cy by tom; cy to bo by sue"
+  })
+}
+
+test "if it has gone to the cashier that she chose, nobody else is chosen for her" {
+  play(() => {
+    (shift, (tom, _), _) = (new_shift(), invited("tom", :supervisor), invited("cy"))
+    id = start(shift)
+    tab = shift.sue.open_tab("/closings/{id}")
+    choose(tab, "bo")
+    hand_over(tom, id, shift.bo_id)
+    wait(5s)
+    for _ in 0..2 { tab.click("Hand it over") }
+    expect tab.value("New cashier") == "" and custody_of(tom, id) == "bo; ann to bo by tom"
+  })
+}
+
+test "a handover is taken once, whatever the network does, and a correction doesn't stop it" {
+  play(() => {
+    (shift, (tom, _)) = (new_shift(), invited("tom", :supervisor))
+    id = start(shift)
+    tab = shift.sue.open_tab("/closings/{id}")
+    choose(tab, "bo")
+    was = Amounts { expected: 1_040, change_wanted: 150 }
+    _ = tom.send(Server.review.correct(id, Edit.of(was, Amounts { ..was, expected: 1_000 })))
+    tab.set_network(each(:ok, :lost_request(1), :lost_reply(1), :repeat(5s)))
+    tab.click("Hand it over")
+    wait(45s)
+    expect custody_of(tom, id) == "bo; ann to bo by sue" and tab.count(css("dialog")) == 0
+    expect tab.texts(css(".stats dd")) == ["$1,000.00", "$150.00"]
+  })
+}
+
+test "if a count comes in or it's canceled while she's choosing, she's told why it stays put" {
+  play(() => {
+    shift = new_shift()
+    id = start(shift)
+    tab = shift.sue.open_tab("/closings/{id}")
+    choose(tab, "bo")
+    why = each("only the cashier who sent it can recount", "count is final", "has been canceled")
+    press_behind(tab, "Hand it over", false, () => match why {
+      "count is final" => shift.ann.send(Server.counting.count(id, full_drawer()))
+      "has been canceled" => shift.sue.send(Server.review.cancel(seen_by(shift.sue, id), "Oops"))
+      else => count(shift, id)
+    })
+
+    expect tab.has_text(css("dialog"), why) and custody_of(shift.sue, id) == "ann"
+    tab.click("Close")
+    expect tab.is_visible("Hand to another cashier") == why.contains("recount")
+  })
+}
