@@ -58,7 +58,7 @@
 - A correction's reason can't be blank, and has up to 1,000 characters. The closing's record shows it with its correction. A correction before the first count needs none. Nor does one of the change alone, and a reason that's typed with that isn't kept.
 - Earlier amounts of change aren't kept. Her saved lists show what was left.
 - A drawer is handed to anyone who could be given a new one, apart from its present cashier. That needs no reason, and it can be handed on again, or back. The board, the history and the spreadsheet list it once, under whoever has it, with no mark.
-- A drawer that's handed over leaves its old cashier's list, and her page says that it's no longer hers. Whoever gets it starts with empty fields, even if she had typed in them before it was handed away.
+- A drawer that's handed over leaves its old cashier's list, and her page says that it's no longer hers. What she had typed is only quoted, to her alone. Whoever gets it starts with empty fields, even if it comes back to her.
 - A supervisor who hasn't seen the latest handover is stopped once before making hers, and shown it. She's stopped once before canceling too. A correction doesn't stop a handover.
 - The cashier's steps are called "Count", "Confirm" and "Set aside". The check form's buttons stay in view while its piles scroll.
 - Canceling needs a reason. That and the sign-off note are for supervisors only. A closing that's started again has a first count of its own, even for the same cashier.

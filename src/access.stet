@@ -24,11 +24,17 @@ pub fn may_give_a_drawer_to(tx: Tx, cashier_id: Str) -> Bool {
 
 // ## A cashier's own closings
 
-// Someone else's closing gets the same answer as one that doesn't exist.
+// Someone else's closing gets the same answer as one that doesn't exist, unless it was once hers.
 pub fn own_closing(db: State, user: User, id: Str) -> Closing {
   claim if succeeds { result.cashier_id == user.id }
 
-  if db.closings.get(id) is some(closing) and closing.cashier_id == user.id { return closing }
+  if db.closings.get(id) is some(closing) {
+    if closing.cashier_id == user.id { return closing }
+    if closing.handovers.any(it => it.from_id == user.id) {
+      fail calls.forbidden("This drawer is no longer yours. A supervisor has handed it to another cashier.")
+    }
+  }
+
   fail calls.not_found("That isn't one of your drawers.")
 }
 

@@ -29,7 +29,7 @@ pub data Outcome {
 
 pub type Step = count | recount(asked: List<Denomination>) | set_aside(Outcome) | canceled
 
-pub data Sheet { drawer: Text, started_at: Moment, step: Step }
+pub data Sheet { drawer: Text, started_at: Moment, handover_count: Int, step: Step }
 
 const listed_closings = 30
 
@@ -82,7 +82,12 @@ export query sheet(user: User, db: State, id: Text) -> Sheet {
     :count
   }
 
-  Sheet { drawer: closing.drawer, started_at: closing.started.at, step }
+  Sheet {
+    drawer: closing.drawer,
+    started_at: closing.started.at,
+    handover_count: closing.handovers.size,
+    step,
+  }
 }
 
 // Whether this is the step that she's at, with the lists that were saved with her count.

@@ -2,7 +2,10 @@
 import calls { Edit }
 import test_tabs { BrowserTab, css }
 import server/scenarios { wait }
+import ../share/cash { Denomination }
+import ./account { sign_in_by_form }
 import ./board { new_shift }
+import ./cashier_screens { enter }
 import ./corrections { correct_by_form, count, start }
 import ./handovers { custody_of, full_drawer, hand_over }
 import ./main { play }
@@ -146,5 +149,76 @@ test "if a count comes in or it's canceled while she's choosing, she's told why 
     expect tab.has_text(css("dialog"), why) and custody_of(shift.sue, id) == "ann"
     tab.click("Close")
     expect tab.is_visible("Hand to another cashier") == why.contains("recount")
+  })
+}
+
+const not_hers = "This drawer is no longer yours. A supervisor has handed it to another cashier."
+
+fn is_untouched(till: BrowserTab) -> Bool {
+  Denomination.all.all(it => till.value(it.label) == "") and till.texts(css("output")) == ["$0.00"]
+}
+
+test "her open page says that it's no longer hers, and Bo's fields are empty on her device" {
+  play(() => {
+    shift = new_shift()
+    id = start(shift)
+    till = shift.ann.open_tab("/count/{id}")
+    till.type("$20 bills", "40")
+    wait(2s)
+    moment = each("typing", "confirming", "sending")
+    if moment != "typing" { till.click("Finish count") }
+    if moment == "sending" {
+      press_behind(till, "Send it", false, () => hand_over(shift.sue, id, shift.bo_id))
+    } else {
+      hand_over(shift.sue, id, shift.bo_id)
+      wait(5s)
+    }
+
+    expect till.texts(css("h1")) == [not_hers] and till.count(css("dialog, input")) == 0
+    expect shift.ann.send(Server.counting.count(id, full_drawer())) fails e
+      and e.message == not_hers
+    expect shift.sue.send(Server.review.record(id)).first_count is none
+
+    till.click("Go to the closings")
+    expect till.has_text(css("main"), "You have nothing to count.")
+    till.click("Sign out")
+    sign_in_by_form(till, "bo", "a-password")
+    till.click("Count Lane 1")
+    expect is_untouched(till) and not till.screen().contains("“40”")
+  })
+}
+
+test "a drawer that's handed back has empty fields too, and then keeps her new typing" {
+  play(() => {
+    shift = new_shift()
+    id = start(shift)
+    till = shift.ann.open_tab("/count/{id}")
+    till.type("$20 bills", "40")
+    wait(2s)
+    has_heard = each(true, false)
+    if not has_heard { till.set_network(:offline) }
+    for to_id in [shift.bo_id, shift.ann_id] {
+      hand_over(shift.sue, id, to_id)
+      wait(5s)
+    }
+
+    till.set_network(:ok)
+    wait(10s)
+    expect is_untouched(till)
+    till.reload()
+    expect is_untouched(till)
+    till.type("$20 bills", "42")
+    wait(2s)
+    till.reload()
+    expect till.value("$20 bills") == "42"
+  })
+}
+
+test "a cashier who never had the drawer isn't told that it exists" {
+  play(() => {
+    (shift, (cy, _)) = (new_shift(), invited("cy"))
+    id = start(shift)
+    hand_over(shift.sue, id, shift.bo_id)
+    expect cy.open_tab("/count/{id}").texts(css("h1")) == ["That isn't one of your drawers."]
   })
 }

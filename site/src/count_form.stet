@@ -20,7 +20,8 @@ table heading(kind: Kind) -> Str {
 
 pub type Round = count | recount | check
 
-pub view CountForm(round: Round, denominations: List<Denomination>, on.send: Tally) {
+// What's typed is kept on the device under `draft_name`.
+pub view CountForm(round: Round, draft_name: Str, denominations: List<Denomination>, on.send: Tally) {
   var draft = Draft.of(no_entries)
   live so_far = Tally.from(it => entered(@draft[Int(it)].pieces))
 
@@ -40,7 +41,7 @@ pub view CountForm(round: Round, denominations: List<Denomination>, on.send: Tal
   <form
     class="count"
     edits={edit @draft}
-    key={round.name}
+    key={draft_name}
     on.submit={if await send(form) { form.reset() }}
   >
     <PileFields
@@ -49,7 +50,7 @@ pub view CountForm(round: Round, denominations: List<Denomination>, on.send: Tal
       entries={edit @draft}
       on.done={Window.focus("send")}
     />
-    <drafts.Autosave name={round.name}/>
+    <drafts.Autosave name={draft_name}/>
     <div class="card count-bar">
       <p>"Your {round.name} so far " <output>{dollars(@so_far.total())}</output></p>
       <button id="send" class="primary">"Finish {round.name}"</button>

@@ -23,7 +23,9 @@ view SheetScreen(id: Text) at "/count/{id}" in Shell {
         "Count every pile, and enter how many pieces it has. You'll see the expected total once your count is final."
       </p>
       <CountForm
+        key={@sheet.handover_count}
         round={:count}
+        draft_name={count_draft_name(@sheet.handover_count)}
         denominations={Denomination.all}
         on.send={
           await Server.counting.count(id, value)
@@ -37,6 +39,7 @@ view SheetScreen(id: Text) at "/count/{id}" in Shell {
       </p>
       <CountForm
         round={:recount}
+        draft_name="recount"
         denominations={asked}
         on.send={
           await Server.counting.recount(id, value)
@@ -50,6 +53,11 @@ view SheetScreen(id: Text) at "/count/{id}" in Shell {
       <a href="/">"Back to your drawers"</a>
     }
   }
+}
+
+// A drawer that's handed back has been in other hands, so what she typed before mustn't return.
+fn count_draft_name(handover_count: Int) -> Text {
+  if handover_count == 0 { "count" } else { "count after handover {handover_count}" }
 }
 
 fn recount_subject(asked: [Denomination]) -> Text {
