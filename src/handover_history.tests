@@ -1,0 +1,89 @@
+// A drawer that has been handed over, from its new cashier's count to the history.
+import test_tabs { css }
+import server/scenarios { TestClient, wait }
+import ./account { signed_in }
+import ./board { new_shift }
+import ./cashier_screens { enter }
+import ./check_screens { her_change }
+import ./corrections { history_rows, spreadsheet_rows, start }
+import ./handovers { full_drawer, hand_over }
+import ./main { play, play_on }
+import ./people { id_of }
+
+with scenarios, test_tabs
+
+// Ann has Lane 1, with nothing counted. Sue hands it to Bo, who closes it.
+fn expect_closed_by_bo(sue: TestClient, ann: TestClient, bo: TestClient) {
+  (tab, anns, bos) = (sue.open_tab("/"), ann.open_tab("/"), bo.open_tab("/"))
+  expect anns.is_visible("Count Lane 1")
+  tab.click("Lane 1")
+  tab.click("Hand to another cashier")
+  tab.type("New cashier", "bo")
+  tab.click("Hand it over")
+  wait(5s)
+  expect not anns.screen().contains("Lane 1")
+  tab.visit("/")
+  expect tab.texts(css(".tile > p")).map(it => Text(it.cut(' ').0)) == ["bo"]
+
+  bos.click("Count Lane 1")
+  enter(bos, full_drawer())
+  bos.click("Finish count")
+  bos.click("Send it")
+  expect bos.texts(css(".tray h2")) == ["Leave in the drawer $150.00", "Deposit $890.00"]
+  expect bos.texts(css("#change .pile")) == her_change
+  expect bos.texts(css("#deposit .pile")) == ["$20 bills × 42 $840.00", "$10 bills × 5 $50.00"]
+
+  expect history_rows(tab) == ["Balanced|$890.00|"]
+  expect tab.texts(css("#closings tbody tr > :nth-child(3)")) == ["bo"]
+  expect tab.texts(css("#cashiers tbody :is(td, th)")) == ["bo", "1", "1", "$0.00", "$0.00"]
+  expect spreadsheet_rows(tab)[1..]
+    == ["2027-03-01,Lane 1,bo,To review,1040.00,1040.00,0.00,890.00,,,,"]
+}
+
+test "a drawer that's handed over is listed once, under the cashier who counted it, with no mark" {
+  set_time_limit(120s)
+  play(() => {
+    shift = new_shift()
+    _ = start(shift)
+    expect_closed_by_bo(shift.sue, shift.ann, shift.bo)
+  })
+}
+
+// The last build without handovers wrote these files, once Sue had given Ann Lane 1.
+const old_spare: [u8] = embed "../test/before_handovers/state.0"
+const old_data: [u8] = embed "../test/before_handovers/state.1"
+const old_end: [u8] = embed "../test/before_handovers/state.end"
+
+test "so is one that was saved before there were handovers" {
+  set_time_limit(120s)
+  files: [(Str, [u8])] = [
+    ("data/state.0", old_spare),
+    ("data/state.1", old_data),
+    ("data/state.end", old_end),
+  ]
+  play_on(files, () => {
+    wait(1h)
+    expect_closed_by_bo(signed_in("sue"), signed_in("ann"), signed_in("bo"))
+  })
+}
+
+test "a drawer that's handed over after midnight stays in the month that it was started" {
+  set_time_limit(120s)
+  play(() => {
+    bo_id = copy new_shift().bo_id
+    wait(30 * 24h + 14h + 50m)
+    sue = signed_in("sue")
+    id = sue.send(Server.board.start("Lane 1", id_of(sue, "ann"), 1_040, 150))
+    wait(20m)
+    hand_over(sue, id, bo_id)
+    tab = sue.open_tab("/closings/{id}")
+    expect tab.texts(css(".timeline small")).map(it => it.replace("\u{202f}", " "))
+      == ["Mar 31, 2027, 11:50 PM", "Apr 1, 2027, 12:10 AM"]
+
+    tab.click("History")
+    expect tab.texts(css("h1")) == ["April 2027"]
+    expect tab.is_visible("No closing was started in this month.")
+    tab.click("Earlier month")
+    expect spreadsheet_rows(tab)[1..] == ["2027-03-31,Lane 1,bo,Counting,,,,,,,,"]
+  })
+}
