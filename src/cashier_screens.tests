@@ -78,7 +78,7 @@ test "she recounts the piles that could explain a difference, and sees it only a
     enter(tab, miscounted(:twenty, 30))
     send(tab, "count")
     expect tab.texts(css(".pile label")) == ["$20 bills", "$10 bills", "Quarter rolls"]
-    expect tab.value("$20 bills") == "" and tab.texts(css("[aria-current=step]")) == ["Check"]
+    expect tab.value("$20 bills") == "" and tab.texts(css("[aria-current=step]")) == ["Confirm"]
     expect not ["1146.92", "1,146.92", "114692"].any(it => tab.received_text().contains(it))
 
     enter(tab, tally([(:twenty, 30), (:ten, 13), (:quarter_roll, 1)]))

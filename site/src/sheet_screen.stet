@@ -73,7 +73,7 @@ view Progress(step: Step) {
   }
 
   <ol class="progress" aria-label="Steps">
-    for i, label in ["Count", "Check", "Set aside"] key i {
+    for i, label in ["Count", "Confirm", "Set aside"] key i {
       <li aria-current={if i == @current { "step" }} class.done={i < @current}>
         {label}
       </li>
