@@ -91,8 +91,13 @@ h1 .badge { vertical-align: middle; letter-spacing: normal }
   .review :is(th, td) { padding-inline: 0.25rem; font-size: 0.8125rem }
 }
 .checked-lists { margin-bottom: 2rem }
-.checking { width: 72rem }
+
+/* A field that's partly in view isn't scrolled to, so the scroll padding is the buttons and a whole field. */
+.checking { width: 72rem; padding-bottom: 0; scroll-padding-bottom: 9rem }
 .checking form { max-width: none }
+.checking footer { position: sticky; bottom: 0; padding-bottom: 1rem; background: var(--popover) }
+.checking footer + * { margin-bottom: 1rem }
+
 .explanations ul { margin: 0.5rem 0 0; padding-inline-start: 1.25rem; list-style: disc }
 .note { margin: 0; padding: 0.5rem 1rem; border-inline-start: 3px solid var(--primary); color: inherit; white-space: pre-wrap; overflow-wrap: anywhere }
 .note small { color: var(--muted-foreground) }

@@ -161,6 +161,27 @@ test "each field of a check is saved under its own denomination, and the next ch
   })
 }
 
+test "the form's buttons stay in view, and never cover the field that she's in" {
+  set_time_limit(120s)
+  play(() => {
+    shift = new_shift()
+    tab = shift.sue.open_tab("/closings/{forty_short(shift)}")
+    (width, height) = each((1_280, 800), (390, 660))
+    tab.resize(width, height)
+    tab.click("Check the cash")
+    for label in Denomination.all.map(it => it.label) + [reason_field] {
+      expect tab.is_focused(label)
+      (frame, field) = (tab.bounding_box(css("dialog")), tab.bounding_box(label))
+      expect field.y + field.height <= tab.bounding_box(css("dialog footer")).y
+      for button in [tab.bounding_box("Cancel"), tab.bounding_box("Save check")] {
+        expect button.y + button.height <= min(frame.y + frame.height, F64(height))
+      }
+
+      tab.press("enter")
+    }
+  })
+}
+
 // Sue's check comes in while this page is open, which may not have heard of it by the next click.
 fn check_behind(tab: BrowserTab, shift: Shift, id: Str, has_heard: Bool) {
   if not has_heard { tab.set_network(:offline) }
