@@ -31,7 +31,9 @@ pub fn own_closing(db: State, user: User, id: Str) -> Closing {
   if db.closings.get(id) is some(closing) {
     if closing.cashier_id == user.id { return closing }
     if closing.handovers.any(it => it.from_id == user.id) {
-      fail calls.forbidden("This drawer is no longer yours. A supervisor has handed it to another cashier.")
+      fail calls.forbidden(
+        "This drawer is no longer yours. A supervisor has handed it to another cashier."
+      )
     }
   }
 

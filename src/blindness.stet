@@ -90,8 +90,7 @@ pub fn promotion_reveals_no_hidden_total(
   Arguments { id, from, before, typed, seen, custody, cashier_id, found, note, .. } = sent
   match call {
     :open_closings => is_alike(db, hidden_id, other, (edit it) => board.open_closings(staff, it))
-    :between =>
-      is_alike(db, hidden_id, other, (edit it) => history.between(staff, it, from, before))
+    :between => history_reveals_no_hidden_total(db, staff, from, before, hidden_id, other)
     :record => is_alike(db, hidden_id, other, (edit it) => review.record(staff, it, id))
     :correct => is_alike(
       db,
@@ -124,6 +123,23 @@ pub fn promotion_reveals_no_hidden_total(
       (edit it) => review.cancel(staff, edit it, edit tx, seen, note),
     )
   }
+}
+
+// This case takes the longest search, which doesn't finish if it's made together with the others.
+fn history_reveals_no_hidden_total(
+  db: State,
+  staff: Staff,
+  from: Moment,
+  before: Moment,
+  hidden_id: Text,
+  other: Private<Expected>,
+) -> ProofOnly<Bool> fails nothing {
+  proved require db.closings.row(hidden_id) is some(hidden)
+    and hidden.cashier_id == staff.id
+    and hidden.final_count is none
+  claim result
+
+  is_alike(db, hidden_id, other, (edit it) => history.between(staff, it, from, before))
 }
 
 // A first count gets the same reply whatever the total is. What it saves is the same too, unless

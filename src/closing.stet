@@ -42,8 +42,8 @@ pub data Closing {
   final_count: FinalCount? = none,
   cashier_note: Note = "",
   ending: Ending? = none,
-  checks: List<Check> = [],  // oldest first
-  handovers: List<Handover> = [],  // oldest first
+  checks: List<Check> = [],              // oldest first
+  handovers: List<Handover> = [],        // oldest first
   change_corrected_by: List<Text> = [],  // each correction's author, so that they never count it
 }
 

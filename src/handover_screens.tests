@@ -5,7 +5,6 @@ import server/scenarios { wait }
 import ../share/cash { Denomination }
 import ./account { sign_in_by_form }
 import ./board { new_shift }
-import ./cashier_screens { enter }
 import ./corrections { correct_by_form, count, start }
 import ./handovers { custody_of, full_drawer, hand_over }
 import ./main { play }

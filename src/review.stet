@@ -93,6 +93,18 @@ export query record(staff: Staff, db: State, id: Text) -> Record {
       }
   }
 
+  claim if succeeds {
+    db.closings.row(id) is some(saved)
+      and result.custody.handover_count == saved.handovers.size
+      and result.handovers.size == saved.handovers.size
+      and every i, made in saved.handovers {
+        result.handovers[i].from == account.name_of(db, made.from_id)
+          and result.handovers[i].to == account.name_of(db, made.to_id)
+          and result.handovers[i].by == account.name_of(db, made.by.person_id)
+          and result.handovers[i].at == made.by.at
+      }
+  }
+
   (closing, expected) = access.supervised(db, staff, id)
   Record {
     standing: standing(id, closing, expected),
@@ -223,6 +235,38 @@ export mutation hand_over(
   seen: Seen<Custody>,
   cashier_id: Text,
 ) {
+  // It goes to the cashier that she chose, after the handovers that she has seen, and nothing else
+  // changes.
+  claim if succeeds {
+    (old db).closings.row(seen.value.id) is some(was)
+      and was.handovers.size == seen.value.handover_count
+      and db.closings.row(seen.value.id) is some(saved)
+      and saved.handovers.last() is some(added)
+      and (added.from_id, added.to_id) == (was.cashier_id, cashier_id)
+      and (added.by.person_id, added.by.at) == (tx.user_id, tx.now)
+      and saved == Closing { ..was, cashier_id, handovers: saved.handovers }
+      and saved.handovers == was.handovers + [added]
+      and db.closings.differs_only_at(old db.closings, seen.value.id)
+  }
+
+  claim every id: Text { identical(db.expected.row(id), (old db).expected.row(id)) }
+
+  // She may review it, by the same test as `record`.
+  claim if succeeds {
+    (old db).closings.row(seen.value.id)?.cashier_id != staff.id
+      and not access.has_drawer_to_count(old db, staff.id)
+  }
+
+  // Nobody is left to answer for another's count, or given a total that they typed themselves.
+  claim if succeeds {
+    db.closings.row(seen.value.id) is some(saved)
+      and saved.first_count is none
+      and saved.final_count is none
+      and access.saved_totals(db, seen.value.id) is some(totals)
+      and totals.latest.entered.person_id != cashier_id
+      and every figure in totals.earlier { figure.entered.person_id != cashier_id }
+  }
+
   id = seen.value.id
   (closing, expected) = access.supervised_in(db, staff, tx, id)
   if closing.stage().why_not_handed_over() is some(why) { fail calls.invalid(why) }

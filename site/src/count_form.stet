@@ -21,7 +21,12 @@ table heading(kind: Kind) -> Str {
 pub type Round = count | recount | check
 
 // What's typed is kept on the device under `draft_name`.
-pub view CountForm(round: Round, draft_name: Str, denominations: List<Denomination>, on.send: Tally) {
+pub view CountForm(
+  round: Round,
+  draft_name: Str,
+  denominations: List<Denomination>,
+  on.send: Tally,
+) {
   var draft = Draft.of(no_entries)
   live so_far = Tally.from(it => entered(@draft[Int(it)].pieces))
 
