@@ -60,8 +60,9 @@ refused "would_match" '"sheet", "would_match"]' stet test src/blindness.tests
 sed -i -e 's/^pub type CashierCall = /&would_match | /' \
   -e 's/^    :mine => .*/&\n    :would_match => is_alike(db, hidden_id, other, (edit it) => counting.would_match(user, edit it, edit tx, id, again))/' \
   src/blindness.stet
+# This searches as long as the gate does. The quick search may give up before it finds the guess.
 refused "would_match, once it has a case in the proof" "call = :would_match" \
-  stet prove cashier_calls_ignore_hidden_total
+  stet prove --thorough cashier_calls_ignore_hidden_total
 
 plant preview "$to_count" "$(dry_run balances counting.count)"
 refused "would_match, renamed in a new file" "never uses count" stet check
