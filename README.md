@@ -1,6 +1,6 @@
 # Cash Drawer Closing Guide
 
-A closing-time app for a grocery. A supervisor enters what each drawer should hold and how much change to leave. The cashier counts it blind, recounts the piles that could explain a difference, and gets lists of what to leave and what to deposit. The supervisor reviews every count, may check the cash herself, and signs it off, and each month's closings can be downloaded as a spreadsheet. The history marks any that were corrected or canceled after their count, or changed by a check. NOTES.md has the rules.
+A closing-time app for a grocery. A supervisor enters what each drawer should hold and how much change to leave. The cashier counts it blind, recounts the piles that could explain a difference, and gets lists of what to leave and what to deposit. Until a count is sent, the supervisor can hand the drawer to another cashier. She reviews every count, may check the cash herself, and signs it off, and each month's closings can be downloaded as a spreadsheet. The history marks any that were corrected or canceled after their count, or changed by a check. NOTES.md has the rules.
 
 ## Starting it
 
@@ -20,15 +20,16 @@ These hold for every input. They're about the server, and take Stet's store and 
 - **A count that has been sent never changes,** and only the drawer's cashier can send one. A first count is final at once just when it matches.
 - **She's asked to recount just the piles that could explain the difference:** those where one slip would, or else two, or else the whole drawer. src/slips.stet says what a slip is, apart from the code that searches, and no other list can be saved. If the drawer holds what it should and she made one slip, that pile is asked for. If she made two, both are, unless they look like one slip or none (src/recount.stet).
 - **She gets one guess at the total.** Only the first count can ask what to recount. It asks once, about the numbers that she sent, and then always saves them: it can't refuse, panic or roll back afterward (src/main.stet, src/counting.stet). "Free guesses", below, says what keeps new code to that.
-- **Until her count is final, the piles to recount are all that she learns of the total.** With any other total saved, her list, her sheet, her count, her recount and her note get the same reply or refusal, and save the same things. So do the board, the history and the review's five calls, once she's been promoted. That holds for a canceled closing too (src/blindness.stet). The compiler checks that no other export can open a total. The proof doesn't cover how long a reply takes, or what a supervisor tells her. Nor does it limit what she can work out from the piles, and **the recount is a hint:** it tells her that she's off, and often by exactly how much. For one ordinary drawer, 15 of the 27 lists that a single slip can bring fit just one such difference.
+- **Until her count is final, the piles to recount are all that she learns of the total.** With any other total saved, her list, her sheet, her count, her recount and her note get the same reply or refusal, and save the same things. So do the board, the history and the review's six calls, once she's been promoted. That holds for a canceled closing too (src/blindness.stet). The compiler checks that no other export can open a total. The proof doesn't cover how long a reply takes, or what a supervisor tells her. Nor does it limit what she can work out from the piles, and **the recount is a hint:** it tells her that she's off, and often by exactly how much. For one ordinary drawer, 15 of the 27 lists that a single slip can bring fit just one such difference.
 - **Someone who has a drawer to count is shown nobody else's total,** even once she's promoted. So she can't read hers in a closing that it replaced (src/access.stet).
 - **Only a supervisor who isn't its cashier starts, signs off or cancels a closing, or enters its total or its change.** A closing starts with the amounts that were entered, and earlier totals are kept. Only a final count is signed off, with a note if its checked count is off, and only against the total, the checks and the cashier's note that the supervisor saw. It can't be canceled, and canceling any other needs a reason. A closing is never deleted, and never changes once it has ended. Nobody's name is ever removed.
+- **A handover changes a closing's cashier and nothing else,** so its total, its change, its name and its starting time stay as they were. Only a supervisor who may review the closing makes one, before any count is sent or it's canceled, and only if the request names the latest handover. It goes to the person who was chosen, and never to one who is on record as entering its total or correcting its change. No closing changes cashier without a handover that says from whom, to whom and by whom, and none is ever changed or removed (src/review.stet, src/closing_rules.stet).
 - **Once a count has been sent, its total is never corrected without a reason** that isn't blank. The reason that's saved is the one that was given, and it stays on record.
 - **A check changes nothing that the cashier sent or was given, and is never changed or removed.** Only a supervisor who isn't its cashier adds one, while the closing waits for review, and only if the request names the latest check. It has at least one pile, and saves the piles and the reason that were sent. It replaces those piles of the checked count and no others, and changes none without a reason that isn't blank (src/review.stet, src/closing.stet).
 - **After a check, the change and the deposit add up to the checked count,** for every denomination. The change is never more than was asked for, and no other choice of those pieces comes closer. It stays as it stood whenever that's true of it, and is otherwise what a count of those pieces would get (src/review.stet, src/change.stet).
 - **Her sheet has the checked total, and just the piles that now differ from hers.** It says that her lists are replaced just when a pile or a list differs (src/check_report.stet).
 - **The history marks just the right closings.** One that it lists is "Corrected after count" just when its count is final and a correction came after its first count, and it then gives the total that the first such correction replaced. No later correction changes that, even by putting it back. It's "Canceled after count" just when it was canceled with a first count in. It's "Changed by check" just when some check changed a pile, even if a later one put it back, and it then gives the cashier's own final total. Without that mark, the checked count is hers, pile for pile (src/history.stet, src/summaries.stet, src/closing.stet). That holds for a reader who may see other people's totals, and it's only tested that everyone else is refused.
-- **A supervisor reviews what was saved.** The record has both counts, the checked count and its lists, and every total and check with its reason. Any figures that are listed for a closing are worked out from its checked count and its total (src/review.stet, src/summaries.stet).
+- **A supervisor reviews what was saved.** The record has both counts, the checked count and its lists, every total and check with its reason, and every handover with its people and its time. Any figures that are listed for a closing are worked out from its checked count and its total (src/review.stet, src/summaries.stet).
 
 The rules about saved data are proved for every mutation, and also checked on each write (src/state.stet, src/closing_rules.stet). They're about changes, so they don't look back at rows that an earlier release saved.
 
@@ -50,27 +51,28 @@ These are checked on each write and tested, but aren't proved.
 - Only a supervisor can set someone else's name.
 
 ## What's only tested
-- Everything on the page: that each field is sent under its own denomination, that the lists are drawn and printed as they came, that a supervisor who has missed a check is stopped just once and keeps her typing, the history's totals, its marks and filters, and the spreadsheet.
+- Everything on the page: that each field is sent under its own denomination, that the lists are drawn and printed as they came, that a supervisor who has missed a check or a handover is stopped just once and keeps her typing, that a drawer which is handed over starts with empty fields, that the check form's buttons stay in view, the history's totals, its marks and filters, and the spreadsheet.
 - That a cashier never sees a check's reason, or a correction's once her count is final, by tests with two reasons.
 - Whose name is shown with a check, and that a check which agrees needs no reason.
 - That a correction before the count, or of the change alone, needs no reason and leaves no mark.
 - That closings saved before there were reasons still open and get their marks, on files that the earlier build wrote. Their corrections have only a time to go by, so one can be marked wrongly if it tied with the count or the clock was set back between them.
-- That closings saved before there were checks still open and can be checked, on files that the earlier build wrote.
+- That closings saved before there were checks or handovers still open, and can be checked or handed over, on files that the earlier builds wrote.
+- That a drawer which is handed over is listed once, under its new cashier, that its old cashier is told, and that a missed handover stops a cancellation.
 - What each denomination is worth, and adding up a count. The proofs use the same code for those.
 - That no route gives a total away. A test plays a closing with two different totals, and compares all that a cashier is sent. It does so before her count and during her recount, with and without a promotion, and with and without a cancellation whose reason names the total. It leaves out a recount that's accepted, which makes her count final. It finds a new route by itself, but skips one that takes a count, with only a note, until a call is added to it.
-- That a supervisor's valid changes are accepted, that a correction saves what was typed, and that only cashiers are given drawers.
+- That a supervisor's valid changes are accepted, that a correction saves what was typed, and that only cashiers who work here are given or handed drawers.
 - That no closing is missing from her list, the board or the history, and the explanations that a supervisor is shown.
 - Which pieces are preferred as change.
-- That no request gets a 500, by a search with generated requests. It doesn't manage to save a check, sign off, cancel, withdraw an invitation or set a password.
+- That no request gets a 500, by a search with generated requests. It doesn't manage to save a check or a handover, sign off, cancel, withdraw an invitation or set a password.
 - Accounts and roles, and what happens with stale screens, races, lost replies and restarts. Each race is tried in about ten orders.
 
 ## Finding your way
 src/ is the server, site/ is the page, and share/ has the money types that both use. Start at src/closing.stet, then read src/access.stet for who may see what, src/counting.stet for the cashier's side and src/review.stet for the supervisor's.
 
-The page uses Stet's look, data_table, dialog, toasts, combobox, relative_time, avatar and icons. The count and check forms and the two tick lists are form fields, so they aren't data tables: data_table's grid edits one cell at a time, and a cashier needs large fields that are always open.
+The page uses Stet's look, data_table, dialog, toasts, combobox, relative_time, avatar and icons. The count and check forms and the two tick lists are form fields, so they aren't data tables: data_table's grid edits one cell at a time, and a cashier needs large fields that are always open. A cashier is chosen from a plain select and not a combobox, since a store has few and nothing else may be typed.
 
 ## Putting it online
-Stet's pages are experimental, and `stet doc KNOWN.pages` lists their known bugs. A build from before checks refuses what this one saves, so back up before you upgrade.
+Stet's pages are experimental, and `stet doc KNOWN.pages` lists their known bugs. A build from before handovers refuses what this one saves, so back up before you upgrade.
 
 For a hosting service, run `stet release --verify --target x86_64-linux-gnu` and then `stet deploy docker`, which adds a Dockerfile and out/backup. Ship everything in out/, and give it these settings. `stet doc DEPLOY BACKUPS` has the rest.
 - HOST=0.0.0.0 serves other machines, and PORT is 8080 by default. HOSTS lists the names that people call it by, separated by commas, such as closing.example.com or a router's nas.lan or nas.fritz.box. The server refuses any other, apart from an address or a local name such as localhost.
