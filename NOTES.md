@@ -59,6 +59,7 @@
 - Earlier amounts of change aren't kept. Her saved lists show what was left.
 - A drawer is handed to anyone who could be given a new one, apart from its present cashier. That needs no reason, and it can be handed on again, or back. The board, the history and the spreadsheet list it once, under whoever has it, with no mark.
 - A drawer that's handed over leaves its old cashier's list, and her page says that it's no longer hers. What she had typed is only quoted, to her alone. Whoever gets it starts with empty fields, even if it comes back to her.
+- Someone whose drawer was handed away sent no count, so if she's promoted she may review it like any other supervisor.
 - A supervisor who hasn't seen the latest handover is stopped once before making hers, and shown it. She's stopped once before canceling too. A correction doesn't stop a handover.
 - The cashier's steps are called "Count", "Confirm" and "Set aside". The check form's buttons stay in view while its piles scroll.
 - Canceling needs a reason. That and the sign-off note are for supervisors only. A closing that's started again has a first count of its own, even for the same cashier.

@@ -20,10 +20,10 @@ These hold for every input. They're about the server, and take Stet's store and 
 - **A count that has been sent never changes,** and only the drawer's cashier can send one. A first count is final at once just when it matches.
 - **She's asked to recount just the piles that could explain the difference:** those where one slip would, or else two, or else the whole drawer. src/slips.stet says what a slip is, apart from the code that searches, and no other list can be saved. If the drawer holds what it should and she made one slip, that pile is asked for. If she made two, both are, unless they look like one slip or none (src/recount.stet).
 - **She gets one guess at the total.** Only the first count can ask what to recount. It asks once, about the numbers that she sent, and then always saves them: it can't refuse, panic or roll back afterward (src/main.stet, src/counting.stet). "Free guesses", below, says what keeps new code to that.
-- **Until her count is final, the piles to recount are all that she learns of the total.** With any other total saved, her list, her sheet, her count, her recount and her note get the same reply or refusal, and save the same things. So do the board, the history and the review's six calls, once she's been promoted. That holds for a canceled closing too (src/blindness.stet). The compiler checks that no other export can open a total. The proof doesn't cover how long a reply takes, or what a supervisor tells her. Nor does it limit what she can work out from the piles, and **the recount is a hint:** it tells her that she's off, and often by exactly how much. For one ordinary drawer, 15 of the 27 lists that a single slip can bring fit just one such difference.
+- **Until her count is final, the piles to recount are all that she learns of the total.** With any other total saved, her list, her sheet, her count, her recount and her note get the same reply or refusal, and save the same things. So do the board, the history and the review's six calls, once she's been promoted. That holds for a canceled closing too, but not for a drawer that has been handed to someone else, which is no longer hers to count (src/blindness.stet). The compiler checks that no other export can open a total. The proof doesn't cover how long a reply takes, or what a supervisor tells her. Nor does it limit what she can work out from the piles, and **the recount is a hint:** it tells her that she's off, and often by exactly how much. For one ordinary drawer, 15 of the 27 lists that a single slip can bring fit just one such difference.
 - **Someone who has a drawer to count is shown nobody else's total,** even once she's promoted. So she can't read hers in a closing that it replaced (src/access.stet).
 - **Only a supervisor who isn't its cashier starts, signs off or cancels a closing, or enters its total or its change.** A closing starts with the amounts that were entered, and earlier totals are kept. Only a final count is signed off, with a note if its checked count is off, and only against the total, the checks and the cashier's note that the supervisor saw. It can't be canceled, and canceling any other needs a reason. A closing is never deleted, and never changes once it has ended. Nobody's name is ever removed.
-- **A handover changes a closing's cashier and nothing else,** so its total, its change, its name and its starting time stay as they were. Only a supervisor who may review the closing makes one, before any count is sent or it's canceled, and only if the request names the latest handover. It goes to the person who was chosen, and never to one who is on record as entering its total or correcting its change. No closing changes cashier without a handover that says from whom, to whom and by whom, and none is ever changed or removed (src/review.stet, src/closing_rules.stet).
+- **A handover changes a closing's cashier and nothing else,** so its total, its change, its name and its starting time stay as they were. Only a supervisor who may review the closing makes one, while it has no count and isn't canceled, and only if the request names the latest handover. It goes to the person who was chosen, and never to one who is on record as entering its total or correcting its change. No closing changes cashier without a handover that says from whom, to whom and by whom, and none is ever changed or removed (src/review.stet, src/closing_rules.stet).
 - **Once a count has been sent, its total is never corrected without a reason** that isn't blank. The reason that's saved is the one that was given, and it stays on record.
 - **A check changes nothing that the cashier sent or was given, and is never changed or removed.** Only a supervisor who isn't its cashier adds one, while the closing waits for review, and only if the request names the latest check. It has at least one pile, and saves the piles and the reason that were sent. It replaces those piles of the checked count and no others, and changes none without a reason that isn't blank (src/review.stet, src/closing.stet).
 - **After a check, the change and the deposit add up to the checked count,** for every denomination. The change is never more than was asked for, and no other choice of those pieces comes closer. It stays as it stood whenever that's true of it, and is otherwise what a count of those pieces would get (src/review.stet, src/change.stet).
@@ -69,7 +69,7 @@ These are checked on each write and tested, but aren't proved.
 ## Finding your way
 src/ is the server, site/ is the page, and share/ has the money types that both use. Start at src/closing.stet, then read src/access.stet for who may see what, src/counting.stet for the cashier's side and src/review.stet for the supervisor's.
 
-The page uses Stet's look, data_table, dialog, toasts, combobox, relative_time, avatar and icons. The count and check forms and the two tick lists are form fields, so they aren't data tables: data_table's grid edits one cell at a time, and a cashier needs large fields that are always open. A cashier is chosen from a plain select and not a combobox, since a store has few and nothing else may be typed.
+The page uses Stet's look, data_table, dialog, toasts, combobox, relative_time, avatar and icons. The count and check forms and the two tick lists are form fields, so they aren't data tables: data_table's grid edits one cell at a time, and a cashier needs large fields that are always open. A cashier is chosen from a plain select and not a combobox, since a store has too few to search.
 
 ## Putting it online
 Stet's pages are experimental, and `stet doc KNOWN.pages` lists their known bugs. A build from before handovers refuses what this one saves, so back up before you upgrade.
