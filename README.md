@@ -13,23 +13,31 @@ Open http://127.0.0.1:8081, sign in as that manager, and invite cashiers and sup
     slow/free_guesses.sh                                       # after main.stet's claims change
 
 ## What's proved
-These hold for every input. They're about the server, and take Stet's store and sign-in on trust. They say nothing of a call that panics, unless that's mentioned.
+These hold for every input. They're about the server and not the page, and take Stet's store and sign-in on trust. They say nothing of a call that panics, unless that's mentioned. "She" is the cashier. A closing's "checked count" is her final count, with any piles that a supervisor has checked in place of hers.
 
 - **The numbers that are saved are the ones she sent.** A count or a recount is accepted just when it's her drawer and that step is due. A recount replaces the piles that were asked for, and no others. Her list has only her own drawers, and her sheet gives the lists that were saved with her count (src/counting.stet).
 - **Her change and deposit add up to what she sent,** for every denomination. The change is never more than was asked for, and no other choice of the counted pieces comes closer, so it's exact whenever they allow. That's proved from her count through to her sheet (src/from_count_to_lists.stet, src/change.stet).
 - **A count that has been sent never changes,** and only the drawer's cashier can send one. A first count is final at once just when it matches.
-- **She's asked to recount just the piles that could explain the difference:** those where one slip would, or else two, or else the whole drawer. src/slips.stet says what a slip is, apart from the code that searches, and no other list can be saved. If the drawer holds what it should and she made one slip, that pile is asked for. If she made two, both are, unless they look like one slip or none (src/recount.stet).
-- **She gets one guess at the total.** Only the first count can ask what to recount. It asks once, about the numbers that she sent, and then always saves them: it can't refuse, panic or roll back afterward (src/main.stet, src/counting.stet). "Free guesses", below, says what keeps new code to that.
-- **Until her count is final, the piles to recount are all that she learns of the total.** With any other total saved, her list, her sheet, her count, her recount and her note get the same reply or refusal, and save the same things. So do the board, the history and the review's six calls, once she's been promoted. That holds for a canceled closing too, but not for a drawer that has been handed to someone else, which is no longer hers to count (src/blindness.stet). The compiler checks that no other export can open a total. The proof doesn't cover how long a reply takes, or what a supervisor tells her. Nor does it limit what she can work out from the piles, and **the recount is a hint:** it tells her that she's off, and often by exactly how much. For one ordinary drawer, 15 of the 27 lists that a single slip can bring fit just one such difference.
+- **She's asked to recount just the piles that could explain the difference:** those where one slip would, or else two, or else the whole drawer. A slip is a miscount, swapped digits or a skipped pile, as src/slips.stet defines them. If the drawer holds what it should and she made one slip, that pile is asked for. If she made two, both are, unless they look like one slip or none (src/recount.stet).
+- **She gets one guess at a closing's total.** She only learns what to recount by sending her first count, and that count is then always saved: the server can't refuse, panic or roll back afterward (src/main.stet, src/counting.stet). A closing that's canceled and started again gives her another guess. "Free guesses", below, says what keeps new code to that.
+- **Until her count is final, the piles to recount are all that the server tells her of the total.** Whatever the total is, her calls get the same replies and save the same things, apart from those piles. That holds even if she's promoted or the closing is canceled (src/blindness.stet). The compiler checks that no call outside that proof can read a total. The proof has three limits:
+  - **The recount is a hint.** It tells her that she's off, and often by exactly how much. For one ordinary drawer, 15 of the 27 lists that a single slip can bring fit just one such difference.
+  - It holds only while the drawer is hers. A supervisor who has seen the total can be demoted, and then handed that drawer.
+  - It doesn't cover how long a reply takes, or what a supervisor tells her.
 - **Someone who has a drawer to count is shown nobody else's total,** even once she's promoted. So she can't read hers in a closing that it replaced (src/access.stet).
-- **Only a supervisor who isn't its cashier starts, signs off or cancels a closing, or enters its total or its change.** A closing starts with the amounts that were entered, and earlier totals are kept. Only a final count is signed off, with a note if its checked count is off, and only against the total, the checks and the cashier's note that the supervisor saw. It can't be canceled, and canceling any other needs a reason. A closing is never deleted, and never changes once it has ended. Nobody's name is ever removed.
-- **A handover changes a closing's cashier and nothing else,** so its total, its change, its name and its starting time stay as they were. Only a supervisor who may review the closing makes one, while it has no count and isn't canceled, and only if the request names the latest handover. It goes to the person who was chosen, and never to one who is on record as entering its total or correcting its change. No closing changes cashier without a handover that says from whom, to whom and by whom, and none is ever changed or removed (src/review.stet, src/closing_rules.stet).
+- **Only a supervisor who isn't its cashier starts, signs off or cancels a closing, or enters its total or its change.** A closing starts with the amounts that were entered, and earlier totals are kept.
+- **Only a final count is signed off,** with a note if its checked count is off. It's refused unless the supervisor's page has the latest total, check and cashier's note. Stopping a supervisor who may have overlooked one is only tested.
+- **A closing is never deleted, and never changes once it has ended.** A final count can't be canceled, and canceling any other closing needs a reason. Nobody's name is ever removed.
+- **A handover changes a closing's cashier and nothing else,** so its total, its change, its name and its starting time stay as they were. Only a supervisor who may review the closing makes one, while it has no count and isn't canceled, and only from a page that has the latest handover. It goes to the person who was chosen, and never to one who entered or corrected its total. Keeping it from someone who corrected only its change is only tested. No closing changes cashier without a handover that says from whom, to whom and by whom, and none is ever changed or removed (src/review.stet, src/closing_rules.stet).
 - **Once a count has been sent, its total is never corrected without a reason** that isn't blank. The reason that's saved is the one that was given, and it stays on record.
-- **A check changes nothing that the cashier sent or was given, and is never changed or removed.** Only a supervisor who isn't its cashier adds one, while the closing waits for review, and only if the request names the latest check. It has at least one pile, and saves the piles and the reason that were sent. It replaces those piles of the checked count and no others, and changes none without a reason that isn't blank (src/review.stet, src/closing.stet).
-- **After a check, the change and the deposit add up to the checked count,** for every denomination. The change is never more than was asked for, and no other choice of those pieces comes closer. It stays as it stood whenever that's true of it, and is otherwise what a count of those pieces would get (src/review.stet, src/change.stet).
-- **Her sheet has the checked total, and just the piles that now differ from hers.** It says that her lists are replaced just when a pile or a list differs (src/check_report.stet).
-- **The history marks just the right closings.** One that it lists is "Corrected after count" just when its count is final and a correction came after its first count, and it then gives the total that the first such correction replaced. No later correction changes that, even by putting it back. It's "Canceled after count" just when it was canceled with a first count in. It's "Changed by check" just when some check changed a pile, even if a later one put it back, and it then gives the cashier's own final total. Without that mark, the checked count is hers, pile for pile (src/history.stet, src/summaries.stet, src/closing.stet). That holds for a reader who may see other people's totals, and it's only tested that everyone else is refused.
-- **A supervisor reviews what was saved.** The record has both counts, the checked count and its lists, every total and check with its reason, and every handover with its people and its time. Any figures that are listed for a closing are worked out from its checked count and its total (src/review.stet, src/summaries.stet).
+- **A check changes nothing that the cashier sent or was given, and is never changed or removed.** Only a supervisor who isn't its cashier adds one, while the closing waits for review, and only from a page that has the latest check. It has at least one pile, and saves the piles and the reason that were sent. It replaces those piles of the checked count and no others, and changes none without a reason that isn't blank (src/review.stet, src/closing.stet).
+- **After a check, the change and the deposit add up to the checked count,** for every denomination. The change is never more than was asked for, and no other choice of those pieces comes closer. The change that's already set aside stays if it still meets that rule, and is otherwise chosen as for a new count (src/review.stet, src/change.stet).
+- **After a check, her sheet has the checked total, and just the piles that now differ from hers.** It says that her lists are replaced just when a pile or a list differs (src/check_report.stet).
+- **The history never leaves a mark off a closing that it lists** (src/history.stet, src/summaries.stet, src/closing.stet). It's only tested that "Corrected after count" and "Changed by check" never appear without cause, and that someone who may not see other people's totals is refused the history.
+  - "Corrected after count" is on every final count whose total was corrected after its first count, with the total that the first such correction replaced. Putting the total back changes neither.
+  - "Canceled after count" is on just the closings that were canceled with a first count in.
+  - "Changed by check" is on every closing where a check changed a pile, even if a later one put it back, with the cashier's own final total. Without that mark, the checked count is hers, pile for pile.
+- **A supervisor reviews what was saved.** The record has both counts, the checked count and its lists, every total and check with its reason, and every handover with its people and its time. A closing's result and deposit are worked out from its checked count and its total (src/review.stet, src/summaries.stet). That the board and the history list those figures unchanged is only tested.
 
 The rules about saved data are proved for every mutation, and also checked on each write (src/state.stet, src/closing_rules.stet). They're about changes, so they don't look back at rows that an earlier release saved.
 
@@ -58,7 +66,7 @@ These are checked on each write and tested, but aren't proved.
 - That closings saved before there were reasons still open and get their marks, on files that the earlier build wrote. Their corrections have only a time to go by, so one can be marked wrongly if it tied with the count or the clock was set back between them.
 - That closings saved before there were checks or handovers still open, and can be checked or handed over, on files that the earlier builds wrote.
 - That a drawer which is handed over is listed once, under its new cashier, that its old cashier is told, and that a missed handover stops a cancellation.
-- What each denomination is worth, and adding up a count. The proofs use the same code for those.
+- What each denomination is worth, adding up a count, and that a drawer in its recount is still one that she has to count. The proofs use the same code for those.
 - That no route gives a total away. A test plays a closing with two different totals, and compares all that a cashier is sent. It does so before her count and during her recount, with and without a promotion, and with and without a cancellation whose reason names the total. It leaves out a recount that's accepted, which makes her count final. It finds a new route by itself, but skips one that takes a count, with only a note, until a call is added to it.
 - That a supervisor's valid changes are accepted, that a correction saves what was typed, and that only cashiers who work here are given or handed drawers.
 - That no closing is missing from her list, the board or the history, and the explanations that a supervisor is shown.
