@@ -55,6 +55,14 @@ fn is_under_way(db: State, drawer: Str) -> Bool {
   db.closings.find(it => it.under_way, unicode.name_key(drawer)) is not none
 }
 
+// Whether this closing is of that drawer, and its count is waiting for review.
+spec fn is_waiting(db: State, id: Text, drawer: Str) -> Bool {
+  db.closings.row(id) is some(saved)
+    and saved.stage() is :to_review
+    and unicode.name_key(saved.drawer) == unicode.name_key(drawer)
+}
+
+// `told_of` has the ids of the waiting counts that the supervisor has been told of.
 export mutation start(
   _: Staff,
   edit db: State,
@@ -63,6 +71,7 @@ export mutation start(
   cashier_id: Text,
   expected: DrawerTotal,
   change_wanted: ChangeAmount,
+  told_of: List<Text> = [],
 ) -> Text {
   claim never uses access.expected
   claim if succeeds {
@@ -72,6 +81,13 @@ export mutation start(
       and saved.change_wanted == change_wanted
       and saved.stage() is :counting
       and access.latest_total(db, result) == expected
+  }
+
+  // The same cash is never counted twice without her knowing.
+  claim if succeeds {
+    every id: Text {
+      if is_waiting(old db, id, drawer) { told_of.has(id) }
+    }
   }
 
   if not access.may_give_a_drawer_to(tx, cashier_id) {
