@@ -23,6 +23,7 @@
 - The numbers that are saved are the ones she sent, and her lists are the ones saved with them.
 - Nobody can change a count once it's been sent. A recount is kept beside the first count, and not in its place.
 - A drawer has only one count under way at a time.
+- A drawer whose count waits for review is never started again unless the supervisor has been told of that count.
 
 ### The change and the deposit
 - For every denomination, a cashier's deposit and change add up to her count, and a closing's add up to its checked count.
@@ -55,6 +56,7 @@
 - In a first count, an empty field means none. A recount covers just the denominations that were asked for. Its fields start empty, and each needs a number.
 - Among the ways to make the change, the app banks bills of $20 and up, $2 bills, dollar coins and half dollars when it can. It keeps coins, up to about half of the change, aims for 15% in tens and 25% in fives, and makes up the rest in ones.
 - The change to leave can be corrected until the count is final, and the expected total until it's signed off. A correction doesn't start or undo a recount.
+- Starting a drawer whose count waits for review stops the supervisor once, and saves nothing. She's told who made each such count and when it became final, with no amounts, and her typing is kept. Pressing Start again goes ahead, unless another count has come in since.
 - A correction's reason can't be blank, and has up to 1,000 characters. The closing's record shows it with its correction. A correction before the first count needs none. Nor does one of the change alone, and a reason that's typed with that isn't kept.
 - Earlier amounts of change aren't kept. Her saved lists show what was left.
 - A drawer is handed to anyone who could be given a new one, apart from its present cashier. That needs no reason, and it can be handed on again, or back. The board, the history and the spreadsheet list it once, under whoever has it, with no mark.

@@ -2,6 +2,8 @@
 
 A closing-time app for a grocery. A supervisor enters what each drawer should hold and how much change to leave. The cashier counts it blind, recounts the piles that could explain a difference, and gets lists of what to leave and what to deposit. Until a count is sent, the supervisor can hand the drawer to another cashier. She reviews every count, may check the cash herself, and signs it off, and each month's closings can be downloaded as a spreadsheet. The history marks any that were corrected or canceled after their count, or changed by a check. NOTES.md has the rules.
 
+A lane may close twice a day, so a drawer can be started while its last count waits for review. The supervisor is stopped once, and told of that count. If she goes ahead, both counts are added up in the history, even if they're of the same cash, and neither can be canceled once it's final.
+
 ## Starting it
 
     ADMIN_NAME=Maria ADMIN_EMAIL=maria@example.com ADMIN_PASSWORD=… stet run --watch
@@ -26,6 +28,7 @@ These hold for every input. They're about the server and not the page, and take 
   - It doesn't cover how long a reply takes, or what a supervisor tells her.
 - **Someone who has a drawer to count is shown nobody else's total,** even once she's promoted. So she can't read hers in a closing that it replaced (src/access.stet).
 - **Only a supervisor who isn't its cashier starts, signs off or cancels a closing, or enters its total or its change.** A closing starts with the amounts that were entered, and earlier totals are kept.
+- **A drawer whose count waits for review is only started again by a request that names every such count.** The list that a supervisor is sent has just those counts, each with its cashier and its time (src/board.stet). That her page names only the ones that it has stopped her for and shown her is only tested.
 - **Only a final count is signed off,** with a note if its checked count is off. It's refused unless the supervisor's page has the latest total, check and cashier's note. Stopping a supervisor who may have overlooked one is only tested.
 - **A closing is never deleted, and never changes once it has ended.** A final count can't be canceled, and canceling any other closing needs a reason. Nobody's name is ever removed.
 - **A handover changes a closing's cashier and nothing else,** so its total, its change, its name and its starting time stay as they were. Only a supervisor who may review the closing makes one, while it has no count and isn't canceled, and only from a page that has the latest handover. It goes to the person who was chosen, and never to one who entered or corrected its total. Keeping it from someone who corrected only its change is only tested. No closing changes cashier without a handover that says from whom, to whom and by whom, and none is ever changed or removed (src/review.stet, src/closing_rules.stet).
@@ -43,7 +46,7 @@ The rules about saved data are proved for every mutation, and also checked on ea
 
 ## Free guesses
 New code could let a cashier try totals without sending a count. The gate refuses these ways, under any name and in any file, and slow/free_guesses.sh plants each to show that it does.
-- **Calling `count`, her sheet or a review on a copy of the data.** The compiler keeps those calls to counting.stet, board.stet, history.stet and review.stet. A test fails until each export there has a case in src/blindness.stet, whose proof is refused if its reply or the rows that it saves depend on her total. The board's `cashiers`, `free_drawers` and `start` have no case, and the compiler keeps them from opening a total.
+- **Calling `count`, her sheet or a review on a copy of the data.** The compiler keeps those calls to counting.stet, board.stet, history.stet and review.stet. A test fails until each export there has a case in src/blindness.stet, whose proof is refused if its reply or the rows that it saves depend on her total. The board's `cashiers`, `free_drawers`, `waiting_counts` and `start` have no case, and the compiler keeps them from opening a total.
 - **Comparing the sealed total with a guess.** Only `board.start` and `review.correct` may seal one, so nothing else has a guess to compare.
 - **Trying a count against the saved rules.** Nothing may skip their proof.
 

@@ -31,6 +31,9 @@ main.flow > section:not(.card) { padding-top: 0; border-top: 0 }
 .covers { color: inherit; text-decoration: none }
 .covers::after { content: ""; position: absolute; inset: 0 }
 .result { font-size: 1.5rem; font-weight: 700; line-height: 1.2 }
+#waiting { scroll-margin-bottom: 5rem }
+#waiting p { margin-block: 0 }
+#waiting ul { margin-block: 0.5rem; padding-inline-start: 1.25rem; font-weight: 600 }
 
 /* A little picture of a bill, a roll or a coin */
 .piece { display: inline-flex; align-items: center; gap: 0.75rem; white-space: nowrap }

@@ -21,7 +21,7 @@ test "each export of counting.stet is proved to keep the total from her" {
 test "so is each that she can call once she's promoted, if it can reach a total" {
   play(() => {
     // Each of these has a `claim never uses access.expected`.
-    without_totals: List<Text> = ["cashiers", "free_drawers", "start"]
+    without_totals: List<Text> = ["cashiers", "free_drawers", "start", "waiting_counts"]
     proved = StaffCall.all.map(it => Text(it.name))
     served = exports_of("board") + exports_of("history") + exports_of("review")
     expect served.sorted() == (proved + without_totals).sorted()

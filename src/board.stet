@@ -16,6 +16,9 @@ pub data Cashier { key id: Text, name: Text }
 // A drawer that has been closed before, and the change that it was last given.
 pub data KnownDrawer { name: Text, change_wanted: ChangeAmount }
 
+// A final count that nobody has signed off. It has no amounts, since anyone on the staff may ask.
+pub data WaitingCount { key id: Text, drawer: Text, cashier: Text, at: Moment }
+
 // Drawers are suggested from this many of the latest closings, so a retired one drops out by
 // itself.
 const remembered_closings = 200
@@ -62,6 +65,33 @@ spec fn is_waiting(db: State, id: Text, drawer: Str) -> Bool {
     and unicode.name_key(saved.drawer) == unicode.name_key(drawer)
 }
 
+fn waiting_ids(db: State, drawer: Str) -> List<Text> {
+  db.closings.all_with_key(it => it.to_review, unicode.name_key(drawer)).keys()
+}
+
+// What a supervisor is told of when `start` stops her, oldest first.
+export query waiting_counts(_: Staff, db: State, drawer: DrawerName) -> List<WaitingCount> {
+  claim never uses access.expected
+  claim succeeds and every id: Text { result.any(it => it.id == id) == is_waiting(db, id, drawer) }
+  claim if succeeds {
+    every it in result {
+      db.closings.row(it.id) is some(saved)
+        and it.cashier == account.name_of(db, saved.cashier_id)
+        and it.at == saved.final_count?.at
+    }
+  }
+
+  waiting_ids(db, drawer).map(id => {
+    closing = db.closings.get(id) else panic("it's in the index")
+    WaitingCount {
+      id,
+      drawer: closing.drawer,
+      cashier: account.name_of(db, closing.cashier_id),
+      at: closing.final_count?.at else panic("its count is final"),
+    }
+  })
+}
+
 // `told_of` has the ids of the waiting counts that the supervisor has been told of.
 export mutation start(
   _: Staff,
@@ -96,6 +126,11 @@ export mutation start(
 
   if is_under_way(db, drawer) {
     fail calls.invalid("That drawer is already being counted.", field: "drawer")
+  }
+
+  if not waiting_ids(db, drawer).all(it => told_of.has(it)) {
+    fail calls.invalid("That drawer's last count was waiting for review, so it wasn't started.")
+      .with_code("count_waiting")
   }
 
   id = tx.new_id()

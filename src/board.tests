@@ -18,6 +18,12 @@ pub fn new_shift() -> Shift {
   Shift { sue, ann, ann_id, bo, bo_id }
 }
 
+// Sue gives Ann a drawer, and goes ahead if she's told of an earlier count.
+pub fn start_for_ann(shift: Shift, drawer: DrawerName, expected: DrawerTotal) -> Text {
+  told_of = shift.sue.send(Server.board.waiting_counts(drawer)).map(it => it.id)
+  shift.sue.send(Server.board.start(drawer, shift.ann_id, expected, 150, told_of))
+}
+
 test "a supervisor starts a closing, and sees it on the board" with test_tabs {
   play(() => {
     tab = new_shift().sue.open_tab("/")
@@ -36,9 +42,11 @@ test "a supervisor starts a closing, and sees it on the board" with test_tabs {
 test "a drawer that's free is suggested, with the change that it last had" with test_tabs {
   play(() => {
     Shift { sue, ann, ann_id, .. } = new_shift()
+    var earlier = List<Text>()
     for change in [ChangeAmount.of(100), ChangeAmount.of(120)] {
-      id = sue.send(Server.board.start("Deli", ann_id, 20, change else never))
+      id = sue.send(Server.board.start("Deli", ann_id, 20, change else never, earlier))
       ann.send(Server.counting.count(id, tally([(:twenty, 1)])))
+      earlier.push(id)
     }
 
     _ = sue.send(Server.board.start("Deck", ann_id, 900, 150))
@@ -49,7 +57,7 @@ test "a drawer that's free is suggested, with the change that it last had" with 
     tab.click(css("[role=option]"))
     tab.type("Cashier", "bo")
     tab.type("Expected total", "1,146.92")
-    tab.click("Start")
+    for _ in ["is stopped", "goes ahead"] { tab.click("Start") }
     started = sue.send(Server.board.open_closings()).last() else never
     amounts = sue.send(Server.review.record(started.id)).amounts
     expect (started.drawer, started.cashier) == ("Deli", "bo")

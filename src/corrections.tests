@@ -6,7 +6,7 @@ import server/scenarios { move_clock, wait }
 import ../share/cash { Tally, tally }
 import ../share/money { DrawerTotal }
 import ./account { signed_in }
-import ./board { Shift, new_shift }
+import ./board { Shift, new_shift, start_for_ann }
 import ./closing { DrawerName, Note }
 import ./counting
 import ./main { play, play_on }
@@ -18,7 +18,7 @@ const reason_field = "Reason for correcting the total"
 const asks_why = "A count has been sent, so say why the total is changing."
 
 pub fn start(shift: Shift, drawer: DrawerName = "Lane 1", expected: DrawerTotal = 1_040) -> Text {
-  shift.sue.send(Server.board.start(drawer, shift.ann_id, expected, 150))
+  start_for_ann(shift, drawer, expected)
 }
 
 pub fn thousand_dollars() -> Tally {

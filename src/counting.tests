@@ -1,7 +1,7 @@
 import tasks
 import server/scenarios { TestClient, anonymous, kill, start }
 import ../share/cash { Pieces, tally }
-import ./board { Shift, new_shift }
+import ./board { Shift, new_shift, start_for_ann }
 import ./change { busy_drawer }
 import ./main { play }
 
@@ -9,7 +9,7 @@ with scenarios
 
 // Gives Ann a drawer that should hold just what `busy_drawer` does.
 pub fn give_ann(shift: Shift, drawer: closing.DrawerName = "Lane 1") -> Text {
-  shift.sue.send(Server.board.start(drawer, shift.ann_id, 1_146.92, 150))
+  start_for_ann(shift, drawer, 1_146.92)
 }
 
 // The busy drawer with one pile entered wrongly.
@@ -126,7 +126,7 @@ test "a drawer that she has yet to count stays on her list, however many came af
     shift = new_shift()
     forgotten = give_ann(shift, drawer: "Deli")
     for _ in 0..=listed_closings {
-      id = shift.sue.send(Server.board.start("Lane 1", shift.ann_id, 0, 0))
+      id = start_for_ann(shift, "Lane 1", 0)
       shift.ann.send(Server.counting.count(id, Tally {}))
     }
 

@@ -1,4 +1,5 @@
 // Starting a drawer whose earlier closing is waiting for review.
+import tasks
 import test_tabs { BrowserTab, css }
 import server/scenarios { wait }
 import ./board { Shift, new_shift }
@@ -21,7 +22,7 @@ fn fill_in_for_bo(tab: BrowserTab, drawer: Str) {
 }
 
 fn waiting(tab: BrowserTab) -> List<Text> {
-  tab.texts(css("dialog .waiting li")).map(it => it.replace("\u{202f}", " "))
+  tab.texts(css("#waiting li")).map(it => it.replace("\u{202f}", " "))
 }
 
 fn open_count(shift: Shift) -> Int { shift.sue.send(Server.board.open_closings()).size }
@@ -43,7 +44,7 @@ test "starting a drawer whose count waits for review stops her once, and she may
     tab.click("Start")
     expect open_count(shift) == 1
     expect waiting(tab) == ["ann counted Lane 1 on Mar 1, 2027, 9:10 AM."]
-    expect not tab.has_text(css("dialog .waiting"), "$")
+    expect not tab.has_text(css("#waiting"), "$")
     expect fields.map(it => tab.value(it)) == ["lane 1", "1,040.00", "150.00"]
     expect tab.value("Cashier") == shift.bo_id
 
@@ -74,5 +75,51 @@ test "she isn't stopped if the earlier closing has ended, or is another drawer's
     fill_in_for_bo(tab, if earlier == "waiting" { "Lane 2" } else { "Lane 1" })
     tab.click("Start")
     expect tab.count(css("dialog")) == 0 and shift.bo.send(Server.counting.mine()).size == 1
+  })
+}
+
+test "being told of one count lets her past no other, whether it came later or is another drawer's" {
+  set_time_limit(120s)
+  play(() => {
+    shift = new_shift()
+    for id in [start(shift), start(shift, drawer: "Lane 2")] {
+      shift.ann.send(Server.counting.count(id, full_drawer()))
+    }
+
+    tab = shift.sue.open_tab("/")
+    fill_in_for_bo(tab, "Lane 2")
+    tab.double_click("Start")
+    expect waiting(tab) == ["ann counted Lane 2 on Mar 1, 2027, 9:00 AM."]
+    tab.type("Drawer", "Lane 1")
+    expect waiting(tab).is_empty()
+    tab.press_in("Expected total", "enter")
+    expect waiting(tab) == ["ann counted Lane 1 on Mar 1, 2027, 9:00 AM."]
+
+    wait(10m)
+    shift.ann.send(Server.counting.count(start(shift), full_drawer()))
+    wait(5s)
+    tab.click("Start")
+    expect open_count(shift) == 3
+      and waiting(tab) == [
+        "ann counted Lane 1 on Mar 1, 2027, 9:00 AM.",
+        "ann counted Lane 1 on Mar 1, 2027, 9:10 AM.",
+      ]
+    tab.click("Start")
+    expect open_count(shift) == 4
+  })
+}
+
+test "if a start races the count, it's refused either way" {
+  play(() => {
+    simulate(only: [], () => {
+      shift = new_shift()
+      both = [
+        shift.ann.new_call(Server.counting.count(start(shift), full_drawer())),
+        shift.sue.new_call(Server.board.start("Lane 1", shift.bo_id, 1_040, 150)),
+      ]
+      replies = tasks.map_index(2, i => both[i].send())
+      expect replies[0].status() == 200 and open_count(shift) == 1
+      expect replies[1].contains("already being counted") or replies[1].contains("count_waiting")
+    })
   })
 }

@@ -19,6 +19,7 @@ pub data ClosingIndexes {
   unfinished: store.Index<Moment>,  // by when it was started, until it's signed off or canceled
   under_way: store.Index<Text>,     // by the drawer's name, while it's being counted
   to_count: store.Index<Text>,      // by its cashier, for as long
+  to_review: store.Index<Text>,     // by the drawer's name, while its count waits for review
 }
 
 pub ClosingIndexes is store.Indexes<Text, Closing> {
@@ -30,6 +31,8 @@ pub ClosingIndexes is store.Indexes<Text, Closing> {
       @under_way.add_unique(unicode.name_key(closing.drawer))
       @to_count.add(closing.cashier_id)
     }
+
+    if closing.stage() is :to_review { @to_review.add(unicode.name_key(closing.drawer)) }
   }
 }
 
