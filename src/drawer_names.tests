@@ -1,0 +1,57 @@
+// Spaces in a drawer's name, wherever names are compared.
+import test_tabs { css, role }
+import server/scenarios { wait }
+import ./account { signed_in }
+import ./board { new_shift }
+import ./closing { DrawerName }
+import ./corrections { start, thousand_dollars }
+import ./counting
+import ./handovers { full_drawer }
+import ./main { play, play_on }
+
+with scenarios, test_tabs
+
+const being_counted = "That drawer is already being counted."
+
+test "a drawer that's being counted isn't started again with other spaces in its name" {
+  play(() => {
+    shift = new_shift()
+    _ = start(shift, drawer: "Lane 2")
+    same: DrawerName = each("Lane  2", "Lane\u{a0}2")
+    expect start(shift, drawer: same) fails e and e.message == being_counted
+    _ = (start(shift, drawer: "Lane2"), start(shift, drawer: "Lane 20"))
+  })
+}
+
+// The last build that told them apart wrote these files, once Sue had given "Lane 2" to Ann and
+// "Lane  2" to Bo.
+const old_spare: [u8] = embed "../test/before_spaces/state.0"
+const old_data: [u8] = embed "../test/before_spaces/state.1"
+const old_end: [u8] = embed "../test/before_spaces/state.end"
+
+test "two that were already being counted can both be finished, and the history has one name" {
+  set_time_limit(120s)
+  files: [(Str, [u8])] = [
+    ("data/state.0", old_spare),
+    ("data/state.1", old_data),
+    ("data/state.end", old_end),
+  ]
+  play_on(files, () => {
+    wait(48h)  // A scene repeats the idempotency keys that are in those files, which last a day.
+    (sue, ann, bo) = (signed_in("sue"), signed_in("ann"), signed_in("bo"))
+    third = Server.board.start("Lane 2", sue.send(Server.board.cashiers())[0].id, 1_040, 150)
+    for cashier in [ann, bo] {
+      expect sue.send(third) fails e and e.message == being_counted
+      id = copy cashier.send(Server.counting.mine())[0].id
+      cashier.send(Server.counting.count(id, thousand_dollars()))
+      cashier.send(Server.counting.recount(id, full_drawer()))
+    }
+
+    tab = sue.open_tab("/history")
+    expect tab.texts(css(".stats dd"))[..2] == ["$1,780.00", "2 of 2"]
+    tab.click("Filter by Drawer")
+    expect tab.count(role(:checkbox, "Lane 2")) == 1
+    tab.click(role(:checkbox, "Lane 2"))
+    expect tab.texts(css("#closings tbody tr > :nth-child(3)")) == ["bo", "ann"]
+  })
+}
