@@ -3,6 +3,7 @@ import calls
 import unicode
 import server/backend { Staff, Tx }
 import server/private_rows { Private }
+import ../share/drawers { drawer_key }
 import ../share/money { ChangeAmount, DrawerTotal }
 import ./access
 import ./account
@@ -46,27 +47,25 @@ export query free_drawers(_: Staff, db: State) -> List<KnownDrawer> {
   var latest = Map<Text, KnownDrawer>()
   for closing in db.closings.all().reversed().limit(remembered_closings).values() {
     known = KnownDrawer { name: closing.drawer, change_wanted: closing.change_wanted }
-    _ = latest.get_or_insert(unicode.name_key(closing.drawer), known)
+    _ = latest.get_or_insert(drawer_key(closing.drawer), known)
   }
 
-  latest.values()
-    .filter(it => not is_under_way(db, it.name))
-    .sorted_by(it => unicode.name_key(it.name))
+  latest.values().filter(it => not is_under_way(db, it.name)).sorted_by(it => drawer_key(it.name))
 }
 
 fn is_under_way(db: State, drawer: Str) -> Bool {
-  db.closings.find(it => it.under_way, unicode.name_key(drawer)) is not none
+  db.closings.find(it => it.under_way, drawer_key(drawer)) is not none
 }
 
 // Whether this closing is of that drawer, and its count is waiting for review.
 spec fn is_waiting(db: State, id: Text, drawer: Str) -> Bool {
   db.closings.row(id) is some(saved)
     and saved.stage() is :to_review
-    and unicode.name_key(saved.drawer) == unicode.name_key(drawer)
+    and drawer_key(saved.drawer) == drawer_key(drawer)
 }
 
 fn waiting_ids(db: State, drawer: Str) -> List<Text> {
-  db.closings.all_with_key(it => it.to_review, unicode.name_key(drawer)).keys()
+  db.closings.all_with_key(it => it.to_review, drawer_key(drawer)).keys()
 }
 
 // What a supervisor is told of when `start` stops her, oldest first.

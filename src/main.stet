@@ -4,6 +4,7 @@
 import cores
 import settings
 import system
+import unicode
 import server/backend
 import server/built_page
 import server/compression
@@ -12,6 +13,7 @@ import server/earlier_pages
 import server/http
 import server/private_rows
 import server/saved_state
+import ../share/drawers
 import ./access
 import ./blindness
 import ./board
@@ -61,6 +63,9 @@ claim never uses counting.count except [counting.add_routes]
 
 // The rules read the total too. A change that skipped their proof could try a count against them.
 claim never uses saved_state.Tx.skip_proof
+
+// Drawers' names are all compared in one way. The other use sorts people.
+claim never uses unicode.name_key except [drawers.drawer_key, board.cashiers]
 
 fn main() {
   system.private_file_modes()  // so that this machine's other users can't read what it saves

@@ -1,10 +1,10 @@
 // What the server saves, and the rules that it follows. Rows are held in memory, and each change is
 // synced to a log on disk before the reply is sent.
-import unicode
 import server/members
 import server/private_rows { Private }
 import server/saved_state
 import server/store
+import ../share/drawers { drawer_key }
 import ./closing { Closing, Expected }
 import ./closing_rules { Author }
 import ./roles { Role }
@@ -28,11 +28,11 @@ pub ClosingIndexes is store.Indexes<Text, Closing> {
     @started.add(closing.started.at)
     if closing.ending is none { @unfinished.add(closing.started.at) }
     if closing.stage().is_under_way() {
-      @under_way.add_unique(unicode.name_key(closing.drawer))
+      @under_way.add_unique(drawer_key(closing.drawer))
       @to_count.add(closing.cashier_id)
     }
 
-    if closing.stage() is :to_review { @to_review.add(unicode.name_key(closing.drawer)) }
+    if closing.stage() is :to_review { @to_review.add(drawer_key(closing.drawer)) }
   }
 }
 

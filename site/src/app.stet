@@ -2,6 +2,8 @@
 // import that file here.
 import calls { CallError }
 import site
+import unicode
+import ../../share/drawers
 import ./layout { Layout }
 import ./account_screen
 import ./history_screen
@@ -11,6 +13,9 @@ import ./reset_screens
 import ./review_screen
 import ./sheet_screen
 import ./sign_in { SignInForm }
+
+// The page compares drawers' names as the server does.
+claim never uses unicode.name_key except [drawers.drawer_key]
 
 // The page's settings, which an ordinary app leaves as they are.
 const config = site.Config {}

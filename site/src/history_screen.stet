@@ -4,7 +4,7 @@ import csv
 import icons { Icon }
 import locale
 import time { YearMonth }
-import unicode
+import ../../share/drawers { drawer_key }
 import ../../src/account
 import ../../src/history
 import ../../src/summaries { Summary }
@@ -80,7 +80,7 @@ fn with_one_spelling(closings: [Summary]) -> List<Summary> {
   var spellings = Map<Text, Text>()
   closings.map(it => Summary {
     ..it,
-    drawer: spellings.get_or_insert(unicode.name_key(it.drawer), it.drawer),
+    drawer: spellings.get_or_insert(drawer_key(it.drawer), it.drawer),
   })
 }
 

@@ -1,9 +1,9 @@
 // The form with which a supervisor starts a closing.
 import locale
 import text_search
-import unicode
 import widgets/combobox
 import widgets/dialog
+import ../../share/drawers { drawer_key }
 import ../../src/board
 import ../../src/board { WaitingCount }
 import ./layout { MoneyField }
@@ -12,13 +12,12 @@ pub view StartDialog(on.close) {
   live cashiers = Server.board.cashiers()
   live drawers = Server.board.free_drawers()
   var drawer = ""
-  live typed = unicode.name_key(@drawer)
-  live usual_change =
-    @drawers?.first_where(it => unicode.name_key(it.name) == @typed)?.change_wanted
+  live typed = drawer_key(@drawer)
+  live usual_change = @drawers?.first_where(it => drawer_key(it.name) == @typed)?.change_wanted
 
   // These are only fetched once she's been stopped, so that one can't slip in unnoticed.
   var stopped_by = List<WaitingCount>()
-  live waiting = @stopped_by.filter(it => unicode.name_key(it.drawer) == @typed)
+  live waiting = @stopped_by.filter(it => drawer_key(it.drawer) == @typed)
 
   <dialog.Dialog aria-label="New closing" on.close={on.close()}>
     <h2>"New closing"</h2>
