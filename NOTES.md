@@ -22,7 +22,7 @@
 - She's asked to recount the denominations where a miscount or swapped digits could explain the difference. She recounts only those, even if she finds a slip in another.
 - The numbers that are saved are the ones she sent, and her lists are the ones saved with them.
 - Nobody can change a count once it's been sent. A recount is kept beside the first count, and not in its place.
-- A drawer has only one count under way at a time.
+- A drawer has only one count under way at a time. If an earlier build started two, under names that differ only in their spaces, both can be finished.
 - A drawer whose count waits for review is never started again unless the supervisor has been told of that count.
 
 ### The change and the deposit
@@ -72,7 +72,7 @@
 - After a check, the change list stays as it last stood if the checked count still has those pieces, and no other choice comes closer without going over. Otherwise it's chosen afresh, as for a count. The rest is the deposit.
 - The review of a checked closing shows its lists. It prints as just those, with the drawer, the day that the closing was started, the cashier and whoever made the latest check. No reason is printed, since the paper goes in the bag.
 - The cashier's sheet keeps her own count, result and lists. It adds everyone who checked, each pile that now differs from hers with who last checked it, and the checked total and result. If any pile or list differs, it says that the latest checker's lists replace hers, and drops any warning that her change fell short.
-- Drawers' names are compared without regard to case or to spaces at their ends. A month's history spells each drawer as its latest closing does.
+- Drawers' names are compared without regard to case or to spaces at their ends, and any other run of spaces counts as one. A space is whatever Unicode calls white space, such as a tab or a no-break space. A month's history spells each drawer as its latest closing does.
 - The board and the history show no amounts for a drawer until its count is final. The history files a closing under the day that it was started, in the device's time zone, and adds up final counts whether or not they're signed off.
 - With "Corrected after count", the history gives the total that stood at the first count. Results and sums still go by the latest total. With "Changed by check", it gives the cashier's own final total. A closing can have both. A canceled closing has no amounts and only its own mark, even if its total was corrected too.
 - The history's list of closings can be narrowed to any of the marks, and lists a closing once if it has any that's chosen. As with its other filters, the sums and the spreadsheet still cover the whole month.

@@ -28,6 +28,7 @@ These hold for every input. They're about the server and not the page, and take 
   - It doesn't cover how long a reply takes, or what a supervisor tells her.
 - **Someone who has a drawer to count is shown nobody else's total,** even once she's promoted. So she can't read hers in a closing that it replaced (src/access.stet).
 - **Only a supervisor who isn't its cashier starts, signs off or cancels a closing, or enters its total or its change.** A closing starts with the amounts that were entered, and earlier totals are kept.
+- **A drawer isn't started while it's being counted** (src/state.stet). Which names are one drawer's is only tested (share/drawers.stet).
 - **A drawer whose count waits for review is only started again by a request that names every such count.** The list that a supervisor is sent has just those counts, each with its cashier and its time (src/board.stet). That her page names only the ones that it has stopped her for and shown her is only tested.
 - **Only a final count is signed off,** with a note if its checked count is off. It's refused unless the supervisor's page has the latest total, check and cashier's note. Stopping a supervisor who may have overlooked one is only tested.
 - **A closing is never deleted, and never changes once it has ended.** A final count can't be canceled, and canceling any other closing needs a reason. Nobody's name is ever removed.
@@ -57,9 +58,7 @@ These still aren't caught, unless the test with two totals happens to see them:
 - An edit to the checks themselves, such as a new exception in src/main.stet, or a case in src/blindness.stet that doesn't make its call.
 
 ## What's checked at run time
-These are checked on each write and tested, but aren't proved.
-- A drawer has one count under way, by a unique index.
-- Only a supervisor can set someone else's name.
+That only a supervisor can set someone else's name is checked on each write and tested, but isn't proved.
 
 ## What's only tested
 - Everything on the page: that each field is sent under its own denomination, that the lists are drawn and printed as they came, that a supervisor who has missed a check or a handover is stopped just once and keeps her typing, that a drawer which is handed over starts with empty fields, that the check form's buttons stay in view, the history's totals, its marks and filters, and the spreadsheet.
@@ -78,7 +77,7 @@ These are checked on each write and tested, but aren't proved.
 - Accounts and roles, and what happens with stale screens, races, lost replies and restarts. Each race is tried in about ten orders.
 
 ## Finding your way
-src/ is the server, site/ is the page, and share/ has the money types that both use. Start at src/closing.stet, then read src/access.stet for who may see what, src/counting.stet for the cashier's side and src/review.stet for the supervisor's.
+src/ is the server, site/ is the page, and share/ has what both use, such as the money types. Start at src/closing.stet, then read src/access.stet for who may see what, src/counting.stet for the cashier's side and src/review.stet for the supervisor's.
 
 The page uses Stet's look, data_table, dialog, toasts, combobox, relative_time, avatar and icons. The count and check forms and the two tick lists are form fields, so they aren't data tables: data_table's grid edits one cell at a time, and a cashier needs large fields that are always open. A cashier is chosen from a plain select and not a combobox, since a store has too few to search.
 

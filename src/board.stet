@@ -54,7 +54,7 @@ export query free_drawers(_: Staff, db: State) -> List<KnownDrawer> {
 }
 
 fn is_under_way(db: State, drawer: Str) -> Bool {
-  db.closings.find(it => it.under_way, drawer_key(drawer)) is not none
+  db.closings.count_by(it => it.under_way, drawer_key(drawer)) > 0
 }
 
 // Whether this closing is of that drawer, and its count is waiting for review.

@@ -23,6 +23,33 @@ test "a drawer that's being counted isn't started again with other spaces in its
   })
 }
 
+test "the form knows a drawer by either spacing, and the history finds it by either" {
+  set_time_limit(120s)
+  play(() => {
+    shift = new_shift()
+    (saved, typed): (DrawerName, Text) =
+      each(("Lane\u{a0} 2", "lane 2"), ("Lane 2", "lane \u{a0}2"))
+    for drawer in ["LANE   2", saved] {
+      shift.ann.send(Server.counting.count(start(shift, drawer: drawer), full_drawer()))
+    }
+
+    tab = shift.sue.open_tab("/")
+    tab.click("Start a closing")
+    tab.type("Drawer", typed)
+    expect tab.count(css("[role=option]")) == 1 and tab.value("Change to leave") == "150.00"
+    tab.type("Cashier", "bo")
+    tab.type("Expected total", "1,040.00")
+    tab.click("Start")
+    expect tab.count(css("#waiting li")) == 2
+
+    tab.click("Cancel")
+    tab.click("History")
+    tab.type(css("input[type=search]"), typed)
+    wait(1s)
+    expect tab.count(css("#closings .row-link")) == 2
+  })
+}
+
 // The last build that told them apart wrote these files, once Sue had given "Lane 2" to Ann and
 // "Lane  2" to Bo.
 const old_spare: [u8] = embed "../test/before_spaces/state.0"

@@ -28,7 +28,7 @@ pub ClosingIndexes is store.Indexes<Text, Closing> {
     @started.add(closing.started.at)
     if closing.ending is none { @unfinished.add(closing.started.at) }
     if closing.stage().is_under_way() {
-      @under_way.add_unique(drawer_key(closing.drawer))
+      @under_way.add(drawer_key(closing.drawer))
       @to_count.add(closing.cashier_id)
     }
 
@@ -90,6 +90,16 @@ pub State is saved_state.Stored {
       }),
     )
     proved require properly_started
+
+    // A unique index would refuse what an earlier build saved, such as both "Lane 2" and "Lane  2".
+    one_under_way = tx.keeps_rule(
+      "a drawer isn't started while it's being counted",
+      closings.all_changes(before.closings, (_, was, now) => {
+        closing = now else return true
+        was is not none or closings.count_by(it => it.under_way, drawer_key(closing.drawer)) <= 1
+      }),
+    )
+    proved require one_under_way
 
     properly_handed_over = tx.keeps_rule(
       "only a supervisor hands a drawer over, before it's counted, and that stays on record",

@@ -78,6 +78,20 @@ test "a closing is never renamed or deleted, nor reassigned off the record" {
   expect not may_save("sue", started(), none)
 }
 
+test "a drawer isn't started while it's being counted" {
+  (earlier, is_free) =
+    each((started(), false), (recounting(), false), (recounted(tally([(:ten, 3)])), true))
+  drawer: closing.DrawerName = each("Lane 1", "LANE  1", "Lane 10")
+  var before = State {}
+  before.closings.put("1", earlier)
+  is_saved = is_allowed("sue", before, db => {
+    db.closings.put("2", Closing { ..started(), drawer })
+    db.expected.put("2", Private("2", Expected { latest: figure(30, "sue") }))
+  })
+
+  expect is_saved == (is_free or drawer == "Lane 10")
+}
+
 fn handed(closing: Closing, to_id: Str, person_id: Str) -> Closing {
   made = Handover { from_id: closing.cashier_id, to_id, by: stamp(person_id) }
   Closing { ..closing, cashier_id: to_id, handovers: closing.handovers + [made] }

@@ -45,7 +45,7 @@ pub view StartDialog(on.close) {
             text={@drawer}
             options={(@drawers else [])
               .map(it => it.name)
-              .filter(it => text_search.contains(it, @drawer))}
+              .filter(it => text_search.contains(drawer_key(it), @typed))}
             on.input={@drawer = value}
             on.pick={@drawer = value}
           >
