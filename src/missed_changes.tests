@@ -2,16 +2,18 @@
 // in with a save of her own.
 import calls { Edit }
 import test_tabs { BrowserTab, css }
-import server/scenarios { wait }
+import server/scenarios { TestClient, wait }
+import ../share/money { DrawerTotal }
 import ./board { Shift, new_shift }
 import ./checks { check }
 import ./corrections { forty_short, start }
 import ./counting
-import ./handovers { custody_of, hand_over }
+import ./handovers { custody_of, full_drawer, hand_over }
 import ./main { play }
 import ./people { invited }
-import ./review
+import ./review { Amounts }
 import ./closing
+import ../share/cash
 
 with scenarios, test_tabs
 
@@ -109,5 +111,149 @@ test "and his handover stops hers" {
     expect custody_of(tom, id) == "cy; ann to cy by tom" and tab.is_visible(stopped)
     tab.click("Hand it over")
     expect custody_of(tom, id) == "bo; ann to cy by tom; cy to bo by sue"
+  })
+}
+
+// ## Every save of hers, with every change of theirs, at every time
+
+fn correct(supervisor: TestClient, id: Str, to: DrawerTotal) {
+  was = copy supervisor.send(Server.review.record(id)).amounts
+  typed = Edit.of(was, Amounts { ..was, expected: to })
+  _ = supervisor.send(Server.review.correct(id, typed, "Mistyped."))
+}
+
+fn close_any_dialog(tab: BrowserTab) {
+  if tab.count(css("dialog")) == 1 { tab.click("Cancel") }
+}
+
+// Those that she leaves blank are refused, which also brings her page up to date.
+type ReviewSave = correction | blank_correction | check | blank_check | blank_sign_off
+type ReviewChange = nothing | note | note_taken_back | total | total_put_back | check
+
+test "a note, a total or a check stops her exactly once before she checks or signs off" {
+  set_time_limit(5m)
+  play(() => {
+    (shift, (tom, _)) = (new_shift(), invited("tom", :supervisor))
+    id = forty_short(shift)
+    tab = shift.sue.open_tab("/closings/{id}")
+    (save, change) = (each(ReviewSave.all), each(ReviewChange.all))
+    if save is :correction | :blank_correction { type_correction(tab) }
+    if save is :blank_correction { tab.type("Reason for correcting the total", "") }
+    if save is :check | :blank_check { tab.click("Check the cash") }
+    if save is :check { tab.type("$1 bills", "35") }
+    button = match save {
+      :correction | :blank_correction => "Save"
+      :check | :blank_check => "Save check"
+      :blank_sign_off => "Sign off"
+    }
+
+    press_around(tab, button, each(Timing.all), () => {
+      if change is :note | :note_taken_back { leave_note(shift, id, "", "I took 40") }
+      if change is :note_taken_back { leave_note(shift, id, "I took 40", "") }
+      if change is :total | :total_put_back { correct(tom, id, 1_020) }
+      if change is :total_put_back { correct(tom, id, 1_040) }
+      if change is :check { check(tom, id, [(:twenty, 39)], reason: "Only 39.") }
+    })
+
+    var stops = if button != "Save" and tab.is_visible(stopped) { 1 } else { 0 }
+    close_any_dialog(tab)
+    if save is :blank_check {
+      tab.click("Check the cash")
+      tab.type("$1 bills", "35")
+      stops += stops_before(tab, "Save check", () => tab.count(css("dialog")) == 0)
+    }
+
+    tab.type(css("textarea[name=note]"), "Looked into it.")
+    stops += stops_before(tab, "Sign off", () => has_ended(shift, id))
+    expect stops == if change is :nothing { 0 } else { 1 }
+  })
+}
+
+// Presses the button until it works, and returns how often she was stopped.
+fn stops_before(tab: BrowserTab, button: Str, has_worked: fn() -> Bool) -> Int {
+  for stops in 0..3 {
+    tab.click(button)
+    if has_worked() { return stops }
+    expect tab.is_visible(stopped)
+  }
+
+  panic("she can't get past")
+}
+
+type CountingChange = nothing | handover | total | first_count
+
+test "before the count is final, anything stops her canceling once, and a handover her handover" {
+  set_time_limit(5m)
+  play(() => {
+    (shift, (tom, _), (_, cy_id)) = (new_shift(), invited("tom", :supervisor), invited("cy"))
+    id = start(shift)
+    tab = shift.sue.open_tab("/closings/{id}")
+    tab.click("Cancel this closing")
+    (button, change) = (each("Save", "Cancel it"), each(CountingChange.all))
+    if button == "Save" { type_correction(tab) }
+    press_around(tab, button, each(Timing.all), () => match change {
+      :nothing => {}
+      :handover => hand_over(tom, id, cy_id)
+      :total => correct(tom, id, 1_020)
+      :first_count => shift.ann.send(Server.counting.count(id, cash.Tally {}))
+    })
+
+    var stops = if button != "Save" and tab.is_visible(stopped) { 1 } else { 0 }
+    close_any_dialog(tab)
+    if change is not :first_count {
+      tab.click("Hand to another cashier")
+      tab.type("New cashier", "bo")
+      expect stops_before(tab, "Hand it over", () => custody_of(tom, id).starts_with("bo"))
+        == if change is :handover { 1 } else { 0 }
+    }
+
+    tab.type("Reason", "Wrong lane")
+    stops += stops_before(tab, "Cancel it", () => has_ended(shift, id))
+    expect stops == if change is :nothing { 0 } else { 1 }
+  })
+}
+
+test "what came before the Sign off button did stops her too, but the count itself doesn't" {
+  play(() => {
+    (shift, (tom, _)) = (new_shift(), invited("tom", :supervisor))
+    id = start(shift)
+    tab = shift.sue.open_tab("/closings/{id}")
+    change: ReviewChange = each(:nothing, :total_put_back, :note, :check)
+    if each(false, true) { tab.set_network(:offline) }
+    if change is :total_put_back {
+      correct(tom, id, 1_020)
+      correct(tom, id, 1_040)
+    }
+
+    shift.ann.send(Server.counting.count(id, full_drawer()))
+    if change is :note { leave_note(shift, id, "", "I took 40") }
+    if change is :check { check(tom, id, [(:one, 35)]) }
+    wait(5s)
+    tab.set_network(:ok)
+    wait(10s)
+    expect stops_before(tab, "Sign off", () => has_ended(shift, id))
+      == if change is :nothing { 0 } else { 1 }
+  })
+}
+
+test "a second note stops her again, and neither her own changes nor an earlier note stop her" {
+  play(() => {
+    shift = new_shift()
+    id = forty_short(shift)
+    leave_note(shift, id, "", "One was torn.")
+    tab = shift.sue.open_tab("/closings/{id}")
+    correct(shift.sue, id, 1_000)  // as from another device
+    check(shift.sue, id, [(:one, 35)])
+    wait(5s)
+    if each(false, true) {
+      for (was, now) in [("One was torn.", "I took 20"), ("I took 20", "I took 40")] {
+        leave_note(shift, id, was, now)
+        tab.click("Sign off")
+        expect not has_ended(shift, id) and tab.is_visible(now)
+      }
+    }
+
+    tab.click("Sign off")
+    expect has_ended(shift, id)
   })
 }
