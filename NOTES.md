@@ -46,6 +46,7 @@
 - Once a first count has been sent, its total is never corrected without a reason on record. A correction that lacks one saves nothing, not even its change.
 - Every final count whose total was corrected after its first count is marked "Corrected after count" in the history and the spreadsheet, even if the total was put back. Every closing that was canceled after its first count is marked "Canceled after count". No other closing gets either mark.
 - Only a final count is signed off, and never by the person who counted it.
+- A supervisor never signs off past someone else's note, total or check that came after she opened the review, without being stopped once.
 - A difference between the checked count and the total isn't signed off without a note.
 - A final count can't be canceled.
 - A closing is never deleted, and never changes once it's signed off or canceled. Its people's names stay on it, even if an invitation is deleted.
@@ -66,6 +67,7 @@
 - The cashier's steps are called "Count", "Confirm" and "Set aside". The check form's buttons stay in view while its piles scroll.
 - Canceling needs a reason. That and the sign-off note are for supervisors only. A closing that's started again has a first count of its own, even for the same cashier.
 - A cashier can write or change her note from when her count is final until it's signed off. A supervisor who hasn't seen the latest note, total or check is stopped once before checking or signing off, and shown it. Her typing is kept.
+- Whatever stops a supervisor once does so however close to a save of hers it comes, even if it was put back, or came before the count was final. Her own changes don't stop her, unless she made them on another page and this one hasn't yet heard. Canceling is stopped by someone else's total or handover, or by a first count.
 - A check has at least one pile, each counted as the pieces in the drawer and the deposit together. Its fields start empty. An empty one is unchecked, and 0 means none.
 - A check's reason has a correction's limits. A check that agrees with the checked count needs none, but one that's typed is kept. The record shows every check, with its piles, its reason, who made it and when.
 - The result, the possible slips, the board, the history, its sums and the spreadsheet go by the checked count.

@@ -30,7 +30,8 @@ These hold for every input. They're about the server and not the page, and take 
 - **Only a supervisor who isn't its cashier starts, signs off or cancels a closing, or enters its total or its change.** A closing starts with the amounts that were entered, and earlier totals are kept.
 - **A drawer isn't started while it's being counted** (src/state.stet). Which names are one drawer's is only tested (share/drawers.stet).
 - **A drawer whose count waits for review is only started again by a request that names every such count.** The list that a supervisor is sent has just those counts, each with its cashier and its time (src/board.stet). That her page names only the ones that it has stopped her for and shown her is only tested.
-- **Only a final count is signed off,** with a note if its checked count is off. It's refused unless the supervisor's page has the latest total, check and cashier's note. Stopping a supervisor who may have overlooked one is only tested.
+- **Only a final count is signed off,** with a note if its checked count is off. It's refused unless the supervisor's page has the latest total, check and cashier's note.
+- **A sign-off or a check is refused if someone else has added a note, a total or a check since the review that it rests on,** even one that was put back. The request says how many of those there were, and that number stays the same just when all that's been added is the supervisor's own (src/review.stet, src/closing.stet). It's only tested that her page sends the number from when she opened the review or was last stopped.
 - **A closing is never deleted, and never changes once it has ended.** A final count can't be canceled, and canceling any other closing needs a reason. Nobody's name is ever removed.
 - **A handover changes a closing's cashier and nothing else,** so its total, its change, its name and its starting time stay as they were. Only a supervisor who may review the closing makes one, while it has no count and isn't canceled, and only from a page that has the latest handover. It goes to the person who was chosen, and never to one who entered or corrected its total. Keeping it from someone who corrected only its change is only tested. No closing changes cashier without a handover that says from whom, to whom and by whom, and none is ever changed or removed (src/review.stet, src/closing_rules.stet).
 - **Once a count has been sent, its total is never corrected without a reason** that isn't blank. The reason that's saved is the one that was given, and it stays on record.
@@ -61,7 +62,7 @@ These still aren't caught, unless the test with two totals happens to see them:
 That only a supervisor can set someone else's name is checked on each write and tested, but isn't proved.
 
 ## What's only tested
-- Everything on the page: that each field is sent under its own denomination, that the lists are drawn and printed as they came, that a supervisor who has missed a check or a handover is stopped just once and keeps her typing, that a drawer which is handed over starts with empty fields, that the check form's buttons stay in view, the history's totals, its marks and filters, and the spreadsheet.
+- Everything on the page: that each field is sent under its own denomination, that the lists are drawn and printed as they came, that a supervisor is stopped just once for what others have done, however close to a save of hers, and keeps her typing, that a drawer which is handed over starts with empty fields, that the check form's buttons stay in view, the history's totals, its marks and filters, and the spreadsheet.
 - That a cashier never sees a check's reason, or a correction's once her count is final, by tests with two reasons.
 - Whose name is shown with a check, and that a check which agrees needs no reason.
 - That a correction before the count, or of the change alone, needs no reason and leaves no mark.

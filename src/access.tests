@@ -51,6 +51,8 @@ test "only staff can tell what a member's email address is" with scenarios {
       cashier_note: "",
       check_count: 0,
       handover_count: 0,
+      entries_by_others: 0,
+      handovers_by_others: 0,
     })
 
     for outsider in [bo, anonymous()] {
@@ -92,11 +94,14 @@ fn expect_blind(has_counted: Bool, is_canceled: Bool, is_promoted: Bool) {
         cashier_note: "",
         check_count: 0,
         handover_count: 0,
+        entries_by_others: 1,
+        handovers_by_others: 0,
       })
 
       amounts = Amounts { expected: 1_146.93, change_wanted: 150 }
       balanced = miscounted(:penny, 43)
-      custody = Seen.of(Custody { id, cashier_id: shift.ann_id, handover_count: 0 })
+      custody =
+        Seen.of(Custody { id, cashier_id: shift.ann_id, handover_count: 0, handovers_by_others: 0 })
       for outsider in [shift.ann, shift.bo, anonymous()] {
         expect outsider.send(Server.review.sign_off(guess, "Fine")) fails
         expect outsider.send(Server.review.cancel(guess, "Oops")) fails

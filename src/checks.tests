@@ -122,9 +122,10 @@ test "of two checks and a sign-off at once, just one is taken, even if the check
     simulate(only: [], () => {
       shift = new_shift()
       id = forty_short(shift)
-      (seen, admin) = (seen_by(shift.sue, id), signed_in("admin"))
+      admin = signed_in("admin")
+      (sues, seen) = (seen_by(shift.sue, id), seen_by(admin, id))
       replies = tasks.map_index(3, i => match i {
-        0 => shift.sue.post_call(Server.review.check(seen, only([(:twenty, 40)]), ""))
+        0 => shift.sue.post_call(Server.review.check(sues, only([(:twenty, 40)]), ""))
         1 => admin.post_call(Server.review.check(seen, only([(:one, 35)]), ""))
         else => admin.post_call(Server.review.sign_off(seen, "Not found."))
       })

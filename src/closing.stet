@@ -42,9 +42,10 @@ pub data Closing {
   final_count: FinalCount? = none,
   cashier_note: Note = "",
   ending: Ending? = none,
-  checks: List<Check> = [],              // oldest first
-  handovers: List<Handover> = [],        // oldest first
+  checks: List<Check> = [],  // oldest first
+  handovers: List<Handover> = [],  // oldest first
   change_corrected_by: List<Text> = [],  // each correction's author, so that they never count it
+  note_count: Int = 0,  // how often her note has changed, which shows even if it's put back
 }
 
 pub fn Closing.stage(self) -> Stage {
@@ -122,6 +123,35 @@ pub fn Expected.figures(self) -> List<Figure> { @earlier + [@latest] }
 pub fn Closing.has_amounts_from(self, expected: Expected, person_id: Text) -> Bool {
   expected.figures().any(figure => figure.entered.person_id == person_id)
     or @change_corrected_by.has(person_id)
+}
+
+// How many notes, totals and checks came from anyone but this supervisor. It never goes down.
+pub fn Closing.entries_by_others(self, expected: Expected, person_id: Text) -> Int {
+  @note_count
+    + expected.figures().count(it => it.entered.person_id != person_id)
+    + @checks.count(it => it.by.person_id != person_id)
+}
+
+pub fn Closing.handovers_by_others(self, person_id: Text) -> Int {
+  @handovers.count(it => it.by.person_id != person_id)
+}
+
+// However much is added to a closing, that number stays the same just when it's all her own work.
+pub proof fn only_her_own_entries_go_uncounted(
+  was: Closing,
+  had: Expected,
+  now: Closing,
+  has: Expected,
+  totals: List<Figure>,
+  checks: List<Check>,
+  person_id: Text,
+) {
+  require now.note_count >= was.note_count
+  require has.figures() == had.figures() + totals and now.checks == was.checks + checks
+  claim (now.entries_by_others(has, person_id) == was.entries_by_others(had, person_id))
+    == (now.note_count == was.note_count
+      and (every it in totals { it.entered.person_id == person_id })
+      and every it in checks { it.by.person_id == person_id })
 }
 
 // The figure at this place in the order that they were entered.

@@ -65,6 +65,15 @@ pub fn is_note_in_time(was: Closing?, now: Closing?) -> Bool {
   was?.stage() == :to_review or (now?.cashier_note else "") == (was?.cashier_note else "")
 }
 
+pub fn counts_each_note(was: Closing?, now: Closing?) -> Bool {
+  (some(earlier), some(closing)) = (was, now) else return true
+  if closing.cashier_note == earlier.cashier_note {
+    closing.note_count == earlier.note_count
+  } else {
+    closing.note_count > earlier.note_count
+  }
+}
+
 pub fn only_supervisor_sets_change(was: Closing?, now: Closing?, author: Author) -> Bool {
   closing = now else return true
   was?.change_wanted == closing.change_wanted or author.may_supervise(closing)

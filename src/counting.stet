@@ -169,7 +169,9 @@ export mutation leave_note(user: User, edit db: State, id: Text, note: Edit<Note
     fail calls.invalid("You can only leave a note while your count is waiting for review.")
   }
 
-  closing.cashier_note = note.over(closing.cashier_note)
+  written = note.over(closing.cashier_note)
+  if written != closing.cashier_note { closing.note_count += 1 }
+  closing.cashier_note = written
   db.closings.put(id, closing)
   closing.cashier_note
 }

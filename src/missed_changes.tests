@@ -17,8 +17,7 @@ import ../share/cash
 
 with scenarios, test_tabs
 
-const stopped =
-  "That wasn't saved, because this has changed since you opened it. Please check it and try again."
+const stopped = "That didn't go through, because this has changed since you saw it. Please check it and try again."
 
 type Timing = well_before | just_before | on_its_way | before_the_reply
 

@@ -25,10 +25,14 @@ pub data Standing {
   cashier_note: Text,
   check_count: Int,     // Checks are only ever added, so this says which was the latest.
   handover_count: Int,  // likewise
+
+  // Her page sends these as they were when she opened the review, or was last stopped.
+  entries_by_others: Int,
+  handovers_by_others: Int,
 }
 
 // What a handover rests on. It leaves out the amounts, which go with the drawer whatever they are.
-pub data Custody { key id: Text, cashier_id: Text, handover_count: Int }
+pub data Custody { key id: Text, cashier_id: Text, handover_count: Int, handovers_by_others: Int }
 
 // What a supervisor entered, and may correct.
 pub data Amounts { expected: DrawerTotal, change_wanted: ChangeAmount }
@@ -56,6 +60,13 @@ pub data Record {
   checked_count: CheckedCount?,     // from when her count is final, even with no check
   explanations: List<Explanation>,  // of the difference that's left in the checked count
   decision: Decision?,
+}
+
+// Whether this takes in every note, total and check of anyone else's that's saved.
+spec fn misses_no_entry(standing: Standing, db: State, staff: Staff) -> Bool {
+  db.closings.row(standing.id) is some(saved)
+    and access.saved_totals(db, standing.id) is some(totals)
+    and standing.entries_by_others == saved.entries_by_others(totals, staff.id)
 }
 
 export query record(staff: Staff, db: State, id: Text) -> Record {
@@ -105,10 +116,12 @@ export query record(staff: Staff, db: State, id: Text) -> Record {
       }
   }
 
+  claim if succeeds { misses_no_entry(result.standing, db, staff) }
+
   (closing, expected) = access.supervised(db, staff, id)
   Record {
-    standing: standing(id, closing, expected),
-    custody: custody(id, closing),
+    standing: standing(id, closing, expected, staff),
+    custody: custody(id, closing, staff),
     drawer: closing.drawer,
     cashier: account.name_of(db, closing.cashier_id),
     amounts: amounts(closing, expected),
@@ -146,7 +159,7 @@ export query record(staff: Staff, db: State, id: Text) -> Record {
   }
 }
 
-fn standing(id: Str, closing: Closing, expected: Expected) -> Standing {
+fn standing(id: Str, closing: Closing, expected: Expected, staff: Staff) -> Standing {
   Standing {
     id,
     stage: closing.stage(),
@@ -154,11 +167,18 @@ fn standing(id: Str, closing: Closing, expected: Expected) -> Standing {
     cashier_note: closing.cashier_note,
     check_count: closing.checks.size,
     handover_count: closing.handovers.size,
+    entries_by_others: closing.entries_by_others(expected, staff.id),
+    handovers_by_others: closing.handovers_by_others(staff.id),
   }
 }
 
-fn custody(id: Str, closing: Closing) -> Custody {
-  Custody { id, cashier_id: closing.cashier_id, handover_count: closing.handovers.size }
+fn custody(id: Str, closing: Closing, staff: Staff) -> Custody {
+  Custody {
+    id,
+    cashier_id: closing.cashier_id,
+    handover_count: closing.handovers.size,
+    handovers_by_others: closing.handovers_by_others(staff.id),
+  }
 }
 
 fn amounts(closing: Closing, expected: Expected) -> Amounts {
@@ -240,6 +260,7 @@ export mutation hand_over(
   claim if succeeds {
     (old db).closings.row(seen.value.id) is some(was)
       and was.handovers.size == seen.value.handover_count
+      and was.handovers_by_others(staff.id) == seen.value.handovers_by_others
       and db.closings.row(seen.value.id) is some(saved)
       and saved.handovers.last() is some(added)
       and (added.from_id, added.to_id) == (was.cashier_id, cashier_id)
@@ -270,7 +291,7 @@ export mutation hand_over(
   id = seen.value.id
   (closing, expected) = access.supervised_in(db, staff, tx, id)
   if closing.stage().why_not_handed_over() is some(why) { fail calls.invalid(why) }
-  seen.check_unchanged(custody(id, closing))
+  seen.check_unchanged(custody(id, closing, staff))
 
   // This names no field, since a field's message is dropped when its choice leaves the list.
   if not access.may_give_a_drawer_to(tx, cashier_id) {
@@ -321,10 +342,12 @@ export mutation check(
       and follows_from_check(was, saved, found, reason)
   }
 
+  claim if succeeds { misses_no_entry(seen.value, old db, staff) }
+
   id = seen.value.id
   (closing, expected) = unfinished(db, staff, tx, id)
   before = closing.checked_count() else fail calls.invalid("The count isn't final yet.")
-  seen.check_unchanged(standing(id, closing, expected))
+  seen.check_unchanged(standing(id, closing, expected, staff))
   if found.is_empty() {
     fail calls.invalid("Enter at least one pile that you counted.")
   }
@@ -378,10 +401,12 @@ export mutation sign_off(
       and access.latest_total(db, seen.value.id) == seen.value.expected
   }
 
+  claim if succeeds { misses_no_entry(seen.value, old db, staff) }
+
   id = seen.value.id
   (closing, expected) = unfinished(db, staff, tx, id)
   checked = closing.checked_count() else fail calls.invalid("The count isn't final yet.")
-  seen.check_unchanged(standing(id, closing, expected))
+  seen.check_unchanged(standing(id, closing, expected, staff))
   if checked.tally.total() != expected.latest.amount and note.is_blank() {
     fail calls.invalid("Say what you found out about the difference.", field: "note")
   }
@@ -402,7 +427,7 @@ export mutation cancel(
     fail calls.invalid("The count is final now, so it has to be reviewed and can't be canceled.")
   }
 
-  seen.check_unchanged(standing(id, closing, expected))
+  seen.check_unchanged(standing(id, closing, expected, staff))
   if note.is_blank() {
     fail calls.invalid("Say why it's being canceled.", field: "note")
   }

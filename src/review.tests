@@ -88,9 +88,11 @@ test "of two supervisors who sign off at once, the second is told who did" {
   play(() => {
     simulate(only: [], () => {
       shift = new_shift()
-      signing = Server.review.sign_off(seen_by(shift.sue, recounted_as(shift, 45)), "")
-      both = [copy shift.sue, signed_in("admin")]
-      replies = tasks.map_index(2, i => both[i].post_call(signing))
+      id = recounted_as(shift, 45)
+      both = [copy shift.sue, signed_in("admin")].map(
+        it => it.new_call(Server.review.sign_off(seen_by(it, id), ""))
+      )
+      replies = tasks.map_index(2, i => both[i].send())
       expect replies.count(reply => reply.status() == 200) == 1
       expect replies.count(reply => reply.contains("has already signed off this closing")) == 1
     })

@@ -143,6 +143,14 @@ pub State is saved_state.Stored {
     )
     proved require note_in_time
 
+    counts_each_note = tx.keeps_rule(
+      "every change to her note is counted, so that a supervisor can't miss one",
+      closings.all_changes(before.closings, (_, was, now) => {
+        closing_rules.counts_each_note(was, now)
+      }),
+    )
+    proved require counts_each_note
+
     supervisor_sets_change = tx.keeps_rule(
       "only a supervisor who isn't its cashier says how much change to leave",
       closings.all_changes(before.closings, (_, was, now) => {

@@ -145,7 +145,7 @@ test "only a drawer's cashier enters its counts and her note" {
   for (was, now) in [
     (started(), recounting()),
     (recounting(), copy done),
-    (copy done, Closing { ..done, cashier_note: "Hi" }),
+    (copy done, Closing { ..done, cashier_note: "Hi", note_count: 1 }),
   ] {
     expect may_save("ann", was, now) and not may_save(each("bo", "sue"), was, now)
   }
@@ -153,7 +153,14 @@ test "only a drawer's cashier enters its counts and her note" {
 
 test "her note waits until her count is final" {
   closing = each(started(), recounting())
-  expect not may_save("ann", closing, Closing { ..closing, cashier_note: "Hi" })
+  expect not may_save("ann", closing, Closing { ..closing, cashier_note: "Hi", note_count: 1 })
+}
+
+test "each change to her note is counted, and nothing else is" {
+  was = Closing { ..recounted(tally([(:ten, 3)])), cashier_note: "Hi", note_count: 1 }
+  (cashier_note, note_count): (Note, Int) = (each("Hi", ""), each(0, 1, 2))
+  expect may_save("ann", was, Closing { ..was, cashier_note, note_count })
+    == ((cashier_note, note_count) == ("Hi", 1) or (cashier_note, note_count) == ("", 2))
 }
 
 fn with_less_change(closing: Closing, person_id: Text) -> Closing {

@@ -1,5 +1,4 @@
 // The form with which a supervisor records the piles that she has counted herself.
-import calls { Seen }
 import editing { Draft }
 import widgets/dialog
 import ../../share/cash { Denomination, PartialTally }
@@ -7,12 +6,14 @@ import ../../src/closing { Note }
 import ../../src/review { EnteredCheck, Record, Standing }
 import ./cash_views { WrittenNote, dollars, piles_text }
 import ./count_form { Entry, PileFields, no_entries }
+import ./decisions { stopping_once }
 
-pub view CheckDialog(record: Record, seen: Seen<Standing>, on.close) {
+pub view CheckDialog(record: Record, decision: stopping_once<Standing>, on.close) {
   var draft = Draft.of(no_entries)
 
   fn save(entries: List<Entry>, reason: Note) {
-    await Server.review.check(seen, PartialTally.from(it => entries[Int(it)].pieces), reason)
+    found = PartialTally.from(it => entries[Int(it)].pieces)
+    await Server.review.check(decision.seen, found, reason) catch error { decision.refused(error) }
   }
 
   // A stray tap beside an AlertDialog doesn't throw her counts away.
@@ -23,7 +24,7 @@ pub view CheckDialog(record: Record, seen: Seen<Standing>, on.close) {
     </p>
     <form
       edits={edit @draft}
-      key={seen.value.id}
+      key={record.standing.id}
       data-never-store=""
       on.submit={
         await save(form)

@@ -1,15 +1,20 @@
 // The forms with which a supervisor ends a closing.
-import calls { Seen }
 import router
 import widgets/toasts
+import ../../src/closing { Note }
 import ../../src/review { Standing }
+import ./decisions { stopping_once }
 
-pub view SignOffForm(seen: Seen<Standing>, drawer: Str, is_balanced: Bool) {
+pub view SignOffForm(decision: stopping_once<Standing>, drawer: Str, is_balanced: Bool) {
+  fn sign_off(note: Note) {
+    await Server.review.sign_off(decision.seen, note) catch error { decision.refused(error) }
+  }
+
   <form
     class="card"
-    key={seen.value.id}
+    key={decision.seen.value.id}
     on.submit={
-      await Server.review.sign_off(seen, form)
+      await sign_off(form)
       toasts.show("{drawer} is signed off.", kind: :success)
       router.push("/")
     }
@@ -24,12 +29,14 @@ pub view SignOffForm(seen: Seen<Standing>, drawer: Str, is_balanced: Bool) {
   </form>
 }
 
-pub view CancelForm(standing: Standing) {
-  live decision = calls.deciding_on(standing)
+pub view CancelForm(decision: stopping_once<Standing>) {
+  fn cancel(note: Note) {
+    await Server.review.cancel(decision.seen, note) catch error { decision.refused(error) }
+  }
 
   <details class="card">
     <summary>"Cancel this closing"</summary>
-    <form key={standing.id} on.submit={await Server.review.cancel(@decision.seen, form)}>
+    <form key={decision.seen.value.id} on.submit={await cancel(form)}>
       <p class="muted">
         "For a wrong drawer, or a recount that its cashier can't finish. Any count so far stays on record."
       </p>

@@ -1,11 +1,11 @@
 // The form with which a supervisor hands a drawer to another cashier.
-import calls { Seen }
 import locale
 import widgets/dialog
 import ../../src/board
 import ../../src/review { Custody, EnteredHandover, Record }
+import ./decisions { stopping_once }
 
-pub view HandoverDialog(record: Record, seen: Seen<Custody>, on.close) {
+pub view HandoverDialog(record: Record, decision: stopping_once<Custody>, on.close) {
   live cashiers = Server.board.cashiers()
   live others = @cashiers?.filter(it => it.id != record.custody.cashier_id)
 
@@ -17,9 +17,9 @@ pub view HandoverDialog(record: Record, seen: Seen<Custody>, on.close) {
       <footer><button type="button" on.click={on.close()}>"Close"</button></footer>
     } else {
       <form
-        key={seen.value.id}
+        key={record.custody.id}
         on.submit={
-          await Server.review.hand_over(seen, form)
+          await Server.review.hand_over(decision.seen, form) catch error { decision.refused(error) }
           on.close()
         }
       >

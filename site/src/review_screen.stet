@@ -1,16 +1,17 @@
 // One closing's whole record, where a supervisor reviews it.
-import calls
 import icons { Icon }
 import locale
 import ../../src/closing { CheckedCount }
 import ../../src/recount { Slip }
-import ../../src/review { Record }
+import ../../src/review { Record, Standing }
 import ./cash_views { StageBadge, Stat, WrittenNote, dollars, over_or_short, tone }
 import ./check_dialog { CheckDialog, LatestCheck }
 import ./checked_lists { CheckedLists }
 import ./correction_dialog { CorrectionDialog }
 import ./counts_table { CountsTable }
 import ./decision_forms { CancelForm, SignOffForm }
+import ./decisions
+import ./decisions { stopping_once }
 import ./handover_dialog { HandoverDialog }
 import ./layout { Shell }
 import ./set_aside { ShortChange }
@@ -18,7 +19,11 @@ import ./timeline { Timeline }
 
 view ReviewScreen(id: Text) at "/closings/{id}" in Shell {
   live record = await Server.review.record(id)
-  live handing = calls.deciding_on(@record.custody)
+
+  // These last as long as the screen, so nothing gets by for having come before its form did.
+  live handing = stopping_once(@record.custody, decisions.for_handover)
+  live canceling = stopping_once(@record.standing, decisions.for_canceling)
+  live reviewing = stopping_once(@record.standing, decisions.for_review)
   var is_correcting = false
   var is_handing_over = false
 
@@ -45,7 +50,7 @@ view ReviewScreen(id: Text) at "/closings/{id}" in Shell {
     <CorrectionDialog record={@record} on.close={@is_correcting = false}/>
   }
   if @is_handing_over {
-    <HandoverDialog record={@record} seen={@handing.seen} on.close={@is_handing_over = false}/>
+    <HandoverDialog record={@record} decision={@handing} on.close={@is_handing_over = false}/>
   }
   <Figures record={@record}/>
   <CheckedLists record={@record}/>
@@ -61,7 +66,7 @@ view ReviewScreen(id: Text) at "/closings/{id}" in Shell {
     <div class="stack">
       <h2>"Review"</h2>
       <WrittenNote author={@record.cashier} text={@record.standing.cashier_note}/>
-      <NextStep record={@record}/>
+      <NextStep record={@record} canceling={@canceling} reviewing={@reviewing}/>
       <Timeline record={@record}/>
     </div>
   </div>
@@ -88,22 +93,25 @@ view Figures(record: Record) {
   }
 }
 
-view NextStep(record: Record) {
+view NextStep(
+  record: Record,
+  canceling: stopping_once<Standing>,
+  reviewing: stopping_once<Standing>,
+) {
   if record.decision is some(decision) {
     <WrittenNote author={decision.by} text={decision.note}/>
   } else if record.checked_count is some(checked) {
-    <CheckOrSignOff record={record} checked={checked}/>
+    <CheckOrSignOff record={record} checked={checked} decision={reviewing}/>
   } else {
     <p class="alert">
       "Keep this screen out of {record.cashier}'s sight until the count is final."
     </p>
-    <CancelForm standing={record.standing}/>
+    <CancelForm decision={canceling}/>
   }
 }
 
 // The two forms share one decision, so that a change which she may have missed stops her just once.
-view CheckOrSignOff(record: Record, checked: CheckedCount) {
-  live decision = calls.deciding_on(record.standing)
+view CheckOrSignOff(record: Record, checked: CheckedCount, decision: stopping_once<Standing>) {
   var is_checking = false
 
   if not record.explanations.is_empty() { <Explanations record={record} checked={checked}/> }
@@ -111,11 +119,11 @@ view CheckOrSignOff(record: Record, checked: CheckedCount) {
     <button on.click={@is_checking = true}><Icon name={icons.hand_coins}/>"Check the cash"</button>
   </div>
   if @is_checking {
-    <CheckDialog record={record} seen={@decision.seen} on.close={@is_checking = false}/>
+    <CheckDialog record={record} decision={decision} on.close={@is_checking = false}/>
   }
   <LatestCheck latest={record.checks.last()}/>
   <SignOffForm
-    seen={@decision.seen}
+    decision={decision}
     drawer={record.drawer}
     is_balanced={checked.tally.total() == record.standing.expected}
   />
