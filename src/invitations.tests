@@ -1,0 +1,80 @@
+// Inviting an address again, once a closing names whoever was first invited there.
+import test_tabs { css }
+import server/scenarios { anonymous, checkpoint, wait }
+import ./account { mailed_code }
+import ./board { Shift, new_shift }
+import ./counting
+import ./handovers { custody_of, full_drawer, hand_over }
+import ./main { play }
+import ./people { id_of }
+import ./reset
+import ./review { seen_by }
+
+with scenarios, test_tabs
+
+const delete_first = "A closing names Cy, who was invited at that address. To use it for someone else, delete Cy's invitation first."
+
+fn invite(shift: Shift, name: account.UserName, email: Str = "temp@example.com") {
+  shift.sue.send(Server.people.invite(name, email, :cashier))
+}
+
+// Cy never accepts. Returns his drawer's closing.
+fn give_cy_a_drawer(shift: Shift) -> Text {
+  invite(shift, "Cy")
+  wait(1m)
+  shift.sue.send(Server.board.start("Lane 1", id_of(shift.sue, "temp"), 1_040, 150))
+}
+
+fn have_ann_close(shift: Shift, id: Str) {
+  hand_over(shift.sue, id, shift.ann_id)
+  shift.ann.send(Server.counting.count(id, full_drawer()))
+  shift.sue.send(Server.review.sign_off(seen_by(shift.sue, id), ""))
+}
+
+test "Dee isn't invited at the address of someone whom a closing names, and no mail goes" {
+  play(() => {
+    (shift, at_first) = (new_shift(), checkpoint())
+    id = give_cy_a_drawer(shift)
+    match each("signed off", "canceled", "to count") {
+      "signed off" => have_ann_close(shift, id)
+      "canceled" => shift.sue.send(Server.review.cancel(seen_by(shift.sue, id), "No show"))
+      else => {}
+    }
+
+    (was, since, tab) = (custody_of(shift.sue, id), checkpoint(), shift.sue.open_tab("/people"))
+    tab.type("Their name", "Dee")
+    tab.type("Their email", "temp@example.com")
+    tab.click("Invite")
+    wait(1m)
+    expect custody_of(shift.sue, id) == was and since.outgoing_calls("MAIL").is_empty()
+    expect tab.texts(css(".field-error")) == [delete_first]
+    anonymous().send(Server.reset.set_password(mailed_code("temp", at_first), "a-password"))
+  })
+}
+
+test "Cy can be invited again, and Dee can once his invitation is deleted" {
+  play(() => {
+    shift = new_shift()
+    id = give_cy_a_drawer(shift)
+    have_ann_close(shift, id)
+    name: account.UserName = each("Cy", "Dee")
+    since = checkpoint()
+    if name == "Dee" {
+      shift.sue.send(Server.people.withdraw(id_of(shift.sue, "temp")))
+    }
+
+    invite(shift, name)
+    anonymous().send(Server.reset.set_password(mailed_code("temp", since), "a-password"))
+    expect account.signed_in("temp").send(Server.account.me()).name == name
+    expect shift.sue.open_tab("/closings/{id}").is_visible("sue handed it from Cy to ann.")
+  })
+}
+
+test "someone who is on no closing can be invited again under another name" {
+  play(() => {
+    shift = new_shift()
+    _ = give_cy_a_drawer(shift)
+    for name in ["Eev", "Eve"] { invite(shift, name, email: "eve@example.com") }
+    expect shift.sue.send(Server.board.cashiers()).map(it => it.name) == ["ann", "bo", "Cy", "Eve"]
+  })
+}
