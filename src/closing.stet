@@ -58,6 +58,17 @@ pub fn Closing.stage(self) -> Stage {
   }
 }
 
+// Whether this person has or had the drawer, or started, handed over, checked or ended the closing.
+pub fn Closing.names(self, person_id: Str) -> Bool {
+  @cashier_id == person_id
+    or @started.person_id == person_id
+    or @handovers.any(
+      it => it.from_id == person_id or it.to_id == person_id or it.by.person_id == person_id
+    )
+    or @checks.any(it => it.by.person_id == person_id)
+    or @ending?.by.person_id == person_id
+}
+
 // What the drawer is taken to hold, and how that's divided.
 pub data CheckedCount { tally: Tally, split: Split }
 

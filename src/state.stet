@@ -49,6 +49,13 @@ pub type State {
 
 pub State is store.Tables
 
+// This reads every closing, so only ask when a name is about to change.
+pub fn State.is_on_a_closing(self, person_id: Str) -> Bool {
+  claim result == any id: Text { @closings.row(id)?.names(person_id) == true }
+
+  @closings.all().values().any(closing => closing.names(person_id))
+}
+
 pub const database = saved_state.Database<State>.new()
 
 // Users sign in with an email address that they've shown is theirs. Their session is in a cookie.
@@ -82,6 +89,14 @@ pub State is saved_state.Stored {
       names.all_changes(before.names, (_, _, now) => now is not none),
     )
     proved require keeps_names
+
+    keeps_shown_names = tx.keeps_rule(
+      "a name never changes once a closing shows it",
+      names.all_changes(before.names, (member_id, was, now) => {
+        was is none or now == was or not before.is_on_a_closing(member_id)
+      }),
+    )
+    proved require keeps_shown_names
 
     properly_started = tx.keeps_rule(
       "a supervisor starts a closing for someone else, and it's never renamed or deleted",

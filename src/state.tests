@@ -65,6 +65,18 @@ test "a name is never removed" {
   expect not is_allowed(each("ann", "sue"), before, db => db.names.remove("ann"))
 }
 
+test "a name never changes once a closing shows it" {
+  var before = State {}
+  passed_on = handed(handed(started(), "cy", "sam"), "bo", "sam")
+  done = Closing { ..recounted(tally([(:ten, 3)])), cashier_id: "dee" }
+  before.closings.put("1", passed_on)
+  before.closings.put("2", ended(checked(done, only([(:ten, 3)]), "tom"), :signed_off, "val"))
+  id = each("ann", "bo", "cy", "dee", "sam", "sue", "tom", "val", "eve")
+  before.names.put(id, "Old")
+  expect is_allowed("sue", before, db => db.names.put(id, "Old"))
+  expect is_allowed("sue", before, db => db.names.put(id, "New")) == (id == "eve")
+}
+
 test "a supervisor starts a closing in their own name, for someone else" {
   expect may_save("sue", none, started())
   expect not may_save("sam", none, started())
