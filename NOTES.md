@@ -50,6 +50,7 @@
 - A difference between the checked count and the total isn't signed off without a note.
 - A final count can't be canceled.
 - A closing is never deleted, and never changes once it's signed off or canceled. Its people's names stay on it, even if an invitation is deleted.
+- No invitation changes a name that a closing shows.
 
 ## Other rules that a user would notice
 - A miscount is up to 3 pieces, or up to one piece in ten of a larger pile. Swapped digits are two neighbors, as in 45 for 54, or 3 for 30, but not 15 for 105. A usual denomination that was entered as 0 may have been skipped, which can explain up to 100 pieces. The usual ones are $1, $5, $10 and $20 bills, and loose coins up to a quarter.
@@ -80,6 +81,7 @@
 - The history's list of closings can be narrowed to any of the marks, and lists a closing once if it has any that's chosen. As with its other filters, the sums and the spreadsheet still cover the whole month.
 - The spreadsheet's last four columns are "Mark", "Expected at first count", "Checked by" and "Cashier counted". Two marks read "Corrected after count; Changed by check". Each amount is empty without its mark. "Checked by" names whoever made the latest check, even one that agreed.
 - A correction that was saved before reasons were asked for has none. It counts as after the first count if its time is later. Newer ones go by the order in which they were saved, whatever the clock said.
+- Once a closing or a handover names someone who hasn't accepted, their address can't be invited under any other name, even one that differs only in case, until their invitation is deleted. The refusal sends no mail, and their link still works.
 - Cashiers who share a name are invited with their full names, since nothing else tells them apart.
 - A roll of coins is one piece, and isn't broken open to make change. A cashier who opens one counts its coins as loose.
 - Amounts are in US dollars, for one store.

@@ -32,7 +32,8 @@ These hold for every input. They're about the server and not the page, and take 
 - **A drawer whose count waits for review is only started again by a request that names every such count.** The list that a supervisor is sent has just those counts, each with its cashier and its time (src/board.stet). That her page names only the ones that it has stopped her for and shown her is only tested.
 - **Only a final count is signed off,** with a note if its checked count is off. It's refused unless the supervisor's page has the latest total, check and cashier's note.
 - **A sign-off or a check is refused if someone else has added a note, a total or a check since the review that it rests on,** even one that was put back. The request says how many of those there were, and that number stays the same just when all that's been added is the supervisor's own (src/review.stet, src/closing.stet). It's only tested that her page sends the number from when she opened the review or was last stopped.
-- **A closing is never deleted, and never changes once it has ended.** A final count can't be canceled, and canceling any other closing needs a reason. Nobody's name is ever removed.
+- **A closing is never deleted, and never changes once it has ended.** A final count can't be canceled, and canceling any other closing needs a reason.
+- **Nobody's name is ever removed, or changed once they have or had a drawer,** or have started, handed over, checked or ended a closing (src/state.stet). Someone who has only corrected one has accepted their invitation, so Stet's sign-in refuses to invite them again. What a refused invitation says, and that it sends no mail, is only tested.
 - **A handover changes a closing's cashier and nothing else,** so its total, its change, its name and its starting time stay as they were. Only a supervisor who may review the closing makes one, while it has no count and isn't canceled, and only from a page that has the latest handover. It goes to the person who was chosen, and never to one who entered or corrected its total. Keeping it from someone who corrected only its change is only tested. No closing changes cashier without a handover that says from whom, to whom and by whom, and none is ever changed or removed (src/review.stet, src/closing_rules.stet).
 - **Once a count has been sent, its total is never corrected without a reason** that isn't blank. The reason that's saved is the one that was given, and it stays on record.
 - **A check changes nothing that the cashier sent or was given, and is never changed or removed.** Only a supervisor who isn't its cashier adds one, while the closing waits for review, and only from a page that has the latest check. It has at least one pile, and saves the piles and the reason that were sent. It replaces those piles of the checked count and no others, and changes none without a reason that isn't blank (src/review.stet, src/closing.stet).

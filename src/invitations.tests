@@ -1,8 +1,10 @@
 // Inviting an address again, once a closing names whoever was first invited there.
+import tasks
 import test_tabs { css }
 import server/scenarios { anonymous, checkpoint, wait }
 import ./account { mailed_code }
 import ./board { Shift, new_shift }
+import ./corrections { start }
 import ./counting
 import ./handovers { custody_of, full_drawer, hand_over }
 import ./main { play }
@@ -76,5 +78,35 @@ test "someone who is on no closing can be invited again under another name" {
     _ = give_cy_a_drawer(shift)
     for name in ["Eev", "Eve"] { invite(shift, name, email: "eve@example.com") }
     expect shift.sue.send(Server.board.cashiers()).map(it => it.name) == ["ann", "bo", "Cy", "Eve"]
+  })
+}
+
+test "a handover names him too, and neither a name's case nor an address's gets round that" {
+  play(() => {
+    shift = new_shift()
+    invite(shift, "Cy")
+    id = start(shift)
+    hand_over(shift.sue, id, id_of(shift.sue, "temp"))
+    if each(false, true) { hand_over(shift.sue, id, shift.bo_id) }
+    for (name, email) in [("cy", "temp@example.com"), ("Dee", "TEMP@example.com")] {
+      expect invite(shift, name, email: email) fails e and e.message == delete_first
+    }
+  })
+}
+
+test "if a new name races a first drawer, the closing keeps the name that it began with" {
+  play(() => {
+    simulate(only: [], () => {
+      shift = new_shift()
+      invite(shift, "Cy")
+      both = [
+        shift.sue.new_call(Server.board.start("Lane 1", id_of(shift.sue, "temp"), 1_040, 150)),
+        shift.sue.new_call(Server.people.invite("Dee", "temp@example.com", :cashier)),
+      ]
+      replies = tasks.map_index(2, i => both[i].send())
+      expect replies[1].status() == 200 or replies[1].contains("invitation first")
+      expect shift.sue.send(Server.board.open_closings()).map(it => it.cashier)
+        == [if replies[1].status() == 200 { "Dee" } else { "Cy" }]
+    })
   })
 }

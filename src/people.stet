@@ -4,6 +4,7 @@
 //
 // Nothing here sets a password or an address, since whoever can do that can sign in as anyone, and
 // read what's private to them. People choose their own passwords, by a link that's mailed to them.
+import calls
 import settings
 import server/backend { After, Staff, Tx }
 import server/config
@@ -71,6 +72,15 @@ Invitation is backend.Change {
     if @role is not :cashier { roles.check_at_least(staff.role, :manager) }
     member = password_reset.invite(edit tx, @email, members.as_staff(staff), database)
     members.set_role(edit tx, member.id, @role.rank(), members.as_staff(staff), database)
+
+    // Someone who is invited again keeps their id. Failing takes back the new link and its mail.
+    if db.names.get(member.id) is some(was) and was != @name and db.is_on_a_closing(member.id) {
+      fail calls.invalid(
+        "A closing names {was}, who was invited at that address. To use it for someone else, delete {was}'s invitation first.",
+        field: "email",
+      )
+    }
+
     db.names.put(member.id, @name)
   }
 }
