@@ -1,0 +1,60 @@
+// Searching and sorting the history's closings.
+import test_tabs { BrowserTab, css }
+import server/scenarios { wait }
+import ../share/cash { Pieces }
+import ./board { Shift, new_shift }
+import ./closing { DrawerName }
+import ./corrections { start, thousand_dollars }
+import ./counting
+import ./main { play }
+
+with scenarios, test_tabs
+
+// 42 twenties balance.
+fn close(shift: Shift, drawer: DrawerName, twenties: Pieces) {
+  var counted = thousand_dollars()
+  counted.set(:twenty, twenties)
+  id = start(shift, drawer: drawer)
+  shift.ann.send(Server.counting.count(id, counted))
+  if twenties != 42 { shift.ann.send(Server.counting.recount(id, counted)) }
+}
+
+fn close_four_lanes(shift: Shift) {
+  for (drawer, twenties) in [("Lane 1", 40), ("Lane 2", 42), ("Lane 3", 43), ("Lane 4", 37)] {
+    close(shift, drawer, twenties)
+  }
+}
+
+fn column(tab: BrowserTab, place: Int) -> List<Text> {
+  tab.texts(css("#closings tbody tr:has(.row-link) > :nth-child({place})"))
+}
+
+fn found_by(tab: BrowserTab, search: Str) -> List<Text> {
+  tab.type(css("input[type=search]"), search)
+  wait(1s)
+  column(tab, 1).sorted()
+}
+
+test "the search goes by what Result and Deposit show, and both sort by amount" {
+  set_time_limit(120s)
+  play(() => {
+    shift = new_shift()
+    close_four_lanes(shift)
+    tab = shift.sue.open_tab("/history")
+    expect column(tab, 5) == ["$100.00 short", "$20.00 over", "Balanced", "$40.00 short"]
+    expect column(tab, 6) == ["$790.00", "$910.00", "$890.00", "$850.00"]
+    expect found_by(tab, "short") == ["Lane 1", "Lane 4"]
+    expect found_by(tab, "$40.00") == ["Lane 1"]
+    expect found_by(tab, "balanced") == ["Lane 2"] and found_by(tab, "$890.00") == ["Lane 2"]
+    expect found_by(tab, "OVER") == ["Lane 3"]
+    expect found_by(tab, "-40").is_empty()
+    expect found_by(tab, "ann") == ["Lane 1", "Lane 2", "Lane 3", "Lane 4"]
+
+    tab.click(css("#closings th button", text: "Result"))
+    expect column(tab, 1) == ["Lane 4", "Lane 1", "Lane 2", "Lane 3"]
+    close(shift, "Lane 5", 50)
+    wait(5s)
+    tab.click(css("#closings th button", text: "Deposit"))
+    expect column(tab, 6) == ["$790.00", "$850.00", "$890.00", "$910.00", "$1,050.00"]
+  })
+}
