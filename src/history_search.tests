@@ -1,7 +1,9 @@
 // Searching and sorting the history's closings.
-import test_tabs { BrowserTab, css }
+import test_tabs { BrowserTab, css, open_blank_tab }
+import unicode
 import server/scenarios { wait }
 import ../share/cash { Pieces }
+import ./account { sign_in_by_form }
 import ./board { Shift, new_shift }
 import ./closing { DrawerName }
 import ./corrections { start, thousand_dollars }
@@ -56,5 +58,39 @@ test "the search goes by what Result and Deposit show, and both sort by amount" 
     wait(5s)
     tab.click(css("#closings th button", text: "Deposit"))
     expect column(tab, 6) == ["$790.00", "$850.00", "$890.00", "$910.00", "$1,050.00"]
+  })
+}
+
+test "any word or cell finds just the rows that show it as a drawer, cashier, result or deposit" {
+  set_time_limit(5m)
+  play(() => {
+    shift = new_shift()
+    close_four_lanes(shift)
+    close(shift, "Deli", 99)
+    _ = start(shift, drawer: "Bakery")
+    tab = open_blank_tab()
+    tab.set_language(each("en-US", "de-DE"))
+    tab.visit("/history")
+    sign_in_by_form(tab, "sue", "a-password")
+    columns = [1, 2, 3, 4, 5, 6].map(place => column(tab, place))
+
+    // These are the amounts as they're saved, which no row shows.
+    var searches = Set<Text>.of(["-40", "-100.00", "1140.00", "2030.00"])
+    for cell in columns.flat_map(it => copy it) {
+      _ = searches.add(cell)
+      for word in unicode.words(cell) { _ = searches.add(word.upper_ascii()) }
+    }
+
+    for search in searches {
+      var showing = List<Text>()
+      for row, drawer in columns[0] {
+        shown = unicode.lower([0, 2, 4, 5].map(it => copy columns[it][row]).join(" "))
+        if unicode.words(search).all(word => shown.contains(unicode.lower(word))) {
+          showing.push(drawer)
+        }
+      }
+
+      expect (search, found_by(tab, search)) == (search, showing.sorted())
+    }
   })
 }
