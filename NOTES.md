@@ -78,6 +78,7 @@
 - Drawers' names are compared without regard to case or to spaces at their ends, and any other run of spaces counts as one. A space is whatever Unicode calls white space, such as a tab or a no-break space. A month's history spells each drawer as its latest closing does.
 - The board and the history show no amounts for a drawer until its count is final. The history files a closing under the day that it was started, in the device's time zone, and adds up final counts whether or not they're signed off.
 - With "Corrected after count", the history gives the total that stood at the first count. Results and sums still go by the latest total. With "Changed by check", it gives the cashier's own final total. A closing can have both. A canceled closing has no amounts and only its own mark, even if its total was corrected too.
+- The history's search goes by what Drawer, Cashier, Result and Deposit show, whatever the case of the letters. Result and Deposit sort by amount, with the largest shortage lowest.
 - The history's list of closings can be narrowed to any of the marks, and lists a closing once if it has any that's chosen. As with its other filters, the sums and the spreadsheet still cover the whole month.
 - The spreadsheet's last four columns are "Mark", "Expected at first count", "Checked by" and "Cashier counted". Two marks read "Corrected after count; Changed by check". Each amount is empty without its mark. "Checked by" names whoever made the latest check, even one that agreed.
 - A correction that was saved before reasons were asked for has none. It counts as after the first count if its time is later. Newer ones go by the order in which they were saved, whatever the clock said.

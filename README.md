@@ -63,7 +63,7 @@ These still aren't caught, unless the test with two totals happens to see them:
 That only a supervisor can set someone else's name is checked on each write and tested, but isn't proved.
 
 ## What's only tested
-- Everything on the page: that each field is sent under its own denomination, that the lists are drawn and printed as they came, that a supervisor is stopped just once for what others have done, however close to a save of hers, and keeps her typing, that a drawer which is handed over starts with empty fields, that the check form's buttons stay in view, the history's totals, its marks and filters, and the spreadsheet.
+- Everything on the page: that each field is sent under its own denomination, that the lists are drawn and printed as they came, that a supervisor is stopped just once for what others have done, however close to a save of hers, and keeps her typing, that a drawer which is handed over starts with empty fields, that the check form's buttons stay in view, the history's totals, its marks, search and filters, and the spreadsheet.
 - That a cashier never sees a check's reason, or a correction's once her count is final, by tests with two reasons.
 - Whose name is shown with a check, and that a check which agrees needs no reason.
 - That a correction before the count, or of the change alone, needs no reason and leaves no mark.

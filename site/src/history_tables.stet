@@ -19,6 +19,8 @@ data ClosingRow {
   stage: Stage,
   difference: Usd?,
   deposit: Usd?,
+  result_text: Text,   // These two are drawn and searched, and the amounts are sorted by.
+  deposit_text: Text,
   marks: List<Mark>,
   expected_at_first_count: Usd?,
   cashier_counted: Usd?,
@@ -36,6 +38,8 @@ pub view ClosingsTable(closings: List<Summary>) {
     stage: it.stage,
     difference: it.figures?.difference,
     deposit: it.figures?.deposit,
+    result_text: it.figures.map(figures => over_or_short(figures.difference)) else "",
+    deposit_text: it.figures.map(figures => dollars(figures.deposit)) else "",
     marks: it.marks,
     expected_at_first_count: it.figures?.expected_at_first_count,
     cashier_counted: it.figures?.cashier_counted,
@@ -47,8 +51,8 @@ pub view ClosingsTable(closings: List<Summary>) {
     data_table.column("started_at", "Started", searchable: false),
     data_table.column("cashier", "Cashier", filter: true),
     data_table.column("stage", "Status", searchable: false),
-    data_table.column("difference", "Result"),
-    data_table.column("deposit", "Deposit"),
+    data_table.column("difference", "Result", searchable: false, also_shows: ["result_text"]),
+    data_table.column("deposit", "Deposit", searchable: false, also_shows: ["deposit_text"]),
     data_table.column("marks", "Mark", options: @marks, searchable: false),
   ]
   live table = data_table.table(@rows, row => row.id, @columns)
@@ -62,9 +66,9 @@ pub view ClosingsTable(closings: List<Summary>) {
         "started_at" => "{locale.date_time(row.started_at)}"
         "stage" => <StageBadge stage={row.stage}/>
         "difference" => if row.difference is some(amount) {
-          <span class={tone(amount)}>{over_or_short(amount)}</span>
+          <span class={tone(amount)}>{row.result_text}</span>
         }
-        "deposit" => "{row.deposit.map(dollars) else ""}"
+        "deposit" => "{row.deposit_text}"
         "marks" => if not row.marks.is_empty() { <Marks row={row}/> }
         else => "{@table.cell_text(row, field)}"
       }
