@@ -115,7 +115,7 @@ test "and his handover stops hers" {
 
 // ## Every save of hers, with every change of theirs, at every time
 
-fn correct(supervisor: TestClient, id: Str, to: DrawerTotal) {
+pub fn correct(supervisor: TestClient, id: Str, to: DrawerTotal) {
   was = copy supervisor.send(Server.review.record(id)).amounts
   typed = Edit.of(was, Amounts { ..was, expected: to })
   _ = supervisor.send(Server.review.correct(id, typed, "Mistyped."))
