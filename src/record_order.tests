@@ -2,6 +2,8 @@
 import test_tabs { BrowserTab, css }
 import server/scenarios
 import server/scenarios { kill, move_clock, wait }
+import ../share/money { DrawerTotal, Usd }
+import ../share/stages { Stage }
 import ./board { new_shift }
 import ./checks { check }
 import ./corrections { count, start, thousand_dollars }
@@ -63,5 +65,75 @@ test "the record keeps its order though the clock is set back before each step, 
     scenarios.start([])
     tab.reload()
     expect events(tab) == eleven_events
+  })
+}
+
+// Each is skipped if the closing isn't at a stage that allows it.
+type Step = correct | hand_over | count | check
+
+// The server's clock stands still through a small step back.
+table ClockMove | by: Duration {
+  forward       | 7m
+  still         | -1s
+  back          | -5m
+}
+
+type Steps = List<(Step, ClockMove)> where it.size <= 16
+
+test "the record lists any steps in the order that they were taken" (
+  steps: Steps,
+  end: ClockMove?,
+) {
+  set_time_limit(5m)
+  play(() => {
+    shift = new_shift()
+    wait(2h)
+    (sue, id) = (copy shift.sue, start(shift))
+    var taken: List<Text> = ["entered an expected total"], stage = Stage.counting, is_anns = true
+    for i, (step, clock) in steps {
+      move_clock(clock.by)
+      cashier = if is_anns { shift.ann } else { shift.bo }
+      match (step, stage) {
+        (:correct, _) => {
+          correct(sue, id, DrawerTotal.of(Usd.units(100 * i)) else never)
+          taken.push("corrected the expected total to ${i}.00")
+        }
+        (:hand_over, :counting) => {
+          hand_over(sue, id, if is_anns { shift.bo_id } else { shift.ann_id })
+          taken.push(if is_anns { "from ann to bo" } else { "from bo to ann" })
+          is_anns = not is_anns
+        }
+        (:count, :counting) => {
+          cashier.send(Server.counting.count(id, thousand_dollars()))
+          taken.push("counted $1,000.00")
+          stage = :recounting
+        }
+        (:count, :recounting) => {
+          cashier.send(Server.counting.recount(id, thousand_dollars()))
+          taken.push("recount came to")
+          stage = :to_review
+        }
+        (:check, :to_review) => {
+          check(sue, id, [(:dime, i)], reason: "Dimes.")
+          taken.push("found dimes × {i}.")
+        }
+        else => {}
+      }
+    }
+
+    if end is some(clock) {
+      move_clock(clock.by)
+      seen = seen_by(sue, id)
+      if stage is :to_review {
+        sue.send(Server.review.sign_off(seen, "Off."))
+        taken.push("signed it off")
+      } else {
+        sue.send(Server.review.cancel(seen, "Wrong lane"))
+        taken.push("canceled it")
+      }
+    }
+
+    listed = events(sue.open_tab("/closings/{id}"))
+    expect listed.map(event => taken.first_where(it => event.contains(it)) else event) == taken
   })
 }
