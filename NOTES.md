@@ -83,6 +83,7 @@
 - The spreadsheet's last four columns are "Mark", "Expected at first count", "Checked by" and "Cashier counted". Two marks read "Corrected after count; Changed by check". Each amount is empty without its mark. "Checked by" names whoever made the latest check, even one that agreed.
 - A correction that was saved before reasons were asked for has none. It counts as after the first count if its time is later. Newer ones go by the order in which they were saved, whatever the clock said.
 - Once a closing or a handover names someone who hasn't accepted, their address can't be invited under any other name, even one that differs only in case, until their invitation is deleted. The refusal sends no mail, and their link still works.
+- A closing's record lists its events in the order that they happened, each with the time that the clock gave. Events that an earlier build saved come before any newer ones. Among those, a correction goes by its time, but never ahead of an earlier total, after the ending, or on the wrong side of a first count that it's known to have come before or after.
 - Cashiers who share a name are invited with their full names, since nothing else tells them apart.
 - A roll of coins is one piece, and isn't broken open to make change. A cashier who opens one counts its coins as loose.
 - Amounts are in US dollars, for one store.

@@ -43,6 +43,7 @@ These hold for every input. They're about the server and not the page, and take 
   - "Corrected after count" is on every final count whose total was corrected after its first count, with the total that the first such correction replaced. Putting the total back changes neither.
   - "Canceled after count" is on just the closings that were canceled with a first count in.
   - "Changed by check" is on every closing where a check changed a pile, even if a later one put it back, with the cashier's own final total. Without that mark, the checked count is hers, pile for pile.
+- **Each total, handover, count, check and ending is saved in the order that it happened,** whatever the clock says, and the record is sent in that order (src/closing_rules.stet, src/review.stet). Drawing it in that order is only tested, and so is placing the events that an earlier build saved (src/record_order.stet).
 - **A supervisor reviews what was saved.** The record has both counts, the checked count and its lists, every total and check with its reason, and every handover with its people and its time. A closing's result and deposit are worked out from its checked count and its total (src/review.stet, src/summaries.stet). That the board and the history list those figures unchanged is only tested.
 
 The rules about saved data are proved for every mutation, and also checked on each write (src/state.stet, src/closing_rules.stet). They're about changes, so they don't look back at rows that an earlier release saved.
@@ -69,6 +70,7 @@ That only a supervisor can set someone else's name is checked on each write and 
 - That a correction before the count, or of the change alone, needs no reason and leaves no mark.
 - That closings saved before there were reasons still open and get their marks, on files that the earlier build wrote. Their corrections have only a time to go by, so one can be marked wrongly if it tied with the count or the clock was set back between them.
 - That closings saved before there were checks or handovers still open, and can be checked or handed over, on files that the earlier builds wrote.
+- That closings saved before their order was kept still open and can be finished, as can two that were being counted under names that differ only in spaces, on files that the earlier build wrote.
 - That a drawer which is handed over is listed once, under its new cashier, that its old cashier is told, and that a missed handover stops a cancellation.
 - What each denomination is worth, adding up a count, and that a drawer in its recount is still one that she has to count. The proofs use the same code for those.
 - That no route gives a total away. A test plays a closing with two different totals, and compares all that a cashier is sent. It does so before her count and during her recount, with and without a promotion, and with and without a cancellation whose reason names the total. It leaves out a recount that's accepted, which makes her count final. It finds a new route by itself, but skips one that takes a count, with only a note, until a call is added to it.
@@ -84,7 +86,7 @@ src/ is the server, site/ is the page, and share/ has what both use, such as the
 The page uses Stet's look, data_table, dialog, toasts, combobox, relative_time, avatar and icons. The count and check forms and the two tick lists are form fields, so they aren't data tables: data_table's grid edits one cell at a time, and a cashier needs large fields that are always open. A cashier is chosen from a plain select and not a combobox, since a store has too few to search.
 
 ## Putting it online
-Stet's pages are experimental, and `stet doc KNOWN.pages` lists their known bugs. A build from before handovers refuses what this one saves, so back up before you upgrade.
+Stet's pages are experimental, and `stet doc KNOWN.pages` lists their known bugs. An earlier build refuses what this one saves, so back up before you upgrade.
 
 For a hosting service, run `stet release --verify --target x86_64-linux-gnu` and then `stet deploy docker`, which adds a Dockerfile and out/backup. Ship everything in out/, and give it these settings. `stet doc DEPLOY BACKUPS` has the rest.
 - HOST=0.0.0.0 serves other machines, and PORT is 8080 by default. HOSTS lists the names that people call it by, separated by commas, such as closing.example.com or a router's nas.lan or nas.fritz.box. The server refuses any other, apart from an address or a local name such as localhost.

@@ -134,7 +134,7 @@ export mutation start(
 
   id = tx.new_id()
   started = Stamp { person_id: tx.user_id, at: tx.now }
-  db.closings.insert(id, Closing { drawer, cashier_id, started, change_wanted })
+  db.closings.insert(id, Closing { drawer, cashier_id, started, change_wanted, order: [:total] })
   db.expected.insert(id, Private(id, Expected {
     latest: Figure { amount: expected, entered: started, is_after_count: false },
   }))

@@ -32,6 +32,9 @@ pub data Handover { from_id: Text, to_id: Text, by: Stamp }
 pub type Verdict = signed_off | canceled
 pub data Ending { verdict: Verdict, by: Stamp, note: Note }
 
+// What a closing's record lists. A total is the first one, or a correction of it.
+pub type Event = total | handover | first_count | recount | check | ending
+
 // The expected total isn't in here, so that a Closing can't give it away.
 pub data Closing {
   drawer: DrawerName,
@@ -46,6 +49,10 @@ pub data Closing {
   handovers: List<Handover> = [],  // oldest first
   change_corrected_by: List<Text> = [],  // each correction's author, so that they never count it
   note_count: Int = 0,  // how often her note has changed, which shows even if it's put back
+
+  // Its events as they happened, which their times can't settle, since the clock may be set back.
+  // It lacks any that were saved before this was recorded.
+  order: List<Event> = [],
 }
 
 pub fn Closing.stage(self) -> Stage {

@@ -3,7 +3,7 @@
 import ../share/cash { Denomination }
 import ../share/money { DrawerTotal, Usd }
 import ./change
-import ./closing { Check, Closing, Expected }
+import ./closing { Check, Closing, Event, Expected }
 import ./recount
 
 // Who is making the change.
@@ -44,7 +44,12 @@ pub fn is_properly_handed_over(was: Closing?, now: Closing?, author: Author) -> 
     and added.to_id == closing.cashier_id
     and added.by.person_id == author.id
     and closing.handovers == earlier.handovers + [added]
-    and closing == Closing { ..earlier, cashier_id: added.to_id, handovers: closing.handovers }
+    and closing == Closing {
+      ..earlier,
+      cashier_id: added.to_id,
+      handovers: closing.handovers,
+      order: earlier.order + [:handover],
+    }
 }
 
 pub fn is_kept_from_its_authors(was: Closing?, now: Closing?, expected: Expected?) -> Bool {
@@ -164,6 +169,24 @@ pub fn is_properly_ended(was: Closing?, now: Closing?, author: Author, expected:
     :signed_off => closing.checked_count() is some(checked)
       and (checked.tally.total() == expected or not ending.note.is_blank())
   }
+}
+
+// The order gains just the events that this change adds, and is never rearranged.
+pub fn keeps_order(was: Closing?, now: Closing?, has_new_total: Bool) -> Bool {
+  closing = now else return true
+  closing.order == (was?.order else []) + added_events(was, closing, has_new_total)
+}
+
+pub fn added_events(was: Closing?, now: Closing, has_new_total: Bool) -> List<Event> {
+  had_first = was?.first_count is not none
+  var added = List<Event>()
+  if has_new_total { added.push(:total) }
+  if now.handovers.size > (was?.handovers.size else 0) { added.push(:handover) }
+  if not had_first and now.first_count is not none { added.push(:first_count) }
+  if had_first and was?.final_count is none and now.final_count is not none { added.push(:recount) }
+  if now.checks.size > (was?.checks.size else 0) { added.push(:check) }
+  if was?.ending is none and now.ending is not none { added.push(:ending) }
+  added
 }
 
 // Each new figure is in its author's name, and the ones before it stay on record.

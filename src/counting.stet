@@ -136,6 +136,7 @@ export mutation count(user: User, edit db: State, edit tx: Tx, id: Text, counted
   asked = access.to_recount(db, user, id, counted)
   if asked.is_empty() { make_final(edit closing, counted, tx.now) }
   closing.first_count = FirstCount { tally: counted, at: tx.now, asked }
+  closing.order.push(:first_count)
   db.closings.put(id, closing)
 }
 
@@ -159,6 +160,7 @@ export mutation recount(user: User, edit db: State, edit tx: Tx, id: Text, again
   first = closing.first_count else fail calls.invalid("Count the whole drawer first.")
   counted = Tally.from(it => if first.asked.has(it) { again.of(it) } else { first.tally.of(it) })
   make_final(edit closing, counted, tx.now)
+  closing.order.push(:recount)
   db.closings.put(id, closing)
 }
 

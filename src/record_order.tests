@@ -2,14 +2,18 @@
 import test_tabs { BrowserTab, css }
 import server/scenarios
 import server/scenarios { kill, move_clock, wait }
+import ../share/cash { Tally, only }
 import ../share/money { DrawerTotal, Usd }
 import ../share/stages { Stage }
+import ./account { signed_in }
 import ./board { new_shift }
+import ./change { Split }
 import ./checks { check }
+import ./closing { Check, Ending, FinalCount, Handover, Stamp }
 import ./corrections { count, start, thousand_dollars }
 import ./counting
 import ./handovers { hand_over }
-import ./main { play }
+import ./main { play, play_on }
 import ./missed_changes { correct }
 import ./people { invited }
 import ./review { seen_by }
@@ -136,4 +140,107 @@ test "the record lists any steps in the order that they were taken" (
     listed = events(sue.open_tab("/closings/{id}"))
     expect listed.map(event => taken.first_where(it => event.contains(it)) else event) == taken
   })
+}
+
+// ## Closings that were saved before their order was
+
+// The last build without it wrote these files. Lane 1 took the eleven steps above, with the clock
+// set back before each. Lane 2 took the first seven, five minutes apart, from 11:00.
+const old_data: [u8] = embed "../test/before_order/state.0"
+const old_spare: [u8] = embed "../test/before_order/state.1"
+const old_end: [u8] = embed "../test/before_order/state.end"
+
+fn without_times(events: [Text]) -> List<Text> { events.map(it => Text(it.cut(' ').1 else never)) }
+
+test "an old closing goes by its times where nothing else settles it, and new steps come last" {
+  files: [(Str, [u8])] = [
+    ("data/state.0", old_data),
+    ("data/state.1", old_spare),
+    ("data/state.end", old_end),
+  ]
+  play_on(files, () => {
+    wait(48h)  // A scene repeats the idempotency keys that are in those files, which last a day.
+    (sue, tom, ann) = (signed_in("sue"), signed_in("tom"), signed_in("ann"))
+    [lane_2, lane_1] = ann.send(Server.counting.mine()).map(it => it.id) else never
+    expect events(sue.open_tab("/closings/{lane_1}"))
+      == [0, 2, 4, 1, 3, 5, 7, 8, 6, 9, 10].map(i => eleven_events[i])
+
+    move_clock(-48h)
+    ann.send(Server.counting.recount(lane_2, thousand_dollars()))
+    check(tom, lane_2, [(:twenty, 41)], reason: "One was stuck.")
+    correct(sue, lane_2, 1_000)
+    listed = events(sue.open_tab("/closings/{lane_2}"))
+    expect without_times(listed) == without_times(eleven_events[..10])
+    expect listed[6].starts_with("11:30") and listed[7].starts_with("9:00")
+  })
+}
+
+// A closing that took these steps, with its whole order.
+fn after_steps(steps: [(Step, ClockMove)], knows_lateness: Bool) -> (Closing, Expected) {
+  var by = Stamp { person_id: "sue", at: Moment.epoch() }
+  var closing = Closing {
+    drawer: "Lane 1",
+    cashier_id: "ann",
+    started: by,
+    change_wanted: 0,
+    order: [:total],
+  }
+
+  var expected = Expected { latest: Figure { amount: 1, entered: by } }
+  split = Split { change: Tally {}, deposit: Tally {} }
+  for (step, clock) in steps {
+    by.at += clock.by
+    match (step, closing.stage()) {
+      (:correct, _) => {
+        is_after_count = if knows_lateness { some(closing.first_count is not none) } else { none }
+        latest = Figure { amount: 1, entered: by, is_after_count }
+        expected = Expected { latest, earlier: expected.figures() }
+        closing.order.push(:total)
+      }
+      (:hand_over, :counting) => {
+        closing.handovers.push(Handover { from_id: "ann", to_id: "bo", by })
+        closing.order.push(:handover)
+      }
+      (:count, :counting) => {
+        closing.first_count = FirstCount { tally: Tally {}, at: by.at, asked: [:one] }
+        closing.order.push(:first_count)
+      }
+      (:count, :recounting) => {
+        closing.final_count = FinalCount { tally: Tally {}, at: by.at, split }
+        closing.order.push(:recount)
+      }
+      (:check, :to_review) => {
+        closing.checks.push(Check { found: only([(:one, 0)]), reason: "", by, split })
+        closing.order.push(:check)
+      }
+      else => {}
+    }
+  }
+
+  closing.ending = Ending { verdict: :canceled, by: closing.started, note: "" }
+  closing.order.push(:ending)
+  (closing, expected)
+}
+
+test "if the clock only went forward, an old closing's order is the true one" (
+  steps: List<Step>,
+  knows_lateness: Bool,
+  lost: u8,
+) {
+  (closing, expected) = after_steps(steps.map(it => (it, ClockMove.forward)), knows_lateness)
+  kept = closing.order[Int(lost) % (closing.order.size + 1)..]
+  expect of(Closing { ..closing, order: kept }, expected) == closing.order
+}
+
+test "whatever it did, only a correction can be misplaced, and never across the first count" (
+  steps: List<(Step, ClockMove)>,
+  lost: u8,
+) {
+  (closing, expected) = after_steps(steps, true)
+  kept = closing.order[Int(lost) % (closing.order.size + 1)..]
+  listed = of(Closing { ..closing, order: kept }, expected)
+  expect listed.size == closing.order.size and listed[listed.size - kept.size..] == kept
+  expect listed.filter(it => it is not :total) == closing.order.filter(it => it is not :total)
+  expect listed.first() == :total and listed.last() == :ending
+  expect listed.find(:first_count) == closing.order.find(:first_count)
 }

@@ -10,9 +10,10 @@ import ./access
 import ./account
 import ./change
 import ./closing {
-  Check, CheckedCount, Closing, Ending, Expected, Figure, FinalCount, FirstCount, Handover, Note,
-  Stamp, Verdict, check_replaces_its_piles, late_correction_keeps_first_total,
+  Check, CheckedCount, Closing, Ending, Event, Expected, Figure, FinalCount, FirstCount, Handover,
+  Note, Stamp, Verdict, check_replaces_its_piles, late_correction_keeps_first_total,
 }
+import ./record_order
 import ./recount
 import ./recount { Explanation }
 import ./state { State }
@@ -60,6 +61,7 @@ pub data Record {
   checked_count: CheckedCount?,     // from when her count is final, even with no check
   explanations: List<Explanation>,  // of the difference that's left in the checked count
   decision: Decision?,
+  order: List<Event>,  // Each stands for the next one of its kind, above.
 }
 
 // Whether this takes in every note, total and check of anyone else's that's saved.
@@ -118,6 +120,13 @@ export query record(staff: Staff, db: State, id: Text) -> Record {
 
   claim if succeeds { misses_no_entry(result.standing, db, staff) }
 
+  // Whatever was saved in order is listed in that order, after anything that's older.
+  claim if succeeds {
+    db.closings.row(id) is some(saved)
+      and result.order.size >= saved.order.size
+      and result.order[result.order.size - saved.order.size..] == saved.order
+  }
+
   (closing, expected) = access.supervised(db, staff, id)
   Record {
     standing: standing(id, closing, expected, staff),
@@ -156,6 +165,7 @@ export query record(staff: Staff, db: State, id: Text) -> Record {
       at: ending.by.at,
       note: ending.note,
     }),
+    order: record_order.of(closing, expected),
   }
 }
 
@@ -243,6 +253,7 @@ export mutation correct(
     }
 
     db.expected.put(id, Private(id, totals))
+    _ = db.closings.update(id, saved => saved.order.push(:total))
   }
 
   corrected
@@ -265,7 +276,8 @@ export mutation hand_over(
       and saved.handovers.last() is some(added)
       and (added.from_id, added.to_id) == (was.cashier_id, cashier_id)
       and (added.by.person_id, added.by.at) == (tx.user_id, tx.now)
-      and saved == Closing { ..was, cashier_id, handovers: saved.handovers }
+      and saved
+        == Closing { ..was, cashier_id, handovers: saved.handovers, order: was.order + [:handover] }
       and saved.handovers == was.handovers + [added]
       and db.closings.differs_only_at(old db.closings, seen.value.id)
   }
@@ -312,7 +324,12 @@ export mutation hand_over(
   }
 
   made = Handover { from_id: closing.cashier_id, to_id: cashier_id, by: stamp(tx) }
-  db.closings.put(id, Closing { ..closing, cashier_id, handovers: closing.handovers + [made] })
+  db.closings.put(id, Closing {
+    ..closing,
+    cashier_id,
+    handovers: closing.handovers + [made],
+    order: closing.order + [:handover],
+  })
 }
 
 export mutation check(
@@ -331,7 +348,7 @@ export mutation check(
       and db.closings.row(seen.value.id) is some(saved)
       and saved.checks.last() is some(added)
       and (added.found, added.reason, added.by.person_id) == (found, reason, tx.user_id)
-      and saved == Closing { ..was, checks: saved.checks }
+      and saved == Closing { ..was, checks: saved.checks, order: was.order + [:check] }
       and saved.checks == was.checks + [added]
       and db.closings.differs_only_at(old db.closings, seen.value.id)
   }
@@ -359,7 +376,7 @@ export mutation check(
   split = change.split_again(found.over(before.tally), closing.change_wanted, before.split.change)
   made = Check { found, reason, by: stamp(tx), split }
   spec was = closing
-  checked = Closing { ..closing, checks: closing.checks + [made] }
+  checked = Closing { ..closing, checks: closing.checks + [made], order: closing.order + [:check] }
   proof check_replaces_its_piles(was, checked)
   db.closings.put(id, checked)
 }
@@ -448,7 +465,11 @@ fn unfinished(db: State, staff: Staff, tx: Tx, id: Str) -> (Closing, Expected) {
 }
 
 fn ended(closing: Closing, verdict: Verdict, tx: Tx, note: Note) -> Closing {
-  Closing { ..closing, ending: Ending { verdict, by: stamp(tx), note } }
+  Closing {
+    ..closing,
+    ending: Ending { verdict, by: stamp(tx), note },
+    order: closing.order + [:ending],
+  }
 }
 
 fn stamp(tx: Tx) -> Stamp { Stamp { person_id: tx.user_id, at: tx.now } }

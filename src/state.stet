@@ -270,5 +270,19 @@ pub State is saved_state.Stored {
       }),
     )
     proved require explains_late_figures
+
+    keeps_order = tx.keeps_rule(
+      "each of a closing's events is put in its order as it happens",
+      closings.all_changes(before.closings, (id, was, now) => {
+        reader = private_rows.read_as(id)
+        has_new_total = expected.get(id)?.read(reader)?.earlier.size
+          != before.expected.get(id)?.read(reader)?.earlier.size
+        closing_rules.keeps_order(was, now, has_new_total)
+      })
+        and expected.all_changes(before.expected, (id, _, _) => {
+          closings.get(id)?.order.size != before.closings.get(id)?.order.size
+        }),
+    )
+    proved require keeps_order
   }
 }

@@ -3,15 +3,30 @@
 import ../share/cash { PartialTally, Tally, only, tally }
 import ../share/money { DrawerTotal }
 import ./change { Split }
-import ./closing { Check, Ending, Figure, FinalCount, FirstCount, Handover, Note, Stamp, Verdict }
+import ./closing {
+  Check, Ending, Event, Figure, FinalCount, FirstCount, Handover, Note, Stamp, Verdict,
+}
 
 // Ann and Bo are cashiers. Anyone else is a supervisor.
-fn is_allowed(user_id: Str, before: State, make_edit: fn(edit State)) -> Bool {
+fn passes_rules(user_id: Str, before: State, make_edit: fn(edit State)) -> Bool {
   role: Role = if user_id is "ann" | "bo" { :cashier } else { :supervisor }
   var after = copy before, tx = saved_state.fake_tx(user_id, Moment.epoch(), role.rank())
   make_edit(edit after)
   saved_state.run_rules(before, after, edit tx)
   tx.broken_rule is none
+}
+
+// The same, with the edit's events put in their order, so that a test breaks only its own rule.
+fn is_allowed(user_id: Str, before: State, make_edit: fn(edit State)) -> Bool {
+  passes_rules(user_id, before, db => {
+    make_edit(edit db)
+    for (id, now) in db.closings.all().to_list() {
+      (was, has_new_total) =
+        (before.closings.get(id), db.expected.get(id) != before.expected.get(id))
+      order = (was?.order else []) + closing_rules.added_events(was, now, has_new_total)
+      db.closings.put(id, Closing { ..now, order })
+    }
+  })
 }
 
 // Returns whether the rules let this user turn one closing into another. It should hold $30.
@@ -392,4 +407,31 @@ test "a closing that has ended never changes, and nor does its total" {
   expect not may_save("sue", canceled, started())
   expect not may_save("sue", canceled, with_less_change(canceled, "sue"))
   expect not may_enter("sam", canceled, corrected_by("sam"))
+}
+
+test "each event is put at the end of the order, and nothing else changes that" {
+  done = recounted(tally([(:ten, 3)]))
+  (user_id, was, now, event): (Str, Closing, Closing, Event) = each(
+    ("sam", started(), started(), :total),
+    ("sam", started(), handed(started(), "bo", "sam"), :handover),
+    ("ann", started(), recounting(), :first_count),
+    ("ann", recounting(), copy done, :recount),
+    ("sam", copy done, checked(done, only([(:ten, 3)]), "sam"), :check),
+    ("sam", copy done, ended(done, :signed_off, "sam"), :ending),
+  )
+  earlier: List<Event> = [:total, :handover]
+  order =
+    each(earlier + [event], copy earlier, [event] + earlier, earlier + [event, event], [event])
+  var before = State {}
+  before.closings.put("1", Closing { ..was, order: earlier })
+  before.expected.put("1", Private("1", Expected { latest: figure(30, "sue") }))
+  is_saved = passes_rules(user_id, before, db => {
+    db.closings.put("1", Closing { ..now, order })
+    if event is :total { db.expected.put("1", Private("1", corrected_by("sam"))) }
+  })
+
+  expect is_saved == (order == earlier + [event])
+  expect not passes_rules(user_id, before, db => {
+    db.closings.put("1", Closing { ..was, order: earlier + [event] })
+  })
 }

@@ -1,7 +1,7 @@
 // Everything that has happened to a closing, in order.
 import locale
 import ../../share/cash { Denomination }
-import ../../src/closing { FirstCount }
+import ../../src/closing { Event, FirstCount }
 import ../../src/review { Record }
 import ./cash_views { dollars, over_or_short, piles_text }
 import ./handover_dialog { handover_text }
@@ -23,36 +23,44 @@ pub view Timeline(record: Record) {
 }
 
 fn happenings(record: Record) -> List<Happening> {
-  var all = List<Happening>()
-  for i, total in record.totals {
-    verb = if i == 0 { "entered an expected total of" } else { "corrected the expected total to" }
-    text: Text = "{total.by} {verb} {dollars(total.amount)}."
-    all.push(Happening { at: total.at, text, reason: total.reason })
-  }
+  var listed = Map<Event, Int>()
+  record.order.map(event => {
+    i = listed.get(event) else 0
+    listed[event] = i + 1
+    describe(record, event, i)
+  })
+}
 
-  for handover in record.handovers {
-    all.push(Happening { at: handover.at, text: handover_text(handover) })
-  }
-
-  if record.first_count is some(first) {
-    all.push(Happening { at: first.at, text: first_count_text(record, first) })
-    if record.final_count is some(final_count) and not first.asked.is_empty() {
+// `i` says which one of its kind it is.
+fn describe(record: Record, event: Event, i: Int) -> Happening {
+  match event {
+    :total => {
+      total = record.totals[i]
+      verb = if i == 0 { "entered an expected total of" } else { "corrected the expected total to" }
+      text: Text = "{total.by} {verb} {dollars(total.amount)}."
+      Happening { at: total.at, text, reason: total.reason }
+    }
+    :handover => Happening { at: record.handovers[i].at, text: handover_text(record.handovers[i]) }
+    :first_count => {
+      first = record.first_count else panic("it's been counted")
+      Happening { at: first.at, text: first_count_text(record, first) }
+    }
+    :recount => {
+      final_count = record.final_count else panic("it's been recounted")
       text: Text = "{record.cashier}'s recount came to {dollars(final_count.tally.total())}."
-      all.push(Happening { at: final_count.at, text })
+      Happening { at: final_count.at, text }
+    }
+    :check => {
+      check = record.checks[i]
+      text: Text = "{check.by} checked the cash, and found {piles_text(check.found)}."
+      Happening { at: check.at, text, reason: check.reason }
+    }
+    :ending => {
+      decision = record.decision else panic("it has ended")
+      verb = if decision.verdict is :signed_off { "signed it off" } else { "canceled it" }
+      Happening { at: decision.at, text: "{decision.by} {verb}." }
     }
   }
-
-  for check in record.checks {
-    text: Text = "{check.by} checked the cash, and found {piles_text(check.found)}."
-    all.push(Happening { at: check.at, text, reason: check.reason })
-  }
-
-  if record.decision is some(decision) {
-    verb = if decision.verdict is :signed_off { "signed it off" } else { "canceled it" }
-    all.push(Happening { at: decision.at, text: "{decision.by} {verb}." })
-  }
-
-  all.sorted_by(happening => happening.at)
 }
 
 // The count is compared with the total that stood when she sent it.
