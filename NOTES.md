@@ -1,8 +1,7 @@
 # Notes
 
 ## Open questions
-- **Should a drawer be handed over during its recount?** The board lists it as being counted, but today that's refused. The new cashier would either finish with piles that someone else sent, or get a second first count, and each breaks a rule under "The count". So it's canceled and started again, which marks it "Canceled after count".
-- **Should a supervisor who has been demoted be handed a drawer whose amounts she entered?** Today she's offered, since she can be given a new drawer, and then refused, since nobody counts a drawer whose amounts they entered. Earlier builds didn't save who corrected the change alone, so one of those corrections doesn't stop it.
+None.
 
 ## Rules that always hold
 ### Who may see and do what
@@ -32,6 +31,8 @@
 ### Handovers
 - A handover changes a closing's cashier and nothing else. It never changes the drawer's total or its change.
 - Only a supervisor who may review a closing hands it over, and only until a first count is sent or it's canceled.
+- No drawer is handed over during its recount. If its cashier can't finish, it's canceled and started again, which marks it "Canceled after count".
+- No drawer is handed to someone who entered or corrected its total or its change.
 - A closing's cashier never changes without a handover on record, which says from whom, to whom, by whom and when. No handover is ever changed or removed.
 
 ### Checks
@@ -62,6 +63,7 @@
 - A correction's reason can't be blank, and has up to 1,000 characters. The closing's record shows it with its correction. A correction before the first count needs none. Nor does one of the change alone, and a reason that's typed with that isn't kept.
 - Earlier amounts of change aren't kept. Her saved lists show what was left.
 - A drawer is handed to anyone who could be given a new one, apart from its present cashier. That needs no reason, and it can be handed on again, or back. The board, the history and the spreadsheet list it once, under whoever has it, with no mark.
+- A demoted supervisor who entered a drawer's amounts is offered for its handover, and then refused. Builds from before handovers didn't save who corrected the change alone, so one of those corrections doesn't stop it.
 - A drawer that's handed over leaves its old cashier's list, and her page says that it's no longer hers. What she had typed is only quoted, to her alone. Whoever gets it starts with empty fields, even if it comes back to her.
 - Someone whose drawer was handed away sent no count, so if she's promoted she may review it like any other supervisor.
 - A supervisor who hasn't seen the latest handover is stopped once before making hers, and shown it. She's stopped once before canceling too. A correction doesn't stop a handover.

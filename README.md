@@ -4,11 +4,13 @@ A closing-time app for a grocery. A supervisor enters what each drawer should ho
 
 A lane may close twice a day, so a drawer can be started while its last count waits for review. The supervisor is stopped once, and told of that count. If she goes ahead, both counts are added up in the history, even if they're of the same cash, and neither can be canceled once it's final.
 
+The recount may not ask for rolls of coins that the cashier skipped, since many drawers have none. A drawer that's right can then end up short. A supervisor's check of those rolls puts this right.
+
 ## Starting it
 
     ADMIN_NAME=Maria ADMIN_EMAIL=maria@example.com ADMIN_PASSWORD=… stet run --watch
 
-Open http://127.0.0.1:8081, sign in as that manager, and invite cashiers and supervisors under People. With no mail settings, each invitation's link is printed in the terminal. The server also starts with no settings at all, but nobody can sign in until it has a manager. Managers can demote or disable each other. `stet run --watch` and the tests need Node 22.15 or later, and some tests need Chromium.
+Open http://127.0.0.1:8081, sign in as that manager, and invite cashiers and supervisors under People. With no mail settings, `stet run` prints each invitation's link in the terminal. The built server invites nobody until its mail is set up, as "Putting it online" describes. The server also starts with no settings at all, but nobody can sign in until it has a manager. Managers can demote or disable each other. `stet run --watch` and the tests need Node 22.15 or later, and some tests need Chromium.
 
     stet prove --thorough && stet test --thorough --scripts    # the whole gate
     stet accept                                                # after a saved type changes
@@ -93,4 +95,4 @@ For a hosting service, run `stet release --verify --target x86_64-linux-gnu` and
 - STET_BEHIND_PROXY=https says that a proxy in front of it handles TLS. With no proxy, as on a local network, set it to `none`. Passwords and cookies then travel unencrypted.
 - DATA is the folder that it saves in, which has to be on a disk that lasts. After the first start, set DATA_THERE=1, so that it won't start empty if that disk is missing. Back it up with `out/backup --from FOLDER --to NEW_FOLDER`, and never with cp.
 - ADMIN_EMAIL and ADMIN_PASSWORD add a manager, and ADMIN_NAME names them. Use an address that's yours, since its mail can reset the password. If no manager can sign in, a new address adds another.
-- SMTP is the mail relay's HOST:PORT, and SMTP_LOGIN is user:password@HOST if it needs a login. MAIL_FROM is the sender's address, and SITE_URL is where a mail's links lead.
+- SMTP is the mail relay's HOST:PORT, and SMTP_LOGIN is user:password@HOST if it needs a login. MAIL_FROM is the sender's address, and SITE_URL is where a mail's links lead. Until SMTP, MAIL_FROM and SITE_URL are set, the server invites nobody and resets no password.
