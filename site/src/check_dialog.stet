@@ -6,14 +6,15 @@ import ../../src/closing { Note }
 import ../../src/review { EnteredCheck, Record, Standing }
 import ./cash_views { WrittenNote, dollars, piles_text }
 import ./count_form { Entry, PileFields, no_entries }
-import ./decisions { stopping_once }
+import ./decisions { for_review, stopping_once }
 
 pub view CheckDialog(record: Record, decision: stopping_once<Standing>, on.close) {
   var draft = Draft.of(no_entries)
 
   fn save(entries: List<Entry>, reason: Note) {
     found = PartialTally.from(it => entries[Int(it)].pieces)
-    await Server.review.check(decision.seen, found, reason) catch error { decision.refused(error) }
+    seen = for_review(record.standing, decision.told)
+    await Server.review.check(seen, found, reason) catch error { decision.refused(error) }
   }
 
   // A stray tap beside an AlertDialog doesn't throw her counts away.

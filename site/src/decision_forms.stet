@@ -3,16 +3,22 @@ import router
 import widgets/toasts
 import ../../src/closing { Note }
 import ../../src/review { Standing }
-import ./decisions { stopping_once }
+import ./decisions { for_canceling, for_review, stopping_once }
 
-pub view SignOffForm(decision: stopping_once<Standing>, drawer: Str, is_balanced: Bool) {
+pub view SignOffForm(
+  standing: Standing,
+  decision: stopping_once<Standing>,
+  drawer: Str,
+  is_balanced: Bool,
+) {
   fn sign_off(note: Note) {
-    await Server.review.sign_off(decision.seen, note) catch error { decision.refused(error) }
+    seen = for_review(standing, decision.told)
+    await Server.review.sign_off(seen, note) catch error { decision.refused(error) }
   }
 
   <form
     class="card"
-    key={decision.seen.value.id}
+    key={standing.id}
     on.submit={
       await sign_off(form)
       toasts.show("{drawer} is signed off.", kind: :success)
@@ -29,14 +35,15 @@ pub view SignOffForm(decision: stopping_once<Standing>, drawer: Str, is_balanced
   </form>
 }
 
-pub view CancelForm(decision: stopping_once<Standing>) {
+pub view CancelForm(standing: Standing, decision: stopping_once<Standing>) {
   fn cancel(note: Note) {
-    await Server.review.cancel(decision.seen, note) catch error { decision.refused(error) }
+    seen = for_canceling(standing, decision.told)
+    await Server.review.cancel(seen, note) catch error { decision.refused(error) }
   }
 
   <details class="card">
     <summary>"Cancel this closing"</summary>
-    <form key={decision.seen.value.id} on.submit={await cancel(form)}>
+    <form key={standing.id} on.submit={await cancel(form)}>
       <p class="muted">
         "For a wrong drawer, or a recount that its cashier can't finish. Any count so far stays on record."
       </p>

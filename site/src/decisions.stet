@@ -6,13 +6,9 @@
 import calls { CallError, Seen }
 import ../../src/review { Custody, Standing }
 
-// `as_told` takes the value that's shown, and puts back the parts that should stop her.
-pub helper stopping_once<T: Owned + Copy + Equal>(shown: T, as_told: fn(T, T) -> T) {
-  var told = shown
+pub helper stopping_once<T: Owned + Copy + Equal>(shown: T) {
+  pub var told = shown  // as it was when she opened the review, or was last stopped
   var stops = 0
-
-  // allow(unchecked-edit): the parts from `told` don't follow a refresh.
-  pub live seen = Seen.of(as_told(shown, @told))
 
   // A form passes its failure through this.
   pub fn refused(error: CallError) -> never {
@@ -30,20 +26,25 @@ pub helper stopping_once<T: Owned + Copy + Equal>(shown: T, as_told: fn(T, T) ->
 }
 
 // A note, a total or a check stops her checking or signing off.
-pub fn for_review(shown: Standing, told: Standing) -> Standing {
-  Standing { ..shown, entries_by_others: told.entries_by_others }
+pub fn for_review(shown: Standing, told: Standing) -> Seen<Standing> {
+  resting_on(Standing { ..shown, entries_by_others: told.entries_by_others })
 }
 
 // A total, a handover or a first count stops her canceling.
-pub fn for_canceling(shown: Standing, told: Standing) -> Standing {
-  Standing {
+pub fn for_canceling(shown: Standing, told: Standing) -> Seen<Standing> {
+  resting_on(Standing {
     ..shown,
     stage: told.stage,
     entries_by_others: told.entries_by_others,
     handovers_by_others: told.handovers_by_others,
-  }
+  })
 }
 
-pub fn for_handover(shown: Custody, told: Custody) -> Custody {
-  Custody { ..shown, handovers_by_others: told.handovers_by_others }
+pub fn for_handover(shown: Custody, told: Custody) -> Seen<Custody> {
+  resting_on(Custody { ..shown, handovers_by_others: told.handovers_by_others })
+}
+
+fn resting_on<T: Owned + Copy>(value: T) -> Seen<T> {
+  // allow(unchecked-edit): the parts that come from `told` don't follow a refresh.
+  Seen.of(value)
 }

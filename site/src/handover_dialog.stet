@@ -3,7 +3,7 @@ import locale
 import widgets/dialog
 import ../../src/board
 import ../../src/review { Custody, EnteredHandover, Record }
-import ./decisions { stopping_once }
+import ./decisions { for_handover, stopping_once }
 
 pub view HandoverDialog(record: Record, decision: stopping_once<Custody>, on.close) {
   live cashiers = Server.board.cashiers()
@@ -19,7 +19,8 @@ pub view HandoverDialog(record: Record, decision: stopping_once<Custody>, on.clo
       <form
         key={record.custody.id}
         on.submit={
-          await Server.review.hand_over(decision.seen, form) catch error { decision.refused(error) }
+          seen = for_handover(record.custody, decision.told)
+          await Server.review.hand_over(seen, form) catch error { decision.refused(error) }
           on.close()
         }
       >

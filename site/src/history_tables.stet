@@ -19,7 +19,7 @@ data ClosingRow {
   stage: Stage,
   difference: Usd?,
   deposit: Usd?,
-  result_text: Text,   // These two are drawn and searched, and the amounts are sorted by.
+  result_text: Text,  // These two are drawn and searched, and the amounts are sorted by.
   deposit_text: Text,
   marks: List<Mark>,
   expected_at_first_count: Usd?,

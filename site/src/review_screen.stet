@@ -10,7 +10,6 @@ import ./checked_lists { CheckedLists }
 import ./correction_dialog { CorrectionDialog }
 import ./counts_table { CountsTable }
 import ./decision_forms { CancelForm, SignOffForm }
-import ./decisions
 import ./decisions { stopping_once }
 import ./handover_dialog { HandoverDialog }
 import ./layout { Shell }
@@ -21,9 +20,9 @@ view ReviewScreen(id: Text) at "/closings/{id}" in Shell {
   live record = await Server.review.record(id)
 
   // These last as long as the screen, so nothing gets by for having come before its form did.
-  live handing = stopping_once(@record.custody, decisions.for_handover)
-  live canceling = stopping_once(@record.standing, decisions.for_canceling)
-  live reviewing = stopping_once(@record.standing, decisions.for_review)
+  live handing = stopping_once(@record.custody)
+  live canceling = stopping_once(@record.standing)
+  live reviewing = stopping_once(@record.standing)
   var is_correcting = false
   var is_handing_over = false
 
@@ -106,7 +105,7 @@ view NextStep(
     <p class="alert">
       "Keep this screen out of {record.cashier}'s sight until the count is final."
     </p>
-    <CancelForm decision={canceling}/>
+    <CancelForm standing={record.standing} decision={canceling}/>
   }
 }
 
@@ -123,6 +122,7 @@ view CheckOrSignOff(record: Record, checked: CheckedCount, decision: stopping_on
   }
   <LatestCheck latest={record.checks.last()}/>
   <SignOffForm
+    standing={record.standing}
     decision={decision}
     drawer={record.drawer}
     is_balanced={checked.tally.total() == record.standing.expected}
