@@ -45,10 +45,10 @@ pub data Closing {
   final_count: FinalCount? = none,
   cashier_note: Note = "",
   ending: Ending? = none,
-  checks: List<Check> = [],  // oldest first
-  handovers: List<Handover> = [],  // oldest first
+  checks: List<Check> = [],              // oldest first
+  handovers: List<Handover> = [],        // oldest first
   change_corrected_by: List<Text> = [],  // each correction's author, so that they never count it
-  note_count: Int = 0,  // how often her note has changed, which shows even if it's put back
+  note_count: Int = 0,                   // how often her note has changed, even back again
 
   // Its events as they happened, which their times can't settle, since the clock may be set back.
   // It lacks any that were saved before this was recorded.

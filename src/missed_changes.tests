@@ -247,7 +247,7 @@ test "a second note stops her again, and neither her own changes nor an earlier 
     if each(false, true) {
       for (was, now) in [("One was torn.", "I took 20"), ("I took 20", "I took 40")] {
         leave_note(shift, id, was, now)
-        tab.click("Sign off")
+        tab.double_click("Sign off")
         expect not has_ended(shift, id) and tab.is_visible(now)
       }
     }
