@@ -72,7 +72,7 @@ That only a supervisor can set someone else's name is checked on each write and 
 - That a correction before the count, or of the change alone, needs no reason and leaves no mark.
 - That closings saved before there were reasons still open and get their marks, on files that the earlier build wrote. Their corrections have only a time to go by, so one can be marked wrongly if it tied with the count or the clock was set back between them.
 - That closings saved before there were checks or handovers still open, and can be checked or handed over, on files that the earlier builds wrote.
-- That closings saved before their order was kept still open and can be finished, as can two that were being counted under names that differ only in spaces, on files that the earlier build wrote.
+- That closings saved before their order was kept still open and take new steps, and that two which were being counted under names that differ only in spaces can both be counted, on files that the earlier build wrote.
 - That a drawer which is handed over is listed once, under its new cashier, that its old cashier is told, and that a missed handover stops a cancellation.
 - What each denomination is worth, adding up a count, and that a drawer in its recount is still one that she has to count. The proofs use the same code for those.
 - That no route gives a total away. A test plays a closing with two different totals, and compares all that a cashier is sent. It does so before her count and during her recount, with and without a promotion, and with and without a cancellation whose reason names the total. It leaves out a recount that's accepted, which makes her count final. It finds a new route by itself, but skips one that takes a count, with only a note, until a call is added to it.
