@@ -4,15 +4,15 @@ import server/request_search
 import server/scenarios { TestClient, anonymous }
 import server/two_worlds
 import ../share/cash { only }
-import ./account { joined, signed_in }
-import ./board { Shift, new_shift }
-import ./change { busy_drawer }
+import ./board
 import ./closing
-import ./counting { give_ann, miscounted }
-import ./handovers { hand_over, handing_over }
+import ./counting
 import ./main { play }
-import ./people { invited }
-import ./review { Amounts, Custody, Standing, correcting, seen_by }
+import ./people
+import ./review { Amounts, Custody, Standing }
+import ./helpers/accounts { Shift, invited, new_shift, signed_in }
+import ./helpers/drawers { busy_drawer, miscounted }
+import ./helpers/steps { correcting, give_ann, hand_over, handing_over, seen_by }
 
 // This fails if a user can see or change what's another's, or use what's only for staff. It finds
 // each export by itself. What's meant to be shared is listed here.
@@ -228,7 +228,8 @@ const only_for_admins = """
 // This is called for each of two users, on one server. If the test can't make an export work, it
 // prints a line to add here, and a release waits for that.
 fn set_up_users(name: Str) -> Customer {
-  ((user, user_id), signed_out, admin) = (invited(name), joined("old-{name}"), signed_in("admin"))
+  ((user, user_id), (signed_out, _), admin) =
+    (invited(name), invited("old-{name}"), signed_in("admin"))
   expect signed_out.post("/_calls/sign_out", "").status() == 204
   ((clerk, _), (leaver, leaver_id)) =
     (invited("clerk-{name}", :supervisor), invited("left-{name}", :supervisor))

@@ -1,28 +1,14 @@
 import tasks
 import test_tabs { css }
-import server/scenarios { TestClient, anonymous }
+import server/scenarios { anonymous }
 import ../share/cash { tally }
-import ./main { play }
-import ./people { invited }
 import ./counting
+import ./main { play }
+import ./people
 import ./review
+import ./helpers/accounts { Shift, invited, new_shift }
 
 with scenarios
-
-// Sue is a supervisor, and Ann and Bo are cashiers.
-pub data Shift { sue: TestClient, ann: TestClient, ann_id: Text, bo: TestClient, bo_id: Text }
-
-pub fn new_shift() -> Shift {
-  ((sue, _), (ann, ann_id), (bo, bo_id)) =
-    (invited("sue", :supervisor), invited("ann"), invited("bo"))
-  Shift { sue, ann, ann_id, bo, bo_id }
-}
-
-// Sue gives Ann a drawer, and goes ahead if she's told of an earlier count.
-pub fn start_for_ann(shift: Shift, drawer: DrawerName, expected: DrawerTotal) -> Text {
-  told_of = shift.sue.send(Server.board.waiting_counts(drawer)).map(it => it.id)
-  shift.sue.send(Server.board.start(drawer, shift.ann_id, expected, 150, told_of))
-}
 
 test "a supervisor starts a closing, and sees it on the board" with test_tabs {
   play(() => {

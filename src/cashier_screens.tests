@@ -2,19 +2,16 @@
 import test_tabs { BrowserTab, css }
 import server/scenarios { becomes_true, wait }
 import ../share/cash { Denomination, Pieces, Tally, tally }
-import ./board { new_shift }
-import ./change { busy_drawer }
-import ./counting { give_ann, miscounted, outcome }
+import ./board
+import ./counting
 import ./main { play }
 import ./review
+import ./helpers/accounts { new_shift }
+import ./helpers/drawers { busy_drawer, miscounted }
+import ./helpers/screens { enter }
+import ./helpers/steps { give_ann, outcome }
 
 with scenarios, test_tabs
-
-pub fn enter(tab: BrowserTab, counted: Tally) {
-  for it in Denomination.all {
-    if counted.of(it) > 0 { tab.type(it.label, "{counted.of(it)}") }
-  }
-}
 
 fn send(tab: BrowserTab, name: Str) {
   tab.click("Finish {name}")

@@ -1,12 +1,5 @@
 import ../share/cash { tally }
-
-// A lane at the end of an ordinary day, which comes to $1,146.92.
-pub fn busy_drawer() -> Tally {
-  tally([
-    (:hundred, 2), (:fifty, 1), (:twenty, 31), (:ten, 12), (:five, 17), (:one, 45),
-    (:quarter_roll, 1), (:dime_roll, 1), (:quarter, 30), (:dime, 29), (:nickel, 22), (:penny, 42),
-  ])
-}
+import ./helpers/drawers { busy_drawer }
 
 test "the coins and small bills stay, and the rest is deposited" {
   Split { change, deposit } = split(busy_drawer(), 150)

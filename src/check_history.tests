@@ -3,17 +3,16 @@ import test_tabs { css, role }
 import server/scenarios
 import server/scenarios { kill, wait }
 import ../share/cash { tally }
-import ./account { signed_in }
-import ./board { new_shift }
-import ./check_screens { balanced, check_by_form, her_change }
-import ./checks { check }
-import ./corrections {
-  correct_by_form, corrected_from_1040, count, forty_short, history_rows, spreadsheet_rows, start,
-}
+import ./board
 import ./counting
 import ./main { play, play_on }
-import ./people { invited }
-import ./review { seen_by }
+import ./review
+import ./helpers/accounts { invited, new_shift, signed_in }
+import ./helpers/drawers { her_change }
+import ./helpers/screens {
+  check_by_form, correct_by_form, corrected_from_1040, history_rows, spreadsheet_rows,
+}
+import ./helpers/steps { balanced, check, count, forty_short, seen_by, start }
 
 with scenarios, test_tabs
 

@@ -2,46 +2,18 @@
 import calls { Edit }
 import test_tabs { BrowserTab, css }
 import server/scenarios { wait }
-import ../share/cash { Denomination, PartialTally, tally }
-import ./board { Shift, new_shift }
-import ./checks { check }
-import ./corrections { count, forty_short, start }
+import ../share/cash { Denomination, PartialTally }
 import ./counting
-import ./review { seen_by }
 import ./main { play }
-import ./people { invited }
-import ./supervisor_screens { column }
+import ./review
+import ./helpers/accounts { Shift, invited, new_shift }
+import ./helpers/drawers { her_change }
+import ./helpers/screens { check_by_form, check_reason, column, fill_in_check }
+import ./helpers/steps { balanced, check, count, forty_short, seen_by, start }
 
 with scenarios, test_tabs
 
-// Returns a closing that balances, since Ann recounted 42 twenties.
-pub fn balanced(shift: Shift) -> Text {
-  id = start(shift)
-  count(shift, id)
-  shift.ann.send(Server.counting.recount(id, tally([(:twenty, 42)])))
-  id
-}
-
-const reason_field = "Reason, if a pile has changed"
 const asks_why = "That changes the count, so say why."
-
-pub const her_change: List<Text> = [
-  "$10 bills × 5 $50.00",
-  "$5 bills × 12 $60.00",
-  "$1 bills × 35 $35.00",
-  "Quarters × 20 $5.00",
-]
-
-fn fill_in_check(tab: BrowserTab, piles: [(Str, Str)], reason: Str = "") {
-  tab.click("Check the cash")
-  for (label, pieces) in piles { tab.type(label, pieces) }
-  tab.type(reason_field, reason)
-}
-
-pub fn check_by_form(tab: BrowserTab, piles: [(Str, Str)], reason: Str = "") {
-  fill_in_check(tab, piles, reason: reason)
-  tab.click("Save check")
-}
 
 fn check_count(shift: Shift, id: Str) -> Int {
   shift.sue.send(Server.review.record(id)).checks.size
@@ -106,7 +78,7 @@ test "a check that changes a pile needs a reason, and once it balances, signing 
     expect tab.is_visible(asks_why) and tab.value("$20 bills") == "42"
     expect check_count(shift, id) == 0 and tab.texts(css(".stats dd"))[2] == "$40.00 short"
 
-    tab.type(reason_field, "Two were under the tray.")
+    tab.type(check_reason, "Two were under the tray.")
     tab.click("Save check")
     expect tab.texts(css(".stats dd"))
       == ["$1,040.00", "$1,040.00", "Balanced", "$150.00", "$890.00"]
@@ -149,13 +121,13 @@ test "each field of a check is saved under its own denomination, and the next ch
     fill_in_check(tab, [], reason: "Wrong drawer.")
     for it in Denomination.all { tab.type(it.label, "{Int(it)}") }
     tab.press_in("Pennies", "enter")
-    expect tab.is_focused(reason_field)
+    expect tab.is_focused(check_reason)
     tab.click("Save check")
     expect shift.sue.send(Server.review.record(id)).checks.map(it => it.found)
       == [PartialTally.from(it => some(Int(it)))]
 
     tab.click("Check the cash")
-    expect Denomination.all.all(it => tab.value(it.label) == "") and tab.value(reason_field) == ""
+    expect Denomination.all.all(it => tab.value(it.label) == "") and tab.value(check_reason) == ""
     expect tab.attribute("$20 bills", "placeholder") is none
       and not tab.has_text(css("dialog .trays"), "$0.00")
   })
@@ -169,7 +141,7 @@ test "the form's buttons stay in view, and never cover the field that she's in" 
     (width, height) = each((1_280, 800), (390, 660))
     tab.resize(width, height)
     tab.click("Check the cash")
-    for label in Denomination.all.map(it => it.label) + [reason_field] {
+    for label in Denomination.all.map(it => it.label) + [check_reason] {
       expect tab.is_focused(label)
       (frame, field) = (tab.bounding_box(css("dialog")), tab.bounding_box(label))
       expect field.y + field.height <= tab.bounding_box(css("dialog footer")).y
@@ -226,7 +198,7 @@ test "or before checking, and then neither another check nor the sign-off is sto
     if is_open_first { check_behind(tab, shift, id, has_heard) }
     tab.click("Save check")
     expect check_count(shift, id) == 1 and tab.texts(css("dialog .latest-check > *")) == sues_check
-    expect tab.value("$20 bills") == "42" and tab.value(reason_field) == "All there."
+    expect tab.value("$20 bills") == "42" and tab.value(check_reason) == "All there."
 
     checks_too = each(true, false)
     tab.click(if checks_too { "Save check" } else { "Cancel" })

@@ -1,24 +1,17 @@
 // A supervisor checks the cash, through the server's calls. check_screens.tests has the page.
-import calls { Seen }
+import calls
 import tasks
 import server/scenarios { TestClient }
 import ../share/cash { Denomination, Pieces, only, tally }
-import ./account { signed_in }
-import ./board { new_shift }
 import ./change { Split }
-import ./closing { Note }
-import ./corrections { count, forty_short, start, thousand_dollars }
-import ./counting { outcome }
 import ./main { play }
-import ./people { invited }
-import ./review { seen_by }
+import ./people
+import ./review
+import ./helpers/accounts { invited, new_shift, signed_in }
+import ./helpers/drawers { thousand_dollars }
+import ./helpers/steps { check, count, forty_short, outcome, seen_by, start }
 
 with scenarios
-
-// A check by someone who has seen all the earlier ones.
-pub fn check(supervisor: TestClient, id: Str, piles: [(Denomination, Pieces)], reason: Note = "") {
-  supervisor.send(Server.review.check(seen_by(supervisor, id), only(piles), reason))
-}
 
 fn lists(supervisor: TestClient, id: Str) -> Split {
   supervisor.send(Server.review.record(id)).checked_count?.split else panic("the count isn't final")

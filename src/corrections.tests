@@ -1,45 +1,28 @@
 // Correcting a total, or canceling a closing, once its count is in.
 import calls { Edit }
 import tasks
-import test_tabs { BrowserTab, css, role }
+import test_tabs { css, role }
 import server/scenarios { move_clock, wait }
-import ../share/cash { Tally, tally }
+import ../share/cash { tally }
 import ../share/money { DrawerTotal }
-import ./account { signed_in }
-import ./board { Shift, new_shift, start_for_ann }
-import ./closing { DrawerName, Note }
+import ./closing { Note }
 import ./counting
 import ./main { play, play_on }
-import ./review { Amounts, seen_by }
+import ./review { Amounts }
+import ./helpers/accounts { Shift, new_shift, signed_in }
+import ./helpers/drawers { thousand_dollars }
+import ./helpers/screens {
+  correct_by_form, corrected_from_1040, correction_reason, history_rows, spreadsheet_rows,
+}
+import ./helpers/steps { count, forty_short, seen_by, start }
 
 with scenarios, test_tabs
 
-const reason_field = "Reason for correcting the total"
 const asks_why = "A count has been sent, so say why the total is changing."
-
-pub fn start(shift: Shift, drawer: DrawerName = "Lane 1", expected: DrawerTotal = 1_040) -> Text {
-  start_for_ann(shift, drawer, expected)
-}
-
-pub fn thousand_dollars() -> Tally {
-  tally([(:twenty, 40), (:ten, 10), (:five, 12), (:one, 35), (:quarter, 20)])
-}
-
-pub fn count(shift: Shift, id: Str) {
-  shift.ann.send(Server.counting.count(id, thousand_dollars()))
-}
 
 fn recount(shift: Shift, id: Str) {
   expect shift.ann.send(Server.counting.sheet(id)).step == :recount([:twenty])
   shift.ann.send(Server.counting.recount(id, tally([(:twenty, 40)])))
-}
-
-// Returns a closing whose final count is $40 short.
-pub fn forty_short(shift: Shift, drawer: DrawerName = "Lane 1") -> Text {
-  id = start(shift, drawer: drawer)
-  count(shift, id)
-  recount(shift, id)
-  id
 }
 
 // A correction of the total alone, by someone who is looking at the saved amounts.
@@ -53,28 +36,6 @@ fn saved_amounts(shift: Shift, id: Str) -> Text {
   "{saved.expected} {saved.change_wanted}"
 }
 
-pub fn correct_by_form(tab: BrowserTab, field: Str, amount: Str, reason: Str? = none) {
-  tab.click("Correct amounts")
-  tab.type(field, amount)
-  if reason is some(text) { tab.type(reason_field, text) }
-  tab.click("Save")
-}
-
-// Each closing's result, deposit and mark as the history shows them, newest first.
-pub fn history_rows(tab: BrowserTab) -> List<Text> {
-  tab.visit("/history")
-  cells = tab.texts(css("#closings tbody tr > :nth-child(n + 5)"))
-  cells.chunks(3).map(row => row.join("|").replace("\n", " "))
-}
-
-// A row that has a minus sign comes in quotes, which a spreadsheet ignores.
-pub fn spreadsheet_rows(tab: BrowserTab) -> List<Text> {
-  tab.click("Download")
-  (tab.downloads().last() else never).text().replace("\"", "").lines().map(line => Text(line))
-}
-
-pub const corrected_from_1040 = "Corrected after count $1,040.00 expected at first count"
-
 test "a total that's corrected to match a short count needs a reason, and is marked in the history" {
   play(() => {
     shift = new_shift()
@@ -83,7 +44,7 @@ test "a total that's corrected to match a short count needs a reason, and is mar
     tab = shift.sue.open_tab("/closings/{id}")
     correct_by_form(tab, "Expected total", "1,000.00", reason: each("", "   "))
     expect tab.is_visible(asks_why) and saved_amounts(shift, id) == "1040.00 150.00"
-    tab.type(reason_field, "Missed a $40 refund.")
+    tab.type(correction_reason, "Missed a $40 refund.")
     tab.click("Save")
     tab.click("Sign off")
 
@@ -143,7 +104,7 @@ test "a count that comes in during a correction makes it need a reason, and keep
     expect office.value("Expected total") == "1,020.00"
     expect office.value("Change to leave") == "200.00"
 
-    office.type(reason_field, "It's really $1,020.")
+    office.type(correction_reason, "It's really $1,020.")
     office.click("Save")
     expect saved_amounts(shift, id) == "1020.00 200.00"
     expect history_rows(office) == ["||"]
@@ -240,7 +201,7 @@ test "a reason has up to 1,000 characters" {
     correct_by_form(tab, "Expected total", "1,000.00", reason: "é".repeat(1_001))
     expect tab.is_visible("Keep the note to 1,000 characters.")
     expect saved_amounts(shift, id) == "1040.00 150.00"
-    tab.type(reason_field, "é".repeat(1_000))
+    tab.type(correction_reason, "é".repeat(1_000))
     tab.click("Save")
     expect tab.texts(css(".timeline .note")) == ["é".repeat(1_000)]
   })

@@ -1,30 +1,15 @@
 import tasks
-import server/scenarios { TestClient, anonymous, kill, start }
-import ../share/cash { Pieces, tally }
-import ./board { Shift, new_shift, start_for_ann }
-import ./change { busy_drawer }
+import server/scenarios
+import server/scenarios { TestClient, anonymous, kill }
+import ../share/cash { tally }
 import ./main { play }
+import ./helpers/accounts { new_shift }
+import ./helpers/drawers { busy_drawer, miscounted }
+import ./helpers/steps { give_ann, outcome, start_for_ann }
 
 with scenarios
 
-// Gives Ann a drawer that should hold just what `busy_drawer` does.
-pub fn give_ann(shift: Shift, drawer: closing.DrawerName = "Lane 1") -> Text {
-  start_for_ann(shift, drawer, 1_146.92)
-}
-
-// The busy drawer with one pile entered wrongly.
-pub fn miscounted(denomination: Denomination, entered: Pieces) -> Tally {
-  var counted = busy_drawer()
-  counted.set(denomination, entered)
-  counted
-}
-
 fn step(cashier: TestClient, id: Str) -> Step { copy cashier.send(Server.counting.sheet(id)).step }
-
-pub fn outcome(cashier: TestClient, id: Str) -> Outcome {
-  :set_aside(found) = step(cashier, id) else panic("the count isn't final")
-  found
-}
 
 test "a count that matches is final at once" {
   play(() => {
@@ -69,7 +54,7 @@ test "a final count can't be changed, even after a restart" {
     shift.ann.send(Server.counting.count(id, miscounted(:one, 54)))
     shift.ann.send(Server.counting.recount(id, tally([(:one, 54)])))
     kill()
-    start([])
+    scenarios.start([])
     for call in [
       Server.counting.count(id, busy_drawer()),
       Server.counting.recount(id, busy_drawer()),

@@ -1,13 +1,13 @@
 // Spaces in a drawer's name, wherever names are compared.
 import test_tabs { css, role }
 import server/scenarios { wait }
-import ./account { signed_in }
-import ./board { new_shift }
+import ./board
 import ./closing { DrawerName }
-import ./corrections { start, thousand_dollars }
 import ./counting
-import ./handovers { full_drawer }
 import ./main { play, play_on }
+import ./helpers/accounts { new_shift, signed_in }
+import ./helpers/drawers { full_drawer, thousand_dollars }
+import ./helpers/steps { start }
 
 with scenarios, test_tabs
 

@@ -1,14 +1,12 @@
 // A drawer that has been handed over, from its new cashier's count to the history.
 import test_tabs { css }
 import server/scenarios { TestClient, wait }
-import ./account { signed_in }
-import ./board { new_shift }
-import ./cashier_screens { enter }
-import ./check_screens { her_change }
-import ./corrections { history_rows, spreadsheet_rows, start }
-import ./handovers { full_drawer, hand_over }
+import ./board
 import ./main { play, play_on }
-import ./people { id_of }
+import ./helpers/accounts { id_of, new_shift, signed_in }
+import ./helpers/drawers { full_drawer, her_change }
+import ./helpers/screens { enter, history_rows, spreadsheet_rows }
+import ./helpers/steps { hand_over, start }
 
 with scenarios, test_tabs
 

@@ -3,14 +3,14 @@ import calls { Edit }
 import test_tabs { BrowserTab, css }
 import server/scenarios { wait }
 import ../share/cash { Denomination }
-import ./account { sign_in_by_form }
-import ./board { new_shift }
-import ./corrections { correct_by_form, count, start }
-import ./handovers { custody_of, full_drawer, hand_over }
-import ./main { play }
-import ./people { invited }
-import ./review { Amounts, seen_by }
 import ./counting
+import ./main { play }
+import ./people
+import ./review { Amounts }
+import ./helpers/accounts { invited, new_shift }
+import ./helpers/drawers { full_drawer }
+import ./helpers/screens { correct_by_form, sign_in_by_form }
+import ./helpers/steps { count, custody_of, hand_over, seen_by, start }
 
 with scenarios, test_tabs
 

@@ -1,38 +1,18 @@
 // Handing a drawer to another cashier, as the server sees it.
-import calls { Edit, Seen }
+import calls { Edit }
 import tasks
 import server/scenarios
-import server/scenarios { TestClient, anonymous, kill }
-import ../share/cash { Tally, tally }
-import ./account { signed_in }
-import ./board { new_shift }
-import ./corrections { count, start, thousand_dollars }
-import ./counting { outcome }
+import server/scenarios { anonymous, kill }
+import ./board
+import ./counting
 import ./main { play }
-import ./people { id_of, invited }
-import ./review { Amounts, seen_by }
+import ./people
+import ./review { Amounts }
+import ./helpers/accounts { id_of, invited, new_shift, signed_in }
+import ./helpers/drawers { full_drawer, thousand_dollars }
+import ./helpers/steps { count, custody_of, hand_over, handing_over, outcome, seen_by, start }
 
 with scenarios
-
-// A handover by someone who is looking at the closing as it's saved now.
-pub fn handing_over(supervisor: TestClient, id: Str, to_id: Str) -> calls.ExportCall<()> {
-  Server.review.hand_over(Seen.of(supervisor.send(Server.review.record(id)).custody), to_id)
-}
-
-pub fn hand_over(supervisor: TestClient, id: Str, to_id: Str) {
-  supervisor.send(handing_over(supervisor, id, to_id))
-}
-
-// Who has the drawer, and then each of its handovers.
-pub fn custody_of(supervisor: TestClient, id: Str) -> Text {
-  saved = supervisor.send(Server.review.record(id))
-  ([copy saved.cashier] + saved.handovers.map(it => "{it.from} to {it.to} by {it.by}")).join("; ")
-}
-
-// What the drawer that `start` gives Ann should hold.
-pub fn full_drawer() -> Tally {
-  tally([(:twenty, 42), (:ten, 10), (:five, 12), (:one, 35), (:quarter, 20)])
-}
 
 test "a drawer keeps its corrected amounts and its handovers, on and back and through a restart" {
   play(() => {

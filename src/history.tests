@@ -1,12 +1,14 @@
 import test_tabs { css, open_blank_tab, role }
 import server/scenarios { wait }
 import ../share/cash { tally }
-import ./account { sign_in_by_form, signed_in }
-import ./board { Shift, new_shift }
-import ./counting { give_ann }
+import ./board
+import ./counting
 import ./main { play }
 import ./people
-import ./review { recounted_as, seen_by }
+import ./review
+import ./helpers/accounts { Shift, new_shift, signed_in }
+import ./helpers/screens { sign_in_by_form }
+import ./helpers/steps { give_ann, recounted_as, seen_by }
 
 with scenarios, test_tabs
 

@@ -3,12 +3,13 @@ import test_tabs { BrowserTab, css, open_blank_tab }
 import unicode
 import server/scenarios { wait }
 import ../share/cash { Pieces }
-import ./account { sign_in_by_form }
-import ./board { Shift, new_shift }
 import ./closing { DrawerName }
-import ./corrections { start, thousand_dollars }
 import ./counting
 import ./main { play }
+import ./helpers/accounts { Shift, new_shift }
+import ./helpers/drawers { thousand_dollars }
+import ./helpers/screens { sign_in_by_form }
+import ./helpers/steps { start }
 
 with scenarios, test_tabs
 

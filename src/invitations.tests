@@ -2,15 +2,16 @@
 import tasks
 import test_tabs { css }
 import server/scenarios { anonymous, checkpoint, wait }
-import ./account { mailed_code }
-import ./board { Shift, new_shift }
-import ./corrections { start }
+import ./account
+import ./board
 import ./counting
-import ./handovers { custody_of, full_drawer, hand_over }
 import ./main { play }
-import ./people { id_of }
+import ./people
 import ./reset
-import ./review { seen_by }
+import ./review
+import ./helpers/accounts { Shift, id_of, mailed_code, new_shift, signed_in }
+import ./helpers/drawers { full_drawer }
+import ./helpers/steps { custody_of, hand_over, seen_by, start }
 
 with scenarios, test_tabs
 
@@ -67,7 +68,7 @@ test "Cy can be invited again, and Dee can once his invitation is deleted" {
 
     invite(shift, name)
     anonymous().send(Server.reset.set_password(mailed_code("temp", since), "a-password"))
-    expect account.signed_in("temp").send(Server.account.me()).name == name
+    expect signed_in("temp").send(Server.account.me()).name == name
     expect shift.sue.open_tab("/closings/{id}").is_visible("sue handed it from Cy to ann.")
   })
 }

@@ -1,19 +1,15 @@
 // What someone else does while a supervisor has the review open stops her once, even if it comes
 // in with a save of her own.
-import calls { Edit }
+import calls
 import test_tabs { BrowserTab, css }
-import server/scenarios { TestClient, wait }
-import ../share/money { DrawerTotal }
-import ./board { Shift, new_shift }
-import ./checks { check }
-import ./corrections { forty_short, start }
-import ./counting
-import ./handovers { custody_of, full_drawer, hand_over }
-import ./main { play }
-import ./people { invited }
-import ./review { Amounts }
-import ./closing
+import server/scenarios { wait }
 import ../share/cash
+import ./counting
+import ./main { play }
+import ./review
+import ./helpers/accounts { Shift, invited, new_shift }
+import ./helpers/drawers { full_drawer }
+import ./helpers/steps { check, correct, custody_of, forty_short, hand_over, leave_note, start }
 
 with scenarios, test_tabs
 
@@ -43,10 +39,6 @@ fn type_correction(tab: BrowserTab) {
   if tab.count(css("dialog textarea")) == 1 {
     tab.type("Reason for correcting the total", "Missed a refund.")
   }
-}
-
-fn leave_note(shift: Shift, id: Str, was: closing.Note, now: closing.Note) {
-  _ = shift.ann.send(Server.counting.leave_note(id, Edit.of(was, now)))
 }
 
 fn has_ended(shift: Shift, id: Str) -> Bool {
@@ -114,12 +106,6 @@ test "and his handover stops hers" {
 }
 
 // ## Every save of hers, with every change of theirs, at every time
-
-pub fn correct(supervisor: TestClient, id: Str, to: DrawerTotal) {
-  was = copy supervisor.send(Server.review.record(id)).amounts
-  typed = Edit.of(was, Amounts { ..was, expected: to })
-  _ = supervisor.send(Server.review.correct(id, typed, "Mistyped."))
-}
 
 fn close_any_dialog(tab: BrowserTab) {
   if tab.count(css("dialog")) == 1 { tab.click("Cancel") }

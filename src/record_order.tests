@@ -5,18 +5,14 @@ import server/scenarios { kill, move_clock, wait }
 import ../share/cash { Tally, only }
 import ../share/money { DrawerTotal, Usd }
 import ../share/stages { Stage }
-import ./account { signed_in }
-import ./board { new_shift }
 import ./change { Split }
-import ./checks { check }
 import ./closing { Check, Ending, FinalCount, Handover, Stamp }
-import ./corrections { count, start, thousand_dollars }
 import ./counting
-import ./handovers { hand_over }
 import ./main { play, play_on }
-import ./missed_changes { correct }
-import ./people { invited }
-import ./review { seen_by }
+import ./review
+import ./helpers/accounts { invited, new_shift, signed_in }
+import ./helpers/drawers { thousand_dollars }
+import ./helpers/steps { check, correct, count, hand_over, seen_by, start }
 
 with scenarios, test_tabs
 

@@ -1,5 +1,5 @@
 import ../share/cash { tally }
-import ./change { busy_drawer }
+import ./helpers/drawers { busy_drawer }
 
 // What she's asked to recount, if the busy drawer holds what it should but she enters these.
 fn asked_after(slips: [(Denomination, Pieces)]) -> List<Denomination> {

@@ -1,37 +1,14 @@
 import tasks
-import server/scenarios { TestClient }
-import ../share/cash { Pieces, tally }
-import ./account { signed_in }
-import ./board { Shift, new_shift }
-import ./change { busy_drawer }
-import ./counting { give_ann, miscounted, outcome }
+import server/scenarios
+import ./board
+import ./counting
 import ./main { play }
 import ./people
+import ./helpers/accounts { new_shift, signed_in }
+import ./helpers/drawers { busy_drawer, miscounted }
+import ./helpers/steps { correcting, give_ann, outcome, recounted_as, seen_by }
 
 with scenarios
-
-// Ann enters 54 ones where there should be 45, and then recounts them as `ones`.
-pub fn recounted_as(shift: Shift, ones: Pieces, drawer: closing.DrawerName = "Lane 1") -> Text {
-  id = give_ann(shift, drawer: drawer)
-  shift.ann.send(Server.counting.count(id, miscounted(:one, 54)))
-  shift.ann.send(Server.counting.recount(id, tally([(:one, ones)])))
-  id
-}
-
-pub fn seen_by(supervisor: TestClient, id: Str) -> Seen<Standing> {
-  Seen.of(supervisor.send(Server.review.record(id)).standing)
-}
-
-// A correction by someone who is looking at the amounts that `give_ann` entered.
-pub fn correcting(
-  id: Str,
-  expected: DrawerTotal,
-  change_wanted: ChangeAmount,
-  reason: Note = "",
-) -> calls.ExportCall<Amounts> {
-  was = Amounts { expected: 1_146.92, change_wanted: 150 }
-  Server.review.correct(id, Edit.of(was, Amounts { expected, change_wanted }), reason)
-}
 
 test "the record has both counts, and what could explain the difference that's left" {
   play(() => {

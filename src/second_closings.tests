@@ -2,12 +2,13 @@
 import tasks
 import test_tabs { BrowserTab, css }
 import server/scenarios { wait }
-import ./board { Shift, new_shift }
-import ./corrections { start }
+import ./board
 import ./counting
-import ./handovers { full_drawer }
 import ./main { play }
-import ./review { seen_by }
+import ./review
+import ./helpers/accounts { Shift, new_shift }
+import ./helpers/drawers { full_drawer }
+import ./helpers/steps { seen_by, start }
 
 with scenarios, test_tabs
 

@@ -1,21 +1,19 @@
 // A supervisor's screens, read back figure by figure.
-import test_tabs { BrowserTab, css }
+import test_tabs { css }
 import server/scenarios { becomes_true, wait }
 import ../share/cash { tally }
-import ./account { signed_in }
-import ./board { new_shift }
-import ./change { busy_drawer }
-import ./counting { give_ann, miscounted }
+import ./board
+import ./counting
+import ./history
 import ./main { play }
 import ./people
-import ./review { recounted_as }
-import ./history
+import ./review
+import ./helpers/accounts { new_shift, signed_in }
+import ./helpers/drawers { busy_drawer, miscounted }
+import ./helpers/screens { column }
+import ./helpers/steps { give_ann, recounted_as }
 
 with scenarios, test_tabs
-
-pub fn column(tab: BrowserTab, place: Int) -> Text {
-  tab.texts(css("tbody tr > :nth-child({place})")).join(",")
-}
 
 test "the board follows each drawer, and shows figures only for a final count" {
   play(() => {

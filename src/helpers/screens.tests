@@ -1,0 +1,60 @@
+// Filling in the page's forms, and reading its screens back.
+import test_tabs { BrowserTab, css }
+import ../../share/cash { Denomination, Tally }
+
+// ## Filling in
+
+pub fn sign_in_by_form(tab: BrowserTab, name: Str, password: Str) {
+  tab.type("Email", "{name}@example.com")
+  tab.type("Password", password)
+  tab.click("Sign in")
+}
+
+pub fn enter(tab: BrowserTab, counted: Tally) {
+  for it in Denomination.all {
+    if counted.of(it) > 0 { tab.type(it.label, "{counted.of(it)}") }
+  }
+}
+
+pub const correction_reason = "Reason for correcting the total"
+
+pub fn correct_by_form(tab: BrowserTab, field: Str, amount: Str, reason: Str? = none) {
+  tab.click("Correct amounts")
+  tab.type(field, amount)
+  if reason is some(text) { tab.type(correction_reason, text) }
+  tab.click("Save")
+}
+
+pub const check_reason = "Reason, if a pile has changed"
+
+pub fn fill_in_check(tab: BrowserTab, piles: [(Str, Str)], reason: Str = "") {
+  tab.click("Check the cash")
+  for (label, pieces) in piles { tab.type(label, pieces) }
+  tab.type(check_reason, reason)
+}
+
+pub fn check_by_form(tab: BrowserTab, piles: [(Str, Str)], reason: Str = "") {
+  fill_in_check(tab, piles, reason: reason)
+  tab.click("Save check")
+}
+
+// ## Reading back
+
+pub fn column(tab: BrowserTab, place: Int) -> Text {
+  tab.texts(css("tbody tr > :nth-child({place})")).join(",")
+}
+
+// Each closing's result, deposit and mark as the history shows them, newest first.
+pub fn history_rows(tab: BrowserTab) -> List<Text> {
+  tab.visit("/history")
+  cells = tab.texts(css("#closings tbody tr > :nth-child(n + 5)"))
+  cells.chunks(3).map(row => row.join("|").replace("\n", " "))
+}
+
+// A row that has a minus sign comes in quotes, which a spreadsheet ignores.
+pub fn spreadsheet_rows(tab: BrowserTab) -> List<Text> {
+  tab.click("Download")
+  (tab.downloads().last() else never).text().replace("\"", "").lines().map(line => Text(line))
+}
+
+pub const corrected_from_1040 = "Corrected after count $1,040.00 expected at first count"

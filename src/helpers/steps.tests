@@ -1,0 +1,109 @@
+// The steps of a closing, taken by calling the server. screens.tests takes them on the page.
+import calls { Edit, Seen }
+import server/scenarios { TestClient }
+import ../../share/cash { Denomination, Pieces, only, tally }
+import ../../share/money { ChangeAmount, DrawerTotal }
+import ../board
+import ../closing { DrawerName, Note }
+import ../counting { Outcome }
+import ../review { Amounts, Standing }
+import ./accounts { Shift }
+import ./drawers { miscounted, thousand_dollars }
+
+// ## Starting and counting
+
+// Sue gives Ann a drawer, and goes ahead if she's told of an earlier count.
+pub fn start_for_ann(shift: Shift, drawer: DrawerName, expected: DrawerTotal) -> Text {
+  told_of = shift.sue.send(Server.board.waiting_counts(drawer)).map(it => it.id)
+  shift.sue.send(Server.board.start(drawer, shift.ann_id, expected, 150, told_of))
+}
+
+pub fn start(shift: Shift, drawer: DrawerName = "Lane 1", expected: DrawerTotal = 1_040) -> Text {
+  start_for_ann(shift, drawer, expected)
+}
+
+// Gives Ann a drawer that should hold just what `busy_drawer` does.
+pub fn give_ann(shift: Shift, drawer: DrawerName = "Lane 1") -> Text {
+  start_for_ann(shift, drawer, 1_146.92)
+}
+
+pub fn count(shift: Shift, id: Str) {
+  shift.ann.send(Server.counting.count(id, thousand_dollars()))
+}
+
+// Returns a closing whose final count is $40 short.
+pub fn forty_short(shift: Shift, drawer: DrawerName = "Lane 1") -> Text {
+  id = start(shift, drawer: drawer)
+  count(shift, id)
+  shift.ann.send(Server.counting.recount(id, tally([(:twenty, 40)])))
+  id
+}
+
+// Returns a closing that balances, since Ann recounted 42 twenties.
+pub fn balanced(shift: Shift) -> Text {
+  id = start(shift)
+  count(shift, id)
+  shift.ann.send(Server.counting.recount(id, tally([(:twenty, 42)])))
+  id
+}
+
+// Ann enters 54 ones where there should be 45, and then recounts them as `ones`.
+pub fn recounted_as(shift: Shift, ones: Pieces, drawer: DrawerName = "Lane 1") -> Text {
+  id = give_ann(shift, drawer: drawer)
+  shift.ann.send(Server.counting.count(id, miscounted(:one, 54)))
+  shift.ann.send(Server.counting.recount(id, tally([(:one, ones)])))
+  id
+}
+
+pub fn leave_note(shift: Shift, id: Str, was: Note, now: Note) {
+  _ = shift.ann.send(Server.counting.leave_note(id, Edit.of(was, now)))
+}
+
+pub fn outcome(cashier: TestClient, id: Str) -> Outcome {
+  :set_aside(found) =
+    cashier.send(Server.counting.sheet(id)).step else panic("the count isn't final")
+  found
+}
+
+// ## Supervising
+
+pub fn seen_by(supervisor: TestClient, id: Str) -> Seen<Standing> {
+  Seen.of(supervisor.send(Server.review.record(id)).standing)
+}
+
+// A correction by someone who is looking at the amounts that `give_ann` entered.
+pub fn correcting(
+  id: Str,
+  expected: DrawerTotal,
+  change_wanted: ChangeAmount,
+  reason: Note = "",
+) -> calls.ExportCall<Amounts> {
+  was = Amounts { expected: 1_146.92, change_wanted: 150 }
+  Server.review.correct(id, Edit.of(was, Amounts { expected, change_wanted }), reason)
+}
+
+pub fn correct(supervisor: TestClient, id: Str, to: DrawerTotal) {
+  was = copy supervisor.send(Server.review.record(id)).amounts
+  typed = Edit.of(was, Amounts { ..was, expected: to })
+  _ = supervisor.send(Server.review.correct(id, typed, "Mistyped."))
+}
+
+// A handover by someone who is looking at the closing as it's saved now.
+pub fn handing_over(supervisor: TestClient, id: Str, to_id: Str) -> calls.ExportCall<()> {
+  Server.review.hand_over(Seen.of(supervisor.send(Server.review.record(id)).custody), to_id)
+}
+
+pub fn hand_over(supervisor: TestClient, id: Str, to_id: Str) {
+  supervisor.send(handing_over(supervisor, id, to_id))
+}
+
+// Who has the drawer, and then each of its handovers.
+pub fn custody_of(supervisor: TestClient, id: Str) -> Text {
+  saved = supervisor.send(Server.review.record(id))
+  ([copy saved.cashier] + saved.handovers.map(it => "{it.from} to {it.to} by {it.by}")).join("; ")
+}
+
+// A check by someone who has seen all the earlier ones.
+pub fn check(supervisor: TestClient, id: Str, piles: [(Denomination, Pieces)], reason: Note = "") {
+  supervisor.send(Server.review.check(seen_by(supervisor, id), only(piles), reason))
+}
