@@ -12,7 +12,7 @@ import ./people
 import ./review { Amounts, Custody, Standing }
 import ./helpers/accounts { Shift, invited, new_shift, signed_in }
 import ./helpers/drawers { busy_drawer, miscounted }
-import ./helpers/steps { correcting, give_ann, hand_over, handing_over, seen_by }
+import ./helpers/steps { correcting, hand_over, handing_over, seen_by, start_busy_drawer }
 
 // This fails if a user can see or change what's another's, or use what's only for staff. It finds
 // each export by itself. What's meant to be shared is listed here.
@@ -157,7 +157,7 @@ test "a cashier can't tell why her total was corrected, even once her count is f
   (is_final, is_promoted) = each((false, false), (true, false), (true, true))
   two_worlds.run(play, worlds => {
     shift = new_shift()
-    id = give_ann(shift)
+    id = start_busy_drawer(shift)
     shift.ann.send(Server.counting.count(id, miscounted(:one, 54)))
     _ = worlds.secretly_either(
       owner: shift.sue,
@@ -180,7 +180,7 @@ test "nor can she tell the reason for a check" with scenarios {
   is_promoted = each(false, true)
   two_worlds.run(play, worlds => {
     shift = new_shift()
-    id = give_ann(shift)
+    id = start_busy_drawer(shift)
     shift.ann.send(Server.counting.count(id, busy_drawer()))
     (unchecked, found) = (seen_by(shift.sue, id), only([(:one, 44)]))
     _ = worlds.secretly_either(

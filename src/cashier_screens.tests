@@ -9,7 +9,7 @@ import ./review
 import ./helpers/accounts { new_shift }
 import ./helpers/drawers { busy_drawer, miscounted }
 import ./helpers/screens { enter }
-import ./helpers/steps { give_ann, outcome }
+import ./helpers/steps { outcome, start_busy_drawer }
 
 with scenarios, test_tabs
 
@@ -23,7 +23,7 @@ test "her drawer appears, and she counts it and gets her lists" {
     shift = new_shift()
     tab = shift.ann.open_tab("/")
     expect tab.has_text(css("main"), "You have nothing to count.")
-    _ = give_ann(shift)
+    _ = start_busy_drawer(shift)
     expect becomes_true(5s, () => tab.is_visible("Count Lane 1"))
     wait(1s)
     tab.click("Count Lane 1")
@@ -71,7 +71,7 @@ test "each field is saved under its own denomination, in a count and in a recoun
 test "she recounts the piles that could explain a difference, and sees it only afterward" {
   play(() => {
     shift = new_shift()
-    tab = shift.ann.open_tab("/count/{give_ann(shift)}")
+    tab = shift.ann.open_tab("/count/{start_busy_drawer(shift)}")
     enter(tab, miscounted(:twenty, 30))
     send(tab, "count")
     expect tab.texts(css(".pile label")) == ["$20 bills", "$10 bills", "Quarter rolls"]
@@ -87,7 +87,7 @@ test "she recounts the piles that could explain a difference, and sees it only a
 test "a recount isn't sent while one of its piles is left empty" {
   play(() => {
     shift = new_shift()
-    id = give_ann(shift)
+    id = start_busy_drawer(shift)
     shift.ann.send(Server.counting.count(id, miscounted(:twenty, 30)))
     tab = shift.ann.open_tab("/")
     tab.click("Recount Lane 1")
@@ -103,7 +103,7 @@ test "a recount isn't sent while one of its piles is left empty" {
 test "a space isn't sent as a recount of none" {
   play(() => {
     shift = new_shift()
-    id = give_ann(shift)
+    id = start_busy_drawer(shift)
     shift.ann.send(Server.counting.count(id, miscounted(:twenty, 30)))
     tab = shift.ann.open_tab("/count/{id}")
     enter(tab, tally([(:twenty, 31), (:ten, 12)]))
@@ -119,7 +119,7 @@ test "a space isn't sent as a recount of none" {
 test "a pile is recounted just when a number is typed for it, whatever is around that" {
   play(() => {
     shift = new_shift()
-    id = give_ann(shift)
+    id = start_busy_drawer(shift)
     shift.ann.send(Server.counting.count(id, miscounted(:twenty, 30)))
     tab = shift.ann.open_tab("/count/{id}")
     pile = each(Denomination.twenty, :ten, :quarter_roll)
@@ -156,7 +156,7 @@ test "she's told when the change can't be exact" {
 test "Enter goes to the next pile, and she's warned of piles that she skipped" {
   play(() => {
     shift = new_shift()
-    tab = shift.ann.open_tab("/count/{give_ann(shift)}")
+    tab = shift.ann.open_tab("/count/{start_busy_drawer(shift)}")
     enter(tab, tally([(:twenty, 1), (:ten, 1), (:one, 1), (:quarter, 1), (:dime, 1), (:penny, 1)]))
     tab.press_in("$20 bills", "enter")
     expect tab.is_focused("$10 bills")
@@ -174,7 +174,7 @@ test "Enter goes to the next pile, and she's warned of piles that she skipped" {
 test "something that isn't a number of pieces stops the count" {
   play(() => {
     shift = new_shift()
-    tab = shift.ann.open_tab("/count/{give_ann(shift)}")
+    tab = shift.ann.open_tab("/count/{start_busy_drawer(shift)}")
     tab.type("Quarters", each("-1", "7.50", "10000", "x"))
     tab.click("Finish count")
     expect not tab.is_visible("Send it") and tab.attribute("Quarters", "aria-invalid") == "true"
@@ -184,7 +184,7 @@ test "something that isn't a number of pieces stops the count" {
 test "a half-finished count survives a reload" {
   play(() => {
     shift = new_shift()
-    tab = shift.ann.open_tab("/count/{give_ann(shift)}")
+    tab = shift.ann.open_tab("/count/{start_busy_drawer(shift)}")
     enter(tab, tally([(:twenty, 31), (:dime, 29)]))
     wait(2s)
     tab.reload()
@@ -195,7 +195,7 @@ test "a half-finished count survives a reload" {
 test "a count is taken once, whatever the network does" {
   play(() => {
     shift = new_shift()
-    id = give_ann(shift)
+    id = start_busy_drawer(shift)
     tab = shift.ann.open_tab("/count/{id}")
     enter(tab, miscounted(:one, 54))
     tab.click("Finish count")
@@ -210,7 +210,7 @@ test "a count is taken once, whatever the network does" {
 test "a screen that's out of date can't replace her final count" {
   play(() => {
     shift = new_shift()
-    id = give_ann(shift)
+    id = start_busy_drawer(shift)
     tab = shift.ann.open_tab("/count/{id}")
     enter(tab, miscounted(:one, 54))
     tab.click("Finish count")
@@ -226,8 +226,8 @@ test "a screen that's out of date can't replace her final count" {
 test "her first screen keeps what she has to count apart from what she has counted" {
   play(() => {
     shift = new_shift()
-    shift.ann.send(Server.counting.count(give_ann(shift), busy_drawer()))
-    _ = give_ann(shift, drawer: "Deli")
+    shift.ann.send(Server.counting.count(start_busy_drawer(shift), busy_drawer()))
+    _ = start_busy_drawer(shift, drawer: "Deli")
     tab = shift.ann.open_tab("/")
     expect tab.texts(css(".tile a")) == ["Count Deli"]
     expect tab.texts(css(".list a, .list .badge")) == ["Lane 1", "To review"]

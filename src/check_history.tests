@@ -1,18 +1,19 @@
 // What the history and its spreadsheet say about checks.
 import test_tabs { css, role }
-import server/scenarios
-import server/scenarios { kill, wait }
+import server/scenarios { kill, start, wait }
 import ../share/cash { tally }
 import ./board
 import ./counting
 import ./main { play, play_on }
 import ./review
 import ./helpers/accounts { invited, new_shift, signed_in }
-import ./helpers/drawers { her_change }
+import ./helpers/drawers { usual_change }
 import ./helpers/screens {
   check_by_form, correct_by_form, corrected_from_1040, history_rows, spreadsheet_rows,
 }
-import ./helpers/steps { balanced, check, count, forty_short, seen_by, start }
+import ./helpers/steps {
+  check, count_forty_short, finish_usual_drawer, seen_by, start_usual_drawer,
+}
 
 with scenarios, test_tabs
 
@@ -22,7 +23,7 @@ const cashier_cells = "#cashiers tbody :is(td, th)"
 test "a shortage that a check clears is marked, with what the cashier counted" {
   play(() => {
     shift = new_shift()
-    id = forty_short(shift)
+    id = finish_usual_drawer(shift, twenties: 40)
     check(shift.sue, id, [(:twenty, 42)], reason: "Two were under the tray.")
     shift.sue.send(Server.review.sign_off(seen_by(shift.sue, id), ""))
     tab = shift.sue.open_tab("/")
@@ -37,7 +38,8 @@ test "a shortage that a check clears is marked, with what the cashier counted" {
 test "so is one that a check puts on her" {
   play(() => {
     shift = new_shift()
-    check(shift.sue, balanced(shift), [(:twenty, 40)], reason: "There are only 40.")
+    id = finish_usual_drawer(shift, twenties: 42, at_first: 40)
+    check(shift.sue, id, [(:twenty, 40)], reason: "There are only 40.")
     tab = shift.sue.open_tab("/")
     expect history_rows(tab)
       == ["$40.00 short|$850.00|Changed by check $1,040.00 counted by the cashier"]
@@ -48,7 +50,7 @@ test "so is one that a check puts on her" {
 test "a check that agrees leaves no mark, and the spreadsheet names whoever checked last" {
   play(() => {
     (shift, (tom, _)) = (new_shift(), invited("tom", :supervisor))
-    id = forty_short(shift)
+    id = finish_usual_drawer(shift, twenties: 40)
     check(shift.sue, id, [(:twenty, 40), (:one, 35)])
     tab = shift.sue.open_tab("/")
     expect history_rows(tab) == ["$40.00 short|$850.00|"]
@@ -87,7 +89,7 @@ test "a pile that's changed is marked though the total is the same, and stays so
     }
 
     kill()
-    scenarios.start([])
+    start([])
     expect history_rows(tab) == ["Balanced|$80.00|Changed by check $100.00 counted by the cashier"]
     tab.click("Lane 1")
     expect tab.texts(css(".timeline p"))[2..] == [
@@ -101,11 +103,13 @@ test "a closing that's corrected and checked has both marks, and either finds it
   set_time_limit(120s)
   play(() => {
     shift = new_shift()
-    _ = forty_short(shift, drawer: "Lane 4")
-    tab = shift.sue.open_tab("/closings/{forty_short(shift, drawer: "Lane 3")}")
+    _ = finish_usual_drawer(shift, twenties: 40, drawer: "Lane 4")
+    lane_3 = finish_usual_drawer(shift, twenties: 40, drawer: "Lane 3")
+    tab = shift.sue.open_tab("/closings/{lane_3}")
     correct_by_form(tab, "Expected total", "1,010.00", reason: "Missed a refund.")
-    check(shift.sue, forty_short(shift, drawer: "Lane 2"), [(:one, 36)], reason: "Stuck.")
-    tab.visit("/closings/{forty_short(shift)}")
+    lane_2 = finish_usual_drawer(shift, twenties: 40, drawer: "Lane 2")
+    check(shift.sue, lane_2, [(:one, 36)], reason: "Stuck.")
+    tab.visit("/closings/{finish_usual_drawer(shift, twenties: 40)}")
     correct_by_form(tab, "Expected total", "1,020.00", reason: "Missed a refund.")
     check_by_form(tab, [("$20 bills", "41")], reason: "One was under the tray.")
     expect history_rows(tab)[0] == "Balanced|$870.00|{corrected_from_1040} {changed_from_1000}"
@@ -128,10 +132,10 @@ test "sorting by mark keeps each mark's closings together" {
   play(() => {
     shift = new_shift()
     for _ in 0..2 {
-      check(shift.sue, forty_short(shift), [(:one, 36)], reason: "Stuck.")
-      _ = forty_short(shift)
-      id = start(shift)
-      count(shift, id)
+      check(shift.sue, finish_usual_drawer(shift, twenties: 40), [(:one, 36)], reason: "Stuck.")
+      _ = finish_usual_drawer(shift, twenties: 40)
+      id = start_usual_drawer(shift)
+      count_forty_short(shift, id)
       shift.sue.send(Server.review.cancel(seen_by(shift.sue, id), "Wrong lane"))
     }
 
@@ -167,7 +171,7 @@ test "closings that were saved before there were checks still open, and can be c
     tab.visit("/")
     tab.click("Lane 2")
     check_by_form(tab, [("$20 bills", "42")], reason: "Two were under the tray.")
-    expect tab.texts(css("#change .pile")) == her_change
+    expect tab.texts(css("#change .pile")) == usual_change
     expect tab.texts(css("#deposit .pile")) == ["$20 bills × 42 $840.00", "$10 bills × 5 $50.00"]
     tab.click("Sign off")
     expect history_rows(tab) == ["Balanced|$890.00|{changed_from_1000}", "$40.00 short|$850.00|"]

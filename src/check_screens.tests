@@ -7,9 +7,9 @@ import ./counting
 import ./main { play }
 import ./review
 import ./helpers/accounts { Shift, invited, new_shift }
-import ./helpers/drawers { her_change }
+import ./helpers/drawers { usual_change }
 import ./helpers/screens { check_by_form, check_reason, column, fill_in_check }
-import ./helpers/steps { balanced, check, count, forty_short, seen_by, start }
+import ./helpers/steps { check, count_forty_short, finish_usual_drawer, seen_by, start_for_ann }
 
 with scenarios, test_tabs
 
@@ -22,7 +22,7 @@ fn check_count(shift: Shift, id: Str) -> Int {
 test "the review shows every check, and it and the board go by the checked count" {
   play(() => {
     (shift, (tom, _)) = (new_shift(), invited("tom", :supervisor))
-    id = forty_short(shift)
+    id = finish_usual_drawer(shift, twenties: 40)
     wait(90m)
     check(shift.sue, id, [(:one, 60)], reason: "A strap of ones.")
     tab = tom.open_tab("/closings/{id}")
@@ -59,7 +59,7 @@ test "the review shows every check, and it and the board go by the checked count
 test "a check that finds less brings possible slips, and signing off then needs a note" {
   play(() => {
     shift = new_shift()
-    id = balanced(shift)
+    id = finish_usual_drawer(shift, twenties: 42, at_first: 40)
     check(shift.sue, id, [(:twenty, 40)], reason: "There are only 40.")
     tab = shift.sue.open_tab("/closings/{id}")
     expect tab.texts(css(".explanations li")) == ["$20 bills: 42 and not 40 (a miscount)"]
@@ -72,7 +72,7 @@ test "a check that finds less brings possible slips, and signing off then needs 
 test "a check that changes a pile needs a reason, and once it balances, signing off needs no note" {
   play(() => {
     shift = new_shift()
-    id = forty_short(shift)
+    id = finish_usual_drawer(shift, twenties: 40)
     tab = shift.sue.open_tab("/closings/{id}")
     check_by_form(tab, [("$20 bills", "42")], reason: each("", "   "))
     expect tab.is_visible(asks_why) and tab.value("$20 bills") == "42"
@@ -92,7 +92,7 @@ test "a check that changes a pile needs a reason, and once it balances, signing 
 test "a check needs a pile within the limits, and one that agrees needs no reason" {
   play(() => {
     shift = new_shift()
-    id = forty_short(shift)
+    id = finish_usual_drawer(shift, twenties: 40)
     tab = shift.sue.open_tab("/closings/{id}")
     check_by_form(tab, [("Dimes", " ")])
     expect tab.has_text(css("dialog"), "Empty means unchecked, and 0 means none.")
@@ -116,7 +116,7 @@ test "a check needs a pile within the limits, and one that agrees needs no reaso
 test "each field of a check is saved under its own denomination, and the next check starts empty" {
   play(() => {
     shift = new_shift()
-    id = forty_short(shift)
+    id = finish_usual_drawer(shift, twenties: 40)
     tab = shift.sue.open_tab("/closings/{id}")
     fill_in_check(tab, [], reason: "Wrong drawer.")
     for it in Denomination.all { tab.type(it.label, "{Int(it)}") }
@@ -137,7 +137,7 @@ test "the form's buttons stay in view, and never cover the field that she's in" 
   set_time_limit(120s)
   play(() => {
     shift = new_shift()
-    tab = shift.sue.open_tab("/closings/{forty_short(shift)}")
+    tab = shift.sue.open_tab("/closings/{finish_usual_drawer(shift, twenties: 40)}")
     (width, height) = each((1_280, 800), (390, 660))
     tab.resize(width, height)
     tab.click("Check the cash")
@@ -172,7 +172,7 @@ const sues_check: List<Text> = [
 test "a supervisor who hasn't seen the latest check is stopped once before signing off" {
   play(() => {
     (shift, (tom, _)) = (new_shift(), invited("tom", :supervisor))
-    id = balanced(shift)
+    id = finish_usual_drawer(shift, twenties: 42, at_first: 40)
     tab = tom.open_tab("/closings/{id}")
     tab.type("Note, if you have one", "Fine.")
     check_behind(tab, shift, id, has_heard: each(false, true))
@@ -190,7 +190,7 @@ test "a supervisor who hasn't seen the latest check is stopped once before signi
 test "or before checking, and then neither another check nor the sign-off is stopped" {
   play(() => {
     (shift, (tom, _)) = (new_shift(), invited("tom", :supervisor))
-    id = balanced(shift)
+    id = finish_usual_drawer(shift, twenties: 42, at_first: 40)
     tab = tom.open_tab("/closings/{id}")
     (has_heard, is_open_first) = each((false, true), (true, true), (true, false))
     if not is_open_first { check_behind(tab, shift, id, has_heard) }
@@ -212,7 +212,7 @@ test "or before checking, and then neither another check nor the sign-off is sto
 test "a note that the cashier leaves during a check stops it once, and is shown in the form" {
   play(() => {
     shift = new_shift()
-    id = balanced(shift)
+    id = finish_usual_drawer(shift, twenties: 42, at_first: 40)
     tab = shift.sue.open_tab("/closings/{id}")
     fill_in_check(tab, [("$20 bills", "42")])
     _ = shift.ann.send(Server.counting.leave_note(id, Edit.of("", "One was torn.")))
@@ -227,10 +227,10 @@ test "a note that the cashier leaves during a check stops it once, and is shown 
 test "a drawer can be checked from the moment that its count comes in, whatever the network does" {
   play(() => {
     shift = new_shift()
-    id = start(shift, expected: 1_000)
+    id = start_for_ann(shift, "Lane 1", 1_000)
     tab = shift.sue.open_tab("/closings/{id}")
     expect not tab.is_visible("Check the cash")
-    count(shift, id)
+    count_forty_short(shift, id)
     wait(5s)
     fill_in_check(tab, [("$20 bills", "42")], reason: "Under the tray.")
     tab.set_network(each(:ok, :lost_request(1), :lost_reply(1), :repeat(5s)))
@@ -244,7 +244,7 @@ test "the checked lists are printed with the drawer, the date and both names, an
   set_time_limit(120s)
   play(() => {
     (shift, (tom, _)) = (new_shift(), invited("tom", :supervisor))
-    id = forty_short(shift)
+    id = finish_usual_drawer(shift, twenties: 40)
     tab = shift.sue.open_tab("/closings/{id}")
     expect not tab.is_visible("Print these lists")
     wait(24h)
@@ -260,7 +260,7 @@ test "the checked lists are printed with the drawer, the date and both names, an
     expect tab.texts(css(".checked-lists hgroup > *"))
       == ["Checked lists for Lane 1", "Monday, March 1, 2027", "Counted by ann, and checked by sue"]
     expect tab.texts(css(".tray h2")) == ["Leave in the drawer $150.00", "Deposit $890.00"]
-    expect tab.texts(css("#change .pile")) == her_change
+    expect tab.texts(css("#change .pile")) == usual_change
     expect tab.texts(css("#deposit .pile")) == ["$20 bills × 42 $840.00", "$10 bills × 5 $50.00"]
     expect tab.is_visible("Counted by ann, and checked by sue")
     expect not ["under the tray", "Careless"].any(it => tab.screen().contains(it))
@@ -270,7 +270,7 @@ test "the checked lists are printed with the drawer, the date and both names, an
 test "the cashier keeps her count and lists, and is told what a check found, but not why" {
   play(() => {
     shift = new_shift()
-    id = forty_short(shift)
+    id = finish_usual_drawer(shift, twenties: 40)
     till = shift.ann.open_tab("/count/{id}")
     expect till.count(css("#checked")) == 0
     check(shift.sue, id, [(:twenty, 42), (:one, 35)], reason: "Two were under the tray.")
@@ -282,7 +282,7 @@ test "the cashier keeps her count and lists, and is told what a check found, but
     expect till.texts(css(".stats dd"))
       == ["$1,000.00", "$1,040.00", "$40.00 short", "$1,040.00", "Balanced"]
     expect till.texts(css(".tray h2")) == ["Leave in the drawer $150.00", "Deposit $850.00"]
-    expect till.texts(css("#change .pile")) == her_change
+    expect till.texts(css("#change .pile")) == usual_change
     expect till.texts(css("#deposit .pile")) == ["$20 bills × 40 $800.00", "$10 bills × 5 $50.00"]
 
     till.type("Anything that the supervisor should know?", "I missed those.")
@@ -295,7 +295,7 @@ test "the cashier keeps her count and lists, and is told what a check found, but
 test "her lists are replaced just when a pile or a list differs, even once every pile is put back" {
   play(() => {
     (shift, (tom, _)) = (new_shift(), invited("tom", :supervisor))
-    id = forty_short(shift)
+    id = finish_usual_drawer(shift, twenties: 40)
     till = shift.ann.open_tab("/count/{id}")
     check(shift.sue, id, [(:twenty, 40)])
     expect told(till) == ["Checked by sue", "No pile differs from your count."]

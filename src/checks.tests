@@ -8,8 +8,10 @@ import ./main { play }
 import ./people
 import ./review
 import ./helpers/accounts { invited, new_shift, signed_in }
-import ./helpers/drawers { thousand_dollars }
-import ./helpers/steps { check, count, forty_short, outcome, seen_by, start }
+import ./helpers/drawers { usual_drawer }
+import ./helpers/steps {
+  check, count_forty_short, finish_usual_drawer, outcome, seen_by, start_usual_drawer,
+}
 
 with scenarios
 
@@ -20,7 +22,7 @@ fn lists(supervisor: TestClient, id: Str) -> Split {
 test "each check replaces just its own piles, and the change stays for as long as it can" {
   play(() => {
     (shift, (tom, _)) = (new_shift(), invited("tom", :supervisor))
-    id = forty_short(shift)
+    id = finish_usual_drawer(shift, twenties: 40)
     hers = copy outcome(shift.ann, id).split
     check(shift.sue, id, [(:one, 60)], reason: "A strap of ones.")
     expect lists(tom, id) == Split {
@@ -40,14 +42,15 @@ test "each check replaces just its own piles, and the change stays for as long a
       ("sue", only([(:one, 60)]), "A strap of ones."),
       ("tom", only([(:five, 2)]), "Only two fives."),
     ]
-    expect saved.final_count?.tally == thousand_dollars() and saved.final_count?.split == hers
+    expect saved.final_count?.tally == usual_drawer(twenties: 40)
+      and saved.final_count?.split == hers
   })
 }
 
 test "a check needs a reason just when it changes the checked count, even back to hers" {
   play(() => {
     shift = new_shift()
-    id = forty_short(shift)
+    id = finish_usual_drawer(shift, twenties: 40)
     for (twenties, is_change) in [(40, false), (42, true), (42, false), (40, true), (0, true)] {
       piles = [(Denomination.twenty, Pieces.of(twenties) else never)]
       if is_change {
@@ -64,7 +67,7 @@ test "a check needs a reason just when it changes the checked count, even back t
 test "a check with no pile, or with one that no drawer could hold, is refused" {
   play(() => {
     shift = new_shift()
-    id = forty_short(shift)
+    id = finish_usual_drawer(shift, twenties: 40)
     call = shift.sue.new_call(
       Server.review.check(seen_by(shift.sue, id), only([(:one, 9_999)]), "So many.")
     )
@@ -79,10 +82,14 @@ test "a check with no pile, or with one that no drawer could hold, is refused" {
 test "a drawer isn't checked before its count is final, or once it's canceled or signed off" {
   play(() => {
     shift = new_shift()
-    (uncounted, recounting) = (start(shift, drawer: "Lane 1"), start(shift, drawer: "Lane 2"))
-    (canceled, signed_off) = (start(shift, drawer: "Lane 3"), forty_short(shift, drawer: "Lane 4"))
-    count(shift, recounting)
-    count(shift, canceled)
+    (uncounted, recounting) =
+      (start_usual_drawer(shift, drawer: "Lane 1"), start_usual_drawer(shift, drawer: "Lane 2"))
+    (canceled, signed_off) = (
+      start_usual_drawer(shift, drawer: "Lane 3"),
+      finish_usual_drawer(shift, twenties: 40, drawer: "Lane 4"),
+    )
+    count_forty_short(shift, recounting)
+    count_forty_short(shift, canceled)
     shift.sue.send(Server.review.cancel(seen_by(shift.sue, canceled), "Wrong lane"))
     shift.sue.send(Server.review.sign_off(seen_by(shift.sue, signed_off), "Not found."))
     for (id, why) in [
@@ -101,7 +108,7 @@ test "a drawer isn't checked before its count is final, or once it's canceled or
 test "no cashier checks a drawer, nor does its own once she's been promoted" {
   play(() => {
     shift = new_shift()
-    id = forty_short(shift)
+    id = finish_usual_drawer(shift, twenties: 40)
     checking = Server.review.check(seen_by(shift.sue, id), only([(:twenty, 42)]), "Found.")
     expect each(shift.ann, shift.bo).send(checking) fails e and e.kind is :forbidden
     signed_in("admin").send(Server.people.set_role(shift.ann_id, :supervisor))
@@ -114,7 +121,7 @@ test "of two checks and a sign-off at once, just one is taken, even if the check
   play(() => {
     simulate(only: [], () => {
       shift = new_shift()
-      id = forty_short(shift)
+      id = finish_usual_drawer(shift, twenties: 40)
       admin = signed_in("admin")
       (sues, seen) = (seen_by(shift.sue, id), seen_by(admin, id))
       replies = tasks.map_index(3, i => match i {

@@ -10,17 +10,19 @@ import ./counting
 import ./main { play, play_on }
 import ./review { Amounts }
 import ./helpers/accounts { Shift, new_shift, signed_in }
-import ./helpers/drawers { thousand_dollars }
+import ./helpers/drawers { usual_drawer }
 import ./helpers/screens {
   correct_by_form, corrected_from_1040, correction_reason, history_rows, spreadsheet_rows,
 }
-import ./helpers/steps { count, forty_short, seen_by, start }
+import ./helpers/steps {
+  count_forty_short, finish_usual_drawer, seen_by, start_for_ann, start_usual_drawer,
+}
 
 with scenarios, test_tabs
 
 const asks_why = "A count has been sent, so say why the total is changing."
 
-fn recount(shift: Shift, id: Str) {
+fn recount_forty_short(shift: Shift, id: Str) {
   expect shift.ann.send(Server.counting.sheet(id)).step == :recount([:twenty])
   shift.ann.send(Server.counting.recount(id, tally([(:twenty, 40)])))
 }
@@ -39,7 +41,7 @@ fn saved_amounts(shift: Shift, id: Str) -> Text {
 test "a total that's corrected to match a short count needs a reason, and is marked in the history" {
   play(() => {
     shift = new_shift()
-    id = forty_short(shift)
+    id = finish_usual_drawer(shift, twenties: 40)
     wait(90m)
     tab = shift.sue.open_tab("/closings/{id}")
     correct_by_form(tab, "Expected total", "1,000.00", reason: each("", "   "))
@@ -69,13 +71,13 @@ test "a total that's corrected to match a short count needs a reason, and is mar
 test "a correction before the count, or of the change alone, needs no reason and leaves no mark" {
   play(() => {
     shift = new_shift()
-    id = start(shift, expected: 1_400)
+    id = start_for_ann(shift, "Lane 1", 1_400)
     tab = shift.sue.open_tab("/closings/{id}")
     correct_by_form(tab, "Expected total", "1,040.00")
-    count(shift, id)
+    count_forty_short(shift, id)
     tab.reload()
     correct_by_form(tab, "Change to leave", "200.00")
-    recount(shift, id)
+    recount_forty_short(shift, id)
     expect saved_amounts(shift, id) == "1040.00 200.00"
     expect history_rows(tab) == ["$40.00 short|$800.00|"]
     expect spreadsheet_rows(tab)[1]
@@ -86,7 +88,7 @@ test "a correction before the count, or of the change alone, needs no reason and
 test "a count that comes in during a correction makes it need a reason, and keeps the typing" {
   play(() => {
     shift = new_shift()
-    id = start(shift)
+    id = start_usual_drawer(shift)
     (office, till) = (shift.sue.open_tab("/closings/{id}"), shift.ann.open_tab("/count/{id}"))
     office.click("Correct amounts")
     office.type("Expected total", "1,020.00")
@@ -95,7 +97,7 @@ test "a count that comes in during a correction makes it need a reason, and keep
     // Her page may not have heard of the count by the time that she saves.
     has_heard = each(true, false)
     if not has_heard { office.set_network(:offline) }
-    count(shift, id)
+    count_forty_short(shift, id)
     wait(5s)
     expect office.count(css("dialog textarea")) == if has_heard { 1 } else { 0 }
     office.set_network(:ok)
@@ -109,7 +111,7 @@ test "a count that comes in during a correction makes it need a reason, and keep
     expect saved_amounts(shift, id) == "1020.00 200.00"
     expect history_rows(office) == ["||"]
     expect spreadsheet_rows(office)[1] == "2027-03-01,Lane 1,ann,Recounting,,,,,,,,"
-    recount(shift, id)
+    recount_forty_short(shift, id)
     wait(5s)
     expect history_rows(office) == ["$20.00 short|$800.00|{corrected_from_1040}"]
     expect till.is_visible("$20.00 short") and not till.received_text().contains("really")
@@ -119,7 +121,7 @@ test "a count that comes in during a correction makes it need a reason, and keep
 test "a total that's put back keeps both reasons and its mark, and its difference still needs a note" {
   play(() => {
     shift = new_shift()
-    id = forty_short(shift)
+    id = finish_usual_drawer(shift, twenties: 40)
     tab = shift.sue.open_tab("/closings/{id}")
     correct_by_form(tab, "Expected total", "1,000.00", reason: "Missed a refund.")
     correct_by_form(tab, "Expected total", "1,040.00", reason: "That was Lane 2's.")
@@ -133,10 +135,12 @@ test "a total that's put back keeps both reasons and its mark, and its differenc
 test "a closing that's canceled after its count is marked, and either mark narrows the history" {
   play(() => {
     shift = new_shift()
-    _ = forty_short(shift, drawer: "Lane 4")
-    _ = shift.sue.send(correcting(shift, forty_short(shift, drawer: "Lane 3"), 1_010, "A refund."))
-    (uncounted, counted) = (start(shift, drawer: "Lane 2"), start(shift, drawer: "Lane 1"))
-    count(shift, counted)
+    _ = finish_usual_drawer(shift, twenties: 40, drawer: "Lane 4")
+    corrected = finish_usual_drawer(shift, twenties: 40, drawer: "Lane 3")
+    _ = shift.sue.send(correcting(shift, corrected, 1_010, "A refund."))
+    (uncounted, counted) =
+      (start_usual_drawer(shift, drawer: "Lane 2"), start_usual_drawer(shift, drawer: "Lane 1"))
+    count_forty_short(shift, counted)
     if each(false, true) {
       _ = shift.sue.send(correcting(shift, counted, 1_000, "A refund."))
     }
@@ -175,11 +179,11 @@ test "a mark goes by what came first, even if the clock stands still or is set b
   play(() => {
     shift = new_shift()
     step = each(-30s, -2h)
-    id = start(shift, expected: 1_400)
+    id = start_for_ann(shift, "Lane 1", 1_400)
     _ = shift.sue.send(correcting(shift, id, 1_040, "Mistyped."))
     move_clock(step)
-    count(shift, id)
-    recount(shift, id)
+    count_forty_short(shift, id)
+    recount_forty_short(shift, id)
     tab = shift.sue.open_tab("/")
     expect history_rows(tab) == ["$40.00 short|$850.00|"]
 
@@ -196,7 +200,7 @@ test "a mark goes by what came first, even if the clock stands still or is set b
 test "a reason has up to 1,000 characters" {
   play(() => {
     shift = new_shift()
-    id = forty_short(shift)
+    id = finish_usual_drawer(shift, twenties: 40)
     tab = shift.sue.open_tab("/closings/{id}")
     correct_by_form(tab, "Expected total", "1,000.00", reason: "é".repeat(1_001))
     expect tab.is_visible("Keep the note to 1,000 characters.")
@@ -211,11 +215,11 @@ test "if a count races a correction that has no reason, the total only changes a
   play(() => {
     simulate(only: [], () => {
       shift = new_shift()
-      id = start(shift)
+      id = start_usual_drawer(shift)
       correction = correcting(shift, id, 1_000, "")
       replies = tasks.map_index(2, i => {
         if i == 0 {
-          shift.ann.post_call(Server.counting.count(id, thousand_dollars()))
+          shift.ann.post_call(Server.counting.count(id, usual_drawer(twenties: 40)))
         } else {
           shift.sue.post_call(correction)
         }

@@ -1,11 +1,10 @@
 import tasks
-import server/scenarios
-import server/scenarios { TestClient, anonymous, kill }
+import server/scenarios { TestClient, anonymous, kill, start }
 import ../share/cash { tally }
 import ./main { play }
 import ./helpers/accounts { new_shift }
 import ./helpers/drawers { busy_drawer, miscounted }
-import ./helpers/steps { give_ann, outcome, start_for_ann }
+import ./helpers/steps { outcome, start_busy_drawer, start_for_ann }
 
 with scenarios
 
@@ -14,7 +13,7 @@ fn step(cashier: TestClient, id: Str) -> Step { copy cashier.send(Server.countin
 test "a count that matches is final at once" {
   play(() => {
     shift = new_shift()
-    id = give_ann(shift)
+    id = start_busy_drawer(shift)
     expect step(shift.ann, id) is :count
     shift.ann.send(Server.counting.count(id, busy_drawer()))
     Outcome { counted, expected, split, .. } = outcome(shift.ann, id)
@@ -26,7 +25,7 @@ test "a count that matches is final at once" {
 test "a recount replaces just the piles that were asked for, and is final even if it's off" {
   play(() => {
     shift = new_shift()
-    id = give_ann(shift)
+    id = start_busy_drawer(shift)
     shift.ann.send(Server.counting.count(id, miscounted(:one, 54)))
     expect step(shift.ann, id) == :recount([:one])
     shift.ann.send(Server.counting.recount(id, tally([(:one, 44), (:hundred, 9)])))
@@ -38,7 +37,7 @@ test "a recount replaces just the piles that were asked for, and is final even i
 test "she can't send a second first count, or recount before she has counted" {
   play(() => {
     shift = new_shift()
-    id = give_ann(shift)
+    id = start_busy_drawer(shift)
     expect shift.ann.send(Server.counting.recount(id, busy_drawer())) fails e
       and e.message == "Count the whole drawer first."
     shift.ann.send(Server.counting.count(id, miscounted(:one, 54)))
@@ -50,11 +49,11 @@ test "she can't send a second first count, or recount before she has counted" {
 test "a final count can't be changed, even after a restart" {
   play(() => {
     shift = new_shift()
-    id = give_ann(shift)
+    id = start_busy_drawer(shift)
     shift.ann.send(Server.counting.count(id, miscounted(:one, 54)))
     shift.ann.send(Server.counting.recount(id, tally([(:one, 54)])))
     kill()
-    scenarios.start([])
+    start([])
     for call in [
       Server.counting.count(id, busy_drawer()),
       Server.counting.recount(id, busy_drawer()),
@@ -69,7 +68,7 @@ test "a final count can't be changed, even after a restart" {
 test "nobody else can open or count her drawer" {
   play(() => {
     shift = new_shift()
-    id = give_ann(shift)
+    id = start_busy_drawer(shift)
     for other in [shift.bo, shift.sue] {
       expect other.send(Server.counting.mine()).is_empty()
       expect other.send(Server.counting.sheet(id)) fails e and e.kind is :not_found
@@ -85,7 +84,7 @@ test "of several counts that are sent at once, just one is taken" {
   play(() => {
     simulate(only: [], () => {
       shift = new_shift()
-      id = give_ann(shift)
+      id = start_busy_drawer(shift)
       guesses = [miscounted(:one, 54), miscounted(:twenty, 13), miscounted(:quarter, 3)]
       replies = tasks.map_index(3, i => shift.ann.post_call(Server.counting.count(id, guesses[i])))
       expect replies.count(reply => reply.status() == 200) == 1
@@ -98,9 +97,9 @@ test "of several counts that are sent at once, just one is taken" {
 test "a drawer can be closed again once its count is final" {
   play(() => {
     shift = new_shift()
-    first = give_ann(shift)
+    first = start_busy_drawer(shift)
     shift.ann.send(Server.counting.count(first, busy_drawer()))
-    second = give_ann(shift)
+    second = start_busy_drawer(shift)
     expect shift.ann.send(Server.counting.mine()).map(it => (it.id, it.stage))
       == [(second, :counting), (first, :to_review)]
   })
@@ -109,7 +108,7 @@ test "a drawer can be closed again once its count is final" {
 test "a drawer that she has yet to count stays on her list, however many came after it" {
   play(() => {
     shift = new_shift()
-    forgotten = give_ann(shift, drawer: "Deli")
+    forgotten = start_busy_drawer(shift, drawer: "Deli")
     for _ in 0..=listed_closings {
       id = start_for_ann(shift, "Lane 1", 0)
       shift.ann.send(Server.counting.count(id, Tally {}))
@@ -124,7 +123,7 @@ test "a drawer that she has yet to count stays on her list, however many came af
 test "a count that no drawer could hold is refused, and doesn't use up her first count" {
   play(() => {
     shift = new_shift()
-    id = give_ann(shift)
+    id = start_busy_drawer(shift)
     first_pile = each("1,", "-1,", "10000,", "1.5,", "", "1,1,")
     pieces: Text = "[{first_pile}{"0,".repeat(15)}0]"
     reply = shift.ann.post(

@@ -6,8 +6,8 @@ import ./closing { DrawerName }
 import ./counting
 import ./main { play, play_on }
 import ./helpers/accounts { new_shift, signed_in }
-import ./helpers/drawers { full_drawer, thousand_dollars }
-import ./helpers/steps { start }
+import ./helpers/drawers { usual_drawer }
+import ./helpers/steps { start_usual_drawer }
 
 with scenarios, test_tabs
 
@@ -16,10 +16,10 @@ const being_counted = "That drawer is already being counted."
 test "a drawer that's being counted isn't started again with other spaces in its name" {
   play(() => {
     shift = new_shift()
-    _ = start(shift, drawer: "Lane 2")
+    _ = start_usual_drawer(shift, drawer: "Lane 2")
     same: DrawerName = each("Lane  2", "Lane\u{a0}2")
-    expect start(shift, drawer: same) fails e and e.message == being_counted
-    _ = (start(shift, drawer: "Lane2"), start(shift, drawer: "Lane 20"))
+    expect start_usual_drawer(shift, drawer: same) fails e and e.message == being_counted
+    _ = (start_usual_drawer(shift, drawer: "Lane2"), start_usual_drawer(shift, drawer: "Lane 20"))
   })
 }
 
@@ -30,7 +30,9 @@ test "the form knows a drawer by either spacing, and the history finds it by eit
     (saved, typed): (DrawerName, Text) =
       each(("Lane\u{a0} 2", "lane 2"), ("Lane 2", "lane \u{a0}2"))
     for drawer in ["LANE   2", saved] {
-      shift.ann.send(Server.counting.count(start(shift, drawer: drawer), full_drawer()))
+      shift.ann.send(
+        Server.counting.count(start_usual_drawer(shift, drawer: drawer), usual_drawer())
+      )
     }
 
     tab = shift.sue.open_tab("/")
@@ -70,8 +72,8 @@ test "two that were already being counted can both be finished, and the history 
     for cashier in [ann, bo] {
       expect sue.send(third) fails e and e.message == being_counted
       id = copy cashier.send(Server.counting.mine())[0].id
-      cashier.send(Server.counting.count(id, thousand_dollars()))
-      cashier.send(Server.counting.recount(id, full_drawer()))
+      cashier.send(Server.counting.count(id, usual_drawer(twenties: 40)))
+      cashier.send(Server.counting.recount(id, usual_drawer()))
     }
 
     tab = sue.open_tab("/history")

@@ -4,9 +4,9 @@ import server/scenarios { TestClient, wait }
 import ./board
 import ./main { play, play_on }
 import ./helpers/accounts { id_of, new_shift, signed_in }
-import ./helpers/drawers { full_drawer, her_change }
+import ./helpers/drawers { usual_change, usual_drawer }
 import ./helpers/screens { enter, history_rows, spreadsheet_rows }
-import ./helpers/steps { hand_over, start }
+import ./helpers/steps { hand_over, start_usual_drawer }
 
 with scenarios, test_tabs
 
@@ -24,11 +24,11 @@ fn expect_closed_by_bo(sue: TestClient, ann: TestClient, bo: TestClient) {
   expect tab.texts(css(".tile > p")).map(it => Text(it.cut(' ').0)) == ["bo"]
 
   bos.click("Count Lane 1")
-  enter(bos, full_drawer())
+  enter(bos, usual_drawer())
   bos.click("Finish count")
   bos.click("Send it")
   expect bos.texts(css(".tray h2")) == ["Leave in the drawer $150.00", "Deposit $890.00"]
-  expect bos.texts(css("#change .pile")) == her_change
+  expect bos.texts(css("#change .pile")) == usual_change
   expect bos.texts(css("#deposit .pile")) == ["$20 bills × 42 $840.00", "$10 bills × 5 $50.00"]
 
   expect history_rows(tab) == ["Balanced|$890.00|"]
@@ -42,7 +42,7 @@ test "a drawer that's handed over is listed once, under the cashier who counted 
   set_time_limit(120s)
   play(() => {
     shift = new_shift()
-    _ = start(shift)
+    _ = start_usual_drawer(shift)
     expect_closed_by_bo(shift.sue, shift.ann, shift.bo)
   })
 }

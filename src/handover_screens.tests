@@ -8,9 +8,9 @@ import ./main { play }
 import ./people
 import ./review { Amounts }
 import ./helpers/accounts { invited, new_shift }
-import ./helpers/drawers { full_drawer }
+import ./helpers/drawers { usual_drawer }
 import ./helpers/screens { correct_by_form, sign_in_by_form }
-import ./helpers/steps { count, custody_of, hand_over, seen_by, start }
+import ./helpers/steps { count_forty_short, custody_of, hand_over, seen_by, start_usual_drawer }
 
 with scenarios, test_tabs
 
@@ -38,7 +38,7 @@ fn press_behind(tab: BrowserTab, button: Str, has_heard: Bool, change: fn()) {
 test "the record shows each handover, among the totals, with who made it and when" {
   play(() => {
     (shift, (tom, _), _) = (new_shift(), invited("tom", :supervisor), invited("cy"))
-    id = start(shift)
+    id = start_usual_drawer(shift)
     (sues, toms) = (shift.sue.open_tab("/closings/{id}"), tom.open_tab("/closings/{id}"))
     wait(10m)
     correct_by_form(sues, "Expected total", "1,000.00")
@@ -65,7 +65,7 @@ test "the record shows each handover, among the totals, with who made it and whe
 test "she's offered the other cashiers who work here, and one who's disabled meanwhile is refused" {
   play(() => {
     (shift, _, (_, cy_id)) = (new_shift(), invited("tom", :supervisor), invited("cy"))
-    id = start(shift)
+    id = start_usual_drawer(shift)
     shift.sue.send(Server.people.set_disabled(cy_id, true))
     tab = shift.sue.open_tab("/closings/{id}")
     choose(tab, "bo")
@@ -84,7 +84,7 @@ test "she's offered the other cashiers who work here, and one who's disabled mea
 test "a supervisor who hasn't seen the latest handover is stopped once, and shown it" {
   play(() => {
     (shift, (tom, _), (_, cy_id)) = (new_shift(), invited("tom", :supervisor), invited("cy"))
-    id = start(shift)
+    id = start_usual_drawer(shift)
     tab = shift.sue.open_tab("/closings/{id}")
     (has_heard, is_open_first) = each((false, true), (true, true), (true, false))
     if is_open_first { choose(tab, "bo") }
@@ -106,7 +106,7 @@ test "a supervisor who hasn't seen the latest handover is stopped once, and show
 test "if it has gone to the cashier that she chose, nobody else is chosen for her" {
   play(() => {
     (shift, (tom, _), _) = (new_shift(), invited("tom", :supervisor), invited("cy"))
-    id = start(shift)
+    id = start_usual_drawer(shift)
     tab = shift.sue.open_tab("/closings/{id}")
     choose(tab, "bo")
     hand_over(tom, id, shift.bo_id)
@@ -119,7 +119,7 @@ test "if it has gone to the cashier that she chose, nobody else is chosen for he
 test "a handover is taken once, whatever the network does, and a correction doesn't stop it" {
   play(() => {
     (shift, (tom, _)) = (new_shift(), invited("tom", :supervisor))
-    id = start(shift)
+    id = start_usual_drawer(shift)
     tab = shift.sue.open_tab("/closings/{id}")
     choose(tab, "bo")
     was = Amounts { expected: 1_040, change_wanted: 150 }
@@ -135,14 +135,14 @@ test "a handover is taken once, whatever the network does, and a correction does
 test "if a count comes in or it's canceled while she's choosing, she's told why it stays put" {
   play(() => {
     shift = new_shift()
-    id = start(shift)
+    id = start_usual_drawer(shift)
     tab = shift.sue.open_tab("/closings/{id}")
     choose(tab, "bo")
     why = each("only the cashier who sent it can recount", "count is final", "has been canceled")
     press_behind(tab, "Hand it over", false, () => match why {
-      "count is final" => shift.ann.send(Server.counting.count(id, full_drawer()))
+      "count is final" => shift.ann.send(Server.counting.count(id, usual_drawer()))
       "has been canceled" => shift.sue.send(Server.review.cancel(seen_by(shift.sue, id), "Oops"))
-      else => count(shift, id)
+      else => count_forty_short(shift, id)
     })
 
     expect tab.has_text(css("dialog"), why) and custody_of(shift.sue, id) == "ann"
@@ -160,7 +160,7 @@ fn is_untouched(till: BrowserTab) -> Bool {
 test "her open page says that it's no longer hers, and Bo's fields are empty on her device" {
   play(() => {
     shift = new_shift()
-    id = start(shift)
+    id = start_usual_drawer(shift)
     till = shift.ann.open_tab("/count/{id}")
     till.type("$20 bills", "40")
     wait(2s)
@@ -174,7 +174,7 @@ test "her open page says that it's no longer hers, and Bo's fields are empty on 
     }
 
     expect till.texts(css("h1")) == [not_hers] and till.count(css("dialog, input")) == 0
-    expect shift.ann.send(Server.counting.count(id, full_drawer())) fails e
+    expect shift.ann.send(Server.counting.count(id, usual_drawer())) fails e
       and e.message == not_hers
     expect shift.sue.send(Server.review.record(id)).first_count is none
 
@@ -190,7 +190,7 @@ test "her open page says that it's no longer hers, and Bo's fields are empty on 
 test "a drawer that's handed back has empty fields too, and then keeps her new typing" {
   play(() => {
     shift = new_shift()
-    id = start(shift)
+    id = start_usual_drawer(shift)
     till = shift.ann.open_tab("/count/{id}")
     till.type("$20 bills", "40")
     wait(2s)
@@ -216,7 +216,7 @@ test "a drawer that's handed back has empty fields too, and then keeps her new t
 test "a cashier who never had the drawer isn't told that it exists" {
   play(() => {
     (shift, (cy, _)) = (new_shift(), invited("cy"))
-    id = start(shift)
+    id = start_usual_drawer(shift)
     hand_over(shift.sue, id, shift.bo_id)
     expect cy.open_tab("/count/{id}").texts(css("h1")) == ["That isn't one of your drawers."]
   })

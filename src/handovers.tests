@@ -1,23 +1,24 @@
 // Handing a drawer to another cashier, as the server sees it.
 import calls { Edit }
 import tasks
-import server/scenarios
-import server/scenarios { anonymous, kill }
+import server/scenarios { anonymous, kill, start }
 import ./board
 import ./counting
 import ./main { play }
 import ./people
 import ./review { Amounts }
 import ./helpers/accounts { id_of, invited, new_shift, signed_in }
-import ./helpers/drawers { full_drawer, thousand_dollars }
-import ./helpers/steps { count, custody_of, hand_over, handing_over, outcome, seen_by, start }
+import ./helpers/drawers { usual_drawer }
+import ./helpers/steps {
+  count_forty_short, custody_of, hand_over, handing_over, outcome, seen_by, start_usual_drawer,
+}
 
 with scenarios
 
 test "a drawer keeps its corrected amounts and its handovers, on and back and through a restart" {
   play(() => {
     (shift, (tom, _), (cy, cy_id)) = (new_shift(), invited("tom", :supervisor), invited("cy"))
-    id = start(shift)
+    id = start_usual_drawer(shift)
     was = Amounts { expected: 1_040, change_wanted: 150 }
     corrected = Amounts { expected: 1_000, change_wanted: 100 }
     _ = shift.sue.send(Server.review.correct(id, Edit.of(was, corrected)))
@@ -25,12 +26,12 @@ test "a drawer keeps its corrected amounts and its handovers, on and back and th
     hand_over(tom, id, cy_id)
     hand_over(tom, id, shift.ann_id)
     kill()
-    scenarios.start([])
+    start([])
     expect custody_of(tom, id) == "ann; ann to bo by sue; bo to cy by tom; cy to ann by tom"
     expect tom.send(Server.review.record(id)).totals.map(it => it.amount) == [1_040, 1_000]
     expect [shift.ann, shift.bo, cy].map(it => it.send(Server.counting.mine()).size) == [1, 0, 0]
 
-    count(shift, id)
+    count_forty_short(shift, id)
     expect outcome(shift.ann, id).split.deposit.total() == 900
     expect tom.send(Server.board.open_closings()).map(it => it.marks.size) == [0]
   })
@@ -39,7 +40,7 @@ test "a drawer keeps its corrected amounts and its handovers, on and back and th
 test "a drawer is only handed to another cashier who still works here" {
   play(() => {
     (shift, (_, tom_id), (_, cy_id)) = (new_shift(), invited("tom", :supervisor), invited("cy"))
-    id = start(shift)
+    id = start_usual_drawer(shift)
     shift.sue.send(Server.people.set_disabled(cy_id, true))
     expect hand_over(shift.sue, id, shift.ann_id) fails e
       and e.message == "ann already has this drawer."
@@ -55,7 +56,7 @@ test "a drawer is only handed to another cashier who still works here" {
 test "a demoted supervisor is handed a drawer only if she entered none of its amounts" {
   play(() => {
     (shift, admin) = (new_shift(), signed_in("admin"))
-    ((tom, tom_id), id) = (invited("tom", :supervisor), start(shift))
+    ((tom, tom_id), id) = (invited("tom", :supervisor), start_usual_drawer(shift))
     was = Amounts { expected: 1_040, change_wanted: 150 }
     typed =
       each(copy was, Amounts { ..was, expected: 1_000 }, Amounts { ..was, change_wanted: 100 })
@@ -78,7 +79,7 @@ test "a demoted supervisor is handed a drawer only if she entered none of its am
 test "only a supervisor who may review the closing hands it over" {
   play(() => {
     (shift, (cy, cy_id)) = (new_shift(), invited("cy"))
-    id = start(shift)
+    id = start_usual_drawer(shift)
     _ = shift.sue.send(Server.board.start("Deli", cy_id, 900, 150))
     handing = handing_over(shift.sue, id, shift.bo_id)
     expect anonymous().send(handing) fails e and e.kind is :signed_out
@@ -99,7 +100,7 @@ test "only a supervisor who may review the closing hands it over" {
 test "a drawer isn't handed over once it's canceled or a count is in, and she's told why" {
   play(() => {
     shift = new_shift()
-    (sue, id) = (copy shift.sue, start(shift))
+    (sue, id) = (copy shift.sue, start_usual_drawer(shift))
     handing = handing_over(sue, id, shift.bo_id)
     (stage, why) = each(
       ("Canceled", "has been canceled"),
@@ -109,8 +110,8 @@ test "a drawer isn't handed over once it's canceled or a count is in, and she's 
     )
     match stage {
       "Canceled" => sue.send(Server.review.cancel(seen_by(sue, id), "Wrong lane"))
-      "Recounting" => count(shift, id)
-      else => shift.ann.send(Server.counting.count(id, full_drawer()))
+      "Recounting" => count_forty_short(shift, id)
+      else => shift.ann.send(Server.counting.count(id, usual_drawer()))
     }
 
     if stage == "Signed off" { sue.send(Server.review.sign_off(seen_by(sue, id), "")) }
@@ -122,7 +123,7 @@ test "a drawer isn't handed over once it's canceled or a count is in, and she's 
 test "a handover that she hasn't seen stops hers, and her canceling, even if it was handed back" {
   play(() => {
     (shift, (tom, _), (_, cy_id)) = (new_shift(), invited("tom", :supervisor), invited("cy"))
-    id = start(shift)
+    id = start_usual_drawer(shift)
     (handing, seen) = (handing_over(shift.sue, id, shift.bo_id), seen_by(shift.sue, id))
     for to_id in [cy_id, shift.ann_id] {
       hand_over(tom, id, to_id)
@@ -139,7 +140,7 @@ test "of two handovers at once, just one is taken" {
   play(() => {
     simulate(only: [], () => {
       (shift, (tom, _), (_, cy_id)) = (new_shift(), invited("tom", :supervisor), invited("cy"))
-      id = start(shift)
+      id = start_usual_drawer(shift)
       both = [
         shift.sue.new_call(handing_over(shift.sue, id, shift.bo_id)),
         tom.new_call(handing_over(tom, id, cy_id)),
@@ -156,12 +157,12 @@ test "if a handover races a count, just one is taken, and a correction is kept e
   play(() => {
     simulate(only: [], () => {
       (shift, (tom, _)) = (new_shift(), invited("tom", :supervisor))
-      id = start(shift)
+      id = start_usual_drawer(shift)
       was = Amounts { expected: 1_040, change_wanted: 150 }
       typed = Edit.of(was, Amounts { ..was, expected: 1_020 })
       all = [
         shift.sue.new_call(handing_over(shift.sue, id, shift.bo_id)),
-        shift.ann.new_call(Server.counting.count(id, thousand_dollars())),
+        shift.ann.new_call(Server.counting.count(id, usual_drawer(twenties: 40))),
         tom.new_call(Server.review.correct(id, typed, "Missed a refund.")),
       ]
       are_taken = tasks.map_index(3, i => all[i].send().status() == 200)

@@ -8,14 +8,18 @@ import ./people
 import ./review
 import ./helpers/accounts { Shift, new_shift, signed_in }
 import ./helpers/screens { sign_in_by_form }
-import ./helpers/steps { give_ann, recounted_as, seen_by }
+import ./helpers/steps { finish_busy_drawer, seen_by, start_busy_drawer }
 
 with scenarios, test_tabs
 
 // Ann is $1 short, $2 over and then balanced, and has one closing canceled. Bo is $20 short.
 fn close_five_drawers(shift: Shift) {
-  _ = (recounted_as(shift, 44), recounted_as(shift, 47), recounted_as(shift, 45))
-  shift.sue.send(Server.review.cancel(seen_by(shift.sue, give_ann(shift)), "Wrong lane"))
+  _ = (
+    finish_busy_drawer(shift, ones: 44),
+    finish_busy_drawer(shift, ones: 47),
+    finish_busy_drawer(shift, ones: 45),
+  )
+  shift.sue.send(Server.review.cancel(seen_by(shift.sue, start_busy_drawer(shift)), "Wrong lane"))
   id = shift.sue.send(Server.board.start("=Deli", shift.bo_id, 220, 100))
   shift.bo.send(Server.counting.count(id, tally([(:twenty, 10)])))
   shift.bo.send(Server.counting.recount(id, tally([(:twenty, 10)])))
@@ -57,10 +61,10 @@ test "the spreadsheet has each closing's figures, and no formula" {
 test "a drawer's closings are found together, however its name was typed" {
   play(() => {
     shift = new_shift()
-    _ = recounted_as(shift, 44, drawer: "lane 1")
-    _ = recounted_as(shift, 44, drawer: "Lane 1 ")
-    _ = recounted_as(shift, 45, drawer: "Lane 10")
-    _ = recounted_as(shift, 44, drawer: "Lane 1")
+    _ = finish_busy_drawer(shift, ones: 44, drawer: "lane 1")
+    _ = finish_busy_drawer(shift, ones: 44, drawer: "Lane 1 ")
+    _ = finish_busy_drawer(shift, ones: 45, drawer: "Lane 10")
+    _ = finish_busy_drawer(shift, ones: 44, drawer: "Lane 1")
     tab = shift.sue.open_tab("/history")
     tab.click("Download")
     spreadsheet = tab.downloads()[0].text().replace("\"", "")
@@ -76,7 +80,7 @@ test "a closing late on a month's last night belongs to that month, by the store
   play(() => {
     wait(30 * 24h + 19h)  // It's then 9 in the evening of March 31 in Los Angeles.
     shift = new_shift()
-    _ = recounted_as(shift, 45)
+    _ = finish_busy_drawer(shift, ones: 45)
     tab = open_blank_tab()
     tab.set_time_zone("America/Los_Angeles")
     tab.visit("/history?month=2027-03")
@@ -90,7 +94,7 @@ test "a closing late on a month's last night belongs to that month, by the store
 test "a promoted cashier can open her own closing from the history" {
   play(() => {
     shift = new_shift()
-    _ = recounted_as(shift, 44)
+    _ = finish_busy_drawer(shift, ones: 44)
     signed_in("admin").send(Server.people.set_role(shift.ann_id, :supervisor))
     tab = shift.ann.open_tab("/history")
     tab.click(css(".row-link"))
@@ -103,7 +107,9 @@ test "each link to a closing opens it, whoever counted it and however it ended" 
   play(() => {
     shift = new_shift()
     close_five_drawers(shift)
-    shift.sue.send(Server.review.sign_off(seen_by(shift.sue, recounted_as(shift, 45)), ""))
+    shift.sue.send(
+      Server.review.sign_off(seen_by(shift.sue, finish_busy_drawer(shift, ones: 45)), "")
+    )
     signed_in("admin").send(Server.people.set_role(shift.ann_id, :supervisor))
     tab = each(shift.sue, shift.ann).open_tab("/")
     (screen, rows, count) = each(("/", ".tile", 4), ("/history", "#closings tbody tr", 6))

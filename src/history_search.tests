@@ -2,29 +2,16 @@
 import test_tabs { BrowserTab, css, open_blank_tab }
 import unicode
 import server/scenarios { wait }
-import ../share/cash { Pieces }
-import ./closing { DrawerName }
-import ./counting
 import ./main { play }
 import ./helpers/accounts { Shift, new_shift }
-import ./helpers/drawers { thousand_dollars }
 import ./helpers/screens { sign_in_by_form }
-import ./helpers/steps { start }
+import ./helpers/steps { finish_usual_drawer, start_usual_drawer }
 
 with scenarios, test_tabs
 
-// 42 twenties balance.
-fn close(shift: Shift, drawer: DrawerName, twenties: Pieces) {
-  var counted = thousand_dollars()
-  counted.set(:twenty, twenties)
-  id = start(shift, drawer: drawer)
-  shift.ann.send(Server.counting.count(id, counted))
-  if twenties != 42 { shift.ann.send(Server.counting.recount(id, counted)) }
-}
-
 fn close_four_lanes(shift: Shift) {
   for (drawer, twenties) in [("Lane 1", 40), ("Lane 2", 42), ("Lane 3", 43), ("Lane 4", 37)] {
-    close(shift, drawer, twenties)
+    _ = finish_usual_drawer(shift, twenties: twenties, drawer: drawer)
   }
 }
 
@@ -55,7 +42,7 @@ test "the search goes by what Result and Deposit show, and both sort by amount" 
 
     tab.click(css("#closings th button", text: "Result"))
     expect column(tab, 1) == ["Lane 4", "Lane 1", "Lane 2", "Lane 3"]
-    close(shift, "Lane 5", 50)
+    _ = finish_usual_drawer(shift, twenties: 50, drawer: "Lane 5")
     wait(5s)
     tab.click(css("#closings th button", text: "Deposit"))
     expect column(tab, 6) == ["$790.00", "$850.00", "$890.00", "$910.00", "$1,050.00"]
@@ -67,8 +54,8 @@ test "any word or cell finds just the rows that show it as a drawer, cashier, re
   play(() => {
     shift = new_shift()
     close_four_lanes(shift)
-    close(shift, "Deli", 99)
-    _ = start(shift, drawer: "Bakery")
+    _ = finish_usual_drawer(shift, twenties: 99, drawer: "Deli")
+    _ = start_usual_drawer(shift, drawer: "Bakery")
     tab = open_blank_tab()
     tab.set_language(each("en-US", "de-DE"))
     tab.visit("/history")

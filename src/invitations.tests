@@ -10,8 +10,8 @@ import ./people
 import ./reset
 import ./review
 import ./helpers/accounts { Shift, id_of, mailed_code, new_shift, signed_in }
-import ./helpers/drawers { full_drawer }
-import ./helpers/steps { custody_of, hand_over, seen_by, start }
+import ./helpers/drawers { usual_drawer }
+import ./helpers/steps { custody_of, hand_over, seen_by, start_usual_drawer }
 
 with scenarios, test_tabs
 
@@ -30,7 +30,7 @@ fn give_cy_a_drawer(shift: Shift) -> Text {
 
 fn have_ann_close(shift: Shift, id: Str) {
   hand_over(shift.sue, id, shift.ann_id)
-  shift.ann.send(Server.counting.count(id, full_drawer()))
+  shift.ann.send(Server.counting.count(id, usual_drawer()))
   shift.sue.send(Server.review.sign_off(seen_by(shift.sue, id), ""))
 }
 
@@ -86,7 +86,7 @@ test "a handover names him too, and neither a name's case nor an address's gets 
   play(() => {
     shift = new_shift()
     invite(shift, "Cy")
-    id = start(shift)
+    id = start_usual_drawer(shift)
     hand_over(shift.sue, id, id_of(shift.sue, "temp"))
     if each(false, true) { hand_over(shift.sue, id, shift.bo_id) }
     for (name, email) in [("cy", "temp@example.com"), ("Dee", "TEMP@example.com")] {

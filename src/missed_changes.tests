@@ -8,8 +8,10 @@ import ./counting
 import ./main { play }
 import ./review
 import ./helpers/accounts { Shift, invited, new_shift }
-import ./helpers/drawers { full_drawer }
-import ./helpers/steps { check, correct, custody_of, forty_short, hand_over, leave_note, start }
+import ./helpers/drawers { usual_drawer }
+import ./helpers/steps {
+  check, correct, custody_of, finish_usual_drawer, hand_over, leave_note, start_usual_drawer,
+}
 
 with scenarios, test_tabs
 
@@ -48,7 +50,7 @@ fn has_ended(shift: Shift, id: Str) -> Bool {
 test "a note that comes as she saves a correction stops her once, and with none she isn't stopped" {
   play(() => {
     shift = new_shift()
-    id = forty_short(shift)
+    id = finish_usual_drawer(shift, twenties: 40)
     tab = shift.sue.open_tab("/closings/{id}")
     type_correction(tab)
     has_note = each(true, false)
@@ -70,7 +72,7 @@ test "a note that comes as she saves a correction stops her once, and with none 
 test "so does Tom's check, and she keeps her typing" {
   play(() => {
     (shift, (tom, _)) = (new_shift(), invited("tom", :supervisor))
-    id = forty_short(shift)
+    id = finish_usual_drawer(shift, twenties: 40)
     tab = shift.sue.open_tab("/closings/{id}")
     tab.type("What explains the difference?", "A refund.")
     type_correction(tab)
@@ -92,7 +94,7 @@ test "so does Tom's check, and she keeps her typing" {
 test "and his handover stops hers" {
   play(() => {
     (shift, (tom, _), (_, cy_id)) = (new_shift(), invited("tom", :supervisor), invited("cy"))
-    id = start(shift)
+    id = start_usual_drawer(shift)
     tab = shift.sue.open_tab("/closings/{id}")
     type_correction(tab)
     press_around(tab, "Save", each(Timing.all), () => hand_over(tom, id, cy_id))
@@ -119,7 +121,7 @@ test "a note, a total or a check stops her exactly once before she checks or sig
   set_time_limit(5m)
   play(() => {
     (shift, (tom, _)) = (new_shift(), invited("tom", :supervisor))
-    id = forty_short(shift)
+    id = finish_usual_drawer(shift, twenties: 40)
     tab = shift.sue.open_tab("/closings/{id}")
     (save, change) = (each(ReviewSave.all), each(ReviewChange.all))
     if save is :correction | :blank_correction { type_correction(tab) }
@@ -171,7 +173,7 @@ test "before the count is final, anything stops her canceling once, and a handov
   set_time_limit(5m)
   play(() => {
     (shift, (tom, _), (_, cy_id)) = (new_shift(), invited("tom", :supervisor), invited("cy"))
-    id = start(shift)
+    id = start_usual_drawer(shift)
     tab = shift.sue.open_tab("/closings/{id}")
     tab.click("Cancel this closing")
     (button, change) = (each("Save", "Cancel it"), each(CountingChange.all))
@@ -201,7 +203,7 @@ test "before the count is final, anything stops her canceling once, and a handov
 test "what came before the Sign off button did stops her too, but the count itself doesn't" {
   play(() => {
     (shift, (tom, _)) = (new_shift(), invited("tom", :supervisor))
-    id = start(shift)
+    id = start_usual_drawer(shift)
     tab = shift.sue.open_tab("/closings/{id}")
     change: ReviewChange = each(:nothing, :total_put_back, :note, :check)
     if each(false, true) { tab.set_network(:offline) }
@@ -210,7 +212,7 @@ test "what came before the Sign off button did stops her too, but the count itse
       correct(tom, id, 1_040)
     }
 
-    shift.ann.send(Server.counting.count(id, full_drawer()))
+    shift.ann.send(Server.counting.count(id, usual_drawer()))
     if change is :note { leave_note(shift, id, "", "I took 40") }
     if change is :check { check(tom, id, [(:one, 35)]) }
     wait(5s)
@@ -224,7 +226,7 @@ test "what came before the Sign off button did stops her too, but the count itse
 test "a second note stops her again, and neither her own changes nor an earlier note stop her" {
   play(() => {
     shift = new_shift()
-    id = forty_short(shift)
+    id = finish_usual_drawer(shift, twenties: 40)
     leave_note(shift, id, "", "One was torn.")
     tab = shift.sue.open_tab("/closings/{id}")
     correct(shift.sue, id, 1_000)  // as from another device

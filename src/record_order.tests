@@ -1,7 +1,6 @@
 // The order of a closing's record, whatever the clock does.
 import test_tabs { BrowserTab, css }
-import server/scenarios
-import server/scenarios { kill, move_clock, wait }
+import server/scenarios { kill, move_clock, start, wait }
 import ../share/cash { Tally, only }
 import ../share/money { DrawerTotal, Usd }
 import ../share/stages { Stage }
@@ -11,8 +10,8 @@ import ./counting
 import ./main { play, play_on }
 import ./review
 import ./helpers/accounts { invited, new_shift, signed_in }
-import ./helpers/drawers { thousand_dollars }
-import ./helpers/steps { check, correct, count, hand_over, seen_by, start }
+import ./helpers/drawers { usual_drawer }
+import ./helpers/steps { check, correct, count_forty_short, hand_over, seen_by, start_usual_drawer }
 
 with scenarios, test_tabs
 
@@ -42,7 +41,7 @@ test "the record keeps its order though the clock is set back before each step, 
   play(() => {
     (shift, (tom, _)) = (new_shift(), invited("tom", :supervisor))
     wait(1h)
-    (sue, id) = (copy shift.sue, start(shift))
+    (sue, id) = (copy shift.sue, start_usual_drawer(shift))
     for step in 2..=11 {
       move_clock(-5m)
       match step {
@@ -50,9 +49,9 @@ test "the record keeps its order though the clock is set back before each step, 
         3 => correct(sue, id, 1_400)
         4 => hand_over(sue, id, shift.ann_id)
         5 => correct(sue, id, 1_040)
-        6 => count(shift, id)
+        6 => count_forty_short(shift, id)
         7 => correct(sue, id, 1_020)
-        8 => shift.ann.send(Server.counting.recount(id, thousand_dollars()))
+        8 => shift.ann.send(Server.counting.recount(id, usual_drawer(twenties: 40)))
         9 => check(tom, id, [(:twenty, 41)], reason: "One was stuck.")
         10 => correct(sue, id, 1_000)
         else => sue.send(Server.review.sign_off(seen_by(sue, id), "Looked into it."))
@@ -62,7 +61,7 @@ test "the record keeps its order though the clock is set back before each step, 
     tab = sue.open_tab("/closings/{id}")
     expect events(tab) == eleven_events
     kill()
-    scenarios.start([])
+    start([])
     tab.reload()
     expect events(tab) == eleven_events
   })
@@ -88,7 +87,7 @@ test "the record lists any steps in the order that they were taken" (
   play(() => {
     shift = new_shift()
     wait(2h)
-    (sue, id) = (copy shift.sue, start(shift))
+    (sue, id) = (copy shift.sue, start_usual_drawer(shift))
     var taken: List<Text> = ["entered an expected total"], stage = Stage.counting, is_anns = true
     for i, (step, clock) in steps {
       move_clock(clock.by)
@@ -104,12 +103,12 @@ test "the record lists any steps in the order that they were taken" (
           is_anns = not is_anns
         }
         (:count, :counting) => {
-          cashier.send(Server.counting.count(id, thousand_dollars()))
+          cashier.send(Server.counting.count(id, usual_drawer(twenties: 40)))
           taken.push("counted $1,000.00")
           stage = :recounting
         }
         (:count, :recounting) => {
-          cashier.send(Server.counting.recount(id, thousand_dollars()))
+          cashier.send(Server.counting.recount(id, usual_drawer(twenties: 40)))
           taken.push("recount came to")
           stage = :to_review
         }
@@ -162,7 +161,7 @@ test "an old closing goes by its times where nothing else settles it, and new st
       == [0, 2, 4, 1, 3, 5, 7, 8, 6, 9, 10].map(i => eleven_events[i])
 
     move_clock(-48h)
-    ann.send(Server.counting.recount(lane_2, thousand_dollars()))
+    ann.send(Server.counting.recount(lane_2, usual_drawer(twenties: 40)))
     check(tom, lane_2, [(:twenty, 41)], reason: "One was stuck.")
     correct(sue, lane_2, 1_000)
     listed = events(sue.open_tab("/closings/{lane_2}"))

@@ -6,14 +6,14 @@ import ./main { play }
 import ./people
 import ./helpers/accounts { new_shift, signed_in }
 import ./helpers/drawers { busy_drawer, miscounted }
-import ./helpers/steps { correcting, give_ann, outcome, recounted_as, seen_by }
+import ./helpers/steps { correcting, finish_busy_drawer, outcome, seen_by, start_busy_drawer }
 
 with scenarios
 
 test "the record has both counts, and what could explain the difference that's left" {
   play(() => {
     shift = new_shift()
-    found = shift.sue.send(Server.review.record(recounted_as(shift, 44)))
+    found = shift.sue.send(Server.review.record(finish_busy_drawer(shift, ones: 44)))
     expect found.first_count?.tally == miscounted(:one, 54)
     expect found.final_count?.tally == miscounted(:one, 44)
     expect found.explanations.map(it => (it.denomination, it.actual))
@@ -24,7 +24,8 @@ test "the record has both counts, and what could explain the difference that's l
 test "a difference isn't signed off without a note, though a balanced count is" {
   play(() => {
     shift = new_shift()
-    (sue, short, balanced) = (copy shift.sue, recounted_as(shift, 44), recounted_as(shift, 45))
+    (sue, short, balanced) =
+      (copy shift.sue, finish_busy_drawer(shift, ones: 44), finish_busy_drawer(shift, ones: 45))
     sue.send(Server.review.sign_off(seen_by(sue, balanced), ""))
     expect sue.send(Server.review.sign_off(seen_by(sue, short), " ")) fails e and e.field == "note"
     sue.send(Server.review.sign_off(seen_by(sue, short), "Gave a dollar too much."))
@@ -36,7 +37,7 @@ test "a difference isn't signed off without a note, though a balanced count is" 
 test "a count is signed off only when it's final, and canceled only until then" {
   play(() => {
     shift = new_shift()
-    id = give_ann(shift)
+    id = start_busy_drawer(shift)
     before = seen_by(shift.sue, id)
     expect shift.sue.send(Server.review.sign_off(before, "Fine")) fails e
       and e.message == "The count isn't final yet."
@@ -49,7 +50,7 @@ test "a count is signed off only when it's final, and canceled only until then" 
 test "a canceled closing keeps its count, takes no more, and frees its drawer" {
   play(() => {
     shift = new_shift()
-    (sue, id) = (copy shift.sue, give_ann(shift))
+    (sue, id) = (copy shift.sue, start_busy_drawer(shift))
     shift.ann.send(Server.counting.count(id, miscounted(:one, 54)))
     expect sue.send(Server.review.cancel(seen_by(sue, id), "")) fails e and e.field == "note"
     sue.send(Server.review.cancel(seen_by(sue, id), "Ann went home."))
@@ -57,7 +58,7 @@ test "a canceled closing keeps its count, takes no more, and frees its drawer" {
     expect shift.ann.send(Server.counting.recount(id, busy_drawer())) fails e
       and e.message == "A supervisor has canceled this closing."
     expect sue.send(Server.review.record(id)).first_count?.tally == miscounted(:one, 54)
-    _ = give_ann(shift)
+    _ = start_busy_drawer(shift)
   })
 }
 
@@ -65,7 +66,7 @@ test "of two supervisors who sign off at once, the second is told who did" {
   play(() => {
     simulate(only: [], () => {
       shift = new_shift()
-      id = recounted_as(shift, 45)
+      id = finish_busy_drawer(shift, ones: 45)
       both = [copy shift.sue, signed_in("admin")].map(
         it => it.new_call(Server.review.sign_off(seen_by(it, id), ""))
       )
@@ -80,7 +81,7 @@ test "if a count races a cancellation, just one is taken, and a canceled total s
   play(() => {
     simulate(only: [], () => {
       shift = new_shift()
-      id = give_ann(shift)
+      id = start_busy_drawer(shift)
       canceling = Server.review.cancel(seen_by(shift.sue, id), "Wrong lane")
       replies = tasks.map_index(2, i => {
         if i == 0 {
@@ -105,7 +106,7 @@ test "if a count races a correction of the change, her lists are for the amount 
   play(() => {
     simulate(only: [], () => {
       shift = new_shift()
-      id = give_ann(shift)
+      id = start_busy_drawer(shift)
       replies = tasks.map_index(2, i => {
         if i == 0 {
           shift.ann.post_call(Server.counting.count(id, busy_drawer()))
@@ -127,7 +128,7 @@ test "if a count races a correction of the change, her lists are for the amount 
 test "a cashier can't review her own drawer, even once she's been promoted" {
   play(() => {
     shift = new_shift()
-    (done, open) = (recounted_as(shift, 45), give_ann(shift))
+    (done, open) = (finish_busy_drawer(shift, ones: 45), start_busy_drawer(shift))
     if each(false, true) {
       signed_in("admin").send(Server.people.set_role(shift.ann_id, :supervisor))
     }
@@ -147,7 +148,7 @@ test "a promoted cashier can't read her total in the closing that hers replaced"
     shift = new_shift()
     replaced = shift.sue.send(Server.board.start("Lane 1", shift.bo_id, 1_146.92, 150))
     shift.sue.send(Server.review.cancel(seen_by(shift.sue, replaced), "Bo went home."))
-    id = give_ann(shift)
+    id = start_busy_drawer(shift)
     signed_in("admin").send(Server.people.set_role(shift.ann_id, :supervisor))
     expect shift.ann.send(Server.review.record(replaced)) fails e and e.kind is :forbidden
 
@@ -172,7 +173,7 @@ test "a closing still names its cashier once her invitation has been deleted" {
 test "a count is checked against the corrected amounts" {
   play(() => {
     shift = new_shift()
-    id = give_ann(shift)
+    id = start_busy_drawer(shift)
     _ = shift.sue.send(correcting(id, 1_145.92, 200))
     shift.ann.send(Server.counting.count(id, miscounted(:one, 44)))
     expect outcome(shift.ann, id).split.change.total() == 200
@@ -184,7 +185,7 @@ test "a count is checked against the corrected amounts" {
 test "the change can't be corrected once the count is final, nor the total once it's signed off" {
   play(() => {
     shift = new_shift()
-    id = recounted_as(shift, 45)
+    id = finish_busy_drawer(shift, ones: 45)
     expect shift.sue.send(correcting(id, 1_146.92, 200)) fails e
       and e.message.contains("already has the lists")
     shift.sue.send(Server.review.sign_off(seen_by(shift.sue, id), ""))
@@ -196,7 +197,7 @@ test "the change can't be corrected once the count is final, nor the total once 
 test "a total that someone else has corrected isn't signed off or overwritten unseen" {
   play(() => {
     shift = new_shift()
-    id = recounted_as(shift, 45)
+    id = finish_busy_drawer(shift, ones: 45)
     balanced = seen_by(shift.sue, id)
     _ = signed_in("admin").send(correcting(id, 1_246.92, 150, reason: "Missed a pickup."))
     expect shift.sue.send(Server.review.sign_off(balanced, "All there.")) fails e
@@ -208,7 +209,7 @@ test "a total that someone else has corrected isn't signed off or overwritten un
 test "only the cashier leaves a note, and a supervisor can't sign off without seeing it" {
   play(() => {
     shift = new_shift()
-    id = recounted_as(shift, 44)
+    id = finish_busy_drawer(shift, ones: 44)
     without_note = seen_by(shift.sue, id)
     noting = Server.counting.leave_note(id, Edit.of("", "One was torn."))
     expect shift.sue.send(noting) fails e and e.kind is :not_found
@@ -217,7 +218,7 @@ test "only the cashier leaves a note, and a supervisor can't sign off without se
       and e.code == "changed_elsewhere"
 
     shift.sue.send(Server.review.sign_off(seen_by(shift.sue, id), "Found the torn one."))
-    for too_late_or_early in [id, give_ann(shift)] {
+    for too_late_or_early in [id, start_busy_drawer(shift)] {
       expect shift.ann.send(
         Server.counting.leave_note(too_late_or_early, Edit.of("", "Hi"))
       ) fails e and e.message.contains("waiting for review")

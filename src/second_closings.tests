@@ -7,8 +7,8 @@ import ./counting
 import ./main { play }
 import ./review
 import ./helpers/accounts { Shift, new_shift }
-import ./helpers/drawers { full_drawer }
-import ./helpers/steps { seen_by, start }
+import ./helpers/drawers { usual_drawer }
+import ./helpers/steps { seen_by, start_usual_drawer }
 
 with scenarios, test_tabs
 
@@ -32,13 +32,13 @@ test "starting a drawer whose count waits for review stops her once, and she may
   set_time_limit(120s)
   play(() => {
     shift = new_shift()
-    id = start(shift)
+    id = start_usual_drawer(shift)
     wait(10m)
     tab = shift.sue.open_tab("/")
     (is_open_first, has_heard) = each((false, true), (true, true), (true, false))
     if is_open_first { fill_in_for_bo(tab, "lane 1") }
     if not has_heard { tab.set_network(:offline) }
-    shift.ann.send(Server.counting.count(id, full_drawer()))
+    shift.ann.send(Server.counting.count(id, usual_drawer()))
     wait(5s)
     if not is_open_first { fill_in_for_bo(tab, "lane 1") }
     tab.set_network(:ok)
@@ -51,7 +51,9 @@ test "starting a drawer whose count waits for review stops her once, and she may
 
     tab.click("Start")
     expect tab.count(css("dialog")) == 0
-    shift.bo.send(Server.counting.count(shift.bo.send(Server.counting.mine())[0].id, full_drawer()))
+    shift.bo.send(
+      Server.counting.count(shift.bo.send(Server.counting.mine())[0].id, usual_drawer())
+    )
     tab.visit("/history")
     expect tab.texts(css(".stats dd"))[0] == "$1,780.00"
   })
@@ -61,11 +63,11 @@ test "she isn't stopped if the earlier closing has ended, or is another drawer's
   set_time_limit(120s)
   play(() => {
     shift = new_shift()
-    (id, earlier) = (start(shift), each("signed off", "canceled", "waiting"))
+    (id, earlier) = (start_usual_drawer(shift), each("signed off", "canceled", "waiting"))
     if earlier == "canceled" {
       shift.sue.send(Server.review.cancel(seen_by(shift.sue, id), "Wrong lane"))
     } else {
-      shift.ann.send(Server.counting.count(id, full_drawer()))
+      shift.ann.send(Server.counting.count(id, usual_drawer()))
     }
 
     if earlier == "signed off" {
@@ -83,8 +85,8 @@ test "being told of one count lets her past no other, whether it came later or i
   set_time_limit(120s)
   play(() => {
     shift = new_shift()
-    for id in [start(shift), start(shift, drawer: "Lane 2")] {
-      shift.ann.send(Server.counting.count(id, full_drawer()))
+    for id in [start_usual_drawer(shift), start_usual_drawer(shift, drawer: "Lane 2")] {
+      shift.ann.send(Server.counting.count(id, usual_drawer()))
     }
 
     tab = shift.sue.open_tab("/")
@@ -97,7 +99,7 @@ test "being told of one count lets her past no other, whether it came later or i
     expect waiting(tab) == ["ann counted Lane 1 on Mar 1, 2027, 9:00 AM."]
 
     wait(10m)
-    shift.ann.send(Server.counting.count(start(shift), full_drawer()))
+    shift.ann.send(Server.counting.count(start_usual_drawer(shift), usual_drawer()))
     wait(5s)
     tab.click("Start")
     expect open_count(shift) == 3
@@ -115,7 +117,7 @@ test "if a start races the count, it's refused either way" {
     simulate(only: [], () => {
       shift = new_shift()
       both = [
-        shift.ann.new_call(Server.counting.count(start(shift), full_drawer())),
+        shift.ann.new_call(Server.counting.count(start_usual_drawer(shift), usual_drawer())),
         shift.sue.new_call(Server.board.start("Lane 1", shift.bo_id, 1_040, 150)),
       ]
       replies = tasks.map_index(2, i => both[i].send())

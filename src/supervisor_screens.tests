@@ -11,15 +11,15 @@ import ./review
 import ./helpers/accounts { new_shift, signed_in }
 import ./helpers/drawers { busy_drawer, miscounted }
 import ./helpers/screens { column }
-import ./helpers/steps { give_ann, recounted_as }
+import ./helpers/steps { finish_busy_drawer, start_busy_drawer }
 
 with scenarios, test_tabs
 
 test "the board follows each drawer, and shows figures only for a final count" {
   play(() => {
     shift = new_shift()
-    _ = (recounted_as(shift, 47), recounted_as(shift, 45, drawer: "Lane 2"))
-    (tab, id) = (shift.sue.open_tab("/"), give_ann(shift, drawer: "Lane 3"))
+    _ = (finish_busy_drawer(shift, ones: 47), finish_busy_drawer(shift, ones: 45, drawer: "Lane 2"))
+    (tab, id) = (shift.sue.open_tab("/"), start_busy_drawer(shift, drawer: "Lane 3"))
     expect tab.texts(css("#to-review h3")) == ["Lane 1", "Lane 2"]
     expect tab.texts(css(".result")) == ["$2.00 over", "Balanced"]
     expect tab.texts(css(".deposit")) == ["$998.92 to deposit", "$996.92 to deposit"]
@@ -33,7 +33,7 @@ test "the board follows each drawer, and shows figures only for a final count" {
 test "a supervisor sees every count and the difference, explains it, and signs off" {
   play(() => {
     shift = new_shift()
-    id = give_ann(shift)
+    id = start_busy_drawer(shift)
     shift.ann.send(Server.counting.count(id, miscounted(:twenty, 30)))
     shift.ann.send(Server.counting.recount(id, tally([
       (:twenty, 30), (:ten, 13), (:quarter_roll, 1),
@@ -75,7 +75,7 @@ test "a supervisor sees every count and the difference, explains it, and signs o
 test "the review follows a count that comes in, even days late" {
   play(() => {
     shift = new_shift()
-    id = give_ann(shift)
+    id = start_busy_drawer(shift)
     wait(72h)
     tab = shift.sue.open_tab("/closings/{id}")
     expect tab.texts(css(".stats dd")) == ["$1,146.92", "$150.00"]
@@ -89,7 +89,7 @@ test "the review follows a count that comes in, even days late" {
 test "a supervisor cancels a closing, and its cashier is told, though not why" {
   play(() => {
     shift = new_shift()
-    id = give_ann(shift)
+    id = start_busy_drawer(shift)
     (office, till) = (shift.sue.open_tab("/closings/{id}"), shift.ann.open_tab("/count/{id}"))
     office.click("Cancel this closing")
     office.type("Reason", "That total is Lane 2's.")
@@ -103,7 +103,7 @@ test "a supervisor cancels a closing, and its cashier is told, though not why" {
 test "a cashier who opens the supervisor's address is refused" {
   play(() => {
     shift = new_shift()
-    tab = shift.ann.open_tab("/closings/{give_ann(shift)}")
+    tab = shift.ann.open_tab("/closings/{start_busy_drawer(shift)}")
     expect tab.is_visible("Go to the closings") and not tab.received_text().contains("146.92")
   })
 }
@@ -113,7 +113,7 @@ test "a promoted cashier sees nobody else's figures until her own count is final
     shift = new_shift()
     earlier = shift.sue.send(Server.board.start("Lane 1", shift.bo_id, 1_146.92, 150))
     shift.bo.send(Server.counting.count(earlier, busy_drawer()))
-    id = give_ann(shift)
+    id = start_busy_drawer(shift)
     shift.ann.send(Server.counting.count(id, miscounted(:one, 54)))
     signed_in("admin").send(Server.people.set_role(shift.ann_id, :supervisor))
     tab = shift.ann.open_tab("/")
@@ -135,7 +135,7 @@ test "a promoted cashier sees nobody else's figures until her own count is final
 test "a supervisor corrects a mistyped total, and both figures stay on record" {
   play(() => {
     shift = new_shift()
-    tab = shift.sue.open_tab("/closings/{recounted_as(shift, 54)}")
+    tab = shift.sue.open_tab("/closings/{finish_busy_drawer(shift, ones: 54)}")
     tab.click("Correct amounts")
     expect tab.count(css("dialog input")) == 1
     tab.type("Expected total", "1,155.92")
@@ -154,7 +154,7 @@ test "a supervisor corrects a mistyped total, and both figures stay on record" {
 test "the total can still be corrected if the count comes in while the change is being retyped" {
   play(() => {
     shift = new_shift()
-    id = give_ann(shift)
+    id = start_busy_drawer(shift)
     tab = shift.sue.open_tab("/closings/{id}")
     tab.click("Correct amounts")
     tab.type("Expected total", "1,156.92")
@@ -172,7 +172,7 @@ test "the total can still be corrected if the count comes in while the change is
 test "a correction saves just what its dialog shows, whatever happens while it's open" {
   play(() => {
     shift = new_shift()
-    id = give_ann(shift)
+    id = start_busy_drawer(shift)
     tab = shift.sue.open_tab("/closings/{id}")
     tab.click("Correct amounts")
     tab.type("Expected total", "1,156.92")
@@ -202,7 +202,7 @@ test "a correction saves just what its dialog shows, whatever happens while it's
 test "the supervisor reads the cashier's note, and she sees that it's been signed off" {
   play(() => {
     shift = new_shift()
-    id = recounted_as(shift, 45)
+    id = finish_busy_drawer(shift, ones: 45)
     till = shift.ann.open_tab("/count/{id}")
     till.type("Anything that the supervisor should know?", "We're low on fives.")
     till.click("Save note")

@@ -1,16 +1,13 @@
-// The cash that's in the tests' drawers.
+// The two drawers that the tests count. The usual one has round sums, and the busy one odd cents.
 import ../../share/cash { Denomination, Pieces, Tally, tally }
 
-// What the drawer that `start` gives Ann should hold.
-pub fn full_drawer() -> Tally {
-  tally([(:twenty, 42), (:ten, 10), (:five, 12), (:one, 35), (:quarter, 20)])
+// With 42 twenties, this comes to $1,040.00.
+pub fn usual_drawer(twenties: Pieces = 42) -> Tally {
+  tally([(:twenty, twenties), (:ten, 10), (:five, 12), (:one, 35), (:quarter, 20)])
 }
 
-pub fn thousand_dollars() -> Tally {
-  tally([(:twenty, 40), (:ten, 10), (:five, 12), (:one, 35), (:quarter, 20)])
-}
-
-pub const her_change: List<Text> = [
+// The $150.00 that's left of the usual drawer, as the page lists it.
+pub const usual_change: List<Text> = [
   "$10 bills × 5 $50.00",
   "$5 bills × 12 $60.00",
   "$1 bills × 35 $35.00",

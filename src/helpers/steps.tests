@@ -8,48 +8,50 @@ import ../closing { DrawerName, Note }
 import ../counting { Outcome }
 import ../review { Amounts, Standing }
 import ./accounts { Shift }
-import ./drawers { miscounted, thousand_dollars }
+import ./drawers { miscounted, usual_drawer }
 
 // ## Starting and counting
 
-// Sue gives Ann a drawer, and goes ahead if she's told of an earlier count.
+// Sue gives Ann a drawer with $150.00 of change, and goes ahead if she's told of an earlier count.
+// This returns the closing's id, as do those that start or finish one of the two drawers.
 pub fn start_for_ann(shift: Shift, drawer: DrawerName, expected: DrawerTotal) -> Text {
   told_of = shift.sue.send(Server.board.waiting_counts(drawer)).map(it => it.id)
   shift.sue.send(Server.board.start(drawer, shift.ann_id, expected, 150, told_of))
 }
 
-pub fn start(shift: Shift, drawer: DrawerName = "Lane 1", expected: DrawerTotal = 1_040) -> Text {
-  start_for_ann(shift, drawer, expected)
+pub fn start_usual_drawer(shift: Shift, drawer: DrawerName = "Lane 1") -> Text {
+  start_for_ann(shift, drawer, 1_040)
 }
 
-// Gives Ann a drawer that should hold just what `busy_drawer` does.
-pub fn give_ann(shift: Shift, drawer: DrawerName = "Lane 1") -> Text {
+pub fn start_busy_drawer(shift: Shift, drawer: DrawerName = "Lane 1") -> Text {
   start_for_ann(shift, drawer, 1_146.92)
 }
 
-pub fn count(shift: Shift, id: Str) {
-  shift.ann.send(Server.counting.count(id, thousand_dollars()))
+// Ann's first count of the usual drawer, with two twenties too few.
+pub fn count_forty_short(shift: Shift, id: Str) {
+  shift.ann.send(Server.counting.count(id, usual_drawer(twenties: 40)))
 }
 
-// Returns a closing whose final count is $40 short.
-pub fn forty_short(shift: Shift, drawer: DrawerName = "Lane 1") -> Text {
-  id = start(shift, drawer: drawer)
-  count(shift, id)
-  shift.ann.send(Server.counting.recount(id, tally([(:twenty, 40)])))
-  id
-}
+// Ann's final count has this many twenties. So does her first, unless `at_first` says otherwise.
+pub fn finish_usual_drawer(
+  shift: Shift,
+  twenties: Pieces,
+  at_first: Pieces? = none,
+  drawer: DrawerName = "Lane 1",
+) -> Text {
+  id = start_usual_drawer(shift, drawer: drawer)
+  first = usual_drawer(twenties: at_first else twenties)
+  shift.ann.send(Server.counting.count(id, first))
+  if first != usual_drawer() {
+    shift.ann.send(Server.counting.recount(id, usual_drawer(twenties: twenties)))
+  }
 
-// Returns a closing that balances, since Ann recounted 42 twenties.
-pub fn balanced(shift: Shift) -> Text {
-  id = start(shift)
-  count(shift, id)
-  shift.ann.send(Server.counting.recount(id, tally([(:twenty, 42)])))
   id
 }
 
 // Ann enters 54 ones where there should be 45, and then recounts them as `ones`.
-pub fn recounted_as(shift: Shift, ones: Pieces, drawer: DrawerName = "Lane 1") -> Text {
-  id = give_ann(shift, drawer: drawer)
+pub fn finish_busy_drawer(shift: Shift, ones: Pieces, drawer: DrawerName = "Lane 1") -> Text {
+  id = start_busy_drawer(shift, drawer: drawer)
   shift.ann.send(Server.counting.count(id, miscounted(:one, 54)))
   shift.ann.send(Server.counting.recount(id, tally([(:one, ones)])))
   id
@@ -71,7 +73,7 @@ pub fn seen_by(supervisor: TestClient, id: Str) -> Seen<Standing> {
   Seen.of(supervisor.send(Server.review.record(id)).standing)
 }
 
-// A correction by someone who is looking at the amounts that `give_ann` entered.
+// A correction by someone who is looking at the amounts that `start_busy_drawer` entered.
 pub fn correcting(
   id: Str,
   expected: DrawerTotal,
