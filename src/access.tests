@@ -159,11 +159,13 @@ test "a cashier can't tell why her total was corrected, even once her count is f
     shift = new_shift()
     id = start_busy_drawer(shift)
     shift.ann.send(Server.counting.count(id, miscounted(:one, 54)))
+    kind = correcting(shift.sue, id, total: 1_155.92, reason: "Missed a sale.")
+    unkind = correcting(shift.sue, id, total: 1_155.92, reason: "Ann is careless.")
     _ = worlds.secretly_either(
       owner: shift.sue,
       outsiders: [shift.ann, shift.bo, anonymous()],
-      () => shift.sue.post_call(correcting(id, 1_155.92, 150, reason: "Missed a sale.")),
-      () => shift.sue.post_call(correcting(id, 1_155.92, 150, reason: "Ann is careless.")),
+      () => shift.sue.post_call(kind),
+      () => shift.sue.post_call(unkind),
     )
 
     if is_final { shift.ann.send(Server.counting.recount(id, busy_drawer())) }

@@ -1,15 +1,16 @@
 // Checking the cash, read back from each screen that shows it.
-import calls { Edit }
+import calls
 import test_tabs { BrowserTab, css }
 import server/scenarios { wait }
 import ../share/cash { Denomination, PartialTally }
-import ./counting
 import ./main { play }
 import ./review
 import ./helpers/accounts { Shift, invited, new_shift }
 import ./helpers/drawers { usual_change }
 import ./helpers/screens { check_by_form, check_reason, column, fill_in_check }
-import ./helpers/steps { check, count_forty_short, finish_usual_drawer, seen_by, start_for_ann }
+import ./helpers/steps {
+  check, count_forty_short, finish_usual_drawer, leave_note, seen_by, start_for_ann,
+}
 
 with scenarios, test_tabs
 
@@ -215,7 +216,7 @@ test "a note that the cashier leaves during a check stops it once, and is shown 
     id = finish_usual_drawer(shift, twenties: 42, at_first: 40)
     tab = shift.sue.open_tab("/closings/{id}")
     fill_in_check(tab, [("$20 bills", "42")])
-    _ = shift.ann.send(Server.counting.leave_note(id, Edit.of("", "One was torn.")))
+    leave_note(shift, id, "", "One was torn.")
     tab.click("Save check")
     expect check_count(shift, id) == 0 and tab.has_text(css("dialog"), "One was torn.")
     expect tab.is_visible("The expected total is $1,040.00.")

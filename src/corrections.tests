@@ -1,21 +1,20 @@
 // Correcting a total, or canceling a closing, once its count is in.
-import calls { Edit }
+import calls
 import tasks
 import test_tabs { css, role }
 import server/scenarios { move_clock, wait }
 import ../share/cash { tally }
-import ../share/money { DrawerTotal }
-import ./closing { Note }
 import ./counting
 import ./main { play, play_on }
-import ./review { Amounts }
+import ./review
 import ./helpers/accounts { Shift, new_shift, signed_in }
 import ./helpers/drawers { usual_drawer }
 import ./helpers/screens {
   correct_by_form, corrected_from_1040, correction_reason, history_rows, spreadsheet_rows,
 }
 import ./helpers/steps {
-  count_forty_short, finish_usual_drawer, seen_by, start_for_ann, start_usual_drawer,
+  correct, correcting, count_forty_short, finish_usual_drawer, seen_by, start_for_ann,
+  start_usual_drawer,
 }
 
 with scenarios, test_tabs
@@ -25,12 +24,6 @@ const asks_why = "A count has been sent, so say why the total is changing."
 fn recount_forty_short(shift: Shift, id: Str) {
   expect shift.ann.send(Server.counting.sheet(id)).step == :recount([:twenty])
   shift.ann.send(Server.counting.recount(id, tally([(:twenty, 40)])))
-}
-
-// A correction of the total alone, by someone who is looking at the saved amounts.
-fn correcting(shift: Shift, id: Str, to: DrawerTotal, reason: Note) -> calls.ExportCall<Amounts> {
-  was = copy shift.sue.send(Server.review.record(id)).amounts
-  Server.review.correct(id, Edit.of(was, Amounts { ..was, expected: to }), reason)
 }
 
 fn saved_amounts(shift: Shift, id: Str) -> Text {
@@ -137,12 +130,12 @@ test "a closing that's canceled after its count is marked, and either mark narro
     shift = new_shift()
     _ = finish_usual_drawer(shift, twenties: 40, drawer: "Lane 4")
     corrected = finish_usual_drawer(shift, twenties: 40, drawer: "Lane 3")
-    _ = shift.sue.send(correcting(shift, corrected, 1_010, "A refund."))
+    correct(shift.sue, corrected, total: 1_010, reason: "A refund.")
     (uncounted, counted) =
       (start_usual_drawer(shift, drawer: "Lane 2"), start_usual_drawer(shift, drawer: "Lane 1"))
     count_forty_short(shift, counted)
     if each(false, true) {
-      _ = shift.sue.send(correcting(shift, counted, 1_000, "A refund."))
+      correct(shift.sue, counted, total: 1_000, reason: "A refund.")
     }
 
     for id in [counted, uncounted] {
@@ -180,7 +173,7 @@ test "a mark goes by what came first, even if the clock stands still or is set b
     shift = new_shift()
     step = each(-30s, -2h)
     id = start_for_ann(shift, "Lane 1", 1_400)
-    _ = shift.sue.send(correcting(shift, id, 1_040, "Mistyped."))
+    correct(shift.sue, id, total: 1_040, reason: "Mistyped.")
     move_clock(step)
     count_forty_short(shift, id)
     recount_forty_short(shift, id)
@@ -188,7 +181,7 @@ test "a mark goes by what came first, even if the clock stands still or is set b
     expect history_rows(tab) == ["$40.00 short|$850.00|"]
 
     move_clock(step)
-    _ = shift.sue.send(correcting(shift, id, 1_000, "Missed a refund."))
+    correct(shift.sue, id, total: 1_000, reason: "Missed a refund.")
     expect history_rows(tab) == ["Balanced|$850.00|{corrected_from_1040}"]
     tab.click("Lane 1")
     expect tab.is_visible(
@@ -216,7 +209,7 @@ test "if a count races a correction that has no reason, the total only changes a
     simulate(only: [], () => {
       shift = new_shift()
       id = start_usual_drawer(shift)
-      correction = correcting(shift, id, 1_000, "")
+      correction = correcting(shift.sue, id, total: 1_000)
       replies = tasks.map_index(2, i => {
         if i == 0 {
           shift.ann.post_call(Server.counting.count(id, usual_drawer(twenties: 40)))

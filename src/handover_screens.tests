@@ -1,16 +1,18 @@
 // Handing a drawer to another cashier, read back from each screen that shows it.
-import calls { Edit }
+import calls
 import test_tabs { BrowserTab, css }
 import server/scenarios { wait }
 import ../share/cash { Denomination }
 import ./counting
 import ./main { play }
 import ./people
-import ./review { Amounts }
+import ./review
 import ./helpers/accounts { invited, new_shift }
 import ./helpers/drawers { usual_drawer }
 import ./helpers/screens { correct_by_form, sign_in_by_form }
-import ./helpers/steps { count_forty_short, custody_of, hand_over, seen_by, start_usual_drawer }
+import ./helpers/steps {
+  correct, count_forty_short, custody_of, hand_over, seen_by, start_usual_drawer,
+}
 
 with scenarios, test_tabs
 
@@ -122,8 +124,7 @@ test "a handover is taken once, whatever the network does, and a correction does
     id = start_usual_drawer(shift)
     tab = shift.sue.open_tab("/closings/{id}")
     choose(tab, "bo")
-    was = Amounts { expected: 1_040, change_wanted: 150 }
-    _ = tom.send(Server.review.correct(id, Edit.of(was, Amounts { ..was, expected: 1_000 })))
+    correct(tom, id, total: 1_000)
     tab.set_network(each(:ok, :lost_request(1), :lost_reply(1), :repeat(5s)))
     tab.click("Hand it over")
     wait(45s)

@@ -1,16 +1,18 @@
 // Handing a drawer to another cashier, as the server sees it.
-import calls { Edit }
+import calls
 import tasks
 import server/scenarios { anonymous, kill, start }
+import ../share/money { ChangeAmount, DrawerTotal }
 import ./board
 import ./counting
 import ./main { play }
 import ./people
-import ./review { Amounts }
+import ./review
 import ./helpers/accounts { id_of, invited, new_shift, signed_in }
 import ./helpers/drawers { usual_drawer }
 import ./helpers/steps {
-  count_forty_short, custody_of, hand_over, handing_over, outcome, seen_by, start_usual_drawer,
+  correct, correcting, count_forty_short, custody_of, hand_over, handing_over, outcome, seen_by,
+  start_usual_drawer,
 }
 
 with scenarios
@@ -19,9 +21,7 @@ test "a drawer keeps its corrected amounts and its handovers, on and back and th
   play(() => {
     (shift, (tom, _), (cy, cy_id)) = (new_shift(), invited("tom", :supervisor), invited("cy"))
     id = start_usual_drawer(shift)
-    was = Amounts { expected: 1_040, change_wanted: 150 }
-    corrected = Amounts { expected: 1_000, change_wanted: 100 }
-    _ = shift.sue.send(Server.review.correct(id, Edit.of(was, corrected)))
+    correct(shift.sue, id, total: 1_000, change: 100)
     hand_over(shift.sue, id, shift.bo_id)
     hand_over(tom, id, cy_id)
     hand_over(tom, id, shift.ann_id)
@@ -57,17 +57,15 @@ test "a demoted supervisor is handed a drawer only if she entered none of its am
   play(() => {
     (shift, admin) = (new_shift(), signed_in("admin"))
     ((tom, tom_id), id) = (invited("tom", :supervisor), start_usual_drawer(shift))
-    was = Amounts { expected: 1_040, change_wanted: 150 }
-    typed =
-      each(copy was, Amounts { ..was, expected: 1_000 }, Amounts { ..was, change_wanted: 100 })
-    _ = tom.send(Server.review.correct(id, Edit.of(was, typed)))
-    _ = admin.send(Server.review.correct(id, Edit.of(typed, was)))
+    (total, change): (DrawerTotal, ChangeAmount) = each((1_040, 150), (1_000, 150), (1_040, 100))
+    correct(tom, id, total, change)
+    correct(admin, id, total: 1_040, change: 150)
     sue_id = id_of(admin, "sue")
     for demoted in [sue_id, tom_id] { admin.send(Server.people.set_role(demoted, :cashier)) }
     expect hand_over(admin, id, sue_id) fails e
       and e.message
         == "sue entered this drawer's total or its change, so someone else has to count it."
-    if typed == was {
+    if total == 1_040 and change == 150 {
       hand_over(admin, id, tom_id)
     } else {
       expect hand_over(admin, id, tom_id) fails e and e.message.starts_with("tom entered")
@@ -158,12 +156,10 @@ test "if a handover races a count, just one is taken, and a correction is kept e
     simulate(only: [], () => {
       (shift, (tom, _)) = (new_shift(), invited("tom", :supervisor))
       id = start_usual_drawer(shift)
-      was = Amounts { expected: 1_040, change_wanted: 150 }
-      typed = Edit.of(was, Amounts { ..was, expected: 1_020 })
       all = [
         shift.sue.new_call(handing_over(shift.sue, id, shift.bo_id)),
         shift.ann.new_call(Server.counting.count(id, usual_drawer(twenties: 40))),
-        tom.new_call(Server.review.correct(id, typed, "Missed a refund.")),
+        tom.new_call(correcting(tom, id, total: 1_020, reason: "Missed a refund.")),
       ]
       are_taken = tasks.map_index(3, i => all[i].send().status() == 200)
       saved = tom.send(Server.review.record(id))

@@ -137,8 +137,8 @@ test "a note, a total or a check stops her exactly once before she checks or sig
     press_around(tab, button, each(Timing.all), () => {
       if change is :note | :note_taken_back { leave_note(shift, id, "", "I took 40") }
       if change is :note_taken_back { leave_note(shift, id, "I took 40", "") }
-      if change is :total | :total_put_back { correct(tom, id, 1_020) }
-      if change is :total_put_back { correct(tom, id, 1_040) }
+      if change is :total | :total_put_back { correct(tom, id, total: 1_020, reason: "Mistyped.") }
+      if change is :total_put_back { correct(tom, id, total: 1_040, reason: "Mistyped.") }
       if change is :check { check(tom, id, [(:twenty, 39)], reason: "Only 39.") }
     })
 
@@ -181,7 +181,7 @@ test "before the count is final, anything stops her canceling once, and a handov
     press_around(tab, button, each(Timing.all), () => match change {
       :nothing => {}
       :handover => hand_over(tom, id, cy_id)
-      :total => correct(tom, id, 1_020)
+      :total => correct(tom, id, total: 1_020, reason: "Mistyped.")
       :first_count => shift.ann.send(Server.counting.count(id, cash.Tally {}))
     })
 
@@ -208,8 +208,8 @@ test "what came before the Sign off button did stops her too, but the count itse
     change: ReviewChange = each(:nothing, :total_put_back, :note, :check)
     if each(false, true) { tab.set_network(:offline) }
     if change is :total_put_back {
-      correct(tom, id, 1_020)
-      correct(tom, id, 1_040)
+      correct(tom, id, total: 1_020, reason: "Mistyped.")
+      correct(tom, id, total: 1_040, reason: "Mistyped.")
     }
 
     shift.ann.send(Server.counting.count(id, usual_drawer()))
@@ -229,7 +229,7 @@ test "a second note stops her again, and neither her own changes nor an earlier 
     id = finish_usual_drawer(shift, twenties: 40)
     leave_note(shift, id, "", "One was torn.")
     tab = shift.sue.open_tab("/closings/{id}")
-    correct(shift.sue, id, 1_000)  // as from another device
+    correct(shift.sue, id, total: 1_000, reason: "Mistyped.")  // as from another device
     check(shift.sue, id, [(:one, 35)])
     wait(5s)
     if each(false, true) {

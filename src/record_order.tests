@@ -46,14 +46,14 @@ test "the record keeps its order though the clock is set back before each step, 
       move_clock(-5m)
       match step {
         2 => hand_over(sue, id, shift.bo_id)
-        3 => correct(sue, id, 1_400)
+        3 => correct(sue, id, total: 1_400, reason: "Mistyped.")
         4 => hand_over(sue, id, shift.ann_id)
-        5 => correct(sue, id, 1_040)
+        5 => correct(sue, id, total: 1_040, reason: "Mistyped.")
         6 => count_forty_short(shift, id)
-        7 => correct(sue, id, 1_020)
+        7 => correct(sue, id, total: 1_020, reason: "Mistyped.")
         8 => shift.ann.send(Server.counting.recount(id, usual_drawer(twenties: 40)))
         9 => check(tom, id, [(:twenty, 41)], reason: "One was stuck.")
-        10 => correct(sue, id, 1_000)
+        10 => correct(sue, id, total: 1_000, reason: "Mistyped.")
         else => sue.send(Server.review.sign_off(seen_by(sue, id), "Looked into it."))
       }
     }
@@ -94,7 +94,8 @@ test "the record lists any steps in the order that they were taken" (
       cashier = if is_anns { shift.ann } else { shift.bo }
       match (step, stage) {
         (:correct, _) => {
-          correct(sue, id, DrawerTotal.of(Usd.units(100 * i)) else never)
+          total = DrawerTotal.of(Usd.units(100 * i)) else never
+          correct(sue, id, total: total, reason: "Mistyped.")
           taken.push("corrected the expected total to ${i}.00")
         }
         (:hand_over, :counting) => {
@@ -163,7 +164,7 @@ test "an old closing goes by its times where nothing else settles it, and new st
     move_clock(-48h)
     ann.send(Server.counting.recount(lane_2, usual_drawer(twenties: 40)))
     check(tom, lane_2, [(:twenty, 41)], reason: "One was stuck.")
-    correct(sue, lane_2, 1_000)
+    correct(sue, lane_2, total: 1_000, reason: "Mistyped.")
     listed = events(sue.open_tab("/closings/{lane_2}"))
     expect without_times(listed) == without_times(eleven_events[..10])
     expect listed[6].starts_with("11:30") and listed[7].starts_with("9:00")

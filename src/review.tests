@@ -6,7 +6,9 @@ import ./main { play }
 import ./people
 import ./helpers/accounts { new_shift, signed_in }
 import ./helpers/drawers { busy_drawer, miscounted }
-import ./helpers/steps { correcting, finish_busy_drawer, outcome, seen_by, start_busy_drawer }
+import ./helpers/steps {
+  correct, correcting, finish_busy_drawer, outcome, seen_by, start_busy_drawer,
+}
 
 with scenarios
 
@@ -107,11 +109,12 @@ test "if a count races a correction of the change, her lists are for the amount 
     simulate(only: [], () => {
       shift = new_shift()
       id = start_busy_drawer(shift)
+      correction = correcting(shift.sue, id, change: 200)
       replies = tasks.map_index(2, i => {
         if i == 0 {
           shift.ann.post_call(Server.counting.count(id, busy_drawer()))
         } else {
-          shift.sue.post_call(correcting(id, 1_146.92, 200))
+          shift.sue.post_call(correction)
         }
       })
 
@@ -138,7 +141,7 @@ test "a cashier can't review her own drawer, even once she's been promoted" {
       and e.kind is :forbidden
     expect shift.ann.send(Server.review.sign_off(seen_by(shift.sue, done), "")) fails e
       and e.kind is :forbidden
-    expect shift.ann.send(correcting(open, 1, 150)) fails e and e.kind is :forbidden
+    expect shift.ann.send(correcting(shift.sue, open, total: 1)) fails e and e.kind is :forbidden
     shift.ann.send(Server.counting.count(open, busy_drawer()))
   })
 }
@@ -174,7 +177,7 @@ test "a count is checked against the corrected amounts" {
   play(() => {
     shift = new_shift()
     id = start_busy_drawer(shift)
-    _ = shift.sue.send(correcting(id, 1_145.92, 200))
+    correct(shift.sue, id, total: 1_145.92, change: 200)
     shift.ann.send(Server.counting.count(id, miscounted(:one, 44)))
     expect outcome(shift.ann, id).split.change.total() == 200
     expect shift.sue.send(Server.review.record(id)).totals.map(it => it.amount)
@@ -186,10 +189,10 @@ test "the change can't be corrected once the count is final, nor the total once 
   play(() => {
     shift = new_shift()
     id = finish_busy_drawer(shift, ones: 45)
-    expect shift.sue.send(correcting(id, 1_146.92, 200)) fails e
+    expect correct(shift.sue, id, change: 200) fails e
       and e.message.contains("already has the lists")
     shift.sue.send(Server.review.sign_off(seen_by(shift.sue, id), ""))
-    expect shift.sue.send(correcting(id, 1_000, 150)) fails e
+    expect correct(shift.sue, id, total: 1_000) fails e
       and e.message == "sue has already signed off this closing."
   })
 }
@@ -198,11 +201,11 @@ test "a total that someone else has corrected isn't signed off or overwritten un
   play(() => {
     shift = new_shift()
     id = finish_busy_drawer(shift, ones: 45)
-    balanced = seen_by(shift.sue, id)
-    _ = signed_in("admin").send(correcting(id, 1_246.92, 150, reason: "Missed a pickup."))
+    (balanced, stale) = (seen_by(shift.sue, id), correcting(shift.sue, id, total: 1_000))
+    correct(signed_in("admin"), id, total: 1_246.92, reason: "Missed a pickup.")
     expect shift.sue.send(Server.review.sign_off(balanced, "All there.")) fails e
       and e.code == "changed_elsewhere"
-    expect shift.sue.send(correcting(id, 1_000, 150)) fails e and e.code == "changed_elsewhere"
+    expect shift.sue.send(stale) fails e and e.code == "changed_elsewhere"
   })
 }
 

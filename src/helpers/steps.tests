@@ -68,26 +68,34 @@ pub fn outcome(cashier: TestClient, id: Str) -> Outcome {
 }
 
 // ## Supervising
+// A helper that ends in -ing returns its call unsent, for a test to send late or as someone else.
 
 pub fn seen_by(supervisor: TestClient, id: Str) -> Seen<Standing> {
   Seen.of(supervisor.send(Server.review.record(id)).standing)
 }
 
-// A correction by someone who is looking at the amounts that `start_busy_drawer` entered.
+// A correction by someone who is looking at the amounts as they're saved now. One that's left out
+// stays as it is.
 pub fn correcting(
+  supervisor: TestClient,
   id: Str,
-  expected: DrawerTotal,
-  change_wanted: ChangeAmount,
+  total: DrawerTotal? = none,
+  change: ChangeAmount? = none,
   reason: Note = "",
 ) -> calls.ExportCall<Amounts> {
-  was = Amounts { expected: 1_146.92, change_wanted: 150 }
-  Server.review.correct(id, Edit.of(was, Amounts { expected, change_wanted }), reason)
+  was = copy supervisor.send(Server.review.record(id)).amounts
+  now = Amounts { expected: total else was.expected, change_wanted: change else was.change_wanted }
+  Server.review.correct(id, Edit.of(was, now), reason)
 }
 
-pub fn correct(supervisor: TestClient, id: Str, to: DrawerTotal) {
-  was = copy supervisor.send(Server.review.record(id)).amounts
-  typed = Edit.of(was, Amounts { ..was, expected: to })
-  _ = supervisor.send(Server.review.correct(id, typed, "Mistyped."))
+pub fn correct(
+  supervisor: TestClient,
+  id: Str,
+  total: DrawerTotal? = none,
+  change: ChangeAmount? = none,
+  reason: Note = "",
+) {
+  _ = supervisor.send(correcting(supervisor, id, total, change, reason))
 }
 
 // A handover by someone who is looking at the closing as it's saved now.
