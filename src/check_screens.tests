@@ -7,7 +7,9 @@ import ./main { play }
 import ./review
 import ./helpers/accounts { Shift, invited, new_shift }
 import ./helpers/drawers { usual_change }
-import ./helpers/screens { check_by_form, check_reason, column, fill_in_check }
+import ./helpers/screens {
+  Timing, check_by_form, check_reason, column, fill_in_check, press_around,
+}
 import ./helpers/steps {
   check, count_forty_short, finish_usual_drawer, leave_note, seen_by, start_for_ann,
 }
@@ -155,13 +157,11 @@ test "the form's buttons stay in view, and never cover the field that she's in" 
   })
 }
 
-// Sue's check comes in while this page is open, which may not have heard of it by the next click.
-fn check_behind(tab: BrowserTab, shift: Shift, id: Str, has_heard: Bool) {
-  if not has_heard { tab.set_network(:offline) }
+// Sue finds two twenties too few, which Tom's page shows unless it's offline.
+fn check_as_sue(shift: Shift, id: Str, toms: BrowserTab, timing: Timing) {
   check(shift.sue, id, [(:twenty, 40)], reason: "There are only 40.")
   wait(5s)
-  expect tab.is_visible("Latest check, by sue") == has_heard
-  tab.set_network(:ok)
+  expect toms.is_visible("Latest check, by sue") == (timing is :well_before)
 }
 
 const sues_check: List<Text> = [
@@ -176,8 +176,8 @@ test "a supervisor who hasn't seen the latest check is stopped once before signi
     id = finish_usual_drawer(shift, twenties: 42, at_first: 40)
     tab = tom.open_tab("/closings/{id}")
     tab.type("Note, if you have one", "Fine.")
-    check_behind(tab, shift, id, has_heard: each(false, true))
-    tab.click("Sign off")
+    timing: Timing = each(:while_offline, :well_before)
+    press_around(tab, "Sign off", timing, () => check_as_sue(shift, id, tab, timing))
     expect tom.send(Server.review.record(id)).decision is none
     expect tab.texts(css(".latest-check > *")) == sues_check
     expect tab.value("What explains the difference?") == "Fine."
@@ -193,11 +193,19 @@ test "or before checking, and then neither another check nor the sign-off is sto
     (shift, (tom, _)) = (new_shift(), invited("tom", :supervisor))
     id = finish_usual_drawer(shift, twenties: 42, at_first: 40)
     tab = tom.open_tab("/closings/{id}")
-    (has_heard, is_open_first) = each((false, true), (true, true), (true, false))
-    if not is_open_first { check_behind(tab, shift, id, has_heard) }
-    fill_in_check(tab, [("$20 bills", "42")], reason: "All there.")
-    if is_open_first { check_behind(tab, shift, id, has_heard) }
-    tab.click("Save check")
+    (timing, is_open_first): (Timing, Bool) =
+      each((:while_offline, true), (:well_before, true), (:well_before, false))
+    if is_open_first {
+      fill_in_check(tab, [("$20 bills", "42")], reason: "All there.")
+    }
+
+    press_around(tab, "Save check", timing, () => {
+      check_as_sue(shift, id, tab, timing)
+      if not is_open_first {
+        fill_in_check(tab, [("$20 bills", "42")], reason: "All there.")
+      }
+    })
+
     expect check_count(shift, id) == 1 and tab.texts(css("dialog .latest-check > *")) == sues_check
     expect tab.value("$20 bills") == "42" and tab.value(check_reason) == "All there."
 

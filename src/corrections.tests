@@ -10,7 +10,8 @@ import ./review
 import ./helpers/accounts { Shift, new_shift, signed_in }
 import ./helpers/drawers { usual_drawer }
 import ./helpers/screens {
-  correct_by_form, corrected_from_1040, correction_reason, history_rows, spreadsheet_rows,
+  Timing, correct_by_form, corrected_from_1040, correction_reason, history_rows, press_around,
+  spreadsheet_rows,
 }
 import ./helpers/steps {
   correct, correcting, count_forty_short, finish_usual_drawer, seen_by, start_for_ann,
@@ -88,13 +89,13 @@ test "a count that comes in during a correction makes it need a reason, and keep
     office.type("Change to leave", "200.00")
 
     // Her page may not have heard of the count by the time that she saves.
-    has_heard = each(true, false)
-    if not has_heard { office.set_network(:offline) }
-    count_forty_short(shift, id)
-    wait(5s)
-    expect office.count(css("dialog textarea")) == if has_heard { 1 } else { 0 }
-    office.set_network(:ok)
-    office.click("Save")
+    timing: Timing = each(:well_before, :while_offline)
+    press_around(office, "Save", timing, () => {
+      count_forty_short(shift, id)
+      wait(5s)
+      expect office.count(css("dialog textarea")) == if timing is :well_before { 1 } else { 0 }
+    })
+
     expect office.has_text(css("dialog"), asks_why) and saved_amounts(shift, id) == "1040.00 150.00"
     expect office.value("Expected total") == "1,020.00"
     expect office.value("Change to leave") == "200.00"

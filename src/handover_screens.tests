@@ -9,7 +9,7 @@ import ./people
 import ./review
 import ./helpers/accounts { invited, new_shift }
 import ./helpers/drawers { usual_drawer }
-import ./helpers/screens { correct_by_form, sign_in_by_form }
+import ./helpers/screens { Timing, correct_by_form, press_around, sign_in_by_form }
 import ./helpers/steps {
   correct, count_forty_short, custody_of, hand_over, seen_by, start_usual_drawer,
 }
@@ -22,20 +22,6 @@ fn choose(tab: BrowserTab, name: Str) {
 }
 
 fn offered(tab: BrowserTab) -> List<Text> { tab.texts(css("dialog option"))[1..] }
-
-// Presses the button either once the page has heard of the change, or just too late to get ahead of
-// it.
-fn press_behind(tab: BrowserTab, button: Str, has_heard: Bool, change: fn()) {
-  if not has_heard {
-    tab.set_network(:late_request(2s))
-    tab.click(button)
-  }
-
-  change()
-  wait(10s)
-  tab.set_network(:ok)
-  if has_heard { tab.click(button) }
-}
 
 test "the record shows each handover, among the totals, with who made it and when" {
   play(() => {
@@ -72,13 +58,14 @@ test "she's offered the other cashiers who work here, and one who's disabled mea
     tab = shift.sue.open_tab("/closings/{id}")
     choose(tab, "bo")
     expect offered(tab) == ["bo"]
-    has_heard = each(false, true)
-    press_behind(tab, "Hand it over", has_heard, () => {
+    timing: Timing = each(:on_its_way, :well_before)
+    press_around(tab, "Hand it over", timing, () => {
       shift.sue.send(Server.people.set_disabled(shift.bo_id, true))
     })
 
     expect tab.value("New cashier") == ""
-    expect tab.has_text(css("dialog"), if has_heard { "no other cashier" } else { "work here now" })
+    why = if timing is :well_before { "no other cashier" } else { "work here now" }
+    expect tab.has_text(css("dialog"), why)
     expect custody_of(shift.sue, id) == "ann"
   })
 }
@@ -88,9 +75,10 @@ test "a supervisor who hasn't seen the latest handover is stopped once, and show
     (shift, (tom, _), (_, cy_id)) = (new_shift(), invited("tom", :supervisor), invited("cy"))
     id = start_usual_drawer(shift)
     tab = shift.sue.open_tab("/closings/{id}")
-    (has_heard, is_open_first) = each((false, true), (true, true), (true, false))
+    (timing, is_open_first): (Timing, Bool) =
+      each((:on_its_way, true), (:well_before, true), (:well_before, false))
     if is_open_first { choose(tab, "bo") }
-    press_behind(tab, "Hand it over", has_heard, () => {
+    press_around(tab, "Hand it over", timing, () => {
       hand_over(tom, id, cy_id)
       wait(1s)
       if not is_open_first { choose(tab, "bo") }
@@ -140,7 +128,7 @@ test "if a count comes in or it's canceled while she's choosing, she's told why 
     tab = shift.sue.open_tab("/closings/{id}")
     choose(tab, "bo")
     why = each("only the cashier who sent it can recount", "count is final", "has been canceled")
-    press_behind(tab, "Hand it over", false, () => match why {
+    press_around(tab, "Hand it over", :on_its_way, () => match why {
       "count is final" => shift.ann.send(Server.counting.count(id, usual_drawer()))
       "has been canceled" => shift.sue.send(Server.review.cancel(seen_by(shift.sue, id), "Oops"))
       else => count_forty_short(shift, id)
@@ -168,7 +156,7 @@ test "her open page says that it's no longer hers, and Bo's fields are empty on 
     moment = each("typing", "confirming", "sending")
     if moment != "typing" { till.click("Finish count") }
     if moment == "sending" {
-      press_behind(till, "Send it", false, () => hand_over(shift.sue, id, shift.bo_id))
+      press_around(till, "Send it", :on_its_way, () => hand_over(shift.sue, id, shift.bo_id))
     } else {
       hand_over(shift.sue, id, shift.bo_id)
       wait(5s)

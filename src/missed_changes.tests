@@ -9,6 +9,7 @@ import ./main { play }
 import ./review
 import ./helpers/accounts { Shift, invited, new_shift }
 import ./helpers/drawers { usual_drawer }
+import ./helpers/screens { Timing, press_around }
 import ./helpers/steps {
   check, correct, custody_of, finish_usual_drawer, hand_over, leave_note, start_usual_drawer,
 }
@@ -16,24 +17,6 @@ import ./helpers/steps {
 with scenarios, test_tabs
 
 const stopped = "That didn't go through, because this has changed since you saw it. Please check it and try again."
-
-type Timing = well_before | just_before | on_its_way | before_the_reply
-
-// Presses a button that saves something, and has `change` happen at that time.
-fn press_around(tab: BrowserTab, button: Str, timing: Timing, change: fn()) {
-  if timing is :well_before | :just_before { change() }
-  match timing {
-    :well_before => wait(5s)
-    :just_before => {}
-    :on_its_way => tab.set_network(:late_request(2s))
-    :before_the_reply => tab.set_network(:late_reply(2s))
-  }
-
-  tab.click(button)
-  if timing is :on_its_way | :before_the_reply { change() }
-  wait(10s)
-  tab.set_network(:ok)
-}
 
 fn type_correction(tab: BrowserTab) {
   tab.click("Correct amounts")

@@ -8,6 +8,7 @@ import ./main { play }
 import ./review
 import ./helpers/accounts { Shift, new_shift }
 import ./helpers/drawers { usual_drawer }
+import ./helpers/screens { Timing, press_around }
 import ./helpers/steps { seen_by, start_usual_drawer }
 
 with scenarios, test_tabs
@@ -35,14 +36,15 @@ test "starting a drawer whose count waits for review stops her once, and she may
     id = start_usual_drawer(shift)
     wait(10m)
     tab = shift.sue.open_tab("/")
-    (is_open_first, has_heard) = each((false, true), (true, true), (true, false))
+    (timing, is_open_first): (Timing, Bool) =
+      each((:while_offline, true), (:well_before, true), (:well_before, false))
     if is_open_first { fill_in_for_bo(tab, "lane 1") }
-    if not has_heard { tab.set_network(:offline) }
-    shift.ann.send(Server.counting.count(id, usual_drawer()))
-    wait(5s)
-    if not is_open_first { fill_in_for_bo(tab, "lane 1") }
-    tab.set_network(:ok)
-    tab.click("Start")
+    press_around(tab, "Start", timing, () => {
+      shift.ann.send(Server.counting.count(id, usual_drawer()))
+      wait(5s)
+      if not is_open_first { fill_in_for_bo(tab, "lane 1") }
+    })
+
     expect open_count(shift) == 1
     expect waiting(tab) == ["ann counted Lane 1 on Mar 1, 2027, 9:10 AM."]
     expect not tab.has_text(css("#waiting"), "$")

@@ -1,5 +1,6 @@
 // Filling in the page's forms, and reading its screens back.
 import test_tabs { BrowserTab, css }
+import server/scenarios { wait }
 import ../../share/cash { Denomination, Tally }
 
 // ## Filling in
@@ -36,6 +37,40 @@ pub fn fill_in_check(tab: BrowserTab, piles: [(Str, Str)], reason: Str = "") {
 pub fn check_by_form(tab: BrowserTab, piles: [(Str, Str)], reason: Str = "") {
   fill_in_check(tab, piles, reason: reason)
   tab.click("Save check")
+}
+
+// ## Pressing a button as someone else changes something
+
+// When their change comes, from the earliest to the latest.
+pub type Timing =
+  | well_before    // so her page has heard of it
+  | while_offline  // so it hasn't
+  | just_before
+  | on_its_way        // after the press, but ahead of her request
+  | before_the_reply  // after her request
+
+pub fn press_around(tab: BrowserTab, button: Str, timing: Timing, change: fn()) {
+  match timing {
+    :well_before | :while_offline => {
+      if timing is :while_offline { tab.set_network(:offline) }
+      change()
+      wait(5s)
+      tab.set_network(:ok)
+      tab.click(button)
+    }
+    :just_before => {
+      change()
+      tab.click(button)
+      wait(10s)
+    }
+    :on_its_way | :before_the_reply => {
+      tab.set_network(if timing is :on_its_way { :late_request(2s) } else { :late_reply(2s) })
+      tab.click(button)
+      change()
+      wait(10s)
+      tab.set_network(:ok)
+    }
+  }
 }
 
 // ## Reading back
