@@ -4,10 +4,11 @@ import server/scenarios { kill, start, wait }
 import ../share/cash { tally }
 import ./board
 import ./counting
-import ./main { play, play_on }
+import ./main { play }
 import ./review
 import ./helpers/accounts { invited, new_shift, signed_in }
 import ./helpers/drawers { usual_change }
+import ./helpers/earlier_builds { before_checks, play_after_upgrade }
 import ./helpers/screens {
   check_by_form, correct_by_form, corrected_from_1040, history_rows, spreadsheet_rows,
 }
@@ -146,21 +147,10 @@ test "sorting by mark keeps each mark's closings together" {
   })
 }
 
-// The last build without checks wrote these files. Ann was $40 short in two drawers. Lane 1 was
-// signed off, and Lane 2 is waiting for review.
-const old_data: [u8] = embed "../test/before_checks/state.0"
-const old_spare: [u8] = embed "../test/before_checks/state.1"
-const old_end: [u8] = embed "../test/before_checks/state.end"
-
+// Ann was $40 short in two drawers. Lane 1 was signed off, and Lane 2 is waiting for review.
 test "closings that were saved before there were checks still open, and can be checked" {
   set_time_limit(120s)
-  files: [(Str, [u8])] = [
-    ("data/state.0", old_data),
-    ("data/state.1", old_spare),
-    ("data/state.end", old_end),
-  ]
-  play_on(files, () => {
-    wait(1h)
+  play_after_upgrade(before_checks, () => {
     tab = signed_in("sue").open_tab("/")
     expect history_rows(tab) == ["$40.00 short|$850.00|", "$40.00 short|$850.00|"]
     tab.click("Lane 1")

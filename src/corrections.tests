@@ -5,10 +5,11 @@ import test_tabs { css, role }
 import server/scenarios { move_clock, wait }
 import ../share/cash { tally }
 import ./counting
-import ./main { play, play_on }
+import ./main { play }
 import ./review
 import ./helpers/accounts { Shift, new_shift, signed_in }
 import ./helpers/drawers { usual_drawer }
+import ./helpers/earlier_builds { before_reasons, play_after_upgrade }
 import ./helpers/screens {
   Timing, correct_by_form, corrected_from_1040, correction_reason, history_rows, press_around,
   spreadsheet_rows,
@@ -231,21 +232,11 @@ test "if a count races a correction that has no reason, the total only changes a
   })
 }
 
-// The last build without reasons wrote these files. Ann counted $1,000 in each of three drawers.
-// Lane 1 went from $1,040 to $1,000 after her recount, and was signed off. Lane 2 went from $1,400
-// to $1,040 before she counted. Lane 3 was canceled after her first count.
-const old_header: [u8] = embed "../test/before_reasons/state.0"
-const old_journal: [u8] = embed "../test/before_reasons/state.1"
-const old_end: [u8] = embed "../test/before_reasons/state.end"
-
+// Ann counted $1,000 in each of three drawers. Lane 1 went from $1,040 to $1,000 after her recount,
+// and was signed off. Lane 2 went from $1,400 to $1,040 before she counted. Lane 3 was canceled
+// after her first count.
 test "closings that were saved before there were reasons still open, and get their marks" {
-  files: [(Str, [u8])] = [
-    ("data/state.0", old_header),
-    ("data/state.1", old_journal),
-    ("data/state.end", old_end),
-  ]
-  play_on(files, () => {
-    wait(1h)
+  play_after_upgrade(before_reasons, () => {
     tab = signed_in("sue").open_tab("/")
     expect history_rows(tab) == [
       "||Canceled after count",

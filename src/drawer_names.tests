@@ -4,9 +4,10 @@ import server/scenarios { wait }
 import ./board
 import ./closing { DrawerName }
 import ./counting
-import ./main { play, play_on }
+import ./main { play }
 import ./helpers/accounts { new_shift, signed_in }
 import ./helpers/drawers { usual_drawer }
+import ./helpers/earlier_builds { before_spaces, play_after_upgrade }
 import ./helpers/steps { start_usual_drawer }
 
 with scenarios, test_tabs
@@ -52,21 +53,10 @@ test "the form knows a drawer by either spacing, and the history finds it by eit
   })
 }
 
-// The last build that told them apart wrote these files, once Sue had given "Lane 2" to Ann and
-// "Lane  2" to Bo.
-const old_spare: [u8] = embed "../test/before_spaces/state.0"
-const old_data: [u8] = embed "../test/before_spaces/state.1"
-const old_end: [u8] = embed "../test/before_spaces/state.end"
-
+// Sue had given "Lane 2" to Ann and "Lane  2" to Bo, when those were still two drawers.
 test "two that were already being counted can both be finished, and the history has one name" {
   set_time_limit(120s)
-  files: [(Str, [u8])] = [
-    ("data/state.0", old_spare),
-    ("data/state.1", old_data),
-    ("data/state.end", old_end),
-  ]
-  play_on(files, () => {
-    wait(48h)  // A scene repeats the idempotency keys that are in those files, which last a day.
+  play_after_upgrade(before_spaces, () => {
     (sue, ann, bo) = (signed_in("sue"), signed_in("ann"), signed_in("bo"))
     third = Server.board.start("Lane 2", sue.send(Server.board.cashiers())[0].id, 1_040, 150)
     for cashier in [ann, bo] {

@@ -2,9 +2,10 @@
 import test_tabs { css }
 import server/scenarios { TestClient, wait }
 import ./board
-import ./main { play, play_on }
+import ./main { play }
 import ./helpers/accounts { id_of, new_shift, signed_in }
 import ./helpers/drawers { usual_change, usual_drawer }
+import ./helpers/earlier_builds { before_handovers, play_after_upgrade }
 import ./helpers/screens { enter, history_rows, spreadsheet_rows }
 import ./helpers/steps { hand_over, start_usual_drawer }
 
@@ -47,20 +48,10 @@ test "a drawer that's handed over is listed once, under the cashier who counted 
   })
 }
 
-// The last build without handovers wrote these files, once Sue had given Ann Lane 1.
-const old_spare: [u8] = embed "../test/before_handovers/state.0"
-const old_data: [u8] = embed "../test/before_handovers/state.1"
-const old_end: [u8] = embed "../test/before_handovers/state.end"
-
+// Sue had given Ann Lane 1.
 test "so is one that was saved before there were handovers" {
   set_time_limit(120s)
-  files: [(Str, [u8])] = [
-    ("data/state.0", old_spare),
-    ("data/state.1", old_data),
-    ("data/state.end", old_end),
-  ]
-  play_on(files, () => {
-    wait(1h)
+  play_after_upgrade(before_handovers, () => {
     expect_closed_by_bo(signed_in("sue"), signed_in("ann"), signed_in("bo"))
   })
 }

@@ -7,10 +7,11 @@ import ../share/stages { Stage }
 import ./change { Split }
 import ./closing { Check, Ending, FinalCount, Handover, Stamp }
 import ./counting
-import ./main { play, play_on }
+import ./main { play }
 import ./review
 import ./helpers/accounts { invited, new_shift, signed_in }
 import ./helpers/drawers { usual_drawer }
+import ./helpers/earlier_builds { before_order, play_after_upgrade }
 import ./helpers/steps { check, correct, count_forty_short, hand_over, seen_by, start_usual_drawer }
 
 with scenarios, test_tabs
@@ -140,22 +141,12 @@ test "the record lists any steps in the order that they were taken" (
 
 // ## Closings that were saved before their order was
 
-// The last build without it wrote these files. Lane 1 took the eleven steps above, with the clock
-// set back before each. Lane 2 took the first seven, five minutes apart, from 11:00.
-const old_data: [u8] = embed "../test/before_order/state.0"
-const old_spare: [u8] = embed "../test/before_order/state.1"
-const old_end: [u8] = embed "../test/before_order/state.end"
-
 fn without_times(events: [Text]) -> List<Text> { events.map(it => Text(it.cut(' ').1 else never)) }
 
+// Lane 1 took the eleven steps above, with the clock set back before each. Lane 2 took the first
+// seven, five minutes apart, from 11:00.
 test "an old closing goes by its times where nothing else settles it, and new steps come last" {
-  files: [(Str, [u8])] = [
-    ("data/state.0", old_data),
-    ("data/state.1", old_spare),
-    ("data/state.end", old_end),
-  ]
-  play_on(files, () => {
-    wait(48h)  // A scene repeats the idempotency keys that are in those files, which last a day.
+  play_after_upgrade(before_order, () => {
     (sue, tom, ann) = (signed_in("sue"), signed_in("tom"), signed_in("ann"))
     [lane_2, lane_1] = ann.send(Server.counting.mine()).map(it => it.id) else never
     expect events(sue.open_tab("/closings/{lane_1}"))
