@@ -7,6 +7,7 @@ import ./main { play }
 import ./people
 import ./review
 import ./helpers/accounts { Shift, invited, new_shift }
+import ./helpers/screens { fill_in_start }
 
 with scenarios
 
@@ -14,12 +15,8 @@ test "a supervisor starts a closing, and sees it on the board" with test_tabs {
   play(() => {
     tab = new_shift().sue.open_tab("/")
     expect tab.is_visible("No drawer is being counted.")
-    tab.click("Start a closing")
+    fill_in_start(tab, "Lane 1", "bo", total: "1,146.92", change: "150")
     expect tab.texts(css("dialog select option")) == ["Choose…", "ann", "bo"]
-    tab.type("Drawer", "Lane 1")
-    tab.type("Cashier", "bo")
-    tab.type("Expected total", "1,146.92")
-    tab.type("Change to leave", "150")
     tab.click("Start")
     expect tab.texts(css(".tile h3")) == ["Lane 1"] and tab.has_text(css(".tile"), "bo")
   })

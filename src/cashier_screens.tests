@@ -1,5 +1,5 @@
 // A cashier's screens, read back figure by figure.
-import test_tabs { BrowserTab, css }
+import test_tabs { css }
 import server/scenarios { becomes_true, wait }
 import ../share/cash { Denomination, Pieces, Tally, tally }
 import ./board
@@ -8,15 +8,10 @@ import ./main { play }
 import ./review
 import ./helpers/accounts { new_shift }
 import ./helpers/drawers { busy_drawer, miscounted }
-import ./helpers/screens { enter }
+import ./helpers/screens { fill_in_count, send_count }
 import ./helpers/steps { outcome, start_busy_drawer }
 
 with scenarios, test_tabs
-
-fn send(tab: BrowserTab, name: Str) {
-  tab.click("Finish {name}")
-  tab.click("Send it")
-}
 
 test "her drawer appears, and she counts it and gets her lists" {
   play(() => {
@@ -27,14 +22,14 @@ test "her drawer appears, and she counts it and gets her lists" {
     expect becomes_true(5s, () => tab.is_visible("Count Lane 1"))
     wait(1s)
     tab.click("Count Lane 1")
-    enter(tab, busy_drawer())
+    fill_in_count(tab, busy_drawer())
     expect tab.texts(css(".subtotal")) == [
       "$200.00", "$50.00", "$620.00", "$120.00", "$85.00", "$0.00", "$45.00", "$10.00", "$5.00",
       "$0.00", "$0.00", "$0.00", "$0.00", "$7.50", "$2.90", "$1.10", "$0.42",
     ]
     expect tab.texts(css("output")) == ["$1,146.92"]
 
-    send(tab, "count")
+    send_count(tab, "count")
     expect tab.texts(css(".stats dd")) == ["$1,146.92", "$1,146.92", "Balanced"]
     expect tab.texts(css(".tray h2")) == ["Leave in the drawer $150.00", "Deposit $996.92"]
     expect tab.texts(css("#change .pile")) == [
@@ -58,10 +53,10 @@ test "each field is saved under its own denomination, in a count and in a recoun
     id = shift.sue.send(Server.board.start("Lane 1", shift.ann_id, 90_000, 0))
     (first, again) = (Tally.from(it => Int(it) + 1), Tally.from(it => Int(it) + 21))
     tab = shift.ann.open_tab("/count/{id}")
-    enter(tab, first)
-    send(tab, "count")
-    enter(tab, again)
-    send(tab, "recount")
+    fill_in_count(tab, first)
+    send_count(tab, "count")
+    fill_in_count(tab, again)
+    send_count(tab, "recount")
     saved = shift.sue.send(Server.review.record(id))
     expect saved.first_count?.tally == first and saved.final_count?.tally == again
     expect tab.texts(css("#deposit .pile strong")) == List.filled_by(17, i => "× {i + 21}")
@@ -72,14 +67,14 @@ test "she recounts the piles that could explain a difference, and sees it only a
   play(() => {
     shift = new_shift()
     tab = shift.ann.open_tab("/count/{start_busy_drawer(shift)}")
-    enter(tab, miscounted(:twenty, 30))
-    send(tab, "count")
+    fill_in_count(tab, miscounted(:twenty, 30))
+    send_count(tab, "count")
     expect tab.texts(css(".pile label")) == ["$20 bills", "$10 bills", "Quarter rolls"]
     expect tab.value("$20 bills") == "" and tab.texts(css("[aria-current=step]")) == ["Confirm"]
     expect not ["1146.92", "1,146.92", "114692"].any(it => tab.received_text().contains(it))
 
-    enter(tab, tally([(:twenty, 30), (:ten, 13), (:quarter_roll, 1)]))
-    send(tab, "recount")
+    fill_in_count(tab, tally([(:twenty, 30), (:ten, 13), (:quarter_roll, 1)]))
+    send_count(tab, "recount")
     expect tab.texts(css(".stats dd")) == ["$1,136.92", "$1,146.92", "$10.00 short"]
   })
 }
@@ -91,11 +86,11 @@ test "a recount isn't sent while one of its piles is left empty" {
     shift.ann.send(Server.counting.count(id, miscounted(:twenty, 30)))
     tab = shift.ann.open_tab("/")
     tab.click("Recount Lane 1")
-    enter(tab, tally([(:twenty, 31), (:ten, 12)]))
+    fill_in_count(tab, tally([(:twenty, 31), (:ten, 12)]))
     tab.click("Finish recount")
     expect not tab.is_visible("Send it") and tab.is_focused("Quarter rolls")
     tab.type("Quarter rolls", "0")
-    send(tab, "recount")
+    send_count(tab, "recount")
     expect outcome(shift.ann, id).counted == miscounted(:quarter_roll, 0)
   })
 }
@@ -106,12 +101,12 @@ test "a space isn't sent as a recount of none" {
     id = start_busy_drawer(shift)
     shift.ann.send(Server.counting.count(id, miscounted(:twenty, 30)))
     tab = shift.ann.open_tab("/count/{id}")
-    enter(tab, tally([(:twenty, 31), (:ten, 12)]))
+    fill_in_count(tab, tally([(:twenty, 31), (:ten, 12)]))
     tab.type("Quarter rolls", " ")
     tab.click("Finish recount")
     expect not tab.is_visible("Send it") and tab.is_focused("Quarter rolls")
     tab.type("Quarter rolls", "1")
-    send(tab, "recount")
+    send_count(tab, "recount")
     expect outcome(shift.ann, id).counted == busy_drawer()
   })
 }
@@ -157,7 +152,9 @@ test "Enter goes to the next pile, and she's warned of piles that she skipped" {
   play(() => {
     shift = new_shift()
     tab = shift.ann.open_tab("/count/{start_busy_drawer(shift)}")
-    enter(tab, tally([(:twenty, 1), (:ten, 1), (:one, 1), (:quarter, 1), (:dime, 1), (:penny, 1)]))
+    fill_in_count(tab, tally([
+      (:twenty, 1), (:ten, 1), (:one, 1), (:quarter, 1), (:dime, 1), (:penny, 1),
+    ]))
     tab.press_in("$20 bills", "enter")
     expect tab.is_focused("$10 bills")
     tab.press_in("Pennies", "enter")
@@ -185,7 +182,7 @@ test "a half-finished count survives a reload" {
   play(() => {
     shift = new_shift()
     tab = shift.ann.open_tab("/count/{start_busy_drawer(shift)}")
-    enter(tab, tally([(:twenty, 31), (:dime, 29)]))
+    fill_in_count(tab, tally([(:twenty, 31), (:dime, 29)]))
     wait(2s)
     tab.reload()
     expect tab.value("$20 bills") == "31" and tab.texts(css("output")) == ["$622.90"]
@@ -197,7 +194,7 @@ test "a count is taken once, whatever the network does" {
     shift = new_shift()
     id = start_busy_drawer(shift)
     tab = shift.ann.open_tab("/count/{id}")
-    enter(tab, miscounted(:one, 54))
+    fill_in_count(tab, miscounted(:one, 54))
     tab.click("Finish count")
     tab.set_network(each(:lost_request(1), :lost_reply(1), :repeat(5s)))
     tab.click("Send it")
@@ -212,7 +209,7 @@ test "a screen that's out of date can't replace her final count" {
     shift = new_shift()
     id = start_busy_drawer(shift)
     tab = shift.ann.open_tab("/count/{id}")
-    enter(tab, miscounted(:one, 54))
+    fill_in_count(tab, miscounted(:one, 54))
     tab.click("Finish count")
     tab.set_network(:late_request(2s))
     tab.click("Send it")

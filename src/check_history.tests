@@ -10,7 +10,7 @@ import ./helpers/accounts { invited, new_shift, signed_in }
 import ./helpers/drawers { usual_change }
 import ./helpers/earlier_builds { before_checks, play_after_upgrade }
 import ./helpers/screens {
-  check_by_form, correct_by_form, corrected_from_1040, history_rows, spreadsheet_rows,
+  check_by_form, check_reason, correct_by_form, corrected_from_1040, history_rows, spreadsheet_rows,
 }
 import ./helpers/steps {
   check, count_forty_short, finish_usual_drawer, seen_by, start_usual_drawer,
@@ -79,7 +79,7 @@ test "a pile that's changed is marked though the total is the same, and stays so
     ] {
       tab.visit("/closings/{id}")
       check_by_form(tab, [("$20 bills", twenties), ("$10 bills", tens)])
-      tab.type("Reason, if a pile has changed", "Counted again.")
+      tab.type(check_reason, "Counted again.")
       expect tab.count(css("dialog")) == 1
       tab.click("Save check")
       wait(5s)

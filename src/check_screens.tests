@@ -8,7 +8,7 @@ import ./review
 import ./helpers/accounts { Shift, invited, new_shift }
 import ./helpers/drawers { usual_change }
 import ./helpers/screens {
-  Timing, check_by_form, check_reason, column, fill_in_check, press_around,
+  Timing, check_by_form, check_reason, counts_column, fill_in_check, press_around,
 }
 import ./helpers/steps {
   check, count_forty_short, finish_usual_drawer, leave_note, seen_by, start_for_ann,
@@ -39,10 +39,10 @@ test "the review shows every check, and it and the board go by the checked count
       == ["$1,040.00", "$975.00", "$65.00 short", "$150.00", "$825.00"]
     expect tab.texts(css("thead th"))
       == ["Pile", "Count", "Recount", "Check", "Value", "Leave", "Deposit"]
-    expect column(tab, 2) == "40,10,12,35,20,0" and column(tab, 4) == "40,,2,60,,0"
+    expect counts_column(tab, 2) == "40,10,12,35,20,0" and counts_column(tab, 4) == "40,,2,60,,0"
     expect tab.texts(css("mark")) == ["2", "60"]
-    expect column(tab, 5) == "$800.00,$100.00,$10.00,$60.00,$5.00,$0.00"
-    expect column(tab, 6) == "0,8,2,55,20,0" and column(tab, 7) == "40,2,0,5,0,0"
+    expect counts_column(tab, 5) == "$800.00,$100.00,$10.00,$60.00,$5.00,$0.00"
+    expect counts_column(tab, 6) == "0,8,2,55,20,0" and counts_column(tab, 7) == "40,2,0,5,0,0"
     expect tab.texts(css(".timeline li:nth-child(n + 4) > *"))
         .map(it => it.replace("\u{202f}", " "))
       == [

@@ -11,8 +11,8 @@ import ./helpers/accounts { Shift, new_shift, signed_in }
 import ./helpers/drawers { usual_drawer }
 import ./helpers/earlier_builds { before_reasons, play_after_upgrade }
 import ./helpers/screens {
-  Timing, correct_by_form, corrected_from_1040, correction_reason, history_rows, press_around,
-  spreadsheet_rows,
+  Timing, correct_by_form, corrected_from_1040, correction_reason, history_column, history_rows,
+  press_around, spreadsheet_rows,
 }
 import ./helpers/steps {
   correct, correcting, count_forty_short, finish_usual_drawer, seen_by, start_for_ann,
@@ -166,7 +166,7 @@ test "a closing that's canceled after its count is marked, and either mark narro
     (mark, drawer) = each(("Canceled after count", "Lane 1"), ("Corrected after count", "Lane 3"))
     tab.click("Filter by Mark")
     tab.click(role(:checkbox, mark))
-    expect tab.texts(css("#closings tbody tr > :nth-child(1)")) == [drawer]
+    expect history_column(tab, 1) == [drawer]
   })
 }
 

@@ -8,6 +8,7 @@ import ./main { play }
 import ./helpers/accounts { new_shift, signed_in }
 import ./helpers/drawers { usual_drawer }
 import ./helpers/earlier_builds { before_spaces, play_after_upgrade }
+import ./helpers/screens { history_column }
 import ./helpers/steps { start_usual_drawer }
 
 with scenarios, test_tabs
@@ -71,6 +72,6 @@ test "two that were already being counted can both be finished, and the history 
     tab.click("Filter by Drawer")
     expect tab.count(role(:checkbox, "Lane 2")) == 1
     tab.click(role(:checkbox, "Lane 2"))
-    expect tab.texts(css("#closings tbody tr > :nth-child(3)")) == ["bo", "ann"]
+    expect history_column(tab, 3) == ["bo", "ann"]
   })
 }

@@ -6,7 +6,9 @@ import ./main { play }
 import ./helpers/accounts { id_of, new_shift, signed_in }
 import ./helpers/drawers { usual_change, usual_drawer }
 import ./helpers/earlier_builds { before_handovers, play_after_upgrade }
-import ./helpers/screens { enter, history_rows, spreadsheet_rows }
+import ./helpers/screens {
+  fill_in_count, fill_in_handover, history_column, history_rows, send_count, spreadsheet_rows,
+}
 import ./helpers/steps { hand_over, start_usual_drawer }
 
 with scenarios, test_tabs
@@ -16,8 +18,7 @@ fn expect_closed_by_bo(sue: TestClient, ann: TestClient, bo: TestClient) {
   (tab, anns, bos) = (sue.open_tab("/"), ann.open_tab("/"), bo.open_tab("/"))
   expect anns.is_visible("Count Lane 1")
   tab.click("Lane 1")
-  tab.click("Hand to another cashier")
-  tab.type("New cashier", "bo")
+  fill_in_handover(tab, "bo")
   tab.click("Hand it over")
   wait(5s)
   expect not anns.screen().contains("Lane 1")
@@ -25,15 +26,14 @@ fn expect_closed_by_bo(sue: TestClient, ann: TestClient, bo: TestClient) {
   expect tab.texts(css(".tile > p")).map(it => Text(it.cut(' ').0)) == ["bo"]
 
   bos.click("Count Lane 1")
-  enter(bos, usual_drawer())
-  bos.click("Finish count")
-  bos.click("Send it")
+  fill_in_count(bos, usual_drawer())
+  send_count(bos, "count")
   expect bos.texts(css(".tray h2")) == ["Leave in the drawer $150.00", "Deposit $890.00"]
   expect bos.texts(css("#change .pile")) == usual_change
   expect bos.texts(css("#deposit .pile")) == ["$20 bills × 42 $840.00", "$10 bills × 5 $50.00"]
 
   expect history_rows(tab) == ["Balanced|$890.00|"]
-  expect tab.texts(css("#closings tbody tr > :nth-child(3)")) == ["bo"]
+  expect history_column(tab, 3) == ["bo"]
   expect tab.texts(css("#cashiers tbody :is(td, th)")) == ["bo", "1", "1", "$0.00", "$0.00"]
   expect spreadsheet_rows(tab)[1..]
     == ["2027-03-01,Lane 1,bo,To review,1040.00,1040.00,0.00,890.00,,,,"]

@@ -9,17 +9,14 @@ import ./people
 import ./review
 import ./helpers/accounts { invited, new_shift }
 import ./helpers/drawers { usual_drawer }
-import ./helpers/screens { Timing, correct_by_form, press_around, sign_in_by_form }
+import ./helpers/screens {
+  Timing, correct_by_form, fill_in_handover, press_around, sign_in_by_form,
+}
 import ./helpers/steps {
   correct, count_forty_short, custody_of, hand_over, seen_by, start_usual_drawer,
 }
 
 with scenarios, test_tabs
-
-fn choose(tab: BrowserTab, name: Str) {
-  tab.click("Hand to another cashier")
-  tab.type("New cashier", name)
-}
 
 fn offered(tab: BrowserTab) -> List<Text> { tab.texts(css("dialog option"))[1..] }
 
@@ -30,12 +27,12 @@ test "the record shows each handover, among the totals, with who made it and whe
     (sues, toms) = (shift.sue.open_tab("/closings/{id}"), tom.open_tab("/closings/{id}"))
     wait(10m)
     correct_by_form(sues, "Expected total", "1,000.00")
-    choose(sues, "bo")
+    fill_in_handover(sues, "bo")
     sues.click("Hand it over")
     wait(10m)
     toms.reload()
     for name in ["cy", "ann"] {
-      choose(toms, name)
+      fill_in_handover(toms, name)
       toms.click("Hand it over")
       expect toms.count(css("dialog")) == 0 and toms.texts(css("hgroup p"))[0].starts_with(name)
     }
@@ -56,7 +53,7 @@ test "she's offered the other cashiers who work here, and one who's disabled mea
     id = start_usual_drawer(shift)
     shift.sue.send(Server.people.set_disabled(cy_id, true))
     tab = shift.sue.open_tab("/closings/{id}")
-    choose(tab, "bo")
+    fill_in_handover(tab, "bo")
     expect offered(tab) == ["bo"]
     timing: Timing = each(:on_its_way, :well_before)
     press_around(tab, "Hand it over", timing, () => {
@@ -77,11 +74,11 @@ test "a supervisor who hasn't seen the latest handover is stopped once, and show
     tab = shift.sue.open_tab("/closings/{id}")
     (timing, is_open_first): (Timing, Bool) =
       each((:on_its_way, true), (:well_before, true), (:well_before, false))
-    if is_open_first { choose(tab, "bo") }
+    if is_open_first { fill_in_handover(tab, "bo") }
     press_around(tab, "Hand it over", timing, () => {
       hand_over(tom, id, cy_id)
       wait(1s)
-      if not is_open_first { choose(tab, "bo") }
+      if not is_open_first { fill_in_handover(tab, "bo") }
     })
 
     expect custody_of(tom, id) == "cy; ann to cy by tom"
@@ -98,7 +95,7 @@ test "if it has gone to the cashier that she chose, nobody else is chosen for he
     (shift, (tom, _), _) = (new_shift(), invited("tom", :supervisor), invited("cy"))
     id = start_usual_drawer(shift)
     tab = shift.sue.open_tab("/closings/{id}")
-    choose(tab, "bo")
+    fill_in_handover(tab, "bo")
     hand_over(tom, id, shift.bo_id)
     wait(5s)
     for _ in 0..2 { tab.click("Hand it over") }
@@ -111,7 +108,7 @@ test "a handover is taken once, whatever the network does, and a correction does
     (shift, (tom, _)) = (new_shift(), invited("tom", :supervisor))
     id = start_usual_drawer(shift)
     tab = shift.sue.open_tab("/closings/{id}")
-    choose(tab, "bo")
+    fill_in_handover(tab, "bo")
     correct(tom, id, total: 1_000)
     tab.set_network(each(:ok, :lost_request(1), :lost_reply(1), :repeat(5s)))
     tab.click("Hand it over")
@@ -126,7 +123,7 @@ test "if a count comes in or it's canceled while she's choosing, she's told why 
     shift = new_shift()
     id = start_usual_drawer(shift)
     tab = shift.sue.open_tab("/closings/{id}")
-    choose(tab, "bo")
+    fill_in_handover(tab, "bo")
     why = each("only the cashier who sent it can recount", "count is final", "has been canceled")
     press_around(tab, "Hand it over", :on_its_way, () => match why {
       "count is final" => shift.ann.send(Server.counting.count(id, usual_drawer()))

@@ -7,7 +7,7 @@ import ./main { play }
 import ./people
 import ./review
 import ./helpers/accounts { Shift, new_shift, signed_in }
-import ./helpers/screens { sign_in_by_form }
+import ./helpers/screens { history_column, sign_in_by_form, spreadsheet_rows }
 import ./helpers/steps { finish_busy_drawer, seen_by, start_busy_drawer }
 
 with scenarios, test_tabs
@@ -35,10 +35,8 @@ test "a month's closings are listed and added up, for the store and for each cas
     expect tab.texts(css(".stats dd")) == ["$3,091.76", "1 of 4", "$21.00", "$2.00"]
     expect tab.texts(css("#cashiers tbody td, #cashiers tbody th"))
       == ["ann", "3", "1", "$1.00", "$2.00", "bo", "1", "0", "$20.00", "$0.00"]
-    expect tab.texts(css("#closings tbody tr > :nth-child(5)"))
-      == ["$20.00 short", "", "Balanced", "$2.00 over", "$1.00 short"]
-    expect tab.texts(css("#closings tbody tr > :nth-child(6)"))
-      == ["$100.00", "", "$996.92", "$998.92", "$995.92"]
+    expect history_column(tab, 5) == ["$20.00 short", "", "Balanced", "$2.00 over", "$1.00 short"]
+    expect history_column(tab, 6) == ["$100.00", "", "$996.92", "$998.92", "$995.92"]
 
     tab.click("Earlier month")
     expect tab.is_visible("No closing was started in this month.") and tab.is_disabled("Download")
@@ -50,8 +48,7 @@ test "the spreadsheet has each closing's figures, and no formula" {
     shift = new_shift()
     close_five_drawers(shift)
     tab = shift.sue.open_tab("/history")
-    tab.click("Download")
-    lines = tab.downloads()[0].text().replace("\"", "").lines().map(line => Text(line))
+    lines = spreadsheet_rows(tab)
     expect tab.downloads()[0].name == "closings-2027-03.csv" and lines.size == 6
     expect lines[1] == "2027-03-01,'=Deli,bo,To review,220.00,200.00,-20.00,100.00,,,,"
     expect lines[2] == "2027-03-01,Lane 1,ann,Canceled,,,,,,,,"
@@ -66,13 +63,11 @@ test "a drawer's closings are found together, however its name was typed" {
     _ = finish_busy_drawer(shift, ones: 45, drawer: "Lane 10")
     _ = finish_busy_drawer(shift, ones: 44, drawer: "Lane 1")
     tab = shift.sue.open_tab("/history")
-    tab.click("Download")
-    spreadsheet = tab.downloads()[0].text().replace("\"", "")
-    expect spreadsheet.lines().count(line => line.contains(",Lane 1,")) == 3
+    expect spreadsheet_rows(tab).count(line => line.contains(",Lane 1,")) == 3
 
     tab.click("Filter by Drawer")
     tab.click(role(:checkbox, "Lane 1"))
-    expect tab.texts(css("#closings tbody tr > :nth-child(1)")) == ["Lane 1", "Lane 1", "Lane 1"]
+    expect history_column(tab, 1) == ["Lane 1", "Lane 1", "Lane 1"]
   })
 }
 

@@ -4,7 +4,7 @@ import unicode
 import server/scenarios { wait }
 import ./main { play }
 import ./helpers/accounts { Shift, new_shift }
-import ./helpers/screens { sign_in_by_form }
+import ./helpers/screens { history_column, sign_in_by_form }
 import ./helpers/steps { finish_usual_drawer, start_usual_drawer }
 
 with scenarios, test_tabs
@@ -15,14 +15,10 @@ fn close_four_lanes(shift: Shift) {
   }
 }
 
-fn column(tab: BrowserTab, place: Int) -> List<Text> {
-  tab.texts(css("#closings tbody tr:has(.row-link) > :nth-child({place})"))
-}
-
 fn found_by(tab: BrowserTab, search: Str) -> List<Text> {
   tab.type(css("input[type=search]"), search)
   wait(1s)
-  column(tab, 1).sorted()
+  history_column(tab, 1).sorted()
 }
 
 test "the search goes by what Result and Deposit show, and both sort by amount" {
@@ -31,8 +27,8 @@ test "the search goes by what Result and Deposit show, and both sort by amount" 
     shift = new_shift()
     close_four_lanes(shift)
     tab = shift.sue.open_tab("/history")
-    expect column(tab, 5) == ["$100.00 short", "$20.00 over", "Balanced", "$40.00 short"]
-    expect column(tab, 6) == ["$790.00", "$910.00", "$890.00", "$850.00"]
+    expect history_column(tab, 5) == ["$100.00 short", "$20.00 over", "Balanced", "$40.00 short"]
+    expect history_column(tab, 6) == ["$790.00", "$910.00", "$890.00", "$850.00"]
     expect found_by(tab, "short") == ["Lane 1", "Lane 4"]
     expect found_by(tab, "$40.00") == ["Lane 1"]
     expect found_by(tab, "balanced") == ["Lane 2"] and found_by(tab, "$890.00") == ["Lane 2"]
@@ -41,11 +37,11 @@ test "the search goes by what Result and Deposit show, and both sort by amount" 
     expect found_by(tab, "ann") == ["Lane 1", "Lane 2", "Lane 3", "Lane 4"]
 
     tab.click(css("#closings th button", text: "Result"))
-    expect column(tab, 1) == ["Lane 4", "Lane 1", "Lane 2", "Lane 3"]
+    expect history_column(tab, 1) == ["Lane 4", "Lane 1", "Lane 2", "Lane 3"]
     _ = finish_usual_drawer(shift, twenties: 50, drawer: "Lane 5")
     wait(5s)
     tab.click(css("#closings th button", text: "Deposit"))
-    expect column(tab, 6) == ["$790.00", "$850.00", "$890.00", "$910.00", "$1,050.00"]
+    expect history_column(tab, 6) == ["$790.00", "$850.00", "$890.00", "$910.00", "$1,050.00"]
   })
 }
 
@@ -60,7 +56,7 @@ test "any word or cell finds just the rows that show it as a drawer, cashier, re
     tab.set_language(each("en-US", "de-DE"))
     tab.visit("/history")
     sign_in_by_form(tab, "sue", "a-password")
-    columns = [1, 2, 3, 4, 5, 6].map(place => column(tab, place))
+    columns = [1, 2, 3, 4, 5, 6].map(place => history_column(tab, place))
 
     // These are the amounts as they're saved, which no row shows.
     var searches = Set<Text>.of(["-40", "-100.00", "1140.00", "2030.00"])

@@ -9,7 +9,7 @@ import ./main { play }
 import ./review
 import ./helpers/accounts { Shift, invited, new_shift }
 import ./helpers/drawers { usual_drawer }
-import ./helpers/screens { Timing, press_around }
+import ./helpers/screens { Timing, correction_reason, fill_in_handover, press_around }
 import ./helpers/steps {
   check, correct, custody_of, finish_usual_drawer, hand_over, leave_note, start_usual_drawer,
 }
@@ -21,9 +21,7 @@ const stopped = "That didn't go through, because this has changed since you saw 
 fn type_correction(tab: BrowserTab) {
   tab.click("Correct amounts")
   tab.type("Expected total", "1,000.00")
-  if tab.count(css("dialog textarea")) == 1 {
-    tab.type("Reason for correcting the total", "Missed a refund.")
-  }
+  if tab.count(css("dialog textarea")) == 1 { tab.type(correction_reason, "Missed a refund.") }
 }
 
 fn has_ended(shift: Shift, id: Str) -> Bool {
@@ -81,8 +79,7 @@ test "and his handover stops hers" {
     tab = shift.sue.open_tab("/closings/{id}")
     type_correction(tab)
     press_around(tab, "Save", each(Timing.all), () => hand_over(tom, id, cy_id))
-    tab.click("Hand to another cashier")
-    tab.type("New cashier", "bo")
+    fill_in_handover(tab, "bo")
     tab.click("Hand it over")
     expect custody_of(tom, id) == "cy; ann to cy by tom" and tab.is_visible(stopped)
     tab.click("Hand it over")
@@ -108,7 +105,7 @@ test "a note, a total or a check stops her exactly once before she checks or sig
     tab = shift.sue.open_tab("/closings/{id}")
     (save, change) = (each(ReviewSave.all), each(ReviewChange.all))
     if save is :correction | :blank_correction { type_correction(tab) }
-    if save is :blank_correction { tab.type("Reason for correcting the total", "") }
+    if save is :blank_correction { tab.type(correction_reason, "") }
     if save is :check | :blank_check { tab.click("Check the cash") }
     if save is :check { tab.type("$1 bills", "35") }
     button = match save {
@@ -171,8 +168,7 @@ test "before the count is final, anything stops her canceling once, and a handov
     var stops = if button != "Save" and tab.is_visible(stopped) { 1 } else { 0 }
     close_any_dialog(tab)
     if change is not :first_count {
-      tab.click("Hand to another cashier")
-      tab.type("New cashier", "bo")
+      fill_in_handover(tab, "bo")
       expect stops_before(tab, "Hand it over", () => custody_of(tom, id).starts_with("bo"))
         == if change is :handover { 1 } else { 0 }
     }

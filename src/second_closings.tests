@@ -8,20 +8,12 @@ import ./main { play }
 import ./review
 import ./helpers/accounts { Shift, new_shift }
 import ./helpers/drawers { usual_drawer }
-import ./helpers/screens { Timing, press_around }
+import ./helpers/screens { Timing, fill_in_start, press_around }
 import ./helpers/steps { seen_by, start_usual_drawer }
 
 with scenarios, test_tabs
 
 const fields: List<Text> = ["Drawer", "Expected total", "Change to leave"]
-
-fn fill_in_for_bo(tab: BrowserTab, drawer: Str) {
-  tab.click("Start a closing")
-  tab.type("Drawer", drawer)
-  tab.type("Cashier", "bo")
-  tab.type("Expected total", "1,040.00")
-  tab.type("Change to leave", "150.00")
-}
 
 fn waiting(tab: BrowserTab) -> List<Text> {
   tab.texts(css("#waiting li")).map(it => it.replace("\u{202f}", " "))
@@ -38,11 +30,11 @@ test "starting a drawer whose count waits for review stops her once, and she may
     tab = shift.sue.open_tab("/")
     (timing, is_open_first): (Timing, Bool) =
       each((:while_offline, true), (:well_before, true), (:well_before, false))
-    if is_open_first { fill_in_for_bo(tab, "lane 1") }
+    if is_open_first { fill_in_start(tab, "lane 1", "bo") }
     press_around(tab, "Start", timing, () => {
       shift.ann.send(Server.counting.count(id, usual_drawer()))
       wait(5s)
-      if not is_open_first { fill_in_for_bo(tab, "lane 1") }
+      if not is_open_first { fill_in_start(tab, "lane 1", "bo") }
     })
 
     expect open_count(shift) == 1
@@ -77,7 +69,7 @@ test "she isn't stopped if the earlier closing has ended, or is another drawer's
     }
 
     tab = shift.sue.open_tab("/")
-    fill_in_for_bo(tab, if earlier == "waiting" { "Lane 2" } else { "Lane 1" })
+    fill_in_start(tab, if earlier == "waiting" { "Lane 2" } else { "Lane 1" }, "bo")
     tab.click("Start")
     expect tab.count(css("dialog")) == 0 and shift.bo.send(Server.counting.mine()).size == 1
   })
@@ -92,7 +84,7 @@ test "being told of one count lets her past no other, whether it came later or i
     }
 
     tab = shift.sue.open_tab("/")
-    fill_in_for_bo(tab, "Lane 2")
+    fill_in_start(tab, "Lane 2", "bo")
     tab.double_click("Start")
     expect waiting(tab) == ["ann counted Lane 2 on Mar 1, 2027, 9:00 AM."]
     tab.type("Drawer", "Lane 1")

@@ -10,7 +10,7 @@ import ./people
 import ./review
 import ./helpers/accounts { new_shift, signed_in }
 import ./helpers/drawers { busy_drawer, miscounted }
-import ./helpers/screens { column }
+import ./helpers/screens { correction_reason, counts_column }
 import ./helpers/steps { finish_busy_drawer, start_busy_drawer }
 
 with scenarios, test_tabs
@@ -42,11 +42,11 @@ test "a supervisor sees every count and the difference, explains it, and signs o
     tab.click("Lane 1")
     expect tab.texts(css(".stats dd"))
       == ["$1,146.92", "$1,136.92", "$10.00 short", "$150.00", "$986.92"]
-    expect column(tab, 2) == "2,1,30,12,17,45,1,1,30,29,22,42"
-    expect column(tab, 3) == ",,30,13,,,1,,,,," and tab.texts(css("mark")) == ["13"]
-    expect column(tab, 4).starts_with("$200.00,$50.00,$600.00,$130.00,$85.00,")
-    expect column(tab, 5) == "0,0,0,2,12,44,1,1,28,25,22,40"
-    expect column(tab, 6) == "2,1,30,11,5,1,0,0,2,4,0,2"
+    expect counts_column(tab, 2) == "2,1,30,12,17,45,1,1,30,29,22,42"
+    expect counts_column(tab, 3) == ",,30,13,,,1,,,,," and tab.texts(css("mark")) == ["13"]
+    expect counts_column(tab, 4).starts_with("$200.00,$50.00,$600.00,$130.00,$85.00,")
+    expect counts_column(tab, 5) == "0,0,0,2,12,44,1,1,28,25,22,40"
+    expect counts_column(tab, 6) == "2,1,30,11,5,1,0,0,2,4,0,2"
     expect tab.texts(css(".explanations li")) == [
       "$10 bills: 14 and not 13 (a miscount)",
       "$5 bills: 19 and not 17 (a miscount)",
@@ -139,7 +139,7 @@ test "a supervisor corrects a mistyped total, and both figures stay on record" {
     tab.click("Correct amounts")
     expect tab.count(css("dialog input")) == 1
     tab.type("Expected total", "1,155.92")
-    tab.type("Reason for correcting the total", "Mistyped.")
+    tab.type(correction_reason, "Mistyped.")
     tab.click("Save")
     expect tab.texts(css(".stats dd"))[..3] == ["$1,155.92", "$1,155.92", "Balanced"]
     expect tab.texts(css(".timeline p")) == [
@@ -162,7 +162,7 @@ test "the total can still be corrected if the count comes in while the change is
     shift.ann.send(Server.counting.count(id, busy_drawer()))
     wait(5s)
     expect tab.is_visible("The count is final, so the change stays at $150.00.")
-    tab.type("Reason for correcting the total", "Mistyped.")
+    tab.type(correction_reason, "Mistyped.")
     tab.click("Save")
     expect tab.count(css("dialog")) == 0
     expect tab.texts(css(".stats dd"))[..4] == ["$1,156.92", "$1,146.92", "$10.00 short", "$150.00"]
@@ -187,7 +187,7 @@ test "a correction saves just what its dialog shows, whatever happens while it's
     wait(5s)
     is_final = counts_sent == 2
     expect tab.count(css("dialog input")) == if is_final { 1 } else { 2 }
-    if counts_sent >= 1 { tab.type("Reason for correcting the total", "Mistyped.") }
+    if counts_sent >= 1 { tab.type(correction_reason, "Mistyped.") }
     tab.click("Save")
 
     saved = shift.sue.send(Server.review.record(id)).amounts

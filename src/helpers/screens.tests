@@ -4,6 +4,7 @@ import server/scenarios { wait }
 import ../../share/cash { Denomination, Tally }
 
 // ## Filling in
+// A helper that ends in _by_form sends its form too.
 
 pub fn sign_in_by_form(tab: BrowserTab, name: Str, password: Str) {
   tab.type("Email", "{name}@example.com")
@@ -11,10 +12,36 @@ pub fn sign_in_by_form(tab: BrowserTab, name: Str, password: Str) {
   tab.click("Sign in")
 }
 
-pub fn enter(tab: BrowserTab, counted: Tally) {
+pub fn fill_in_start(
+  tab: BrowserTab,
+  drawer: Str,
+  cashier: Str,
+  total: Str = "1,040.00",
+  change: Str = "150.00",
+) {
+  tab.click("Start a closing")
+  tab.type("Drawer", drawer)
+  tab.type("Cashier", cashier)
+  tab.type("Expected total", total)
+  tab.type("Change to leave", change)
+}
+
+pub fn fill_in_handover(tab: BrowserTab, cashier: Str) {
+  tab.click("Hand to another cashier")
+  tab.type("New cashier", cashier)
+}
+
+// This leaves a pile of none empty.
+pub fn fill_in_count(tab: BrowserTab, counted: Tally) {
   for it in Denomination.all {
     if counted.of(it) > 0 { tab.type(it.label, "{counted.of(it)}") }
   }
+}
+
+// `round` is "count" or "recount".
+pub fn send_count(tab: BrowserTab, round: Str) {
+  tab.click("Finish {round}")
+  tab.click("Send it")
 }
 
 pub const correction_reason = "Reason for correcting the total"
@@ -75,8 +102,14 @@ pub fn press_around(tab: BrowserTab, button: Str, timing: Timing, change: fn()) 
 
 // ## Reading back
 
-pub fn column(tab: BrowserTab, place: Int) -> Text {
+// One column of the review's table of counts, where the first is 1.
+pub fn counts_column(tab: BrowserTab, place: Int) -> Text {
   tab.texts(css("tbody tr > :nth-child({place})")).join(",")
+}
+
+// The same for the history's list of closings.
+pub fn history_column(tab: BrowserTab, place: Int) -> List<Text> {
+  tab.texts(css("#closings tbody tr:has(.row-link) > :nth-child({place})"))
 }
 
 // Each closing's result, deposit and mark as the history shows them, newest first.
