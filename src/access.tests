@@ -11,7 +11,7 @@ import ./main { play }
 import ./people
 import ./review { Amounts, Custody, Standing }
 import ./helpers/accounts { Shift, invited, new_shift, signed_in }
-import ./helpers/drawers { busy_drawer, miscounted }
+import ./helpers/sample_drawers { busy_drawer, miscounted }
 import ./helpers/steps { correcting, hand_over, handing_over, seen_by, start_busy_drawer }
 
 // This fails if a user can see or change what's another's, or use what's only for staff. It finds

@@ -1,5 +1,5 @@
 import tasks
-import test_tabs { css }
+import test_tabs { css, open_tab }
 import server/scenarios { anonymous }
 import ../share/cash { tally }
 import ./counting
@@ -7,7 +7,9 @@ import ./main { play }
 import ./people
 import ./review
 import ./helpers/accounts { Shift, invited, new_shift }
-import ./helpers/screens { fill_in_start }
+import ./helpers/sample_drawers { usual_drawer }
+import ./helpers/screens { fill_in_count, fill_in_start, send_count, sign_in_by_form }
+import ./helpers/steps { start_usual_drawer }
 
 with scenarios
 
@@ -19,6 +21,30 @@ test "a supervisor starts a closing, and sees it on the board" with test_tabs {
     expect tab.texts(css("dialog select option")) == ["Choose…", "ann", "bo"]
     tab.click("Start")
     expect tab.texts(css(".tile h3")) == ["Lane 1"] and tab.has_text(css(".tile"), "bo")
+  })
+}
+
+test "a closing starts with a name and amounts at their limits, and not just past them"
+    with test_tabs {
+  set_time_limit(120s)
+  play(() => {
+    sue = copy new_shift().sue
+    tab = sue.open_tab("/")
+    fill_in_start(tab, "x".repeat(41), "ann", total: "1,000,000.01", change: "2,000.01")
+    tab.click("Start")
+    expect sue.send(Server.board.open_closings()).is_empty()
+    expect tab.texts(css(".field-error")) == [
+      "Name the drawer, in up to 40 characters.",
+      "Enter an amount from $0 to $1,000,000.",
+      "Enter an amount from $0 to $2,000.",
+    ]
+
+    tab.type("Drawer", "x".repeat(40))
+    tab.type("Expected total", "1,000,000.00")
+    tab.type("Change to leave", "2,000.00")
+    tab.click("Start")
+    tab.click("x".repeat(40))
+    expect tab.texts(css(".stats dd")) == ["$1,000,000.00", "$2,000.00"]
   })
 }
 
@@ -109,6 +135,30 @@ test "a drawer is only given to a cashier who still works here" {
     }
 
     expect shift.sue.send(Server.board.cashiers()).map(it => it.name) == ["ann"]
+  })
+}
+
+test "a cashier who's disabled keeps her drawer, and counts it once she's enabled" with test_tabs {
+  set_time_limit(120s)
+  play(() => {
+    shift = new_shift()
+    _ = start_usual_drawer(shift)
+    tab = shift.sue.open_tab("/people")
+    tab.click("Disable ann@example.com")
+    tab.visit("/")
+    expect tab.texts(css(".tile h3")) == ["Lane 1"] and tab.has_text(css(".tile"), "ann")
+    tab.click("Start a closing")
+    expect tab.texts(css("dialog select option")) == ["Choose…", "bo"]
+    tab.visit("/people")
+    tab.click("Enable ann@example.com")
+
+    till = open_tab("/")
+    sign_in_by_form(till, "ann", "a-password")
+    till.click("Count Lane 1")
+    fill_in_count(till, usual_drawer())
+    send_count(till, "count")
+    tab.visit("/")
+    expect tab.texts(css(".result, .deposit")) == ["Balanced", "$890.00 to deposit"]
   })
 }
 

@@ -7,9 +7,9 @@ import ./counting
 import ./main { play }
 import ./review
 import ./helpers/accounts { new_shift }
-import ./helpers/drawers { busy_drawer, miscounted }
+import ./helpers/sample_drawers { busy_drawer, miscounted }
 import ./helpers/screens { fill_in_count, send_count }
-import ./helpers/steps { outcome, start_busy_drawer }
+import ./helpers/steps { outcome, start_busy_drawer, start_for_ann }
 
 with scenarios, test_tabs
 
@@ -145,6 +145,22 @@ test "she's told when the change can't be exact" {
     expect tab.texts(css(".alert"))
       == ["These pieces can't make exactly $150.00, so tomorrow's change is $10.00 less than that."]
     expect tab.texts(css(".pile")) == ["$20 bills × 7 $140.00", "$20 bills × 1 $20.00"]
+  })
+}
+
+test "an empty drawer that should be empty balances, with nothing on either list" {
+  set_time_limit(120s)
+  play(() => {
+    shift = new_shift()
+    id = start_for_ann(shift, "Lane 1", 0)
+    tab = shift.ann.open_tab("/count/{id}")
+    send_count(tab, "count")
+    expect tab.texts(css(".stats dd")) == ["$0.00", "$0.00", "Balanced"]
+    expect tab.texts(css("#change .empty, #deposit .empty")) == ["Nothing.", "Nothing."]
+    expect tab.texts(css(".alert")) == [
+      "These pieces can't make exactly $150.00, so tomorrow's change is $150.00 less than that.",
+    ]
+    expect shift.sue.open_tab("/closings/{id}").is_visible("The drawer was empty.")
   })
 }
 

@@ -1,5 +1,5 @@
 import ../share/cash { tally }
-import ./helpers/drawers { busy_drawer }
+import ./helpers/sample_drawers { busy_drawer }
 
 test "the coins and small bills stay, and the rest is deposited" {
   Split { change, deposit } = split(busy_drawer(), 150)

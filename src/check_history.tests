@@ -7,13 +7,14 @@ import ./counting
 import ./main { play }
 import ./review
 import ./helpers/accounts { invited, new_shift, signed_in }
-import ./helpers/drawers { usual_change }
 import ./helpers/earlier_builds { before_checks, play_after_upgrade }
+import ./helpers/sample_drawers { usual_change, usual_drawer }
 import ./helpers/screens {
-  check_by_form, check_reason, correct_by_form, corrected_from_1040, history_rows, spreadsheet_rows,
+  check_by_form, check_reason, correct_by_form, corrected_from_1040, fill_in_count, history_rows,
+  send_count, spreadsheet_rows,
 }
 import ./helpers/steps {
-  check, count_forty_short, finish_usual_drawer, seen_by, start_usual_drawer,
+  check, count_forty_short, finish_usual_drawer, seen_by, start_for_ann, start_usual_drawer,
 }
 
 with scenarios, test_tabs
@@ -45,6 +46,30 @@ test "so is one that a check puts on her" {
     expect history_rows(tab)
       == ["$40.00 short|$850.00|Changed by check $1,040.00 counted by the cashier"]
     expect tab.texts(css(cashier_cells)) == ["ann", "1", "0", "$40.00", "$0.00"]
+  })
+}
+
+test "rolls that she skipped aren't recounted, and a check that finds them adds them to the deposit" {
+  set_time_limit(120s)
+  play(() => {
+    shift = new_shift()
+    id = start_for_ann(shift, "Lane 1", 1_080)
+    till = shift.ann.open_tab("/count/{id}")
+    fill_in_count(till, usual_drawer())
+    send_count(till, "count")
+    expect till.texts(css(".pile label")) == ["$20 bills"]
+    till.type("$20 bills", "42")
+    send_count(till, "recount")
+
+    tab = shift.sue.open_tab("/closings/{id}")
+    expect tab.texts(css(".stats dd"))[2..] == ["$40.00 short", "$150.00", "$890.00"]
+    check_by_form(tab, [("Quarter rolls", "4")], reason: "She skipped the rolls.")
+    expect tab.texts(css(".stats dd"))[2..] == ["Balanced", "$150.00", "$930.00"]
+    expect tab.texts(css("#change .pile")) == usual_change
+    expect tab.texts(css("#deposit .pile"))
+      == ["$20 bills × 42 $840.00", "$10 bills × 5 $50.00", "Quarter rolls × 4 $40.00"]
+    expect history_rows(tab)
+      == ["Balanced|$930.00|Changed by check $1,040.00 counted by the cashier"]
   })
 }
 

@@ -6,7 +6,7 @@ import ../share/cash { Denomination, PartialTally }
 import ./main { play }
 import ./review
 import ./helpers/accounts { Shift, invited, new_shift }
-import ./helpers/drawers { usual_change }
+import ./helpers/sample_drawers { usual_change }
 import ./helpers/screens {
   Timing, check_by_form, check_reason, counts_column, fill_in_check, press_around,
 }

@@ -8,7 +8,7 @@ import ./main { play }
 import ./people
 import ./review
 import ./helpers/accounts { invited, new_shift, signed_in }
-import ./helpers/drawers { usual_drawer }
+import ./helpers/sample_drawers { usual_drawer }
 import ./helpers/steps {
   check, count_forty_short, finish_usual_drawer, outcome, seen_by, start_usual_drawer,
 }

@@ -3,16 +3,17 @@ import calls
 import tasks
 import test_tabs { css, role }
 import server/scenarios { move_clock, wait }
+import ../share/cash { Denomination }
 import ../share/cash { tally }
 import ./counting
 import ./main { play }
 import ./review
 import ./helpers/accounts { Shift, new_shift, signed_in }
-import ./helpers/drawers { usual_drawer }
 import ./helpers/earlier_builds { before_reasons, play_after_upgrade }
+import ./helpers/sample_drawers { usual_drawer }
 import ./helpers/screens {
   Timing, correct_by_form, corrected_from_1040, correction_reason, history_column, history_rows,
-  press_around, spreadsheet_rows,
+  press_around, send_count, spreadsheet_rows,
 }
 import ./helpers/steps {
   correct, correcting, count_forty_short, finish_usual_drawer, seen_by, start_for_ann,
@@ -110,6 +111,30 @@ test "a count that comes in during a correction makes it need a reason, and keep
     wait(5s)
     expect history_rows(office) == ["$20.00 short|$800.00|{corrected_from_1040}"]
     expect till.is_visible("$20.00 short") and not till.received_text().contains("really")
+  })
+}
+
+test "correcting a mistyped total doesn't undo the recount that it brought" {
+  set_time_limit(120s)
+  play(() => {
+    shift = new_shift()
+    id = start_for_ann(shift, "Lane 1", 10_400)
+    shift.ann.send(Server.counting.count(id, usual_drawer()))
+    tab = shift.sue.open_tab("/closings/{id}")
+    correct_by_form(tab, "Expected total", "1,040.00", reason: "Mistyped.")
+
+    till = shift.ann.open_tab("/count/{id}")
+    expect till.count(css(".pile")) == 17
+    for it in Denomination.all { till.type(it.label, "{usual_drawer().of(it)}") }
+    send_count(till, "recount")
+
+    tab.reload()
+    expect tab.texts(css(".stats dd"))[2..] == ["Balanced", "$150.00", "$890.00"]
+    expect tab.is_visible(
+      "ann counted $1,040.00 ($9,360.00 short), and was asked to recount the whole drawer."
+    )
+    expect history_rows(tab)
+      == ["Balanced|$890.00|Corrected after count $10,400.00 expected at first count"]
   })
 }
 

@@ -3,7 +3,7 @@ import server/scenarios { TestClient, anonymous, kill, start }
 import ../share/cash { tally }
 import ./main { play }
 import ./helpers/accounts { new_shift }
-import ./helpers/drawers { busy_drawer, miscounted }
+import ./helpers/sample_drawers { busy_drawer, miscounted }
 import ./helpers/steps { outcome, start_busy_drawer, start_for_ann }
 
 with scenarios

@@ -6,8 +6,8 @@ import ./closing { DrawerName }
 import ./counting
 import ./main { play }
 import ./helpers/accounts { new_shift, signed_in }
-import ./helpers/drawers { usual_drawer }
 import ./helpers/earlier_builds { before_spaces, play_after_upgrade }
+import ./helpers/sample_drawers { usual_drawer }
 import ./helpers/screens { history_column }
 import ./helpers/steps { start_usual_drawer }
 

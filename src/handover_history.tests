@@ -4,8 +4,8 @@ import server/scenarios { TestClient, wait }
 import ./board
 import ./main { play }
 import ./helpers/accounts { id_of, new_shift, signed_in }
-import ./helpers/drawers { usual_change, usual_drawer }
 import ./helpers/earlier_builds { before_handovers, play_after_upgrade }
+import ./helpers/sample_drawers { usual_change, usual_drawer }
 import ./helpers/screens {
   fill_in_count, fill_in_handover, history_column, history_rows, send_count, spreadsheet_rows,
 }

@@ -8,7 +8,7 @@ import ./main { play }
 import ./people
 import ./review
 import ./helpers/accounts { invited, new_shift }
-import ./helpers/drawers { usual_drawer }
+import ./helpers/sample_drawers { usual_drawer }
 import ./helpers/screens {
   Timing, correct_by_form, fill_in_handover, press_around, sign_in_by_form,
 }

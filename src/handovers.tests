@@ -9,7 +9,7 @@ import ./main { play }
 import ./people
 import ./review
 import ./helpers/accounts { id_of, invited, new_shift, signed_in }
-import ./helpers/drawers { usual_drawer }
+import ./helpers/sample_drawers { usual_drawer }
 import ./helpers/steps {
   correct, correcting, count_forty_short, custody_of, hand_over, handing_over, outcome, seen_by,
   start_usual_drawer,

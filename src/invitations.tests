@@ -10,7 +10,7 @@ import ./people
 import ./reset
 import ./review
 import ./helpers/accounts { Shift, id_of, mailed_code, new_shift, signed_in }
-import ./helpers/drawers { usual_drawer }
+import ./helpers/sample_drawers { usual_drawer }
 import ./helpers/steps { custody_of, hand_over, seen_by, start_usual_drawer }
 
 with scenarios, test_tabs

@@ -8,7 +8,7 @@ import ./counting
 import ./main { play }
 import ./review
 import ./helpers/accounts { Shift, invited, new_shift }
-import ./helpers/drawers { usual_drawer }
+import ./helpers/sample_drawers { usual_drawer }
 import ./helpers/screens { Timing, correction_reason, fill_in_handover, press_around }
 import ./helpers/steps {
   check, correct, custody_of, finish_usual_drawer, hand_over, leave_note, start_usual_drawer,

@@ -1,6 +1,6 @@
-import test_tabs
+import test_tabs { css }
 import server/scenarios { anonymous, checkpoint }
-import ./main { play }
+import ./main { play, play_without_mail }
 import ./people
 import ./reset
 import ./helpers/accounts { id_of, invited, mailed_code, signed_in }
@@ -42,5 +42,24 @@ test "an admin can disable another, even the first, but not themselves" with sce
     ann.send(Server.people.set_disabled(id_of(ann, "admin"), true))
     expect first.send(Server.people.list()) fails e and e.kind is :signed_out
     expect ann.send(Server.people.set_disabled(ann_id, true)) fails e and e.kind is :forbidden
+  })
+}
+
+test "a new server leads its manager to invite a cashier, which is refused until it can send mail"
+    with scenarios, test_tabs {
+  set_time_limit(120s)
+  play_without_mail(() => {
+    tab = signed_in("admin").open_tab("/")
+    tab.click("Start a closing")
+    expect tab.has_text(css("dialog"), "There are no cashiers yet.")
+    tab.click("Invite one")
+    expect tab.texts(css("h1")) == ["People"]
+
+    tab.type("Their name", "Ann")
+    tab.type("Their email", "ann@example.com")
+    tab.click("Invite")
+    expect tab.is_visible("This site can't send email yet.")
+    tab.reload()
+    expect tab.texts(css(".list small")) == ["manager"]
   })
 }

@@ -10,8 +10,8 @@ import ./counting
 import ./main { play }
 import ./review
 import ./helpers/accounts { invited, new_shift, signed_in }
-import ./helpers/drawers { usual_drawer }
 import ./helpers/earlier_builds { before_order, play_after_upgrade }
+import ./helpers/sample_drawers { usual_drawer }
 import ./helpers/steps { check, correct, count_forty_short, hand_over, seen_by, start_usual_drawer }
 
 with scenarios, test_tabs

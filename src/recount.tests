@@ -1,5 +1,5 @@
 import ../share/cash { tally }
-import ./helpers/drawers { busy_drawer }
+import ./helpers/sample_drawers { busy_drawer }
 
 // What she's asked to recount, if the busy drawer holds what it should but she enters these.
 fn asked_after(slips: [(Denomination, Pieces)]) -> List<Denomination> {

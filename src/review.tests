@@ -5,7 +5,7 @@ import ./counting
 import ./main { play }
 import ./people
 import ./helpers/accounts { new_shift, signed_in }
-import ./helpers/drawers { busy_drawer, miscounted }
+import ./helpers/sample_drawers { busy_drawer, miscounted }
 import ./helpers/steps {
   correct, correcting, finish_busy_drawer, outcome, seen_by, start_busy_drawer,
 }

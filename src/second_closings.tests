@@ -7,7 +7,7 @@ import ./counting
 import ./main { play }
 import ./review
 import ./helpers/accounts { Shift, new_shift }
-import ./helpers/drawers { usual_drawer }
+import ./helpers/sample_drawers { usual_drawer }
 import ./helpers/screens { Timing, fill_in_start, press_around }
 import ./helpers/steps { seen_by, start_usual_drawer }
 

@@ -9,9 +9,9 @@ import ./main { play }
 import ./people
 import ./review
 import ./helpers/accounts { new_shift, signed_in }
-import ./helpers/drawers { busy_drawer, miscounted }
-import ./helpers/screens { correction_reason, counts_column }
-import ./helpers/steps { finish_busy_drawer, start_busy_drawer }
+import ./helpers/sample_drawers { busy_drawer, miscounted, usual_drawer }
+import ./helpers/screens { correction_reason, counts_column, fill_in_count, send_count }
+import ./helpers/steps { finish_busy_drawer, start_busy_drawer, start_usual_drawer }
 
 with scenarios, test_tabs
 
@@ -68,6 +68,31 @@ test "a supervisor sees every count and the difference, explains it, and signs o
       "ann counted $1,126.92 ($20.00 short), and was asked to recount $20 bills, $10 bills, and quarter rolls.",
       "ann's recount came to $1,136.92.",
       "sue signed it off.",
+    ]
+  })
+}
+
+test "a pile that she skips in her recount too is among the possible slips" {
+  set_time_limit(120s)
+  play(() => {
+    shift = new_shift()
+    id = start_usual_drawer(shift)
+    var counted = usual_drawer()
+    counted.set(:ten, 0)
+    till = shift.ann.open_tab("/count/{id}")
+    fill_in_count(till, counted)
+    send_count(till, "count")
+    asked = till.texts(css(".pile label"))
+    expect asked == ["$100 bills", "$50 bills", "$10 bills"]
+    for label in asked { till.type(label, "0") }
+    send_count(till, "recount")
+
+    tab = shift.sue.open_tab("/closings/{id}")
+    expect tab.texts(css(".stats dd"))[2..] == ["$100.00 short", "$150.00", "$790.00"]
+    expect tab.texts(css(".explanations li")) == [
+      "$100 bills: 1 and not 0 (a miscount)",
+      "$50 bills: 2 and not 0 (a miscount)",
+      "$10 bills: 10 and not 0 (a skipped pile)",
     ]
   })
 }

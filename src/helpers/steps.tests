@@ -8,7 +8,7 @@ import ../closing { DrawerName, Note }
 import ../counting { Outcome }
 import ../review { Amounts, Standing }
 import ./accounts { Shift }
-import ./drawers { miscounted, usual_drawer }
+import ./sample_drawers { miscounted, usual_drawer }
 
 // ## Starting and counting
 
