@@ -85,7 +85,7 @@ plant review "" '
 export query peek(staff: Staff, db: State, id: Text) -> Usd {
   var trial = copy db
   _ = trial.closings.update(id, closing => { closing.cashier_id = "" })
-  record(staff, trial, id).standing.expected
+  record(staff, trial, id).amounts.expected
 }'
 refused "the record, from a copy in which it isn't her drawer" '"peek", "record"' \
   stet test src/blindness.tests

@@ -4,12 +4,15 @@ import server/request_search
 import server/scenarios { TestClient, anonymous }
 import server/two_worlds
 import ../share/cash { only }
+import ../share/money { Usd }
+import ../share/stages { Stage }
 import ./board
 import ./closing
 import ./counting
 import ./main { play }
 import ./people
-import ./review { Amounts, Custody, Standing }
+import ./review { Amounts }
+import ./stops { Basis, ByOthers, OnScreen }
 import ./helpers/accounts { Shift, invited, new_shift, signed_in }
 import ./helpers/sample_drawers { busy_drawer, miscounted }
 import ./helpers/steps { correcting, hand_over, handing_over, seen_by, start_busy_drawer }
@@ -30,6 +33,15 @@ test "no request gets a 500" (seed: request_search.Seed) with scenarios {
   request_search.run(play, seed, set_up_users, requests: 200)
 }
 
+// What a supervisor would send for a closing that has this total, and has only been counted.
+fn guessing(id: Str, stage: Stage, expected: Usd, has_first_count: Bool) -> Seen<Basis> {
+  Seen.of(Basis {
+    id,
+    on_screen: OnScreen { stage, expected, cashier_note: "", check_count: 0, handover_count: 0 },
+    by_others: ByOthers { entries: 1, handovers: 0, has_first_count },
+  })
+}
+
 // The first test lets a `:shared` route send anything. This one plays a scene twice, changing only
 // a secret, and fails if any route then sends an outsider something different.
 test "only staff can tell what a member's email address is" with scenarios {
@@ -44,17 +56,7 @@ test "only staff can tell what a member's email address is" with scenarios {
     )
 
     // The test can't make up a whole tally by itself.
-    seen = Seen.of(Standing {
-      id: "none",
-      stage: :to_review,
-      expected: 0,
-      cashier_note: "",
-      check_count: 0,
-      handover_count: 0,
-      entries_by_others: 0,
-      handovers_by_others: 0,
-    })
-
+    seen = guessing("none", :to_review, 0, has_first_count: true)
     for outsider in [bo, anonymous()] {
       _ = outsider.post_call(Server.counting.count("none", busy_drawer()))
       _ = outsider.post_call(Server.counting.recount("none", busy_drawer()))
@@ -87,25 +89,13 @@ fn expect_blind(has_counted: Bool, is_canceled: Bool, is_promoted: Bool) {
 
       // Only one of the worlds has the total that's guessed here, and every guess is refused.
       stage = shift.ann.send(Server.counting.mine())[0].stage
-      guess = Seen.of(Standing {
-        id,
-        stage,
-        expected: 1_146.93,
-        cashier_note: "",
-        check_count: 0,
-        handover_count: 0,
-        entries_by_others: 1,
-        handovers_by_others: 0,
-      })
-
+      guess = guessing(id, stage, 1_146.93, has_first_count: has_counted)
       amounts = Amounts { expected: 1_146.93, change_wanted: 150 }
       balanced = miscounted(:penny, 43)
-      custody =
-        Seen.of(Custody { id, cashier_id: shift.ann_id, handover_count: 0, handovers_by_others: 0 })
       for outsider in [shift.ann, shift.bo, anonymous()] {
         expect outsider.send(Server.review.sign_off(guess, "Fine")) fails
         expect outsider.send(Server.review.cancel(guess, "Oops")) fails
-        expect outsider.send(Server.review.hand_over(custody, shift.bo_id)) fails
+        expect outsider.send(Server.review.hand_over(guess, shift.bo_id)) fails
         expect outsider.send(Server.review.check(guess, only([(:penny, 43)]), "Found")) fails
         expect outsider.send(Server.review.correct(id, Edit.of(amounts, amounts))) fails
         expect outsider.send(Server.people.withdraw(id)) fails
@@ -133,12 +123,13 @@ fn expect_blind(has_counted: Bool, is_canceled: Bool, is_promoted: Bool) {
 // The reason is for supervisors only, so it may well give the total.
 fn cancel_naming_the_total(supervisor: TestClient, id: Str) {
   seen = seen_by(supervisor, id)
-  reason = closing.Note.of("It wasn't {seen.value.expected}.") else panic("that's short enough")
+  reason =
+    closing.Note.of("It wasn't {seen.value.on_screen.expected}.") else panic("that's short enough")
   supervisor.send(Server.review.cancel(seen, reason))
 }
 
 // two_worlds can't make up these calls by itself.
-fn expect_every_decision_refused(shift: Shift, id: Str) {
+fn expect_every_action_refused(shift: Shift, id: Str) {
   (seen, handing) = (seen_by(shift.sue, id), handing_over(shift.sue, id, shift.bo_id))
   for outsider in [shift.ann, shift.bo, anonymous()] {
     expect outsider.send(Server.review.sign_off(seen, "Fine")) fails
@@ -173,7 +164,7 @@ test "a cashier can't tell why her total was corrected, even once her count is f
       signed_in("admin").send(Server.people.set_role(shift.ann_id, :supervisor))
     }
 
-    expect_every_decision_refused(shift, id)
+    expect_every_action_refused(shift, id)
   })
 }
 
@@ -196,7 +187,7 @@ test "nor can she tell the reason for a check" with scenarios {
       signed_in("admin").send(Server.people.set_role(shift.ann_id, :supervisor))
     }
 
-    expect_every_decision_refused(shift, id)
+    expect_every_action_refused(shift, id)
   })
 }
 

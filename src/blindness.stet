@@ -10,8 +10,9 @@ import ./closing { Expected, Note }
 import ./counting
 import ./history
 import ./review
-import ./review { Amounts, Custody, Standing }
+import ./review { Amounts }
 import ./state { State }
+import ./stops { Basis }
 
 // Every export of counting.stet but the first count, which has its own proof. blindness.tests fails
 // until a new one has a case, by its name.
@@ -36,8 +37,7 @@ pub data Arguments {
   from: Moment,
   before: Moment,
   typed: Edit<Amounts>,
-  seen: Seen<Standing>,
-  custody: Seen<Custody>,
+  seen: Seen<Basis>,
   cashier_id: Text,
   found: PartialTally,
   note: Note,
@@ -87,7 +87,7 @@ pub fn promotion_reveals_no_hidden_total(
 
   hidden = db.closings.get(hidden_id) else return proof_only(true)
   if hidden.cashier_id != staff.id or hidden.final_count is not none { return proof_only(true) }
-  Arguments { id, from, before, typed, seen, custody, cashier_id, found, note, .. } = sent
+  Arguments { id, from, before, typed, seen, cashier_id, found, note, .. } = sent
   match call {
     :open_closings => is_alike(db, hidden_id, other, (edit it) => board.open_closings(staff, it))
     :between => history_reveals_no_hidden_total(db, staff, from, before, hidden_id, other)
@@ -102,7 +102,7 @@ pub fn promotion_reveals_no_hidden_total(
       db,
       hidden_id,
       other,
-      (edit it) => review.hand_over(staff, edit it, edit tx, custody, cashier_id),
+      (edit it) => review.hand_over(staff, edit it, edit tx, seen, cashier_id),
     )
     :check => is_alike(
       db,

@@ -296,7 +296,7 @@ test "the cashier keeps her count and lists, and is told what a check found, but
 
     till.type("Anything that the supervisor should know?", "I missed those.")
     till.click("Save note")
-    expect shift.sue.send(Server.review.record(id)).standing.cashier_note == "I missed those."
+    expect shift.sue.send(Server.review.record(id)).cashier_note == "I missed those."
     expect not till.received_text().contains("under the tray")
   })
 }

@@ -143,35 +143,6 @@ pub fn Closing.has_amounts_from(self, expected: Expected, person_id: Text) -> Bo
     or @change_corrected_by.has(person_id)
 }
 
-// How many notes, totals and checks came from anyone but this supervisor. It never goes down.
-pub fn Closing.entries_by_others(self, expected: Expected, person_id: Text) -> Int {
-  @note_count
-    + expected.figures().count(it => it.entered.person_id != person_id)
-    + @checks.count(it => it.by.person_id != person_id)
-}
-
-pub fn Closing.handovers_by_others(self, person_id: Text) -> Int {
-  @handovers.count(it => it.by.person_id != person_id)
-}
-
-// However much is added to a closing, that number stays the same just when it's all her own work.
-pub proof fn only_her_own_entries_go_uncounted(
-  was: Closing,
-  had: Expected,
-  now: Closing,
-  has: Expected,
-  totals: List<Figure>,
-  checks: List<Check>,
-  person_id: Text,
-) {
-  require now.note_count >= was.note_count
-  require has.figures() == had.figures() + totals and now.checks == was.checks + checks
-  claim (now.entries_by_others(has, person_id) == was.entries_by_others(had, person_id))
-    == (now.note_count == was.note_count
-      and (every it in totals { it.entered.person_id == person_id })
-      and every it in checks { it.by.person_id == person_id })
-}
-
 // The figure at this place in the order that they were entered.
 spec fn Expected.figure(self, place: Int) -> Figure { @earlier.get(place) else @latest }
 

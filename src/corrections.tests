@@ -245,13 +245,13 @@ test "if a count races a correction that has no reason, the total only changes a
         }
       })
 
-      standing = shift.sue.send(Server.review.record(id)).standing
+      saved = shift.sue.send(Server.review.record(id))
       expect replies[0].status() == 200
       if replies[1].status() == 200 {
-        expect standing.stage is :to_review and standing.expected == 1_000
+        expect saved.stage is :to_review and saved.amounts.expected == 1_000
       } else {
         expect replies[1].contains(asks_why)
-        expect standing.stage is :recounting and standing.expected == 1_040
+        expect saved.stage is :recounting and saved.amounts.expected == 1_040
       }
     })
   })

@@ -114,7 +114,7 @@ test "a drawer isn't handed over once it's canceled or a count is in, and she's 
 
     if stage == "Signed off" { sue.send(Server.review.sign_off(seen_by(sue, id), "")) }
     expect sue.send(handing) fails e and e.message.contains(why)
-    expect custody_of(sue, id) == "ann" and seen_by(sue, id).value.stage.label == stage
+    expect custody_of(sue, id) == "ann" and seen_by(sue, id).value.on_screen.stage.label == stage
   })
 }
 

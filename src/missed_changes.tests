@@ -223,3 +223,34 @@ test "a second note stops her again, and neither her own changes nor an earlier 
     expect has_ended(shift, id)
   })
 }
+
+test "her own change from another device stops her once, if this page hasn't heard of it" {
+  set_time_limit(120s)
+  play(() => {
+    (shift, (_, cy_id)) = (new_shift(), invited("cy"))
+    (id, button) = (start_usual_drawer(shift), each("Sign off", "Cancel it", "Hand it over"))
+    if button == "Sign off" { shift.ann.send(Server.counting.count(id, usual_drawer())) }
+    tab = shift.sue.open_tab("/closings/{id}")
+    match button {
+      "Sign off" => tab.type("Note, if you have one", "Looked into it.")
+      "Cancel it" => {
+        tab.click("Cancel this closing")
+        tab.type("Reason", "Wrong lane")
+      }
+      else => fill_in_handover(tab, "bo")
+    }
+
+    timing: Timing = each(:well_before, :on_its_way)
+    press_around(tab, button, timing, () => match button {
+      "Hand it over" => hand_over(shift.sue, id, cy_id)
+      else => correct(shift.sue, id, total: 1_020, reason: "Mistyped.")
+    })
+
+    if timing is :on_its_way {
+      expect tab.is_visible(stopped)
+      tab.click(button)
+    }
+
+    expect has_ended(shift, id) or custody_of(shift.sue, id).starts_with("bo")
+  })
+}

@@ -17,23 +17,8 @@ import ./record_order
 import ./recount
 import ./recount { Explanation }
 import ./state { State }
-
-// What a supervisor's decision rests on. It's refused if any of this has changed since they saw it.
-pub data Standing {
-  key id: Text,
-  stage: Stage,
-  expected: Usd,
-  cashier_note: Text,
-  check_count: Int,     // Checks are only ever added, so this says which was the latest.
-  handover_count: Int,  // likewise
-
-  // Her page sends these as they were when she opened the review, or was last stopped.
-  entries_by_others: Int,
-  handovers_by_others: Int,
-}
-
-// What a handover rests on. It leaves out the amounts, which go with the drawer whatever they are.
-pub data Custody { key id: Text, cashier_id: Text, handover_count: Int, handovers_by_others: Int }
+import ./stops
+import ./stops { Basis }
 
 // What a supervisor entered, and may correct.
 pub data Amounts { expected: DrawerTotal, change_wanted: ChangeAmount }
@@ -47,10 +32,12 @@ pub data EnteredHandover { from: Text, to: Text, by: Text, at: Moment }
 pub data Decision { verdict: Verdict, by: Text, at: Moment, note: Text }
 
 pub data Record {
-  standing: Standing,
-  custody: Custody,
+  id: Text,
   drawer: Text,
+  stage: Stage,
+  cashier_id: Text,
   cashier: Text,
+  cashier_note: Text,
   amounts: Amounts,
   totals: List<EnteredTotal>,        // oldest first
   expected_at_first_count: Usd?,     // if the total has been corrected since
@@ -62,13 +49,14 @@ pub data Record {
   explanations: List<Explanation>,  // of the difference that's left in the checked count
   decision: Decision?,
   order: List<Event>,  // Each stands for the next one of its kind, above.
+  basis: Basis,        // The page sends this with an action, and shows none of it.
 }
 
 // Whether this takes in every note, total and check of anyone else's that's saved.
-spec fn misses_no_entry(standing: Standing, db: State, staff: Staff) -> Bool {
-  db.closings.row(standing.id) is some(saved)
-    and access.saved_totals(db, standing.id) is some(totals)
-    and standing.entries_by_others == saved.entries_by_others(totals, staff.id)
+spec fn misses_no_entry(basis: Basis, db: State, staff: Staff) -> Bool {
+  db.closings.row(basis.id) is some(saved)
+    and access.saved_totals(db, basis.id) is some(totals)
+    and basis.by_others.entries == stops.entries_by_others(saved, totals, staff.id)
 }
 
 export query record(staff: Staff, db: State, id: Text) -> Record {
@@ -81,9 +69,10 @@ export query record(staff: Staff, db: State, id: Text) -> Record {
       and result.first_count == saved.first_count
       and result.final_count == saved.final_count
       and result.checked_count == saved.checked_count()
-      and result.standing.check_count == saved.checks.size
-      and result.standing.cashier_note == saved.cashier_note
-      and result.standing.expected == access.latest_total(db, id)
+      and result.cashier_note == saved.cashier_note
+      and result.basis.on_screen.check_count == saved.checks.size
+      and result.basis.on_screen.cashier_note == saved.cashier_note
+      and result.basis.on_screen.expected == access.latest_total(db, id)
       and result.amounts.expected == access.latest_total(db, id)
       and result.amounts.change_wanted == saved.change_wanted
   }
@@ -108,7 +97,7 @@ export query record(staff: Staff, db: State, id: Text) -> Record {
 
   claim if succeeds {
     db.closings.row(id) is some(saved)
-      and result.custody.handover_count == saved.handovers.size
+      and result.basis.on_screen.handover_count == saved.handovers.size
       and result.handovers.size == saved.handovers.size
       and every i, made in saved.handovers {
         result.handovers[i].from == account.name_of(db, made.from_id)
@@ -118,7 +107,7 @@ export query record(staff: Staff, db: State, id: Text) -> Record {
       }
   }
 
-  claim if succeeds { misses_no_entry(result.standing, db, staff) }
+  claim if succeeds { misses_no_entry(result.basis, db, staff) }
 
   // Whatever was saved in order is listed in that order, after anything that's older.
   claim if succeeds {
@@ -129,10 +118,12 @@ export query record(staff: Staff, db: State, id: Text) -> Record {
 
   (closing, expected) = access.supervised(db, staff, id)
   Record {
-    standing: standing(id, closing, expected, staff),
-    custody: custody(id, closing, staff),
+    id,
     drawer: closing.drawer,
+    stage: closing.stage(),
+    cashier_id: closing.cashier_id,
     cashier: account.name_of(db, closing.cashier_id),
+    cashier_note: closing.cashier_note,
     amounts: amounts(closing, expected),
     totals: expected.figures().map(figure => EnteredTotal {
       amount: figure.amount,
@@ -166,28 +157,7 @@ export query record(staff: Staff, db: State, id: Text) -> Record {
       note: ending.note,
     }),
     order: record_order.of(closing, expected),
-  }
-}
-
-fn standing(id: Str, closing: Closing, expected: Expected, staff: Staff) -> Standing {
-  Standing {
-    id,
-    stage: closing.stage(),
-    expected: expected.latest.amount,
-    cashier_note: closing.cashier_note,
-    check_count: closing.checks.size,
-    handover_count: closing.handovers.size,
-    entries_by_others: closing.entries_by_others(expected, staff.id),
-    handovers_by_others: closing.handovers_by_others(staff.id),
-  }
-}
-
-fn custody(id: Str, closing: Closing, staff: Staff) -> Custody {
-  Custody {
-    id,
-    cashier_id: closing.cashier_id,
-    handover_count: closing.handovers.size,
-    handovers_by_others: closing.handovers_by_others(staff.id),
+    basis: stops.basis(id, closing, expected, staff.id),
   }
 }
 
@@ -263,15 +233,15 @@ export mutation hand_over(
   staff: Staff,
   edit db: State,
   edit tx: Tx,
-  seen: Seen<Custody>,
+  seen: Seen<Basis>,
   cashier_id: Text,
 ) {
   // It goes to the cashier that she chose, after the handovers that she has seen, and nothing else
   // changes.
   claim if succeeds {
     (old db).closings.row(seen.value.id) is some(was)
-      and was.handovers.size == seen.value.handover_count
-      and was.handovers_by_others(staff.id) == seen.value.handovers_by_others
+      and was.handovers.size == seen.value.on_screen.handover_count
+      and stops.handovers_by_others(was, staff.id) == seen.value.by_others.handovers
       and db.closings.row(seen.value.id) is some(saved)
       and saved.handovers.last() is some(added)
       and (added.from_id, added.to_id) == (was.cashier_id, cashier_id)
@@ -303,7 +273,7 @@ export mutation hand_over(
   id = seen.value.id
   (closing, expected) = access.supervised_in(db, staff, tx, id)
   if closing.stage().why_not_handed_over() is some(why) { fail calls.invalid(why) }
-  seen.check_unchanged(custody(id, closing, staff))
+  stops.refuse_if_stopped(:hand_over, seen, stops.basis(id, closing, expected, staff.id))
 
   // This names no field, since a field's message is dropped when its choice leaves the list.
   if not access.may_give_a_drawer_to(tx, cashier_id) {
@@ -336,7 +306,7 @@ export mutation check(
   staff: Staff,
   edit db: State,
   edit tx: Tx,
-  seen: Seen<Standing>,
+  seen: Seen<Basis>,
   found: PartialTally,
   reason: Note,
 ) {
@@ -344,7 +314,7 @@ export mutation check(
   claim if succeeds {
     (old db).closings.row(seen.value.id) is some(was)
       and was.stage() is :to_review
-      and was.checks.size == seen.value.check_count
+      and was.checks.size == seen.value.on_screen.check_count
       and db.closings.row(seen.value.id) is some(saved)
       and saved.checks.last() is some(added)
       and (added.found, added.reason, added.by.person_id) == (found, reason, tx.user_id)
@@ -364,7 +334,7 @@ export mutation check(
   id = seen.value.id
   (closing, expected) = unfinished(db, staff, tx, id)
   before = closing.checked_count() else fail calls.invalid("The count isn't final yet.")
-  seen.check_unchanged(standing(id, closing, expected, staff))
+  stops.refuse_if_stopped(:check, seen, stops.basis(id, closing, expected, staff.id))
   if found.is_empty() {
     fail calls.invalid("Enter at least one pile that you counted.")
   }
@@ -400,22 +370,16 @@ spec fn follows_from_check(was: Closing, now: Closing, found: PartialTally, reas
     and now.is_changed_by_check() == (was.is_changed_by_check() or is_change)
 }
 
-export mutation sign_off(
-  staff: Staff,
-  edit db: State,
-  edit tx: Tx,
-  seen: Seen<Standing>,
-  note: Note,
-) {
+export mutation sign_off(staff: Staff, edit db: State, edit tx: Tx, seen: Seen<Basis>, note: Note) {
   // What's signed off is the total, the checks and the cashier's note that the supervisor was
   // looking at.
   claim if succeeds {
     db.closings.row(seen.value.id) is some(saved)
       and saved.stage() is :signed_off
       and saved.ending?.note == note
-      and saved.cashier_note == seen.value.cashier_note
-      and saved.checks.size == seen.value.check_count
-      and access.latest_total(db, seen.value.id) == seen.value.expected
+      and saved.cashier_note == seen.value.on_screen.cashier_note
+      and saved.checks.size == seen.value.on_screen.check_count
+      and access.latest_total(db, seen.value.id) == seen.value.on_screen.expected
   }
 
   claim if succeeds { misses_no_entry(seen.value, old db, staff) }
@@ -423,7 +387,7 @@ export mutation sign_off(
   id = seen.value.id
   (closing, expected) = unfinished(db, staff, tx, id)
   checked = closing.checked_count() else fail calls.invalid("The count isn't final yet.")
-  seen.check_unchanged(standing(id, closing, expected, staff))
+  stops.refuse_if_stopped(:sign_off, seen, stops.basis(id, closing, expected, staff.id))
   if checked.tally.total() != expected.latest.amount and note.is_blank() {
     fail calls.invalid("Say what you found out about the difference.", field: "note")
   }
@@ -431,20 +395,14 @@ export mutation sign_off(
   db.closings.put(id, ended(closing, :signed_off, tx, note))
 }
 
-export mutation cancel(
-  staff: Staff,
-  edit db: State,
-  edit tx: Tx,
-  seen: Seen<Standing>,
-  note: Note,
-) {
+export mutation cancel(staff: Staff, edit db: State, edit tx: Tx, seen: Seen<Basis>, note: Note) {
   id = seen.value.id
   (closing, expected) = unfinished(db, staff, tx, id)
   if closing.final_count is not none {
     fail calls.invalid("The count is final now, so it has to be reviewed and can't be canceled.")
   }
 
-  seen.check_unchanged(standing(id, closing, expected, staff))
+  stops.refuse_if_stopped(:cancel, seen, stops.basis(id, closing, expected, staff.id))
   if note.is_blank() {
     fail calls.invalid("Say why it's being canceled.", field: "note")
   }

@@ -156,7 +156,7 @@ test "a promoted cashier can't read her total in the closing that hers replaced"
     expect shift.ann.send(Server.review.record(replaced)) fails e and e.kind is :forbidden
 
     shift.ann.send(Server.counting.count(id, busy_drawer()))
-    expect shift.ann.send(Server.review.record(replaced)).standing.expected == 1_146.92
+    expect shift.ann.send(Server.review.record(replaced)).amounts.expected == 1_146.92
   })
 }
 

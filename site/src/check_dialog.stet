@@ -3,18 +3,17 @@ import editing { Draft }
 import widgets/dialog
 import ../../share/cash { Denomination, PartialTally }
 import ../../src/closing { Note }
-import ../../src/review { EnteredCheck, Record, Standing }
+import ../../src/review { EnteredCheck, Record }
 import ./cash_views { WrittenNote, dollars, piles_text }
 import ./count_form { Entry, PileFields, no_entries }
-import ./decisions { for_review, stopping_once }
+import ./stopping { stopping_once }
 
-pub view CheckDialog(record: Record, decision: stopping_once<Standing>, on.close) {
+pub view CheckDialog(record: Record, stop: stopping_once, on.close) {
   var draft = Draft.of(no_entries)
 
   fn save(entries: List<Entry>, reason: Note) {
     found = PartialTally.from(it => entries[Int(it)].pieces)
-    seen = for_review(record.standing, decision.told)
-    await Server.review.check(seen, found, reason) catch error { decision.refused(error) }
+    await Server.review.check(stop.seen(), found, reason) catch error { stop.refused(error) }
   }
 
   // A stray tap beside an AlertDialog doesn't throw her counts away.
@@ -25,7 +24,7 @@ pub view CheckDialog(record: Record, decision: stopping_once<Standing>, on.close
     </p>
     <form
       edits={edit @draft}
-      key={record.standing.id}
+      key={record.id}
       data-never-store=""
       on.submit={
         await save(form)
@@ -45,8 +44,8 @@ pub view CheckDialog(record: Record, decision: stopping_once<Standing>, on.close
         </label>
       </div>
       // The dialog covers the review, so it repeats whatever could stop her.
-      <p class="muted">"The expected total is {dollars(record.standing.expected)}."</p>
-      <WrittenNote author={record.cashier} text={record.standing.cashier_note}/>
+      <p class="muted">"The expected total is {dollars(record.amounts.expected)}."</p>
+      <WrittenNote author={record.cashier} text={record.cashier_note}/>
       <LatestCheck latest={record.checks.last()}/>
       <footer>
         <button type="button" on.click={on.close()}>"Cancel"</button>

@@ -19,10 +19,10 @@ pub view CorrectionDialog(record: Record, on.close) {
     <h2>"Correct the amounts"</h2>
     <form
       edits={edit @draft}
-      key={record.standing.id}
+      key={record.id}
       data-never-store=""
       on.submit={
-        await Server.review.correct(record.standing.id, form)
+        await Server.review.correct(record.id, form)
         on.close()
       }
     >

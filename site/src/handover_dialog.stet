@@ -2,25 +2,24 @@
 import locale
 import widgets/dialog
 import ../../src/board
-import ../../src/review { Custody, EnteredHandover, Record }
-import ./decisions { for_handover, stopping_once }
+import ../../src/review { EnteredHandover, Record }
+import ./stopping { stopping_once }
 
-pub view HandoverDialog(record: Record, decision: stopping_once<Custody>, on.close) {
+pub view HandoverDialog(record: Record, stop: stopping_once, on.close) {
   live cashiers = Server.board.cashiers()
-  live others = @cashiers?.filter(it => it.id != record.custody.cashier_id)
+  live others = @cashiers?.filter(it => it.id != record.cashier_id)
 
   <dialog.Dialog aria-label="Hand to another cashier" on.close={on.close()}>
     <h2>"Hand to another cashier"</h2>
     // A count may come in while this is open.
-    if record.standing.stage.why_not_handed_over() is some(why) {
+    if record.stage.why_not_handed_over() is some(why) {
       <p class="alert warning" role="status">{why}</p>
       <footer><button type="button" on.click={on.close()}>"Close"</button></footer>
     } else {
       <form
-        key={record.custody.id}
+        key={record.id}
         on.submit={
-          seen = for_handover(record.custody, decision.told)
-          await Server.review.hand_over(seen, form) catch error { decision.refused(error) }
+          await Server.review.hand_over(stop.seen(), form) catch error { stop.refused(error) }
           on.close()
         }
       >

@@ -3,39 +3,40 @@ import icons { Icon }
 import locale
 import ../../src/closing { CheckedCount }
 import ../../src/recount { Slip }
-import ../../src/review { Record, Standing }
+import ../../src/review { Record }
 import ./cash_views { StageBadge, Stat, WrittenNote, dollars, over_or_short, tone }
 import ./check_dialog { CheckDialog, LatestCheck }
 import ./checked_lists { CheckedLists }
 import ./correction_dialog { CorrectionDialog }
 import ./counts_table { CountsTable }
-import ./decision_forms { CancelForm, SignOffForm }
-import ./decisions { stopping_once }
+import ./ending_forms { CancelForm, SignOffForm }
 import ./handover_dialog { HandoverDialog }
 import ./layout { Shell }
 import ./set_aside { ShortChange }
+import ./stopping { stopping_once }
 import ./timeline { Timeline }
 
 view ReviewScreen(id: Text) at "/closings/{id}" in Shell {
   live record = await Server.review.record(id)
 
-  // These last as long as the screen, so nothing gets by for having come before its form did.
-  live handing = stopping_once(@record.custody)
-  live canceling = stopping_once(@record.standing)
-  live reviewing = stopping_once(@record.standing)
+  // These last as long as the screen, so nothing gets by for having come before its form did. There
+  // are three, since being stopped before one action doesn't let her past another.
+  live handover_stop = stopping_once(@record.basis)
+  live cancel_stop = stopping_once(@record.basis)
+  live review_stop = stopping_once(@record.basis)
   var is_correcting = false
   var is_handing_over = false
 
   <title>"Review {@record.drawer}"</title>
   <header>
     <hgroup>
-      <h1>{@record.drawer} " " <StageBadge stage={@record.standing.stage}/></h1>
+      <h1>{@record.drawer} " " <StageBadge stage={@record.stage}/></h1>
       <p>
         {@record.cashier}
         if @record.totals.first() is some(total) { " · {locale.moment_date(total.at, :full)}" }
       </p>
     </hgroup>
-    if @record.standing.stage.is_under_way() {
+    if @record.stage.is_under_way() {
       <button on.click={@is_handing_over = true}>
         <Icon name={icons.arrow_right_left}/>
         "Hand to another cashier"
@@ -49,7 +50,7 @@ view ReviewScreen(id: Text) at "/closings/{id}" in Shell {
     <CorrectionDialog record={@record} on.close={@is_correcting = false}/>
   }
   if @is_handing_over {
-    <HandoverDialog record={@record} decision={@handing} on.close={@is_handing_over = false}/>
+    <HandoverDialog record={@record} stop={@handover_stop} on.close={@is_handing_over = false}/>
   }
   <Figures record={@record}/>
   <CheckedLists record={@record}/>
@@ -64,8 +65,8 @@ view ReviewScreen(id: Text) at "/closings/{id}" in Shell {
     </div>
     <div class="stack">
       <h2>"Review"</h2>
-      <WrittenNote author={@record.cashier} text={@record.standing.cashier_note}/>
-      <NextStep record={@record} canceling={@canceling} reviewing={@reviewing}/>
+      <WrittenNote author={@record.cashier} text={@record.cashier_note}/>
+      <NextStep record={@record} cancel_stop={@cancel_stop} review_stop={@review_stop}/>
       <Timeline record={@record}/>
     </div>
   </div>
@@ -73,9 +74,9 @@ view ReviewScreen(id: Text) at "/closings/{id}" in Shell {
 
 view Figures(record: Record) {
   <dl class="stats">
-    <Stat label="Expected" figure={dollars(record.standing.expected)}/>
+    <Stat label="Expected" figure={dollars(record.amounts.expected)}/>
     if record.checked_count is some(checked) {
-      difference = checked.tally.total() - record.standing.expected
+      difference = checked.tally.total() - record.amounts.expected
       <Stat
         label={if record.checks.is_empty() { "Counted" } else { "Checked count" }}
         figure={dollars(checked.tally.total())}
@@ -92,25 +93,21 @@ view Figures(record: Record) {
   }
 }
 
-view NextStep(
-  record: Record,
-  canceling: stopping_once<Standing>,
-  reviewing: stopping_once<Standing>,
-) {
+view NextStep(record: Record, cancel_stop: stopping_once, review_stop: stopping_once) {
   if record.decision is some(decision) {
     <WrittenNote author={decision.by} text={decision.note}/>
   } else if record.checked_count is some(checked) {
-    <CheckOrSignOff record={record} checked={checked} decision={reviewing}/>
+    <CheckOrSignOff record={record} checked={checked} stop={review_stop}/>
   } else {
     <p class="alert">
       "Keep this screen out of {record.cashier}'s sight until the count is final."
     </p>
-    <CancelForm standing={record.standing} decision={canceling}/>
+    <CancelForm record={record} stop={cancel_stop}/>
   }
 }
 
-// The two forms share one decision, so that a change which she may have missed stops her just once.
-view CheckOrSignOff(record: Record, checked: CheckedCount, decision: stopping_once<Standing>) {
+// The two forms share one stop, so that a change which she may have missed stops her just once.
+view CheckOrSignOff(record: Record, checked: CheckedCount, stop: stopping_once) {
   var is_checking = false
 
   if not record.explanations.is_empty() { <Explanations record={record} checked={checked}/> }
@@ -118,14 +115,13 @@ view CheckOrSignOff(record: Record, checked: CheckedCount, decision: stopping_on
     <button on.click={@is_checking = true}><Icon name={icons.hand_coins}/>"Check the cash"</button>
   </div>
   if @is_checking {
-    <CheckDialog record={record} decision={decision} on.close={@is_checking = false}/>
+    <CheckDialog record={record} stop={stop} on.close={@is_checking = false}/>
   }
   <LatestCheck latest={record.checks.last()}/>
   <SignOffForm
-    standing={record.standing}
-    decision={decision}
-    drawer={record.drawer}
-    is_balanced={checked.tally.total() == record.standing.expected}
+    record={record}
+    stop={stop}
+    is_balanced={checked.tally.total() == record.amounts.expected}
   />
 }
 

@@ -67,7 +67,7 @@ fn describe(record: Record, event: Event, i: Int) -> Happening {
 fn first_count_text(record: Record, first: FirstCount) -> Text {
   counted: Text = "{record.cashier} counted {dollars(first.tally.total())}"
   if first.asked.is_empty() { return "{counted}, which matched." }
-  expected = record.expected_at_first_count else record.standing.expected
+  expected = record.expected_at_first_count else record.amounts.expected
   asked: Text = if first.asked.size == Denomination.all.size {
     "the whole drawer"
   } else {

@@ -6,7 +6,8 @@ import ../../share/money { ChangeAmount, DrawerTotal }
 import ../board
 import ../closing { DrawerName, Note }
 import ../counting { Outcome }
-import ../review { Amounts, Standing }
+import ../review { Amounts }
+import ../stops { Basis }
 import ./accounts { Shift }
 import ./sample_drawers { miscounted, usual_drawer }
 
@@ -70,8 +71,8 @@ pub fn outcome(cashier: TestClient, id: Str) -> Outcome {
 // ## Supervising
 // A helper that ends in -ing returns its call unsent, for a test to send late or as someone else.
 
-pub fn seen_by(supervisor: TestClient, id: Str) -> Seen<Standing> {
-  Seen.of(supervisor.send(Server.review.record(id)).standing)
+pub fn seen_by(supervisor: TestClient, id: Str) -> Seen<Basis> {
+  Seen.of(supervisor.send(Server.review.record(id)).basis)
 }
 
 // A correction by someone who is looking at the amounts as they're saved now. One that's left out
@@ -100,7 +101,7 @@ pub fn correct(
 
 // A handover by someone who is looking at the closing as it's saved now.
 pub fn handing_over(supervisor: TestClient, id: Str, to_id: Str) -> calls.ExportCall<()> {
-  Server.review.hand_over(Seen.of(supervisor.send(Server.review.record(id)).custody), to_id)
+  Server.review.hand_over(seen_by(supervisor, id), to_id)
 }
 
 pub fn hand_over(supervisor: TestClient, id: Str, to_id: Str) {

@@ -2,26 +2,20 @@
 import router
 import widgets/toasts
 import ../../src/closing { Note }
-import ../../src/review { Standing }
-import ./decisions { for_canceling, for_review, stopping_once }
+import ../../src/review { Record }
+import ./stopping { stopping_once }
 
-pub view SignOffForm(
-  standing: Standing,
-  decision: stopping_once<Standing>,
-  drawer: Str,
-  is_balanced: Bool,
-) {
+pub view SignOffForm(record: Record, stop: stopping_once, is_balanced: Bool) {
   fn sign_off(note: Note) {
-    seen = for_review(standing, decision.told)
-    await Server.review.sign_off(seen, note) catch error { decision.refused(error) }
+    await Server.review.sign_off(stop.seen(), note) catch error { stop.refused(error) }
   }
 
   <form
     class="card"
-    key={standing.id}
+    key={record.id}
     on.submit={
       await sign_off(form)
-      toasts.show("{drawer} is signed off.", kind: :success)
+      toasts.show("{record.drawer} is signed off.", kind: :success)
       router.push("/")
     }
   >
@@ -35,15 +29,14 @@ pub view SignOffForm(
   </form>
 }
 
-pub view CancelForm(standing: Standing, decision: stopping_once<Standing>) {
+pub view CancelForm(record: Record, stop: stopping_once) {
   fn cancel(note: Note) {
-    seen = for_canceling(standing, decision.told)
-    await Server.review.cancel(seen, note) catch error { decision.refused(error) }
+    await Server.review.cancel(stop.seen(), note) catch error { stop.refused(error) }
   }
 
   <details class="card">
     <summary>"Cancel this closing"</summary>
-    <form key={standing.id} on.submit={await cancel(form)}>
+    <form key={record.id} on.submit={await cancel(form)}>
       <p class="muted">
         "For a wrong drawer, or a recount that its cashier can't finish. Any count so far stays on record."
       </p>
