@@ -11,7 +11,8 @@ import ./closing
 import ./counting
 import ./main { play }
 import ./people
-import ./review { Amounts }
+import ./records { Amounts }
+import ./review
 import ./stops { Basis, ByOthers, OnScreen }
 import ./helpers/accounts { Shift, invited, new_shift, signed_in }
 import ./helpers/sample_drawers { busy_drawer, miscounted }

@@ -10,7 +10,7 @@ import ./closing { Expected, Note }
 import ./counting
 import ./history
 import ./review
-import ./review { Amounts }
+import ./records { Amounts }
 import ./state { State }
 import ./stops { Basis }
 

@@ -178,13 +178,13 @@ test "a supervisor who hasn't seen the latest check is stopped once before signi
     tab.type("Note, if you have one", "Fine.")
     timing: Timing = each(:while_offline, :well_before)
     press_around(tab, "Sign off", timing, () => check_as_sue(shift, id, tab, timing))
-    expect tom.send(Server.review.record(id)).decision is none
+    expect tom.send(Server.review.record(id)).ending is none
     expect tab.texts(css(".latest-check > *")) == sues_check
     expect tab.value("What explains the difference?") == "Fine."
     expect tab.texts(css(".stats dd"))[2..] == ["$40.00 short", "$150.00", "$850.00"]
 
     tab.click("Sign off")
-    expect tom.send(Server.review.record(id)).decision?.note == "Fine."
+    expect tom.send(Server.review.record(id)).ending?.note == "Fine."
   })
 }
 

@@ -135,7 +135,7 @@ test "of two checks and a sign-off at once, just one is taken, even if the check
       refusal = if is_signed_off { "has already signed off" } else { "changed_elsewhere" }
       expect replies.count(reply => reply.status() == 200) == 1
       expect replies.count(reply => reply.contains(refusal)) == 2
-      expect (saved.decision is not none) == is_signed_off
+      expect (saved.ending is not none) == is_signed_off
       expect saved.checks.size == if is_signed_off { 0 } else { 1 }
     })
   })

@@ -25,7 +25,7 @@ fn type_correction(tab: BrowserTab) {
 }
 
 fn has_ended(shift: Shift, id: Str) -> Bool {
-  shift.sue.send(Server.review.record(id)).decision is not none
+  shift.sue.send(Server.review.record(id)).ending is not none
 }
 
 test "a note that comes as she saves a correction stops her once, and with none she isn't stopped" {
@@ -68,7 +68,7 @@ test "so does Tom's check, and she keeps her typing" {
     expect tab.texts(css(".stats dd"))[2] == "$20.00 short"
     expect tab.value("What explains the difference?") == "A refund."
     tab.click("Sign off")
-    expect tom.send(Server.review.record(id)).decision?.note == "A refund."
+    expect tom.send(Server.review.record(id)).ending?.note == "A refund."
   })
 }
 

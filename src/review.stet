@@ -1,63 +1,22 @@
-// A supervisor's side of one closing: its whole record, handing it over, checking its cash, and
-// signing it off or canceling it.
+// What a supervisor can do with one closing: read its record, correct it, hand it over, check its
+// cash, and sign it off or cancel it. records.stet builds the record, and stops.stet says what
+// stops an action.
 import calls { Edit, Seen }
 import server/backend { Staff, Tx }
 import server/private_rows { Private }
 import ../share/cash { Denomination, PartialTally }
-import ../share/money { ChangeAmount, DrawerTotal, Usd }
-import ../share/stages { Stage }
 import ./access
 import ./account
 import ./change
 import ./closing {
-  Check, CheckedCount, Closing, Ending, Event, Expected, Figure, FinalCount, FirstCount, Handover,
-  Note, Stamp, Verdict, check_replaces_its_piles, late_correction_keeps_first_total,
+  Check, Closing, Ending, Expected, Figure, Handover, Note, Stamp, Verdict,
+  check_replaces_its_piles, late_correction_keeps_first_total,
 }
-import ./record_order
-import ./recount
-import ./recount { Explanation }
+import ./records
+import ./records { Amounts, Record }
 import ./state { State }
 import ./stops
 import ./stops { Basis }
-
-// What a supervisor entered, and may correct.
-pub data Amounts { expected: DrawerTotal, change_wanted: ChangeAmount }
-
-pub data EnteredTotal { amount: Usd, by: Text, at: Moment, reason: Text }
-
-pub data EnteredCheck { found: PartialTally, by: Text, at: Moment, reason: Text }
-
-pub data EnteredHandover { from: Text, to: Text, by: Text, at: Moment }
-
-pub data Decision { verdict: Verdict, by: Text, at: Moment, note: Text }
-
-pub data Record {
-  id: Text,
-  drawer: Text,
-  stage: Stage,
-  cashier_id: Text,
-  cashier: Text,
-  cashier_note: Text,
-  amounts: Amounts,
-  totals: List<EnteredTotal>,        // oldest first
-  expected_at_first_count: Usd?,     // if the total has been corrected since
-  handovers: List<EnteredHandover>,  // oldest first
-  first_count: FirstCount?,
-  final_count: FinalCount?,
-  checks: List<EnteredCheck>,       // oldest first
-  checked_count: CheckedCount?,     // from when her count is final, even with no check
-  explanations: List<Explanation>,  // of the difference that's left in the checked count
-  decision: Decision?,
-  order: List<Event>,  // Each stands for the next one of its kind, above.
-  basis: Basis,        // The page sends this with an action, and shows none of it.
-}
-
-// Whether this takes in every note, total and check of anyone else's that's saved.
-spec fn misses_no_entry(basis: Basis, db: State, staff: Staff) -> Bool {
-  db.closings.row(basis.id) is some(saved)
-    and access.saved_totals(db, basis.id) is some(totals)
-    and basis.by_others.entries == stops.entries_by_others(saved, totals, staff.id)
-}
 
 export query record(staff: Staff, db: State, id: Text) -> Record {
   claim succeeds
@@ -66,103 +25,21 @@ export query record(staff: Staff, db: State, id: Text) -> Record {
       and not access.has_drawer_to_count(db, staff.id))
   claim if succeeds {
     db.closings.row(id) is some(saved)
-      and result.first_count == saved.first_count
-      and result.final_count == saved.final_count
-      and result.checked_count == saved.checked_count()
-      and result.cashier_note == saved.cashier_note
-      and result.basis.on_screen.check_count == saved.checks.size
-      and result.basis.on_screen.cashier_note == saved.cashier_note
-      and result.basis.on_screen.expected == access.latest_total(db, id)
+      and access.saved_totals(db, id) is some(totals)
+      and result == records.of(db, id, saved, totals, staff.id)
       and result.amounts.expected == access.latest_total(db, id)
-      and result.amounts.change_wanted == saved.change_wanted
-  }
-
-  claim if succeeds {
-    access.saved_totals(db, id) is some(saved)
-      and result.totals.size == saved.figures().size
-      and every i, figure in saved.figures() {
-        result.totals[i].amount == figure.amount and result.totals[i].reason == figure.reason
-      }
-  }
-
-  claim if succeeds {
-    db.closings.row(id) is some(saved)
-      and result.checks.size == saved.checks.size
-      and every i, made in saved.checks {
-        result.checks[i].found == made.found
-          and result.checks[i].reason == made.reason
-          and result.checks[i].at == made.by.at
-      }
-  }
-
-  claim if succeeds {
-    db.closings.row(id) is some(saved)
-      and result.basis.on_screen.handover_count == saved.handovers.size
-      and result.handovers.size == saved.handovers.size
-      and every i, made in saved.handovers {
-        result.handovers[i].from == account.name_of(db, made.from_id)
-          and result.handovers[i].to == account.name_of(db, made.to_id)
-          and result.handovers[i].by == account.name_of(db, made.by.person_id)
-          and result.handovers[i].at == made.by.at
-      }
-  }
-
-  claim if succeeds { misses_no_entry(result.basis, db, staff) }
-
-  // Whatever was saved in order is listed in that order, after anything that's older.
-  claim if succeeds {
-    db.closings.row(id) is some(saved)
-      and result.order.size >= saved.order.size
-      and result.order[result.order.size - saved.order.size..] == saved.order
+      and misses_no_entry(result.basis, db, staff)
   }
 
   (closing, expected) = access.supervised(db, staff, id)
-  Record {
-    id,
-    drawer: closing.drawer,
-    stage: closing.stage(),
-    cashier_id: closing.cashier_id,
-    cashier: account.name_of(db, closing.cashier_id),
-    cashier_note: closing.cashier_note,
-    amounts: amounts(closing, expected),
-    totals: expected.figures().map(figure => EnteredTotal {
-      amount: figure.amount,
-      by: account.name_of(db, figure.entered.person_id),
-      at: figure.entered.at,
-      reason: figure.reason,
-    }),
-    expected_at_first_count: expected.replaced_since(closing.first_count),
-    handovers: closing.handovers.map(made => EnteredHandover {
-      from: account.name_of(db, made.from_id),
-      to: account.name_of(db, made.to_id),
-      by: account.name_of(db, made.by.person_id),
-      at: made.by.at,
-    }),
-    first_count: closing.first_count,
-    final_count: closing.final_count,
-    checks: closing.checks.map(made => EnteredCheck {
-      found: made.found,
-      by: account.name_of(db, made.by.person_id),
-      at: made.by.at,
-      reason: made.reason,
-    }),
-    checked_count: closing.checked_count(),
-    explanations: closing.checked_count()
-        .map(it => recount.explanations(it.tally, expected.latest.amount))
-      else [],
-    decision: closing.ending.map(ending => Decision {
-      verdict: ending.verdict,
-      by: account.name_of(db, ending.by.person_id),
-      at: ending.by.at,
-      note: ending.note,
-    }),
-    order: record_order.of(closing, expected),
-    basis: stops.basis(id, closing, expected, staff.id),
-  }
+  records.of(db, id, closing, expected, staff.id)
 }
 
-fn amounts(closing: Closing, expected: Expected) -> Amounts {
-  Amounts { expected: expected.latest.amount, change_wanted: closing.change_wanted }
+// Whether this takes in every note, total and check of anyone else's that's saved.
+spec fn misses_no_entry(basis: Basis, db: State, staff: Staff) -> Bool {
+  db.closings.row(basis.id) is some(saved)
+    and access.saved_totals(db, basis.id) is some(totals)
+    and basis.by_others.entries == stops.entries_by_others(saved, totals, staff.id)
 }
 
 // The reason goes with the total, so it isn't kept if only the change is corrected.
@@ -194,7 +71,7 @@ export mutation correct(
   }
 
   (closing, expected) = unfinished(db, staff, tx, id)
-  corrected = typed.over(amounts(closing, expected))
+  corrected = typed.over(records.amounts(closing, expected))
   if corrected.change_wanted != closing.change_wanted {
     if closing.final_count is not none {
       fail calls.invalid("The cashier already has the lists, so the change has to stay as it is.")

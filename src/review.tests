@@ -1,5 +1,6 @@
 import tasks
 import server/scenarios
+import ../share/money { Usd }
 import ./board
 import ./counting
 import ./main { play }
@@ -31,7 +32,7 @@ test "a difference isn't signed off without a note, though a balanced count is" 
     sue.send(Server.review.sign_off(seen_by(sue, balanced), ""))
     expect sue.send(Server.review.sign_off(seen_by(sue, short), " ")) fails e and e.field == "note"
     sue.send(Server.review.sign_off(seen_by(sue, short), "Gave a dollar too much."))
-    expect sue.send(Server.review.record(short)).decision?.note == "Gave a dollar too much."
+    expect sue.send(Server.review.record(short)).ending?.note == "Gave a dollar too much."
     expect sue.send(Server.board.open_closings()).is_empty()
   })
 }

@@ -3,7 +3,8 @@ import editing { Draft }
 import widgets/dialog
 import ../../share/cash { Denomination, PartialTally }
 import ../../src/closing { Note }
-import ../../src/review { EnteredCheck, Record }
+import ../../src/records { EnteredCheck, Record }
+import ../../src/review
 import ./cash_views { WrittenNote, dollars, piles_text }
 import ./count_form { Entry, PileFields, no_entries }
 import ./stopping { stopping_once }

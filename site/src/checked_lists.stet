@@ -1,7 +1,7 @@
 // The lists that go by a checked count, which are printed to replace the one in the deposit bag.
 import icons { Icon }
 import locale
-import ../../src/review { Record }
+import ../../src/records { Record }
 import ./set_aside { Lists }
 
 pub view CheckedLists(record: Record) {

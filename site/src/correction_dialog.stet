@@ -1,7 +1,8 @@
 // The form with which a supervisor corrects what was entered for a closing.
 import editing { Draft }
 import widgets/dialog
-import ../../src/review { Record }
+import ../../src/records { Record }
+import ../../src/review
 import ./cash_views { dollars }
 import ./layout { MoneyField }
 

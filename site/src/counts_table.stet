@@ -3,7 +3,7 @@ import fields
 import extra/data_table
 import ../../share/cash { Denomination, Pieces }
 import ../../src/closing { FirstCount }
-import ../../src/review { Record }
+import ../../src/records { Record }
 import ./cash_views { Piece, dollars }
 
 data PileRow {

@@ -2,7 +2,8 @@
 import router
 import widgets/toasts
 import ../../src/closing { Note }
-import ../../src/review { Record }
+import ../../src/records { Record }
+import ../../src/review
 import ./stopping { stopping_once }
 
 pub view SignOffForm(record: Record, stop: stopping_once, is_balanced: Bool) {

@@ -2,7 +2,8 @@
 import locale
 import widgets/dialog
 import ../../src/board
-import ../../src/review { EnteredHandover, Record }
+import ../../src/records { EnteredHandover, Record }
+import ../../src/review
 import ./stopping { stopping_once }
 
 pub view HandoverDialog(record: Record, stop: stopping_once, on.close) {

@@ -3,7 +3,8 @@ import icons { Icon }
 import locale
 import ../../src/closing { CheckedCount }
 import ../../src/recount { Slip }
-import ../../src/review { Record }
+import ../../src/records { Record }
+import ../../src/review
 import ./cash_views { StageBadge, Stat, WrittenNote, dollars, over_or_short, tone }
 import ./check_dialog { CheckDialog, LatestCheck }
 import ./checked_lists { CheckedLists }
@@ -42,7 +43,7 @@ view ReviewScreen(id: Text) at "/closings/{id}" in Shell {
         "Hand to another cashier"
       </button>
     }
-    if @record.decision is none {
+    if @record.ending is none {
       <button on.click={@is_correcting = true}><Icon name={icons.pencil}/>"Correct amounts"</button>
     }
   </header>
@@ -94,8 +95,8 @@ view Figures(record: Record) {
 }
 
 view NextStep(record: Record, cancel_stop: stopping_once, review_stop: stopping_once) {
-  if record.decision is some(decision) {
-    <WrittenNote author={decision.by} text={decision.note}/>
+  if record.ending is some(ending) {
+    <WrittenNote author={ending.by} text={ending.note}/>
   } else if record.checked_count is some(checked) {
     <CheckOrSignOff record={record} checked={checked} stop={review_stop}/>
   } else {

@@ -2,7 +2,7 @@
 import locale
 import ../../share/cash { Denomination }
 import ../../src/closing { Event, FirstCount }
-import ../../src/review { Record }
+import ../../src/records { Record }
 import ./cash_views { dollars, over_or_short, piles_text }
 import ./handover_dialog { handover_text }
 
@@ -56,9 +56,9 @@ fn describe(record: Record, event: Event, i: Int) -> Happening {
       Happening { at: check.at, text, reason: check.reason }
     }
     :ending => {
-      decision = record.decision else panic("it has ended")
-      verb = if decision.verdict is :signed_off { "signed it off" } else { "canceled it" }
-      Happening { at: decision.at, text: "{decision.by} {verb}." }
+      ending = record.ending else panic("it has ended")
+      verb = if ending.verdict is :signed_off { "signed it off" } else { "canceled it" }
+      Happening { at: ending.at, text: "{ending.by} {verb}." }
     }
   }
 }

@@ -6,7 +6,8 @@ import ../../share/money { ChangeAmount, DrawerTotal }
 import ../board
 import ../closing { DrawerName, Note }
 import ../counting { Outcome }
-import ../review { Amounts }
+import ../records { Amounts }
+import ../review
 import ../stops { Basis }
 import ./accounts { Shift }
 import ./sample_drawers { miscounted, usual_drawer }
