@@ -1,7 +1,6 @@
 // How a saved closing may change. `State.rules` holds every change to these. Each takes the row as
 // it was and as it's about to be saved.
 import ../share/cash { Denomination }
-import ../share/money { DrawerTotal, Usd }
 import ./change
 import ./closing { Check, Closing, Event, Expected }
 import ./recount
@@ -13,6 +12,8 @@ pub fn Author.may_supervise(self, closing: Closing) -> Bool {
   @is_supervisor and @id != closing.cashier_id
 }
 
+// ## Starting
+
 pub fn is_properly_started(was: Closing?, now: Closing?, author: Author) -> Bool {
   closing = now else return false
   if was is some(earlier) {
@@ -23,6 +24,44 @@ pub fn is_properly_started(was: Closing?, now: Closing?, author: Author) -> Bool
       and closing.handovers.is_empty()
   }
 }
+
+// ## The amounts
+
+// A supervisor enters it in their own name, before the closing ends, and earlier ones are kept.
+pub fn keeps_figures(was: Expected?, now: Expected?, saved: Closing?, author: Author) -> Bool {
+  (some(expected), some(closing)) = (now, saved) else return false
+  closing.ending is none
+    and author.may_supervise(closing)
+    and expected.latest.entered.person_id == author.id
+    and if was is some(before) {
+      expected.earlier == before.earlier + [before.latest]
+    } else {
+      expected.earlier.is_empty()
+    }
+}
+
+// A new figure says whether the first count was in, and if it was, comes with a reason.
+pub fn explains_late_figure(now: Expected?, closing: Closing?) -> Bool {
+  expected = now else return true
+  is_late = closing?.first_count is not none
+  expected.latest.is_after_count == is_late and not (is_late and expected.latest.reason.is_blank())
+}
+
+pub fn only_supervisor_sets_change(was: Closing?, now: Closing?, author: Author) -> Bool {
+  closing = now else return true
+  was?.change_wanted == closing.change_wanted or author.may_supervise(closing)
+}
+
+pub fn records_who_corrects_change(was: Closing?, now: Closing?, author: Author) -> Bool {
+  (some(earlier), some(closing)) = (was, now) else return true
+  if closing.change_wanted == earlier.change_wanted {
+    closing.change_corrected_by == earlier.change_corrected_by
+  } else {
+    closing.change_corrected_by == earlier.change_corrected_by + [author.id]
+  }
+}
+
+// ## Handovers
 
 // Whether this changes a closing's cashier, or its record of them.
 pub fn is_handover(was: Closing?, now: Closing?) -> Bool {
@@ -59,38 +98,13 @@ pub fn is_kept_from_its_authors(was: Closing?, now: Closing?, expected: Expected
       and not closing.has_amounts_from(totals, closing.cashier_id))
 }
 
+// ## Counts
+
 pub fn only_cashier_counts(was: Closing?, now: Closing?, author: Author) -> Bool {
   now?.cashier_id == author.id
     or (now?.first_count == was?.first_count
       and now?.final_count == was?.final_count
       and (now?.cashier_note else "") == (was?.cashier_note else ""))
-}
-
-pub fn is_note_in_time(was: Closing?, now: Closing?) -> Bool {
-  was?.stage() == :to_review or (now?.cashier_note else "") == (was?.cashier_note else "")
-}
-
-pub fn counts_each_note(was: Closing?, now: Closing?) -> Bool {
-  (some(earlier), some(closing)) = (was, now) else return true
-  if closing.cashier_note == earlier.cashier_note {
-    closing.note_count == earlier.note_count
-  } else {
-    closing.note_count > earlier.note_count
-  }
-}
-
-pub fn only_supervisor_sets_change(was: Closing?, now: Closing?, author: Author) -> Bool {
-  closing = now else return true
-  was?.change_wanted == closing.change_wanted or author.may_supervise(closing)
-}
-
-pub fn records_who_corrects_change(was: Closing?, now: Closing?, author: Author) -> Bool {
-  (some(earlier), some(closing)) = (was, now) else return true
-  if closing.change_wanted == earlier.change_wanted {
-    closing.change_corrected_by == earlier.change_corrected_by
-  } else {
-    closing.change_corrected_by == earlier.change_corrected_by + [author.id]
-  }
 }
 
 pub fn keeps_counts(was: Closing?, now: Closing?) -> Bool {
@@ -101,10 +115,10 @@ pub fn keeps_counts(was: Closing?, now: Closing?) -> Bool {
 
 // A first count is final at once if it matches, and otherwise leads to a recount of the piles
 // that could explain the difference.
-pub fn is_recounted_if_off(was: Closing?, now: Closing?, expected: DrawerTotal?) -> Bool {
+pub fn is_recounted_if_off(was: Closing?, now: Closing?, expected: Expected?) -> Bool {
   first = now?.first_count else return true
   if was?.first_count is not none { return true }
-  amount = expected else return false
+  amount = expected?.latest.amount else return false
   is_match = first.tally.total() == amount
   first.asked.is_empty() == is_match
     and (now?.final_count is not none) == is_match
@@ -125,6 +139,23 @@ pub fn is_split_right(was: Closing?, now: Closing?) -> Bool {
   final_count.split.adds_up_to(final_count.tally)
     and final_count.split == change.split(final_count.tally, closing.change_wanted)
 }
+
+// ## Her note
+
+pub fn is_note_in_time(was: Closing?, now: Closing?) -> Bool {
+  was?.stage() == :to_review or (now?.cashier_note else "") == (was?.cashier_note else "")
+}
+
+pub fn counts_each_note(was: Closing?, now: Closing?) -> Bool {
+  (some(earlier), some(closing)) = (was, now) else return true
+  if closing.cashier_note == earlier.cashier_note {
+    closing.note_count == earlier.note_count
+  } else {
+    closing.note_count > earlier.note_count
+  }
+}
+
+// ## Checks
 
 // Checks are only ever added, one at a time.
 pub fn keeps_checks(was: Closing?, now: Closing?) -> Bool {
@@ -158,22 +189,33 @@ fn added_check(was: Closing?, now: Closing?) -> Check? {
   closing.checks.last()
 }
 
+// ## Ending
+
 // Only a final count is signed off, and only an unfinished one is canceled, with a reason. Nothing
 // changes after.
-pub fn is_properly_ended(was: Closing?, now: Closing?, author: Author, expected: Usd?) -> Bool {
+pub fn is_properly_ended(
+  was: Closing?,
+  now: Closing?,
+  author: Author,
+  expected: Expected?,
+) -> Bool {
   if was?.ending is not none { return false }
   closing = now else return true
   ending = closing.ending else return true
   author.may_supervise(closing) and ending.by.person_id == author.id and match ending.verdict {
     :canceled => closing.final_count is none and not ending.note.is_blank()
     :signed_off => closing.checked_count() is some(checked)
-      and (checked.tally.total() == expected or not ending.note.is_blank())
+      and (checked.tally.total() == expected?.latest.amount or not ending.note.is_blank())
   }
 }
 
-// The order gains just the events that this change adds, and is never rearranged.
-pub fn keeps_order(was: Closing?, now: Closing?, has_new_total: Bool) -> Bool {
+// ## The order of events
+
+// The order gains just the events that this change adds, and is never rearranged. `had` and `has`
+// are the closing's totals, before and after.
+pub fn keeps_order(was: Closing?, now: Closing?, had: Expected?, has: Expected?) -> Bool {
   closing = now else return true
+  has_new_total = has?.earlier.size != had?.earlier.size
   closing.order == (was?.order else []) + added_events(was, closing, has_new_total)
 }
 
@@ -189,20 +231,5 @@ pub fn added_events(was: Closing?, now: Closing, has_new_total: Bool) -> List<Ev
   added
 }
 
-// Each new figure is in its author's name, and the ones before it stay on record.
-pub fn keeps_figures(was: Expected?, now: Expected?, author: Author) -> Bool {
-  expected = now else return false
-  expected.latest.entered.person_id == author.id
-    and if was is some(before) {
-      expected.earlier == before.earlier + [before.latest]
-    } else {
-      expected.earlier.is_empty()
-    }
-}
-
-// A new figure says whether the first count was in, and if it was, comes with a reason.
-pub fn explains_late_figure(now: Expected?, closing: Closing?) -> Bool {
-  expected = now else return true
-  is_late = closing?.first_count is not none
-  expected.latest.is_after_count == is_late and not (is_late and expected.latest.reason.is_blank())
-}
+// Once the order has changed at all, `keeps_order` sees to it that the change is right.
+pub fn is_order_changed(was: Closing?, now: Closing?) -> Bool { now?.order.size != was?.order.size }
