@@ -6,9 +6,10 @@ import ./counting
 import ./main { play }
 import ./people
 import ./review
-import ./helpers/accounts { Shift, new_shift, signed_in }
+import ./helpers/accounts { Shift, invited, new_shift, signed_in }
+import ./helpers/sample_drawers { usual_drawer }
 import ./helpers/screens { history_column, sign_in_by_form, spreadsheet_rows }
-import ./helpers/steps { finish_busy_drawer, seen_by, start_busy_drawer }
+import ./helpers/steps { check, correct, finish_busy_drawer, seen_by, start_busy_drawer }
 
 with scenarios, test_tabs
 
@@ -52,6 +53,19 @@ test "the spreadsheet has each closing's figures, and no formula" {
     expect tab.downloads()[0].name == "closings-2027-03.csv" and lines.size == 6
     expect lines[1] == "2027-03-01,'=Deli,bo,To review,220.00,200.00,-20.00,100.00,,,,"
     expect lines[2] == "2027-03-01,Lane 1,ann,Canceled,,,,,,,,"
+  })
+}
+
+test "the spreadsheet keeps a name that looks like a number as it is, and leaves amounts as numbers" {
+  play(() => {
+    (shift, (cashier, cashier_id), (checker, _)) =
+      (new_shift(), invited("1e5"), invited("042", :supervisor))
+    id = shift.sue.send(Server.board.start("007", cashier_id, 1_040, 150))
+    cashier.send(Server.counting.count(id, usual_drawer()))
+    correct(shift.sue, id, total: 1_020, reason: "Mistyped.")
+    check(checker, id, [(:twenty, 40)], reason: "Only 40.")
+    expect spreadsheet_rows(shift.sue.open_tab("/history"))[1]
+      == "2027-03-01,'007,'1e5,To review,1020.00,1000.00,-20.00,850.00,Corrected after count; Changed by check,1040.00,'042,1040.00"
   })
 }
 

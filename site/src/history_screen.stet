@@ -1,6 +1,5 @@
 // A month of closings, with their totals and each cashier's.
 import browser
-import csv
 import icons { Icon }
 import locale
 import time { YearMonth }
@@ -11,6 +10,7 @@ import ../../src/summaries { Summary }
 import ./cash_views { Stat, dollars }
 import ./history_tables { CashiersTable, ClosingsTable }
 import ./layout { Shell }
+import ./spreadsheet
 import ./totals
 
 view HistoryScreen(month: YearMonth? = none) at "/history" in Shell {
@@ -47,7 +47,7 @@ view Month(month: YearMonth) {
       </a>
       <button
         disabled={@found?.is_empty() != false}
-        on.click={Files.download(File([spreadsheet(@found else [])], "closings-{month}.csv"))}
+        on.click={Files.download(File([spreadsheet.of(@found else [])], "closings-{month}.csv"))}
       >
         <Icon name={icons.download}/>
         "Download"
@@ -89,45 +89,4 @@ fn start_of(month: YearMonth) -> Moment {
   midnight = time.TimeOfDay.read("00:00") else panic("that's a time")
   in_utc = time.parse("{month.first_day()}T00:00:00Z") else panic("that's a moment")
   locale.moment_at(month.first_day(), midnight) else in_utc
-}
-
-fn spreadsheet(closings: [Summary]) -> Text {
-  var sheet = csv.Writer.for_people(',', [
-    :general, :words, :words, :words, :general, :general, :general, :general, :general, :general,
-    :words,
-  ])
-  sheet.write_row([
-    "Date",
-    "Drawer",
-    "Cashier",
-    "Status",
-    "Expected",
-    "Counted",
-    "Difference",
-    "Deposit",
-    "Mark",
-    "Expected at first count",
-    "Checked by",
-    "Cashier counted",
-  ])
-  for it in closings {
-    day = locale.local_date(it.started_at) else time.date(it.started_at)
-    amounts: List<Text> = match it.figures {
-      some(figures) => [figures.expected, figures.counted, figures.difference, figures.deposit].map(
-        amount => "{amount}"
-      )
-      none => ["", "", "", ""]
-    }
-
-    labels: List<Text> = ["{day}", it.drawer, it.cashier, it.stage.label]
-    marking: List<Text> = [
-      it.marks.map(mark => mark.label).join("; "),
-      it.figures?.expected_at_first_count.map(amount => "{amount}") else "",
-      it.figures?.checked_by else "",
-      it.figures?.cashier_counted.map(amount => "{amount}") else "",
-    ]
-    sheet.write_row(labels + amounts + marking)
-  }
-
-  "\u{feff}{sheet.take_text()}"  // Excel needs this mark to read it as UTF-8.
 }
