@@ -46,14 +46,14 @@ dry_run() {
 comparison() {
   echo "export query $1(user: User, db: State, id: Text, guess: DrawerTotal) -> Bool {
   closing = access.own_closing(db, user, id)
-  db.expected.get(id) == Private(id, Expected { latest: Figure { amount: guess, entered: closing.started } })
+  db.expected.get(id) == Private(id, Expected { latest: ExpectedTotal { amount: guess, entered: closing.started } })
 }"
 }
 
 basics='import server/backend { Tx, User }\nimport ./state { State }'
 to_count="$basics\nimport ../share/cash { Tally }\nimport ./counting"
 to_seal='import server/private_rows { Private }\nimport ../share/money { DrawerTotal }
-import ./closing { Expected, Figure }'
+import ./closing { Expected, ExpectedTotal }'
 
 plant counting "" "$(dry_run would_match count)"
 refused "would_match" '"sheet", "would_match"]' stet test src/blindness.tests

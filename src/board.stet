@@ -7,7 +7,7 @@ import ../share/drawers { drawer_key }
 import ../share/money { ChangeAmount, DrawerTotal }
 import ./access
 import ./account
-import ./closing { Closing, DrawerName, Expected, Figure, Stamp }
+import ./closing { Closing, DrawerName, Expected, ExpectedTotal, Stamp }
 import ./state { database, State }
 import ./summaries
 import ./summaries { Summary }
@@ -136,7 +136,7 @@ export mutation start(
   started = Stamp { person_id: tx.user_id, at: tx.now }
   db.closings.insert(id, Closing { drawer, cashier_id, started, change_wanted, order: [:total] })
   db.expected.insert(id, Private(id, Expected {
-    latest: Figure { amount: expected, entered: started, is_after_count: false },
+    latest: ExpectedTotal { amount: expected, entered: started, is_after_count: false },
   }))
 
   id

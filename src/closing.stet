@@ -66,7 +66,7 @@ pub fn Closing.stage(self) -> Stage {
 }
 
 // Whether this person has or had the drawer, or started, handed over, checked or ended the closing.
-pub fn Closing.names(self, person_id: Str) -> Bool {
+pub fn Closing.mentions(self, person_id: Str) -> Bool {
   @cashier_id == person_id
     or @started.person_id == person_id
     or @handovers.any(
@@ -117,38 +117,39 @@ pub proof fn check_replaces_its_piles(was: Closing, now: Closing) {
   }
 }
 
-pub data Figure {
+// One total that a supervisor entered, at the start or as a correction.
+pub data ExpectedTotal {
   amount: DrawerTotal,
   entered: Stamp,
   reason: Note = "",  // why the total was corrected to this, for supervisors only
 
   // Whether the first count was in. Times can't settle that, since they may tie or be set back.
-  // It's none in a figure that was saved before this was recorded.
+  // It's none in a total that was saved before this was recorded.
   is_after_count: Bool? = none,
 }
 
-pub fn Figure.came_after(self, first: FirstCount) -> Bool {
+pub fn ExpectedTotal.came_after(self, first: FirstCount) -> Bool {
   @is_after_count else (@entered.at > first.at)
 }
 
-// What the drawer should hold. `earlier` has the figures that were corrected, oldest first.
-pub data Expected { latest: Figure, earlier: List<Figure> = [] }
+// What the drawer should hold. `earlier` has the totals that were corrected, oldest first.
+pub data Expected { latest: ExpectedTotal, earlier: List<ExpectedTotal> = [] }
 
 // Oldest first. Each but the first is a correction.
-pub fn Expected.figures(self) -> List<Figure> { @earlier + [@latest] }
+pub fn Expected.totals(self) -> List<ExpectedTotal> { @earlier + [@latest] }
 
 // Whether this person entered or corrected the drawer's total or its change.
 pub fn Closing.has_amounts_from(self, expected: Expected, person_id: Text) -> Bool {
-  expected.figures().any(figure => figure.entered.person_id == person_id)
+  expected.totals().any(total => total.entered.person_id == person_id)
     or @change_corrected_by.has(person_id)
 }
 
-// The figure at this place in the order that they were entered.
-spec fn Expected.figure(self, place: Int) -> Figure { @earlier.get(place) else @latest }
+// The total at this place in the order that they were entered.
+spec fn Expected.total_at(self, place: Int) -> ExpectedTotal { @earlier.get(place) else @latest }
 
 // Whether any of the first `count` corrections came after the count.
 spec fn Expected.has_late_among(self, count: Int, first: FirstCount) -> Bool {
-  any place in 1..=count { @figure(place).came_after(first) }
+  any place in 1..=count { @total_at(place).came_after(first) }
 }
 
 pub spec fn Expected.is_corrected_since(self, first: FirstCount) -> Bool {
@@ -159,23 +160,23 @@ pub spec fn Expected.is_corrected_since(self, first: FirstCount) -> Bool {
 pub fn Expected.replaced_since(self, first_count: FirstCount?) -> DrawerTotal? {
   claim (result is not none) == (first_count is some(first) and @is_corrected_since(first))
   claim if first_count is some(first) {
-    every place, figure in @earlier {
-      if @figure(place + 1).came_after(first) and not @has_late_among(place, first) {
-        result == figure.amount
+    every place, total in @earlier {
+      if @total_at(place + 1).came_after(first) and not @has_late_among(place, first) {
+        result == total.amount
       }
     }
   }
 
   claim if first_count is some(first) and result is not none {
     any place in 0..@earlier.size {
-      @figure(place + 1).came_after(first) and not @has_late_among(place, first)
+      @total_at(place + 1).came_after(first) and not @has_late_among(place, first)
     }
   }
 
   first = try first_count
-  figures = @figures()
-  for i in 1..figures.size {
-    if figures[i].came_after(first) { return figures[i - 1].amount }
+  totals = @totals()
+  for i in 1..totals.size {
+    if totals[i].came_after(first) { return totals[i - 1].amount }
   }
 
   none
@@ -186,7 +187,7 @@ pub proof fn late_correction_keeps_first_total(was: Expected, now: Expected, fir
   require now.earlier == was.earlier + [was.latest] and now.latest.came_after(first)
   claim now.replaced_since(first) == (was.replaced_since(first) else was.latest.amount)
 
-  prove every place in 0..=was.earlier.size { now.figure(place) == was.figure(place) }
+  prove every place in 0..=was.earlier.size { now.total_at(place) == was.total_at(place) }
   prove every count in 0..=was.earlier.size {
     now.has_late_among(count, first) == was.has_late_among(count, first)
   }

@@ -28,7 +28,12 @@ pub fn is_properly_started(was: Closing?, now: Closing?, author: Author) -> Bool
 // ## The amounts
 
 // A supervisor enters it in their own name, before the closing ends, and earlier ones are kept.
-pub fn keeps_figures(was: Expected?, now: Expected?, saved: Closing?, author: Author) -> Bool {
+pub fn is_properly_entered(
+  was: Expected?,
+  now: Expected?,
+  saved: Closing?,
+  author: Author,
+) -> Bool {
   (some(expected), some(closing)) = (now, saved) else return false
   closing.ending is none
     and author.may_supervise(closing)
@@ -40,8 +45,8 @@ pub fn keeps_figures(was: Expected?, now: Expected?, saved: Closing?, author: Au
     }
 }
 
-// A new figure says whether the first count was in, and if it was, comes with a reason.
-pub fn explains_late_figure(now: Expected?, closing: Closing?) -> Bool {
+// A new total says whether the first count was in, and if it was, comes with a reason.
+pub fn explains_late_total(now: Expected?, closing: Closing?) -> Bool {
   expected = now else return true
   is_late = closing?.first_count is not none
   expected.latest.is_after_count == is_late and not (is_late and expected.latest.reason.is_blank())

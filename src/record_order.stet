@@ -1,5 +1,5 @@
 // The order in which a closing's events happened.
-import ./closing { Closing, Event, Expected, Figure, FirstCount }
+import ./closing { Closing, Event, Expected, ExpectedTotal, FirstCount }
 
 data Timed { event: Event, at: Moment }
 
@@ -10,8 +10,8 @@ pub fn of(closing: Closing, expected: Expected) -> List<Event> {
 // The events that were saved before their order was. Each kind's own order is known, and so is the
 // order of the stages. That leaves only the corrections to be placed by their times.
 fn from_earlier_builds(closing: Closing, expected: Expected) -> List<Event> {
-  figures = expected.figures()
-  totals = unlisted(closing, :total, figures.map(it => it.entered.at))
+  entered = expected.totals()
+  totals = unlisted(closing, :total, entered.map(it => it.entered.at))
   if totals.is_empty() { return [] }
 
   handovers = unlisted(closing, :handover, closing.handovers.map(it => it.by.at))
@@ -24,7 +24,7 @@ fn from_earlier_builds(closing: Closing, expected: Expected) -> List<Event> {
 
   var events: List<Event> = [:total]
   if closing.first_count is some(first) and not closing.order.has(:first_count) {
-    early = count_before(figures[..totals.size], first)
+    early = count_before(entered[..totals.size], first)
     events += by_time(totals[1..early], handovers) + [:first_count]
     events += by_time(totals[early..], recount + checks)
   } else {
@@ -40,11 +40,11 @@ fn unlisted(closing: Closing, event: Event, times: [Moment]) -> List<Timed> {
   times[..times.size - closing.order.count(it => it == event)].map(at => Timed { event, at })
 }
 
-// How many of the figures came before the first count. The first did, and so did any that was
+// How many of the totals came before the first count. The first did, and so did any that was
 // followed by one which says so.
-fn count_before(figures: [Figure], first: FirstCount) -> Int {
-  var count = (figures.find_last_where(it => it.is_after_count == false) else 0) + 1
-  while count < figures.size and not figures[count].came_after(first) { count += 1 }
+fn count_before(totals: [ExpectedTotal], first: FirstCount) -> Int {
+  var count = (totals.find_last_where(it => it.is_after_count == false) else 0) + 1
+  while count < totals.size and not totals[count].came_after(first) { count += 1 }
   count
 }
 

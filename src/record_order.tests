@@ -173,15 +173,15 @@ fn after_steps(steps: [(Step, ClockMove)], knows_lateness: Bool) -> (Closing, Ex
     order: [:total],
   }
 
-  var expected = Expected { latest: Figure { amount: 1, entered: by } }
+  var expected = Expected { latest: ExpectedTotal { amount: 1, entered: by } }
   split = Split { change: Tally {}, deposit: Tally {} }
   for (step, clock) in steps {
     by.at += clock.by
     match (step, closing.stage()) {
       (:correct, _) => {
         is_after_count = if knows_lateness { some(closing.first_count is not none) } else { none }
-        latest = Figure { amount: 1, entered: by, is_after_count }
-        expected = Expected { latest, earlier: expected.figures() }
+        latest = ExpectedTotal { amount: 1, entered: by, is_after_count }
+        expected = Expected { latest, earlier: expected.totals() }
         closing.order.push(:total)
       }
       (:hand_over, :counting) => {

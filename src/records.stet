@@ -52,8 +52,8 @@ pub fn of(db: State, id: Str, closing: Closing, expected: Expected, reader_id: T
     and result.cashier_note == closing.cashier_note
     and result.amounts.expected == expected.latest.amount
     and result.amounts.change_wanted == closing.change_wanted
-  claim result.totals.size == expected.figures().size and every i, figure in expected.figures() {
-    result.totals[i].amount == figure.amount and result.totals[i].reason == figure.reason
+  claim result.totals.size == expected.totals().size and every i, total in expected.totals() {
+    result.totals[i].amount == total.amount and result.totals[i].reason == total.reason
   }
 
   claim result.checks.size == closing.checks.size and every i, made in closing.checks {
@@ -87,11 +87,11 @@ pub fn of(db: State, id: Str, closing: Closing, expected: Expected, reader_id: T
     cashier: account.name_of(db, closing.cashier_id),
     cashier_note: closing.cashier_note,
     amounts: amounts(closing, expected),
-    totals: expected.figures().map(figure => EnteredTotal {
-      amount: figure.amount,
-      by: account.name_of(db, figure.entered.person_id),
-      at: figure.entered.at,
-      reason: figure.reason,
+    totals: expected.totals().map(total => EnteredTotal {
+      amount: total.amount,
+      by: account.name_of(db, total.entered.person_id),
+      at: total.entered.at,
+      reason: total.reason,
     }),
     expected_at_first_count: expected.replaced_since(closing.first_count),
     handovers: closing.handovers.map(made => EnteredHandover {

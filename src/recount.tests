@@ -49,7 +49,7 @@ test "two slips are found in a small drawer too, and may be of different kinds" 
   expect to_recount(tally([(:twenty, 54)]), 900.07) == [:twenty, :penny]
 }
 
-// This is an open question in NOTES.md.
+// A pile that she isn't asked for stays wrong, until a supervisor checks it.
 test "two slips that look like one, or like none, aren't both recounted" {
   expect asked_after([(:twenty, 32), (:ten, 11)]) == [:ten, :five, :quarter_roll]
   expect asked_after([(:twenty, 32), (:ten, 10)]) == []

@@ -9,7 +9,7 @@ import ./access
 import ./account
 import ./change
 import ./closing {
-  Check, Closing, Ending, Expected, Figure, Handover, Note, Stamp, Verdict,
+  Check, Closing, Ending, Expected, ExpectedTotal, Handover, Note, Stamp, Verdict,
   check_replaces_its_piles, late_correction_keeps_first_total,
 }
 import ./records
@@ -93,8 +93,14 @@ export mutation correct(
       )
     }
 
-    latest = Figure { amount: corrected.expected, entered: stamp(tx), reason, is_after_count }
-    totals = Expected { latest, earlier: expected.figures() }
+    latest = ExpectedTotal {
+      amount: corrected.expected,
+      entered: stamp(tx),
+      reason,
+      is_after_count,
+    }
+
+    totals = Expected { latest, earlier: expected.totals() }
     if closing.first_count is some(first) {
       proof late_correction_keeps_first_total(expected, totals, first)
     }
@@ -144,7 +150,7 @@ export mutation hand_over(
       and saved.final_count is none
       and access.saved_totals(db, seen.value.id) is some(totals)
       and totals.latest.entered.person_id != cashier_id
-      and every figure in totals.earlier { figure.entered.person_id != cashier_id }
+      and every total in totals.earlier { total.entered.person_id != cashier_id }
   }
 
   id = seen.value.id

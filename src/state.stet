@@ -8,10 +8,10 @@ import server/store
 import ../share/drawers { drawer_key }
 import ./closing { Closing, Expected }
 import ./closing_rules {
-  Author, counts_each_note, explains_late_figure, is_checked_split_right, is_handover,
+  Author, counts_each_note, explains_late_total, is_checked_split_right, is_handover,
   is_kept_from_its_authors, is_note_in_time, is_order_changed, is_properly_checked,
-  is_properly_ended, is_properly_handed_over, is_properly_started, is_recounted_if_off,
-  is_split_right, keeps_checks, keeps_counts, keeps_figures, keeps_order, only_cashier_counts,
+  is_properly_ended, is_properly_entered, is_properly_handed_over, is_properly_started,
+  is_recounted_if_off, is_split_right, keeps_checks, keeps_counts, keeps_order, only_cashier_counts,
   only_supervisor_sets_change, records_who_corrects_change, recounts_only_what_was_asked,
 }
 import ./roles { Role }
@@ -58,9 +58,9 @@ pub State is store.Tables
 
 // This reads every closing, so only ask when a name is about to change.
 pub fn State.is_on_a_closing(self, person_id: Str) -> Bool {
-  claim result == any id: Text { @closings.row(id)?.names(person_id) == true }
+  claim result == any id: Text { @closings.row(id)?.mentions(person_id) == true }
 
-  @closings.all().values().any(closing => closing.names(person_id))
+  @closings.all().values().any(closing => closing.mentions(person_id))
 }
 
 pub const database = saved_state.Database<State>.new()
@@ -162,14 +162,14 @@ fn rules_for_starting(edit tx: Tx, write: Write, author: Author) {
 
 fn rules_for_amounts(edit tx: Tx, write: Write, author: Author) {
   properly_entered = tx.keeps_rule(
-    "only a supervisor enters the total of an unfinished closing, and earlier figures are kept",
-    write.each_total((id, was, now) => keeps_figures(was, now, write.closing(id), author)),
+    "only a supervisor enters the total of an unfinished closing, and earlier totals are kept",
+    write.each_total((id, was, now) => is_properly_entered(was, now, write.closing(id), author)),
   )
   proved require properly_entered
 
   explains_late = tx.keeps_rule(
     "once a count has been sent, a correction of its total says so, and has a reason",
-    write.each_total((id, _, now) => explains_late_figure(now, write.closing(id))),
+    write.each_total((id, _, now) => explains_late_total(now, write.closing(id))),
   )
   proved require explains_late
 

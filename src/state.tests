@@ -4,7 +4,7 @@ import ../share/cash { PartialTally, Tally, only, tally }
 import ../share/money { DrawerTotal }
 import ./change { Split }
 import ./closing {
-  Check, Ending, Event, Figure, FinalCount, FirstCount, Handover, Note, Stamp, Verdict,
+  Check, Ending, Event, ExpectedTotal, FinalCount, FirstCount, Handover, Note, Stamp, Verdict,
 }
 
 // Ann and Bo are cashiers. Anyone else is a supervisor.
@@ -32,7 +32,7 @@ fn is_allowed(user_id: Str, before: State, make_edit: fn(edit State)) -> Bool {
 // Returns whether the rules let this user turn one closing into another. It should hold $30.
 fn may_save(user_id: Str, was: Closing?, now: Closing?) -> Bool {
   var before = State {}
-  before.expected.put("1", Private("1", Expected { latest: figure(30, "sue") }))
+  before.expected.put("1", Private("1", Expected { latest: total_of(30, "sue") }))
   if was is some(closing) { before.closings.put("1", closing) }
   is_allowed(user_id, before, db => {
     if now is some(closing) { db.closings.put("1", closing) } else { db.closings.remove("1") }
@@ -45,8 +45,8 @@ fn started() -> Closing {
   Closing { drawer: "Lane 1", cashier_id: "ann", started: stamp("sue"), change_wanted: 20 }
 }
 
-fn figure(amount: DrawerTotal, person_id: Str) -> Figure {
-  Figure { amount, entered: stamp(person_id), is_after_count: false }
+fn total_of(amount: DrawerTotal, person_id: Str) -> ExpectedTotal {
+  ExpectedTotal { amount, entered: stamp(person_id), is_after_count: false }
 }
 
 // The piles that could hold the missing $10, if she counts two tens and nothing else.
@@ -113,7 +113,7 @@ test "a drawer isn't started while it's being counted" {
   before.closings.put("1", earlier)
   is_saved = is_allowed("sue", before, db => {
     db.closings.put("2", Closing { ..started(), drawer })
-    db.expected.put("2", Private("2", Expected { latest: figure(30, "sue") }))
+    db.expected.put("2", Private("2", Expected { latest: total_of(30, "sue") }))
   })
 
   expect is_saved == (is_free or drawer == "Lane 10")
@@ -160,7 +160,7 @@ test "a handover changes neither the total nor the change" {
   expect not may_save("sam", started(), with_less_change(once, "sam"))
   var before = State {}
   before.closings.put("1", started())
-  before.expected.put("1", Private("1", Expected { latest: figure(30, "sue") }))
+  before.expected.put("1", Private("1", Expected { latest: total_of(30, "sue") }))
   expect not is_allowed("sam", before, db => {
     db.closings.put("1", once)
     db.expected.put("1", Private("1", corrected_by("sam")))
@@ -220,7 +220,7 @@ test "a closing isn't started without its total" {
   is_saved = is_allowed("sue", State {}, db => {
     db.closings.put("1", started())
     if has_total {
-      db.expected.put("1", Private("1", Expected { latest: figure(30, "sue") }))
+      db.expected.put("1", Private("1", Expected { latest: total_of(30, "sue") }))
     }
   })
 
@@ -272,26 +272,26 @@ test "a split that loses a bill, or isn't exact, isn't saved" {
   expect not may_save("ann", recounting(), Closing { ..recounting(), final_count: wrong })
 }
 
-// Returns whether the rules let this user put `now` in place of Sue's figure of $30.
+// Returns whether the rules let this user put `now` in place of Sue's total of $30.
 fn may_enter(user_id: Str, closing: Closing, now: Expected?) -> Bool {
   var before = State {}
   before.closings.put("1", closing)
-  before.expected.put("1", Private("1", Expected { latest: figure(30, "sue") }))
+  before.expected.put("1", Private("1", Expected { latest: total_of(30, "sue") }))
   is_allowed(user_id, before, db => {
     if now is some(row) { db.expected.put("1", Private("1", row)) } else { db.expected.remove("1") }
   })
 }
 
 fn corrected_by(person_id: Str) -> Expected {
-  Expected { latest: figure(40, person_id), earlier: [figure(30, "sue")] }
+  Expected { latest: total_of(40, person_id), earlier: [total_of(30, "sue")] }
 }
 
-test "only a supervisor who isn't its cashier enters a total, and earlier figures are kept" {
+test "only a supervisor who isn't its cashier enters a total, and earlier totals are kept" {
   expect may_enter("sam", started(), corrected_by("sam"))
   expect not may_enter("bo", started(), corrected_by("bo"))
   expect not may_enter("sam", Closing { ..started(), cashier_id: "sam" }, corrected_by("sam"))
   expect not may_enter("sam", started(), corrected_by("sue"))
-  expect not may_enter("sam", started(), Expected { latest: figure(40, "sam") })
+  expect not may_enter("sam", started(), Expected { latest: total_of(40, "sam") })
   expect not may_enter("sam", started(), none)
 }
 
@@ -299,7 +299,7 @@ test "once a count has been sent, its total is only corrected with a reason" {
   closing = each(recounting(), recounted(tally([(:ten, 3)])))
   reason: Note = each("Missed a refund.", "", " \n")
   var corrected = corrected_by("sam")
-  corrected.latest = Figure { ..corrected.latest, reason, is_after_count: true }
+  corrected.latest = ExpectedTotal { ..corrected.latest, reason, is_after_count: true }
   expect may_enter("sam", closing, corrected) == (reason == "Missed a refund.")
 }
 
@@ -307,7 +307,7 @@ test "a correction says truly whether the count was in" {
   (closing, is_counted) = each((started(), false), (recounting(), true))
   is_after_count: Bool? = each(none, some(false), some(true))
   var corrected = corrected_by("sam")
-  corrected.latest = Figure { ..corrected.latest, reason: "Mistyped.", is_after_count }
+  corrected.latest = ExpectedTotal { ..corrected.latest, reason: "Mistyped.", is_after_count }
   expect may_enter("sam", closing, corrected) == (is_after_count == is_counted)
 }
 
@@ -424,7 +424,7 @@ test "each event is put at the end of the order, and nothing else changes that" 
     each(earlier + [event], copy earlier, [event] + earlier, earlier + [event, event], [event])
   var before = State {}
   before.closings.put("1", Closing { ..was, order: earlier })
-  before.expected.put("1", Private("1", Expected { latest: figure(30, "sue") }))
+  before.expected.put("1", Private("1", Expected { latest: total_of(30, "sue") }))
   is_saved = passes_rules(user_id, before, db => {
     db.closings.put("1", Closing { ..now, order })
     if event is :total { db.expected.put("1", Private("1", corrected_by("sam"))) }

@@ -6,7 +6,7 @@
 import calls { Seen }
 import ../share/money { Usd }
 import ../share/stages { Stage }
-import ./closing { Check, Closing, Expected, Figure }
+import ./closing { Check, Closing, Expected, ExpectedTotal }
 
 // What an action rests on. It takes both parts, since each catches what the other misses.
 pub data Basis { key id: Text, on_screen: OnScreen, by_others: ByOthers }
@@ -76,7 +76,7 @@ pub fn handovers_by_others(closing: Closing, person_id: Text) -> Int {
 // How many notes, totals and checks came from anyone but this supervisor. It never goes down.
 pub fn entries_by_others(closing: Closing, expected: Expected, person_id: Text) -> Int {
   closing.note_count
-    + expected.figures().count(it => it.entered.person_id != person_id)
+    + expected.totals().count(it => it.entered.person_id != person_id)
     + closing.checks.count(it => it.by.person_id != person_id)
 }
 
@@ -86,12 +86,12 @@ pub proof fn only_her_own_entries_go_uncounted(
   had: Expected,
   now: Closing,
   has: Expected,
-  totals: List<Figure>,
+  totals: List<ExpectedTotal>,
   checks: List<Check>,
   person_id: Text,
 ) {
   require now.note_count >= was.note_count
-  require has.figures() == had.figures() + totals and now.checks == was.checks + checks
+  require has.totals() == had.totals() + totals and now.checks == was.checks + checks
   claim (entries_by_others(now, has, person_id) == entries_by_others(was, had, person_id))
     == (now.note_count == was.note_count
       and (every it in totals { it.entered.person_id == person_id })

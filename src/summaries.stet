@@ -8,7 +8,7 @@ import ./account
 import ./closing { Closing }
 import ./state { State }
 
-// These go by the checked count.
+// How a closing came out, going by its checked count.
 pub data Figures {
   expected: Usd,
   counted: Usd,

@@ -53,7 +53,7 @@ view ReviewScreen(id: Text) at "/closings/{id}" in Shell {
   if @is_handing_over {
     <HandoverDialog record={@record} stop={@handover_stop} on.close={@is_handing_over = false}/>
   }
-  <Figures record={@record}/>
+  <Stats record={@record}/>
   <CheckedLists record={@record}/>
   <div class="review">
     <div class="stack">
@@ -73,7 +73,7 @@ view ReviewScreen(id: Text) at "/closings/{id}" in Shell {
   </div>
 }
 
-view Figures(record: Record) {
+view Stats(record: Record) {
   <dl class="stats">
     <Stat label="Expected" figure={dollars(record.amounts.expected)}/>
     if record.checked_count is some(checked) {
