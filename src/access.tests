@@ -18,8 +18,8 @@ import ./helpers/accounts { Shift, invited, new_shift, signed_in }
 import ./helpers/sample_drawers { busy_drawer, miscounted }
 import ./helpers/steps { correcting, hand_over, handing_over, seen_by, start_busy_drawer }
 
-// This fails if a user can see or change what's another's, or use what's only for staff. It finds
-// each export by itself. What's meant to be shared is listed here.
+// This fails if a user can see or change what's another's, or use what's only for supervisors.
+// It finds each export by itself. What's meant to be shared is listed here.
 test "each route keeps users apart" with scenarios {
   set_time_limit(5m)
   access_test.run(play, set_up_users, [
@@ -45,15 +45,15 @@ fn guessing(id: Str, stage: Stage, expected: Usd, has_first_count: Bool) -> Seen
 
 // The first test lets a `:shared` route send anything. This one plays a scene twice, changing only
 // a secret, and fails if any route then sends an outsider something different.
-test "only staff can tell what a member's email address is" with scenarios {
+test "only a supervisor can tell what a member's email address is" with scenarios {
   set_time_limit(5m)
   two_worlds.run(play, worlds => {
-    (admin, (bo, _)) = (signed_in("admin"), invited("bo"))
+    (manager, (bo, _)) = (signed_in("manager"), invited("bo"))
     _ = worlds.secretly_either(
-      owner: admin,
+      owner: manager,
       outsiders: [bo, anonymous()],
-      () => admin.post_call(Server.people.invite("Ann", "ann@example.com", :cashier)),
-      () => admin.post_call(Server.people.invite("Ann", "amy@example.com", :cashier)),
+      () => manager.post_call(Server.people.invite("Ann", "ann@example.com", :cashier)),
+      () => manager.post_call(Server.people.invite("Ann", "amy@example.com", :cashier)),
     )
 
     // The test can't make up a whole tally by itself.
@@ -85,7 +85,7 @@ fn expect_blind(has_counted: Bool, is_canceled: Bool, is_promoted: Bool) {
       if has_counted { shift.ann.send(Server.counting.count(id, busy_drawer())) }
       if is_canceled { cancel_naming_the_total(shift.sue, id) }
       if is_promoted {
-        signed_in("admin").send(Server.people.set_role(shift.ann_id, :supervisor))
+        signed_in("manager").send(Server.people.set_role(shift.ann_id, :supervisor))
       }
 
       // Only one of the worlds has the total that's guessed here, and every guess is refused.
@@ -162,7 +162,7 @@ test "a cashier can't tell why her total was corrected, even once her count is f
 
     if is_final { shift.ann.send(Server.counting.recount(id, busy_drawer())) }
     if is_promoted {
-      signed_in("admin").send(Server.people.set_role(shift.ann_id, :supervisor))
+      signed_in("manager").send(Server.people.set_role(shift.ann_id, :supervisor))
     }
 
     expect_every_action_refused(shift, id)
@@ -185,7 +185,7 @@ test "nor can she tell the reason for a check" with scenarios {
     )
 
     if is_promoted {
-      signed_in("admin").send(Server.people.set_role(shift.ann_id, :supervisor))
+      signed_in("manager").send(Server.people.set_role(shift.ann_id, :supervisor))
     }
 
     expect_every_action_refused(shift, id)
@@ -214,7 +214,7 @@ test "nor can she if it's canceled and she's promoted too" with scenarios {
 }
 
 // List what a lower role may use after `except`, so that a route that's added later is refused too.
-const only_for_admins = """
+const only_for_managers = """
   /_calls/people/* except /_calls/people/list /_calls/people/invite /_calls/people/withdraw
   /_calls/people/set_disabled
   """
@@ -222,18 +222,18 @@ const only_for_admins = """
 // This is called for each of two users, on one server. If the test can't make an export work, it
 // prints a line to add here, and a release waits for that.
 fn set_up_users(name: Str) -> Customer {
-  ((user, user_id), (signed_out, _), admin) =
-    (invited(name), invited("old-{name}"), signed_in("admin"))
+  ((user, user_id), (signed_out, _), manager) =
+    (invited(name), invited("old-{name}"), signed_in("manager"))
   expect signed_out.post("/_calls/sign_out", "").status() == 204
-  ((clerk, _), (leaver, leaver_id)) =
-    (invited("clerk-{name}", :supervisor), invited("left-{name}", :supervisor))
+  ((supervisor, _), (leaver, leaver_id)) =
+    (invited("supervisor-{name}", :supervisor), invited("left-{name}", :supervisor))
   give_drawers(leaver, user, user_id, name)
   Customer {
     people: [user],
-    staff: [copy admin, copy clerk],  // They may see every user's data.
+    staff: [copy manager, copy supervisor],  // They may see every user's data.
     staff_only: ["/_calls/people/*", "/_calls/board/*", "/_calls/review/*", "/_calls/history/*"],
-    refused: [(signed_out, "/_calls/account/me"), (clerk, only_for_admins)],
-    leavers: [(leaver, admin.new_call(Server.people.set_disabled(leaver_id, true)))],
+    refused: [(signed_out, "/_calls/account/me"), (supervisor, only_for_managers)],
+    leavers: [(leaver, manager.new_call(Server.people.set_disabled(leaver_id, true)))],
   }
 }
 

@@ -17,7 +17,7 @@ pub data Cashier { key id: Text, name: Text }
 // A drawer that has been closed before, and the change that it was last given.
 pub data KnownDrawer { name: Text, change_wanted: ChangeAmount }
 
-// A final count that nobody has signed off. It has no amounts, since anyone on the staff may ask.
+// A final count that nobody has signed off. It has no amounts, since any supervisor may ask.
 pub data WaitingCount { key id: Text, drawer: Text, cashier: Text, at: Moment }
 
 // Drawers are suggested from this many of the latest closings, so a retired one drops out by

@@ -111,7 +111,7 @@ test "no cashier checks a drawer, nor does its own once she's been promoted" {
     id = finish_usual_drawer(shift, twenties: 40)
     checking = Server.review.check(seen_by(shift.sue, id), only([(:twenty, 42)]), "Found.")
     expect each(shift.ann, shift.bo).send(checking) fails e and e.kind is :forbidden
-    signed_in("admin").send(Server.people.set_role(shift.ann_id, :supervisor))
+    signed_in("manager").send(Server.people.set_role(shift.ann_id, :supervisor))
     expect shift.ann.send(checking) fails e and e.message.starts_with("This is your own drawer")
     expect shift.sue.send(Server.review.record(id)).checks.is_empty()
   })
@@ -122,12 +122,12 @@ test "of two checks and a sign-off at once, just one is taken, even if the check
     simulate(only: [], () => {
       shift = new_shift()
       id = finish_usual_drawer(shift, twenties: 40)
-      admin = signed_in("admin")
-      (sues, seen) = (seen_by(shift.sue, id), seen_by(admin, id))
+      manager = signed_in("manager")
+      (sues, seen) = (seen_by(shift.sue, id), seen_by(manager, id))
       replies = tasks.map_index(3, i => match i {
         0 => shift.sue.post_call(Server.review.check(sues, only([(:twenty, 40)]), ""))
-        1 => admin.post_call(Server.review.check(seen, only([(:one, 35)]), ""))
-        else => admin.post_call(Server.review.sign_off(seen, "Not found."))
+        1 => manager.post_call(Server.review.check(seen, only([(:one, 35)]), ""))
+        else => manager.post_call(Server.review.sign_off(seen, "Not found."))
       })
 
       saved = shift.sue.send(Server.review.record(id))

@@ -55,21 +55,21 @@ test "a drawer is only handed to another cashier who still works here" {
 
 test "a demoted supervisor is handed a drawer only if she entered none of its amounts" {
   play(() => {
-    (shift, admin) = (new_shift(), signed_in("admin"))
+    (shift, manager) = (new_shift(), signed_in("manager"))
     ((tom, tom_id), id) = (invited("tom", :supervisor), start_usual_drawer(shift))
     (total, change): (DrawerTotal, ChangeAmount) = each((1_040, 150), (1_000, 150), (1_040, 100))
     correct(tom, id, total, change)
-    correct(admin, id, total: 1_040, change: 150)
-    sue_id = id_of(admin, "sue")
-    for demoted in [sue_id, tom_id] { admin.send(Server.people.set_role(demoted, :cashier)) }
-    expect hand_over(admin, id, sue_id) fails e
+    correct(manager, id, total: 1_040, change: 150)
+    sue_id = id_of(manager, "sue")
+    for demoted in [sue_id, tom_id] { manager.send(Server.people.set_role(demoted, :cashier)) }
+    expect hand_over(manager, id, sue_id) fails e
       and e.message
         == "sue entered this drawer's total or its change, so someone else has to count it."
     if total == 1_040 and change == 150 {
-      hand_over(admin, id, tom_id)
+      hand_over(manager, id, tom_id)
     } else {
-      expect hand_over(admin, id, tom_id) fails e and e.message.starts_with("tom entered")
-      expect custody_of(admin, id) == "ann"
+      expect hand_over(manager, id, tom_id) fails e and e.message.starts_with("tom entered")
+      expect custody_of(manager, id) == "ann"
     }
   })
 }
@@ -86,7 +86,7 @@ test "only a supervisor who may review the closing hands it over" {
     }
 
     for promoted in [shift.ann_id, cy_id] {
-      signed_in("admin").send(Server.people.set_role(promoted, :supervisor))
+      signed_in("manager").send(Server.people.set_role(promoted, :supervisor))
     }
 
     expect shift.ann.send(handing) fails e and e.message.starts_with("This is your own drawer")

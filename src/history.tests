@@ -104,7 +104,7 @@ test "a promoted cashier can open her own closing from the history" {
   play(() => {
     shift = new_shift()
     _ = finish_busy_drawer(shift, ones: 44)
-    signed_in("admin").send(Server.people.set_role(shift.ann_id, :supervisor))
+    signed_in("manager").send(Server.people.set_role(shift.ann_id, :supervisor))
     tab = shift.ann.open_tab("/history")
     tab.click(css(".row-link"))
     expect tab.texts(css(".stats dd")) == ["$1,145.92", "$1,146.92", "$1.00 short"]
@@ -119,7 +119,7 @@ test "each link to a closing opens it, whoever counted it and however it ended" 
     shift.sue.send(
       Server.review.sign_off(seen_by(shift.sue, finish_busy_drawer(shift, ones: 45)), "")
     )
-    signed_in("admin").send(Server.people.set_role(shift.ann_id, :supervisor))
+    signed_in("manager").send(Server.people.set_role(shift.ann_id, :supervisor))
     tab = each(shift.sue, shift.ann).open_tab("/")
     (screen, rows, count) = each(("/", ".tile", 4), ("/history", "#closings tbody tr", 6))
     for place in 1..=count {

@@ -3,7 +3,7 @@
 import server/scenarios
 import ./helpers/accounts { new_shift }  // so that stet eval has it
 
-const first_manager: [Str] = ["ADMIN_EMAIL=admin@example.com", "ADMIN_PASSWORD=a-password"]
+const first_manager: [Str] = ["ADMIN_EMAIL=manager@example.com", "ADMIN_PASSWORD=a-password"]
 
 // Starts the server and runs a scene.
 pub fn play(scene: fn()) { play_on([], scene) }

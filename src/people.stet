@@ -1,6 +1,6 @@
-// What staff and admins do to other people's accounts. Each can change those of a lower rank, and
-// admins can also demote or disable each other. Nobody can change their own, so an admin is always
-// left.
+// What supervisors and managers do to other people's accounts. Each can change those of a lower
+// rank, and managers can also demote or disable each other. Nobody can change their own, so a
+// manager is always left. Stet's `Staff` is a caller in either role.
 //
 // Nothing here sets a password or an address, since whoever can do that can sign in as anyone, and
 // read what's private to them. People choose their own passwords, by a link that's mailed to them.
@@ -17,9 +17,9 @@ import ./roles
 import ./roles { Role }
 import ./state { database, State }
 
-// If the role went to whoever joined first, a stranger could take over a new server. If no admin
+// If the role went to whoever joined first, a stranger could take over a new server. If no manager
 // can sign in, a new ADMIN_EMAIL adds another, who can then disable the old ones.
-pub fn add_first_admin() {
+pub fn add_first_manager() {
   name = UserName.of("{settings.text("ADMIN_NAME") else "Store manager"}")
     else fail config.invalid("ADMIN_NAME", "set it to a name of up to 100 characters")
 
@@ -28,7 +28,7 @@ pub fn add_first_admin() {
     "ADMIN_PASSWORD",
     database,
     Role.manager.rank(),
-    (draft, admin) => { draft.state.names.insert(admin.id, name) },
+    (draft, manager) => { draft.state.names.insert(manager.id, name) },
   )
 }
 
@@ -42,7 +42,7 @@ pub data Person {
   may_change: Bool,
 }
 
-export query list(staff: Staff) -> List<Person> {
+export query list(caller: Staff) -> List<Person> {
   database.members().list().items.map(member => Person {
     id: member.id,
     name: account.name_of(database.state(), member.id),
@@ -50,10 +50,10 @@ export query list(staff: Staff) -> List<Person> {
     role: roles.with_rank(member.role),
     is_invited: member.invited,
     is_disabled: member.disabled,
-    may_change: member.role < staff.role
-      or (member.role == staff.role
-        and staff.role >= Role.manager.rank()
-        and member.id != staff.id),
+    may_change: member.role < caller.role
+      or (member.role == caller.role
+        and caller.role >= Role.manager.rank()
+        and member.id != caller.id),
   })
 }
 
@@ -68,10 +68,10 @@ export mutation invite(_: Staff, name: UserName, email: Text, role: Role) -> Aft
 data Invitation { name: UserName, email: Text, role: Role }
 
 Invitation is backend.Change {
-  fn save(self, staff: Staff, edit db: State, edit tx: Tx) {
-    if @role is not :cashier { roles.check_at_least(staff.role, :manager) }
-    member = password_reset.invite(edit tx, @email, members.as_staff(staff), database)
-    members.set_role(edit tx, member.id, @role.rank(), members.as_staff(staff), database)
+  fn save(self, caller: Staff, edit db: State, edit tx: Tx) {
+    if @role is not :cashier { roles.check_at_least(caller.role, :manager) }
+    member = password_reset.invite(edit tx, @email, members.as_staff(caller), database)
+    members.set_role(edit tx, member.id, @role.rank(), members.as_staff(caller), database)
 
     // Someone who is invited again keeps their id. Failing takes back the new link and its mail.
     if db.names.get(member.id) is some(was) and was != @name and db.is_on_a_closing(member.id) {
@@ -87,26 +87,26 @@ Invitation is backend.Change {
 
 // Removes someone who hasn't accepted, which ends their link and frees their address. Their
 // name stays, since they may have been given a drawer.
-export mutation withdraw(staff: Staff, edit _db: State, edit tx: Tx, id: Text) {
-  members.withdraw_invitation(edit tx, id, members.as_staff(staff), database)
+export mutation withdraw(caller: Staff, edit _db: State, edit tx: Tx, id: Text) {
+  members.withdraw_invitation(edit tx, id, members.as_staff(caller), database)
 }
 
-export mutation set_role(staff: Staff, edit _db: State, edit tx: Tx, id: Text, role: Role) {
-  roles.check_at_least(staff.role, :manager)
-  members.set_role(edit tx, id, role.rank(), members.as_staff(staff), database)
+export mutation set_role(caller: Staff, edit _db: State, edit tx: Tx, id: Text, role: Role) {
+  roles.check_at_least(caller.role, :manager)
+  members.set_role(edit tx, id, role.rank(), members.as_staff(caller), database)
 }
 
 // For someone who has left. They're signed out and can't sign in, and their rows stay.
 export mutation set_disabled(
-  staff: Staff,
+  caller: Staff,
   edit _db: State,
   edit tx: Tx,
   id: Text,
   is_disabled: Bool,
 ) {
   if is_disabled {
-    members.disable(edit tx, id, members.as_staff(staff), database)
+    members.disable(edit tx, id, members.as_staff(caller), database)
   } else {
-    members.enable(edit tx, id, members.as_staff(staff), database)
+    members.enable(edit tx, id, members.as_staff(caller), database)
   }
 }

@@ -5,10 +5,9 @@ import ./people
 import ./reset
 import ./helpers/accounts { id_of, invited, mailed_code, signed_in }
 
-test "an admin invites someone as staff, demotes them, and disables them"
-    with scenarios, test_tabs {
+test "a manager invites a supervisor, demotes them, and disables them" with scenarios, test_tabs {
   play(() => {
-    (office, since) = (signed_in("admin").open_tab("/account"), checkpoint())
+    (office, since) = (signed_in("manager").open_tab("/account"), checkpoint())
     office.click("People")
     office.type("Their name", "ann")
     office.type("Their email", "ann@example.com")
@@ -25,7 +24,7 @@ test "an admin invites someone as staff, demotes them, and disables them"
   })
 }
 
-test "staff can't give a role, or change their equals or an admin" with scenarios {
+test "a supervisor can't give a role, or change another supervisor or a manager" with scenarios {
   play(() => {
     ((ann, _), _) = (invited("ann", :supervisor), invited("bo", :supervisor))
     inviting = Server.people.invite("cy", "cy@example.com", :supervisor)
@@ -36,10 +35,10 @@ test "staff can't give a role, or change their equals or an admin" with scenario
   })
 }
 
-test "an admin can disable another, even the first, but not themselves" with scenarios {
+test "a manager can disable another, even the first, but not themselves" with scenarios {
   play(() => {
-    ((ann, ann_id), first) = (invited("ann", :manager), signed_in("admin"))
-    ann.send(Server.people.set_disabled(id_of(ann, "admin"), true))
+    ((ann, ann_id), first) = (invited("ann", :manager), signed_in("manager"))
+    ann.send(Server.people.set_disabled(id_of(ann, "manager"), true))
     expect first.send(Server.people.list()) fails e and e.kind is :signed_out
     expect ann.send(Server.people.set_disabled(ann_id, true)) fails e and e.kind is :forbidden
   })
@@ -49,7 +48,7 @@ test "a new server leads its manager to invite a cashier, which is refused until
     with scenarios, test_tabs {
   set_time_limit(120s)
   play_without_mail(() => {
-    tab = signed_in("admin").open_tab("/")
+    tab = signed_in("manager").open_tab("/")
     tab.click("Start a closing")
     expect tab.has_text(css("dialog"), "There are no cashiers yet.")
     tab.click("Invite one")

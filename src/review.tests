@@ -70,7 +70,7 @@ test "of two supervisors who sign off at once, the second is told who did" {
     simulate(only: [], () => {
       shift = new_shift()
       id = finish_busy_drawer(shift, ones: 45)
-      both = [copy shift.sue, signed_in("admin")].map(
+      both = [copy shift.sue, signed_in("manager")].map(
         it => it.new_call(Server.review.sign_off(seen_by(it, id), ""))
       )
       replies = tasks.map_index(2, i => both[i].send())
@@ -134,7 +134,7 @@ test "a cashier can't review her own drawer, even once she's been promoted" {
     shift = new_shift()
     (done, open) = (finish_busy_drawer(shift, ones: 45), start_busy_drawer(shift))
     if each(false, true) {
-      signed_in("admin").send(Server.people.set_role(shift.ann_id, :supervisor))
+      signed_in("manager").send(Server.people.set_role(shift.ann_id, :supervisor))
     }
 
     expect shift.ann.send(Server.review.record(open)) fails e and e.kind is :forbidden
@@ -153,7 +153,7 @@ test "a promoted cashier can't read her total in the closing that hers replaced"
     replaced = shift.sue.send(Server.board.start("Lane 1", shift.bo_id, 1_146.92, 150))
     shift.sue.send(Server.review.cancel(seen_by(shift.sue, replaced), "Bo went home."))
     id = start_busy_drawer(shift)
-    signed_in("admin").send(Server.people.set_role(shift.ann_id, :supervisor))
+    signed_in("manager").send(Server.people.set_role(shift.ann_id, :supervisor))
     expect shift.ann.send(Server.review.record(replaced)) fails e and e.kind is :forbidden
 
     shift.ann.send(Server.counting.count(id, busy_drawer()))
@@ -203,7 +203,7 @@ test "a total that someone else has corrected isn't signed off or overwritten un
     shift = new_shift()
     id = finish_busy_drawer(shift, ones: 45)
     (balanced, stale) = (seen_by(shift.sue, id), correcting(shift.sue, id, total: 1_000))
-    correct(signed_in("admin"), id, total: 1_246.92, reason: "Missed a pickup.")
+    correct(signed_in("manager"), id, total: 1_246.92, reason: "Missed a pickup.")
     expect shift.sue.send(Server.review.sign_off(balanced, "All there.")) fails e
       and e.code == "changed_elsewhere"
     expect shift.sue.send(stale) fails e and e.code == "changed_elsewhere"

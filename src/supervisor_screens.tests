@@ -140,7 +140,7 @@ test "a promoted cashier sees nobody else's figures until her own count is final
     shift.bo.send(Server.counting.count(earlier, busy_drawer()))
     id = start_busy_drawer(shift)
     shift.ann.send(Server.counting.count(id, miscounted(:one, 54)))
-    signed_in("admin").send(Server.people.set_role(shift.ann_id, :supervisor))
+    signed_in("manager").send(Server.people.set_role(shift.ann_id, :supervisor))
     tab = shift.ann.open_tab("/")
     expect tab.count(css(".tile")) == 2 and not tab.has_text(css("main"), "$")
     for address in ["/closings/{earlier}", "/history"] {

@@ -19,20 +19,20 @@ pub fn new_shift() -> Shift {
   Shift { sue, ann, ann_id, bo, bo_id }
 }
 
-// Returns someone whom the admin has invited, and their account's id.
+// Returns someone whom the manager has invited, and their account's id.
 pub fn invited(name: Str, role: Role = :cashier) -> (TestClient, Text) {
-  (admin, since) = (signed_in("admin"), checkpoint())
-  admin.send(Server.people.invite(name, "{name}@example.com", role))
+  (manager, since) = (signed_in("manager"), checkpoint())
+  manager.send(Server.people.invite(name, "{name}@example.com", role))
   anonymous().send(Server.reset.set_password(mailed_code(name, since), "a-password"))
-  (signed_in(name), id_of(admin, name))
+  (signed_in(name), id_of(manager, name))
 }
 
-pub fn id_of(staff: TestClient, name: Str) -> Text {
-  everyone = staff.send(Server.people.list())
+pub fn id_of(supervisor: TestClient, name: Str) -> Text {
+  everyone = supervisor.send(Server.people.list())
   copy (everyone.first_where(it => it.email == "{name}@example.com") else panic("not listed")).id
 }
 
-// The settings in `play` add an admin, who is `signed_in("admin")`.
+// The settings in `play` add the first manager, who is `signed_in("manager")`.
 pub fn signed_in(name: Str) -> TestClient {
   signing_in = Server.account.sign_in("{name}@example.com", "a-password")
   as_user(name).with_login(anonymous().post_call(signing_in))
