@@ -6,7 +6,7 @@ import ../../src/closing { Note }
 import ../../src/records { EnteredCheck, Record }
 import ../../src/review
 import ./cash_views { WrittenNote, dollars, piles_text }
-import ./count_form { Entry, PileFields, no_entries }
+import ./pile_fields { Entry, PileFields, no_entries }
 import ./stopping { stopping_once }
 
 pub view CheckDialog(record: Record, stop: stopping_once, on.close) {
@@ -33,7 +33,7 @@ pub view CheckDialog(record: Record, stop: stopping_once, on.close) {
       }
     >
       <PileFields
-        round={:check}
+        when_empty={:unchecked}
         denominations={Denomination.all}
         entries={edit @draft}
         on.done={Window.focus("check-reason")}
