@@ -205,6 +205,17 @@ test "a half-finished count survives a reload" {
   })
 }
 
+test "it's kept under the name that earlier builds used, so that it survives an upgrade too" {
+  play(() => {
+    shift = new_shift()
+    tab = shift.ann.open_tab("/count/{start_busy_drawer(shift)}")
+    tab.type("$20 bills", "31")
+    wait(2s)
+    kept = tab.stored_keys(:unsent).filter_map(key => tab.stored(:unsent, key))
+    expect kept.any(it => it.contains("./site/src/count_form.Entry"))
+  })
+}
+
 test "a count is taken once, whatever the network does" {
   play(() => {
     shift = new_shift()

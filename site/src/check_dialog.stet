@@ -6,7 +6,8 @@ import ../../src/closing { Note }
 import ../../src/records { EnteredCheck, Record }
 import ../../src/review
 import ./cash_views { WrittenNote, dollars, piles_text }
-import ./pile_fields { Entry, PileFields, no_entries }
+import ./count_form { Entry }
+import ./pile_fields { PileFields, no_entries }
 import ./stopping { stopping_once }
 
 pub view CheckDialog(record: Record, stop: stopping_once, on.close) {

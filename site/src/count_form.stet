@@ -3,9 +3,13 @@ import drafts
 import editing { Draft }
 import locale
 import widgets/dialog
-import ../../share/cash { Denomination, Tally }
+import ../../share/cash { Denomination, Pieces, Tally }
 import ./cash_views { dollars }
-import ./pile_fields { Entry, PileFields, WhenEmpty, entered, no_entries }
+import ./pile_fields { PileFields, WhenEmpty, entered, no_entries }
+
+// A half-typed count is kept on the device under this type's name and file, so it couldn't be put
+// back after an upgrade that moved or renamed this.
+pub data Entry { key denomination: Denomination, pieces: Pieces? = none }
 
 // A recount is final, so there she has to fill in each field, and can't lose a pile by overlooking
 // it.

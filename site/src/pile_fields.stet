@@ -2,8 +2,7 @@
 import editing { Draft }
 import ../../share/cash { Denomination, Kind, Pieces }
 import ./cash_views { Piece, dollars }
-
-pub data Entry { key denomination: Denomination, pieces: Pieces? = none }
+import ./count_form { Entry }
 
 pub const no_entries: List<Entry> = Denomination.all.map(denomination => Entry { denomination })
 
