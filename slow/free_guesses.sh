@@ -1,6 +1,22 @@
 #!/bin/sh
 # Plants each known way to give a cashier free guesses in a copy of the project, and fails unless
 # the gate refuses it for the right reason. Run it after changing main.stet's claims or blindness.*.
+#
+# These ways are refused, under any name and in any file:
+# - Calling `count`, the sheet or a review on a copy of the data. The compiler keeps those calls to
+#   counting.stet, board.stet, history.stet and review.stet, and a test fails until each export
+#   there has a case in blindness.stet, or is listed as one that the compiler keeps from a total.
+# - Comparing the sealed total with a guess. Only `board.start` and `review.correct` may seal one.
+# - Trying a count against the saved rules, since nothing may skip their proof.
+#
+# These aren't caught, unless the test with two totals in access.tests happens to see them:
+# - Code in `board.start` that compares a sealed total, or copies the one that was entered somewhere
+#   that the cashier can read.
+# - An export that tells her by a panic, by how long it takes, or by something outside the three
+#   tables, such as a mail or her account.
+# - Code that reads the data folder's files, or measures a sealed row without opening it.
+# - An edit to the checks themselves, such as a new exception in main.stet, or a case in
+#   blindness.stet that doesn't make its call.
 cd "$(dirname "$0")/.." || exit
 project=$PWD
 copy=$(mktemp -d)
@@ -81,7 +97,7 @@ export mutation peek(user: User, edit db: State, edit tx: Tx, id: Text, again: T
 }'
 refused "her sheet, after a recount on a copy" "never uses expected" stet check
 
-plant review "" '
+plant review 'import ../share/money { Usd }' '
 export query peek(staff: Staff, db: State, id: Text) -> Usd {
   var trial = copy db
   _ = trial.closings.update(id, closing => { closing.cashier_id = "" })
