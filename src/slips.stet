@@ -1,5 +1,5 @@
-// Which piles could explain a difference, as NOTES.md puts it. recount.stet is proved against
-// this, so keep the two apart: nothing here may call that code.
+// Which piles could explain a difference, by NOTES.md's kinds of slip. recount.stet is proved
+// against this, so keep the two apart: nothing here may call that code.
 import ../share/cash { Denomination, Pieces, Tally }
 import ../share/money { Usd }
 
